@@ -1,0 +1,73 @@
+// How an object is laid out in memory. Nothing is aligned, and numbers are little-endian.
+//
+//   list     link:2  tag:1  size:2  capacity:2  a cell for each item of its capacity
+//   record   link:2  tag:1  fields:1            a cell for each field
+//
+// The link is the collector's, and is 0 between collections.
+import ./cell { Cell }
+import ./shape { ListShape, Shape, cell_bytes, list_header_bytes, record_header_bytes }
+
+const tag_offset = 2
+const size_offset = 3
+const capacity_offset = 5
+
+const record_tag: u8 = 0
+const list_tag: u8 = 4
+
+pub fn load_cell(memory: [u8], at: Int) -> Cell { i32.wrap(memory.load_le32(at)) }
+
+pub fn store_cell(edit memory: [u8], at: Int, cell: Cell) { memory.store_le32(at, u32.wrap(cell)) }
+
+pub fn is_list(memory: [u8], object: Int) -> Bool { memory[object + tag_offset] == list_tag }
+
+// How many items or fields the object has.
+pub fn size_of(memory: [u8], object: Int) -> Size {
+  if is_list(memory, object) {
+    memory.load_le16(object + size_offset)
+  } else {
+    memory[object + size_offset]
+  }
+}
+
+pub fn shape_of(memory: [u8], object: Int) -> Shape {
+  if not is_list(memory, object) { return :record(memory[object + size_offset]) }
+
+  :list(ListShape {
+    size: memory.load_le16(object + size_offset),
+    capacity: memory.load_le16(object + capacity_offset),
+  })
+}
+
+// Writes a new object whose items or fields are all 0.
+pub fn create(edit memory: [u8], object: Int, shape: Shape) {
+  memory[object..object + shape.bytes()].fill(0)
+  write_header(edit memory, object, shape)
+}
+
+fn write_header(edit memory: [u8], object: Int, shape: Shape) {
+  memory.store_le16(object, 0)
+  match shape {
+    :list(list) => {
+      memory[object + tag_offset] = list_tag
+      memory.store_le16(object + size_offset, u16(list.size))
+      memory.store_le16(object + capacity_offset, u16(list.capacity))
+    }
+    :record(fields) => {
+      memory[object + tag_offset] = record_tag
+      memory[object + size_offset] = fields
+    }
+  }
+}
+
+// The caller has checked the index against the object's size.
+pub fn read(memory: [u8], object: Int, index: Size) -> Cell {
+  load_cell(memory, cells_start(memory, object) + index * cell_bytes)
+}
+
+pub fn write(edit memory: [u8], object: Int, index: Size, cell: Cell) {
+  store_cell(edit memory, cells_start(memory, object) + index * cell_bytes, cell)
+}
+
+fn cells_start(memory: [u8], object: Int) -> Int {
+  object + if is_list(memory, object) { list_header_bytes } else { record_header_bytes }
+}

@@ -1,0 +1,17 @@
+// The forms that an object can take, and the bytes that each one needs.
+
+pub const cell_bytes = 4
+pub const record_header_bytes = 4
+pub const list_header_bytes = 7
+
+// A list has cells for `capacity` items, of which the first `size` are in use.
+pub data ListShape { size: Size, capacity: Size } where size <= capacity
+
+pub type Shape = list(ListShape) | record(u8)
+
+pub fn Shape.bytes(self) -> Int {
+  match self {
+    :list(list) => list_header_bytes + list.capacity * cell_bytes
+    :record(fields) => record_header_bytes + Int(fields) * cell_bytes
+  }
+}
