@@ -6,6 +6,7 @@
 pub module
 
 import ./heap/cell { Cell, address_in, address_space, reference_to }
+import ./heap/collector { Span }
 import ./heap/layout
 import ./heap/shape { cell_bytes }
 
@@ -38,9 +39,8 @@ Problem is Shown {
   }
 }
 
-// The memory has a cell for each register, then the objects from `bottom` to `top`, and then the
-// free bytes.
-pub type Heap { memory: List<u8>, bottom: Size, top: Size }
+// The memory has a cell for each register, then the objects, and then the free bytes.
+pub type Heap { memory: List<u8>, objects: Span }
 
 // Makes a heap whose registers all hold 0. They take four of its bytes each. This is the only call
 // that asks the host for memory.
@@ -48,11 +48,19 @@ pub fn Heap.new(bytes: Size, registers: Size) -> Heap {
   require registers >= 1, registers * cell_bytes <= bytes <= address_space
 
   bottom = registers * cell_bytes
-  Heap { memory: List.filled(bytes, u8(0)), bottom, top: bottom }
+  Heap { memory: List.filled(bytes, u8(0)), objects: Span { bottom, top: bottom } }
 }
 
 // The bytes that can be used without a collection.
-pub fn Heap.free_bytes(self) -> Int { @memory.size - @top }
+pub fn Heap.free_bytes(self) -> Int { @memory.size - @objects.top }
+
+// Collects now, and leaves at least this many bytes free. Any call that needs room collects by
+// itself, so this is only for choosing when to pause.
+pub fn Heap.collect(edit self, room: u32 = 0) fails Problem {
+  claim never allocates
+
+  collector.collect(edit @memory, edit @objects, room) catch e { fail :out_of_memory(e.missing) }
+}
 
 // Puts a new record in a register. Its fields are all 0.
 pub fn Heap.new_record(edit self, into: Register, fields: u8) fails Problem {
@@ -114,10 +122,19 @@ pub fn Heap.set(edit self, object: Register, index: Int, value: Value) fails Pro
 }
 
 fn Heap.allocate(edit self, into: Register, wanted: Shape) fails Problem {
-  if wanted.bytes() > @free_bytes() { fail :out_of_memory(wanted.bytes() - @free_bytes()) }
-  @set_register(into, reference_to(@top))
-  layout.create(edit @memory, @top, wanted)
-  @top += wanted.bytes()
+  if wanted.bytes() > @free_bytes() {
+    // What the register holds is being replaced, so it shouldn't be kept at the new object's cost.
+    replaced = @register(into)
+    @set_register(into, 0)
+    collector.collect(edit @memory, edit @objects, wanted.bytes()) catch e {
+      @set_register(into, replaced)
+      fail :out_of_memory(e.missing)
+    }
+  }
+
+  @set_register(into, reference_to(@objects.top))
+  layout.create(edit @memory, @objects.top, wanted)
+  @objects.top += wanted.bytes()
 }
 
 // The address of the object in a register, which has to have an item or a field at this index.
@@ -147,6 +164,6 @@ fn Heap.set_register(edit self, register: Register, cell: Cell) {
 
 fn Heap.address_of(self, register: Register) -> Int {
   at = Int(register) * cell_bytes
-  if at >= @bottom { panic("the heap has no such register") }
+  if at >= @objects.bottom { panic("the heap has no such register") }
   at
 }

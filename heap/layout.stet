@@ -18,6 +18,10 @@ pub fn load_cell(memory: [u8], at: Int) -> Cell { i32.wrap(memory.load_le32(at))
 
 pub fn store_cell(edit memory: [u8], at: Int, cell: Cell) { memory.store_le32(at, u32.wrap(cell)) }
 
+pub fn link(memory: [u8], object: Int) -> Int { memory.load_le16(object) }
+
+pub fn set_link(edit memory: [u8], object: Int, to: Int) { memory.store_le16(object, u16(to)) }
+
 pub fn is_list(memory: [u8], object: Int) -> Bool { memory[object + tag_offset] == list_tag }
 
 // How many items or fields the object has.
@@ -66,6 +70,12 @@ pub fn read(memory: [u8], object: Int, index: Size) -> Cell {
 
 pub fn write(edit memory: [u8], object: Int, index: Size, cell: Cell) {
   store_cell(edit memory, cells_start(memory, object) + index * cell_bytes, cell)
+}
+
+// Where the cells that may hold references start and end.
+pub fn reference_cells(memory: [u8], object: Int) -> (Int, Int) {
+  start = cells_start(memory, object)
+  (start, start + size_of(memory, object) * cell_bytes)
 }
 
 fn cells_start(memory: [u8], object: Int) -> Int {
