@@ -5,9 +5,10 @@
 
 pub module
 
-import ./heap/cell { Cell, address_in, address_space, reference_to }
-import ./heap/collector { Span }
-import ./heap/layout
+import ./heap/cell { Cell, address_space, reference_to }
+import ./heap/collector { Request }
+import ./heap/growth { Write }
+import ./heap/layout { Span }
 import ./heap/shape { cell_bytes }
 
 pub type ListShape = shape.ListShape
@@ -26,7 +27,9 @@ pub type Problem =
   | out_of_memory(Int)  // This many more bytes would have been enough.
   | out_of_range(Int)
   | not_an_object
+  | not_a_list
   | not_an_integer
+  | empty
 
 Problem is Shown {
   fn text(self) -> Text {
@@ -34,7 +37,9 @@ Problem is Shown {
       :out_of_memory(missing) => "out of memory by {missing.with_noun("byte", "bytes")}"
       :out_of_range(index) => "index {index} is out of range"
       :not_an_object => "expected a list or a record, but found an integer"
+      :not_a_list => "expected a list, but found a record"
       :not_an_integer => "expected an integer, but found a list or a record"
+      :empty => "the list is empty"
     }
   }
 }
@@ -59,7 +64,7 @@ pub fn Heap.free_bytes(self) -> Int { @memory.size - @objects.top }
 pub fn Heap.collect(edit self, room: u32 = 0) fails Problem {
   claim never allocates
 
-  collector.collect(edit @memory, edit @objects, room) catch e { fail :out_of_memory(e.missing) }
+  @make_room(:room(room))
 }
 
 // Puts a new record in a register. Its fields are all 0.
@@ -91,7 +96,9 @@ pub fn Heap.shape(self, register: Register) -> Shape? {
 }
 
 // Whether two registers hold the same object, or equal integers.
-pub fn Heap.is_same(self, a: Register, b: Register) -> Bool { @register(a) == @register(b) }
+pub fn Heap.is_same(self, a: Register, b: Register) -> Bool {
+  if @object_in(a) is some(object) { @object_in(b) == object } else { @register(a) == @register(b) }
+}
 
 // How many items a list has, or how many fields a record has.
 pub fn Heap.size(self, object: Register) -> Size fails Problem {
@@ -121,14 +128,55 @@ pub fn Heap.set(edit self, object: Register, index: Int, value: Value) fails Pro
   layout.write(edit @memory, address, index, cell)
 }
 
+// Adds an item to the end of a list.
+pub fn Heap.push(edit self, list: Register, value: Value) fails Problem {
+  claim never allocates
+
+  address = @list_in(list)
+  cell = @cell_for(value)
+  if not layout.try_push(edit @memory, address, cell) {
+    @grow_and_write(list, layout.size_of(@memory, address), value)
+  }
+}
+
+// Moves a list's last item into a register.
+pub fn Heap.pop(edit self, into: Register, list: Register) fails Problem {
+  claim never allocates
+
+  address = @list_in(list)
+  cell = layout.pop(edit @memory, address) else fail :empty
+  @set_register(into, cell)
+}
+
+fn Heap.grow_and_write(edit self, object: Register, index: Size, value: Value) fails Problem {
+  var write = @write_to(object, index, value)
+  if not growth.has_room(@memory, @objects, write) {
+    @make_room(:write(write))
+
+    // The collection has moved the object, and the value too if that's an object.
+    write = @write_to(object, index, value)
+  }
+
+  address = growth.grow_and_write(edit @memory, edit @objects, write)
+  @set_register(object, reference_to(address))
+}
+
+fn Heap.write_to(self, object: Register, index: Size, value: Value) -> Write fails Problem {
+  Write { object: @object_in(object) else fail :not_an_object, index, cell: @cell_for(value) }
+}
+
+fn Heap.make_room(edit self, request: Request) fails Problem {
+  collector.collect(edit @memory, edit @objects, request) catch e { fail :out_of_memory(e.missing) }
+}
+
 fn Heap.allocate(edit self, into: Register, wanted: Shape) fails Problem {
   if wanted.bytes() > @free_bytes() {
     // What the register holds is being replaced, so it shouldn't be kept at the new object's cost.
     replaced = @register(into)
     @set_register(into, 0)
-    collector.collect(edit @memory, edit @objects, wanted.bytes()) catch e {
+    @make_room(:room(wanted.bytes())) catch problem {
       @set_register(into, replaced)
-      fail :out_of_memory(e.missing)
+      fail problem
     }
   }
 
@@ -144,7 +192,15 @@ fn Heap.object_with(self, register: Register, index: Int) -> Int fails Problem {
   address
 }
 
-fn Heap.object_in(self, register: Register) -> Int? { try address_in(@register(register)) }
+fn Heap.list_in(self, register: Register) -> Int fails Problem {
+  address = @object_in(register) else fail :not_an_object
+  if not layout.is_list(@memory, address) { fail :not_a_list }
+  address
+}
+
+fn Heap.object_in(self, register: Register) -> Int? {
+  layout.object_in(@memory, @register(register))
+}
 
 fn Heap.cell_for(self, value: Value) -> Cell {
   match value {

@@ -2,9 +2,11 @@
 //
 //   list     link:2  tag:1  size:2  capacity:2  a cell for each item of its capacity
 //   record   link:2  tag:1  fields:1            a cell for each field
+//   stub     link:2  tag:1  bytes:2             the rest of those bytes, unused
 //
-// The link is the collector's, and is 0 between collections.
-import ./cell { Cell }
+// An object's link is the collector's, and is 0 between collections. A stub is what an object
+// leaves when it moves to grow. Its link leads to the object, perhaps through later stubs.
+import ./cell { Cell, address_in }
 import ./shape { ListShape, Shape, cell_bytes, list_header_bytes, record_header_bytes }
 
 const tag_offset = 2
@@ -13,6 +15,10 @@ const capacity_offset = 5
 
 const record_tag: u8 = 0
 const list_tag: u8 = 4
+const stub_tag: u8 = 0x80
+
+// Where the objects are. The registers are below them, and the free bytes are above.
+pub data Span { bottom: Size, top: Size }
 
 pub fn load_cell(memory: [u8], at: Int) -> Cell { i32.wrap(memory.load_le32(at)) }
 
@@ -21,6 +27,30 @@ pub fn store_cell(edit memory: [u8], at: Int, cell: Cell) { memory.store_le32(at
 pub fn link(memory: [u8], object: Int) -> Int { memory.load_le16(object) }
 
 pub fn set_link(edit memory: [u8], object: Int, to: Int) { memory.store_le16(object, u16(to)) }
+
+// The object that a cell refers to, or none if it holds an integer.
+pub fn object_in(memory: [u8], cell: Cell) -> Int? {
+  var object: Int = try address_in(cell)
+  while is_stub(memory, object) { object = link(memory, object) }
+  object
+}
+
+pub fn is_stub(memory: [u8], at: Int) -> Bool { memory[at + tag_offset] == stub_tag }
+
+pub fn leave_stub(edit memory: [u8], at: Int, bytes: Int, to: Int) {
+  set_link(edit memory, at, to)
+  memory[at + tag_offset] = stub_tag
+  memory.store_le16(at + size_offset, u16(bytes))
+}
+
+// The bytes that an object or a stub takes.
+pub fn bytes_of(memory: [u8], at: Int) -> Int {
+  if is_stub(memory, at) {
+    memory.load_le16(at + size_offset)
+  } else {
+    shape_of(memory, at).bytes()
+  }
+}
 
 pub fn is_list(memory: [u8], object: Int) -> Bool { memory[object + tag_offset] == list_tag }
 
@@ -48,7 +78,7 @@ pub fn create(edit memory: [u8], object: Int, shape: Shape) {
   write_header(edit memory, object, shape)
 }
 
-fn write_header(edit memory: [u8], object: Int, shape: Shape) {
+pub fn write_header(edit memory: [u8], object: Int, shape: Shape) {
   memory.store_le16(object, 0)
   match shape {
     :list(list) => {
@@ -70,6 +100,22 @@ pub fn read(memory: [u8], object: Int, index: Size) -> Cell {
 
 pub fn write(edit memory: [u8], object: Int, index: Size, cell: Cell) {
   store_cell(edit memory, cells_start(memory, object) + index * cell_bytes, cell)
+}
+
+// Adds an item to a list, unless it would have to grow.
+pub fn try_push(edit memory: [u8], list: Int, cell: Cell) -> Bool {
+  size = memory.load_le16(list + size_offset)
+  if size == memory.load_le16(list + capacity_offset) { return false }
+  write(edit memory, list, size, cell)
+  memory.store_le16(list + size_offset, size + 1)
+  true
+}
+
+// Removes a list's last item, whose cell becomes spare capacity.
+pub fn pop(edit memory: [u8], list: Int) -> Cell? {
+  last = try memory.load_le16(list + size_offset).checked_sub(1)
+  memory.store_le16(list + size_offset, last)
+  read(memory, list, last)
 }
 
 // Where the cells that may hold references start and end.

@@ -15,3 +15,9 @@ pub fn Shape.bytes(self) -> Int {
     :record(fields) => record_header_bytes + Int(fields) * cell_bytes
   }
 }
+
+// The form that an object has to grow to for a write at this index.
+pub fn Shape.holding(self, index: Size) -> Shape {
+  :list(list) = self else return self
+  :list(ListShape { size: max(list.size, index + 1), capacity: max(list.capacity, index + 1) })
+}

@@ -1,0 +1,67 @@
+// Lists that outgrow their capacity.
+import belt { Heap, Register }
+
+const a = Register(0)
+const b = Register(1)
+const c = Register(2)
+
+// This is too large for any narrower cell.
+const large = 1_000_000
+
+test "items are popped in the opposite order" {
+  var heap = Heap(1000, registers: 3)
+  heap.new_list(a)
+  for n in 0..50 { heap.push(a, :int(n)) }
+  for n in reverse 0..50 {
+    heap.pop(b, a)
+    expect heap.integer(b) == n
+  }
+
+  expect heap.pop(b, a) fails :empty
+  heap.new_record(b, 1)
+  expect heap.push(b, :int(1)) fails :not_a_list
+  expect heap.pop(a, b) fails :not_a_list
+}
+
+test "every reference follows a list that moves to grow" {
+  var heap = Heap(2000, registers: 3)
+  heap.new_list(a)
+  heap.new_record(b, 1)
+  heap.set(b, 0, :from(a))
+  heap.push(a, :from(a))
+  for n in 1..40 {
+    heap.new_record(c, 0)
+    heap.push(a, :int(n))
+  }
+
+  if each(false, true) { heap.collect() }
+  heap.load(c, b, 0)
+  expect heap.is_same(a, c) and heap.get(c, 39) == 39
+  heap.load(c, c, 0)
+  expect heap.is_same(a, c)
+}
+
+test "a list under other objects can grow into the last four bytes" {
+  var heap = Heap(12 + (7 + 20 * 4) + 8 + 4, registers: 3)
+  heap.new_list(a, 20)
+  heap.new_record(b, 1)
+  heap.set(b, 0, :int(large))
+  heap.set(a, 0, :int(large))
+  heap.push(a, :from(b))
+  heap.load(c, a, 20)
+  expect heap.free_bytes() == 0 and heap.is_same(b, c) and heap.get(c, 0) == large
+
+  expect heap.push(a, :int(large)) fails :out_of_memory(4)
+  expect heap.size(a) == 21
+}
+
+test "a popped item isn't kept alive by its old cell" {
+  var heap = Heap(100, registers: 3)
+  heap.new_list(a, spare: 1)
+  heap.new_record(b, 5)
+  heap.push(a, :from(b))
+  heap.pop(b, a)
+  heap.assign(b, :int(0))
+  heap.collect()
+  expect heap.free_bytes() == 100 - 12 - (7 + 4)
+}
