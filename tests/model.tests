@@ -1,0 +1,125 @@
+// A plain version of the heap, with unlimited memory, and the rules about room as README.md gives
+// them. It calls none of the package's code.
+import belt { Number, Problem, Shape }
+
+pub const register_count = 4
+
+pub type Slot = Int where 0 <= it < register_count
+pub type Index = Int where -1 <= it <= 300
+pub type Count = Int where 0 <= it <= 255
+pub type Operand = int(Number) | from(Slot)
+
+// The parts are in the order of the heap's own parameters.
+pub type Step =
+  | new_record(Slot, Count)
+  | new_list(Slot, Count, Count)
+  | assign(Slot, Operand)
+  | load(Slot, Slot, Index)
+  | set(Slot, Index, Operand)
+  | push(Slot, Operand)
+  | pop(Slot, Slot)
+  | collect(Count)
+
+// An object's id is its position in the model's list.
+pub type Item = int(Int) | object(Int)
+pub data Object { is_list: Bool, items: List<Item> }
+pub data Model { registers: List<Item>, objects: List<Object> = [] }
+
+// The form of each object that can be reached, by its id.
+pub type Forms = Map<Int, Shape>
+
+pub fn Model.new() -> Model {
+  Model { registers: List.filled(register_count, Item.int(0)) }
+}
+
+// It checks before it edits, so a failure changes nothing.
+pub fn Model.apply(edit self, step: Step) fails Problem {
+  match step {
+    :new_record(into, fields) => @create(into, false, fields)
+    :new_list(into, size, _) => @create(into, true, size)
+    :assign(into, operand) => @registers[into] = @item(operand)
+    :load(into, object, index) => @registers[into] = @objects[@id_with(object, index)].items[index]
+    :set(object, index, operand) => {
+      (id, item) = (@id_with(object, index), @item(operand))
+      @objects[id].items[index] = item
+    }
+    :push(list, operand) => {
+      (id, item) = (@list_id(list), @item(operand))
+      @objects[id].items.push(item)
+    }
+    :pop(into, list) => {
+      id = @list_id(list)
+      item = @objects[id].items.pop() else fail :empty
+      @registers[into] = item
+    }
+    :collect(_) => {}
+  }
+}
+
+fn Model.create(edit self, into: Slot, is_list: Bool, size: Size) {
+  @registers[into] = :object(@objects.size)
+  @objects.push(Object { is_list, items: List.filled(size, Item.int(0)) })
+}
+
+fn Model.item(self, operand: Operand) -> Item {
+  match operand {
+    :int(number) => :int(number)
+    :from(slot) => @registers[slot]
+  }
+}
+
+pub fn Model.id_in(self, slot: Slot) -> Int? {
+  if @registers[slot] is :object(id) { id } else { none }
+}
+
+fn Model.id_with(self, slot: Slot, index: Int) -> Int fails Problem {
+  id = @id_in(slot) else fail :not_an_object
+  if not 0 <= index < @objects[id].items.size { fail :out_of_range(index) }
+  id
+}
+
+fn Model.list_id(self, slot: Slot) -> Int fails Problem {
+  id = @id_in(slot) else fail :not_an_object
+  if not @objects[id].is_list { fail :not_a_list }
+  id
+}
+
+fn Model.reachable(self) -> Set<Int> {
+  var found = Set<Int>(), waiting = copy @registers
+  while waiting.pop() is some(item) {
+    if item is :object(id) and not found.has(id) {
+      found.add(id)
+      waiting.extend(@objects[id].items)
+    }
+  }
+
+  found
+}
+
+// The bytes that the heap needs for a step. The model is as it is after that step, and the forms
+// are from before it.
+pub fn Model.bytes_needed(self, step: Step, forms: Forms) -> Int {
+  var total = 4 * register_count + if step is :collect(room) { room } else { 0 }
+  for id in @reachable() {
+    form = forms.get(id) else requested_form(step)
+    total += bytes_for(@objects[id], form)
+  }
+
+  total
+}
+
+fn requested_form(step: Step) -> Shape {
+  match step {
+    :new_record(_, fields) => :record(u8(fields))
+    :new_list(_, size, spare) => :list(belt.ListShape { size, capacity: size + spare })
+    else => panic("only a new object has no form yet")
+  }
+}
+
+fn bytes_for(object: Object, form: Shape) -> Int {
+  size = object.items.size
+  match form {
+    :list(list) => 7 + 4 * max(list.capacity, size)
+    :record(_) => 4 + 4 * size
+  }
+}
