@@ -9,12 +9,17 @@ import ./heap/cell { Cell, address_space, reference_to }
 import ./heap/collector { Request }
 import ./heap/growth { Write }
 import ./heap/layout { Span }
+import ./heap/report
 import ./heap/shape { cell_bytes }
+import ./heap/stage { reshaped }
 
 pub type ListShape = shape.ListShape
 
 pub type Number = cell.Number
 pub type Shape = shape.Shape
+pub type Stage = stage.Stage
+pub type Report = report.Report
+pub type Tally = report.Tally
 
 // Names one of a heap's registers, counting from 0. Using one that the heap doesn't have panics.
 pub type Register = distinct u16
@@ -45,7 +50,7 @@ Problem is Shown {
 }
 
 // The memory has a cell for each register, then the objects, and then the free bytes.
-pub type Heap { memory: List<u8>, objects: Span }
+pub type Heap { memory: List<u8>, objects: Span, pub readonly report: Report = Report() }
 
 // Makes a heap whose registers all hold 0. They take four of its bytes each. This is the only call
 // that asks the host for memory.
@@ -64,7 +69,7 @@ pub fn Heap.free_bytes(self) -> Int { @memory.size - @objects.top }
 pub fn Heap.collect(edit self, room: u32 = 0) fails Problem {
   claim never allocates
 
-  @make_room(:room(room))
+  _ = @make_room(:room(room))
 }
 
 // Puts a new record in a register. Its fields are all 0.
@@ -151,13 +156,13 @@ pub fn Heap.pop(edit self, into: Register, list: Register) fails Problem {
 fn Heap.grow_and_write(edit self, object: Register, index: Size, value: Value) fails Problem {
   var write = @write_to(object, index, value)
   if not growth.has_room(@memory, @objects, write) {
-    @make_room(:write(write))
+    _ = @make_room(:write(write))
 
     // The collection has moved the object, and the value too if that's an object.
     write = @write_to(object, index, value)
   }
 
-  address = growth.grow_and_write(edit @memory, edit @objects, write)
+  address = growth.grow_and_write(edit @memory, edit @objects, write, edit @report)
   @set_register(object, reference_to(address))
 }
 
@@ -165,24 +170,30 @@ fn Heap.write_to(self, object: Register, index: Size, value: Value) -> Write fai
   Write { object: @object_in(object) else fail :not_an_object, index, cell: @cell_for(value) }
 }
 
-fn Heap.make_room(edit self, request: Request) fails Problem {
-  collector.collect(edit @memory, edit @objects, request) catch e { fail :out_of_memory(e.missing) }
+fn Heap.make_room(edit self, request: Request) -> Stage fails Problem {
+  collector.collect(edit @memory, edit @objects, request, edit @report) catch e {
+    fail :out_of_memory(e.missing)
+  }
 }
 
 fn Heap.allocate(edit self, into: Register, wanted: Shape) fails Problem {
-  if wanted.bytes() > @free_bytes() {
-    // What the register holds is being replaced, so it shouldn't be kept at the new object's cost.
-    replaced = @register(into)
-    @set_register(into, 0)
-    @make_room(:room(wanted.bytes())) catch problem {
-      @set_register(into, replaced)
-      fail problem
-    }
+  form = if wanted.bytes() <= @free_bytes() { wanted } else { @make_room_for(into, wanted) }
+  @set_register(into, reference_to(@objects.top))
+  layout.create(edit @memory, @objects.top, form)
+  @objects.top += form.bytes()
+}
+
+// Returns the form that there's now room for.
+fn Heap.make_room_for(edit self, into: Register, wanted: Shape) -> Shape fails Problem {
+  // What the register holds is being replaced, so it shouldn't be kept at the new object's cost.
+  replaced = @register(into)
+  @set_register(into, 0)
+  harshest = @make_room(:object(wanted)) catch problem {
+    @set_register(into, replaced)
+    fail problem
   }
 
-  @set_register(into, reference_to(@objects.top))
-  layout.create(edit @memory, @objects.top, wanted)
-  @objects.top += wanted.bytes()
+  reshaped(wanted, harshest)
 }
 
 // The address of the object in a register, which has to have an item or a field at this index.

@@ -13,7 +13,8 @@ fn Trial.take_step(edit self, step: Step) {
   problem = problem_of(() => perform(edit @heap, step))
 
   // It's refused only if it's a mistake or can't be made to fit, and then no byte changes.
-  missing = planned.bytes_needed(step, @forms) - @heap.memory.size
+  needs = Stage.all.map(harshest => planned.bytes_needed(step, @forms, harshest))
+  missing = (needs.min() else panic("there are stages")) - @heap.memory.size
   expect problem == if mistake is none and missing > 0 { :out_of_memory(missing) } else { mistake }
   if problem is not none {
     expect @heap == before
@@ -21,8 +22,27 @@ fn Trial.take_step(edit self, step: Step) {
     return
   }
 
-  @model = planned
-  @forms = compare(@heap, @model)
+  forms = compare(@heap, planned)
+  written = if step is :set(slot, _, _) | :push(slot, _) { planned.id_in(slot) } else { none }
+  used = Stage.all.last_where(kind => @heap.report.of(kind).runs > before.report.of(kind).runs)
+  if used is some(harshest) {
+    // It used the gentlest stage that would do, and left the free bytes that the model expects.
+    // Only an object that grew may have been given more than it needs.
+    expect needs.find_where(bytes => bytes <= @heap.memory.size) == Int(harshest)
+    used_bytes = needs[Int(harshest)] - if step is :collect(room) { room } else { 0 }
+    spare_bytes = @heap.memory.size - used_bytes - @heap.free_bytes()
+    expect if written is none { spare_bytes == 0 } else { 0 <= spare_bytes <= @heap.free_bytes() }
+  }
+
+  // Apart from the object that was written, none grows, and only a harsher stage shrinks one.
+  for id, form in forms {
+    earlier = @forms.get(id) else continue
+    if written == id { continue }
+    expect form.bytes() <= earlier.bytes()
+    if used is none or used == Stage.compact { expect form.bytes() == earlier.bytes() }
+  }
+
+  (@model, @forms) = (planned, forms)
 }
 
 fn problem_of(action: fn() fails Problem) -> Problem? {
@@ -132,7 +152,8 @@ test "a busy script in a small heap agrees with the model" (bytes: Bytes, seed: 
   _ = random_trial(bytes, 400, seed)
 }
 
-test "the busy scripts do run out of room" {
+test "the busy scripts do run out of room, and use and undo every stage" {
   trial = random_trial(200, 3000, seed: 1)
   expect trial.refusals > 20
+  expect Stage.all[1..].all(harsher => trial.heap.report.of(harsher).undone > 0)
 }

@@ -1,47 +1,77 @@
 // A sliding collector that works inside the heap's own bytes.
 //
-// It marks what the registers can reach, and gives up there if that leaves too little room.
-// Otherwise it gives each survivor a new address, updates the references, and slides the survivors
-// down. An object's link is its mark, then its place in the queue of objects to scan, and then its
-// new address, so no structure is too deep to collect.
+// It marks what the registers can reach, and then measures, without changing any object, what each
+// stage would leave. If none is enough, it gives up there. Otherwise it gives each survivor a new
+// address, updates the references, and reshapes the survivors as it slides them down. None gets
+// larger, so none can overwrite one that hasn't moved yet.
+//
+// An object's link is its mark and its place in the queue of objects to scan, and later its new
+// address. So no structure is too deep to collect.
 import ./cell { reference_to }
 import ./growth { Write }
 import ./layout { Span }
-import ./shape { cell_bytes }
+import ./report { Report }
+import ./shape { Shape, cell_bytes }
+import ./stage { Stage, gentlest, reshaped, stage_count }
 
 // No object has either address, since the first register is there.
 const unmarked = 0
 const end_of_queue = 1
 
 // What a collection is for.
-pub type Request = room(Size) | write(Write)
+pub type Request = room(Size) | object(Shape) | write(Write)
 
 pub data NoRoom { missing: Int }
 
-// Makes room for a request, or else fails and leaves every byte as it was. The object that a write
-// is waiting for ends up last, so it needs only the bytes that it grows by, and none for a copy.
-pub fn collect(edit memory: [u8], edit span: Span, request: Request) fails NoRoom {
-  needed = span.bottom + mark(edit memory, span) + requested_bytes(memory, request)
-  if needed > memory.size {
+// Makes room for a request and returns the stage that it took, or else fails and leaves every byte
+// as it was. The object that a write is waiting for ends up last, so it needs only the bytes that
+// it grows by, and none for a copy.
+pub fn collect(edit memory: [u8], edit span: Span, request: Request, edit report: Report) -> Stage
+    fails NoRoom {
+  live_bytes = mark(edit memory, span)
+  stage = choose_stage(edit memory, span, request, live_bytes) catch no_room {
     unmark(edit memory, span)
-    fail NoRoom { missing: needed - memory.size }
+    fail no_room
   }
 
-  growing = if request is :write(write) { some(write.object) } else { none }
-  assign_addresses(edit memory, span, growing)
+  report.count_collection(stage, span.top - span.bottom - live_bytes)
+  if request is :object(shape) { report.count_reshaping(stage, step => reshaped(shape, step)) }
+
+  assign_addresses(edit memory, span, request, stage)
   update_references(edit memory, span)
-  span.top = slide(edit memory, span, growing)
+  span.top = slide(edit memory, span, request, stage, edit report)
+  stage
 }
 
-fn requested_bytes(memory: [u8], request: Request) -> Int {
+fn choose_stage(edit memory: [u8], span: Span, request: Request, live_bytes: Int) -> Stage
+    fails NoRoom {
+  // Most collections stop here, with no need to look at what the objects hold.
+  available = memory.size - span.bottom
+  if live_bytes + requested_bytes(memory, request, :compact) <= available { return :compact }
+
+  var needs = [0; stage_count]
+  for i, stage in Stage.all { needs[i] = requested_bytes(memory, request, stage) }
+  each_survivor(edit memory, span, (edit bytes, object) => {
+    shape = layout.shape_of(bytes, object)
+    for i, stage in Stage.all { needs[i] += reshaped(shape, stage).bytes() }
+  })
+
+  gentlest(needs, available) else fail NoRoom { missing: needs[stage_count - 1] - available }
+}
+
+// What a request needs on top of the survivors. A new object is reshaped just as they are.
+fn requested_bytes(memory: [u8], request: Request, stage: Stage) -> Int {
   match request {
     :room(bytes) => bytes
+    :object(shape) => reshaped(shape, stage).bytes()
     :write(write) => {
-      before = layout.shape_of(memory, write.object)
+      before = reshaped(layout.shape_of(memory, write.object), stage)
       before.holding(write.index).bytes() - before.bytes()
     }
   }
 }
+
+fn Request.grows(self, object: Int) -> Bool { self is :write(write) and write.object == object }
 
 // Marks each object that the registers can reach, and returns the bytes that those take.
 fn mark(edit memory: [u8], span: Span) -> Int {
@@ -78,15 +108,15 @@ fn unmark(edit memory: [u8], span: Span) {
 }
 
 // Sets each survivor's link to where it will go.
-fn assign_addresses(edit memory: [u8], span: Span, growing: Int?) {
+fn assign_addresses(edit memory: [u8], span: Span, request: Request, stage: Stage) {
   var next = span.bottom
   each_survivor(edit memory, span, (edit bytes, object) => {
-    if growing == object { return }
+    if request.grows(object) { return }
     layout.set_link(edit bytes, object, next)
-    next += layout.shape_of(bytes, object).bytes()
+    next += reshaped(layout.shape_of(bytes, object), stage).bytes()
   })
 
-  if growing is some(object) { layout.set_link(edit memory, object, next) }
+  if request is :write(write) { layout.set_link(edit memory, write.object, next) }
 }
 
 fn update_references(edit memory: [u8], span: Span) {
@@ -106,14 +136,21 @@ fn update_cells(edit memory: [u8], start: Int, end: Int) {
 
 // Returns the new top. The growing object slides in its turn, and then changes places with those
 // that came after it.
-fn slide(edit memory: [u8], span: Span, growing: Int?) -> Int {
+fn slide(
+  edit memory: [u8],
+  span: Span,
+  request: Request,
+  stage: Stage,
+  edit report: Report,
+) -> Int {
   var top: Int = span.bottom, growing_at: Int? = none
   each_survivor(edit memory, span, (edit bytes, object) => {
-    if growing == object { growing_at = top }
-    size = layout.shape_of(bytes, object).bytes()
-    bytes.copy_items(object, top, size)
-    layout.set_link(edit bytes, top, unmarked)
-    top += size
+    if request.grows(object) { growing_at = top }
+    before = layout.shape_of(bytes, object)
+    after = reshaped(before, stage)
+    report.count_reshaping(stage, step => reshaped(before, step))
+    layout.shrink(edit bytes, object, top, after)
+    top += after.bytes()
   })
 
   if growing_at is some(at) {

@@ -4,6 +4,7 @@
 // leaves a stub that leads there.
 import ./cell { Cell }
 import ./layout { Span }
+import ./report { Report }
 import ./shape { Shape, cell_bytes }
 
 // An index that's just past the end of a list adds an item.
@@ -15,7 +16,12 @@ pub fn has_room(memory: [u8], span: Span, write: Write) -> Bool {
 }
 
 // Grows the object, makes the write, and returns the object's address. There has to be room.
-pub fn grow_and_write(edit memory: [u8], edit span: Span, write: Write) -> Int {
+pub fn grow_and_write(
+  edit memory: [u8],
+  edit span: Span,
+  write: Write,
+  edit report: Report,
+) -> Int {
   before = layout.shape_of(memory, write.object)
   needed = before.holding(write.index)
   to = destination(span, write.object, before)
@@ -28,6 +34,7 @@ pub fn grow_and_write(edit memory: [u8], edit span: Span, write: Write) -> Int {
 
   layout.write_header(edit memory, to, after)
   layout.write(edit memory, to, write.index, write.cell)
+  report.count_growth(before, after)
   span.top = to + after.bytes()
   to
 }

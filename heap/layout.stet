@@ -13,9 +13,10 @@ const tag_offset = 2
 const size_offset = 3
 const capacity_offset = 5
 
-const record_tag: u8 = 0
-const list_tag: u8 = 4
-const stub_tag: u8 = 0x80
+// The bits of a tag. A record's has none of these.
+const list_bit: u8 = 0x04
+const trimmed_bit: u8 = 0x10
+const stub_bit: u8 = 0x80
 
 // Where the objects are. The registers are below them, and the free bytes are above.
 pub data Span { bottom: Size, top: Size }
@@ -35,11 +36,11 @@ pub fn object_in(memory: [u8], cell: Cell) -> Int? {
   object
 }
 
-pub fn is_stub(memory: [u8], at: Int) -> Bool { memory[at + tag_offset] == stub_tag }
+pub fn is_stub(memory: [u8], at: Int) -> Bool { has_bit(memory, at, stub_bit) }
 
 pub fn leave_stub(edit memory: [u8], at: Int, bytes: Int, to: Int) {
   set_link(edit memory, at, to)
-  memory[at + tag_offset] = stub_tag
+  memory[at + tag_offset] = stub_bit
   memory.store_le16(at + size_offset, u16(bytes))
 }
 
@@ -52,7 +53,9 @@ pub fn bytes_of(memory: [u8], at: Int) -> Int {
   }
 }
 
-pub fn is_list(memory: [u8], object: Int) -> Bool { memory[object + tag_offset] == list_tag }
+pub fn is_list(memory: [u8], object: Int) -> Bool { has_bit(memory, object, list_bit) }
+
+fn has_bit(memory: [u8], at: Int, bit: u8) -> Bool { memory[at + tag_offset] & bit != 0 }
 
 // How many items or fields the object has.
 pub fn size_of(memory: [u8], object: Int) -> Size {
@@ -69,6 +72,7 @@ pub fn shape_of(memory: [u8], object: Int) -> Shape {
   :list(ListShape {
     size: memory.load_le16(object + size_offset),
     capacity: memory.load_le16(object + capacity_offset),
+    is_trimmed: has_bit(memory, object, trimmed_bit),
   })
 }
 
@@ -78,16 +82,22 @@ pub fn create(edit memory: [u8], object: Int, shape: Shape) {
   write_header(edit memory, object, shape)
 }
 
+// Moves an object down, or leaves it where it is, in a form that's no larger.
+pub fn shrink(edit memory: [u8], from: Int, to: Int, after: Shape) {
+  memory.copy_items(from, to, after.bytes())
+  write_header(edit memory, to, after)
+}
+
 pub fn write_header(edit memory: [u8], object: Int, shape: Shape) {
   memory.store_le16(object, 0)
   match shape {
     :list(list) => {
-      memory[object + tag_offset] = list_tag
+      memory[object + tag_offset] = list_bit | if list.is_trimmed { trimmed_bit } else { 0 }
       memory.store_le16(object + size_offset, u16(list.size))
       memory.store_le16(object + capacity_offset, u16(list.capacity))
     }
     :record(fields) => {
-      memory[object + tag_offset] = record_tag
+      memory[object + tag_offset] = 0
       memory[object + size_offset] = fields
     }
   }

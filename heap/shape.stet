@@ -4,8 +4,9 @@ pub const cell_bytes = 4
 pub const record_header_bytes = 4
 pub const list_header_bytes = 7
 
-// A list has cells for `capacity` items, of which the first `size` are in use.
-pub data ListShape { size: Size, capacity: Size } where size <= capacity
+// A list has cells for `capacity` items, of which the first `size` are in use. It counts as trimmed
+// from when it loses its spare capacity until it gets more.
+pub data ListShape { size: Size, capacity: Size, is_trimmed: Bool = false } where size <= capacity
 
 pub type Shape = list(ListShape) | record(u8)
 
@@ -19,5 +20,9 @@ pub fn Shape.bytes(self) -> Int {
 // The form that an object has to grow to for a write at this index.
 pub fn Shape.holding(self, index: Size) -> Shape {
   :list(list) = self else return self
-  :list(ListShape { size: max(list.size, index + 1), capacity: max(list.capacity, index + 1) })
+  :list(ListShape {
+    size: max(list.size, index + 1),
+    capacity: max(list.capacity, index + 1),
+    is_trimmed: list.is_trimmed and index < list.capacity,
+  })
 }

@@ -1,6 +1,6 @@
 // A plain version of the heap, with unlimited memory, and the rules about room as README.md gives
 // them. It calls none of the package's code.
-import belt { Number, Problem, Shape }
+import belt { Number, Problem, Shape, Stage }
 
 pub const register_count = 4
 
@@ -96,13 +96,13 @@ fn Model.reachable(self) -> Set<Int> {
   found
 }
 
-// The bytes that the heap needs for a step. The model is as it is after that step, and the forms
-// are from before it.
-pub fn Model.bytes_needed(self, step: Step, forms: Forms) -> Int {
+// The bytes that the heap needs for a step, after a collection at this stage. The model is as it is
+// after that step, and the forms are from before it.
+pub fn Model.bytes_needed(self, step: Step, forms: Forms, stage: Stage) -> Int {
   var total = 4 * register_count + if step is :collect(room) { room } else { 0 }
   for id in @reachable() {
     form = forms.get(id) else requested_form(step)
-    total += bytes_for(@objects[id], form)
+    total += bytes_for(@objects[id], form, stage)
   }
 
   total
@@ -116,10 +116,10 @@ fn requested_form(step: Step) -> Shape {
   }
 }
 
-fn bytes_for(object: Object, form: Shape) -> Int {
+fn bytes_for(object: Object, form: Shape, stage: Stage) -> Int {
   size = object.items.size
   match form {
-    :list(list) => 7 + 4 * max(list.capacity, size)
+    :list(list) => 7 + 4 * if stage == :compact { max(list.capacity, size) } else { size }
     :record(_) => 4 + 4 * size
   }
 }

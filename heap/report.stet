@@ -1,0 +1,58 @@
+// What each stage has saved, and how often writes have undone it.
+import ./shape { Shape }
+import ./stage { Stage, stage_count }
+
+pub data Tally {
+  runs: Int = 0,  // The collections that included this stage.
+  reshaped: Int = 0,
+  bytes_saved: Int = 0,  // This is a running total, from which nothing is taken when it's undone.
+  undone: Int = 0,
+}
+
+pub type Report { tallies: [Tally; stage_count] }
+
+Report is Equal
+
+pub fn Report.new() -> Report { Report { tallies: [Tally {}; stage_count] } }
+
+pub fn Report.of(self, stage: Stage) -> Tally { @tallies[Int(stage)] }
+
+Report is Shown {
+  fn text(self) -> Text {
+    var table_text = row("stage", ["runs", "reshaped", "bytes saved", "undone"])
+    for stage in Stage.all {
+      Tally { runs, reshaped, bytes_saved, undone } = @of(stage)
+      numbers = [runs, reshaped, bytes_saved, undone].map(number => number.with_commas())
+      table_text.add("\n{row(stage.name, numbers)}")
+    }
+
+    table_text
+  }
+}
+
+fn row(title: Str, columns: [Text]) -> Text {
+  "{title.pad_end(7)} {columns.map(column => column.pad_start(12)).join(" ")}"
+}
+
+// Compaction is credited with the garbage that it frees.
+internal fn Report.count_collection(edit self, harshest: Stage, garbage_bytes: Int) {
+  for edit tally in @tallies[..=Int(harshest)] { tally.runs += 1 }
+  @tallies[Int(Stage.compact)].bytes_saved += garbage_bytes
+}
+
+// Credits each stage with what it saves on an object, beyond what the gentler ones do.
+internal fn Report.count_reshaping(edit self, harshest: Stage, form_after: fn(Stage) -> Shape) {
+  for index in 1..=Int(harshest) {
+    (before, after) = (form_after(Stage.all[index - 1]), form_after(Stage.all[index]))
+    if after != before {
+      @tallies[index].reshaped += 1
+      @tallies[index].bytes_saved += before.bytes() - after.bytes()
+    }
+  }
+}
+
+internal fn Report.count_growth(edit self, before: Shape, after: Shape) {
+  if before is :list(was) and after is :list(now) {
+    if was.is_trimmed and not now.is_trimmed { @tallies[Int(Stage.trim)].undone += 1 }
+  }
+}
