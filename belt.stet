@@ -5,13 +5,15 @@
 
 pub module
 
-import ./heap/cell { Cell, address_space, reference_to }
+import ./heap/cell { Cell, address_space, full_width, reference_to }
 import ./heap/collector { Request }
 import ./heap/growth { Write }
 import ./heap/layout { Span }
 import ./heap/report
-import ./heap/shape { cell_bytes }
-import ./heap/stage { reshaped }
+import ./heap/shape
+import ./heap/stage { reshaped_new }
+
+pub type Width = cell.Width
 
 pub type ListShape = shape.ListShape
 
@@ -55,9 +57,9 @@ pub type Heap { memory: List<u8>, objects: Span, pub readonly report: Report = R
 // Makes a heap whose registers all hold 0. They take four of its bytes each. This is the only call
 // that asks the host for memory.
 pub fn Heap.new(bytes: Size, registers: Size) -> Heap {
-  require registers >= 1, registers * cell_bytes <= bytes <= address_space
+  require registers >= 1, registers * full_width <= bytes <= address_space
 
-  bottom = registers * cell_bytes
+  bottom = registers * full_width
   Heap { memory: List.filled(bytes, u8(0)), objects: Span { bottom, top: bottom } }
 }
 
@@ -124,13 +126,15 @@ pub fn Heap.load(edit self, into: Register, object: Register, index: Int) fails 
   @set_register(into, layout.read(@memory, @object_with(object, index), index))
 }
 
-// Writes an item or a field.
+// Writes an item or a field. The object widens first if its form can't hold the value.
 pub fn Heap.set(edit self, object: Register, index: Int, value: Value) fails Problem {
   claim never allocates
 
   address = @object_with(object, index)
   cell = @cell_for(value)
-  layout.write(edit @memory, address, index, cell)
+  if not layout.try_write(edit @memory, address, index, cell) {
+    @grow_and_write(object, index, value)
+  }
 }
 
 // Adds an item to the end of a list.
@@ -193,7 +197,7 @@ fn Heap.make_room_for(edit self, into: Register, wanted: Shape) -> Shape fails P
     fail problem
   }
 
-  reshaped(wanted, harshest)
+  reshaped_new(wanted, harshest)
 }
 
 // The address of the object in a register, which has to have an item or a field at this index.
@@ -230,7 +234,7 @@ fn Heap.set_register(edit self, register: Register, cell: Cell) {
 }
 
 fn Heap.address_of(self, register: Register) -> Int {
-  at = Int(register) * cell_bytes
+  at = Int(register) * full_width
   if at >= @objects.bottom { panic("the heap has no such register") }
   at
 }

@@ -7,16 +7,19 @@
 //
 // An object's link is its mark and its place in the queue of objects to scan, and later its new
 // address. So no structure is too deep to collect.
-import ./cell { reference_to }
+import ./cell { full_width, reference_to, width_for }
 import ./growth { Write }
 import ./layout { Span }
 import ./report { Report }
-import ./shape { Shape, cell_bytes }
-import ./stage { Stage, gentlest, reshaped, stage_count }
+import ./reshape
+import ./shape { Shape }
+import ./stage { Contents, Stage, gentlest, reshaped, reshaped_new, stage_count }
 
 // No object has either address, since the first register is there.
 const unmarked = 0
 const end_of_queue = 1
+
+const harshest = Stage.all[stage_count - 1]
 
 // What a collection is for.
 pub type Request = room(Size) | object(Shape) | write(Write)
@@ -35,7 +38,9 @@ pub fn collect(edit memory: [u8], edit span: Span, request: Request, edit report
   }
 
   report.count_collection(stage, span.top - span.bottom - live_bytes)
-  if request is :object(shape) { report.count_reshaping(stage, step => reshaped(shape, step)) }
+  if request is :object(shape) {
+    report.count_reshaping(stage, step => reshaped_new(shape, step))
+  }
 
   assign_addresses(edit memory, span, request, stage)
   update_references(edit memory, span)
@@ -53,21 +58,52 @@ fn choose_stage(edit memory: [u8], span: Span, request: Request, live_bytes: Int
   for i, stage in Stage.all { needs[i] = requested_bytes(memory, request, stage) }
   each_survivor(edit memory, span, (edit bytes, object) => {
     shape = layout.shape_of(bytes, object)
-    for i, stage in Stage.all { needs[i] += reshaped(shape, stage).bytes() }
+    contents = contents_of(bytes, object, shape, request, harshest)
+    for i, stage in Stage.all { needs[i] += reshaped(shape, contents, stage).bytes() }
   })
 
-  gentlest(needs, available) else fail NoRoom { missing: needs[stage_count - 1] - available }
+  gentlest(needs, available) else fail NoRoom { missing: needs[Int(harshest)] - available }
 }
 
 // What a request needs on top of the survivors. A new object is reshaped just as they are.
 fn requested_bytes(memory: [u8], request: Request, stage: Stage) -> Int {
   match request {
     :room(bytes) => bytes
-    :object(shape) => reshaped(shape, stage).bytes()
+    :object(shape) => reshaped_new(shape, stage).bytes()
     :write(write) => {
-      before = reshaped(layout.shape_of(memory, write.object), stage)
-      before.holding(write.index).bytes() - before.bytes()
+      before = form_after(memory, write.object, request, stage)
+      before.holding(write.index, write.cell).bytes() - before.bytes()
     }
+  }
+}
+
+fn form_after(memory: [u8], object: Int, request: Request, stage: Stage) -> Shape {
+  shape = layout.shape_of(memory, object)
+  reshaped(shape, contents_of(memory, object, shape, request, stage), stage)
+}
+
+// Looks only at what this stage and the gentler ones need to know.
+fn contents_of(
+  memory: [u8],
+  object: Int,
+  shape: Shape,
+  request: Request,
+  stage: Stage,
+) -> Contents {
+  match shape {
+    :list(list) if stage.includes(:narrow) => {
+      width = reshape.narrowest_width(memory, object, list)
+
+      // A list isn't narrowed just to be widened by the write that's waiting, or to save nothing.
+      if request is :write(write) and write.object == object {
+        Contents { width: max(width, width_for(write.cell)) }
+      } else if list.size > 0 {
+        Contents { width }
+      } else {
+        Contents {}
+      }
+    }
+    else => Contents {}
   }
 }
 
@@ -90,7 +126,7 @@ fn mark(edit memory: [u8], span: Span) -> Int {
 // front.
 fn mark_cells(edit memory: [u8], start: Int, end: Int, queue: Int) -> Int {
   var front = queue
-  for at in start..end by cell_bytes {
+  for at in start..end by full_width {
     object = layout.object_in(memory, layout.load_cell(memory, at)) else continue
     if layout.link(memory, object) == unmarked {
       layout.set_link(edit memory, object, front)
@@ -113,7 +149,7 @@ fn assign_addresses(edit memory: [u8], span: Span, request: Request, stage: Stag
   each_survivor(edit memory, span, (edit bytes, object) => {
     if request.grows(object) { return }
     layout.set_link(edit bytes, object, next)
-    next += reshaped(layout.shape_of(bytes, object), stage).bytes()
+    next += form_after(bytes, object, request, stage).bytes()
   })
 
   if request is :write(write) { layout.set_link(edit memory, write.object, next) }
@@ -128,7 +164,7 @@ fn update_references(edit memory: [u8], span: Span) {
 }
 
 fn update_cells(edit memory: [u8], start: Int, end: Int) {
-  for at in start..end by cell_bytes {
+  for at in start..end by full_width {
     object = layout.object_in(memory, layout.load_cell(memory, at)) else continue
     layout.store_cell(edit memory, at, reference_to(layout.link(memory, object)))
   }
@@ -147,9 +183,10 @@ fn slide(
   each_survivor(edit memory, span, (edit bytes, object) => {
     if request.grows(object) { growing_at = top }
     before = layout.shape_of(bytes, object)
-    after = reshaped(before, stage)
-    report.count_reshaping(stage, step => reshaped(before, step))
-    layout.shrink(edit bytes, object, top, after)
+    contents = contents_of(bytes, object, before, request, stage)
+    after = reshaped(before, contents, stage)
+    report.count_reshaping(stage, step => reshaped(before, contents, step))
+    reshape.shrink(edit bytes, object, top, before, after)
     top += after.bytes()
   })
 

@@ -6,24 +6,38 @@
 //
 // An object's link is the collector's, and is 0 between collections. A stub is what an object
 // leaves when it moves to grow. Its link leads to the object, perhaps through later stubs.
-import ./cell { Cell, address_in }
-import ./shape { ListShape, Shape, cell_bytes, list_header_bytes, record_header_bytes }
+import ./cell { Cell, Width, address_in, full_width, width_for }
+import ./shape { ListShape, Shape, list_header_bytes, record_header_bytes }
 
 const tag_offset = 2
 const size_offset = 3
 const capacity_offset = 5
 
-// The bits of a tag. A record's has none of these.
-const list_bit: u8 = 0x04
+// The bits of a tag. A list's has the width of its cells, and a record's has none of these.
+const width_bits: u8 = 0x07
 const trimmed_bit: u8 = 0x10
 const stub_bit: u8 = 0x80
 
 // Where the objects are. The registers are below them, and the free bytes are above.
 pub data Span { bottom: Size, top: Size }
 
-pub fn load_cell(memory: [u8], at: Int) -> Cell { i32.wrap(memory.load_le32(at)) }
+pub fn load_cell(memory: [u8], at: Int, width: Width = full_width) -> Cell {
+  match width {
+    1 => i8.wrap(memory[at])
+    2 => i16.wrap(memory.load_le16(at))
+    else => i32.wrap(memory.load_le32(at))
+  }
+}
 
-pub fn store_cell(edit memory: [u8], at: Int, cell: Cell) { memory.store_le32(at, u32.wrap(cell)) }
+pub fn store_cell(edit memory: [u8], at: Int, cell: Cell, width: Width = full_width) {
+  claim if width_for(cell) <= width { load_cell(memory, at, width) == cell }
+
+  match width {
+    1 => memory[at] = u8.wrap(cell)
+    2 => memory.store_le16(at, u16.wrap(cell))
+    else => memory.store_le32(at, u32.wrap(cell))
+  }
+}
 
 pub fn link(memory: [u8], object: Int) -> Int { memory.load_le16(object) }
 
@@ -53,7 +67,9 @@ pub fn bytes_of(memory: [u8], at: Int) -> Int {
   }
 }
 
-pub fn is_list(memory: [u8], object: Int) -> Bool { has_bit(memory, object, list_bit) }
+pub fn is_list(memory: [u8], object: Int) -> Bool { has_bit(memory, object, width_bits) }
+
+fn width_of(memory: [u8], list: Int) -> Width { memory[list + tag_offset] & width_bits }
 
 fn has_bit(memory: [u8], at: Int, bit: u8) -> Bool { memory[at + tag_offset] & bit != 0 }
 
@@ -72,6 +88,7 @@ pub fn shape_of(memory: [u8], object: Int) -> Shape {
   :list(ListShape {
     size: memory.load_le16(object + size_offset),
     capacity: memory.load_le16(object + capacity_offset),
+    width: width_of(memory, object),
     is_trimmed: has_bit(memory, object, trimmed_bit),
   })
 }
@@ -82,17 +99,11 @@ pub fn create(edit memory: [u8], object: Int, shape: Shape) {
   write_header(edit memory, object, shape)
 }
 
-// Moves an object down, or leaves it where it is, in a form that's no larger.
-pub fn shrink(edit memory: [u8], from: Int, to: Int, after: Shape) {
-  memory.copy_items(from, to, after.bytes())
-  write_header(edit memory, to, after)
-}
-
 pub fn write_header(edit memory: [u8], object: Int, shape: Shape) {
   memory.store_le16(object, 0)
   match shape {
     :list(list) => {
-      memory[object + tag_offset] = list_bit | if list.is_trimmed { trimmed_bit } else { 0 }
+      memory[object + tag_offset] = u8(list.width) | if list.is_trimmed { trimmed_bit } else { 0 }
       memory.store_le16(object + size_offset, u16(list.size))
       memory.store_le16(object + capacity_offset, u16(list.capacity))
     }
@@ -105,18 +116,32 @@ pub fn write_header(edit memory: [u8], object: Int, shape: Shape) {
 
 // The caller has checked the index against the object's size.
 pub fn read(memory: [u8], object: Int, index: Size) -> Cell {
-  load_cell(memory, cells_start(memory, object) + index * cell_bytes)
+  if is_list(memory, object) {
+    width = width_of(memory, object)
+    load_cell(memory, item_at(object, index, width), width)
+  } else {
+    load_cell(memory, field_at(object, index))
+  }
 }
 
-pub fn write(edit memory: [u8], object: Int, index: Size, cell: Cell) {
-  store_cell(edit memory, cells_start(memory, object) + index * cell_bytes, cell)
+// Writes an item or a field, unless the object would have to widen.
+pub fn try_write(edit memory: [u8], object: Int, index: Size, cell: Cell) -> Bool {
+  if is_list(memory, object) {
+    width = width_of(memory, object)
+    if width != full_width and width_for(cell) > width { return false }
+    store_cell(edit memory, item_at(object, index, width), cell, width)
+  } else {
+    store_cell(edit memory, field_at(object, index), cell)
+  }
+
+  true
 }
 
-// Adds an item to a list, unless it would have to grow.
+// Adds an item to a list, unless it would have to grow or widen.
 pub fn try_push(edit memory: [u8], list: Int, cell: Cell) -> Bool {
   size = memory.load_le16(list + size_offset)
   if size == memory.load_le16(list + capacity_offset) { return false }
-  write(edit memory, list, size, cell)
+  if not try_write(edit memory, list, size, cell) { return false }
   memory.store_le16(list + size_offset, size + 1)
   true
 }
@@ -128,12 +153,18 @@ pub fn pop(edit memory: [u8], list: Int) -> Cell? {
   read(memory, list, last)
 }
 
-// Where the cells that may hold references start and end.
+// Where the cells that may hold references start and end. A narrow cell can't hold one.
 pub fn reference_cells(memory: [u8], object: Int) -> (Int, Int) {
-  start = cells_start(memory, object)
-  (start, start + size_of(memory, object) * cell_bytes)
+  size = size_of(memory, object)
+  if not is_list(memory, object) { return (field_at(object, 0), field_at(object, size)) }
+  count = if width_of(memory, object) == full_width { size } else { 0 }
+  (item_at(object, 0, full_width), item_at(object, count, full_width))
 }
 
-fn cells_start(memory: [u8], object: Int) -> Int {
-  object + if is_list(memory, object) { list_header_bytes } else { record_header_bytes }
+pub fn item_at(list: Int, index: Int, width: Width) -> Int {
+  list + list_header_bytes + index * width
+}
+
+pub fn field_at(record: Int, index: Int) -> Int {
+  record + record_header_bytes + index * full_width
 }

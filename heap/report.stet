@@ -54,5 +54,6 @@ internal fn Report.count_reshaping(edit self, harshest: Stage, form_after: fn(St
 internal fn Report.count_growth(edit self, before: Shape, after: Shape) {
   if before is :list(was) and after is :list(now) {
     if was.is_trimmed and not now.is_trimmed { @tallies[Int(Stage.trim)].undone += 1 }
+    if was.width < now.width { @tallies[Int(Stage.narrow)].undone += 1 }
   }
 }

@@ -1,10 +1,16 @@
 // The stages of a collection, what each does to an object's form, and which one is used.
+import ./cell { Width, full_width }
 import ./shape { ListShape, Shape }
 
 // From gentlest to harshest. Each one includes those before it.
-pub type Stage = compact | trim
+pub type Stage = compact | trim | narrow
 
 pub const stage_count = Stage.all.size
+
+pub fn Stage.includes(self, gentler: Stage) -> Bool { Int(self) >= Int(gentler) }
+
+// What the collector has learned about an object. The default lets nothing be taken away.
+pub data Contents { width: Width = full_width }
 
 // The gentlest stage that leaves enough room, given the bytes that the heap needs after each.
 pub fn gentlest(needs: [Int; stage_count], available: Int) -> Stage? {
@@ -17,13 +23,23 @@ pub fn gentlest(needs: [Int; stage_count], available: Int) -> Stage? {
 }
 
 // The form that a collection at this stage leaves an object in.
-pub fn reshaped(shape: Shape, stage: Stage) -> Shape {
+pub fn reshaped(shape: Shape, contents: Contents, stage: Stage) -> Shape {
   claim result.bytes() <= shape.bytes()
   claim if stage == :compact { result == shape }
 
   match shape {
-    :list(list) if stage != :compact and list.size < list.capacity =>
-      :list(ListShape { ..list, capacity: list.size, is_trimmed: true })
+    :list(list) if stage.includes(:trim) => :list(ListShape {
+      size: list.size,
+      capacity: list.size,
+      width: if stage.includes(:narrow) { min(list.width, contents.width) } else { list.width },
+      is_trimmed: list.is_trimmed or list.size < list.capacity,
+    })
     else => shape
   }
+}
+
+// The form that a new object, which holds only zeros, starts in after such a collection.
+pub fn reshaped_new(shape: Shape, stage: Stage) -> Shape {
+  is_empty = shape is :list(list) and list.size == 0
+  reshaped(shape, if is_empty { Contents {} } else { Contents { width: 1 } }, stage)
 }

@@ -119,7 +119,20 @@ fn requested_form(step: Step) -> Shape {
 fn bytes_for(object: Object, form: Shape, stage: Stage) -> Int {
   size = object.items.size
   match form {
-    :list(list) => 7 + 4 * if stage == :compact { max(list.capacity, size) } else { size }
+    :list(list) => {
+      needed = object.items.map(item => width_of(item)).max() else 1
+      match stage {
+        :compact => 7 + max(list.width, needed) * max(list.capacity, size)
+        :trim => 7 + max(list.width, needed) * size
+        :narrow => 7 + needed * size
+      }
+    }
     :record(_) => 4 + 4 * size
   }
+}
+
+fn width_of(item: Item) -> Int {
+  :int(number) = item else return 4
+  [1, 2, 4].first_where(width => -(1 << (8 * width - 1)) <= number < 1 << (8 * width - 1))
+    else panic("a number has 32 bits")
 }
