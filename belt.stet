@@ -13,6 +13,8 @@ import ./heap/report
 import ./heap/shape
 import ./heap/stage { reshaped_new }
 
+pub type PackedShape = shape.PackedShape
+
 pub type Width = cell.Width
 
 pub type ListShape = shape.ListShape

@@ -1,6 +1,6 @@
 // Runs scripts on both the heap and tests/model.tests, and checks the rules after every step.
 import random
-import ./tests/model { Forms, Item, Model, Operand, Slot, Step, register_count }
+import ./tests/model { Forms, Item, Model, Operand, Slot, Step, record_bytes, register_count }
 
 type Trial { heap: Heap, model: Model, forms: Forms = Map(), refusals: Int = 0 }
 
@@ -22,9 +22,10 @@ fn Trial.take_step(edit self, step: Step) {
     return
   }
 
-  forms = compare(@heap, planned)
   written = if step is :set(slot, _, _) | :push(slot, _) { planned.id_in(slot) } else { none }
   used = Stage.all.last_where(kind => @heap.report.of(kind).runs > before.report.of(kind).runs)
+  if used == Stage.pack { planned.pack_idle_records() }
+  forms = compare(@heap, planned)
   if used is some(harshest) {
     // It used the gentlest stage that would do, and left the free bytes that the model expects.
     // Only an object that grew may have been given more than it needs.
@@ -94,6 +95,7 @@ fn compare(heap: Heap, model: Model) -> Forms {
     object = model.objects[id]
     expect layout.is_list(heap.memory, address) == object.is_list
     expect layout.size_of(heap.memory, address) == object.items.size
+    expect object.is_list or forms[id].bytes() == record_bytes(object.items.size, object.left_out)
     for index, inner in object.items {
       waiting.push((layout.read(heap.memory, address, index), inner))
     }
@@ -108,28 +110,33 @@ const edges: List<Number> = [
   127, 128, -128, -129, 32_767, 32_768, -32_768, -32_769, 2_147_483_647, -2_147_418_112,
 ]
 
-// Most of these steps are valid and keep data alive, so that the heap stays nearly full.
+// Most of these steps are valid, and many of them use the list in the first register. It keeps
+// other objects alive and idle, and hands them back later, so the heap stays nearly full.
 fn random_step(edit rng: random.Rng, model: Model) -> Step {
-  (slot, other) = (rng.below(register_count), rng.below(register_count))
+  // A heap that stayed full would do little but refuse, so now and then the list starts again.
+  if model.id_in(0) is none or rng.below(300) == 0 { return :new_list(0, 0, 0) }
+  (into, other) = (1 + rng.below(register_count - 1), rng.below(register_count))
+  action = rng.below(40)
+  uses_list = rng.below(10) < if action is 17..=28 { 1 } else { 7 }
+  slot = if uses_list { 0 } else { 1 + rng.below(register_count - 1) }
   size = if model.id_in(slot) is some(id) { model.objects[id].items.size } else { 0 }
   index = rng.below(min(size, 300) + 1)
-  count = rng.below(if rng.below(10) == 0 { 256 } else { 12 })
-  operand: Operand = match rng.below(10) {
-    0..=2 => :from(other)
-    3 => :int(edges[rng.below(edges.size)])
-    4..=5 => :int(0)
+  count = rng.below(if rng.below(20) == 0 { 256 } else { 14 })
+  operand: Operand = match rng.below(12) {
+    _ if slot == 0 => :from(into)
+    0 => :from(other)
+    1 => :int(edges[rng.below(edges.size)])
+    2..=4 => :int(0)
     else => :int(rng.below(100))
   }
 
-  // The first register is seldom replaced.
-  into = if rng.below(30) == 0 { 0 } else { 1 + rng.below(register_count - 1) }
-  match rng.below(40) {
-    0..=3 => :new_record(into, count)
-    4..=6 => :new_list(into, count, rng.below(6))
-    7 => :assign(into, operand)
-    8..=13 => :load(into, slot, index)
-    14..=26 => :set(slot, index, operand)
-    27..=36 => :push(slot, operand)
+  match action {
+    0..=4 => :new_record(into, count)
+    5..=7 => :new_list(into, count, rng.below(6))
+    8 => :assign(into, operand)
+    9..=16 => :load(into, slot, index)
+    17..=28 => :set(slot, index, operand)
+    29..=36 => :push(slot, operand)
     37..=38 => :pop(into, slot)
     else => :collect(count)
   }
@@ -153,7 +160,7 @@ test "a busy script in a small heap agrees with the model" (bytes: Bytes, seed: 
 }
 
 test "the busy scripts do run out of room, and use and undo every stage" {
-  trial = random_trial(200, 3000, seed: 1)
+  trial = random_trial(each(300, 600), 10_000, seed: each(u32(1), 2))
   expect trial.refusals > 20
-  expect Stage.all[1..].all(harsher => trial.heap.report.of(harsher).undone > 0)
+  expect Stage.all[1..].all(harsher => trial.heap.report.of(harsher).undone >= 10)
 }

@@ -54,6 +54,7 @@ fn choose_stage(edit memory: [u8], span: Span, request: Request, live_bytes: Int
   available = memory.size - span.bottom
   if live_bytes + requested_bytes(memory, request, :compact) <= available { return :compact }
 
+  flag_held_objects(edit memory, span, true)
   var needs = [0; stage_count]
   for i, stage in Stage.all { needs[i] = requested_bytes(memory, request, stage) }
   each_survivor(edit memory, span, (edit bytes, object) => {
@@ -103,6 +104,11 @@ fn contents_of(
         Contents {}
       }
     }
+    :record(_) | :packed(_)
+      if stage.includes(:pack) and not layout.is_held(memory, object) => Contents {
+        nonzero_fields: reshape.count_nonzero_fields(memory, object, shape),
+        is_idle: true,
+      }
     else => Contents {}
   }
 }
@@ -114,8 +120,9 @@ fn mark(edit memory: [u8], span: Span) -> Int {
   var next = mark_cells(edit memory, 0, span.bottom, end_of_queue), live_bytes = 0
   while next != end_of_queue {
     object = next
-    live_bytes += layout.shape_of(memory, object).bytes()
-    (start, end) = layout.reference_cells(memory, object)
+    shape = layout.shape_of(memory, object)
+    live_bytes += shape.bytes()
+    (start, end) = layout.reference_cells(object, shape)
     next = mark_cells(edit memory, start, end, layout.link(memory, object))
   }
 
@@ -137,7 +144,16 @@ fn mark_cells(edit memory: [u8], start: Int, end: Int, queue: Int) -> Int {
   front
 }
 
+// An object that a register holds is in use, and any other is idle. Sliding clears the flags.
+fn flag_held_objects(edit memory: [u8], span: Span, held: Bool) {
+  for at in 0..span.bottom by full_width {
+    object = layout.object_in(memory, layout.load_cell(memory, at)) else continue
+    layout.set_held(edit memory, object, held)
+  }
+}
+
 fn unmark(edit memory: [u8], span: Span) {
+  flag_held_objects(edit memory, span, false)
   each_survivor(edit memory, span, (edit bytes, object) => {
     layout.set_link(edit bytes, object, unmarked)
   })
@@ -158,7 +174,7 @@ fn assign_addresses(edit memory: [u8], span: Span, request: Request, stage: Stag
 fn update_references(edit memory: [u8], span: Span) {
   update_cells(edit memory, 0, span.bottom)
   each_survivor(edit memory, span, (edit bytes, object) => {
-    (start, end) = layout.reference_cells(bytes, object)
+    (start, end) = layout.reference_cells(object, layout.shape_of(bytes, object))
     update_cells(edit bytes, start, end)
   })
 }

@@ -2,20 +2,25 @@
 //
 //   list     link:2  tag:1  size:2  capacity:2  a cell for each item of its capacity
 //   record   link:2  tag:1  fields:1            a cell for each field
+//   packed   link:2  tag:1  fields:1            a bit for each field, and a cell for each set bit
 //   stub     link:2  tag:1  bytes:2             the rest of those bytes, unused
 //
 // An object's link is the collector's, and is 0 between collections. A stub is what an object
 // leaves when it moves to grow. Its link leads to the object, perhaps through later stubs.
 import ./cell { Cell, Width, address_in, full_width, width_for }
-import ./shape { ListShape, Shape, list_header_bytes, record_header_bytes }
+import ./shape {
+  ListShape, PackedShape, Shape, bitmap_bytes, list_header_bytes, record_header_bytes,
+}
 
 const tag_offset = 2
 const size_offset = 3
 const capacity_offset = 5
 
-// The bits of a tag. A list's has the width of its cells, and a record's has none of these.
+// The bits of a tag. A list's has the width of its cells, and a record's has none.
 const width_bits: u8 = 0x07
+const packed_bit: u8 = 0x08
 const trimmed_bit: u8 = 0x10
+const held_bit: u8 = 0x20  // During a collection, this says that a register holds the object.
 const stub_bit: u8 = 0x80
 
 // Where the objects are. The registers are below them, and the free bytes are above.
@@ -71,6 +76,15 @@ pub fn is_list(memory: [u8], object: Int) -> Bool { has_bit(memory, object, widt
 
 fn width_of(memory: [u8], list: Int) -> Width { memory[list + tag_offset] & width_bits }
 
+fn is_packed(memory: [u8], object: Int) -> Bool { has_bit(memory, object, packed_bit) }
+
+pub fn is_held(memory: [u8], object: Int) -> Bool { has_bit(memory, object, held_bit) }
+
+pub fn set_held(edit memory: [u8], object: Int, held: Bool) {
+  others = memory[object + tag_offset] & ~held_bit
+  memory[object + tag_offset] = if held { others | held_bit } else { others }
+}
+
 fn has_bit(memory: [u8], at: Int, bit: u8) -> Bool { memory[at + tag_offset] & bit != 0 }
 
 // How many items or fields the object has.
@@ -83,7 +97,11 @@ pub fn size_of(memory: [u8], object: Int) -> Size {
 }
 
 pub fn shape_of(memory: [u8], object: Int) -> Shape {
-  if not is_list(memory, object) { return :record(memory[object + size_offset]) }
+  if not is_list(memory, object) {
+    fields = memory[object + size_offset]
+    if not is_packed(memory, object) { return :record(fields) }
+    return :packed(PackedShape { fields, stored: u8(stored_before(memory, object, fields)) })
+  }
 
   :list(ListShape {
     size: memory.load_le16(object + size_offset),
@@ -111,6 +129,10 @@ pub fn write_header(edit memory: [u8], object: Int, shape: Shape) {
       memory[object + tag_offset] = 0
       memory[object + size_offset] = fields
     }
+    :packed(packed) => {
+      memory[object + tag_offset] = packed_bit
+      memory[object + size_offset] = packed.fields
+    }
   }
 }
 
@@ -119,6 +141,8 @@ pub fn read(memory: [u8], object: Int, index: Size) -> Cell {
   if is_list(memory, object) {
     width = width_of(memory, object)
     load_cell(memory, item_at(object, index, width), width)
+  } else if is_packed(memory, object) {
+    if stored_field_at(memory, object, index) is some(at) { load_cell(memory, at) } else { 0 }
   } else {
     load_cell(memory, field_at(object, index))
   }
@@ -130,6 +154,9 @@ pub fn try_write(edit memory: [u8], object: Int, index: Size, cell: Cell) -> Boo
     width = width_of(memory, object)
     if width != full_width and width_for(cell) > width { return false }
     store_cell(edit memory, item_at(object, index, width), cell, width)
+  } else if is_packed(memory, object) {
+    at = stored_field_at(memory, object, index) else return cell == 0
+    store_cell(edit memory, at, cell)
   } else {
     store_cell(edit memory, field_at(object, index), cell)
   }
@@ -154,11 +181,15 @@ pub fn pop(edit memory: [u8], list: Int) -> Cell? {
 }
 
 // Where the cells that may hold references start and end. A narrow cell can't hold one.
-pub fn reference_cells(memory: [u8], object: Int) -> (Int, Int) {
-  size = size_of(memory, object)
-  if not is_list(memory, object) { return (field_at(object, 0), field_at(object, size)) }
-  count = if width_of(memory, object) == full_width { size } else { 0 }
-  (item_at(object, 0, full_width), item_at(object, count, full_width))
+pub fn reference_cells(object: Int, shape: Shape) -> (Int, Int) {
+  (start, count) = match shape {
+    :list(list) =>
+      (object + list_header_bytes, if list.width == full_width { list.size } else { 0 })
+    :record(fields) => (object + record_header_bytes, Size(fields))
+    :packed(packed) => (packed_cells_at(object, packed.fields), Size(packed.stored))
+  }
+
+  (start, start + count * full_width)
 }
 
 pub fn item_at(list: Int, index: Int, width: Width) -> Int {
@@ -167,4 +198,27 @@ pub fn item_at(list: Int, index: Int, width: Width) -> Int {
 
 pub fn field_at(record: Int, index: Int) -> Int {
   record + record_header_bytes + index * full_width
+}
+
+pub fn bitmap_at(record: Int) -> Int { record + record_header_bytes }
+
+pub fn packed_cells_at(record: Int, fields: u8) -> Int { bitmap_at(record) + bitmap_bytes(fields) }
+
+// Where a packed record keeps a field, or none if that's left out.
+fn stored_field_at(memory: [u8], record: Int, index: Size) -> Int? {
+  if (memory[bitmap_at(record) + (index >> 3)] >> (index & 7)) & 1 == 0 { return none }
+  cells = packed_cells_at(record, memory[record + size_offset])
+  cells + stored_before(memory, record, index) * full_width
+}
+
+// How many of a packed record's first fields are stored.
+fn stored_before(memory: [u8], record: Int, index: Size) -> Int {
+  partial_at = bitmap_at(record) + (index >> 3)
+  var count = 0
+  for bits in memory[bitmap_at(record)..partial_at] { count += bits.count_ones() }
+  if index & 7 != 0 {
+    count += (memory[partial_at] & ((u8(1) << (index & 7)) - 1)).count_ones()
+  }
+
+  count
 }

@@ -55,5 +55,7 @@ internal fn Report.count_growth(edit self, before: Shape, after: Shape) {
   if before is :list(was) and after is :list(now) {
     if was.is_trimmed and not now.is_trimmed { @tallies[Int(Stage.trim)].undone += 1 }
     if was.width < now.width { @tallies[Int(Stage.narrow)].undone += 1 }
+  } else if before is :packed(_) {
+    @tallies[Int(Stage.pack)].undone += 1
   }
 }

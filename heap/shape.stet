@@ -13,22 +13,33 @@ pub data ListShape {
   is_trimmed: Bool = false,
 } where size <= capacity
 
-pub type Shape = list(ListShape) | record(u8)
+// A packed record has cells for only `stored` of its fields. The others are 0.
+pub data PackedShape { fields: u8, stored: u8 } where stored <= fields
+
+pub type Shape = list(ListShape) | record(u8) | packed(PackedShape)
+
+// A packed record has a bit for each field, which says whether it's stored.
+pub fn bitmap_bytes(fields: u8) -> Int { (Int(fields) + 7) >> 3 }
 
 pub fn Shape.bytes(self) -> Int {
   match self {
     :list(list) => list_header_bytes + list.capacity * list.width
     :record(fields) => record_header_bytes + Int(fields) * full_width
+    :packed(packed) =>
+      record_header_bytes + bitmap_bytes(packed.fields) + Int(packed.stored) * full_width
   }
 }
 
-// The form that an object has to grow to to hold this cell at this index.
+// The form that an object has to grow to, when its own can't hold this cell at this index.
 pub fn Shape.holding(self, index: Size, cell: Cell) -> Shape {
-  :list(list) = self else return self
-  :list(ListShape {
-    size: max(list.size, index + 1),
-    capacity: max(list.capacity, index + 1),
-    width: max(list.width, width_for(cell)),
-    is_trimmed: list.is_trimmed and index < list.capacity,
-  })
+  match self {
+    :list(list) => :list(ListShape {
+      size: max(list.size, index + 1),
+      capacity: max(list.capacity, index + 1),
+      width: max(list.width, width_for(cell)),
+      is_trimmed: list.is_trimmed and index < list.capacity,
+    })
+    :record(fields) => :record(fields)
+    :packed(packed) => :record(packed.fields)
+  }
 }

@@ -1,16 +1,16 @@
 // The stages of a collection, what each does to an object's form, and which one is used.
 import ./cell { Width, full_width }
-import ./shape { ListShape, Shape }
+import ./shape { ListShape, PackedShape, Shape }
 
 // From gentlest to harshest. Each one includes those before it.
-pub type Stage = compact | trim | narrow
+pub type Stage = compact | trim | narrow | pack
 
 pub const stage_count = Stage.all.size
 
 pub fn Stage.includes(self, gentler: Stage) -> Bool { Int(self) >= Int(gentler) }
 
 // What the collector has learned about an object. The default lets nothing be taken away.
-pub data Contents { width: Width = full_width }
+pub data Contents { width: Width = full_width, nonzero_fields: u8 = 255, is_idle: Bool = false }
 
 // The gentlest stage that leaves enough room, given the bytes that the heap needs after each.
 pub fn gentlest(needs: [Int; stage_count], available: Int) -> Stage? {
@@ -34,11 +34,18 @@ pub fn reshaped(shape: Shape, contents: Contents, stage: Stage) -> Shape {
       width: if stage.includes(:narrow) { min(list.width, contents.width) } else { list.width },
       is_trimmed: list.is_trimmed or list.size < list.capacity,
     })
+    :record(fields) | :packed(PackedShape { fields, .. })
+        if stage.includes(:pack) and contents.is_idle => {
+      // The bitmap can cost more than the zeros do.
+      packed = Shape.packed(PackedShape { fields, stored: min(fields, contents.nonzero_fields) })
+      if packed.bytes() < shape.bytes() { packed } else { shape }
+    }
     else => shape
   }
 }
 
-// The form that a new object, which holds only zeros, starts in after such a collection.
+// The form that a new object, which holds only zeros, starts in after such a collection. It goes
+// into a register, so it isn't idle.
 pub fn reshaped_new(shape: Shape, stage: Stage) -> Shape {
   is_empty = shape is :list(list) and list.size == 0
   reshaped(shape, if is_empty { Contents {} } else { Contents { width: 1 } }, stage)

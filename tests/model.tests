@@ -22,7 +22,10 @@ pub type Step =
 
 // An object's id is its position in the model's list.
 pub type Item = int(Int) | object(Int)
-pub data Object { is_list: Bool, items: List<Item> }
+
+// A record is packed while some of its fields are left out.
+pub data Object { is_list: Bool, items: List<Item>, left_out: List<Int> = [] }
+
 pub data Model { registers: List<Item>, objects: List<Object> = [] }
 
 // The form of each object that can be reached, by its id.
@@ -42,6 +45,7 @@ pub fn Model.apply(edit self, step: Step) fails Problem {
     :set(object, index, operand) => {
       (id, item) = (@id_with(object, index), @item(operand))
       @objects[id].items[index] = item
+      if item != Item.int(0) and @objects[id].left_out.has(index) { @objects[id].left_out = [] }
     }
     :push(list, operand) => {
       (id, item) = (@list_id(list), @item(operand))
@@ -84,6 +88,31 @@ fn Model.list_id(self, slot: Slot) -> Int fails Problem {
   id
 }
 
+// Does what the harshest stage does to records.
+pub fn Model.pack_idle_records(edit self) {
+  for id in @reachable() { @objects[id].left_out = @left_out_by_packing(id) }
+}
+
+fn Model.left_out_by_packing(self, id: Int) -> List<Int> {
+  object = @objects[id]
+  if object.is_list or @registers.has(:object(id)) { return object.left_out }
+  var zeros = List<Int>()
+  for index, item in object.items {
+    if item == Item.int(0) { zeros.push(index) }
+  }
+
+  size = object.items.size
+  if record_bytes(size, zeros) < record_bytes(size, object.left_out) {
+    zeros
+  } else {
+    object.left_out
+  }
+}
+
+pub fn record_bytes(fields: Size, left_out: [Int]) -> Int {
+  4 + 4 * (fields - left_out.size) + if left_out.is_empty() { 0 } else { fields.ceil_div(8) }
+}
+
 fn Model.reachable(self) -> Set<Int> {
   var found = Set<Int>(), waiting = copy @registers
   while waiting.pop() is some(item) {
@@ -101,8 +130,15 @@ fn Model.reachable(self) -> Set<Int> {
 pub fn Model.bytes_needed(self, step: Step, forms: Forms, stage: Stage) -> Int {
   var total = 4 * register_count + if step is :collect(room) { room } else { 0 }
   for id in @reachable() {
-    form = forms.get(id) else requested_form(step)
-    total += bytes_for(@objects[id], form, stage)
+    object = @objects[id]
+    total += if (forms.get(id) else requested_form(step)) is :list(list) {
+      list_bytes(object.items, list, stage)
+    } else {
+      record_bytes(
+        object.items.size,
+        if stage == :pack { @left_out_by_packing(id) } else { object.left_out },
+      )
+    }
   }
 
   total
@@ -116,18 +152,12 @@ fn requested_form(step: Step) -> Shape {
   }
 }
 
-fn bytes_for(object: Object, form: Shape, stage: Stage) -> Int {
-  size = object.items.size
-  match form {
-    :list(list) => {
-      needed = object.items.map(item => width_of(item)).max() else 1
-      match stage {
-        :compact => 7 + max(list.width, needed) * max(list.capacity, size)
-        :trim => 7 + max(list.width, needed) * size
-        :narrow => 7 + needed * size
-      }
-    }
-    :record(_) => 4 + 4 * size
+fn list_bytes(items: [Item], before: belt.ListShape, stage: Stage) -> Int {
+  needed = items.map(item => width_of(item)).max() else 1
+  match stage {
+    :compact => 7 + max(before.width, needed) * max(before.capacity, items.size)
+    :trim => 7 + max(before.width, needed) * items.size
+    :narrow | :pack => 7 + needed * items.size
   }
 }
 
