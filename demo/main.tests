@@ -1,0 +1,24 @@
+import system { FakeLog, FakeStdout }
+
+test "the tester logs four times as many cells as it did before its first collection" {
+  var stdout = FakeStdout.new()
+  code = with Console = edit stdout, Log = FakeLog.new() { main() }
+  expect code == 0
+  expect stdout.out.utf8_lossy().trim_end() == """
+    cell 124 is the first to need compact
+    cell 129 is the first to need trim
+    cell 177 is the first to need narrow
+    cell 296 is the first to need pack
+    cell 501 is refused: out of memory by 1 byte
+    all 500 entries read back as they were written
+
+    dropping the last 10 entries, and retesting from the first
+    retest 8 is refused: out of memory by 3 bytes
+
+    stage           runs     reshaped  bytes saved       undone
+    compact          230            0       14,206            0
+    trim             138          587       41,462           95
+    narrow            38          501       27,602           13
+    pack               9          506       17,176            8
+    """
+}
