@@ -5,7 +5,7 @@
 
 pub module
 
-import ./heap/cell { Cell, address_space, full_width, reference_to }
+import ./heap/cell { Address, Cell, address_space, full_width, reference_to }
 import ./heap/collector { Request }
 import ./heap/growth { Write }
 import ./heap/layout { Span }
@@ -203,19 +203,19 @@ fn Heap.make_room_for(edit self, into: Register, wanted: Shape) -> Shape fails P
 }
 
 // The address of the object in a register, which has to have an item or a field at this index.
-fn Heap.object_with(self, register: Register, index: Int) -> Int fails Problem {
+fn Heap.object_with(self, register: Register, index: Int) -> Address fails Problem {
   address = @object_in(register) else fail :not_an_object
   if not 0 <= index < layout.size_of(@memory, address) { fail :out_of_range(index) }
   address
 }
 
-fn Heap.list_in(self, register: Register) -> Int fails Problem {
+fn Heap.list_in(self, register: Register) -> Address fails Problem {
   address = @object_in(register) else fail :not_an_object
   if not layout.is_list(@memory, address) { fail :not_a_list }
   address
 }
 
-fn Heap.object_in(self, register: Register) -> Int? {
+fn Heap.object_in(self, register: Register) -> Address? {
   layout.object_in(@memory, @register(register))
 }
 

@@ -7,7 +7,7 @@
 //
 // An object's link is its mark and its place in the queue of objects to scan, and later its new
 // address. So no structure is too deep to collect.
-import ./cell { full_width, reference_to, width_for }
+import ./cell { Address, full_width, reference_to, width_for }
 import ./growth { Write }
 import ./layout { Span }
 import ./report { Report }
@@ -57,8 +57,7 @@ fn choose_stage(edit memory: [u8], span: Span, request: Request, live_bytes: Int
   flag_held_objects(edit memory, span, true)
   var needs = [0; stage_count]
   for i, stage in Stage.all { needs[i] = requested_bytes(memory, request, stage) }
-  each_survivor(edit memory, span, (edit bytes, object) => {
-    shape = layout.shape_of(bytes, object)
+  each_survivor(edit memory, span, (edit bytes, object, shape) => {
     contents = contents_of(bytes, object, shape, request, harshest)
     for i, stage in Stage.all { needs[i] += reshaped(shape, contents, stage).bytes() }
   })
@@ -72,21 +71,17 @@ fn requested_bytes(memory: [u8], request: Request, stage: Stage) -> Int {
     :room(bytes) => bytes
     :object(shape) => reshaped_new(shape, stage).bytes()
     :write(write) => {
-      before = form_after(memory, write.object, request, stage)
+      shape = layout.shape_of(memory, write.object)
+      before = reshaped(shape, contents_of(memory, write.object, shape, request, stage), stage)
       before.holding(write.index, write.cell).bytes() - before.bytes()
     }
   }
 }
 
-fn form_after(memory: [u8], object: Int, request: Request, stage: Stage) -> Shape {
-  shape = layout.shape_of(memory, object)
-  reshaped(shape, contents_of(memory, object, shape, request, stage), stage)
-}
-
 // Looks only at what this stage and the gentler ones need to know.
-fn contents_of(
+inline fn contents_of(
   memory: [u8],
-  object: Int,
+  object: Address,
   shape: Shape,
   request: Request,
   stage: Stage,
@@ -113,7 +108,7 @@ fn contents_of(
   }
 }
 
-fn Request.grows(self, object: Int) -> Bool { self is :write(write) and write.object == object }
+fn Request.grows(self, object: Address) -> Bool { self is :write(write) and write.object == object }
 
 // Marks each object that the registers can reach, and returns the bytes that those take.
 fn mark(edit memory: [u8], span: Span) -> Int {
@@ -131,7 +126,7 @@ fn mark(edit memory: [u8], span: Span) -> Int {
 
 // Adds the unmarked objects that these cells refer to at the front of a queue, and returns its new
 // front.
-fn mark_cells(edit memory: [u8], start: Int, end: Int, queue: Int) -> Int {
+fn mark_cells(edit memory: [u8], start: Size, end: Size, queue: Int) -> Int {
   var front = queue
   for at in start..end by full_width {
     object = layout.object_in(memory, layout.load_cell(memory, at)) else continue
@@ -154,32 +149,35 @@ fn flag_held_objects(edit memory: [u8], span: Span, held: Bool) {
 
 fn unmark(edit memory: [u8], span: Span) {
   flag_held_objects(edit memory, span, false)
-  each_survivor(edit memory, span, (edit bytes, object) => {
+  each_survivor(edit memory, span, (edit bytes, object, _) => {
     layout.set_link(edit bytes, object, unmarked)
   })
 }
 
-// Sets each survivor's link to where it will go.
+// Sets each survivor's link to where it will go, and merges the garbage for the walks that follow.
 fn assign_addresses(edit memory: [u8], span: Span, request: Request, stage: Stage) {
-  var next = span.bottom
-  each_survivor(edit memory, span, (edit bytes, object) => {
+  var next = span.bottom, garbage_start: Int = span.bottom
+  each_survivor(edit memory, span, (edit bytes, object, shape) => {
+    layout.merge_garbage(edit bytes, garbage_start, object)
+    garbage_start = object + shape.bytes()
     if request.grows(object) { return }
     layout.set_link(edit bytes, object, next)
-    next += form_after(bytes, object, request, stage).bytes()
+    next += reshaped(shape, contents_of(bytes, object, shape, request, stage), stage).bytes()
   })
 
+  layout.merge_garbage(edit memory, garbage_start, span.top)
   if request is :write(write) { layout.set_link(edit memory, write.object, next) }
 }
 
 fn update_references(edit memory: [u8], span: Span) {
   update_cells(edit memory, 0, span.bottom)
-  each_survivor(edit memory, span, (edit bytes, object) => {
-    (start, end) = layout.reference_cells(object, layout.shape_of(bytes, object))
+  each_survivor(edit memory, span, (edit bytes, object, shape) => {
+    (start, end) = layout.reference_cells(object, shape)
     update_cells(edit bytes, start, end)
   })
 }
 
-fn update_cells(edit memory: [u8], start: Int, end: Int) {
+fn update_cells(edit memory: [u8], start: Size, end: Size) {
   for at in start..end by full_width {
     object = layout.object_in(memory, layout.load_cell(memory, at)) else continue
     layout.store_cell(edit memory, at, reference_to(layout.link(memory, object)))
@@ -196,13 +194,18 @@ fn slide(
   edit report: Report,
 ) -> Int {
   var top: Int = span.bottom, growing_at: Int? = none
-  each_survivor(edit memory, span, (edit bytes, object) => {
+  each_survivor(edit memory, span, (edit bytes, object, before) => {
     if request.grows(object) { growing_at = top }
-    before = layout.shape_of(bytes, object)
     contents = contents_of(bytes, object, before, request, stage)
     after = reshaped(before, contents, stage)
-    report.count_reshaping(stage, step => reshaped(before, contents, step))
-    reshape.shrink(edit bytes, object, top, before, after)
+    if after == before {
+      if top != object { bytes.copy_items(object, top, before.bytes()) }
+      layout.write_header(edit bytes, top, before)
+    } else {
+      report.count_reshaping(stage, step => reshaped(before, contents, step))
+      reshape.shrink(edit bytes, object, top, before, after)
+    }
+
     top += after.bytes()
   })
 
@@ -215,14 +218,15 @@ fn slide(
 }
 
 // Visits the marked objects from the lowest up. A visit may overwrite its object.
-inline fn each_survivor(edit memory: [u8], span: Span, visit: fn(edit [u8], Int)) {
-  var object: Int = span.bottom
+inline fn each_survivor(edit memory: [u8], span: Span, visit: fn(edit [u8], Address, Shape)) {
+  var object: Size = span.bottom
   while object < span.top {
-    next = object + layout.bytes_of(memory, object)
-    if layout.link(memory, object) != unmarked and not layout.is_stub(memory, object) {
-      visit(edit memory, object)
+    if layout.link(memory, object) == unmarked or layout.is_stub(memory, object) {
+      object += layout.bytes_of(memory, object)
+    } else {
+      shape = layout.shape_of(memory, object)
+      visit(edit memory, object, shape)
+      object += shape.bytes()
     }
-
-    object = next
   }
 }

@@ -2,14 +2,14 @@
 //
 // Only the last object can grow where it is. Any other is first copied to the top of the heap, and
 // leaves a stub that leads there.
-import ./cell { Cell }
+import ./cell { Address, Cell }
 import ./layout { Span }
 import ./report { Report }
 import ./reshape
 import ./shape { Shape }
 
 // An index that's just past the end of a list adds an item.
-pub data Write { object: Int, index: Size, cell: Cell }
+pub data Write { object: Address, index: Size, cell: Cell }
 
 pub fn has_room(memory: [u8], span: Span, write: Write) -> Bool {
   before = layout.shape_of(memory, write.object)
@@ -44,7 +44,7 @@ pub fn grow_and_write(
   to
 }
 
-fn destination(span: Span, object: Int, shape: Shape) -> Int {
+fn destination(span: Span, object: Address, shape: Shape) -> Int {
   if object + shape.bytes() == span.top { object } else { span.top }
 }
 

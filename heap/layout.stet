@@ -7,7 +7,7 @@
 //
 // An object's link is the collector's, and is 0 between collections. A stub is what an object
 // leaves when it moves to grow. Its link leads to the object, perhaps through later stubs.
-import ./cell { Cell, Width, address_in, full_width, width_for }
+import ./cell { Address, Cell, Width, address_in, full_width, width_for }
 import ./shape {
   ListShape, PackedShape, Shape, bitmap_bytes, list_header_bytes, record_header_bytes,
 }
@@ -15,6 +15,7 @@ import ./shape {
 const tag_offset = 2
 const size_offset = 3
 const capacity_offset = 5
+const stub_header_bytes = 5
 
 // The bits of a tag. A list's has the width of its cells, and a record's has none.
 const width_bits: u8 = 0x07
@@ -26,7 +27,7 @@ const stub_bit: u8 = 0x80
 // Where the objects are. The registers are below them, and the free bytes are above.
 pub data Span { bottom: Size, top: Size }
 
-pub fn load_cell(memory: [u8], at: Int, width: Width = full_width) -> Cell {
+pub fn load_cell(memory: [u8], at: Size, width: Width = full_width) -> Cell {
   match width {
     1 => i8.wrap(memory[at])
     2 => i16.wrap(memory.load_le16(at))
@@ -34,7 +35,7 @@ pub fn load_cell(memory: [u8], at: Int, width: Width = full_width) -> Cell {
   }
 }
 
-pub fn store_cell(edit memory: [u8], at: Int, cell: Cell, width: Width = full_width) {
+pub fn store_cell(edit memory: [u8], at: Size, cell: Cell, width: Width = full_width) {
   claim if width_for(cell) <= width { load_cell(memory, at, width) == cell }
 
   match width {
@@ -44,27 +45,38 @@ pub fn store_cell(edit memory: [u8], at: Int, cell: Cell, width: Width = full_wi
   }
 }
 
-pub fn link(memory: [u8], object: Int) -> Int { memory.load_le16(object) }
+pub fn link(memory: [u8], object: Address) -> Address { memory.load_le16(object) }
 
-pub fn set_link(edit memory: [u8], object: Int, to: Int) { memory.store_le16(object, u16(to)) }
+pub fn set_link(edit memory: [u8], object: Address, to: Address) {
+  memory.store_le16(object, u16(to))
+}
 
 // The object that a cell refers to, or none if it holds an integer.
-pub fn object_in(memory: [u8], cell: Cell) -> Int? {
-  var object: Int = try address_in(cell)
+pub fn object_in(memory: [u8], cell: Cell) -> Address? {
+  var object = try address_in(cell)
   while is_stub(memory, object) { object = link(memory, object) }
   object
 }
 
-pub fn is_stub(memory: [u8], at: Int) -> Bool { has_bit(memory, at, stub_bit) }
+pub fn is_stub(memory: [u8], at: Size) -> Bool { has_bit(memory, at, stub_bit) }
 
-pub fn leave_stub(edit memory: [u8], at: Int, bytes: Int, to: Int) {
+pub fn leave_stub(edit memory: [u8], at: Size, bytes: Int, to: Address) {
   set_link(edit memory, at, to)
   memory[at + tag_offset] = stub_bit
   memory.store_le16(at + size_offset, u16(bytes))
 }
 
+// Lets a walk pass over a run of garbage in one step, by making its first object a stub as long as
+// the run. Every link is kept, since references may still lead through the stubs in it.
+pub fn merge_garbage(edit memory: [u8], start: Int, end: Int) {
+  // A record with no fields is too short for a stub's header, which would spill into the next link.
+  if start < end and bytes_of(memory, start) >= stub_header_bytes {
+    leave_stub(edit memory, start, end - start, link(memory, start))
+  }
+}
+
 // The bytes that an object or a stub takes.
-pub fn bytes_of(memory: [u8], at: Int) -> Int {
+pub inline fn bytes_of(memory: [u8], at: Size) -> Int {
   if is_stub(memory, at) {
     memory.load_le16(at + size_offset)
   } else {
@@ -72,23 +84,23 @@ pub fn bytes_of(memory: [u8], at: Int) -> Int {
   }
 }
 
-pub fn is_list(memory: [u8], object: Int) -> Bool { has_bit(memory, object, width_bits) }
+pub fn is_list(memory: [u8], object: Address) -> Bool { has_bit(memory, object, width_bits) }
 
-fn width_of(memory: [u8], list: Int) -> Width { memory[list + tag_offset] & width_bits }
+fn width_of(memory: [u8], list: Address) -> Width { memory[list + tag_offset] & width_bits }
 
-fn is_packed(memory: [u8], object: Int) -> Bool { has_bit(memory, object, packed_bit) }
+fn is_packed(memory: [u8], object: Address) -> Bool { has_bit(memory, object, packed_bit) }
 
-pub fn is_held(memory: [u8], object: Int) -> Bool { has_bit(memory, object, held_bit) }
+pub fn is_held(memory: [u8], object: Address) -> Bool { has_bit(memory, object, held_bit) }
 
-pub fn set_held(edit memory: [u8], object: Int, held: Bool) {
+pub fn set_held(edit memory: [u8], object: Address, held: Bool) {
   others = memory[object + tag_offset] & ~held_bit
   memory[object + tag_offset] = if held { others | held_bit } else { others }
 }
 
-fn has_bit(memory: [u8], at: Int, bit: u8) -> Bool { memory[at + tag_offset] & bit != 0 }
+fn has_bit(memory: [u8], at: Size, bit: u8) -> Bool { memory[at + tag_offset] & bit != 0 }
 
 // How many items or fields the object has.
-pub fn size_of(memory: [u8], object: Int) -> Size {
+pub fn size_of(memory: [u8], object: Address) -> Size {
   if is_list(memory, object) {
     memory.load_le16(object + size_offset)
   } else {
@@ -96,7 +108,7 @@ pub fn size_of(memory: [u8], object: Int) -> Size {
   }
 }
 
-pub fn shape_of(memory: [u8], object: Int) -> Shape {
+pub inline fn shape_of(memory: [u8], object: Address) -> Shape {
   if not is_list(memory, object) {
     fields = memory[object + size_offset]
     if not is_packed(memory, object) { return :record(fields) }
@@ -112,12 +124,12 @@ pub fn shape_of(memory: [u8], object: Int) -> Shape {
 }
 
 // Writes a new object whose items or fields are all 0.
-pub fn create(edit memory: [u8], object: Int, shape: Shape) {
+pub fn create(edit memory: [u8], object: Address, shape: Shape) {
   memory[object..object + shape.bytes()].fill(0)
   write_header(edit memory, object, shape)
 }
 
-pub fn write_header(edit memory: [u8], object: Int, shape: Shape) {
+pub fn write_header(edit memory: [u8], object: Address, shape: Shape) {
   memory.store_le16(object, 0)
   match shape {
     :list(list) => {
@@ -137,7 +149,7 @@ pub fn write_header(edit memory: [u8], object: Int, shape: Shape) {
 }
 
 // The caller has checked the index against the object's size.
-pub fn read(memory: [u8], object: Int, index: Size) -> Cell {
+pub fn read(memory: [u8], object: Address, index: Size) -> Cell {
   if is_list(memory, object) {
     width = width_of(memory, object)
     load_cell(memory, item_at(object, index, width), width)
@@ -149,7 +161,7 @@ pub fn read(memory: [u8], object: Int, index: Size) -> Cell {
 }
 
 // Writes an item or a field, unless the object would have to widen.
-pub fn try_write(edit memory: [u8], object: Int, index: Size, cell: Cell) -> Bool {
+pub fn try_write(edit memory: [u8], object: Address, index: Size, cell: Cell) -> Bool {
   if is_list(memory, object) {
     width = width_of(memory, object)
     if width != full_width and width_for(cell) > width { return false }
@@ -165,7 +177,7 @@ pub fn try_write(edit memory: [u8], object: Int, index: Size, cell: Cell) -> Boo
 }
 
 // Adds an item to a list, unless it would have to grow or widen.
-pub fn try_push(edit memory: [u8], list: Int, cell: Cell) -> Bool {
+pub fn try_push(edit memory: [u8], list: Address, cell: Cell) -> Bool {
   size = memory.load_le16(list + size_offset)
   if size == memory.load_le16(list + capacity_offset) { return false }
   if not try_write(edit memory, list, size, cell) { return false }
@@ -174,14 +186,14 @@ pub fn try_push(edit memory: [u8], list: Int, cell: Cell) -> Bool {
 }
 
 // Removes a list's last item, whose cell becomes spare capacity.
-pub fn pop(edit memory: [u8], list: Int) -> Cell? {
+pub fn pop(edit memory: [u8], list: Address) -> Cell? {
   last = try memory.load_le16(list + size_offset).checked_sub(1)
   memory.store_le16(list + size_offset, last)
   read(memory, list, last)
 }
 
 // Where the cells that may hold references start and end. A narrow cell can't hold one.
-pub fn reference_cells(object: Int, shape: Shape) -> (Int, Int) {
+pub fn reference_cells(object: Address, shape: Shape) -> (Int, Int) {
   (start, count) = match shape {
     :list(list) =>
       (object + list_header_bytes, if list.width == full_width { list.size } else { 0 })
@@ -192,27 +204,29 @@ pub fn reference_cells(object: Int, shape: Shape) -> (Int, Int) {
   (start, start + count * full_width)
 }
 
-pub fn item_at(list: Int, index: Int, width: Width) -> Int {
+pub fn item_at(list: Address, index: Size, width: Width) -> Int {
   list + list_header_bytes + index * width
 }
 
-pub fn field_at(record: Int, index: Int) -> Int {
+pub fn field_at(record: Address, index: Size) -> Int {
   record + record_header_bytes + index * full_width
 }
 
-pub fn bitmap_at(record: Int) -> Int { record + record_header_bytes }
+pub fn bitmap_at(record: Address) -> Int { record + record_header_bytes }
 
-pub fn packed_cells_at(record: Int, fields: u8) -> Int { bitmap_at(record) + bitmap_bytes(fields) }
+pub fn packed_cells_at(record: Address, fields: u8) -> Int {
+  bitmap_at(record) + bitmap_bytes(fields)
+}
 
 // Where a packed record keeps a field, or none if that's left out.
-fn stored_field_at(memory: [u8], record: Int, index: Size) -> Int? {
+fn stored_field_at(memory: [u8], record: Address, index: Size) -> Int? {
   if (memory[bitmap_at(record) + (index >> 3)] >> (index & 7)) & 1 == 0 { return none }
   cells = packed_cells_at(record, memory[record + size_offset])
   cells + stored_before(memory, record, index) * full_width
 }
 
 // How many of a packed record's first fields are stored.
-fn stored_before(memory: [u8], record: Int, index: Size) -> Int {
+fn stored_before(memory: [u8], record: Address, index: Size) -> Int {
   partial_at = bitmap_at(record) + (index >> 3)
   var count = 0
   for bits in memory[bitmap_at(record)..partial_at] { count += bits.count_ones() }

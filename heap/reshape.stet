@@ -1,5 +1,5 @@
 // Rewrites an object in another form, over its own bytes.
-import ./cell { Width, full_width, width_for }
+import ./cell { Address, Width, full_width, width_for }
 import ./layout { bitmap_at, field_at, item_at, load_cell, packed_cells_at, store_cell }
 import ./shape { ListShape, PackedShape, Shape, bitmap_bytes }
 
@@ -7,7 +7,7 @@ import ./shape { ListShape, PackedShape, Shape, bitmap_bytes }
 type Bitmap = [u8; 32]
 
 // The narrowest cells that would hold all of a list's items.
-pub fn narrowest_width(memory: [u8], object: Int, list: ListShape) -> Width {
+pub fn narrowest_width(memory: [u8], object: Address, list: ListShape) -> Width {
   var width: Width = 1
   for index in 0..list.size {
     if width == list.width { break }
@@ -17,7 +17,7 @@ pub fn narrowest_width(memory: [u8], object: Int, list: ListShape) -> Width {
   width
 }
 
-pub fn count_nonzero_fields(memory: [u8], record: Int, shape: Shape) -> u8 {
+pub fn count_nonzero_fields(memory: [u8], record: Address, shape: Shape) -> u8 {
   (start, end) = layout.reference_cells(record, shape)
   var count = 0
   for at in start..end by full_width { count += Int(load_cell(memory, at) != 0) }
@@ -25,7 +25,7 @@ pub fn count_nonzero_fields(memory: [u8], record: Int, shape: Shape) -> u8 {
 }
 
 // Moves an object down, or leaves it where it is, in a form that's no larger.
-pub fn shrink(edit memory: [u8], from: Int, to: Int, before: Shape, after: Shape) {
+pub fn shrink(edit memory: [u8], from: Address, to: Address, before: Shape, after: Shape) {
   if before is :list(wide) and after is :list(narrow) and narrow.width < wide.width {
     // This goes forward, since each item lands at or below where it was.
     for index in 0..wide.size {
@@ -42,7 +42,7 @@ pub fn shrink(edit memory: [u8], from: Int, to: Int, before: Shape, after: Shape
 }
 
 // Spreads an object into the free bytes above it.
-pub fn expand(edit memory: [u8], object: Int, before: Shape, after: Shape) {
+pub fn expand(edit memory: [u8], object: Address, before: Shape, after: Shape) {
   if before is :list(narrow) and after is :list(wide) and narrow.width < wide.width {
     // This goes backward, since each item lands at or above where it was.
     for index in reverse 0..narrow.size {
@@ -58,7 +58,7 @@ pub fn expand(edit memory: [u8], object: Int, before: Shape, after: Shape) {
 
 // The bitmap goes in front of the cells, where it could overwrite fields that haven't been read. So
 // the cells are squeezed together where they are, and moved afterward.
-fn pack(edit memory: [u8], from: Int, to: Int, before: Shape, after: PackedShape) {
+fn pack(edit memory: [u8], from: Address, to: Address, before: Shape, after: PackedShape) {
   was_stored = if before is :packed(_) {
     load_bitmap(memory, from, after.fields)
   } else {
@@ -83,7 +83,7 @@ fn pack(edit memory: [u8], from: Int, to: Int, before: Shape, after: PackedShape
 }
 
 // The cells first move down over the bitmap, so that each then lands at or above where it is.
-fn unpack(edit memory: [u8], record: Int, packed: PackedShape) {
+fn unpack(edit memory: [u8], record: Address, packed: PackedShape) {
   bitmap = load_bitmap(memory, record, packed.fields)
   var waiting = Int(packed.stored)
   memory.copy_items(
@@ -99,7 +99,7 @@ fn unpack(edit memory: [u8], record: Int, packed: PackedShape) {
   }
 }
 
-fn load_bitmap(memory: [u8], record: Int, fields: u8) -> Bitmap {
+fn load_bitmap(memory: [u8], record: Address, fields: u8) -> Bitmap {
   var bitmap: Bitmap = [0; 32]
   bitmap[..bitmap_bytes(fields)].copy_from(
     memory[bitmap_at(record)..packed_cells_at(record, fields)]

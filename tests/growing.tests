@@ -65,3 +65,15 @@ test "a popped item isn't kept alive by its old cell" {
   heap.collect()
   expect heap.free_bytes() == 100 - 12 - (7 + 4)
 }
+
+test "a list is still found through a stub that follows the shortest piece of garbage" {
+  var heap = Heap(200, registers: 3)
+  heap.new_record(b, 0)
+  heap.new_list(a)
+  heap.new_record(b, 1)
+  heap.set(b, 0, :from(a))
+  heap.push(a, :int(large))
+  heap.collect()
+  heap.load(c, b, 0)
+  expect heap.is_same(a, c) and heap.get(c, 0) == large
+}
