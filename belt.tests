@@ -2,9 +2,13 @@
 import random
 import ./tests/model { Forms, Item, Model, Operand, Slot, Step, record_bytes, register_count }
 
-type Trial { heap: Heap, model: Model, forms: Forms = Map(), refusals: Int = 0 }
+// `bytes` is how much of the heap the model's registers and the objects have between them.
+type Trial { bytes: Size, heap: Heap, model: Model, forms: Forms = Map(), refusals: Int = 0 }
 
-fn Trial.new(bytes: Size) -> Trial { Trial { heap: Heap(bytes, register_count), model: Model() } }
+fn Trial.new(bytes: Size, unused_registers: Size = 0) -> Trial {
+  heap = Heap(bytes + 4 * unused_registers, register_count + unused_registers)
+  Trial { bytes, heap, model: Model() }
+}
 
 fn Trial.take_step(edit self, step: Step) {
   before = copy @heap
@@ -14,7 +18,7 @@ fn Trial.take_step(edit self, step: Step) {
 
   // It's refused only if it's a mistake or can't be made to fit, and then no byte changes.
   needs = Stage.all.map(harshest => planned.bytes_needed(step, @forms, harshest))
-  missing = (needs.min() else panic("there are stages")) - @heap.memory.size
+  missing = (needs.min() else panic("there are stages")) - @bytes
   expect problem == if mistake is none and missing > 0 { :out_of_memory(missing) } else { mistake }
   if problem is not none {
     expect @heap == before
@@ -29,10 +33,17 @@ fn Trial.take_step(edit self, step: Step) {
   if used is some(harshest) {
     // It used the gentlest stage that would do, and left the free bytes that the model expects.
     // Only an object that grew may have been given more than it needs.
-    expect needs.find_where(bytes => bytes <= @heap.memory.size) == Int(harshest)
+    expect needs.find_where(bytes => bytes <= @bytes) == Int(harshest)
     used_bytes = needs[Int(harshest)] - if step is :collect(room) { room } else { 0 }
-    spare_bytes = @heap.memory.size - used_bytes - @heap.free_bytes()
+    spare_bytes = @bytes - used_bytes - @heap.free_bytes()
     expect if written is none { spare_bytes == 0 } else { 0 <= spare_bytes <= @heap.free_bytes() }
+  }
+
+  // The report accounts for every byte that a collection freed.
+  if used is not none and step is :collect(_) {
+    saved =
+      Stage.all.sum(kind => @heap.report.of(kind).bytes_saved - before.report.of(kind).bytes_saved)
+    expect saved == @heap.free_bytes() - before.free_bytes()
   }
 
   // Apart from the object that was written, none grows, and only a harsher stage shrinks one.
@@ -142,10 +153,9 @@ fn random_step(edit rng: random.Rng, model: Model) -> Step {
   }
 }
 
-fn random_trial(bytes: Size, steps: Int, seed: u32) -> Trial {
-  var trial = Trial(bytes), rng = random.new(seed)
-  for _ in 0..steps { trial.take_step(random_step(edit rng, trial.model)) }
-  trial
+fn Trial.take_random_steps(edit self, count: Int, seed: u32) {
+  var rng = random.new(seed)
+  for _ in 0..count { @take_step(random_step(edit rng, @model)) }
 }
 
 type Bytes = Int where 4 * register_count <= it <= 600
@@ -156,11 +166,25 @@ test "a short script agrees with the model" (bytes: Bytes, steps: List<Step>) {
 }
 
 test "a busy script in a small heap agrees with the model" (bytes: Bytes, seed: u32) {
-  _ = random_trial(bytes, 400, seed)
+  var trial = Trial(bytes)
+  trial.take_random_steps(400, seed)
+}
+
+test "so does one whose objects have the highest addresses" {
+  var trial = Trial(400, unused_registers: (65_536 - 400) / 4)
+  trial.take_random_steps(2000, seed: 1)
+  expect trial.heap.report.of(:pack).runs > 0
+}
+
+test "so does one that has kilobytes to fill" {
+  var trial = Trial(2000)
+  trial.take_random_steps(5000, seed: 1)
+  expect trial.heap.report.of(:pack).runs > 0
 }
 
 test "the busy scripts do run out of room, and use and undo every stage" {
-  trial = random_trial(each(300, 600), 10_000, seed: each(u32(1), 2))
+  var trial = Trial(each(300, 600))
+  trial.take_random_steps(10_000, seed: each(u32(1), 2))
   expect trial.refusals > 20
   expect Stage.all[1..].all(harsher => trial.heap.report.of(harsher).undone >= 10)
 }

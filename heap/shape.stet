@@ -31,7 +31,7 @@ pub fn Shape.bytes(self) -> Int {
 }
 
 // The form that an object has to grow to, when its own can't hold this cell at this index.
-pub fn Shape.holding(self, index: Size, cell: Cell) -> Shape {
+internal fn Shape.holding(self, index: Size, cell: Cell) -> Shape {
   match self {
     :list(list) => :list(ListShape {
       size: max(list.size, index + 1),

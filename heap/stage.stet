@@ -27,6 +27,17 @@ pub fn reshaped(shape: Shape, contents: Contents, stage: Stage) -> Shape {
   claim result.bytes() <= shape.bytes()
   claim if stage == :compact { result == shape }
 
+  // It has the same items or fields, and a place for each one's value.
+  claim match shape {
+    :list(was) =>
+      result is :list(now) and now.size == was.size and now.width >= min(was.width, contents.width)
+    :record(fields) | :packed(PackedShape { fields, .. }) => result == shape
+      or (contents.is_idle
+        and result is :packed(now)
+        and now.fields == fields
+        and now.stored >= min(fields, contents.nonzero_fields))
+  }
+
   match shape {
     :list(list) if stage.includes(:trim) => :list(ListShape {
       size: list.size,
@@ -42,6 +53,17 @@ pub fn reshaped(shape: Shape, contents: Contents, stage: Stage) -> Shape {
     }
     else => shape
   }
+}
+
+// So the harshest stage leaves the most room, and a refusal can say how much was missing from that.
+pub proof fn harsher_is_never_larger(
+  shape: Shape,
+  contents: Contents,
+  gentle: Stage,
+  harsh: Stage,
+) {
+  require harsh.includes(gentle)
+  claim reshaped(shape, contents, harsh).bytes() <= reshaped(shape, contents, gentle).bytes()
 }
 
 // The form that a new object, which holds only zeros, starts in after such a collection. It goes
