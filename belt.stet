@@ -13,14 +13,16 @@ import ./heap/report
 import ./heap/shape
 import ./heap/stage { reshaped_new }
 
-pub type PackedShape = shape.PackedShape
+// An integer from -2,147,418,112 to 2,147,483,647. `Number.of(n)` is none for any other.
+pub type Number = cell.Number
 
+// The forms that an object can take.
+pub type Shape = shape.Shape
+pub type ListShape = shape.ListShape
+pub type PackedShape = shape.PackedShape
 pub type Width = cell.Width
 
-pub type ListShape = shape.ListShape
-
-pub type Number = cell.Number
-pub type Shape = shape.Shape
+// A report has a tally for each stage.
 pub type Stage = stage.Stage
 pub type Report = report.Report
 pub type Tally = report.Tally
@@ -90,6 +92,7 @@ pub fn Heap.new_list(edit self, into: Register, size: u32 = 0, spare: u32 = 0) f
   @allocate(into, :list(ListShape { size, capacity: Int(size) + spare }))
 }
 
+// Puts an integer, or what another register holds, in a register.
 pub fn Heap.assign(edit self, into: Register, value: Value) {
   claim never allocates
 

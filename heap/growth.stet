@@ -49,7 +49,7 @@ fn destination(span: Span, object: Address, shape: Shape) -> Int {
 }
 
 // A full list grows by about half, so that pushes take constant time on average. But that's only a
-// convenience, so it never causes a collection, and takes at most half of the free bytes.
+// convenience, so it never collects for that, and takes at most half of the free bytes.
 fn with_spare(before: Shape, needed: Shape, free_bytes: Size) -> Shape {
   :list(list) = needed else return needed
   if before is :list(was) and was.capacity == list.capacity { return needed }

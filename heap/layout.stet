@@ -36,6 +36,7 @@ pub fn load_cell(memory: [u8], at: Size, width: Width = full_width) -> Cell {
 }
 
 pub fn store_cell(edit memory: [u8], at: Size, cell: Cell, width: Width = full_width) {
+  require at + width <= memory.size
   claim if width_for(cell) <= width { load_cell(memory, at, width) == cell }
 
   match width {

@@ -51,3 +51,25 @@ test "the last byte can be used, and a refusal says how many were missing" {
   heap.new_record(a, 2)
   expect heap.free_bytes() == 0
 }
+
+test "registers that hold integers are the same if those are equal" {
+  var heap = Heap(100, registers: 2)
+  expect heap.is_same(a, b)
+  heap.assign(a, :int(8))
+  expect not heap.is_same(a, b)
+
+  // This object is at address 8.
+  heap.new_record(b, 0)
+  expect not heap.is_same(a, b) and not heap.is_same(b, a)
+}
+
+fn message(problem: belt.Problem) -> Text { "{problem}" }
+
+test message {
+  :out_of_memory(20) => "out of memory by 20 bytes"
+  :out_of_range(-1)  => "index -1 is out of range"
+  :not_an_object     => "expected a list or a record, but found an integer"
+  :not_a_list        => "expected a list, but found a record"
+  :not_an_integer    => "expected an integer, but found a list or a record"
+  :empty             => "the list is empty"
+}

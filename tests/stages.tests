@@ -193,3 +193,32 @@ test "the report is a table" {
     pack               0            0            0            0
     """
 }
+
+test "the largest heap is filled through every stage, and reads back" {
+  c = Register(2)
+  var heap = Heap(65_536, registers: 3)
+  heap.new_list(a)
+  loop {
+    n = heap.size(a)
+    {
+      heap.new_list(b, 40, spare: 9)
+      heap.set(b, n % 40, :int(n))
+      heap.new_record(c, 30)
+      heap.set(c, n % 30, :from(b))
+      heap.push(a, :from(c))
+    } catch :out_of_memory(_) {
+      break
+    }
+  }
+
+  // An entry takes 4 bytes in the outer list, 12 for its record, and 47 or 87 for its own list.
+  expect heap.size(a) == 128 + (65_536 - 12 - 7 - 128 * 63 - (124 - 12)) / 103
+  for n in 0..heap.size(a) {
+    heap.load(c, a, n)
+    heap.load(b, c, n % 30)
+    for field in 0..30 { expect field == n % 30 or heap.get(c, field) == 0 }
+    for index in 0..40 {
+      expect heap.get(b, index) == if index == n % 40 { n } else { 0 }
+    }
+  }
+}
