@@ -13,3 +13,13 @@
 4. A write or an allocation that can't find room fails without changing anything.
 5. Nothing is refused while some stage could make room for it.
 6. The heap lives in the bytes that it was given. Collecting takes no more.
+
+## Other rules
+- A stage is applied to every survivor that it can shrink, and not just to enough of them.
+- A new list is reshaped by the collection that makes room for it, so it may start narrow, or without the spare capacity that was asked for.
+- What a register holds doesn't count as live while a new object is being made for that register.
+- Narrow cells are signed, so 200 takes two bytes. A list widens only as far as a write needs, and each widening counts as one undoing.
+- An empty list isn't narrowed, unless a push onto it is waiting for the room.
+- A record is packed only if that saves a byte, and may be packed again once more of its fields are 0. It's unpacked whole.
+- A full list grows by about half when it's pushed to, but takes at most half of the free bytes as spare capacity.
+- The report's savings are running totals, from which an undoing takes nothing. `runs` counts the collections that included a stage. A refused call isn't counted anywhere.
