@@ -68,7 +68,11 @@ pub fn Heap.new(bytes: Size, registers: Size) -> Heap {
 }
 
 // The bytes that can be used without a collection.
-pub fn Heap.free_bytes(self) -> Int { @memory.size - @objects.top }
+pub fn Heap.free_bytes(self) -> Int {
+  claim never allocates
+
+  @memory.size - @objects.top
+}
 
 // Collects now, and leaves at least this many bytes free. Any call that needs room collects by
 // itself, so this is only for choosing when to pause.
@@ -100,20 +104,30 @@ pub fn Heap.assign(edit self, into: Register, value: Value) {
 }
 
 // The integer in a register, or none if it holds an object.
-pub fn Heap.integer(self, register: Register) -> Number? { Number.of(@register(register)) }
+pub fn Heap.integer(self, register: Register) -> Number? {
+  claim never allocates
+
+  Number.of(@register(register))
+}
 
 // The form that the object in a register has now, or none if it holds an integer.
 pub fn Heap.shape(self, register: Register) -> Shape? {
+  claim never allocates
+
   layout.shape_of(@memory, try @object_in(register))
 }
 
 // Whether two registers hold the same object, or equal integers.
 pub fn Heap.is_same(self, a: Register, b: Register) -> Bool {
+  claim never allocates
+
   if @object_in(a) is some(object) { @object_in(b) == object } else { @register(a) == @register(b) }
 }
 
 // How many items a list has, or how many fields a record has.
 pub fn Heap.size(self, object: Register) -> Size fails Problem {
+  claim never allocates
+
   layout.size_of(@memory, @object_in(object) else fail :not_an_object)
 }
 

@@ -15,7 +15,11 @@ Report is Equal
 
 pub fn Report.new() -> Report { Report { tallies: [Tally {}; stage_count] } }
 
-pub fn Report.of(self, stage: Stage) -> Tally { @tallies[Int(stage)] }
+pub fn Report.of(self, stage: Stage) -> Tally {
+  claim never allocates
+
+  @tallies[Int(stage)]
+}
 
 Report is Shown {
   fn text(self) -> Text {
