@@ -38,6 +38,22 @@ pub fn reshaped(shape: Shape, contents: Contents, stage: Stage) -> Shape {
         and now.stored >= min(fields, contents.nonzero_fields))
   }
 
+  // A stage takes away all that it can, and nothing that's a harsher stage's to take.
+  claim if shape is :list(was) and result is :list(now) {
+    now.capacity == (if stage == :compact { was.capacity } else { was.size })
+      and now.width
+        == (if stage is :narrow | :pack { min(was.width, contents.width) } else { was.width })
+  }
+
+  claim if shape is :record(fields) | :packed(PackedShape { fields, .. }) {
+    if stage == :pack and contents.is_idle {
+      result.bytes()
+        == min(shape.bytes(), 4 + (fields + 7) / 8 + 4 * min(fields, contents.nonzero_fields))
+    } else {
+      result == shape
+    }
+  }
+
   match shape {
     :list(list) if stage.includes(:trim) => :list(ListShape {
       size: list.size,
@@ -69,6 +85,9 @@ pub proof fn harsher_is_never_larger(
 // The form that a new object, which holds only zeros, starts in after such a collection. It goes
 // into a register, so it isn't idle.
 pub fn reshaped_new(shape: Shape, stage: Stage) -> Shape {
+  claim if shape is not :list(_) { result == shape }
+  claim if shape is :list(list) and stage is :narrow | :pack { result.bytes() == 7 + list.size }
+
   is_empty = shape is :list(list) and list.size == 0
   reshaped(shape, if is_empty { Contents {} } else { Contents { width: 1 } }, stage)
 }
