@@ -1,43 +1,38 @@
 // Runs scripts on both the heap and tests/model.tests, and checks the rules after every step.
 import random
-import ./tests/model { Forms, Item, Model, Operand, Slot, Step, record_bytes, register_count }
+import ./tests/model { Item, Model, Operand, Slot, Step, register_count }
+
+// The form of each object that can be reached, by its id in the model.
+type Forms = Map<Int, Shape>
+
+type Trial { heap: Heap, model: Model, forms: Forms = Map(), refusals: Int = 0 }
 
 // `bytes` is how much of the heap the model's registers and the objects have between them.
-type Trial { bytes: Size, heap: Heap, model: Model, forms: Forms = Map(), refusals: Int = 0 }
-
 fn Trial.new(bytes: Size, unused_registers: Size = 0) -> Trial {
   heap = Heap(bytes + 4 * unused_registers, register_count + unused_registers)
-  Trial { bytes, heap, model: Model() }
+  Trial { heap, model: Model(bytes) }
 }
 
 fn Trial.take_step(edit self, step: Step) {
   before = copy @heap
   var planned = copy @model
-  mistake = problem_of(() => planned.apply(step))
   problem = problem_of(() => perform(edit @heap, step))
 
   // It's refused only if it's a mistake or can't be made to fit, and then no byte changes.
-  needs = Stage.all.map(harshest => planned.bytes_needed(step, @forms, harshest))
-  missing = (needs.min() else panic("there are stages")) - @bytes
-  expect problem == if mistake is none and missing > 0 { :out_of_memory(missing) } else { mistake }
+  expect problem == problem_of(() => planned.apply(step))
   if problem is not none {
     expect @heap == before
-    @refusals += Int(mistake is none)
+    @refusals += Int(problem is :out_of_memory(_))
     return
   }
 
+  forms = compare(@heap, planned)
+  expect @heap.free_bytes() == planned.free_bytes
+  expect Stage.all.map(kind => @heap.report.of(kind)) == planned.tallies
+
+  // The rest is checked without the model's rules about room, in case those share a mistake.
   written = if step is :set(slot, _, _) | :push(slot, _) { planned.id_in(slot) } else { none }
   used = Stage.all.last_where(kind => @heap.report.of(kind).runs > before.report.of(kind).runs)
-  if used == Stage.pack { planned.pack_idle_records() }
-  forms = compare(@heap, planned)
-  if used is some(harshest) {
-    // It used the gentlest stage that would do, and left the free bytes that the model expects.
-    // Only an object that grew may have been given more than it needs.
-    expect needs.find_where(bytes => bytes <= @bytes) == Int(harshest)
-    used_bytes = needs[Int(harshest)] - if step is :collect(room) { room } else { 0 }
-    spare_bytes = @bytes - used_bytes - @heap.free_bytes()
-    expect if written is none { spare_bytes == 0 } else { 0 <= spare_bytes <= @heap.free_bytes() }
-  }
 
   // The report accounts for every byte that a collection freed.
   if used is not none and step is :collect(_) {
@@ -106,7 +101,7 @@ fn compare(heap: Heap, model: Model) -> Forms {
     object = model.objects[id]
     expect layout.is_list(heap.memory, address) == object.is_list
     expect layout.size_of(heap.memory, address) == object.items.size
-    expect object.is_list or forms[id].bytes() == record_bytes(object.items.size, object.left_out)
+    expect forms[id] == object.shape()
     for index, inner in object.items {
       waiting.push((layout.read(heap.memory, address, index), inner))
     }

@@ -1,6 +1,7 @@
-// A plain version of the heap, with unlimited memory, and the rules about room as README.md gives
-// them. It calls none of the package's code.
-import belt { Number, Problem, Shape, Stage }
+// A plain version of the heap, which follows the rules in README.md and NOTES.md. It works out
+// every object's form, the free bytes and the report by itself, and calls none of the package's
+// code.
+import belt { ListShape, Number, PackedShape, Problem, Shape, Stage, Tally }
 
 pub const register_count = 4
 
@@ -24,45 +25,199 @@ pub type Step =
 pub type Item = int(Int) | object(Int)
 
 // A record is packed while some of its fields are left out.
-pub data Object { is_list: Bool, items: List<Item>, left_out: List<Int> = [] }
-
-pub data Model { registers: List<Item>, objects: List<Object> = [] }
-
-// The form of each object that can be reached, by its id.
-pub type Forms = Map<Int, Shape>
-
-pub fn Model.new() -> Model {
-  Model { registers: List.filled(register_count, Item.int(0)) }
+pub data Object {
+  is_list: Bool,
+  items: List<Item>,
+  capacity: Size = 0,
+  width: Int = 4,
+  is_trimmed: Bool = false,
+  left_out: List<Int> = [],
 }
 
-// It checks before it edits, so a failure changes nothing.
+// A write that its object has to grow for. An index that's just past the end adds an item.
+data Write { id: Int, index: Size, item: Item }
+
+pub data Model {
+  free_bytes: Int,
+  registers: List<Item>,
+  objects: List<Object> = [],
+  order: List<Int> = [],   // The ids of the objects that haven't been freed, from the lowest up.
+  garbage_bytes: Int = 0,  // This is what objects have left behind by moving to grow.
+  tallies: List<Tally>,
+}
+
+pub fn Model.new(bytes: Size) -> Model {
+  Model {
+    free_bytes: bytes - 4 * register_count,
+    registers: List.filled(register_count, Item.int(0)),
+    tallies: Stage.all.map(_ => Tally {}),
+  }
+}
+
+// A step that fails may be half done, so take it on a copy.
 pub fn Model.apply(edit self, step: Step) fails Problem {
   match step {
-    :new_record(into, fields) => @create(into, false, fields)
-    :new_list(into, size, _) => @create(into, true, size)
+    :new_record(into, fields) => @create(into, Object { is_list: false, items: zeros(fields) })
+    :new_list(into, size, spare) =>
+      @create(into, Object { is_list: true, items: zeros(size), capacity: size + spare })
     :assign(into, operand) => @registers[into] = @item(operand)
     :load(into, object, index) => @registers[into] = @objects[@id_with(object, index)].items[index]
-    :set(object, index, operand) => {
-      (id, item) = (@id_with(object, index), @item(operand))
-      @objects[id].items[index] = item
-      if item != Item.int(0) and @objects[id].left_out.has(index) { @objects[id].left_out = [] }
-    }
+    :set(object, index, operand) =>
+      @write(Write { id: @id_with(object, index), index, item: @item(operand) })
     :push(list, operand) => {
-      (id, item) = (@list_id(list), @item(operand))
-      @objects[id].items.push(item)
+      id = @list_id(list)
+      @write(Write { id, index: @objects[id].items.size, item: @item(operand) })
     }
     :pop(into, list) => {
       id = @list_id(list)
       item = @objects[id].items.pop() else fail :empty
       @registers[into] = item
     }
-    :collect(_) => {}
+    :collect(room) => @collect(room, none)
   }
 }
 
-fn Model.create(edit self, into: Slot, is_list: Bool, size: Size) {
+fn zeros(count: Size) -> List<Item> { List.filled(count, Item.int(0)) }
+
+// The new object overdraws the free bytes if it has to, and is then collected with the others.
+fn Model.create(edit self, into: Slot, take object: Object) fails Problem {
   @registers[into] = :object(@objects.size)
-  @objects.push(Object { is_list, items: List.filled(size, Item.int(0)) })
+  @order.push(@objects.size)
+  @free_bytes -= object.bytes()
+  @objects.push(object)
+  if @free_bytes < 0 { @collect(0, none) }
+}
+
+fn Model.write(edit self, write: Write) fails Problem {
+  if @cost_of(write) > @free_bytes { @collect(0, write) }
+  (before, cost) = (@objects[write.id], @cost_of(write))
+  var after = before.written(write)
+  @free_bytes -= cost
+  if cost == after.bytes() {
+    @garbage_bytes += before.bytes()
+    @put_last(write.id)
+  }
+
+  if after.capacity > before.capacity {
+    spare = min(after.items.size / 2 + 3, @free_bytes / 2 / after.width)
+    after.capacity += spare
+    @free_bytes -= spare * after.width
+  }
+
+  @tallies[Int(Stage.trim)].undone += Int(before.is_trimmed and after.capacity > before.capacity)
+  @tallies[Int(Stage.narrow)].undone += Int(after.width > before.width)
+  @tallies[Int(Stage.pack)].undone += Int(after.left_out != before.left_out)
+  @objects[write.id] = after
+}
+
+// Only the last object can grow where it is. Any other needs room for a whole copy.
+fn Model.cost_of(self, write: Write) -> Int {
+  (before, after) = (@objects[write.id], @objects[write.id].written(write))
+  is_in_place = after.outline() == before.outline() or @order.last() == write.id
+  if is_in_place { after.bytes() - before.bytes() } else { after.bytes() }
+}
+
+fn Model.put_last(edit self, id: Int) {
+  @order.retain(other => other != id)
+  @order.push(id)
+}
+
+// Tries each stage in turn, on a copy, until one leaves enough room.
+fn Model.collect(edit self, room: Int, waiting: Write?) fails Problem {
+  var trial = copy self, least_missing = Int.max_value()
+  if waiting is some(write) { trial.put_last(write.id) }
+  for stage in Stage.all {
+    trial.run(stage, waiting)
+    missing = room + (waiting.map(write => trial.cost_of(write)) else 0) - trial.free_bytes
+    if missing <= 0 {
+      self = trial
+      return
+    }
+
+    least_missing = min(least_missing, missing)
+  }
+
+  fail :out_of_memory(least_missing)
+}
+
+// Does just what this stage adds to the gentler ones.
+fn Model.run(edit self, stage: Stage, waiting: Write?) {
+  var saved = 0, reshaped = 0
+  if stage == :compact {
+    live = @reachable()
+    saved = replace(edit @garbage_bytes, 0)
+      + @order.sum(id => if live.has(id) { 0 } else { @objects[id].bytes() })
+    @order.retain(id => live.has(id))
+  }
+
+  for id in copy @order {
+    incoming: List<Item> = if waiting is some(write) and write.id == id { [write.item] } else { [] }
+    before = @objects[id]
+    after = before.reshaped(stage, incoming, is_idle: not @registers.has(:object(id)))
+    saved += before.bytes() - after.bytes()
+    reshaped += Int(after != before)
+    @objects[id] = after
+  }
+
+  @free_bytes += saved
+  edit tally = @tallies[Int(stage)]
+  tally.runs += 1
+  tally.reshaped += reshaped
+  tally.bytes_saved += saved
+}
+
+fn Object.reshaped(self, stage: Stage, incoming: [Item], is_idle: Bool) -> Object {
+  match stage {
+    :trim if @capacity > @items.size => Object { ..self, capacity: @items.size, is_trimmed: true }
+    :narrow if @is_list => {
+      needed = (@items + incoming).map(item => width_of(item)).max() else @width
+      Object { ..self, width: min(@width, needed) }
+    }
+    :pack if not @is_list and is_idle => {
+      var packed = Object { ..self, left_out: [] }
+      for index, item in @items {
+        if item == Item.int(0) { packed.left_out.push(index) }
+      }
+
+      if packed.bytes() < @bytes() { packed } else { self }
+    }
+    else => self
+  }
+}
+
+// The object after a write, in the smallest form that it can grow to.
+fn Object.written(self, write: Write) -> Object {
+  var after = copy self
+  after.items.grow_to(write.index + 1, write.item)
+  after.items[write.index] = write.item
+  if @is_list {
+    after.width = max(@width, width_of(write.item))
+    after.capacity = max(@capacity, after.items.size)
+    if after.capacity > @capacity { after.is_trimmed = false }
+  } else if write.item != Item.int(0) and @left_out.has(write.index) {
+    after.left_out = []
+  }
+
+  after
+}
+
+fn Object.outline(self) -> (Int, Int, Int) { (@capacity, @width, @left_out.size) }
+
+fn Object.bytes(self) -> Int {
+  if @is_list { return 7 + @capacity * @width }
+  bitmap = if @left_out.is_empty() { 0 } else { @items.size.ceil_div(8) }
+  4 + bitmap + 4 * (@items.size - @left_out.size)
+}
+
+pub fn Object.shape(self) -> Shape {
+  size = @items.size
+  if @is_list {
+    :list(ListShape { size, capacity: @capacity, width: @width, is_trimmed: @is_trimmed })
+  } else if @left_out.is_empty() {
+    :record(u8(size))
+  } else {
+    :packed(PackedShape { fields: u8(size), stored: u8(size - @left_out.size) })
+  }
 }
 
 fn Model.item(self, operand: Operand) -> Item {
@@ -88,31 +243,6 @@ fn Model.list_id(self, slot: Slot) -> Int fails Problem {
   id
 }
 
-// Does what the harshest stage does to records.
-pub fn Model.pack_idle_records(edit self) {
-  for id in @reachable() { @objects[id].left_out = @left_out_by_packing(id) }
-}
-
-fn Model.left_out_by_packing(self, id: Int) -> List<Int> {
-  object = @objects[id]
-  if object.is_list or @registers.has(:object(id)) { return object.left_out }
-  var zeros = List<Int>()
-  for index, item in object.items {
-    if item == Item.int(0) { zeros.push(index) }
-  }
-
-  size = object.items.size
-  if record_bytes(size, zeros) < record_bytes(size, object.left_out) {
-    zeros
-  } else {
-    object.left_out
-  }
-}
-
-pub fn record_bytes(fields: Size, left_out: [Int]) -> Int {
-  4 + 4 * (fields - left_out.size) + if left_out.is_empty() { 0 } else { fields.ceil_div(8) }
-}
-
 fn Model.reachable(self) -> Set<Int> {
   var found = Set<Int>(), waiting = copy @registers
   while waiting.pop() is some(item) {
@@ -123,42 +253,6 @@ fn Model.reachable(self) -> Set<Int> {
   }
 
   found
-}
-
-// The bytes that the heap needs for a step, after a collection at this stage. The model is as it is
-// after that step, and the forms are from before it.
-pub fn Model.bytes_needed(self, step: Step, forms: Forms, stage: Stage) -> Int {
-  var total = 4 * register_count + if step is :collect(room) { room } else { 0 }
-  for id in @reachable() {
-    object = @objects[id]
-    total += if (forms.get(id) else requested_form(step)) is :list(list) {
-      list_bytes(object.items, list, stage)
-    } else {
-      record_bytes(
-        object.items.size,
-        if stage == :pack { @left_out_by_packing(id) } else { object.left_out },
-      )
-    }
-  }
-
-  total
-}
-
-fn requested_form(step: Step) -> Shape {
-  match step {
-    :new_record(_, fields) => :record(u8(fields))
-    :new_list(_, size, spare) => :list(belt.ListShape { size, capacity: size + spare })
-    else => panic("only a new object has no form yet")
-  }
-}
-
-fn list_bytes(items: [Item], before: belt.ListShape, stage: Stage) -> Int {
-  needed = items.map(item => width_of(item)).max() else 1
-  match stage {
-    :compact => 7 + max(before.width, needed) * max(before.capacity, items.size)
-    :trim => 7 + max(before.width, needed) * items.size
-    :narrow | :pack => 7 + needed * items.size
-  }
 }
 
 fn width_of(item: Item) -> Int {
