@@ -2,6 +2,10 @@
 import random
 import ./tests/model { Item, Model, Operand, Slot, Step, register_count }
 
+// The heap has two registers more than the scripts use, for reading it.
+const cursor = Register(register_count)
+const other_cursor = Register(register_count + 1)
+
 // The form of each object that can be reached, by its id in the model.
 type Forms = Map<Int, Shape>
 
@@ -9,8 +13,8 @@ type Trial { heap: Heap, model: Model, forms: Forms = Map(), refusals: Int = 0 }
 
 // `bytes` is how much of the heap the model's registers and the objects have between them.
 fn Trial.new(bytes: Size, unused_registers: Size = 0) -> Trial {
-  heap = Heap(bytes + 4 * unused_registers, register_count + unused_registers)
-  Trial { heap, model: Model(bytes) }
+  others = 2 + unused_registers
+  Trial { heap: Heap(bytes + 4 * others, register_count + others), model: Model(bytes) }
 }
 
 fn Trial.take_step(edit self, step: Step) {
@@ -82,33 +86,51 @@ fn value_of(operand: Operand) -> Value {
   }
 }
 
+// The way to a value: a register, and then an index in each object on the way.
+data Route { slot: Slot, indexes: List<Int> = [] }
+
 // Expects all that can be reached to read as it does in the model, and to be shared in the same
-// way. Returns each object's form.
-fn compare(heap: Heap, model: Model) -> Forms {
-  var waiting = List.filled_by(register_count, i => (heap.register(named(i)), model.registers[i]))
-  var addresses = Map<Int, Int>(), forms = Forms()
-  while waiting.pop() is some((found, item)) {
+// way. It reads as a caller would, on a copy of the heap. Returns each object's form.
+fn compare(take heap: Heap, model: Model) -> Forms {
+  var waiting = List.filled_by(register_count, slot => (Route { slot }, model.registers[slot]))
+  var routes = Map<Int, Route>(), forms = Forms(), addresses = Set<Int?>()
+  while waiting.pop() is some((route, item)) {
+    follow(edit heap, route, cursor)
+    for slot, held in model.registers { expect heap.is_same(cursor, named(slot)) == (held == item) }
     :object(id) = item else {
-      expect item == Item.int(found)
+      expect heap.integer(cursor) is some(number) and item == Item.int(number)
+      expect heap.shape(cursor) is none
+      expect heap.size(cursor) fails :not_an_object
       continue
     }
 
-    address = layout.object_in(heap.memory, found) else panic("a reference became an integer")
-    expect addresses.get_or_insert(id, address) == address
+    follow(edit heap, routes.get_or_insert(id, route), other_cursor)
+    expect heap.integer(cursor) is none and heap.is_same(cursor, other_cursor)
     if forms.has(id) { continue }
-    forms[id] = layout.shape_of(heap.memory, address)
 
     object = model.objects[id]
-    expect layout.is_list(heap.memory, address) == object.is_list
-    expect layout.size_of(heap.memory, address) == object.items.size
-    expect forms[id] == object.shape()
+    forms[id] = heap.shape(cursor) else panic("a reference became an integer")
+    addresses.add(heap.object_in(cursor))
+    expect forms[id] == object.shape() and heap.size(cursor) == object.items.size
+    expect heap.get(cursor, object.items.size) fails :out_of_range(_)
     for index, inner in object.items {
-      waiting.push((layout.read(heap.memory, address, index), inner))
+      if inner is :int(number) {
+        expect heap.get(cursor, index) == number
+      } else {
+        expect heap.get(cursor, index) fails :not_an_integer
+        waiting.push((Route { ..route, indexes: route.indexes + [index] }, inner))
+      }
     }
   }
 
-  expect Set.of(addresses.values()).size == addresses.size
+  // No two objects have become one. Asking `is_same` of every pair would be too slow.
+  expect addresses.size == forms.size
   forms
+}
+
+fn follow(edit heap: Heap, route: Route, into: Register) {
+  heap.assign(into, :from(named(route.slot)))
+  for index in route.indexes { heap.load(into, into, index) }
 }
 
 // These are on both sides of each edge between kinds of cell.
@@ -166,7 +188,7 @@ test "a busy script in a small heap agrees with the model" (bytes: Bytes, seed: 
 }
 
 test "so does one whose objects have the highest addresses" {
-  var trial = Trial(400, unused_registers: (65_536 - 400) / 4)
+  var trial = Trial(400, unused_registers: (65_536 - 400) / 4 - 2)
   trial.take_random_steps(2000, seed: 1)
   expect trial.heap.report.of(:pack).runs > 0
 }
