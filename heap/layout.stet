@@ -11,6 +11,13 @@ import ./cell { Address, Cell, Width, address_in, full_width, width_for }
 import ./shape {
   ListShape, PackedShape, Shape, bitmap_bytes, list_header_bytes, record_header_bytes,
 }
+import ./spec/bytes {
+  bit_at, bits_in_byte, bits_set, bits_set_grows, byte_at, cell_at, fits, same_bits, same_outside,
+}
+import ./spec/object as meaning {
+  Object, count_in, has_shape, holds, is_held_at, is_object, is_stub_at, link_at, object_at,
+  shape_at, stub_bytes_at, tag_at, value_at,
+}
 
 const tag_offset = 2
 const size_offset = 3
@@ -28,6 +35,9 @@ const stub_bit: u8 = 0x80
 pub data Span { bottom: Size, top: Size }
 
 pub fn load_cell(memory: [u8], at: Size, width: Width = full_width) -> Cell {
+  proved require at + width <= memory.size
+  claim result == cell_at(memory, at, width)
+
   match width {
     1 => i8.wrap(memory[at])
     2 => i16.wrap(memory.load_le16(at))
@@ -38,6 +48,8 @@ pub fn load_cell(memory: [u8], at: Size, width: Width = full_width) -> Cell {
 pub fn store_cell(edit memory: [u8], at: Size, cell: Cell, width: Width = full_width) {
   require at + width <= memory.size
   claim if width_for(cell) <= width { load_cell(memory, at, width) == cell }
+  claim if fits(cell, width) { cell_at(memory, at, width) == cell }
+  claim same_outside(old memory, memory, at, at + width)
 
   match width {
     1 => memory[at] = u8.wrap(cell)
@@ -85,7 +97,12 @@ pub inline fn bytes_of(memory: [u8], at: Size) -> Int {
   }
 }
 
-pub fn is_list(memory: [u8], object: Address) -> Bool { has_bit(memory, object, width_bits) }
+pub fn is_list(memory: [u8], object: Address) -> Bool {
+  proved require is_object(memory, object)
+  claim result == (shape_at(memory, object) is :list(_))
+
+  has_bit(memory, object, width_bits)
+}
 
 fn width_of(memory: [u8], list: Address) -> Width { memory[list + tag_offset] & width_bits }
 
@@ -102,6 +119,9 @@ fn has_bit(memory: [u8], at: Size, bit: u8) -> Bool { memory[at + tag_offset] & 
 
 // How many items or fields the object has.
 pub fn size_of(memory: [u8], object: Address) -> Size {
+  proved require is_object(memory, object)
+  claim result == count_in(shape_at(memory, object))
+
   if is_list(memory, object) {
     memory.load_le16(object + size_offset)
   } else {
@@ -110,6 +130,9 @@ pub fn size_of(memory: [u8], object: Address) -> Size {
 }
 
 pub inline fn shape_of(memory: [u8], object: Address) -> Shape {
+  proved require is_object(memory, object)
+  claim result == shape_at(memory, object)
+
   if not is_list(memory, object) {
     fields = memory[object + size_offset]
     if not is_packed(memory, object) { return :record(fields) }
@@ -151,6 +174,9 @@ pub fn write_header(edit memory: [u8], object: Address, shape: Shape) {
 
 // The caller has checked the index against the object's size.
 pub fn read(memory: [u8], object: Address, index: Size) -> Cell {
+  proved require is_object(memory, object), index < count_in(shape_at(memory, object))
+  claim result == object_at(memory, object).values[index]
+
   if is_list(memory, object) {
     width = width_of(memory, object)
     load_cell(memory, item_at(object, index, width), width)
@@ -221,6 +247,15 @@ pub fn packed_cells_at(record: Address, fields: u8) -> Int {
 
 // Where a packed record keeps a field, or none if that's left out.
 fn stored_field_at(memory: [u8], record: Address, index: Size) -> Int? {
+  spec shape = shape_at(memory, record)
+  proved require is_object(memory, record), shape is :packed(_), index < count_in(shape)
+  claim (result is not none) == bit_at(memory, record + 4, index)
+  claim if result is some(at) {
+    at == record + 4 + (count_in(shape) + 7) / 8 + bits_set(memory, record + 4, index) * 4
+      and at + 4 <= record + shape.bytes()
+  }
+
+  proof bits_set_grows(memory, record + 4, index, count_in(shape))
   if (memory[bitmap_at(record) + (index >> 3)] >> (index & 7)) & 1 == 0 { return none }
   cells = packed_cells_at(record, memory[record + size_offset])
   cells + stored_before(memory, record, index) * full_width
@@ -228,9 +263,19 @@ fn stored_field_at(memory: [u8], record: Address, index: Size) -> Int? {
 
 // How many of a packed record's first fields are stored.
 fn stored_before(memory: [u8], record: Address, index: Size) -> Int {
+  proved require record + 4 + (index + 7) / 8 <= memory.size
+  claim result == bits_set(memory, record + 4, index)
+
   partial_at = bitmap_at(record) + (index >> 3)
   var count = 0
-  for bits in memory[bitmap_at(record)..partial_at] { count += bits.count_ones() }
+  for byte, bits in memory[bitmap_at(record)..partial_at] {
+    invariant count == bits_set(memory, record + 4, 8 * byte)
+
+    proof bits_in_byte(memory, record + 4, byte, 8)
+    count += bits.count_ones()
+  }
+
+  proof bits_in_byte(memory, record + 4, index >> 3, index & 7)
   if index & 7 != 0 {
     count += (memory[partial_at] & ((u8(1) << (index & 7)) - 1)).count_ones()
   }

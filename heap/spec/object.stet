@@ -1,0 +1,183 @@
+// What an object's bytes mean, as the top of layout.stet describes them. This shares no code with
+// that file, whose claims say that the two agree.
+import ../cell { Cell }
+import ../shape { ListShape, PackedShape, Shape }
+import ./bytes {
+  bit_at, bits_set, bits_set_grows, byte_at, cell_at, cell_is_copied, fits, is_copied, same_bits,
+  same_outside, word_at,
+}
+
+pub spec fn link_at(memory: [u8], at: Int) -> Int { word_at(memory, at) }
+
+pub spec fn is_stub_at(memory: [u8], at: Int) -> Bool { byte_at(memory, at + 2) >= 0x80 }
+
+pub spec fn stub_bytes_at(memory: [u8], at: Int) -> Int { word_at(memory, at + 3) }
+
+pub spec fn is_held_at(memory: [u8], at: Int) -> Bool { byte_at(memory, at + 2) & 0x20 != 0 }
+
+// The tag, apart from the collector's flag.
+pub spec fn tag_at(memory: [u8], at: Int) -> Int {
+  byte_at(memory, at + 2) - if is_held_at(memory, at) { 0x20 } else { 0 }
+}
+
+// The header says that an object of this form is here, and all of it is in the memory.
+pub spec fn has_shape(memory: [u8], at: Int, shape: Shape) -> Bool {
+  0 <= at and at + shape.bytes() <= memory.size <= 65_536 and match shape {
+    :list(list) => tag_at(memory, at) == list.width + (if list.is_trimmed { 0x10 } else { 0 })
+      and word_at(memory, at + 3) == list.size
+      and word_at(memory, at + 5) == list.capacity
+    :record(fields) => tag_at(memory, at) == 0 and byte_at(memory, at + 3) == fields
+    :packed(packed) => tag_at(memory, at) == 0x08
+      and byte_at(memory, at + 3) == packed.fields
+      and bits_set(memory, at + 4, packed.fields) == packed.stored
+  }
+}
+
+// The item or field at an index, in an object of this form.
+pub spec fn value_at(memory: [u8], at: Int, shape: Shape, index: Int) -> Cell {
+  match shape {
+    :list(list) => cell_at(memory, at + 7 + index * list.width, list.width)
+    :record(_) => cell_at(memory, at + 4 + index * 4, 4)
+    :packed(packed) => if bit_at(memory, at + 4, index) {
+      cell_at(memory, at + 4 + (packed.fields + 7) / 8 + bits_set(memory, at + 4, index) * 4, 4)
+    } else {
+      0
+    }
+  }
+}
+
+pub spec fn count_in(shape: Shape) -> Int {
+  match shape {
+    :list(list) => list.size
+    :record(fields) | :packed(PackedShape { fields, .. }) => fields
+  }
+}
+
+// An object's form, and what it reads as.
+pub spec data Object { shape: Shape, values: List<Cell> }
+
+pub spec fn holds(memory: [u8], at: Int, object: Object) -> Bool {
+  opaque
+
+  claim if result {
+    has_shape(memory, at, object.shape) and object.values.size == count_in(object.shape)
+  }
+
+  has_shape(memory, at, object.shape)
+    and object.values.size == count_in(object.shape)
+    and every index, value in object.values { value == value_at(memory, at, object.shape, index) }
+}
+
+// An object is only its tag and the bytes after that, wherever they are.
+pub proof fn object_is_copied(before: [u8], from: Int, after: [u8], to: Int, object: Object) {
+  require holds(before, from, object), 0 <= to, after.size == before.size
+  require tag_at(after, to) == tag_at(before, from)
+  require is_copied(before, from + 3, after, to + 3, object.shape.bytes() - 3)
+  claim holds(after, to, object)
+
+  unfold holds(before, from, object)
+  unfold holds(after, to, object)
+  match object.shape {
+    :list(list) => {
+      prove every index in 0..list.size {
+        value_at(after, to, object.shape, index) == value_at(before, from, object.shape, index)
+      } by {
+        cell_is_copied(
+          before,
+          from + 7 + index * list.width,
+          after,
+          to + 7 + index * list.width,
+          list.width,
+        )
+      }
+    }
+    :record(fields) => {
+      prove every index in 0..Int(fields) {
+        value_at(after, to, object.shape, index) == value_at(before, from, object.shape, index)
+      } by {
+        cell_is_copied(before, from + 4 + index * 4, after, to + 4 + index * 4, 4)
+      }
+    }
+    :packed(packed) => {
+      same_bits(before, from + 4, after, to + 4, packed.fields)
+      prove every index in 0..Int(packed.fields) {
+        value_at(after, to, object.shape, index) == value_at(before, from, object.shape, index)
+      } by {
+        bits_set_grows(before, from + 4, index, packed.fields)
+        offset = 4 + (packed.fields + 7) / 8 + bits_set(before, from + 4, index) * 4
+        if bit_at(before, from + 4, index) {
+          cell_is_copied(before, from + offset, after, to + offset, 4)
+        }
+      }
+    }
+  }
+}
+
+pub proof fn object_is_kept(
+  before: [u8],
+  after: [u8],
+  start: Int,
+  end: Int,
+  at: Int,
+  object: Object,
+) {
+  about same_outside(before, after, start, end), holds(before, at, object)
+
+  require holds(before, at, object), same_outside(before, after, start, end)
+  require end <= at + 2 or at + object.shape.bytes() <= start
+
+  claim holds(after, at, object)
+
+  object_is_copied(before, at, after, at, object)
+}
+
+// The form that the header at this address gives.
+pub spec fn shape_at(memory: [u8], at: Int) -> Shape {
+  opaque
+  (tag, fields) = (tag_at(memory, at), byte_at(memory, at + 3))
+  if tag == 0 { return :record(fields) }
+  if tag == 0x08 {
+    return :packed(PackedShape { fields, stored: u8(bits_set(memory, at + 4, fields)) })
+  }
+
+  capacity = word_at(memory, at + 5)
+  :list(ListShape {
+    size: min(word_at(memory, at + 3), capacity),
+    capacity,
+    width: if tag % 8 == 1 { 1 } else if tag % 8 == 2 { 2 } else { 4 },
+    is_trimmed: tag >= 0x10,
+  })
+}
+
+pub spec fn is_object(memory: [u8], at: Int) -> Bool { has_shape(memory, at, shape_at(memory, at)) }
+
+pub spec fn object_at(memory: [u8], at: Int) -> Object {
+  opaque
+
+  claim result.shape == shape_at(memory, at)
+  claim if is_object(memory, at) { holds(memory, at, result) }
+
+  shape = shape_at(memory, at)
+  Object { shape, values: range_list(0, count_in(shape)).map(i => value_at(memory, at, shape, i)) }
+}
+
+pub proof fn shape_is_unique(memory: [u8], at: Int, shape: Shape) {
+  about has_shape(memory, at, shape)
+
+  require has_shape(memory, at, shape)
+
+  claim shape_at(memory, at) == shape
+
+  unfold shape_at(memory, at)
+}
+
+pub proof fn object_is_unique(memory: [u8], at: Int, object: Object) {
+  about holds(memory, at, object), object_at(memory, at)
+
+  require holds(memory, at, object)
+
+  claim object_at(memory, at) == object
+
+  unfold holds(memory, at, object)
+  unfold holds(memory, at, object_at(memory, at))
+}
