@@ -7,16 +7,17 @@
 //
 // An object's link is the collector's, and is 0 between collections. A stub is what an object
 // leaves when it moves to grow. Its link leads to the object, perhaps through later stubs.
-import ./cell { Address, Cell, Width, address_in, full_width, width_for }
+import ./cell { Address, Cell, Width, address_in, address_space, full_width, width_for }
 import ./shape {
   ListShape, PackedShape, Shape, bitmap_bytes, list_header_bytes, record_header_bytes,
 }
 import ./spec/bytes {
   bit_at, bits_in_byte, bits_set, bits_set_grows, byte_at, cell_at, fits, same_bits, same_outside,
+  word_at,
 }
 import ./spec/object as meaning {
-  Object, count_in, has_shape, holds, is_held_at, is_object, is_stub_at, link_at, object_at,
-  shape_at, stub_bytes_at, tag_at, value_at,
+  Object, count_in, has_header, has_place, is_clean_at, is_rewritten, has_shape, holds, is_held_at,
+  is_object, is_stub_at, link_at, object_at, shape_at, stub_bytes_at, tag_at, value_at,
 }
 
 const tag_offset = 2
@@ -149,11 +150,20 @@ pub inline fn shape_of(memory: [u8], object: Address) -> Shape {
 
 // Writes a new object whose items or fields are all 0.
 pub fn create(edit memory: [u8], object: Address, shape: Shape) {
+  proved require object + shape.bytes() <= memory.size <= address_space, shape is not :packed(_)
+  claim has_shape(memory, object, shape) and is_clean_at(memory, object)
+  claim every value in object_at(memory, object).values { value == 0 }
+  claim same_outside(old memory, memory, object, object + shape.bytes())
+
   memory[object..object + shape.bytes()].fill(0)
   write_header(edit memory, object, shape)
 }
 
 pub fn write_header(edit memory: [u8], object: Address, shape: Shape) {
+  proved require object + shape.bytes() <= memory.size <= address_space
+  claim has_header(memory, object, shape) and is_clean_at(memory, object)
+  claim same_outside(old memory, memory, object, object + if shape is :list(_) { 7 } else { 4 })
+
   memory.store_le16(object, 0)
   match shape {
     :list(list) => {
@@ -189,6 +199,17 @@ pub fn read(memory: [u8], object: Address, index: Size) -> Cell {
 
 // Writes an item or a field, unless the object would have to widen.
 pub fn try_write(edit memory: [u8], object: Address, index: Size, cell: Cell) -> Bool {
+  spec was = object_at(old memory, object)
+  proved require is_object(memory, object)
+  proved require index < if was.shape is :list(list) { list.capacity } else { was.values.size }
+  claim result == has_place(old memory, object, index, cell)
+  claim if result {
+    is_rewritten(old memory, memory, object, was.with_value(index, cell))
+      and value_at(memory, object, was.shape, index) == cell
+  } else {
+    memory == old memory
+  }
+
   if is_list(memory, object) {
     width = width_of(memory, object)
     if width != full_width and width_for(cell) > width { return false }
@@ -196,6 +217,18 @@ pub fn try_write(edit memory: [u8], object: Address, index: Size, cell: Cell) ->
   } else if is_packed(memory, object) {
     at = stored_field_at(memory, object, index) else return cell == 0
     store_cell(edit memory, at, cell)
+    proof {
+      same_bits(old memory, object + 4, memory, object + 4, was.values.size)
+      prove every other in 0..was.values.size {
+        other == index
+          or value_at(memory, object, was.shape, other)
+            == value_at(old memory, object, was.shape, other)
+      } by {
+        if other != index {
+          bits_set_grows(memory, object + 4, min(index, other), max(index, other))
+        }
+      }
+    }
   } else {
     store_cell(edit memory, field_at(object, index), cell)
   }
@@ -205,18 +238,37 @@ pub fn try_write(edit memory: [u8], object: Address, index: Size, cell: Cell) ->
 
 // Adds an item to a list, unless it would have to grow or widen.
 pub fn try_push(edit memory: [u8], list: Address, cell: Cell) -> Bool {
+  spec was = object_at(old memory, list)
+  proved require is_object(memory, list), was.shape is :list(_)
+  claim result == has_place(old memory, list, was.values.size, cell)
+  claim if result {
+    is_rewritten(old memory, memory, list, was.with_items(was.values + [cell]))
+  } else {
+    memory == old memory
+  }
+
   size = memory.load_le16(list + size_offset)
   if size == memory.load_le16(list + capacity_offset) { return false }
   if not try_write(edit memory, list, size, cell) { return false }
-  memory.store_le16(list + size_offset, size + 1)
+  store_word(edit memory, list + size_offset, size + 1)
   true
 }
 
 // Removes a list's last item, whose cell becomes spare capacity.
 pub fn pop(edit memory: [u8], list: Address) -> Cell? {
+  spec was = object_at(old memory, list)
+  proved require is_object(memory, list), was.shape is :list(_)
+  claim result == was.values.last()
+  claim if was.values.is_empty() {
+    memory == old memory
+  } else {
+    is_rewritten(old memory, memory, list, was.with_items(was.values[..was.values.size - 1]))
+  }
+
   last = try memory.load_le16(list + size_offset).checked_sub(1)
-  memory.store_le16(list + size_offset, last)
-  read(memory, list, last)
+  cell = read(memory, list, last)
+  store_word(edit memory, list + size_offset, last)
+  cell
 }
 
 // Where the cells that may hold references start and end. A narrow cell can't hold one.
@@ -281,4 +333,11 @@ fn stored_before(memory: [u8], record: Address, index: Size) -> Int {
   }
 
   count
+}
+
+fn store_word(edit memory: [u8], at: Size, word: u16) {
+  proved require at + 2 <= memory.size
+  claim word_at(memory, at) == word and same_outside(old memory, memory, at, at + 2)
+
+  memory.store_le16(at, word)
 }

@@ -20,17 +20,22 @@ pub spec fn tag_at(memory: [u8], at: Int) -> Int {
   byte_at(memory, at + 2) - if is_held_at(memory, at) { 0x20 } else { 0 }
 }
 
-// The header says that an object of this form is here, and all of it is in the memory.
-pub spec fn has_shape(memory: [u8], at: Int, shape: Shape) -> Bool {
-  0 <= at and at + shape.bytes() <= memory.size <= 65_536 and match shape {
+pub spec fn has_header(memory: [u8], at: Int, shape: Shape) -> Bool {
+  match shape {
     :list(list) => tag_at(memory, at) == list.width + (if list.is_trimmed { 0x10 } else { 0 })
       and word_at(memory, at + 3) == list.size
       and word_at(memory, at + 5) == list.capacity
     :record(fields) => tag_at(memory, at) == 0 and byte_at(memory, at + 3) == fields
-    :packed(packed) => tag_at(memory, at) == 0x08
-      and byte_at(memory, at + 3) == packed.fields
-      and bits_set(memory, at + 4, packed.fields) == packed.stored
+    :packed(packed) => tag_at(memory, at) == 0x08 and byte_at(memory, at + 3) == packed.fields
   }
+}
+
+// An object of this form is here, and all of it is in the memory.
+pub spec fn has_shape(memory: [u8], at: Int, shape: Shape) -> Bool {
+  0 <= at
+    and at + shape.bytes() <= memory.size <= 65_536
+    and has_header(memory, at, shape)
+    and if shape is :packed(packed) { bits_set(memory, at + 4, packed.fields) == packed.stored }
 }
 
 // The item or field at an index, in an object of this form.
@@ -180,4 +185,36 @@ pub proof fn object_is_unique(memory: [u8], at: Int, object: Object) {
 
   unfold holds(memory, at, object)
   unfold holds(memory, at, object_at(memory, at))
+}
+
+// Whether this form has a cell for an index, which is wide enough for this value.
+pub spec fn has_place(memory: [u8], at: Int, index: Int, cell: Cell) -> Bool {
+  match shape_at(memory, at) {
+    :list(list) => index < list.capacity and fits(cell, list.width)
+    :record(_) => true
+    :packed(_) => bit_at(memory, at + 4, index) or cell == 0
+  }
+}
+
+// An object is replaced by another, within these bytes. Its link and its flag are as they were.
+pub spec fn is_rewritten(before: [u8], after: [u8], at: Int, object: Object) -> Bool {
+  holds(after, at, object) and same_outside(before, after, at + 3, at + object.shape.bytes())
+}
+
+pub spec fn Object.with_value(self, index: Int, cell: Cell) -> Object {
+  Object {
+    ..self,
+    values: if 0 <= index < @values.size { @values.with_item_at(index, cell) } else { @values },
+  }
+}
+
+// A list with more or fewer items, in the capacity that it has.
+pub spec fn Object.with_items(self, values: [Cell]) -> Object {
+  :list(list) = @shape else return self
+  Object { shape: :list(ListShape { ..list, size: min(values.size, list.capacity) }), values }
+}
+
+// It's unmarked, and has no flag.
+pub spec fn is_clean_at(memory: [u8], at: Int) -> Bool {
+  link_at(memory, at) == 0 and not is_held_at(memory, at)
 }
