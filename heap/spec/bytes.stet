@@ -122,3 +122,10 @@ proof fn one_more_bit(bits: u8, index: Int) {
   unfold has_bit(bits, index)
   cases index
 }
+
+pub proof fn setting_a_bit(bits: u8, index: Int) {
+  require 0 <= index < 8
+  claim every other in 0..8 {
+    has_bit(bits | (u8(1) << index), other) == (other == index or has_bit(bits, other))
+  }
+}

@@ -1,6 +1,6 @@
 // What an object's bytes mean, as the top of layout.stet describes them. This shares no code with
 // that file, whose claims say that the two agree.
-import ../cell { Cell }
+import ../cell { Cell, Width }
 import ../shape { ListShape, PackedShape, Shape }
 import ./bytes {
   bit_at, bits_set, bits_set_grows, byte_at, cell_at, cell_is_copied, fits, is_copied, same_bits,
@@ -82,40 +82,7 @@ pub proof fn object_is_copied(before: [u8], from: Int, after: [u8], to: Int, obj
 
   unfold holds(before, from, object)
   unfold holds(after, to, object)
-  match object.shape {
-    :list(list) => {
-      prove every index in 0..list.size {
-        value_at(after, to, object.shape, index) == value_at(before, from, object.shape, index)
-      } by {
-        cell_is_copied(
-          before,
-          from + 7 + index * list.width,
-          after,
-          to + 7 + index * list.width,
-          list.width,
-        )
-      }
-    }
-    :record(fields) => {
-      prove every index in 0..Int(fields) {
-        value_at(after, to, object.shape, index) == value_at(before, from, object.shape, index)
-      } by {
-        cell_is_copied(before, from + 4 + index * 4, after, to + 4 + index * 4, 4)
-      }
-    }
-    :packed(packed) => {
-      same_bits(before, from + 4, after, to + 4, packed.fields)
-      prove every index in 0..Int(packed.fields) {
-        value_at(after, to, object.shape, index) == value_at(before, from, object.shape, index)
-      } by {
-        bits_set_grows(before, from + 4, index, packed.fields)
-        offset = 4 + (packed.fields + 7) / 8 + bits_set(before, from + 4, index) * 4
-        if bit_at(before, from + 4, index) {
-          cell_is_copied(before, from + offset, after, to + offset, 4)
-        }
-      }
-    }
-  }
+  values_are_copied(before, from, after, to, object.shape, object.shape)
 }
 
 pub proof fn object_is_kept(
@@ -217,4 +184,96 @@ pub spec fn Object.with_items(self, values: [Cell]) -> Object {
 // It's unmarked, and has no flag.
 pub spec fn is_clean_at(memory: [u8], at: Int) -> Bool {
   link_at(memory, at) == 0 and not is_held_at(memory, at)
+}
+
+// The narrowest cells that hold all of these.
+pub spec fn narrowest(values: [Cell]) -> Width {
+  claim every value in values { fits(value, result) }
+
+  if values.all(value => fits(value, 1)) {
+    1
+  } else if values.all(value => fits(value, 2)) {
+    2
+  } else {
+    4
+  }
+}
+
+pub spec fn nonzero_count(values: [Cell]) -> Int { values.count(value => value != 0) }
+
+// This form is no larger than the object's, and has a place for each of its values.
+pub spec fn Object.can_shrink_to(self, form: Shape) -> Bool {
+  form == @shape
+    or (form.bytes() <= @shape.bytes() and count_in(form) == @values.size and match form {
+      :list(now) => @shape is :list(was) and narrowest(@values) <= now.width <= was.width
+      :record(_) => false
+      :packed(now) => @shape is not :list(_) and now.stored == nonzero_count(@values)
+    })
+}
+
+pub spec fn can_grow_to(shape: Shape, form: Shape) -> Bool {
+  match shape {
+    :list(was) => form is :list(now)
+      and now.size >= was.size
+      and now.capacity >= was.capacity
+      and now.width >= was.width
+    :record(fields) | :packed(PackedShape { fields, .. }) => form == :record(fields)
+  }
+}
+
+// Where an object's cells begin.
+pub spec fn first_cell(at: Int, shape: Shape) -> Int {
+  match shape {
+    :list(_) => at + 7
+    :record(_) => at + 4
+    :packed(packed) => at + 4 + (packed.fields + 7) / 8
+  }
+}
+
+pub spec fn is_stored(memory: [u8], at: Int, shape: Shape, index: Int) -> Bool {
+  shape is not :packed(_) or bit_at(memory, at + 4, index)
+}
+
+// How many cells the first few items or fields have between them.
+pub spec fn cells_before(memory: [u8], at: Int, shape: Shape, index: Int) -> Int {
+  if shape is :packed(_) { bits_set(memory, at + 4, index) } else { index }
+}
+
+pub spec fn has_values(memory: [u8], at: Int, shape: Shape, values: [Cell]) -> Bool {
+  (every index, value in values { value_at(memory, at, shape, index) == value })
+    and if shape is :packed(packed) { bits_set(memory, at + 4, packed.fields) == packed.stored }
+}
+
+// A list may leave its spare capacity behind.
+pub proof fn values_are_copied(
+  before: [u8],
+  from: Int,
+  after: [u8],
+  to: Int,
+  was: Shape,
+  now: Shape,
+) {
+  spec header = if was is :list(_) { 7 } else { 4 }
+
+  require now == was
+    or (was is :list(a) and now is :list(b) and a.size == b.size and a.width == b.width)
+  require is_copied(before, from + header, after, to + header, now.bytes() - header)
+  require if was is :packed(packed) { bits_set(before, from + 4, packed.fields) == packed.stored }
+
+  claim has_values(after, to, now, [])
+  claim every index in 0..count_in(was) {
+    value_at(after, to, now, index) == value_at(before, from, was, index)
+  }
+
+  if was is :packed(packed) { same_bits(before, from + 4, after, to + 4, packed.fields) }
+  prove every index in 0..count_in(was) {
+    value_at(after, to, now, index) == value_at(before, from, was, index)
+  } by {
+    if was is :packed(packed) { bits_set_grows(before, from + 4, index, packed.fields) }
+    width = if was is :list(list) { list.width } else { 4 }
+    offset = first_cell(0, was) + cells_before(before, from, was, index) * width
+    if is_stored(before, from, was, index) {
+      cell_is_copied(before, from + offset, after, to + offset, width)
+    }
+  }
 }
