@@ -1,0 +1,234 @@
+// A chart says what's at each address, and so ties the heap's bytes to the graph that they stand
+// for. It's only for proofs, and takes no memory.
+import ../cell { Cell, address_in, address_space }
+import ../layout { Span }
+import ./bytes { cell_at, same_outside }
+import ./graph { Graph, Item, zeros }
+import ./object { Object, holds, is_clean_at, is_stub_at, link_at, stub_bytes_at }
+
+// A stub has the id of the object that it leads to, and `next` is its link.
+pub spec type Block = nothing | object(Int, Object) | stub(Int, Stub)
+pub spec data Stub { bytes: Int, next: Int }
+
+pub spec data Chart {
+  graph: Graph,
+  registers: List<Cell>,
+  top: Int,
+  blocks: List<Block>,  // What starts at each address.
+  homes: List<Int>,     // The address of each object that hasn't been freed, by its id.
+}
+
+pub spec fn Chart.empty(registers: Int) -> Chart {
+  Chart {
+    graph: Graph { registers: zeros(registers), objects: [] },
+    registers: range_list(0, registers).map(_ => Cell(0)),
+    top: 4 * registers,
+    blocks: range_list(0, address_space).map(_ => Block.nothing),
+    homes: [],
+  }
+}
+
+pub spec fn Chart.bottom(self) -> Int { 4 * @registers.size }
+
+pub spec fn Chart.block(self, at: Int) -> Block { @blocks.get(at) else :nothing }
+
+pub spec fn Chart.is_block(self, at: Int) -> Bool { @block(at) is not :nothing }
+
+pub spec fn Chart.is_object(self, at: Int) -> Bool { @block(at) is :object(_, _) }
+
+pub spec fn Chart.is_boundary(self, at: Int) -> Bool { at == @top or @is_block(at) }
+
+pub spec fn Chart.object(self, at: Int) -> Object {
+  if @block(at) is :object(_, found) { found } else { Object { shape: :record(0), values: [] } }
+}
+
+pub spec fn Chart.id(self, at: Int) -> Int {
+  if @block(at) is :object(id, _) | :stub(id, _) { id } else { -1 }
+}
+
+pub spec fn Chart.end(self, at: Int) -> Int {
+  at + if @block(at) is :stub(_, stub) { stub.bytes } else { @object(at).shape.bytes() }
+}
+
+// The address of the object that a block is, or leads to.
+pub spec fn Chart.home(self, at: Int) -> Int { @homes.get(@id(at)) else -1 }
+
+// The same for a cell, or -1 if that holds an integer.
+pub spec fn Chart.target(self, cell: Cell) -> Int {
+  if address_in(cell) is some(at) { @home(at) } else { -1 }
+}
+
+// The cell is an integer or a reference to a block, and stands for this item.
+pub spec fn Chart.means(self, cell: Cell, item: Item) -> Bool {
+  if address_in(cell) is some(at) {
+    @is_block(at) and item == :object(@id(at))
+  } else {
+    item == :int(cell)
+  }
+}
+
+pub spec fn Chart.item(self, cell: Cell) -> Item {
+  if address_in(cell) is some(at) { :object(@id(at)) } else { :int(cell) }
+}
+
+pub spec fn Chart.is_sound(self, cell: Cell) -> Bool { @means(cell, @item(cell)) }
+
+pub spec fn Chart.all_mean(self, cells: [Cell], items: [Item]) -> Bool {
+  cells.size == items.size and every i, cell in cells { @means(cell, items[i]) }
+}
+
+// The blocks are between the registers and the top, and no two overlap.
+pub spec fn Chart.is_orderly(self) -> Bool {
+  @blocks.size == address_space
+    and 4 <= @bottom() <= @top <= address_space
+    and (every at: Int {
+      if @is_block(at) { @bottom() <= at and at + 4 <= @end(at) <= @top }
+    })
+    and every a: Int {
+      every b: Int {
+        if @is_block(a) and @is_block(b) and a < b { @end(a) <= b }
+      }
+    }
+}
+
+// A walk from the bottom finds a block at each step.
+pub spec fn Chart.has_no_holes(self) -> Bool {
+  opaque
+  @is_boundary(@bottom()) and every at: Int {
+    if @is_block(at) { @is_boundary(@end(at)) }
+  }
+}
+
+// Each id has one object, and its stubs lead upward to that.
+pub spec fn Chart.leads_home(self, at: Int) -> Bool {
+  @is_object(@home(at))
+    and @id(@home(at)) == @id(at)
+    and if @block(at) is :stub(id, stub) {
+      stub.bytes >= 5 and stub.next > at and @is_block(stub.next) and @id(stub.next) == id
+    } else {
+      @home(at) == at
+    }
+}
+
+pub spec fn Chart.agrees_with_graph(self, at: Int) -> Bool {
+  @graph.objects.get(@id(at)) is some(node)
+    and node.is_list == (@object(at).shape is :list(_))
+    and @all_mean(@object(at).values, node.items)
+}
+
+pub spec fn Chart.is_valid(self) -> Bool {
+  @is_orderly()
+    and @has_no_holes()
+    and @homes.size == @graph.objects.size
+    and @all_mean(@registers, @graph.registers)
+    and (every at: Int {
+      if @is_block(at) { @leads_home(at) }
+    })
+    and every at: Int {
+      if @is_object(at) { @agrees_with_graph(at) }
+    }
+}
+
+pub spec fn has_registers(memory: [u8], cells: [Cell]) -> Bool {
+  every i, cell in cells { cell_at(memory, 4 * i, 4) == cell }
+}
+
+pub spec fn Chart.has_stubs(self, memory: [u8]) -> Bool {
+  @top <= memory.size <= address_space and every at: Int {
+    if @block(at) is :stub(_, stub) { is_stub_at(memory, at) and link_at(memory, at) == stub.next }
+  }
+}
+
+// The memory is as charted, whatever marks the collector has made.
+pub spec fn Chart.matches(self, memory: [u8]) -> Bool {
+  has_registers(memory, @registers)
+    and @has_stubs(memory)
+    and (every at: Int {
+      if @is_object(at) { holds(memory, at, @object(at)) }
+    })
+    and every at: Int {
+      if @block(at) is :stub(_, stub) { stub_bytes_at(memory, at) == stub.bytes }
+    }
+}
+
+pub spec fn Chart.is_clean(self, memory: [u8]) -> Bool {
+  every at: Int {
+    if @is_object(at) { is_clean_at(memory, at) }
+  }
+}
+
+// What's true of a heap between calls.
+pub spec fn Chart.describes(self, memory: [u8], span: Span) -> Bool {
+  @is_valid() and @spans(span) and @matches(memory) and @is_clean(memory)
+}
+
+pub spec fn Chart.spans(self, span: Span) -> Bool { span.bottom == @bottom() and span.top == @top }
+
+pub spec fn Chart.with_register(self, register: Int, cell: Cell) -> Chart {
+  if not 0 <= register < @registers.size { return self }
+  Chart {
+    ..self,
+    graph: @graph.with_register(register, @item(cell)),
+    registers: @registers.with_item_at(register, cell),
+  }
+}
+
+spec fn Chart.with_block(self, at: Int, block: Block) -> Chart {
+  if not 0 <= at < @blocks.size { return self }
+  Chart { ..self, blocks: @blocks.with_item_at(at, block) }
+}
+
+// An object is rewritten where it is. Only the last one can change its size.
+pub spec fn Chart.with_object(self, at: Int, now: Object, items: [Item]) -> Chart {
+  Chart {
+    ..@with_block(at, :object(@id(at), now)),
+    graph: @graph.with_items(@id(at), items),
+    top: @top - @end(at) + at + now.shape.bytes(),
+  }
+}
+
+pub spec fn Chart.items(self, at: Int) -> [Item] {
+  if @graph.objects.get(@id(at)) is some(node) { node.items } else { [] }
+}
+
+pub proof fn object_is_rewritten(
+  chart: Chart,
+  before: [u8],
+  after: [u8],
+  at: Int,
+  now: Object,
+  items: [Item],
+) {
+  spec next = chart.with_object(at, now, items)
+  spec end = at + now.shape.bytes()
+
+  require chart.is_valid(), chart.matches(before), chart.is_clean(before), chart.is_object(at)
+  require end == chart.end(at) or chart.end(at) == chart.top
+  require (now.shape is :list(_)) == (chart.object(at).shape is :list(_))
+  require chart.all_mean(now.values, items)
+  require holds(after, at, now), is_clean_at(after, at)
+  require same_outside(before, after, at, max(end, chart.end(at)))
+
+  claim next.is_valid() and next.matches(after) and next.is_clean(after)
+
+  prove every other: Int {
+    next.is_block(other) == chart.is_block(other) and next.id(other) == chart.id(other)
+  }
+
+  unfold chart.has_no_holes()
+  unfold next.has_no_holes()
+}
+
+pub proof fn register_is_set(chart: Chart, before: [u8], after: [u8], register: Int, cell: Cell) {
+  spec next = chart.with_register(register, cell)
+
+  require chart.is_valid(), chart.matches(before), chart.is_clean(before)
+  require 0 <= register < chart.registers.size, chart.is_sound(cell)
+  require same_outside(before, after, 4 * register, 4 * register + 4)
+  require cell_at(after, 4 * register, 4) == cell
+
+  claim next.is_valid() and next.matches(after) and next.is_clean(after)
+
+  unfold chart.has_no_holes()
+  unfold next.has_no_holes()
+}

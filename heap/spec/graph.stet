@@ -1,0 +1,47 @@
+// What a script sees: registers and objects, with no addresses, forms or limit on memory. An object
+// keeps its id for good, so a collection doesn't change the graph at all.
+
+pub spec type Item = int(Int) | object(Int)
+
+pub spec data Node { is_list: Bool, items: List<Item> }
+
+// An object's id is its position in the list.
+pub spec data Graph { registers: List<Item>, objects: List<Node> }
+
+pub spec fn zeros(count: Int) -> [Item] { range_list(0, count).map(_ => Item.int(0)) }
+
+pub spec fn Graph.register(self, register: Int) -> Item { @registers.get(register) else :int(0) }
+
+// The object that a register holds.
+pub spec fn Graph.node(self, register: Int) -> Node? {
+  if @register(register) is :object(id) { @objects.get(id) } else { none }
+}
+
+// An item or a field of that object.
+pub spec fn Graph.item(self, register: Int, index: Int) -> Item? {
+  if @node(register) is some(node) { node.items.get(index) } else { none }
+}
+
+pub spec fn Graph.with_register(self, register: Int, item: Item) -> Graph {
+  if not 0 <= register < @registers.size { return self }
+  Graph { ..self, registers: @registers.with_item_at(register, item) }
+}
+
+pub spec fn Graph.with_items(self, id: Int, items: [Item]) -> Graph {
+  node = @objects.get(id) else return self
+  Graph { ..self, objects: @objects.with_item_at(id, Node { ..node, items }) }
+}
+
+// An index that's just past the end adds an item.
+pub spec fn Graph.with_item(self, id: Int, index: Int, item: Item) -> Graph {
+  node = @objects.get(id) else return self
+  is_inside = 0 <= index < node.items.size
+  @with_items(
+    id,
+    if is_inside { node.items.with_item_at(index, item) } else { node.items + [item] },
+  )
+}
+
+pub spec fn Graph.with_new(self, is_list: Bool, size: Int) -> Graph {
+  Graph { ..self, objects: @objects + [Node { is_list, items: zeros(size) }] }
+}
