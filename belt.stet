@@ -11,6 +11,9 @@ import ./heap/growth { Write }
 import ./heap/layout { Span }
 import ./heap/report
 import ./heap/shape
+import ./heap/spec/chart { Chart, object_is_rewritten, register_is_set }
+import ./heap/spec/graph
+import ./heap/spec/object as meaning { object_at }
 import ./heap/stage { reshaped_new }
 
 // An integer from -2,147,418,112 to 2,147,483,647. `Number.of(n)` is none for any other.
@@ -26,6 +29,11 @@ pub type Width = cell.Width
 pub type Stage = stage.Stage
 pub type Report = report.Report
 pub type Tally = report.Tally
+
+// Claims describe a heap as a graph of objects. Only proofs can use these.
+pub type Graph = graph.Graph
+pub type Node = graph.Node
+pub type Item = graph.Item
 
 // Names one of a heap's registers, counting from 0. Using one that the heap doesn't have panics.
 pub type Register = distinct u16
@@ -56,15 +64,38 @@ Problem is Shown {
 }
 
 // The memory has a cell for each register, then the objects, and then the free bytes.
-pub type Heap { memory: List<u8>, objects: Span, pub readonly report: Report = Report() }
+pub type Heap {
+  memory: List<u8>,
+  objects: Span,
+  pub readonly report: Report = Report(),
+  chart: ProofOnly<Chart>,
+}
+  // Every register, and every object that hasn't been freed, reads as it does in the graph.
+  claim @chart.describes(@memory, @objects)
+
+// What a script sees of the heap. The claims below say what each call does to it.
+pub spec fn Heap.graph(self) -> Graph { @chart.graph }
+
+pub spec fn Heap.item_for(self, value: Value) -> Item {
+  match value {
+    :int(number) => :int(number)
+    :from(register) => @graph().register(Int(register))
+  }
+}
 
 // Makes a heap whose registers all hold 0. They take four of its bytes each. This is the only call
 // that asks the host for memory.
 pub fn Heap.new(bytes: Size, registers: Size) -> Heap {
   require registers >= 1, registers * full_width <= bytes <= address_space
+  claim result.graph() == Graph { registers: graph.zeros(registers), objects: [] }
+  claim result.free_bytes() == bytes - 4 * registers
 
   bottom = registers * full_width
-  Heap { memory: List.filled(bytes, u8(0)), objects: Span { bottom, top: bottom } }
+  Heap {
+    memory: List.filled(bytes, u8(0)),
+    objects: Span { bottom, top: bottom },
+    chart: proof_only(Chart.empty(registers)),
+  }
 }
 
 // The bytes that can be used without a collection.
@@ -99,6 +130,7 @@ pub fn Heap.new_list(edit self, into: Register, size: u32 = 0, spare: u32 = 0) f
 // Puts an integer, or what another register holds, in a register.
 pub fn Heap.assign(edit self, into: Register, value: Value) {
   claim never allocates
+  claim @graph() == (old self).graph().with_register(Int(into), (old self).item_for(value))
 
   @set_register(into, @cell_for(value))
 }
@@ -106,6 +138,7 @@ pub fn Heap.assign(edit self, into: Register, value: Value) {
 // The integer in a register, or none if it holds an object.
 pub fn Heap.integer(self, register: Register) -> Number? {
   claim never allocates
+  claim if @graph().register(Int(register)) is :int(n) { result == n } else { result is none }
 
   Number.of(@register(register))
 }
@@ -113,6 +146,7 @@ pub fn Heap.integer(self, register: Register) -> Number? {
 // The form that the object in a register has now, or none if it holds an integer.
 pub fn Heap.shape(self, register: Register) -> Shape? {
   claim never allocates
+  claim (result is none) == (@graph().node(Int(register)) is none)
 
   layout.shape_of(@memory, try @object_in(register))
 }
@@ -120,6 +154,7 @@ pub fn Heap.shape(self, register: Register) -> Shape? {
 // Whether two registers hold the same object, or equal integers.
 pub fn Heap.is_same(self, a: Register, b: Register) -> Bool {
   claim never allocates
+  claim result == (@graph().register(Int(a)) == @graph().register(Int(b)))
 
   if @object_in(a) is some(object) { @object_in(b) == object } else { @register(a) == @register(b) }
 }
@@ -127,6 +162,11 @@ pub fn Heap.is_same(self, a: Register, b: Register) -> Bool {
 // How many items a list has, or how many fields a record has.
 pub fn Heap.size(self, object: Register) -> Size fails Problem {
   claim never allocates
+  claim if @graph().node(Int(object)) is some(node) {
+    succeeds and result == node.items.size
+  } else {
+    fails :not_an_object
+  }
 
   layout.size_of(@memory, @object_in(object) else fail :not_an_object)
 }
@@ -134,45 +174,100 @@ pub fn Heap.size(self, object: Register) -> Size fails Problem {
 // Reads an item or a field that holds an integer.
 pub fn Heap.get(self, object: Register, index: Int) -> Number fails Problem {
   claim never allocates
+  claim if @graph().item(Int(object), index) is some(:int(n)) {
+    succeeds and result == n
+  } else {
+    fails
+  }
 
-  Number.of(layout.read(@memory, @object_with(object, index), index)) else fail :not_an_integer
+  Number.of(@read(object, index)) else fail :not_an_integer
 }
 
 // Reads an item or a field into a register, whatever it holds.
 pub fn Heap.load(edit self, into: Register, object: Register, index: Int) fails Problem {
+  spec was = (old self).graph()
   claim never allocates
+  claim if was.item(Int(object), index) is some(item) {
+    succeeds and @graph() == was.with_register(Int(into), item)
+  } else {
+    fails
+  }
 
-  @set_register(into, layout.read(@memory, @object_with(object, index), index))
+  @set_register(into, @read(object, index))
 }
 
 // Writes an item or a field. The object widens first if its form can't hold the value.
 pub fn Heap.set(edit self, object: Register, index: Int, value: Value) fails Problem {
+  spec was = (old self).graph()
   claim never allocates
+  claim if was.register(Int(object)) is :object(id) and was.item(Int(object), index) is not none {
+    if succeeds {
+      @graph() == was.with_item(id, index, (old self).item_for(value))
+    } else {
+      fails :out_of_memory(_)
+    }
+  } else {
+    fails
+  }
 
   address = @object_with(object, index)
   cell = @cell_for(value)
-  if not layout.try_write(edit @memory, address, index, cell) {
+  if layout.try_write(edit @memory, address, index, cell) {
+    spec items = @chart.items(address).with_item_at(index, @chart.item(cell))
+    proof object_is_rewritten(@chart, old @memory, @memory, address, items)
+    @chart = proof_only(@chart.with_object(address, object_at(@memory, address), items))
+  } else {
     @grow_and_write(object, index, value)
   }
 }
 
 // Adds an item to the end of a list.
 pub fn Heap.push(edit self, list: Register, value: Value) fails Problem {
+  spec was = (old self).graph()
   claim never allocates
+  claim if was.register(Int(list)) is :object(id)
+      and was.node(Int(list)) is some(node)
+      and node.is_list {
+    if succeeds {
+      @graph() == was.with_items(id, node.items + [(old self).item_for(value)])
+    } else {
+      fails :out_of_memory(_)
+    }
+  } else {
+    fails
+  }
 
   address = @list_in(list)
   cell = @cell_for(value)
-  if not layout.try_push(edit @memory, address, cell) {
+  if layout.try_push(edit @memory, address, cell) {
+    spec items = @chart.items(address) + [@chart.item(cell)]
+    proof object_is_rewritten(@chart, old @memory, @memory, address, items)
+    @chart = proof_only(@chart.with_object(address, object_at(@memory, address), items))
+  } else {
     @grow_and_write(list, layout.size_of(@memory, address), value)
   }
 }
 
 // Moves a list's last item into a register.
 pub fn Heap.pop(edit self, into: Register, list: Register) fails Problem {
+  spec was = (old self).graph()
   claim never allocates
+  claim if was.register(Int(list)) is :object(id)
+      and was.node(Int(list)) is some(node)
+      and node.is_list
+      and node.items.last() is some(item) {
+    succeeds
+      and @graph()
+        == was.with_items(id, node.items[..node.items.size - 1]).with_register(Int(into), item)
+  } else {
+    fails
+  }
 
   address = @list_in(list)
   cell = layout.pop(edit @memory, address) else fail :empty
+  spec items = @chart.items(address)[..@chart.items(address).size - 1]
+  proof object_is_rewritten(@chart, old @memory, @memory, address, items)
+  @chart = proof_only(@chart.with_object(address, object_at(@memory, address), items))
   @set_register(into, cell)
 }
 
@@ -194,7 +289,7 @@ fn Heap.write_to(self, object: Register, index: Size, value: Value) -> Write fai
 }
 
 fn Heap.make_room(edit self, request: Request) -> Stage fails Problem {
-  collector.collect(edit @memory, edit @objects, request, edit @report) catch e {
+  collector.collect(edit @memory, edit @objects, request, edit @report, edit @chart) catch e {
     fail :out_of_memory(e.missing)
   }
 }
@@ -219,24 +314,53 @@ fn Heap.make_room_for(edit self, into: Register, wanted: Shape) -> Shape fails P
   reshaped_new(wanted, harshest)
 }
 
+fn Heap.read(self, object: Register, index: Int) -> Cell fails Problem {
+  claim if @graph().item(Int(object), index) is some(item) {
+    succeeds and @chart.means(result, item)
+  } else {
+    fails
+  }
+
+  address = @object_with(object, index)
+  prove object_at(@memory, address) == @chart.object(address)
+  prove @chart.agrees_with_graph(address)
+  layout.read(@memory, address, index)
+}
+
 // The address of the object in a register, which has to have an item or a field at this index.
 fn Heap.object_with(self, register: Register, index: Int) -> Address fails Problem {
+  claim succeeds == (@graph().item(Int(register), index) is not none)
+  claim if succeeds { @is_in(result, register) }
+  claim never fails :out_of_memory(_)
+
   address = @object_in(register) else fail :not_an_object
   if not 0 <= index < layout.size_of(@memory, address) { fail :out_of_range(index) }
   address
 }
 
 fn Heap.list_in(self, register: Register) -> Address fails Problem {
+  claim succeeds == (@graph().node(Int(register)) is some(node) and node.is_list)
+  claim if succeeds { @is_in(result, register) }
+  claim never fails :out_of_memory(_)
+
   address = @object_in(register) else fail :not_an_object
   if not layout.is_list(@memory, address) { fail :not_a_list }
   address
 }
 
 fn Heap.object_in(self, register: Register) -> Address? {
-  layout.object_in(@memory, @register(register))
+  claim if result is some(address) {
+    @is_in(address, register)
+  } else {
+    @graph().register(Int(register)) is :int(_)
+  }
+
+  layout.object_in(@memory, @register(register), @chart)
 }
 
 fn Heap.cell_for(self, value: Value) -> Cell {
+  claim @chart.means(result, @item_for(value))
+
   match value {
     :int(number) => i32(number)
     :from(register) => @register(register)
@@ -244,16 +368,30 @@ fn Heap.cell_for(self, value: Value) -> Cell {
 }
 
 fn Heap.register(self, register: Register) -> Cell {
+  claim @chart.registers.get(Int(register)) == result
+  claim @chart.means(result, @graph().register(Int(register)))
+
   layout.load_cell(@memory, @address_of(register))
 }
 
 fn Heap.set_register(edit self, register: Register, cell: Cell) {
+  proved require @chart.is_sound(cell)
+  claim @chart == (old @chart).with_register(Int(register), cell)
+
   at = @address_of(register)
   layout.store_cell(edit @memory, at, cell)
+  proof register_is_set(@chart, old @memory, @memory, Int(register), cell)
+  @chart = proof_only(@chart.with_register(Int(register), cell))
 }
 
 fn Heap.address_of(self, register: Register) -> Int {
+  claim result == 4 * Int(register) and Int(register) < @chart.registers.size
+
   at = Int(register) * full_width
   if at >= @objects.bottom { panic("the heap has no such register") }
   at
+}
+
+spec fn Heap.is_in(self, address: Int, register: Register) -> Bool {
+  @chart.is_object(address) and @graph().register(Int(register)) == :object(@chart.id(address))
 }

@@ -25,7 +25,8 @@ fn Trial.take_step(edit self, step: Step) {
   // It's refused only if it's a mistake or can't be made to fit, and then no byte changes.
   expect problem == problem_of(() => planned.apply(step))
   if problem is not none {
-    expect @heap == before
+    expect (@heap.memory, @heap.objects, @heap.report)
+      == (before.memory, before.objects, before.report)
     @refusals += Int(problem is :out_of_memory(_))
     return
   }

@@ -13,6 +13,7 @@ import ./layout { Span }
 import ./report { Report }
 import ./reshape
 import ./shape { Shape }
+import ./spec/chart { Chart }
 import ./stage { Contents, Stage, gentlest, reshaped, reshaped_new, stage_count }
 
 // No object has either address, since the first register is there.
@@ -29,11 +30,16 @@ pub data NoRoom { missing: Int }
 // Makes room for a request and returns the stage that it took, or else fails and leaves every byte
 // as it was. The object that a write is waiting for ends up last, so it needs only the bytes that
 // it grows by, and none for a copy.
-pub fn collect(edit memory: [u8], edit span: Span, request: Request, edit report: Report) -> Stage
-    fails NoRoom {
-  live_bytes = mark(edit memory, span)
-  stage = choose_stage(edit memory, span, request, live_bytes) catch no_room {
-    unmark(edit memory, span)
+pub fn collect(
+  edit memory: [u8],
+  edit span: Span,
+  request: Request,
+  edit report: Report,
+  edit chart: ProofOnly<Chart>,
+) -> Stage fails NoRoom {
+  live_bytes = mark(edit memory, span, chart)
+  stage = choose_stage(edit memory, span, request, live_bytes, chart) catch no_room {
+    unmark(edit memory, span, chart)
     fail no_room
   }
 
@@ -43,18 +49,23 @@ pub fn collect(edit memory: [u8], edit span: Span, request: Request, edit report
   }
 
   assign_addresses(edit memory, span, request, stage)
-  update_references(edit memory, span)
+  update_references(edit memory, span, chart)
   span.top = slide(edit memory, span, request, stage, edit report)
   stage
 }
 
-fn choose_stage(edit memory: [u8], span: Span, request: Request, live_bytes: Int) -> Stage
-    fails NoRoom {
+fn choose_stage(
+  edit memory: [u8],
+  span: Span,
+  request: Request,
+  live_bytes: Int,
+  chart: ProofOnly<Chart>,
+) -> Stage fails NoRoom {
   // Most collections stop here, with no need to look at what the objects hold.
   available = memory.size - span.bottom
   if live_bytes + requested_bytes(memory, request, :compact) <= available { return :compact }
 
-  flag_held_objects(edit memory, span, true)
+  flag_held_objects(edit memory, span, true, chart)
   var needs = [0; stage_count]
   for i, stage in Stage.all { needs[i] = requested_bytes(memory, request, stage) }
   each_survivor(edit memory, span, (edit bytes, object, shape) => {
@@ -111,14 +122,14 @@ inline fn contents_of(
 fn Request.grows(self, object: Address) -> Bool { self is :write(write) and write.object == object }
 
 // Marks each object that the registers can reach, and returns the bytes that those take.
-fn mark(edit memory: [u8], span: Span) -> Int {
-  var next = mark_cells(edit memory, 0, span.bottom, end_of_queue), live_bytes = 0
+fn mark(edit memory: [u8], span: Span, chart: ProofOnly<Chart>) -> Int {
+  var next = mark_cells(edit memory, 0, span.bottom, end_of_queue, chart), live_bytes = 0
   while next != end_of_queue {
     object = next
     shape = layout.shape_of(memory, object)
     live_bytes += shape.bytes()
     (start, end) = layout.reference_cells(object, shape)
-    next = mark_cells(edit memory, start, end, layout.link(memory, object))
+    next = mark_cells(edit memory, start, end, layout.link(memory, object), chart)
   }
 
   live_bytes
@@ -126,10 +137,16 @@ fn mark(edit memory: [u8], span: Span) -> Int {
 
 // Adds the unmarked objects that these cells refer to at the front of a queue, and returns its new
 // front.
-fn mark_cells(edit memory: [u8], start: Size, end: Size, queue: Int) -> Int {
+fn mark_cells(
+  edit memory: [u8],
+  start: Size,
+  end: Size,
+  queue: Int,
+  chart: ProofOnly<Chart>,
+) -> Int {
   var front = queue
   for at in start..end by full_width {
-    object = layout.object_in(memory, layout.load_cell(memory, at)) else continue
+    object = layout.object_in(memory, layout.load_cell(memory, at), chart) else continue
     if layout.link(memory, object) == unmarked {
       layout.set_link(edit memory, object, front)
       front = object
@@ -140,15 +157,15 @@ fn mark_cells(edit memory: [u8], start: Size, end: Size, queue: Int) -> Int {
 }
 
 // An object that a register holds is in use, and any other is idle. Sliding clears the flags.
-fn flag_held_objects(edit memory: [u8], span: Span, held: Bool) {
+fn flag_held_objects(edit memory: [u8], span: Span, held: Bool, chart: ProofOnly<Chart>) {
   for at in 0..span.bottom by full_width {
-    object = layout.object_in(memory, layout.load_cell(memory, at)) else continue
+    object = layout.object_in(memory, layout.load_cell(memory, at), chart) else continue
     layout.set_held(edit memory, object, held)
   }
 }
 
-fn unmark(edit memory: [u8], span: Span) {
-  flag_held_objects(edit memory, span, false)
+fn unmark(edit memory: [u8], span: Span, chart: ProofOnly<Chart>) {
+  flag_held_objects(edit memory, span, false, chart)
   each_survivor(edit memory, span, (edit bytes, object, _) => {
     layout.set_link(edit bytes, object, unmarked)
   })
@@ -169,17 +186,17 @@ fn assign_addresses(edit memory: [u8], span: Span, request: Request, stage: Stag
   if request is :write(write) { layout.set_link(edit memory, write.object, next) }
 }
 
-fn update_references(edit memory: [u8], span: Span) {
-  update_cells(edit memory, 0, span.bottom)
+fn update_references(edit memory: [u8], span: Span, chart: ProofOnly<Chart>) {
+  update_cells(edit memory, 0, span.bottom, chart)
   each_survivor(edit memory, span, (edit bytes, object, shape) => {
     (start, end) = layout.reference_cells(object, shape)
-    update_cells(edit bytes, start, end)
+    update_cells(edit bytes, start, end, chart)
   })
 }
 
-fn update_cells(edit memory: [u8], start: Size, end: Size) {
+fn update_cells(edit memory: [u8], start: Size, end: Size, chart: ProofOnly<Chart>) {
   for at in start..end by full_width {
-    object = layout.object_in(memory, layout.load_cell(memory, at)) else continue
+    object = layout.object_in(memory, layout.load_cell(memory, at), chart) else continue
     layout.store_cell(edit memory, at, reference_to(layout.link(memory, object)))
   }
 }

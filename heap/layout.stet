@@ -15,6 +15,7 @@ import ./spec/bytes {
   bit_at, bits_in_byte, bits_set, bits_set_grows, byte_at, cell_at, fits, same_bits, same_outside,
   word_at,
 }
+import ./spec/chart { Chart }
 import ./spec/object as meaning {
   Object, count_in, has_header, has_place, is_clean_at, is_rewritten, has_shape, holds, is_held_at,
   is_object, is_stub_at, link_at, object_at, shape_at, stub_bytes_at, tag_at, value_at,
@@ -59,20 +60,41 @@ pub fn store_cell(edit memory: [u8], at: Size, cell: Cell, width: Width = full_w
   }
 }
 
-pub fn link(memory: [u8], object: Address) -> Address { memory.load_le16(object) }
+pub fn link(memory: [u8], object: Address) -> Address {
+  proved require object + 2 <= memory.size
+  claim result == link_at(memory, object)
+
+  memory.load_le16(object)
+}
 
 pub fn set_link(edit memory: [u8], object: Address, to: Address) {
   memory.store_le16(object, u16(to))
 }
 
 // The object that a cell refers to, or none if it holds an integer.
-pub fn object_in(memory: [u8], cell: Cell) -> Address? {
+pub fn object_in(memory: [u8], cell: Cell, chart: ProofOnly<Chart>) -> Address? {
+  proved require chart.is_valid(), chart.has_stubs(memory), chart.is_sound(cell)
+  proved require address_in(cell) is none or not is_stub_at(memory, chart.target(cell))
+  claim (result is none) == (address_in(cell) is none)
+  claim if result is some(found) { found == chart.target(cell) and chart.is_object(found) }
+
   var object = try address_in(cell)
-  while is_stub(memory, object) { object = link(memory, object) }
+  while is_stub(memory, object) {
+    invariant chart.is_block(object) and chart.home(object) == chart.target(cell)
+    decreases address_space - object
+
+    object = link(memory, object)
+  }
+
   object
 }
 
-pub fn is_stub(memory: [u8], at: Size) -> Bool { has_bit(memory, at, stub_bit) }
+pub fn is_stub(memory: [u8], at: Size) -> Bool {
+  proved require at + 3 <= memory.size
+  claim result == is_stub_at(memory, at)
+
+  has_bit(memory, at, stub_bit)
+}
 
 pub fn leave_stub(edit memory: [u8], at: Size, bytes: Int, to: Address) {
   set_link(edit memory, at, to)

@@ -4,7 +4,9 @@ import ../cell { Cell, address_in, address_space }
 import ../layout { Span }
 import ./bytes { cell_at, same_outside }
 import ./graph { Graph, Item, zeros }
-import ./object { Object, holds, is_clean_at, is_stub_at, link_at, stub_bytes_at }
+import ./object {
+  Object, holds, is_clean_at, is_object, is_stub_at, link_at, object_at, stub_bytes_at,
+}
 
 // A stub has the id of the object that it leads to, and `next` is its link.
 pub spec type Block = nothing | object(Int, Object) | stub(Int, Stub)
@@ -191,14 +193,8 @@ pub spec fn Chart.items(self, at: Int) -> [Item] {
   if @graph.objects.get(@id(at)) is some(node) { node.items } else { [] }
 }
 
-pub proof fn object_is_rewritten(
-  chart: Chart,
-  before: [u8],
-  after: [u8],
-  at: Int,
-  now: Object,
-  items: [Item],
-) {
+pub proof fn object_is_rewritten(chart: Chart, before: [u8], after: [u8], at: Int, items: [Item]) {
+  spec now = object_at(after, at)
   spec next = chart.with_object(at, now, items)
   spec end = at + now.shape.bytes()
 
@@ -206,7 +202,7 @@ pub proof fn object_is_rewritten(
   require end == chart.end(at) or chart.end(at) == chart.top
   require (now.shape is :list(_)) == (chart.object(at).shape is :list(_))
   require chart.all_mean(now.values, items)
-  require holds(after, at, now), is_clean_at(after, at)
+  require is_object(after, at), is_clean_at(after, at)
   require same_outside(before, after, at, max(end, chart.end(at)))
 
   claim next.is_valid() and next.matches(after) and next.is_clean(after)
