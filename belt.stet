@@ -11,9 +11,9 @@ import ./heap/growth { Write }
 import ./heap/layout { Span }
 import ./heap/report
 import ./heap/shape
-import ./heap/spec/chart { Chart, object_is_rewritten, register_is_set }
+import ./heap/spec/chart { Chart, object_is_added, object_is_rewritten, register_is_set }
 import ./heap/spec/graph
-import ./heap/spec/object as meaning { object_at }
+import ./heap/spec/object as meaning { count_in, object_at }
 import ./heap/stage { reshaped_new }
 
 // An integer from -2,147,418,112 to 2,147,483,647. `Number.of(n)` is none for any other.
@@ -273,14 +273,14 @@ pub fn Heap.pop(edit self, into: Register, list: Register) fails Problem {
 
 fn Heap.grow_and_write(edit self, object: Register, index: Size, value: Value) fails Problem {
   var write = @write_to(object, index, value)
-  if not growth.has_room(@memory, @objects, write) {
+  if not growth.has_room(@memory, @objects, write, @chart) {
     _ = @make_room(:write(write))
 
     // The collection has moved the object, and the value too if that's an object.
     write = @write_to(object, index, value)
   }
 
-  address = growth.grow_and_write(edit @memory, edit @objects, write, edit @report)
+  address = growth.grow_and_write(edit @memory, edit @objects, write, edit @report, edit @chart)
   @set_register(object, reference_to(address))
 }
 
@@ -296,9 +296,21 @@ fn Heap.make_room(edit self, request: Request) -> Stage fails Problem {
 
 fn Heap.allocate(edit self, into: Register, wanted: Shape) fails Problem {
   form = if wanted.bytes() <= @free_bytes() { wanted } else { @make_room_for(into, wanted) }
-  @set_register(into, reference_to(@objects.top))
-  layout.create(edit @memory, @objects.top, form)
+  cell = @create(form)
+  @set_register(into, cell)
+}
+
+fn Heap.create(edit self, form: Shape) -> Cell {
+  proved require form is not :packed(_), form.bytes() <= @free_bytes()
+  claim @graph() == (old self).graph().with_new(form is :list(_), count_in(form))
+  claim @chart.means(result, :object((old self).graph().objects.size))
+
+  address = @objects.top
+  layout.create(edit @memory, address, form)
   @objects.top += form.bytes()
+  proof object_is_added(@chart, old @memory, @memory)
+  @chart = proof_only(@chart.with_new(object_at(@memory, address)))
+  reference_to(address)
 }
 
 // Returns the form that there's now room for.

@@ -2,16 +2,37 @@
 //
 // Only the last object can grow where it is. Any other is first copied to the top of the heap, and
 // leaves a stub that leads there.
-import ./cell { Address, Cell }
+import ./cell { Address, Cell, address_space }
 import ./layout { Span }
 import ./report { Report }
 import ./reshape
 import ./shape { Shape }
+import ./spec/bytes { fits, same_outside }
+import ./spec/chart { Chart, object_is_moved, object_is_rewritten }
+import ./spec/graph { written }
+import ./spec/object as meaning {
+  Object, can_grow_to, count_in, has_shape, holds, is_clean_at, object_at,
+}
 
 // An index that's just past the end of a list adds an item.
 pub data Write { object: Address, index: Size, cell: Cell }
 
-pub fn has_room(memory: [u8], span: Span, write: Write) -> Bool {
+pub spec fn Write.is_valid(self, chart: Chart) -> Bool {
+  was = chart.object(@object)
+  chart.is_object(@object)
+    and chart.is_sound(@cell)
+    and @index < was.values.size + Int(was.shape is :list(_))
+}
+
+pub spec fn Write.has_room(self, chart: Chart, heap_bytes: Int) -> Bool {
+  start = if chart.end(@object) == chart.top { Int(@object) } else { chart.top }
+  start + chart.object(@object).shape.holding(@index, @cell).bytes() <= heap_bytes
+}
+
+pub fn has_room(memory: [u8], span: Span, write: Write, chart: ProofOnly<Chart>) -> Bool {
+  proved require chart.describes(memory, span), write.is_valid(chart)
+  claim result == write.has_room(chart, memory.size)
+
   before = layout.shape_of(memory, write.object)
   destination(span, write.object, before) + before.holding(write.index, write.cell).bytes()
     <= memory.size
@@ -23,21 +44,38 @@ pub fn grow_and_write(
   edit span: Span,
   write: Write,
   edit report: Report,
-) -> Int {
+  edit chart: ProofOnly<Chart>,
+) -> Address {
+  spec id = (old chart).id(write.object)
+  spec item = (old chart).item(write.cell)
+  proved require chart.describes(memory, span),
+    write.is_valid(chart),
+    write.has_room(chart, memory.size)
+  claim chart.describes(memory, span) and chart.is_object(result) and chart.id(result) == id
+  claim chart.graph == (old chart).graph.with_item(id, write.index, item)
+
   before = layout.shape_of(memory, write.object)
   needed = before.holding(write.index, write.cell)
   to = destination(span, write.object, before)
+  prove before.bytes() <= needed.bytes() and to + needed.bytes() <= memory.size
+  prove before.bytes() >= 5 and write.suits(before, needed)
   after = with_spare(before, needed, memory.size - to - needed.bytes())
 
   if to != write.object {
-    memory.copy_items(write.object, to, before.bytes())
-    layout.leave_stub(edit memory, write.object, before.bytes(), to)
+    move_to_top(edit memory, write.object, to, before.bytes(), edit chart)
   }
 
-  reshape.expand(edit memory, to, before, after)
-  if not layout.try_write(edit memory, to, write.index, write.cell) {
-    panic("an object that has grown for a write can hold it")
-  }
+  prove chart.is_object(to)
+    and chart.id(to) == id
+    and chart.end(to) == chart.top
+    and chart.means(write.cell, item)
+  prove chart.agrees_with_graph(to) and chart.object(to) == (old chart).object(write.object)
+
+  spec unwritten = memory
+  expand_and_write(edit memory, Write { ..write, object: to }, before, after)
+  spec items = written(chart.items(to), write.index, item)
+  proof object_is_rewritten(chart, unwritten, memory, to, items)
+  chart = proof_only(chart.with_object(to, object_at(memory, to), items))
 
   report.count_growth(before, after)
   span.top = to + after.bytes()
@@ -51,8 +89,66 @@ fn destination(span: Span, object: Address, shape: Shape) -> Int {
 // A full list grows by about half, so that pushes take constant time on average. But that's only a
 // convenience, so it never collects for that, and takes at most half of the free bytes.
 fn with_spare(before: Shape, needed: Shape, free_bytes: Size) -> Shape {
+  proved require needed.bytes() + free_bytes <= address_space
+  claim result.bytes() <= needed.bytes() + free_bytes
+  claim result == needed
+    or (needed is :list(least)
+      and result is :list(list)
+      and list.size == least.size
+      and list.width == least.width
+      and list.capacity >= least.capacity)
+
   :list(list) = needed else return needed
   if before is :list(was) and was.capacity == list.capacity { return needed }
   spare = min(list.size / 2 + 3, free_bytes / 2 / list.width)
   :list(shape.ListShape { ..list, capacity: list.capacity + spare })
+}
+
+fn move_to_top(
+  edit memory: [u8],
+  object: Address,
+  top: Size,
+  bytes: Int,
+  edit chart: ProofOnly<Chart>,
+) {
+  proved require chart.is_valid(),
+    chart.matches(memory),
+    chart.is_clean(memory),
+    chart.is_object(object)
+  proved require top == chart.top,
+    bytes == chart.end(object) - object,
+    5 <= bytes <= memory.size - top
+  claim chart == (old chart).with_moved(object)
+  claim chart.is_valid() and chart.matches(memory) and chart.is_clean(memory)
+
+  memory.copy_items(object, top, bytes)
+  spec copied = memory
+  layout.leave_stub(edit memory, object, bytes, top)
+  proof object_is_moved(chart, old memory, copied, memory, object)
+  chart = proof_only(chart.with_moved(object))
+}
+
+fn expand_and_write(edit memory: [u8], write: Write, before: Shape, after: Shape) {
+  spec was = object_at(old memory, write.object)
+  proved require has_shape(memory, write.object, before),
+    write.object + after.bytes() <= memory.size
+  proved require write.index < count_in(before) + Int(before is :list(_)),
+    write.suits(before, after)
+  claim holds(memory, write.object, Object {
+    shape: after,
+    values: written(was.values, write.index, write.cell),
+  })
+
+  claim is_clean_at(memory, write.object)
+  claim same_outside(old memory, memory, write.object, write.object + after.bytes())
+
+  reshape.expand(edit memory, write.object, before, after)
+  if not layout.try_write(edit memory, write.object, write.index, write.cell) { never }
+}
+
+// The object can grow to this form, which has a place for the write.
+spec fn Write.suits(self, before: Shape, after: Shape) -> Bool {
+  can_grow_to(before, after)
+    and count_in(after) == max(count_in(before), @index + 1)
+    and if after is :list(list) { fits(@cell, list.width) }
 }

@@ -68,6 +68,9 @@ pub fn link(memory: [u8], object: Address) -> Address {
 }
 
 pub fn set_link(edit memory: [u8], object: Address, to: Address) {
+  proved require object + 2 <= memory.size
+  claim link_at(memory, object) == to and same_outside(old memory, memory, object, object + 2)
+
   memory.store_le16(object, u16(to))
 }
 
@@ -97,6 +100,10 @@ pub fn is_stub(memory: [u8], at: Size) -> Bool {
 }
 
 pub fn leave_stub(edit memory: [u8], at: Size, bytes: Int, to: Address) {
+  proved require at + 5 <= memory.size <= address_space, 0 <= bytes < address_space
+  claim is_stub_at(memory, at) and link_at(memory, at) == to and stub_bytes_at(memory, at) == bytes
+  claim same_outside(old memory, memory, at, at + 5)
+
   set_link(edit memory, at, to)
   memory[at + tag_offset] = stub_bit
   memory.store_le16(at + size_offset, u16(bytes))

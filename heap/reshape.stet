@@ -76,7 +76,7 @@ pub fn expand(edit memory: [u8], object: Address, before: Shape, after: Shape) {
   proved require object + after.bytes() <= memory.size
   claim has_shape(memory, object, after) and is_clean_at(memory, object)
   claim has_values(memory, object, after, was.values)
-  claim same_outside(old memory, memory, object, object + max(before.bytes(), after.bytes()))
+  claim same_outside(old memory, memory, object, object + after.bytes())
 
   if before is :list(narrow) and after is :list(wide) and narrow.width < wide.width {
     widen_items(edit memory, object, narrow, wide)
@@ -119,9 +119,8 @@ fn pack(edit memory: [u8], from: Address, to: Address, before: Shape, after: Pac
 // The cells first move down over the bitmap, so that each then lands at or above where it is.
 fn unpack(edit memory: [u8], record: Address, packed: PackedShape) {
   spec values = object_at(old memory, record).values
-  spec end = record + max(Shape.record(packed.fields).bytes(), Shape.packed(packed).bytes())
-  proved require has_shape(memory, record, :packed(packed)),
-    record + Shape.record(packed.fields).bytes() <= memory.size
+  spec end = record + Shape.record(packed.fields).bytes()
+  proved require has_shape(memory, record, :packed(packed)), end <= memory.size
   claim has_values(memory, record, :record(packed.fields), values)
   claim same_outside(old memory, memory, record, end)
 

@@ -2,10 +2,11 @@
 // for. It's only for proofs, and takes no memory.
 import ../cell { Cell, address_in, address_space }
 import ../layout { Span }
-import ./bytes { cell_at, same_outside }
+import ./bytes { cell_at, is_copied, same_outside }
 import ./graph { Graph, Item, zeros }
 import ./object {
-  Object, holds, is_clean_at, is_object, is_stub_at, link_at, object_at, stub_bytes_at,
+  Object, holds, is_clean_at, is_object, is_stub_at, link_at, object_at, object_is_copied,
+  stub_bytes_at,
 }
 
 // A stub has the id of the object that it leads to, and `next` is its link.
@@ -224,6 +225,70 @@ pub proof fn register_is_set(chart: Chart, before: [u8], after: [u8], register: 
   require cell_at(after, 4 * register, 4) == cell
 
   claim next.is_valid() and next.matches(after) and next.is_clean(after)
+
+  unfold chart.has_no_holes()
+  unfold next.has_no_holes()
+}
+
+// An object is copied to the top, and leaves a stub.
+pub spec fn Chart.with_moved(self, at: Int) -> Chart {
+  (id, bytes) = (@id(at), @end(at) - at)
+  if not 0 <= id < @homes.size { return self }
+  Chart {
+    ..@with_block(@top, @block(at)).with_block(at, :stub(id, Stub { bytes, next: @top })),
+    top: @top + bytes,
+    homes: @homes.with_item_at(id, @top),
+  }
+}
+
+pub proof fn object_is_moved(chart: Chart, before: [u8], copied: [u8], after: [u8], at: Int) {
+  spec next = chart.with_moved(at)
+  spec bytes = chart.end(at) - at
+
+  require chart.is_valid(), chart.matches(before), chart.is_clean(before), chart.is_object(at)
+  require bytes >= 5, is_copied(before, at, copied, chart.top, bytes)
+  require same_outside(before, copied, chart.top, chart.top + bytes)
+  require same_outside(copied, after, at, at + 5)
+  require is_stub_at(after, at), link_at(after, at) == chart.top, stub_bytes_at(after, at) == bytes
+
+  claim next.is_valid() and next.matches(after) and next.is_clean(after)
+
+  object_is_copied(before, at, copied, chart.top, chart.object(at))
+  prove is_clean_at(copied, chart.top) and is_clean_at(after, chart.top)
+  prove chart.matches(copied) and chart.is_clean(copied)
+  prove every other: Int {
+    other == chart.top
+      or (next.is_block(other) == chart.is_block(other) and next.id(other) == chart.id(other))
+  }
+
+  unfold chart.has_no_holes()
+  unfold next.has_no_holes()
+}
+
+// A new object is put at the top.
+pub spec fn Chart.with_new(self, new: Object) -> Chart {
+  Chart {
+    ..@with_block(@top, :object(@homes.size, new)),
+    graph: @graph.with_new(new.shape is :list(_), new.values.size),
+    top: @top + new.shape.bytes(),
+    homes: @homes + [@top],
+  }
+}
+
+pub proof fn object_is_added(chart: Chart, before: [u8], after: [u8]) {
+  spec new = object_at(after, chart.top)
+  spec next = chart.with_new(new)
+
+  require chart.is_valid(), chart.matches(before), chart.is_clean(before)
+  require is_object(after, chart.top), is_clean_at(after, chart.top)
+  require every value in new.values { value == 0 }
+  require same_outside(before, after, chart.top, next.top)
+
+  claim next.is_valid() and next.matches(after) and next.is_clean(after)
+
+  prove every other: Int {
+    other == chart.top or next.block(other) == chart.block(other)
+  }
 
   unfold chart.has_no_holes()
   unfold next.has_no_holes()

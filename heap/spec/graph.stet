@@ -32,16 +32,17 @@ pub spec fn Graph.with_items(self, id: Int, items: [Item]) -> Graph {
   Graph { ..self, objects: @objects.with_item_at(id, Node { ..node, items }) }
 }
 
-// An index that's just past the end adds an item.
+// Sets an item or a field, or pushes an item.
 pub spec fn Graph.with_item(self, id: Int, index: Int, item: Item) -> Graph {
   node = @objects.get(id) else return self
-  is_inside = 0 <= index < node.items.size
-  @with_items(
-    id,
-    if is_inside { node.items.with_item_at(index, item) } else { node.items + [item] },
-  )
+  @with_items(id, written(node.items, index, item))
 }
 
 pub spec fn Graph.with_new(self, is_list: Bool, size: Int) -> Graph {
   Graph { ..self, objects: @objects + [Node { is_list, items: zeros(size) }] }
+}
+
+// An index that's just past the end adds an item.
+pub spec fn written<T: Exact>(items: [T], index: Int, item: T) -> [T] {
+  if 0 <= index < items.size { items.with_item_at(index, item) } else { items + [item] }
 }

@@ -30,12 +30,16 @@ pub spec fn has_header(memory: [u8], at: Int, shape: Shape) -> Bool {
   }
 }
 
-// An object of this form is here, and all of it is in the memory.
+// An object of this form is here, and all of it is in the memory. A record is never left packed
+// unless that saves a byte.
 pub spec fn has_shape(memory: [u8], at: Int, shape: Shape) -> Bool {
   0 <= at
     and at + shape.bytes() <= memory.size <= 65_536
     and has_header(memory, at, shape)
-    and if shape is :packed(packed) { bits_set(memory, at + 4, packed.fields) == packed.stored }
+    and if shape is :packed(packed) {
+      bits_set(memory, at + 4, packed.fields) == packed.stored
+        and shape.bytes() < 4 + 4 * packed.fields
+    }
 }
 
 // The item or field at an index, in an object of this form.
@@ -207,7 +211,9 @@ pub spec fn Object.can_shrink_to(self, form: Shape) -> Bool {
     or (form.bytes() <= @shape.bytes() and count_in(form) == @values.size and match form {
       :list(now) => @shape is :list(was) and narrowest(@values) <= now.width <= was.width
       :record(_) => false
-      :packed(now) => @shape is not :list(_) and now.stored == nonzero_count(@values)
+      :packed(now) => @shape is not :list(_)
+        and form.bytes() < @shape.bytes()
+        and now.stored == nonzero_count(@values)
     })
 }
 
