@@ -5,20 +5,18 @@
 // address, updates the references, and reshapes the survivors as it slides them down. None gets
 // larger, so none can overwrite one that hasn't moved yet.
 //
-// An object's link is its mark and its place in the queue of objects to scan, and later its new
-// address. So no structure is too deep to collect.
+// An object's link is its mark, and later its new address.
 import ./cell { Address, full_width, reference_to, width_for }
 import ./growth { Write }
 import ./layout { Span }
+import ./marking { flag_held_objects, mark, unmark }
 import ./report { Report }
 import ./reshape
 import ./shape { Shape }
 import ./spec/chart { Chart }
 import ./stage { Contents, Stage, gentlest, reshaped, reshaped_new, stage_count }
 
-// No object has either address, since the first register is there.
 const unmarked = 0
-const end_of_queue = 1
 
 const harshest = Stage.all[stage_count - 1]
 
@@ -120,56 +118,6 @@ inline fn contents_of(
 }
 
 fn Request.grows(self, object: Address) -> Bool { self is :write(write) and write.object == object }
-
-// Marks each object that the registers can reach, and returns the bytes that those take.
-fn mark(edit memory: [u8], span: Span, chart: ProofOnly<Chart>) -> Int {
-  var next = mark_cells(edit memory, 0, span.bottom, end_of_queue, chart), live_bytes = 0
-  while next != end_of_queue {
-    object = next
-    shape = layout.shape_of(memory, object)
-    live_bytes += shape.bytes()
-    (start, end) = layout.reference_cells(object, shape)
-    next = mark_cells(edit memory, start, end, layout.link(memory, object), chart)
-  }
-
-  live_bytes
-}
-
-// Adds the unmarked objects that these cells refer to at the front of a queue, and returns its new
-// front.
-fn mark_cells(
-  edit memory: [u8],
-  start: Size,
-  end: Size,
-  queue: Int,
-  chart: ProofOnly<Chart>,
-) -> Int {
-  var front = queue
-  for at in start..end by full_width {
-    object = layout.object_in(memory, layout.load_cell(memory, at), chart) else continue
-    if layout.link(memory, object) == unmarked {
-      layout.set_link(edit memory, object, front)
-      front = object
-    }
-  }
-
-  front
-}
-
-// An object that a register holds is in use, and any other is idle. Sliding clears the flags.
-fn flag_held_objects(edit memory: [u8], span: Span, held: Bool, chart: ProofOnly<Chart>) {
-  for at in 0..span.bottom by full_width {
-    object = layout.object_in(memory, layout.load_cell(memory, at), chart) else continue
-    layout.set_held(edit memory, object, held)
-  }
-}
-
-fn unmark(edit memory: [u8], span: Span, chart: ProofOnly<Chart>) {
-  flag_held_objects(edit memory, span, false, chart)
-  each_survivor(edit memory, span, (edit bytes, object, _) => {
-    layout.set_link(edit bytes, object, unmarked)
-  })
-}
 
 // Sets each survivor's link to where it will go, and merges the garbage for the walks that follow.
 fn assign_addresses(edit memory: [u8], span: Span, request: Request, stage: Stage) {

@@ -17,8 +17,9 @@ import ./spec/bytes {
 }
 import ./spec/chart { Chart }
 import ./spec/object as meaning {
-  Object, count_in, has_header, has_place, is_clean_at, is_rewritten, has_shape, holds, is_held_at,
-  is_object, is_stub_at, link_at, object_at, shape_at, stub_bytes_at, tag_at, value_at,
+  Object, count_in, first_cell, references_end, has_header, has_place, is_clean_at, is_rewritten,
+  has_shape, holds, is_held_at, is_object, is_stub_at, link_at, object_at, shape_at, stub_bytes_at,
+  tag_at, value_at,
 }
 
 const tag_offset = 2
@@ -120,6 +121,10 @@ pub fn merge_garbage(edit memory: [u8], start: Int, end: Int) {
 
 // The bytes that an object or a stub takes.
 pub inline fn bytes_of(memory: [u8], at: Size) -> Int {
+  proved require if is_stub_at(memory, at) { at + 5 <= memory.size } else { is_object(memory, at) }
+  claim result
+    == if is_stub_at(memory, at) { stub_bytes_at(memory, at) } else { shape_at(memory, at).bytes() }
+
   if is_stub(memory, at) {
     memory.load_le16(at + size_offset)
   } else {
@@ -141,6 +146,10 @@ fn is_packed(memory: [u8], object: Address) -> Bool { has_bit(memory, object, pa
 pub fn is_held(memory: [u8], object: Address) -> Bool { has_bit(memory, object, held_bit) }
 
 pub fn set_held(edit memory: [u8], object: Address, held: Bool) {
+  proved require object + 3 <= memory.size
+  claim is_held_at(memory, object) == held and tag_at(memory, object) == tag_at(old memory, object)
+  claim same_outside(old memory, memory, object + 2, object + 3)
+
   others = memory[object + tag_offset] & ~held_bit
   memory[object + tag_offset] = if held { others | held_bit } else { others }
 }
@@ -302,6 +311,8 @@ pub fn pop(edit memory: [u8], list: Address) -> Cell? {
 
 // Where the cells that may hold references start and end. A narrow cell can't hold one.
 pub fn reference_cells(object: Address, shape: Shape) -> (Int, Int) {
+  claim result == (first_cell(object, shape), references_end(object, shape))
+
   (start, count) = match shape {
     :list(list) =>
       (object + list_header_bytes, if list.width == full_width { list.size } else { 0 })

@@ -129,3 +129,19 @@ pub proof fn setting_a_bit(bits: u8, index: Int) {
     has_bit(bits | (u8(1) << index), other) == (other == index or has_bit(bits, other))
   }
 }
+
+// The index of the set bit that has this many set bits before it.
+pub spec fn set_bit(memory: [u8], start: Int, count: Int, earlier: Int) -> Int {
+  claim if 0 <= earlier < bits_set(memory, start, count) {
+    0 <= result < count
+      and bit_at(memory, start, result)
+      and bits_set(memory, start, result) == earlier
+  }
+
+  if count <= 0 { return 0 }
+  if bits_set(memory, start, count - 1) <= earlier {
+    count - 1
+  } else {
+    set_bit(memory, start, count - 1, earlier)
+  }
+}

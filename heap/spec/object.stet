@@ -1,10 +1,10 @@
 // What an object's bytes mean, as the top of layout.stet describes them. This shares no code with
 // that file, whose claims say that the two agree.
-import ../cell { Cell, Width }
+import ../cell { Cell, Width, address_in }
 import ../shape { ListShape, PackedShape, Shape }
 import ./bytes {
   bit_at, bits_set, bits_set_grows, byte_at, cell_at, cell_is_copied, fits, is_copied, same_bits,
-  same_outside, word_at,
+  same_outside, set_bit, word_at,
 }
 
 pub spec fn link_at(memory: [u8], at: Int) -> Int { word_at(memory, at) }
@@ -281,5 +281,48 @@ pub proof fn values_are_copied(
     if is_stored(before, from, was, index) {
       cell_is_copied(before, from + offset, after, to + offset, width)
     }
+  }
+}
+
+// Where the cells that may hold references end.
+pub spec fn references_end(at: Int, shape: Shape) -> Int {
+  first_cell(at, shape)
+    + 4 * match shape {
+      :list(list) => if list.width == 4 { Int(list.size) } else { 0 }
+      :record(fields) => Int(fields)
+      :packed(packed) => Int(packed.stored)
+    }
+}
+
+// Each of those cells has one of the object's values, and every reference is in one of them.
+pub proof fn cells_are_values(memory: [u8], at: Int, object: Object) {
+  spec start = first_cell(at, object.shape)
+  spec end = references_end(at, object.shape)
+
+  require holds(memory, at, object)
+
+  claim every cell in start..end by 4 { object.values.has(cell_at(memory, cell, 4)) }
+  claim every value in object.values {
+    address_in(value) is none or any cell in start..end by 4 { cell_at(memory, cell, 4) == value }
+  }
+
+  unfold holds(memory, at, object)
+  prove every cell in start..end by 4 { object.values.has(cell_at(memory, cell, 4)) } by {
+    place = (cell - start) / 4
+    index = if object.shape is :packed(packed) {
+      set_bit(memory, at + 4, packed.fields, place)
+    } else {
+      place
+    }
+
+    prove object.values[index] == cell_at(memory, cell, 4)
+  }
+
+  prove every index, value in object.values {
+    address_in(value) is none or any cell in start..end by 4 { cell_at(memory, cell, 4) == value }
+  } by {
+    bits_set_grows(memory, at + 4, index, object.values.size)
+    place = start + 4 * cells_before(memory, at, object.shape, index)
+    prove address_in(value) is none or (start <= place < end and cell_at(memory, place, 4) == value)
   }
 }
