@@ -6,14 +6,20 @@
 // larger, so none can overwrite one that hasn't moved yet.
 //
 // An object's link is its mark, and later its new address.
-import ./cell { Address, full_width, reference_to, width_for }
+import ./cell { Address, address_space, full_width, reference_to, width_for }
 import ./growth { Write }
 import ./layout { Span }
-import ./marking { flag_held_objects, mark, unmark }
+import ./marking { flag_held_objects, mark, next_survivor, unmark }
 import ./report { Report }
 import ./reshape
 import ./shape { Shape }
-import ./spec/chart { Chart }
+import ./spec/chart {
+  Chart, first_block, marked_heap_can_be_walked, next_block, nothing_has_changed,
+}
+import ./spec/object as meaning { is_held_at }
+import ./spec/plan {
+  Plan, compacting_keeps_forms, is_gentlest, is_shortfall, slides_down, walk_goes_on, walk_starts,
+}
 import ./stage { Contents, Stage, gentlest, reshaped, reshaped_new, stage_count }
 
 const unmarked = 0
@@ -35,9 +41,20 @@ pub fn collect(
   edit report: Report,
   edit chart: ProofOnly<Chart>,
 ) -> Stage fails NoRoom {
+  proved require chart.describes(memory, span), Plan { chart, request, stage: :compact }.is_valid()
+  claim if succeeds { is_gentlest(old chart, request, result, memory.size) }
+  claim if fails refusal {
+    is_shortfall(old chart, request, memory.size, refusal.missing)
+      and memory == old memory
+      and span == old span
+      and report == old report
+      and chart == old chart
+  }
+
   live_bytes = mark(edit memory, span, chart)
   stage = choose_stage(edit memory, span, request, live_bytes, chart) catch no_room {
     unmark(edit memory, span, chart)
+    proof nothing_has_changed(chart, old memory, memory)
     fail no_room
   }
 
@@ -46,9 +63,9 @@ pub fn collect(
     report.count_reshaping(stage, step => reshaped_new(shape, step))
   }
 
-  assign_addresses(edit memory, span, request, stage)
+  assign_addresses(edit memory, span, request, stage, chart)
   update_references(edit memory, span, chart)
-  span.top = slide(edit memory, span, request, stage, edit report)
+  span.top = slide(edit memory, span, request, stage, edit report, chart)
   stage
 }
 
@@ -59,29 +76,139 @@ fn choose_stage(
   live_bytes: Int,
   chart: ProofOnly<Chart>,
 ) -> Stage fails NoRoom {
+  spec compacting = Plan { chart, request, stage: :compact }
+  proved require compacting.is_valid(),
+    chart.spans(span),
+    chart.matches(memory),
+    chart.marks_the_live(memory)
+  proved require every at: Int {
+    if chart.is_object(at) { not is_held_at(memory, at) }
+  }
+
+  proved require live_bytes == chart.live_bytes_below(chart.top)
+  claim chart.matches(memory)
+    and chart.marks_the_live(memory)
+    and chart.differs_in_marks(old memory, memory)
+  claim if succeeds {
+    result == :compact or has_flags(memory, chart)
+  } else {
+    has_flags(memory, chart)
+  }
+
+  claim if succeeds { is_gentlest(chart, request, result, memory.size) }
+  claim if fails refusal { is_shortfall(chart, request, memory.size, refusal.missing) }
+
   // Most collections stop here, with no need to look at what the objects hold.
-  available = memory.size - span.bottom
-  if live_bytes + requested_bytes(memory, request, :compact) <= available { return :compact }
+  proof {
+    compacting_keeps_forms(compacting, chart.top)
+    slides_down(compacting, chart.top)
+  }
+
+  if span.bottom + live_bytes + requested_bytes(memory, request, :compact, chart) <= memory.size {
+    return :compact
+  }
 
   flag_held_objects(edit memory, span, true, chart)
-  var needs = [0; stage_count]
-  for i, stage in Stage.all { needs[i] = requested_bytes(memory, request, stage) }
-  each_survivor(edit memory, span, (edit bytes, object, shape) => {
-    contents = contents_of(bytes, object, shape, request, harshest)
-    for i, stage in Stage.all { needs[i] += reshaped(shape, contents, stage).bytes() }
-  })
+  needs = measure(memory, span, request, chart)
+  gentlest(needs, memory.size) else fail NoRoom { missing: needs[Int(harshest)] - memory.size }
+}
 
-  gentlest(needs, available) else fail NoRoom { missing: needs[Int(harshest)] - available }
+spec fn has_flags(memory: [u8], chart: Chart) -> Bool {
+  every at: Int {
+    if chart.is_object(at) { is_held_at(memory, at) == chart.is_held(at) }
+  }
+}
+
+// The bytes that the heap would need after each stage.
+fn measure(
+  memory: [u8],
+  span: Span,
+  request: Request,
+  chart: ProofOnly<Chart>,
+) -> [Int; stage_count] {
+  proved require Plan { chart, request, stage: harshest }.is_valid(),
+    chart.spans(span),
+    chart.matches(memory)
+  proved require chart.marks_the_live(memory), has_flags(memory, chart)
+  claim every stage: Stage {
+    result[Int(stage)] == Plan { chart, request, stage }.bytes_needed()
+  }
+
+  proof {
+    first_block(chart)
+    marked_heap_can_be_walked(chart, memory, 0)
+  }
+
+  var object = next_survivor(memory, span, span.bottom, chart)
+  prove every stage: Stage { Plan { chart, request, stage }.slid(object) == span.bottom } by {
+    walk_starts(Plan { chart, request, stage }, object)
+  }
+
+  var needs: [Int; stage_count] = [span.bottom; stage_count]
+  while object < span.top {
+    invariant object == span.top or chart.is_live(object)
+    invariant every stage: Stage {
+      needs[Int(stage)] == Plan { chart, request, stage }.slid(object) <= object
+    }
+
+    decreases span.top - object
+
+    shape = layout.shape_of(memory, object)
+    contents = contents_of(memory, object, shape, request, harshest, chart)
+    spec before = needs
+    for i, stage in Stage.all {
+      invariant every other: Stage {
+        needs[Int(other)]
+          == before[Int(other)]
+            + if Int(other) < i {
+              Plan { chart, request, stage: other }.form(object).bytes()
+            } else {
+              0
+            }
+      }
+
+      needs[i] += reshaped(shape, contents, stage).bytes()
+    }
+
+    proof next_block(chart, object)
+    next = next_survivor(memory, span, object + shape.bytes(), chart)
+    prove every stage: Stage {
+      needs[Int(stage)] == Plan { chart, request, stage }.slid(next)
+    } by {
+      walk_goes_on(Plan { chart, request, stage }, object, next)
+    }
+
+    object = next
+  }
+
+  spec survivors = needs
+  for i, stage in Stage.all {
+    invariant every other: Stage {
+      needs[Int(other)]
+        == survivors[Int(other)]
+          + if Int(other) < i { Plan { chart, request, stage: other }.requested_bytes() } else { 0 }
+    }
+
+    needs[i] += requested_bytes(memory, request, stage, chart)
+  }
+
+  needs
 }
 
 // What a request needs on top of the survivors. A new object is reshaped just as they are.
-fn requested_bytes(memory: [u8], request: Request, stage: Stage) -> Int {
+fn requested_bytes(memory: [u8], request: Request, stage: Stage, chart: ProofOnly<Chart>) -> Int {
+  spec plan = Plan { chart, request, stage }
+  proved require plan.is_valid(),
+    if request is :write(write) { plan.can_measure(memory, write.object) }
+  claim result == plan.requested_bytes() and -address_space <= result <= 1 << 59
+
   match request {
     :room(bytes) => bytes
     :object(shape) => reshaped_new(shape, stage).bytes()
     :write(write) => {
       shape = layout.shape_of(memory, write.object)
-      before = reshaped(shape, contents_of(memory, write.object, shape, request, stage), stage)
+      before =
+        reshaped(shape, contents_of(memory, write.object, shape, request, stage, chart), stage)
       before.holding(write.index, write.cell).bytes() - before.bytes()
     }
   }
@@ -94,7 +221,16 @@ inline fn contents_of(
   shape: Shape,
   request: Request,
   stage: Stage,
+  chart: ProofOnly<Chart>,
 ) -> Contents {
+  proved require Plan { chart, request, stage }.can_measure(memory, object),
+    shape == chart.object(object).shape
+  claim every step: Stage {
+    if stage.includes(step) {
+      reshaped(shape, result, step) == Plan { chart, request, stage: step }.form(object)
+    }
+  }
+
   match shape {
     :list(list) if stage.includes(:narrow) => {
       width = reshape.narrowest_width(memory, object, list)
@@ -120,14 +256,20 @@ inline fn contents_of(
 fn Request.grows(self, object: Address) -> Bool { self is :write(write) and write.object == object }
 
 // Sets each survivor's link to where it will go, and merges the garbage for the walks that follow.
-fn assign_addresses(edit memory: [u8], span: Span, request: Request, stage: Stage) {
+fn assign_addresses(
+  edit memory: [u8],
+  span: Span,
+  request: Request,
+  stage: Stage,
+  chart: ProofOnly<Chart>,
+) {
   var next = span.bottom, garbage_start: Int = span.bottom
   each_survivor(edit memory, span, (edit bytes, object, shape) => {
     layout.merge_garbage(edit bytes, garbage_start, object)
     garbage_start = object + shape.bytes()
     if request.grows(object) { return }
     layout.set_link(edit bytes, object, next)
-    next += reshaped(shape, contents_of(bytes, object, shape, request, stage), stage).bytes()
+    next += reshaped(shape, contents_of(bytes, object, shape, request, stage, chart), stage).bytes()
   })
 
   layout.merge_garbage(edit memory, garbage_start, span.top)
@@ -157,11 +299,12 @@ fn slide(
   request: Request,
   stage: Stage,
   edit report: Report,
+  chart: ProofOnly<Chart>,
 ) -> Int {
   var top: Int = span.bottom, growing_at: Int? = none
   each_survivor(edit memory, span, (edit bytes, object, before) => {
     if request.grows(object) { growing_at = top }
-    contents = contents_of(bytes, object, before, request, stage)
+    contents = contents_of(bytes, object, before, request, stage, chart)
     after = reshaped(before, contents, stage)
     if after == before {
       if top != object { bytes.copy_items(object, top, before.bytes()) }

@@ -1,0 +1,152 @@
+// What a collection at some stage should do to a heap, worked out from its chart alone.
+import ../cell { width_for }
+import ../collector { Request }
+import ../shape { Shape }
+import ../stage { Contents, Stage, reshaped, reshaped_new }
+import ./chart { Chart, first_block, next_block }
+import ./object { has_shape, is_held_at, narrowest, nonzero_count, object_at }
+
+pub spec data Plan { chart: Chart, request: Request, stage: Stage }
+
+pub spec fn Plan.is_valid(self) -> Bool {
+  @chart.is_valid() and match @request {
+    :room(_) => true
+    :object(shape) => shape is not :packed(_)
+    :write(write) =>
+      write.is_valid(@chart) and @chart.is_live(write.object) and @chart.is_held(write.object)
+  }
+}
+
+// What the object at this address holds, as far as any stage cares.
+pub spec fn Plan.contents(self, at: Int) -> Contents {
+  object = @chart.object(at)
+  if object.shape is not :list(_) {
+    Contents {
+      nonzero_fields: u8(min(nonzero_count(object.values), 255)),
+      is_idle: not @chart.is_held(at),
+    }
+  } else if @request is :write(write) and write.object == at {
+    Contents { width: max(narrowest(object.values), width_for(write.cell)) }
+  } else if object.values.size > 0 {
+    Contents { width: narrowest(object.values) }
+  } else {
+    Contents {}
+  }
+}
+
+// The form that a survivor is left in.
+pub spec fn Plan.form(self, at: Int) -> Shape {
+  opaque
+
+  claim 4 <= result.bytes() <= @chart.object(at).shape.bytes()
+  claim if @stage == :compact { result == @chart.object(at).shape }
+
+  reshaped(@chart.object(at).shape, @contents(at), @stage)
+}
+
+pub spec fn Plan.bytes_at(self, at: Int) -> Int {
+  if @chart.is_live(at) { @form(at).bytes() } else { 0 }
+}
+
+// Where the survivors below this address end, once they've slid down.
+pub spec fn Plan.slid(self, at: Int) -> Int {
+  claim result >= @chart.bottom()
+
+  if at <= 0 { @chart.bottom() } else { @slid(at - 1) + @bytes_at(at - 1) }
+}
+
+pub spec fn Plan.requested_bytes(self) -> Int {
+  match @request {
+    :room(bytes) => bytes
+    :object(shape) => reshaped_new(shape, @stage).bytes()
+    :write(write) =>
+      @form(write.object).holding(write.index, write.cell).bytes() - @form(write.object).bytes()
+  }
+}
+
+// The smallest heap in which this stage makes room for the request.
+pub spec fn Plan.bytes_needed(self) -> Int { @slid(@chart.top) + @requested_bytes() }
+
+// This stage makes room, and no gentler one does.
+pub spec fn is_gentlest(chart: Chart, request: Request, chosen: Stage, heap_bytes: Int) -> Bool {
+  Plan { chart, request, stage: chosen }.bytes_needed() <= heap_bytes and every stage: Stage {
+    Int(stage) >= Int(chosen) or Plan { chart, request, stage }.bytes_needed() > heap_bytes
+  }
+}
+
+// No stage makes room, and the harshest would with just this many more bytes.
+pub spec fn is_shortfall(chart: Chart, request: Request, heap_bytes: Int, missing: Int) -> Bool {
+  Plan { chart, request, stage: :pack }.bytes_needed() == heap_bytes + missing
+    and every stage: Stage { Plan { chart, request, stage }.bytes_needed() > heap_bytes }
+}
+
+// The object's references may have been updated, which doesn't change how far it can shrink.
+pub spec fn Plan.can_measure(self, memory: [u8], at: Int) -> Bool {
+  (was, now) = (@chart.object(at), object_at(memory, at))
+  has_shape(memory, at, was.shape)
+    and now.values.size == was.values.size
+    and narrowest(now.values) == narrowest(was.values)
+    and nonzero_count(now.values) == nonzero_count(was.values)
+    and if @stage == :pack { is_held_at(memory, at) == @chart.is_held(at) }
+}
+
+pub proof fn garbage_takes_nothing(plan: Plan, start: Int, end: Int) {
+  require 0 <= start <= end, every at in start..end { not plan.chart.is_live(at) }
+  claim plan.slid(end) == plan.slid(start)
+  decreases end - start
+
+  if start < end { garbage_takes_nothing(plan, start, end - 1) }
+}
+
+// A walk starts at the first survivor.
+pub proof fn walk_starts(plan: Plan, first: Int) {
+  require plan.chart.is_valid(), plan.chart.is_gap(plan.chart.bottom(), first)
+  claim plan.slid(first) == plan.chart.bottom()
+
+  first_block(plan.chart)
+  garbage_takes_nothing(plan, 0, first)
+}
+
+// It goes on from one survivor to the next.
+pub proof fn walk_goes_on(plan: Plan, at: Int, next: Int) {
+  require plan.chart.is_valid(), plan.chart.is_live(at), plan.chart.is_gap(plan.chart.end(at), next)
+  claim plan.chart.is_gap(at + 1, next)
+  claim plan.slid(next) == plan.slid(at) + plan.form(at).bytes()
+
+  next_block(plan.chart, at)
+  garbage_takes_nothing(plan, at + 1, next)
+}
+
+pub proof fn compacting_keeps_forms(plan: Plan, at: Int) {
+  require plan.stage == :compact
+  claim plan.slid(at) == plan.chart.bottom() + plan.chart.live_bytes_below(at)
+  decreases max(at, 0)
+
+  if at > 0 { compacting_keeps_forms(plan, at - 1) }
+}
+
+// Nothing slides upward, so the survivors never take more than they did.
+pub proof fn nothing_rises(plan: Plan, start: Int, end: Int) {
+  require plan.chart.is_valid(),
+    plan.chart.is_boundary(start),
+    plan.chart.is_boundary(end),
+    start <= end
+  claim 0 <= plan.slid(end) - plan.slid(start) <= end - start
+  decreases end - start
+
+  if start < end {
+    next_block(plan.chart, start)
+    garbage_takes_nothing(plan, start + 1, plan.chart.end(start))
+    nothing_rises(plan, plan.chart.end(start), end)
+  }
+}
+
+pub proof fn slides_down(plan: Plan, at: Int) {
+  require plan.chart.is_valid(), plan.chart.is_boundary(at)
+  claim plan.slid(at) <= at and plan.slid(at) <= plan.slid(plan.chart.top) <= plan.chart.top
+
+  first_block(plan.chart)
+  walk_starts(plan, plan.chart.bottom())
+  nothing_rises(plan, plan.chart.bottom(), at)
+  nothing_rises(plan, at, plan.chart.top)
+}
