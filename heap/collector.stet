@@ -13,6 +13,7 @@ import ./marking { flag_held_objects, mark, next_survivor, unmark }
 import ./report { Report }
 import ./reshape
 import ./shape { Shape }
+import ./sliding
 import ./spec/chart {
   Chart, first_block, marked_heap_can_be_walked, next_block, nothing_has_changed,
 }
@@ -63,8 +64,8 @@ pub fn collect(
     report.count_reshaping(stage, step => reshaped_new(shape, step))
   }
 
-  assign_addresses(edit memory, span, request, stage, chart)
-  update_references(edit memory, span, chart)
+  sliding.assign_addresses(edit memory, span, request, stage, chart)
+  sliding.update_references(edit memory, span, proof_only(Plan { chart, request, stage }))
   span.top = slide(edit memory, span, request, stage, edit report, chart)
   stage
 }
@@ -90,9 +91,9 @@ fn choose_stage(
     and chart.marks_the_live(memory)
     and chart.differs_in_marks(old memory, memory)
   claim if succeeds {
-    result == :compact or has_flags(memory, chart)
+    result == :compact or chart.has_flags(memory)
   } else {
-    has_flags(memory, chart)
+    chart.has_flags(memory)
   }
 
   claim if succeeds { is_gentlest(chart, request, result, memory.size) }
@@ -113,12 +114,6 @@ fn choose_stage(
   gentlest(needs, memory.size) else fail NoRoom { missing: needs[Int(harshest)] - memory.size }
 }
 
-spec fn has_flags(memory: [u8], chart: Chart) -> Bool {
-  every at: Int {
-    if chart.is_object(at) { is_held_at(memory, at) == chart.is_held(at) }
-  }
-}
-
 // The bytes that the heap would need after each stage.
 fn measure(
   memory: [u8],
@@ -129,7 +124,7 @@ fn measure(
   proved require Plan { chart, request, stage: harshest }.is_valid(),
     chart.spans(span),
     chart.matches(memory)
-  proved require chart.marks_the_live(memory), has_flags(memory, chart)
+  proved require chart.marks_the_live(memory), chart.has_flags(memory)
   claim every stage: Stage {
     result[Int(stage)] == Plan { chart, request, stage }.bytes_needed()
   }
@@ -215,7 +210,7 @@ fn requested_bytes(memory: [u8], request: Request, stage: Stage, chart: ProofOnl
 }
 
 // Looks only at what this stage and the gentler ones need to know.
-inline fn contents_of(
+pub inline fn contents_of(
   memory: [u8],
   object: Address,
   shape: Shape,
@@ -253,42 +248,8 @@ inline fn contents_of(
   }
 }
 
-fn Request.grows(self, object: Address) -> Bool { self is :write(write) and write.object == object }
-
-// Sets each survivor's link to where it will go, and merges the garbage for the walks that follow.
-fn assign_addresses(
-  edit memory: [u8],
-  span: Span,
-  request: Request,
-  stage: Stage,
-  chart: ProofOnly<Chart>,
-) {
-  var next = span.bottom, garbage_start: Int = span.bottom
-  each_survivor(edit memory, span, (edit bytes, object, shape) => {
-    layout.merge_garbage(edit bytes, garbage_start, object)
-    garbage_start = object + shape.bytes()
-    if request.grows(object) { return }
-    layout.set_link(edit bytes, object, next)
-    next += reshaped(shape, contents_of(bytes, object, shape, request, stage, chart), stage).bytes()
-  })
-
-  layout.merge_garbage(edit memory, garbage_start, span.top)
-  if request is :write(write) { layout.set_link(edit memory, write.object, next) }
-}
-
-fn update_references(edit memory: [u8], span: Span, chart: ProofOnly<Chart>) {
-  update_cells(edit memory, 0, span.bottom, chart)
-  each_survivor(edit memory, span, (edit bytes, object, shape) => {
-    (start, end) = layout.reference_cells(object, shape)
-    update_cells(edit bytes, start, end, chart)
-  })
-}
-
-fn update_cells(edit memory: [u8], start: Size, end: Size, chart: ProofOnly<Chart>) {
-  for at in start..end by full_width {
-    object = layout.object_in(memory, layout.load_cell(memory, at), chart) else continue
-    layout.store_cell(edit memory, at, reference_to(layout.link(memory, object)))
-  }
+pub fn Request.grows(self, object: Address) -> Bool {
+  self is :write(write) and write.object == object
 }
 
 // Returns the new top. The growing object slides in its turn, and then changes places with those

@@ -25,7 +25,7 @@ import ./spec/object as meaning {
 const tag_offset = 2
 const size_offset = 3
 const capacity_offset = 5
-const stub_header_bytes = 5
+pub const stub_header_bytes = 5
 
 // The bits of a tag. A list's has the width of its cells, and a record's has none.
 const width_bits: u8 = 0x07
@@ -108,15 +108,6 @@ pub fn leave_stub(edit memory: [u8], at: Size, bytes: Int, to: Address) {
   set_link(edit memory, at, to)
   memory[at + tag_offset] = stub_bit
   memory.store_le16(at + size_offset, u16(bytes))
-}
-
-// Lets a walk pass over a run of garbage in one step, by making its first object a stub as long as
-// the run. Every link is kept, since references may still lead through the stubs in it.
-pub fn merge_garbage(edit memory: [u8], start: Int, end: Int) {
-  // A record with no fields is too short for a stub's header, which would spill into the next link.
-  if start < end and bytes_of(memory, start) >= stub_header_bytes {
-    leave_stub(edit memory, start, end - start, link(memory, start))
-  }
 }
 
 // The bytes that an object or a stub takes.

@@ -1,10 +1,16 @@
 // What a collection at some stage should do to a heap, worked out from its chart alone.
-import ../cell { width_for }
+import ../cell { Address, Cell, address_in, reference_to, width_for }
 import ../collector { Request }
 import ../shape { Shape }
 import ../stage { Contents, Stage, reshaped, reshaped_new }
+import ./bytes { bits_set_grows, cell_at, same_bits, same_outside }
 import ./chart { Chart, first_block, next_block }
-import ./object { has_shape, is_held_at, narrowest, nonzero_count, object_at }
+import ./object {
+  Object, first_cell, holds, link_at, references_end, value_at, has_shape, is_held_at, narrowest,
+  nonzero_count, object_at,
+}
+
+part moves
 
 pub spec data Plan { chart: Chart, request: Request, stage: Stage }
 

@@ -65,6 +65,12 @@ pub spec fn Chart.marks_the_live(self, memory: [u8]) -> Bool {
   every at: Int { @is_marked(memory, at) == @is_live(at) }
 }
 
+pub spec fn Chart.has_flags(self, memory: [u8]) -> Bool {
+  every at: Int {
+    if @is_object(at) { is_held_at(memory, at) == @is_held(at) }
+  }
+}
+
 // Marks that lead only to other marks have missed nothing.
 pub proof fn nothing_is_missed(chart: Chart, memory: [u8]) {
   require chart.is_valid()
@@ -199,4 +205,18 @@ pub proof fn first_block(chart: Chart) {
   claim chart.is_gap(0, chart.bottom())
 
   unfold chart.has_no_holes()
+}
+
+// Writing within one block, or within the registers at 0, leaves the other blocks alone.
+pub proof fn block_is_edited(chart: Chart, before: [u8], after: [u8], at: Int) {
+  require chart.is_valid(), at == 0 or chart.is_block(at)
+  require same_outside(before, after, at, if at == 0 { chart.bottom() } else { chart.end(at) })
+  claim every other: Int {
+    if chart.is_block(other) and other != at {
+      link_at(after, other) == link_at(before, other)
+        and is_stub_at(after, other) == is_stub_at(before, other)
+        and is_held_at(after, other) == is_held_at(before, other)
+        and if chart.can_skip(before, other) { chart.can_skip(after, other) }
+    }
+  }
 }

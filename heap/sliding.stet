@@ -1,0 +1,227 @@
+// Moves the marked objects down, in three walks: one gives each a new address, one updates the
+// references, and one reshapes each object as it slides. None gets larger, so none can overwrite
+// one that hasn't moved yet.
+import ./cell { Address, full_width, reference_to }
+import ./collector { Request, contents_of }
+import ./layout { Span }
+import ./marking { next_survivor, registers_are_cells }
+import ./shape { Shape }
+import ./spec/bytes { cell_at, same_outside }
+import ./spec/chart {
+  Chart, block_is_edited, first_block, has_registers, marked_heap_can_be_walked, next_block,
+  values_are_live,
+}
+import ./spec/object as meaning { cells_are_values, holds, is_held_at, is_stub_at, link_at }
+import ./spec/plan {
+  Plan, destination_fits, object_is_updated, slides_down, walk_goes_on, walk_starts,
+}
+import ./stage { Stage, reshaped }
+
+// Sets each survivor's link to where it will go, and merges the garbage for the walks that follow.
+pub fn assign_addresses(
+  edit memory: [u8],
+  span: Span,
+  request: Request,
+  stage: Stage,
+  chart: ProofOnly<Chart>,
+) {
+  spec plan = Plan { chart, request, stage }
+  proved require plan.is_valid(),
+    chart.spans(span),
+    chart.matches(memory),
+    chart.marks_the_live(memory)
+  proved require stage == :compact or chart.has_flags(memory)
+  claim is_intact(memory, chart) and every at: Int {
+    if chart.is_live(at) { plan.is_addressed(memory, at) }
+  }
+
+  proof {
+    first_block(chart)
+    marked_heap_can_be_walked(chart, memory, 0)
+  }
+
+  var object = next_survivor(memory, span, span.bottom, chart)
+  var next = span.bottom, garbage_start = span.bottom
+  proof walk_starts(plan, object)
+  while object < span.top {
+    invariant (object == span.top or chart.is_live(object)) and next == plan.settled(object)
+    invariant is_intact(memory, chart)
+      and chart.is_boundary(garbage_start)
+      and chart.is_gap(garbage_start, object)
+    invariant every at: Int {
+      if chart.is_live(at) {
+        is_held_at(memory, at) == is_held_at(old memory, at)
+          and (at >= object or plan.grows(at) or link_at(memory, at) == plan.destination(at))
+      }
+    }
+
+    decreases span.top - object
+
+    merge_garbage(edit memory, garbage_start, object, chart)
+    shape = layout.shape_of(memory, object)
+    garbage_start = object + shape.bytes()
+    if not request.grows(object) {
+      prove plan.destination(object) == next
+      proof destination_fits(plan, object)
+      relink(edit memory, object, next, chart)
+      next += reshaped(shape, contents_of(memory, object, shape, request, stage, chart), stage)
+        .bytes()
+    }
+
+    spec done = object
+    proof next_block(chart, object)
+    object = next_survivor(memory, span, garbage_start, chart)
+    proof walk_goes_on(plan, done, object)
+  }
+
+  merge_garbage(edit memory, garbage_start, span.top, chart)
+  if request is :write(write) {
+    prove plan.destination(write.object) == next
+    proof destination_fits(plan, write.object)
+    relink(edit memory, write.object, next, chart)
+  }
+}
+
+// No register or survivor has changed, and the survivors can still be found.
+pub spec fn is_intact(memory: [u8], chart: Chart) -> Bool {
+  has_registers(memory, chart.registers)
+    and chart.has_stubs(memory)
+    and chart.can_walk(memory, 0)
+    and every at: Int {
+      if chart.is_live(at) { holds(memory, at, chart.object(at)) }
+    }
+}
+
+spec fn keeps_marks(before: [u8], after: [u8], chart: Chart, except: Int) -> Bool {
+  every at: Int {
+    if chart.is_live(at) {
+      is_held_at(after, at) == is_held_at(before, at)
+        and (at == except or link_at(after, at) == link_at(before, at))
+    }
+  }
+}
+
+inline fn relink(edit memory: [u8], object: Address, to: Address, chart: ProofOnly<Chart>) {
+  proved require chart.is_valid(), is_intact(memory, chart), chart.is_live(object), to != 0
+  claim is_intact(memory, chart) and link_at(memory, object) == to
+  claim keeps_marks(old memory, memory, chart, except: object)
+
+  layout.set_link(edit memory, object, to)
+  proof block_is_edited(chart, old memory, memory, object)
+}
+
+// Lets a walk pass over a run of garbage in one step, by making its first object a stub as long as
+// the run. Every link is kept, since references may still lead through the stubs in it.
+inline fn merge_garbage(edit memory: [u8], start: Size, end: Size, chart: ProofOnly<Chart>) {
+  proved require chart.is_valid(),
+    is_intact(memory, chart),
+    chart.is_boundary(start),
+    chart.is_gap(start, end)
+  claim is_intact(memory, chart) and keeps_marks(old memory, memory, chart, except: -1)
+
+  // A record with no fields is too short for a stub's header, which would spill into the next link.
+  prove start == end or chart.can_skip(memory, start)
+  if start < end and layout.bytes_of(memory, start) >= layout.stub_header_bytes {
+    layout.leave_stub(edit memory, start, end - start, layout.link(memory, start))
+    proof block_is_edited(chart, old memory, memory, start)
+  }
+}
+
+pub fn update_references(edit memory: [u8], span: Span, plan: ProofOnly<Plan>) {
+  spec chart = plan.chart
+  proved require plan.is_valid(), chart.spans(span), is_intact(memory, chart)
+  proved require every at: Int {
+    if chart.is_live(at) { plan.is_addressed(memory, at) }
+  }
+
+  claim is_updated_below(memory, plan, span.top)
+
+  proof registers_are_cells(chart, memory)
+  update_cells(edit memory, 0, span.bottom, plan)
+  proof {
+    block_is_edited(chart, old memory, memory, 0)
+    first_block(chart)
+  }
+
+  var object = next_survivor(memory, span, span.bottom, proof_only(chart))
+  while object < span.top {
+    invariant (object == span.top or chart.is_live(object))
+      and is_updated_below(memory, plan, object)
+    decreases span.top - object
+
+    shape = layout.shape_of(memory, object)
+    update_object(edit memory, object, shape, plan)
+    proof next_block(chart, object)
+    object = next_survivor(memory, span, object + shape.bytes(), proof_only(chart))
+  }
+}
+
+// The registers have been updated, and so have the survivors below this address.
+pub spec fn is_updated_below(memory: [u8], plan: Plan, limit: Int) -> Bool {
+  has_registers(memory, plan.all_forwarded(plan.chart.registers))
+    and plan.chart.has_stubs(memory)
+    and plan.chart.can_walk(memory, 0)
+    and every at: Int {
+      if plan.chart.is_live(at) {
+        plan.is_addressed(memory, at)
+          and holds(memory, at, if at < limit { plan.updated(at) } else { plan.chart.object(at) })
+      }
+    }
+}
+
+inline fn update_object(edit memory: [u8], object: Address, shape: Shape, plan: ProofOnly<Plan>) {
+  spec chart = plan.chart
+  proved require plan.is_valid(), is_updated_below(memory, plan, object)
+  proved require chart.is_live(object), shape == chart.object(object).shape
+  claim is_updated_below(memory, plan, object + 1)
+
+  proof {
+    values_are_live(chart, object)
+    cells_are_values(memory, object, chart.object(object))
+  }
+
+  (start, end) = layout.reference_cells(object, shape)
+  update_cells(edit memory, start, end, plan)
+  proof {
+    object_is_updated(plan, old memory, memory, object)
+    block_is_edited(chart, old memory, memory, object)
+  }
+}
+
+fn update_cells(edit memory: [u8], start: Size, end: Size, plan: ProofOnly<Plan>) {
+  spec chart = plan.chart
+  proved require chart.is_valid(), chart.has_no_header_in(start, end), is_forwarding(memory, plan)
+  proved require every at in start..end by 4 { chart.is_live_cell(cell_at(memory, at, 4)) }
+  claim same_outside(old memory, memory, start, end)
+  claim every at in start..end by 4 {
+    cell_at(memory, at, 4) == plan.forwarded(cell_at(old memory, at, 4))
+  }
+
+  var at = start
+  while at < end {
+    invariant start <= at <= end
+      and (at - start) % 4 == 0
+      and same_outside(old memory, memory, start, at)
+    invariant every done in start..at by 4 {
+      cell_at(memory, done, 4) == plan.forwarded(cell_at(old memory, done, 4))
+    }
+
+    prove is_forwarding(memory, plan)
+    cell = layout.load_cell(memory, at)
+    prove cell == cell_at(old memory, at, 4)
+    if layout.object_in(memory, cell, proof_only(chart)) is some(object) {
+      layout.store_cell(edit memory, at, reference_to(layout.link(memory, object)))
+    }
+
+    at += full_width
+  }
+}
+
+// Following the links from any live reference leads to its object's new address.
+spec fn is_forwarding(memory: [u8], plan: Plan) -> Bool {
+  plan.chart.has_stubs(memory) and every at: Int {
+    if plan.chart.is_live(at) {
+      not is_stub_at(memory, at) and link_at(memory, at) == plan.destination(at)
+    }
+  }
+}
