@@ -23,8 +23,6 @@ import ./spec/plan {
 }
 import ./stage { Contents, Stage, gentlest, reshaped, reshaped_new, stage_count }
 
-const unmarked = 0
-
 const harshest = Stage.all[stage_count - 1]
 
 // What a collection is for.
@@ -66,7 +64,7 @@ pub fn collect(
 
   sliding.assign_addresses(edit memory, span, request, stage, chart)
   sliding.update_references(edit memory, span, proof_only(Plan { chart, request, stage }))
-  span.top = slide(edit memory, span, request, stage, edit report, chart)
+  span.top = sliding.slide(edit memory, span, request, stage, edit report, chart)
   stage
 }
 
@@ -250,52 +248,4 @@ pub inline fn contents_of(
 
 pub fn Request.grows(self, object: Address) -> Bool {
   self is :write(write) and write.object == object
-}
-
-// Returns the new top. The growing object slides in its turn, and then changes places with those
-// that came after it.
-fn slide(
-  edit memory: [u8],
-  span: Span,
-  request: Request,
-  stage: Stage,
-  edit report: Report,
-  chart: ProofOnly<Chart>,
-) -> Int {
-  var top: Int = span.bottom, growing_at: Int? = none
-  each_survivor(edit memory, span, (edit bytes, object, before) => {
-    if request.grows(object) { growing_at = top }
-    contents = contents_of(bytes, object, before, request, stage, chart)
-    after = reshaped(before, contents, stage)
-    if after == before {
-      if top != object { bytes.copy_items(object, top, before.bytes()) }
-      layout.write_header(edit bytes, top, before)
-    } else {
-      report.count_reshaping(stage, step => reshaped(before, contents, step))
-      reshape.shrink(edit bytes, object, top, before, after)
-    }
-
-    top += after.bytes()
-  })
-
-  if growing_at is some(at) {
-    size = layout.bytes_of(memory, at)
-    memory[at..top].rotate_left(size)
-  }
-
-  top
-}
-
-// Visits the marked objects from the lowest up. A visit may overwrite its object.
-inline fn each_survivor(edit memory: [u8], span: Span, visit: fn(edit [u8], Address, Shape)) {
-  var object: Size = span.bottom
-  while object < span.top {
-    if layout.link(memory, object) == unmarked or layout.is_stub(memory, object) {
-      object += layout.bytes_of(memory, object)
-    } else {
-      shape = layout.shape_of(memory, object)
-      visit(edit memory, object, shape)
-      object += shape.bytes()
-    }
-  }
 }

@@ -48,6 +48,17 @@ pub fn count_nonzero_fields(memory: [u8], record: Address, shape: Shape) -> u8 {
   u8(count)
 }
 
+// Moves an object down, or leaves it where it is, in the form that it has.
+pub inline fn move_down(edit memory: [u8], from: Address, to: Address, shape: Shape) {
+  proved require has_shape(memory, from, shape), to <= from
+  claim holds(memory, to, object_at(old memory, from)) and is_clean_at(memory, to)
+  claim same_outside(old memory, memory, to, from + shape.bytes())
+
+  if to != from { memory.copy_items(from, to, shape.bytes()) }
+  layout.write_header(edit memory, to, shape)
+  proof values_are_copied(old memory, from, memory, to, shape, shape)
+}
+
 // Moves an object down, or leaves it where it is, in a form that's no larger.
 pub fn shrink(edit memory: [u8], from: Address, to: Address, before: Shape, after: Shape) {
   spec was = object_at(old memory, from)

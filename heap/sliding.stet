@@ -5,15 +5,20 @@ import ./cell { Address, full_width, reference_to }
 import ./collector { Request, contents_of }
 import ./layout { Span }
 import ./marking { next_survivor, registers_are_cells }
+import ./report { Report }
+import ./reshape
 import ./shape { Shape }
-import ./spec/bytes { cell_at, same_outside }
+import ./spec/bytes { cell_at, is_copied, same_outside }
 import ./spec/chart {
   Chart, block_is_edited, first_block, has_registers, marked_heap_can_be_walked, next_block,
   values_are_live,
 }
-import ./spec/object as meaning { cells_are_values, holds, is_held_at, is_stub_at, link_at }
+import ./spec/object as meaning {
+  all_is_copied, cells_are_values, holds, is_held_at, is_stub_at, link_at,
+}
 import ./spec/plan {
-  Plan, destination_fits, object_is_updated, slides_down, walk_goes_on, walk_starts,
+  Plan, destination_fits, form_holds_values, stays_in_order, updating_keeps_measures,
+  object_is_updated, slides_down, walk_goes_on, walk_starts,
 }
 import ./stage { Stage, reshaped }
 
@@ -222,6 +227,161 @@ spec fn is_forwarding(memory: [u8], plan: Plan) -> Bool {
   plan.chart.has_stubs(memory) and every at: Int {
     if plan.chart.is_live(at) {
       not is_stub_at(memory, at) and link_at(memory, at) == plan.destination(at)
+    }
+  }
+}
+
+// Returns the new top. The growing object slides in its turn, and then changes places with those
+// that came after it.
+pub fn slide(
+  edit memory: [u8],
+  span: Span,
+  request: Request,
+  stage: Stage,
+  edit report: Report,
+  chart: ProofOnly<Chart>,
+) -> Size {
+  spec plan = Plan { chart, request, stage }
+  proved require plan.is_valid(), chart.spans(span), is_updated_below(memory, plan, span.top)
+  claim result == plan.slid(span.top) and same_outside(old memory, memory, span.bottom, span.top)
+  claim every at: Int {
+    if chart.is_live(at) { plan.has_landed(memory, at, plan.destination(at)) }
+  }
+
+  proof first_block(chart)
+  var object = next_survivor(memory, span, span.bottom, chart)
+  var top = span.bottom
+  var growing_at = span.bottom
+  proof walk_starts(plan, object)
+  while object < span.top {
+    invariant (object == span.top or chart.is_live(object)) and top == plan.slid(object)
+    invariant same_outside(old memory, memory, span.bottom, object)
+    invariant if request is :write(write) and write.object < object {
+      growing_at == plan.slid(write.object)
+    }
+
+    invariant have_slid(memory, plan, object)
+    decreases span.top - object
+
+    proof {
+      slides_down(plan, object)
+      rest_is_waiting(plan, old memory, memory, object)
+    }
+
+    if request.grows(object) { growing_at = top }
+    before = layout.shape_of(memory, object)
+    contents = contents_of(memory, object, before, request, stage, chart)
+    after = reshaped(before, contents, stage)
+    if after != before {
+      report.count_reshaping(stage, step => reshaped(before, contents, step))
+    }
+
+    slide_object(edit memory, object, top, before, after, proof_only(plan))
+    top += after.bytes()
+
+    spec done = object
+    proof {
+      next_block(chart, object)
+      rest_is_waiting(plan, old memory, memory, chart.end(object))
+    }
+
+    object = next_survivor(memory, span, object + before.bytes(), chart)
+    proof walk_goes_on(plan, done, object)
+  }
+
+  proof slides_down(plan, span.top)
+  if request is :write(write) {
+    put_last(edit memory, growing_at, top, proof_only(write.object), proof_only(plan))
+  } else {
+    prove every at: Int { plan.destination(at) == plan.slid(at) }
+  }
+
+  top
+}
+
+spec fn have_slid(memory: [u8], plan: Plan, limit: Int) -> Bool {
+  every at: Int {
+    if plan.chart.is_live(at) and at < limit { plan.has_landed(memory, at, plan.slid(at)) }
+  }
+}
+
+// Sliding has touched nothing from this address up.
+proof fn rest_is_waiting(plan: Plan, before: [u8], after: [u8], from: Int) {
+  require plan.is_valid(), is_updated_below(before, plan, plan.chart.top)
+  require same_outside(before, after, plan.chart.bottom(), from)
+  claim plan.chart.can_walk(after, from)
+  claim if plan.chart.is_live(from) {
+    holds(after, from, plan.updated(from)) and plan.can_measure(after, from)
+  }
+
+  if plan.chart.is_live(from) { updating_keeps_measures(plan, from) }
+}
+
+inline fn slide_object(
+  edit memory: [u8],
+  from: Address,
+  to: Address,
+  before: Shape,
+  after: Shape,
+  plan: ProofOnly<Plan>,
+) {
+  proved require plan.is_valid(), plan.chart.is_live(from), to == plan.slid(from), to <= from
+  proved require holds(memory, from, plan.updated(from)), have_slid(memory, plan, from)
+  proved require before == plan.chart.object(from).shape, after == plan.form(from)
+  claim have_slid(memory, plan, from + 1)
+    and same_outside(old memory, memory, to, from + before.bytes())
+
+  proof form_holds_values(plan, memory, from)
+  if after == before {
+    reshape.move_down(edit memory, from, to, before)
+  } else {
+    reshape.shrink(edit memory, from, to, before, after)
+  }
+
+  prove every at: Int {
+    if plan.chart.is_live(at) and at < from { plan.has_landed(memory, at, plan.slid(at)) }
+  } by {
+    stays_in_order(plan, at, from)
+  }
+}
+
+fn put_last(
+  edit memory: [u8],
+  start: Size,
+  top: Size,
+  growing: ProofOnly<Int>,
+  plan: ProofOnly<Plan>,
+) {
+  spec chart = plan.chart
+  proved require plan.is_valid(), plan.grows(growing), have_slid(memory, plan, chart.top)
+  proved require start == plan.slid(growing), top == plan.slid(chart.top), top <= memory.size
+  claim same_outside(old memory, memory, start, top)
+  claim every at: Int {
+    if chart.is_live(at) { plan.has_landed(memory, at, plan.destination(at)) }
+  }
+
+  proof stays_in_order(plan, growing, chart.top)
+  prove plan.has_landed(memory, growing, start)
+  size = layout.bytes_of(memory, start)
+  memory[start..top].rotate_left(size)
+  proof {
+    prove same_outside(old memory, memory, start, top)
+    prove is_copied(old memory, start, memory, top - size, size)
+    prove is_copied(old memory, start + size, memory, start, top - start - size)
+    prove every at: Int {
+      if chart.is_live(at) { plan.has_landed(memory, at, plan.destination(at)) }
+    } by {
+      unfold plan.destination(at)
+      stays_in_order(plan, at, chart.top)
+      if at != growing { stays_in_order(plan, min(at, growing), max(at, growing)) }
+      prove is_copied(
+        old memory,
+        plan.slid(at),
+        memory,
+        plan.destination(at),
+        plan.form(at).bytes(),
+      )
+      all_is_copied(old memory, plan.slid(at), memory, plan.destination(at), plan.outcome(at))
     }
   }
 }

@@ -90,3 +90,46 @@ pub proof fn object_is_updated(plan: Plan, before: [u8], after: [u8], at: Int) {
     bits_set_grows(before, at + 4, index, was.values.size)
   }
 }
+
+// A survivor as the collection leaves it.
+pub spec fn Plan.outcome(self, at: Int) -> Object { Object { ..@updated(at), shape: @form(at) } }
+
+pub spec fn Plan.has_landed(self, memory: [u8], at: Int, to: Int) -> Bool {
+  holds(memory, to, @outcome(at)) and is_clean_at(memory, to)
+}
+
+// A reference needs a whole cell and isn't 0, wherever it leads. So a survivor that's measured
+// again gets the form that its new address was worked out for.
+pub proof fn updating_keeps_measures(plan: Plan, at: Int) {
+  spec was = plan.chart.object(at).values
+  spec now = plan.updated(at).values
+
+  require was.size == count_in(plan.chart.object(at).shape)
+
+  claim narrowest(now) == narrowest(was) and nonzero_count(now) == nonzero_count(was)
+
+  prove every i in 0..was.size {
+    fits(now[i], 1) == fits(was[i], 1) and fits(now[i], 2) == fits(was[i], 2)
+  }
+
+  same_zeros(was, now, was.size)
+}
+
+proof fn same_zeros(a: [Cell], b: [Cell], count: Int) {
+  require 0 <= count <= a.size,
+    a.size == b.size,
+    every i in 0..a.size { (a[i] == 0) == (b[i] == 0) }
+  claim nonzero_count(a[..count]) == nonzero_count(b[..count])
+}
+
+pub proof fn form_holds_values(plan: Plan, memory: [u8], at: Int) {
+  require holds(memory, at, plan.updated(at))
+  claim plan.updated(at).can_shrink_to(plan.form(at))
+
+  updating_keeps_measures(plan, at)
+  unfold plan.form(at)
+  unfold holds(memory, at, plan.updated(at))
+  if plan.updated(at).shape is :list(list) {
+    prove every value in plan.updated(at).values { fits(value, list.width) }
+  }
+}

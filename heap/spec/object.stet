@@ -326,3 +326,12 @@ pub proof fn cells_are_values(memory: [u8], at: Int, object: Object) {
     prove address_in(value) is none or (start <= place < end and cell_at(memory, place, 4) == value)
   }
 }
+
+// With its link and its flag, a clean object stays clean.
+pub proof fn all_is_copied(before: [u8], from: Int, after: [u8], to: Int, object: Object) {
+  require holds(before, from, object), is_clean_at(before, from), after.size == before.size
+  require is_copied(before, from, after, to, object.shape.bytes())
+  claim holds(after, to, object) and is_clean_at(after, to)
+
+  object_is_copied(before, from, after, to, object)
+}

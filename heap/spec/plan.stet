@@ -3,11 +3,11 @@ import ../cell { Address, Cell, address_in, reference_to, width_for }
 import ../collector { Request }
 import ../shape { Shape }
 import ../stage { Contents, Stage, reshaped, reshaped_new }
-import ./bytes { bits_set_grows, cell_at, same_bits, same_outside }
+import ./bytes { bits_set_grows, cell_at, fits, same_bits, same_outside }
 import ./chart { Chart, first_block, next_block }
 import ./object {
-  Object, first_cell, holds, link_at, references_end, value_at, has_shape, is_held_at, narrowest,
-  nonzero_count, object_at,
+  Object, first_cell, count_in, is_clean_at, holds, link_at, references_end, value_at, has_shape,
+  is_held_at, narrowest, nonzero_count, object_at,
 }
 
 part moves
