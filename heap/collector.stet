@@ -19,7 +19,8 @@ import ./spec/chart {
 }
 import ./spec/object as meaning { is_held_at }
 import ./spec/plan {
-  Plan, compacting_keeps_forms, is_gentlest, is_shortfall, slides_down, walk_goes_on, walk_starts,
+  Plan, compacting_keeps_forms, is_gentlest, is_shortfall, outcome_is_valid, outcome_matches,
+  slides_down, walk_goes_on, walk_starts,
 }
 import ./stage { Contents, Stage, gentlest, reshaped, reshaped_new, stage_count }
 
@@ -41,7 +42,12 @@ pub fn collect(
   edit chart: ProofOnly<Chart>,
 ) -> Stage fails NoRoom {
   proved require chart.describes(memory, span), Plan { chart, request, stage: :compact }.is_valid()
-  claim if succeeds { is_gentlest(old chart, request, result, memory.size) }
+  claim chart.describes(memory, span) and chart.graph == (old chart).graph
+  claim if succeeds {
+    is_gentlest(old chart, request, result, memory.size)
+      and chart == Plan { chart: old chart, request, stage: result }.chart_after()
+  }
+
   claim if fails refusal {
     is_shortfall(old chart, request, memory.size, refusal.missing)
       and memory == old memory
@@ -63,8 +69,15 @@ pub fn collect(
   }
 
   sliding.assign_addresses(edit memory, span, request, stage, chart)
-  sliding.update_references(edit memory, span, proof_only(Plan { chart, request, stage }))
+  spec plan = Plan { chart, request, stage }
+  sliding.update_references(edit memory, span, proof_only(plan))
   span.top = sliding.slide(edit memory, span, request, stage, edit report, chart)
+  proof {
+    outcome_is_valid(plan)
+    outcome_matches(plan, memory)
+  }
+
+  chart = proof_only(plan.chart_after())
   stage
 }
 

@@ -1,16 +1,19 @@
 // What a collection at some stage should do to a heap, worked out from its chart alone.
-import ../cell { Address, Cell, address_in, reference_to, width_for }
+import ../cell { Address, Cell, address_space, address_in, reference_to, width_for }
 import ../collector { Request }
 import ../shape { Shape }
 import ../stage { Contents, Stage, reshaped, reshaped_new }
 import ./bytes { bits_set_grows, cell_at, fits, same_bits, same_outside }
-import ./chart { Chart, first_block, next_block }
+import ./chart {
+  Block, Chart, first_block, has_registers, next_block, registers_are_live, values_are_live,
+}
+import ./graph { Item }
 import ./object {
   Object, first_cell, count_in, is_clean_at, holds, link_at, references_end, value_at, has_shape,
   is_held_at, narrowest, nonzero_count, object_at,
 }
 
-part moves
+part moves, outcome
 
 pub spec data Plan { chart: Chart, request: Request, stage: Stage }
 
