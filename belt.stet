@@ -10,10 +10,14 @@ import ./heap/collector { Request }
 import ./heap/growth { Write }
 import ./heap/layout { Span }
 import ./heap/report
-import ./heap/shape
-import ./heap/spec/chart { Chart, object_is_added, object_is_rewritten, register_is_set }
+import ./heap/shape { Index }
+import ./heap/spec/bytes { same_cell_same_bytes, same_outside }
+import ./heap/spec/chart {
+  registers_are_live, Chart, object_is_added, object_is_rewritten, register_is_set,
+}
 import ./heap/spec/graph
 import ./heap/spec/object as meaning { count_in, object_at }
+import ./heap/spec/plan { Plan, is_gentlest, is_shortfall, write_has_room }
 import ./heap/stage { reshaped_new }
 
 // An integer from -2,147,418,112 to 2,147,483,647. `Number.of(n)` is none for any other.
@@ -72,6 +76,10 @@ pub type Heap {
 }
   // Every register, and every object that hasn't been freed, reads as it does in the graph.
   claim @chart.describes(@memory, @objects)
+  // A call that fails leaves every byte, and the report, as they were.
+  claim every pub method {
+    if fails { identical(self, old self) }
+  }
 
 // What a script sees of the heap. The claims below say what each call does to it.
 pub spec fn Heap.graph(self) -> Graph { @chart.graph }
@@ -109,6 +117,11 @@ pub fn Heap.free_bytes(self) -> Int {
 // itself, so this is only for choosing when to pause.
 pub fn Heap.collect(edit self, room: u32 = 0) fails Problem {
   claim never allocates
+  claim @graph() == (old self).graph()
+  claim if succeeds { @free_bytes() >= room }
+  claim if fails problem {
+    is_refusal(problem, (old self).chart, :room(room), @memory.size)
+  }
 
   _ = @make_room(:room(room))
 }
@@ -116,6 +129,11 @@ pub fn Heap.collect(edit self, room: u32 = 0) fails Problem {
 // Puts a new record in a register. Its fields are all 0.
 pub fn Heap.new_record(edit self, into: Register, fields: u8) fails Problem {
   claim never allocates
+  claim if succeeds {
+    @graph() == (old self).graph().with_new_in(Int(into), is_list: false, size: fields)
+  }
+
+  claim if fails problem { (old self).cannot_make(into, :record(fields), problem) }
 
   @allocate(into, :record(fields))
 }
@@ -123,6 +141,13 @@ pub fn Heap.new_record(edit self, into: Register, fields: u8) fails Problem {
 // Puts a new list of zeros in a register, with spare capacity for more items if you ask for it.
 pub fn Heap.new_list(edit self, into: Register, size: u32 = 0, spare: u32 = 0) fails Problem {
   claim never allocates
+  claim if succeeds {
+    @graph() == (old self).graph().with_new_in(Int(into), is_list: true, size: size)
+  }
+
+  claim if fails problem {
+    (old self).cannot_make(into, :list(ListShape { size, capacity: size + spare }), problem)
+  }
 
   @allocate(into, :list(ListShape { size, capacity: Int(size) + spare }))
 }
@@ -204,7 +229,7 @@ pub fn Heap.set(edit self, object: Register, index: Int, value: Value) fails Pro
     if succeeds {
       @graph() == was.with_item(id, index, (old self).item_for(value))
     } else {
-      fails :out_of_memory(_)
+      fails problem and (old self).cannot_write(object, index, value, problem)
     }
   } else {
     fails
@@ -231,7 +256,7 @@ pub fn Heap.push(edit self, list: Register, value: Value) fails Problem {
     if succeeds {
       @graph() == was.with_items(id, node.items + [(old self).item_for(value)])
     } else {
-      fails :out_of_memory(_)
+      fails problem and (old self).cannot_write(list, node.items.size, value, problem)
     }
   } else {
     fails
@@ -271,30 +296,72 @@ pub fn Heap.pop(edit self, into: Register, list: Register) fails Problem {
   @set_register(into, cell)
 }
 
-fn Heap.grow_and_write(edit self, object: Register, index: Size, value: Value) fails Problem {
+fn Heap.grow_and_write(edit self, object: Register, index: Index, value: Value) fails Problem {
+  spec was = (old self).graph()
+  proved require @can_write(object, index)
+  claim if succeeds {
+    was.register(Int(object)) is :object(id)
+      and @graph() == was.with_item(id, index, (old self).item_for(value))
+  }
+
+  claim if fails problem {
+    identical(self, old self) and (old self).cannot_write(object, index, value, problem)
+  }
+
   var write = @write_to(object, index, value)
   if not growth.has_room(@memory, @objects, write, @chart) {
-    _ = @make_room(:write(write))
+    spec waiting = write
+    spec chart = @chart
+    stage = @make_room(:write(write))
 
     // The collection has moved the object, and the value too if that's an object.
     write = @write_to(object, index, value)
+    proof write_has_room(Plan { chart, request: :write(waiting), stage }, write, @memory.size)
   }
 
   address = growth.grow_and_write(edit @memory, edit @objects, write, edit @report, edit @chart)
   @set_register(object, reference_to(address))
 }
 
-fn Heap.write_to(self, object: Register, index: Size, value: Value) -> Write fails Problem {
-  Write { object: @object_in(object) else fail :not_an_object, index, cell: @cell_for(value) }
+fn Heap.write_to(self, object: Register, index: Index, value: Value) -> Write {
+  proved require @can_write(object, index)
+  claim result == @write_for(object, index, value) and @is_in(result.object, object)
+  claim Plan { chart: @chart, request: :write(result), stage: :compact }.is_valid()
+  claim @chart.means(result.cell, @item_for(value))
+
+  proof registers_are_live(@chart)
+  address = @object_in(object) else never
+  prove @chart.agrees_with_graph(address)
+  Write { object: address, index, cell: @cell_for(value) }
 }
 
 fn Heap.make_room(edit self, request: Request) -> Stage fails Problem {
+  proved require Plan { chart: @chart, request, stage: :compact }.is_valid()
+  claim @graph() == (old self).graph() and @memory.size == (old self).memory.size
+  claim if succeeds {
+    is_gentlest(old @chart, request, result, @memory.size)
+      and @chart == Plan { chart: old @chart, request, stage: result }.chart_after()
+  }
+
+  claim if fails problem {
+    identical(self, old self) and is_refusal(problem, @chart, request, @memory.size)
+  }
+
   collector.collect(edit @memory, edit @objects, request, edit @report, edit @chart) catch e {
     fail :out_of_memory(e.missing)
   }
 }
 
 fn Heap.allocate(edit self, into: Register, wanted: Shape) fails Problem {
+  proved require wanted is not :packed(_)
+  claim if succeeds {
+    @graph() == (old self).graph().with_new_in(Int(into), wanted is :list(_), count_in(wanted))
+  }
+
+  claim if fails problem {
+    identical(self, old self) and (old self).cannot_make(into, wanted, problem)
+  }
+
   form = if wanted.bytes() <= @free_bytes() { wanted } else { @make_room_for(into, wanted) }
   cell = @create(form)
   @set_register(into, cell)
@@ -315,11 +382,27 @@ fn Heap.create(edit self, form: Shape) -> Cell {
 
 // Returns the form that there's now room for.
 fn Heap.make_room_for(edit self, into: Register, wanted: Shape) -> Shape fails Problem {
+  proved require wanted is not :packed(_)
+  claim if succeeds {
+    @graph() == (old self).graph().with_register(Int(into), :int(0))
+      and result.bytes() <= @free_bytes()
+      and result is not :packed(_)
+      and (result is :list(_)) == (wanted is :list(_))
+      and count_in(result) == count_in(wanted)
+  }
+
+  claim if fails problem {
+    identical(self, old self) and (old self).cannot_make(into, wanted, problem)
+  }
+
   // What the register holds is being replaced, so it shouldn't be kept at the new object's cost.
   replaced = @register(into)
   @set_register(into, 0)
   harshest = @make_room(:object(wanted)) catch problem {
     @set_register(into, replaced)
+    proof same_cell_same_bytes(old @memory, @memory, 4 * Int(into))
+    prove @chart.registers == (old @chart).registers
+      and @graph().registers == (old self).graph().registers
     fail problem
   }
 
@@ -362,7 +445,7 @@ fn Heap.list_in(self, register: Register) -> Address fails Problem {
 
 fn Heap.object_in(self, register: Register) -> Address? {
   claim if result is some(address) {
-    @is_in(address, register)
+    @is_in(address, register) and address == @chart.target(@cell_of(:from(register)))
   } else {
     @graph().register(Int(register)) is :int(_)
   }
@@ -371,7 +454,7 @@ fn Heap.object_in(self, register: Register) -> Address? {
 }
 
 fn Heap.cell_for(self, value: Value) -> Cell {
-  claim @chart.means(result, @item_for(value))
+  claim result == @cell_of(value) and @chart.means(result, @item_for(value))
 
   match value {
     :int(number) => i32(number)
@@ -389,6 +472,7 @@ fn Heap.register(self, register: Register) -> Cell {
 fn Heap.set_register(edit self, register: Register, cell: Cell) {
   proved require @chart.is_sound(cell)
   claim @chart == (old @chart).with_register(Int(register), cell)
+  claim same_outside(old @memory, @memory, 4 * Int(register), 4 * Int(register) + 4)
 
   at = @address_of(register)
   layout.store_cell(edit @memory, at, cell)
@@ -406,4 +490,45 @@ fn Heap.address_of(self, register: Register) -> Int {
 
 spec fn Heap.is_in(self, address: Int, register: Register) -> Bool {
   @chart.is_object(address) and @graph().register(Int(register)) == :object(@chart.id(address))
+}
+
+// The register holds an object that has this index, or a list that ends just before it.
+spec fn Heap.can_write(self, object: Register, index: Int) -> Bool {
+  @graph().node(Int(object)) is some(node) and 0 <= index < node.items.size + Int(node.is_list)
+}
+
+spec fn Heap.write_for(self, object: Register, index: Index, value: Value) -> Write {
+  Write {
+    object: Address.of(@chart.target(@cell_of(:from(object)))) else 0,
+    index,
+    cell: @cell_of(value),
+  }
+}
+
+spec fn Heap.cell_of(self, value: Value) -> Cell {
+  match value {
+    :int(number) => i32(number)
+    :from(register) => @chart.registers.get(Int(register)) else 0
+  }
+}
+
+// No stage would make room for the request, and the problem says by how much.
+spec fn is_refusal(problem: Problem, chart: Chart, request: Request, heap_bytes: Int) -> Bool {
+  problem is :out_of_memory(missing) and is_shortfall(chart, request, heap_bytes, missing)
+}
+
+spec fn Heap.cannot_write(
+  self,
+  object: Register,
+  index: Int,
+  value: Value,
+  problem: Problem,
+) -> Bool {
+  Index.of(index) is some(at)
+    and is_refusal(problem, @chart, :write(@write_for(object, at, value)), @memory.size)
+}
+
+// What the register holds doesn't count, since it's being replaced.
+spec fn Heap.cannot_make(self, into: Register, wanted: Shape, problem: Problem) -> Bool {
+  is_refusal(problem, @chart.with_register(Int(into), 0), :object(wanted), @memory.size)
 }

@@ -6,7 +6,7 @@ import ./cell { Address, Cell, address_space }
 import ./layout { Span }
 import ./report { Report }
 import ./reshape
-import ./shape { Shape }
+import ./shape { Index, Shape }
 import ./spec/bytes { fits, same_outside }
 import ./spec/chart { Chart, object_is_moved, object_is_rewritten }
 import ./spec/graph { written }
@@ -15,7 +15,7 @@ import ./spec/object as meaning {
 }
 
 // An index that's just past the end of a list adds an item.
-pub data Write { object: Address, index: Size, cell: Cell }
+pub data Write { object: Address, index: Index, cell: Cell }
 
 pub spec fn Write.is_valid(self, chart: Chart) -> Bool {
   was = chart.object(@object)

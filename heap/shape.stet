@@ -1,8 +1,11 @@
 // The forms that an object can take, and the bytes that each one needs.
-import ./cell { Cell, Width, full_width, width_for }
+import ./cell { Cell, Width, address_space, full_width, width_for }
 
 pub const record_header_bytes = 4
 pub const list_header_bytes = 7
+
+// No object has more items than the memory has bytes.
+pub type Index = Int where 0 <= it < address_space
 
 // A list has cells for `capacity` items, of which the first `size` are in use. It counts as trimmed
 // from when it loses its spare capacity until it gets more.
@@ -31,7 +34,7 @@ pub fn Shape.bytes(self) -> Int {
 }
 
 // The form that an object has to grow to, when its own can't hold this cell at this index.
-internal fn Shape.holding(self, index: Size, cell: Cell) -> Shape {
+internal fn Shape.holding(self, index: Index, cell: Cell) -> Shape {
   match self {
     :list(list) => :list(ListShape {
       size: max(list.size, index + 1),

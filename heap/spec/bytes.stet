@@ -145,3 +145,14 @@ pub spec fn set_bit(memory: [u8], start: Int, count: Int, earlier: Int) -> Int {
     set_bit(memory, start, count - 1, earlier)
   }
 }
+
+pub proof fn same_cell_same_bytes(before: [u8], after: [u8], at: Int) {
+  require same_outside(before, after, at, at + 4), cell_at(after, at, 4) == cell_at(before, at, 4)
+  claim after == before
+
+  unfold cell_at(after, at, 4)
+  unfold cell_at(before, at, 4)
+  prove word_at(after, at) == word_at(before, at)
+    and word_at(after, at + 2) == word_at(before, at + 2)
+  prove every i in at..at + 4 { byte_at(after, i) == byte_at(before, i) }
+}

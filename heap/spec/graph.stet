@@ -46,3 +46,8 @@ pub spec fn Graph.with_new(self, is_list: Bool, size: Int) -> Graph {
 pub spec fn written<T: Exact>(items: [T], index: Int, item: T) -> [T] {
   if 0 <= index < items.size { items.with_item_at(index, item) } else { items + [item] }
 }
+
+// A new object of zeros is put in a register.
+pub spec fn Graph.with_new_in(self, register: Int, is_list: Bool, size: Int) -> Graph {
+  @with_new(is_list, size).with_register(register, :object(@objects.size))
+}

@@ -207,3 +207,23 @@ pub proof fn outcome_matches(plan: Plan, memory: [u8]) {
     survivor_is_charted(plan, plan.origin(to))
   }
 }
+
+// The object that a write was waiting for is last, so it can grow into the room that was made.
+pub proof fn write_has_room(plan: Plan, write: Write, heap_bytes: Int) {
+  spec after = plan.chart_after()
+
+  require plan.is_valid(), plan.bytes_needed() <= heap_bytes, after.is_object(write.object)
+  require plan.request is :write(waiting)
+    and after.id(write.object) == plan.chart.id(waiting.object)
+    and write.index == waiting.index
+    and width_for(write.cell) == width_for(waiting.cell)
+
+  claim write.has_room(after, heap_bytes)
+
+  if plan.request is :write(waiting) {
+    outcome_is_valid(plan)
+    survivor_is_charted(plan, waiting.object)
+    unfold plan.destination(waiting.object)
+    prove after.leads_home(write.object) and write.object == plan.destination(waiting.object)
+  }
+}

@@ -1,6 +1,7 @@
 // What a collection at some stage should do to a heap, worked out from its chart alone.
 import ../cell { Address, Cell, address_space, address_in, reference_to, width_for }
 import ../collector { Request }
+import ../growth { Write }
 import ../shape { Shape }
 import ../stage { Contents, Stage, reshaped, reshaped_new }
 import ./bytes { bits_set_grows, cell_at, fits, same_bits, same_outside }
