@@ -5,6 +5,9 @@
 
 pub module
 
+must only panic explicitly
+must terminate
+
 import ./heap/cell { Address, Cell, address_space, full_width, reference_to }
 import ./heap/collector { Request }
 import ./heap/growth { Write }
@@ -289,7 +292,9 @@ pub fn Heap.pop(edit self, into: Register, list: Register) fails Problem {
   }
 
   address = @list_in(list)
+  prove object_at(@memory, address) == @chart.object(address) and @chart.agrees_with_graph(address)
   cell = layout.pop(edit @memory, address) else fail :empty
+  prove @chart.means(cell, @chart.items(address)[@chart.items(address).size - 1])
   spec items = @chart.items(address)[..@chart.items(address).size - 1]
   proof object_is_rewritten(@chart, old @memory, @memory, address, items)
   @chart = proof_only(@chart.with_object(address, object_at(@memory, address), items))
@@ -409,7 +414,7 @@ fn Heap.make_room_for(edit self, into: Register, wanted: Shape) -> Shape fails P
   reshaped_new(wanted, harshest)
 }
 
-fn Heap.read(self, object: Register, index: Int) -> Cell fails Problem {
+inline fn Heap.read(self, object: Register, index: Int) -> Cell fails Problem {
   claim if @graph().item(Int(object), index) is some(item) {
     succeeds and @chart.means(result, item)
   } else {

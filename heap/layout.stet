@@ -87,7 +87,10 @@ pub fn object_in(memory: [u8], cell: Cell, chart: ProofOnly<Chart>) -> Address? 
     invariant chart.is_block(object) and chart.home(object) == chart.target(cell)
     decreases address_space - object
 
-    object = link(memory, object)
+    // An object only ever moves upward to grow.
+    next = link(memory, object)
+    if next <= object { never }
+    object = next
   }
 
   object
@@ -110,9 +113,17 @@ pub fn leave_stub(edit memory: [u8], at: Size, bytes: Int, to: Address) {
   memory.store_le16(at + size_offset, u16(bytes))
 }
 
+// A walk over the heap gets further with each step.
+pub type Stride = Int where it > 0
+
 // The bytes that an object or a stub takes.
-pub inline fn bytes_of(memory: [u8], at: Size) -> Int {
-  proved require if is_stub_at(memory, at) { at + 5 <= memory.size } else { is_object(memory, at) }
+pub inline fn bytes_of(memory: [u8], at: Size) -> Stride {
+  proved require if is_stub_at(memory, at) {
+    at + 5 <= memory.size and stub_bytes_at(memory, at) > 0
+  } else {
+    is_object(memory, at)
+  }
+
   claim result
     == if is_stub_at(memory, at) { stub_bytes_at(memory, at) } else { shape_at(memory, at).bytes() }
 
@@ -130,11 +141,24 @@ pub fn is_list(memory: [u8], object: Address) -> Bool {
   has_bit(memory, object, width_bits)
 }
 
-fn width_of(memory: [u8], list: Address) -> Width { memory[list + tag_offset] & width_bits }
+fn width_of(memory: [u8], list: Address) -> Width {
+  proved require is_object(memory, list), shape_at(memory, list) is :list(_)
 
-fn is_packed(memory: [u8], object: Address) -> Bool { has_bit(memory, object, packed_bit) }
+  memory[list + tag_offset] & width_bits
+}
 
-pub fn is_held(memory: [u8], object: Address) -> Bool { has_bit(memory, object, held_bit) }
+fn is_packed(memory: [u8], object: Address) -> Bool {
+  proved require is_object(memory, object)
+
+  has_bit(memory, object, packed_bit)
+}
+
+pub fn is_held(memory: [u8], object: Address) -> Bool {
+  proved require is_object(memory, object)
+  claim result == is_held_at(memory, object)
+
+  has_bit(memory, object, held_bit)
+}
 
 pub fn set_held(edit memory: [u8], object: Address, held: Bool) {
   proved require object + 3 <= memory.size
@@ -145,7 +169,11 @@ pub fn set_held(edit memory: [u8], object: Address, held: Bool) {
   memory[object + tag_offset] = if held { others | held_bit } else { others }
 }
 
-fn has_bit(memory: [u8], at: Size, bit: u8) -> Bool { memory[at + tag_offset] & bit != 0 }
+fn has_bit(memory: [u8], at: Size, bit: u8) -> Bool {
+  proved require at + 3 <= memory.size
+
+  memory[at + tag_offset] & bit != 0
+}
 
 // How many items or fields the object has.
 pub fn size_of(memory: [u8], object: Address) -> Size {

@@ -5,7 +5,7 @@
 import ./cell { Address, address_space, full_width }
 import ./layout { Span }
 import ./shape { Shape }
-import ./spec/bytes { cell_at }
+import ./spec/bytes { cell_at, cell_is_copied }
 import ./spec/chart {
   Chart, has_registers, first_block, mark_is_harmless, marked_heap_can_be_walked, next_block,
   nothing_is_missed, registers_are_live, values_are_live,
@@ -25,7 +25,7 @@ pub fn mark(edit memory: [u8], span: Span, chart: ProofOnly<Chart>) -> Int {
   proof registers_are_cells(chart, memory)
   var queue: ProofOnly<List<Int>> = proof_only([])
   var next = mark_cells(edit memory, 0, span.bottom, end_of_queue, edit queue, chart)
-  var live_bytes = 0
+  var live_bytes: Size = 0
   spec var scanned = range_list(0, chart.top).map(_ => 0)
   while next != end_of_queue {
     invariant adds_marks(old memory, memory, chart) and is_queue(memory, next, queue, chart)
@@ -41,7 +41,7 @@ pub fn mark(edit memory: [u8], span: Span, chart: ProofOnly<Chart>) -> Int {
       }
     }
 
-    decreases address_space * address_space - live_bytes
+    decreases (1 << 56) - live_bytes
 
     prove queue.size > 0
       and next == queue[queue.size - 1]
@@ -168,11 +168,15 @@ inline fn enqueue(
 }
 
 proof fn marks_are_not_in_cells(chart: Chart, before: [u8], after: [u8], at: Int) {
+  require chart.top <= before.size <= address_space
   require chart.differs_in_marks(before, after), chart.has_no_header_in(at, at + 4)
   claim cell_at(after, at, 4) == cell_at(before, at, 4)
 
-  unfold cell_at(after, at, 4)
-  unfold cell_at(before, at, 4)
+  prove every byte in at..at + 4 {
+    not chart.is_object(byte) and not chart.is_object(byte - 1) and not chart.is_object(byte - 2)
+  }
+
+  cell_is_copied(before, at, after, at, 4)
 }
 
 // The links lead from the front through each object in the queue, whose front is its last item.

@@ -40,8 +40,8 @@ fn row(title: Str, columns: [Text]) -> Text {
 
 // Compaction is credited with the garbage that it frees.
 internal fn Report.count_collection(edit self, harshest: Stage, garbage_bytes: Int) {
-  for edit tally in @tallies[..=Int(harshest)] { tally.runs += 1 }
-  @tallies[Int(Stage.compact)].bytes_saved += garbage_bytes
+  for edit tally in @tallies[..=Int(harshest)] { add_to(edit tally.runs, 1) }
+  add_to(edit @tallies[Int(Stage.compact)].bytes_saved, garbage_bytes)
 }
 
 // Credits each stage with what it saves on an object, beyond what the gentler ones do.
@@ -49,17 +49,22 @@ internal fn Report.count_reshaping(edit self, harshest: Stage, form_after: fn(St
   for index in 1..=Int(harshest) {
     (before, after) = (form_after(Stage.all[index - 1]), form_after(Stage.all[index]))
     if after != before {
-      @tallies[index].reshaped += 1
-      @tallies[index].bytes_saved += before.bytes() - after.bytes()
+      add_to(edit @tallies[index].reshaped, 1)
+      add_to(edit @tallies[index].bytes_saved, before.bytes() - after.bytes())
     }
   }
 }
 
 internal fn Report.count_growth(edit self, before: Shape, after: Shape) {
   if before is :list(was) and after is :list(now) {
-    if was.is_trimmed and not now.is_trimmed { @tallies[Int(Stage.trim)].undone += 1 }
-    if was.width < now.width { @tallies[Int(Stage.narrow)].undone += 1 }
+    if was.is_trimmed and not now.is_trimmed { add_to(edit @tallies[Int(Stage.trim)].undone, 1) }
+    if was.width < now.width { add_to(edit @tallies[Int(Stage.narrow)].undone, 1) }
   } else if before is :packed(_) {
-    @tallies[Int(Stage.pack)].undone += 1
+    add_to(edit @tallies[Int(Stage.pack)].undone, 1)
   }
+}
+
+// A total would take over a century of doing nothing but collecting to overflow.
+fn add_to(edit total: Int, amount: Int) {
+  total = total.checked_add(amount) else panic("a report's total fits in 63 bits")
 }

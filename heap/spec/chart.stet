@@ -258,13 +258,43 @@ pub proof fn object_is_moved(chart: Chart, before: [u8], copied: [u8], after: [u
   object_is_copied(before, at, copied, chart.top, chart.object(at))
   prove is_clean_at(copied, chart.top) and is_clean_at(after, chart.top)
   prove chart.matches(copied) and chart.is_clean(copied)
+  moved_chart_is_valid(chart, at)
+  block_is_edited(chart, copied, after, at)
+}
+
+proof fn moved_chart_is_valid(chart: Chart, at: Int) {
+  spec next = chart.with_moved(at)
+
+  require chart.is_valid(), chart.is_object(at), chart.end(at) >= at + 5
+  require chart.top + chart.end(at) - at <= address_space
+
+  claim next.is_valid()
+
+  prove chart.leads_home(at) and not chart.is_block(chart.top)
   prove every other: Int {
-    other == chart.top
-      or (next.is_block(other) == chart.is_block(other) and next.id(other) == chart.id(other))
+    other == at or other == chart.top or next.block(other) == chart.block(other)
   }
 
-  unfold chart.has_no_holes()
-  unfold next.has_no_holes()
+  prove next.block(chart.top) == chart.block(at)
+    and next.end(at) == chart.end(at)
+    and next.id(at) == chart.id(at)
+  prove next.is_orderly()
+  prove next.has_no_holes() by {
+    unfold chart.has_no_holes()
+    unfold next.has_no_holes()
+  }
+
+  prove every other: Int {
+    if next.is_block(other) { next.leads_home(other) }
+  } by {
+    prove other == chart.top or chart.leads_home(other)
+  }
+
+  prove every other: Int {
+    if next.is_object(other) { next.agrees_with_graph(other) }
+  } by {
+    prove chart.agrees_with_graph(if other == chart.top { at } else { other })
+  }
 }
 
 // A new object is put at the top.
