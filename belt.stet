@@ -83,6 +83,8 @@ pub type Heap {
   claim every pub method {
     if fails { identical(self, old self) }
   }
+  // It has the bytes that it was given, and no more.
+  claim every pub method { @memory.size == old @memory.size }
 
 // What a script sees of the heap. The claims below say what each call does to it.
 pub spec fn Heap.graph(self) -> Graph { @chart.graph }

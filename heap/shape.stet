@@ -1,5 +1,6 @@
 // The forms that an object can take, and the bytes that each one needs.
 import ./cell { Cell, Width, address_space, full_width, width_for }
+import ./spec/bytes { fits }
 
 pub const record_header_bytes = 4
 pub const list_header_bytes = 7
@@ -25,6 +26,13 @@ pub type Shape = list(ListShape) | record(u8) | packed(PackedShape)
 pub fn bitmap_bytes(fields: u8) -> Int { (Int(fields) + 7) >> 3 }
 
 pub fn Shape.bytes(self) -> Int {
+  // These are the sizes in README.md, which the claims about room are measured in.
+  claim result == match self {
+    :list(list) => 7 + list.capacity * list.width
+    :record(fields) => 4 + 4 * fields
+    :packed(packed) => 4 + (packed.fields + 7) / 8 + 4 * packed.stored
+  }
+
   match self {
     :list(list) => list_header_bytes + list.capacity * list.width
     :record(fields) => record_header_bytes + Int(fields) * full_width
@@ -35,6 +43,21 @@ pub fn Shape.bytes(self) -> Int {
 
 // The form that an object has to grow to, when its own can't hold this cell at this index.
 internal fn Shape.holding(self, index: Index, cell: Cell) -> Shape {
+  // A list asks for no more than it must, or a write could be refused that there's room for.
+  claim every other: ListShape {
+    if self is :list(list)
+        and other.capacity >= list.capacity
+        and other.capacity > index
+        and other.width >= list.width
+        and fits(cell, other.width) {
+      result.bytes() <= Shape.list(other).bytes()
+    }
+  }
+
+  claim if self is :record(fields) | :packed(PackedShape { fields, .. }) {
+    result == :record(fields)
+  }
+
   match self {
     :list(list) => :list(ListShape {
       size: max(list.size, index + 1),

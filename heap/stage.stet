@@ -85,7 +85,8 @@ pub proof fn harsher_is_never_larger(
 // The form that a new object, which holds only zeros, starts in after such a collection. It goes
 // into a register, so it isn't idle.
 pub fn reshaped_new(shape: Shape, stage: Stage) -> Shape {
-  claim if shape is not :list(_) { result == shape }
+  claim if shape is not :list(_) or stage == :compact { result == shape }
+  claim if shape is :list(list) and stage == :trim { result.bytes() == 7 + list.size * list.width }
   claim if shape is :list(list) and stage is :narrow | :pack { result.bytes() == 7 + list.size }
 
   is_empty = shape is :list(list) and list.size == 0
