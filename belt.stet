@@ -300,6 +300,7 @@ pub fn Heap.pop(edit self, into: Register, list: Register) fails Problem {
   spec items = @chart.items(address)[..@chart.items(address).size - 1]
   proof object_is_rewritten(@chart, old @memory, @memory, address, items)
   @chart = proof_only(@chart.with_object(address, object_at(@memory, address), items))
+  prove @chart.is_sound(cell) and @chart.item(cell) == (old @chart).item(cell)
   @set_register(into, cell)
 }
 

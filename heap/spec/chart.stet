@@ -63,20 +63,18 @@ pub spec fn Chart.target(self, cell: Cell) -> Int {
   if address_in(cell) is some(at) { @home(at) } else { -1 }
 }
 
-// The cell is an integer or a reference to a block, and stands for this item.
 pub spec fn Chart.means(self, cell: Cell, item: Item) -> Bool {
-  if address_in(cell) is some(at) {
-    @is_block(at) and item == :object(@id(at))
-  } else {
-    item == :int(cell)
-  }
+  @is_sound(cell) and item == @item(cell)
 }
 
 pub spec fn Chart.item(self, cell: Cell) -> Item {
   if address_in(cell) is some(at) { :object(@id(at)) } else { :int(cell) }
 }
 
-pub spec fn Chart.is_sound(self, cell: Cell) -> Bool { @means(cell, @item(cell)) }
+// The cell is an integer, or a reference to a block.
+pub spec fn Chart.is_sound(self, cell: Cell) -> Bool {
+  if address_in(cell) is some(at) { @is_block(at) }
+}
 
 pub spec fn Chart.all_mean(self, cells: [Cell], items: [Item]) -> Bool {
   cells.size == items.size and every i, cell in cells { @means(cell, items[i]) }
@@ -260,6 +258,18 @@ pub proof fn object_is_moved(chart: Chart, before: [u8], copied: [u8], after: [u
   prove chart.matches(copied) and chart.is_clean(copied)
   moved_chart_is_valid(chart, at)
   block_is_edited(chart, copied, after, at)
+  prove every other: Int {
+    other == at or other == chart.top or next.block(other) == chart.block(other)
+  }
+
+  prove next.block(chart.top) == chart.block(at) and not next.is_object(at)
+  prove has_registers(after, next.registers) and next.has_stubs(after)
+  prove every other: Int {
+    if next.is_object(other) { holds(after, other, next.object(other)) }
+  }
+
+  prove next.matches(after)
+  prove next.is_clean(after)
 }
 
 proof fn moved_chart_is_valid(chart: Chart, at: Int) {
