@@ -15,9 +15,7 @@ import ./heap/layout { Span }
 import ./heap/report
 import ./heap/shape { Index }
 import ./heap/spec/bytes { same_cell_same_bytes, same_outside }
-import ./heap/spec/chart {
-  registers_are_live, Chart, object_is_added, object_is_rewritten, register_is_set,
-}
+import ./heap/spec/chart { Chart, object_is_added, object_is_rewritten, register_is_set }
 import ./heap/spec/graph
 import ./heap/spec/object as meaning { count_in, object_at }
 import ./heap/spec/plan { Plan, is_gentlest, is_shortfall, write_has_room }
@@ -337,9 +335,7 @@ fn Heap.write_to(self, object: Register, index: Index, value: Value) -> Write {
   claim Plan { chart: @chart, request: :write(result), stage: :compact }.is_valid()
   claim @chart.means(result.cell, @item_for(value))
 
-  proof registers_are_live(@chart)
   address = @object_in(object) else never
-  prove @chart.agrees_with_graph(address)
   Write { object: address, index, cell: @cell_for(value) }
 }
 
@@ -409,8 +405,6 @@ fn Heap.make_room_for(edit self, into: Register, wanted: Shape) -> Shape fails P
   harshest = @make_room(:object(wanted)) catch problem {
     @set_register(into, replaced)
     proof same_cell_same_bytes(old @memory, @memory, 4 * Int(into))
-    prove @chart.registers == (old @chart).registers
-      and @graph().registers == (old self).graph().registers
     fail problem
   }
 
@@ -425,8 +419,6 @@ inline fn Heap.read(self, object: Register, index: Int) -> Cell fails Problem {
   }
 
   address = @object_with(object, index)
-  prove object_at(@memory, address) == @chart.object(address)
-  prove @chart.agrees_with_graph(address)
   layout.read(@memory, address, index)
 }
 

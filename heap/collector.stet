@@ -6,7 +6,7 @@
 // larger, so none can overwrite one that hasn't moved yet.
 //
 // An object's link is its mark, and later its new address.
-import ./cell { Address, address_space, full_width, reference_to, width_for }
+import ./cell { Address, address_space, width_for }
 import ./growth { Write }
 import ./layout { Span }
 import ./marking { flag_held_objects, mark, next_survivor, unmark }
@@ -14,13 +14,11 @@ import ./report { Report }
 import ./reshape
 import ./shape { Shape }
 import ./sliding
-import ./spec/chart {
-  Chart, first_block, marked_heap_can_be_walked, next_block, nothing_has_changed,
-}
+import ./spec/chart { Chart, marked_heap_can_be_walked, next_block, nothing_has_changed }
 import ./spec/object as meaning { is_held_at }
 import ./spec/plan {
   Plan, compacting_keeps_forms, is_gentlest, is_shortfall, outcome_is_valid, outcome_matches,
-  slides_down, walk_goes_on, walk_starts,
+  slides_down, walk_goes_on,
 }
 import ./stage { Contents, Stage, gentlest, reshaped, reshaped_new, stage_count }
 
@@ -140,15 +138,8 @@ fn measure(
     result[Int(stage)] == Plan { chart, request, stage }.bytes_needed()
   }
 
-  proof {
-    first_block(chart)
-    marked_heap_can_be_walked(chart, memory, 0)
-  }
-
+  proof marked_heap_can_be_walked(chart, memory, 0)
   var object = next_survivor(memory, span, span.bottom, chart)
-  prove every stage: Stage { Plan { chart, request, stage }.slid(object) == span.bottom } by {
-    walk_starts(Plan { chart, request, stage }, object)
-  }
 
   var needs: [Int; stage_count] = [span.bottom; stage_count]
   while object < span.top {
@@ -161,20 +152,7 @@ fn measure(
 
     shape = layout.shape_of(memory, object)
     contents = contents_of(memory, object, shape, request, harshest, chart)
-    spec before = needs
-    for i, stage in Stage.all {
-      invariant every other: Stage {
-        needs[Int(other)]
-          == before[Int(other)]
-            + if Int(other) < i {
-              Plan { chart, request, stage: other }.form(object).bytes()
-            } else {
-              0
-            }
-      }
-
-      needs[i] += reshaped(shape, contents, stage).bytes()
-    }
+    for i, stage in Stage.all { needs[i] += reshaped(shape, contents, stage).bytes() }
 
     proof next_block(chart, object)
     next = next_survivor(memory, span, object + shape.bytes(), chart)

@@ -12,14 +12,13 @@ import ./shape {
   ListShape, PackedShape, Shape, bitmap_bytes, list_header_bytes, record_header_bytes,
 }
 import ./spec/bytes {
-  bit_at, bits_in_byte, bits_set, bits_set_grows, byte_at, cell_at, fits, same_bits, same_outside,
-  word_at,
+  bit_at, bits_in_byte, bits_set, bits_set_grows, cell_at, fits, same_bits, same_outside, word_at,
 }
 import ./spec/chart { Chart }
 import ./spec/object as meaning {
-  Object, count_in, first_cell, references_end, has_header, has_place, is_clean_at, is_rewritten,
-  has_shape, holds, is_held_at, is_object, is_stub_at, link_at, object_at, shape_at, stub_bytes_at,
-  tag_at, value_at,
+  count_in, first_cell, has_header, has_place, has_shape, is_clean_at, is_held_at, is_object,
+  is_rewritten, is_stub_at, link_at, object_at, references_end, shape_at, stub_bytes_at, tag_at,
+  value_at,
 }
 
 const tag_offset = 2
@@ -366,7 +365,6 @@ fn stored_field_at(memory: [u8], record: Address, index: Size) -> Int? {
       and at + 4 <= record + shape.bytes()
   }
 
-  proof bits_set_grows(memory, record + 4, index, count_in(shape))
   if (memory[bitmap_at(record) + (index >> 3)] >> (index & 7)) & 1 == 0 { return none }
   cells = packed_cells_at(record, memory[record + size_offset])
   cells + stored_before(memory, record, index) * full_width

@@ -7,8 +7,8 @@ import ./layout { Span }
 import ./shape { Shape }
 import ./spec/bytes { cell_at, cell_is_copied }
 import ./spec/chart {
-  Chart, has_registers, first_block, mark_is_harmless, marked_heap_can_be_walked, next_block,
-  nothing_is_missed, registers_are_live, values_are_live,
+  Chart, has_registers, mark_is_harmless, marked_heap_can_be_walked, next_block, nothing_is_missed,
+  values_are_live,
 }
 import ./spec/object as meaning { cells_are_values, is_held_at, link_at }
 
@@ -118,9 +118,6 @@ fn mark_cells(
   while at < end {
     invariant start <= at <= end and (at - start) % 4 == 0
     invariant adds_marks(old memory, memory, chart) and is_queue(memory, front, queue, chart)
-    invariant every other: Int {
-      is_scanned(memory, other, queue, chart) == is_scanned(old memory, other, old queue, chart)
-    }
 
     invariant every done in start..at by 4 {
       chart.is_marked_cell(memory, cell_at(old memory, done, 4))
@@ -172,10 +169,12 @@ proof fn marks_are_not_in_cells(chart: Chart, before: [u8], after: [u8], at: Int
   require chart.differs_in_marks(before, after), chart.has_no_header_in(at, at + 4)
   claim cell_at(after, at, 4) == cell_at(before, at, 4)
 
+  // None of its bytes is a link or a tag. A project that imports the package needs this step.
   prove every byte in at..at + 4 {
     not chart.is_object(byte) and not chart.is_object(byte - 1) and not chart.is_object(byte - 2)
   }
 
+  // So it's a copy of itself.
   cell_is_copied(before, at, after, at, 4)
 }
 
@@ -211,9 +210,6 @@ pub spec fn adds_marks(before: [u8], after: [u8], chart: Chart) -> Bool {
 pub proof fn registers_are_cells(chart: Chart, memory: [u8]) {
   require chart.is_valid(), has_registers(memory, chart.registers)
   claim every at in 0..chart.bottom() by 4 { chart.is_live_cell(cell_at(memory, at, 4)) }
-
-  registers_are_live(chart)
-  prove every at in 0..chart.bottom() by 4 { cell_at(memory, at, 4) == chart.registers[at / 4] }
 }
 
 proof fn adds_up(chart: Chart, sizes: [Int], count: Int) {
@@ -268,15 +264,10 @@ pub fn unmark(edit memory: [u8], span: Span, chart: ProofOnly<Chart>) {
   claim chart.describes(memory, span) and chart.differs_in_marks(old memory, memory)
 
   flag_held_objects(edit memory, span, false, chart)
-  proof {
-    first_block(chart)
-    marked_heap_can_be_walked(chart, memory, span.bottom)
-  }
 
   var object = next_survivor(memory, span, span.bottom, chart)
   while object < span.top {
     invariant object == span.top or chart.is_live(object)
-    invariant chart.matches(memory) and chart.differs_in_marks(old memory, memory)
     invariant every at: Int {
       chart.is_marked(memory, at) == (chart.is_live(at) and at >= object)
     }
@@ -310,10 +301,10 @@ pub inline fn next_survivor(memory: [u8], span: Span, from: Size, chart: ProofOn
 
   var at = from
   while at < span.top and (layout.link(memory, at) == unmarked or layout.is_stub(memory, at)) {
+    // No survivor has been passed over.
     invariant chart.is_gap(from, at)
     decreases span.top - at
 
-    proof next_block(chart, at)
     at += layout.bytes_of(memory, at)
   }
 

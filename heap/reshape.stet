@@ -3,12 +3,11 @@ import ./cell { Address, Cell, Width, full_width, width_for }
 import ./layout { bitmap_at, field_at, item_at, load_cell, packed_cells_at, store_cell }
 import ./shape { ListShape, PackedShape, Shape, bitmap_bytes }
 import ./spec/bytes {
-  bit_at, bits_set, bits_set_grows, cell_at, cell_is_copied, fits, setting_a_bit, same_bits,
-  same_outside,
+  bit_at, bits_set, bits_set_grows, cell_at, cell_is_copied, fits, same_bits, same_outside,
 }
 import ./spec/object as meaning {
-  Object, can_grow_to, cells_before, count_in, first_cell, has_shape, has_values, values_are_copied,
-  holds, is_clean_at, is_stored, narrowest, nonzero_count, object_at, value_at,
+  Object, can_grow_to, cells_before, count_in, first_cell, has_shape, has_values, holds,
+  is_clean_at, is_stored, narrowest, nonzero_count, object_at, value_at, values_are_copied,
 }
 
 // This has a bit for each field of the largest record.
@@ -46,6 +45,25 @@ pub fn count_nonzero_fields(memory: [u8], record: Address, shape: Shape) -> u8 {
 
   proof zeros_need_no_cells(memory, record, object_at(memory, record), count_in(shape))
   u8(count)
+}
+
+spec fn nonzero_cells(memory: [u8], start: Int, count: Int) -> Int {
+  claim 0 <= result <= max(count, 0)
+
+  if count <= 0 { return 0 }
+  nonzero_cells(memory, start, count - 1) + Int(cell_at(memory, start + (count - 1) * 4, 4) != 0)
+}
+
+proof fn zeros_need_no_cells(memory: [u8], at: Int, record: Object, count: Int) {
+  require holds(memory, at, record), record.shape is not :list(_), 0 <= count <= record.values.size
+  claim nonzero_count(record.values[..count]) == nonzero_cells(
+    memory,
+    first_cell(at, record.shape),
+    cells_before(memory, at, record.shape, count),
+  )
+  decreases count
+
+  if count > 0 { zeros_need_no_cells(memory, at, record, count - 1) }
 }
 
 // Moves an object down, or leaves it where it is, in the form that it has.
@@ -95,121 +113,8 @@ pub fn expand(edit memory: [u8], object: Address, before: Shape, after: Shape) {
     unpack(edit memory, object, packed)
   }
 
-  spec headless = memory
   prove has_values(memory, object, after, was.values)
   layout.write_header(edit memory, object, after)
-  proof values_are_copied(headless, object, memory, object, after, after)
-}
-
-// The bitmap goes in front of the cells, where it could overwrite fields that haven't been read. So
-// the cells are squeezed together where they are, and moved afterward.
-fn pack(edit memory: [u8], from: Address, to: Address, before: Shape, after: PackedShape) {
-  spec values = object_at(old memory, from).values
-  proved require has_shape(memory, from, before), to <= from
-  proved require before != :packed(after), object_at(memory, from).can_shrink_to(:packed(after))
-  claim has_values(memory, to, :packed(after), values)
-  claim same_outside(old memory, memory, to, from + before.bytes())
-
-  (bitmap, start) = squeeze(edit memory, from, before, after.fields)
-  spec squeezed = memory
-  cells = packed_cells_at(to, after.fields)
-  memory.copy_items(start, cells, Int(after.stored) * full_width)
-  memory[bitmap_at(to)..cells].copy_from(bitmap[..bitmap_bytes(after.fields)])
-  proof {
-    same_bits(bitmap, 0, memory, to + 4, after.fields)
-    prove every index, value in values { value_at(memory, to, :packed(after), index) == value } by {
-      bits_set_grows(bitmap, 0, index, after.fields)
-      offset = bits_set(bitmap, 0, index) * 4
-      if value != 0 {
-        cell_is_copied(squeezed, start + offset, memory, cells + offset, 4)
-      }
-    }
-  }
-}
-
-// The cells first move down over the bitmap, so that each then lands at or above where it is.
-fn unpack(edit memory: [u8], record: Address, packed: PackedShape) {
-  spec values = object_at(old memory, record).values
-  spec end = record + Shape.record(packed.fields).bytes()
-  proved require has_shape(memory, record, :packed(packed)), end <= memory.size
-  claim has_values(memory, record, :record(packed.fields), values)
-  claim same_outside(old memory, memory, record, end)
-
-  bitmap = load_bitmap(memory, record, packed.fields)
-  proof same_bits(memory, record + 4, bitmap, 0, packed.fields)
-  var waiting = Int(packed.stored)
-  memory.copy_items(
-    packed_cells_at(record, packed.fields),
-    field_at(record, 0),
-    waiting * full_width,
-  )
-  spec moved = memory
-  for index in reverse 0..Int(packed.fields) {
-    invariant waiting == bits_set(bitmap, 0, index)
-    invariant same_outside(moved, memory, record + 4 + index * 4, end)
-    invariant every done in index..Int(packed.fields) {
-      cell_at(memory, record + 4 + done * 4, 4) == values[done]
-    }
-
-    has_cell = has_field(bitmap, index)
-    waiting -= Int(has_cell)
-    proof if has_cell {
-      bits_set_grows(bitmap, 0, index, packed.fields)
-      cell_is_copied(
-        old memory,
-        first_cell(record, :packed(packed)) + waiting * 4,
-        moved,
-        record + 4 + waiting * 4,
-        4,
-      )
-    }
-
-    cell = if has_cell { load_cell(memory, field_at(record, waiting)) } else { 0 }
-    prove cell == value_at(old memory, record, :packed(packed), index) and cell == values[index]
-    store_cell(edit memory, field_at(record, index), cell)
-  }
-}
-
-fn load_bitmap(memory: [u8], record: Address, fields: u8) -> Bitmap {
-  proved require packed_cells_at(record, fields) <= memory.size
-  claim every index in 0..Int(fields) {
-    bit_at(result, 0, index) == bit_at(memory, record + 4, index)
-  }
-
-  var bitmap: Bitmap = [0; 32]
-  bitmap[..bitmap_bytes(fields)].copy_from(
-    memory[bitmap_at(record)..packed_cells_at(record, fields)]
-  )
-  bitmap
-}
-
-fn has_field(bitmap: Bitmap, index: Size) -> Bool {
-  proved require index < 256
-  claim result == bit_at(bitmap, 0, index)
-
-  (bitmap[index >> 3] >> (index & 7)) & 1 == 1
-}
-
-spec fn nonzero_cells(memory: [u8], start: Int, count: Int) -> Int {
-  claim 0 <= result <= max(count, 0)
-
-  if count <= 0 { return 0 }
-  nonzero_cells(memory, start, count - 1) + Int(cell_at(memory, start + (count - 1) * 4, 4) != 0)
-}
-
-proof fn zeros_need_no_cells(memory: [u8], at: Int, record: Object, count: Int) {
-  require holds(memory, at, record), record.shape is not :list(_), 0 <= count <= record.values.size
-  claim nonzero_count(record.values[..count]) == nonzero_cells(
-    memory,
-    first_cell(at, record.shape),
-    cells_before(memory, at, record.shape, count),
-  )
-  decreases count
-
-  if count > 0 {
-    zeros_need_no_cells(memory, at, record, count - 1)
-    prove record.values[count - 1] == value_at(memory, at, record.shape, count - 1)
-  }
 }
 
 // This goes forward, since each item lands at or below where it was.
@@ -221,6 +126,8 @@ fn narrow_items(edit memory: [u8], from: Address, to: Address, wide: ListShape, 
 
   for index in 0..wide.size {
     invariant same_outside(old memory, memory, to, to + 7 + index * narrow.width)
+
+    // The items so far read the same from their narrow cells.
     invariant every done in 0..index {
       value_at(memory, to, :list(narrow), done) == was.values[done]
     }
@@ -246,6 +153,8 @@ fn widen_items(edit memory: [u8], object: Address, narrow: ListShape, wide: List
       object + 7 + index * wide.width,
       object + 7 + narrow.size * wide.width,
     )
+
+    // The items so far read the same from their wide cells.
     invariant every done in index..narrow.size {
       value_at(memory, object, :list(wide), done) == was.values[done]
     }
@@ -253,6 +162,32 @@ fn widen_items(edit memory: [u8], object: Address, narrow: ListShape, wide: List
     cell = load_cell(memory, item_at(object, index, narrow.width), narrow.width)
     prove cell == value_at(old memory, object, :list(narrow), index) and cell == was.values[index]
     store_cell(edit memory, item_at(object, index, wide.width), cell, wide.width)
+  }
+}
+
+// The bitmap goes in front of the cells, where it could overwrite fields that haven't been read. So
+// the cells are squeezed together where they are, and moved afterward.
+fn pack(edit memory: [u8], from: Address, to: Address, before: Shape, after: PackedShape) {
+  spec values = object_at(old memory, from).values
+  proved require has_shape(memory, from, before), to <= from
+  proved require before != :packed(after), object_at(memory, from).can_shrink_to(:packed(after))
+  claim has_values(memory, to, :packed(after), values)
+  claim same_outside(old memory, memory, to, from + before.bytes())
+
+  (bitmap, start) = squeeze(edit memory, from, before, after.fields)
+  spec squeezed = memory
+  cells = packed_cells_at(to, after.fields)
+  memory.copy_items(start, cells, Int(after.stored) * full_width)
+  memory[bitmap_at(to)..cells].copy_from(bitmap[..bitmap_bytes(after.fields)])
+  proof {
+    same_bits(bitmap, 0, memory, to + 4, after.fields)
+    prove every index, value in values { value_at(memory, to, :packed(after), index) == value } by {
+      bits_set_grows(bitmap, 0, index, after.fields)
+      offset = bits_set(bitmap, 0, index) * 4
+      if value != 0 {
+        cell_is_copied(squeezed, start + offset, memory, cells + offset, 4)
+      }
+    }
   }
 }
 
@@ -285,7 +220,6 @@ fn squeeze(edit memory: [u8], record: Address, shape: Shape, fields: u8) -> (Bit
     if not has_field(was_stored, index) { continue }
     proof bits_set_grows(old memory, record + 4, index, fields)
     cell = load_cell(memory, source)
-    prove cell == values[index]
     source += full_width
     if cell == 0 { continue }
     spec earlier = bitmap
@@ -313,12 +247,74 @@ spec fn is_squeezed(memory: [u8], start: Int, bitmap: [u8], values: [Cell], coun
   }
 }
 
+// The cells first move down over the bitmap, so that each then lands at or above where it is.
+fn unpack(edit memory: [u8], record: Address, packed: PackedShape) {
+  spec values = object_at(old memory, record).values
+  spec end = record + Shape.record(packed.fields).bytes()
+  proved require has_shape(memory, record, :packed(packed)), end <= memory.size
+  claim has_values(memory, record, :record(packed.fields), values)
+  claim same_outside(old memory, memory, record, end)
+
+  bitmap = load_bitmap(memory, record, packed.fields)
+  proof same_bits(memory, record + 4, bitmap, 0, packed.fields)
+  var waiting = Int(packed.stored)
+  memory.copy_items(
+    packed_cells_at(record, packed.fields),
+    field_at(record, 0),
+    waiting * full_width,
+  )
+  spec moved = memory
+  for index in reverse 0..Int(packed.fields) {
+    invariant waiting == bits_set(bitmap, 0, index)
+    invariant same_outside(moved, memory, record + 4 + index * 4, end)
+
+    // The fields so far are each in a cell of their own.
+    invariant every done in index..Int(packed.fields) {
+      cell_at(memory, record + 4 + done * 4, 4) == values[done]
+    }
+
+    has_cell = has_field(bitmap, index)
+    waiting -= Int(has_cell)
+    proof if has_cell {
+      cell_is_copied(
+        old memory,
+        first_cell(record, :packed(packed)) + waiting * 4,
+        moved,
+        record + 4 + waiting * 4,
+        4,
+      )
+    }
+
+    cell = if has_cell { load_cell(memory, field_at(record, waiting)) } else { 0 }
+    store_cell(edit memory, field_at(record, index), cell)
+  }
+}
+
+fn load_bitmap(memory: [u8], record: Address, fields: u8) -> Bitmap {
+  proved require packed_cells_at(record, fields) <= memory.size
+  claim every index in 0..Int(fields) {
+    bit_at(result, 0, index) == bit_at(memory, record + 4, index)
+  }
+
+  var bitmap: Bitmap = [0; 32]
+  bitmap[..bitmap_bytes(fields)].copy_from(
+    memory[bitmap_at(record)..packed_cells_at(record, fields)]
+  )
+  bitmap
+}
+
+fn has_field(bitmap: Bitmap, index: Size) -> Bool {
+  proved require index < 256
+  claim result == bit_at(bitmap, 0, index)
+
+  (bitmap[index >> 3] >> (index & 7)) & 1 == 1
+}
+
 fn add_field(edit bitmap: Bitmap, index: Size) {
   proved require index < 256
   claim every other in 0..256 {
     bit_at(bitmap, 0, other) == (other == index or bit_at(old bitmap, 0, other))
   }
 
-  proof setting_a_bit(bitmap[index >> 3], index & 7)
   bitmap[index >> 3] |= u8(1) << (index & 7)
 }

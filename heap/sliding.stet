@@ -4,21 +4,20 @@
 import ./cell { Address, full_width, reference_to }
 import ./collector { Request, contents_of }
 import ./layout { Span }
-import ./marking { next_survivor, registers_are_cells }
+import ./marking { next_survivor }
 import ./report { Report }
 import ./reshape
 import ./shape { Shape }
-import ./spec/bytes { cell_at, is_copied, same_outside }
+import ./spec/bytes { cell_at, same_outside }
 import ./spec/chart {
-  Chart, block_is_edited, first_block, has_registers, marked_heap_can_be_walked, next_block,
-  values_are_live,
+  Chart, block_is_edited, has_registers, marked_heap_can_be_walked, next_block, values_are_live,
 }
 import ./spec/object as meaning {
   all_is_copied, cells_are_values, holds, is_held_at, is_stub_at, link_at,
 }
 import ./spec/plan {
-  Plan, destination_fits, form_holds_values, stays_in_order, updating_keeps_measures,
-  object_is_updated, slides_down, walk_goes_on, walk_starts,
+  Plan, destination_fits, form_holds_values, object_is_updated, slides_down,
+  updating_keeps_measures, stays_in_order, walk_goes_on, walk_starts,
 }
 import ./stage { Stage, reshaped }
 
@@ -40,16 +39,14 @@ pub fn assign_addresses(
     if chart.is_live(at) { plan.is_addressed(memory, at) }
   }
 
-  proof {
-    first_block(chart)
-    marked_heap_can_be_walked(chart, memory, 0)
-  }
-
+  proof marked_heap_can_be_walked(chart, memory, 0)
   var object = next_survivor(memory, span, span.bottom, chart)
   var next = span.bottom, garbage_start = span.bottom
   proof walk_starts(plan, object)
   while object < span.top {
     invariant (object == span.top or chart.is_live(object)) and next == plan.settled(object)
+
+    // The run of garbage that's waiting to be merged has no survivor in it.
     invariant is_intact(memory, chart)
       and chart.is_boundary(garbage_start)
       and chart.is_gap(garbage_start, object)
@@ -66,8 +63,6 @@ pub fn assign_addresses(
     shape = layout.shape_of(memory, object)
     garbage_start = object + shape.bytes()
     if not request.grows(object) {
-      prove plan.destination(object) == next
-      proof destination_fits(plan, object)
       relink(edit memory, object, next, chart)
       next += reshaped(shape, contents_of(memory, object, shape, request, stage, chart), stage)
         .bytes()
@@ -112,7 +107,6 @@ inline fn relink(edit memory: [u8], object: Address, to: Address, chart: ProofOn
   claim keeps_marks(old memory, memory, chart, except: object)
 
   layout.set_link(edit memory, object, to)
-  proof block_is_edited(chart, old memory, memory, object)
 }
 
 // Lets a walk pass over a run of garbage in one step, by making its first object a stub as long as
@@ -124,11 +118,11 @@ inline fn merge_garbage(edit memory: [u8], start: Size, end: Size, chart: ProofO
     chart.is_gap(start, end)
   claim is_intact(memory, chart) and keeps_marks(old memory, memory, chart, except: -1)
 
-  // A record with no fields is too short for a stub's header, which would spill into the next link.
   prove start == end or chart.can_skip(memory, start)
+
+  // A record with no fields is too short for a stub's header, which would spill into the next link.
   if start < end and layout.bytes_of(memory, start) >= layout.stub_header_bytes {
     layout.leave_stub(edit memory, start, end - start, layout.link(memory, start))
-    proof block_is_edited(chart, old memory, memory, start)
   }
 }
 
@@ -141,12 +135,7 @@ pub fn update_references(edit memory: [u8], span: Span, plan: ProofOnly<Plan>) {
 
   claim is_updated_below(memory, plan, span.top)
 
-  proof registers_are_cells(chart, memory)
   update_cells(edit memory, 0, span.bottom, plan)
-  proof {
-    block_is_edited(chart, old memory, memory, 0)
-    first_block(chart)
-  }
 
   var object = next_survivor(memory, span, span.bottom, proof_only(chart))
   while object < span.top {
@@ -207,13 +196,9 @@ fn update_cells(edit memory: [u8], start: Size, end: Size, plan: ProofOnly<Plan>
     invariant start <= at <= end
       and (at - start) % 4 == 0
       and same_outside(old memory, memory, start, at)
-    invariant every done in start..at by 4 {
-      cell_at(memory, done, 4) == plan.forwarded(cell_at(old memory, done, 4))
-    }
 
     prove is_forwarding(memory, plan)
     cell = layout.load_cell(memory, at)
-    prove cell == cell_at(old memory, at, 4)
     if layout.object_in(memory, cell, proof_only(chart)) is some(object) {
       layout.store_cell(edit memory, at, reference_to(layout.link(memory, object)))
     }
@@ -248,13 +233,14 @@ pub fn slide(
     if chart.is_live(at) { plan.has_landed(memory, at, plan.destination(at)) }
   }
 
-  proof first_block(chart)
   var object = next_survivor(memory, span, span.bottom, chart)
   var top = span.bottom
   var growing_at = span.bottom
   proof walk_starts(plan, object)
   while object < span.top {
     invariant (object == span.top or chart.is_live(object)) and top == plan.slid(object)
+
+    // Nothing that has yet to move has been overwritten.
     invariant same_outside(old memory, memory, span.bottom, object)
     invariant if request is :write(write) and write.object < object {
       growing_at == plan.slid(write.object)
@@ -263,11 +249,7 @@ pub fn slide(
     invariant have_slid(memory, plan, object)
     decreases span.top - object
 
-    proof {
-      slides_down(plan, object)
-      rest_is_waiting(plan, old memory, memory, object)
-    }
-
+    proof rest_is_waiting(plan, old memory, memory, object)
     if request.grows(object) { growing_at = top }
     before = layout.shape_of(memory, object)
     contents = contents_of(memory, object, before, request, stage, chart)
@@ -280,11 +262,7 @@ pub fn slide(
     top += after.bytes()
 
     spec done = object
-    proof {
-      next_block(chart, object)
-      rest_is_waiting(plan, old memory, memory, chart.end(object))
-    }
-
+    proof rest_is_waiting(plan, old memory, memory, chart.end(object))
     object = next_survivor(memory, span, object + before.bytes(), chart)
     proof walk_goes_on(plan, done, object)
   }
@@ -314,6 +292,7 @@ proof fn rest_is_waiting(plan: Plan, before: [u8], after: [u8], from: Int) {
     holds(after, from, plan.updated(from)) and plan.can_measure(after, from)
   }
 
+  // Its references have changed since it was given its address, but not its form.
   if plan.chart.is_live(from) { updating_keeps_measures(plan, from) }
 }
 
@@ -365,22 +344,9 @@ fn put_last(
   size = layout.bytes_of(memory, start)
   memory[start..top].rotate_left(size)
   proof {
-    prove same_outside(old memory, memory, start, top)
-    prove is_copied(old memory, start, memory, top - size, size)
-    prove is_copied(old memory, start + size, memory, start, top - start - size)
     prove every at: Int {
       if chart.is_live(at) { plan.has_landed(memory, at, plan.destination(at)) }
     } by {
-      unfold plan.destination(at)
-      stays_in_order(plan, at, chart.top)
-      if at != growing { stays_in_order(plan, min(at, growing), max(at, growing)) }
-      prove is_copied(
-        old memory,
-        plan.slid(at),
-        memory,
-        plan.destination(at),
-        plan.form(at).bytes(),
-      )
       all_is_copied(old memory, plan.slid(at), memory, plan.destination(at), plan.outcome(at))
     }
   }

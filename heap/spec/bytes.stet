@@ -50,9 +50,6 @@ pub spec fn is_copied(before: [u8], from: Int, after: [u8], to: Int, count: Int)
 pub proof fn cell_is_copied(before: [u8], from: Int, after: [u8], to: Int, width: Int) {
   require width == 1 or width == 2 or width == 4, is_copied(before, from, after, to, width)
   claim cell_at(after, to, width) == cell_at(before, from, width)
-
-  unfold cell_at(after, to, width)
-  unfold cell_at(before, from, width)
 }
 
 pub proof fn cell_is_kept(before: [u8], after: [u8], start: Int, end: Int, at: Int, width: Int) {
@@ -62,9 +59,6 @@ pub proof fn cell_is_kept(before: [u8], after: [u8], start: Int, end: Int, at: I
   require same_outside(before, after, start, end), at + width <= start or end <= at
 
   claim cell_at(after, at, width) == cell_at(before, at, width)
-
-  unfold cell_at(after, at, width)
-  unfold cell_at(before, at, width)
 }
 
 // A bitmap that begins at `start` has eight bits in each byte, from the lowest up.
@@ -108,26 +102,7 @@ pub proof fn bits_in_byte(memory: [u8], start: Int, byte: Int, count: Int) {
       + (byte_at(memory, start + byte) & u8((1 << count) - 1)).count_ones()
   decreases count
 
-  if count > 0 {
-    bits_in_byte(memory, start, byte, count - 1)
-    one_more_bit(byte_at(memory, start + byte), count - 1)
-  }
-}
-
-proof fn one_more_bit(bits: u8, index: Int) {
-  require 0 <= index < 8
-  claim (bits & u8((1 << (index + 1)) - 1)).count_ones()
-    == (bits & u8((1 << index) - 1)).count_ones() + Int(has_bit(bits, index))
-
-  unfold has_bit(bits, index)
-  cases index
-}
-
-pub proof fn setting_a_bit(bits: u8, index: Int) {
-  require 0 <= index < 8
-  claim every other in 0..8 {
-    has_bit(bits | (u8(1) << index), other) == (other == index or has_bit(bits, other))
-  }
+  if count > 0 { bits_in_byte(memory, start, byte, count - 1) }
 }
 
 // The index of the set bit that has this many set bits before it.
@@ -149,10 +124,4 @@ pub spec fn set_bit(memory: [u8], start: Int, count: Int, earlier: Int) -> Int {
 pub proof fn same_cell_same_bytes(before: [u8], after: [u8], at: Int) {
   require same_outside(before, after, at, at + 4), cell_at(after, at, 4) == cell_at(before, at, 4)
   claim after == before
-
-  unfold cell_at(after, at, 4)
-  unfold cell_at(before, at, 4)
-  prove word_at(after, at) == word_at(before, at)
-    and word_at(after, at + 2) == word_at(before, at + 2)
-  prove every i in at..at + 4 { byte_at(after, i) == byte_at(before, i) }
 }

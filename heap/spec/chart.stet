@@ -5,8 +5,8 @@ import ../layout { Span }
 import ./bytes { cell_at, is_copied, same_outside }
 import ./graph { Graph, Item, zeros }
 import ./object {
-  Object, holds, is_clean_at, is_held_at, tag_at, is_object, is_stub_at, link_at, object_at,
-  object_is_copied, stub_bytes_at,
+  Object, holds, is_clean_at, is_held_at, is_object, is_stub_at, link_at, object_at,
+  object_is_copied, stub_bytes_at, tag_at,
 }
 
 part survivors

@@ -17,10 +17,6 @@ pub spec fn Plan.destination(self, at: Int) -> Int {
 pub proof fn stays_in_order(plan: Plan, at: Int, later: Int) {
   require plan.chart.is_valid(), plan.chart.is_live(at), plan.chart.is_boundary(later), at < later
   claim plan.slid(at) + plan.form(at).bytes() <= plan.slid(later)
-
-  next_block(plan.chart, at)
-  walk_goes_on(plan, at, plan.chart.end(at))
-  nothing_rises(plan, plan.chart.end(at), later)
 }
 
 pub proof fn destination_fits(plan: Plan, at: Int) {
@@ -28,10 +24,8 @@ pub proof fn destination_fits(plan: Plan, at: Int) {
   claim plan.chart.bottom() <= plan.destination(at)
   claim plan.destination(at) + plan.form(at).bytes() <= plan.slid(plan.chart.top) <= plan.chart.top
 
-  unfold plan.destination(at)
   slides_down(plan, at)
   stays_in_order(plan, at, plan.chart.top)
-  if plan.request is :write(write) and write.object < at { stays_in_order(plan, write.object, at) }
 }
 
 // A reference leads straight to its object's new address, and an integer is left alone.
@@ -81,8 +75,6 @@ pub proof fn object_is_updated(plan: Plan, before: [u8], after: [u8], at: Int) {
 
   claim holds(after, at, plan.updated(at))
 
-  unfold holds(before, at, was)
-  unfold holds(after, at, plan.updated(at))
   if was.shape is :packed(packed) { same_bits(before, at + 4, after, at + 4, packed.fields) }
   prove every index in 0..was.values.size {
     value_at(after, at, was.shape, index) == plan.forwarded(value_at(before, at, was.shape, index))
@@ -107,29 +99,9 @@ pub proof fn updating_keeps_measures(plan: Plan, at: Int) {
   require was.size == count_in(plan.chart.object(at).shape)
 
   claim narrowest(now) == narrowest(was) and nonzero_count(now) == nonzero_count(was)
-
-  prove every i in 0..was.size {
-    fits(now[i], 1) == fits(was[i], 1) and fits(now[i], 2) == fits(was[i], 2)
-  }
-
-  same_zeros(was, now, was.size)
-}
-
-proof fn same_zeros(a: [Cell], b: [Cell], count: Int) {
-  require 0 <= count <= a.size,
-    a.size == b.size,
-    every i in 0..a.size { (a[i] == 0) == (b[i] == 0) }
-  claim nonzero_count(a[..count]) == nonzero_count(b[..count])
 }
 
 pub proof fn form_holds_values(plan: Plan, memory: [u8], at: Int) {
   require holds(memory, at, plan.updated(at))
   claim plan.updated(at).can_shrink_to(plan.form(at))
-
-  updating_keeps_measures(plan, at)
-  unfold plan.form(at)
-  unfold holds(memory, at, plan.updated(at))
-  if plan.updated(at).shape is :list(list) {
-    prove every value in plan.updated(at).values { fits(value, list.width) }
-  }
 }

@@ -3,8 +3,8 @@
 import ../cell { Cell, Width, address_in }
 import ../shape { ListShape, PackedShape, Shape }
 import ./bytes {
-  bit_at, bits_set, bits_set_grows, byte_at, cell_at, cell_is_copied, fits, is_copied, same_bits,
-  same_outside, set_bit, word_at,
+  bit_at, bits_set, bits_set_grows, byte_at, cell_at, fits, is_copied, same_bits, same_outside,
+  set_bit, word_at,
 }
 
 pub spec fn link_at(memory: [u8], at: Int) -> Int { word_at(memory, at) }
@@ -84,8 +84,6 @@ pub proof fn object_is_copied(before: [u8], from: Int, after: [u8], to: Int, obj
   require is_copied(before, from + 3, after, to + 3, object.shape.bytes() - 3)
   claim holds(after, to, object)
 
-  unfold holds(before, from, object)
-  unfold holds(after, to, object)
   values_are_copied(before, from, after, to, object.shape, object.shape)
 }
 
@@ -143,8 +141,6 @@ pub proof fn shape_is_unique(memory: [u8], at: Int, shape: Shape) {
   require has_shape(memory, at, shape)
 
   claim shape_at(memory, at) == shape
-
-  unfold shape_at(memory, at)
 }
 
 pub proof fn object_is_unique(memory: [u8], at: Int, object: Object) {
@@ -153,9 +149,6 @@ pub proof fn object_is_unique(memory: [u8], at: Int, object: Object) {
   require holds(memory, at, object)
 
   claim object_at(memory, at) == object
-
-  unfold holds(memory, at, object)
-  unfold holds(memory, at, object_at(memory, at))
 }
 
 // Whether this form has a cell for an index, which is wide enough for this value.
@@ -272,16 +265,6 @@ pub proof fn values_are_copied(
   }
 
   if was is :packed(packed) { same_bits(before, from + 4, after, to + 4, packed.fields) }
-  prove every index in 0..count_in(was) {
-    value_at(after, to, now, index) == value_at(before, from, was, index)
-  } by {
-    if was is :packed(packed) { bits_set_grows(before, from + 4, index, packed.fields) }
-    width = if was is :list(list) { list.width } else { 4 }
-    offset = first_cell(0, was) + cells_before(before, from, was, index) * width
-    if is_stored(before, from, was, index) {
-      cell_is_copied(before, from + offset, after, to + offset, width)
-    }
-  }
 }
 
 // Where the cells that may hold references end.

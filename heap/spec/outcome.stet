@@ -38,8 +38,6 @@ proof fn survivors_stay_apart(plan: Plan, a: Int, b: Int) {
   claim plan.destination(a) + plan.form(a).bytes() <= plan.destination(b)
     or plan.destination(b) + plan.form(b).bytes() <= plan.destination(a)
 
-  unfold plan.destination(a)
-  unfold plan.destination(b)
   (low, high) = (min(a, b), max(a, b))
   stays_in_order(plan, low, high)
   stays_in_order(plan, high, plan.chart.top)
@@ -57,7 +55,6 @@ pub proof fn survivor_is_charted(plan: Plan, at: Int) {
 
   claim after.block(to) == :object(plan.chart.id(at), plan.outcome(at)) and after.home(to) == to
 
-  unfold plan.chart_after()
   destination_fits(plan, at)
   prove plan.chart.leads_home(at) and plan.origin(to) != -1
   if plan.origin(to) != at { survivors_stay_apart(plan, at, plan.origin(to)) }
@@ -71,8 +68,6 @@ proof fn only_survivors_are_charted(plan: Plan) {
       plan.chart.is_live(plan.origin(to)) and plan.destination(plan.origin(to)) == to
     }
   }
-
-  unfold plan.chart_after()
 }
 
 proof fn cells_mean_the_same(plan: Plan, cells: [Cell], items: [Item]) {
@@ -82,11 +77,7 @@ proof fn cells_mean_the_same(plan: Plan, cells: [Cell], items: [Item]) {
   claim plan.chart_after().all_mean(plan.all_forwarded(cells), items)
 
   prove every i, cell in cells { plan.chart_after().means(plan.forwarded(cell), items[i]) } by {
-    if address_in(cell) is some(at) {
-      prove plan.chart.leads_home(at) and plan.chart.is_live_cell(cell)
-      destination_fits(plan, plan.chart.home(at))
-      survivor_is_charted(plan, plan.chart.home(at))
-    }
+    if address_in(cell) is some(at) { survivor_is_charted(plan, plan.chart.home(at)) }
   }
 }
 
@@ -97,16 +88,11 @@ proof fn survivors_touch(plan: Plan, at: Int) {
   decreases plan.chart.top - at
 
   if at == plan.chart.top {
-    if plan.request is :write(write) {
-      unfold plan.destination(write.object)
-      survivor_is_charted(plan, write.object)
-    }
+    if plan.request is :write(write) { survivor_is_charted(plan, write.object) }
   } else if plan.chart.is_live(at) and not plan.grows(at) {
-    unfold plan.destination(at)
     survivor_is_charted(plan, at)
   } else {
     survivors_touch(plan, at + 1)
-    prove plan.settled(at + 1) == plan.settled(at)
   }
 }
 
@@ -117,7 +103,6 @@ proof fn outcome_has_no_holes(plan: Plan) {
 
   claim after.has_no_holes()
 
-  only_survivors_are_charted(plan)
   survivors_touch(plan, 0)
   prove every to: Int {
     if after.is_block(to) { after.is_boundary(after.end(to)) }
@@ -125,11 +110,7 @@ proof fn outcome_has_no_holes(plan: Plan) {
     at = plan.origin(to)
     survivor_is_charted(plan, at)
     survivors_touch(plan, at + 1)
-    unfold plan.destination(at)
-    prove after.end(to) == if plan.grows(at) { after.top } else { plan.settled(at + 1) }
   }
-
-  unfold after.has_no_holes()
 }
 
 proof fn outcome_is_orderly(plan: Plan) {
@@ -168,11 +149,9 @@ pub proof fn outcome_is_valid(plan: Plan) {
 
   claim after.is_valid()
 
-  only_survivors_are_charted(plan)
   outcome_is_orderly(plan)
   outcome_has_no_holes(plan)
   registers_are_live(plan.chart)
-  cells_mean_the_same(plan, plan.chart.registers, plan.chart.graph.registers)
   prove every to: Int {
     if after.is_block(to) { after.leads_home(to) and after.agrees_with_graph(to) }
   } by {
@@ -199,13 +178,6 @@ pub proof fn outcome_matches(plan: Plan, memory: [u8]) {
 
   only_survivors_are_charted(plan)
   slides_down(plan, plan.chart.top)
-  prove every to: Int {
-    if after.is_block(to) {
-      after.is_object(to) and holds(memory, to, after.object(to)) and is_clean_at(memory, to)
-    }
-  } by {
-    survivor_is_charted(plan, plan.origin(to))
-  }
 }
 
 // The object that a write was waiting for is last, so it can grow into the room that was made.

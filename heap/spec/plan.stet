@@ -1,17 +1,15 @@
 // What a collection at some stage should do to a heap, worked out from its chart alone.
-import ../cell { Address, Cell, address_space, address_in, reference_to, width_for }
+import ../cell { Address, Cell, address_in, address_space, reference_to, width_for }
 import ../collector { Request }
 import ../growth { Write }
 import ../shape { Shape }
 import ../stage { Contents, Stage, reshaped, reshaped_new }
-import ./bytes { bits_set_grows, cell_at, fits, same_bits, same_outside }
-import ./chart {
-  Block, Chart, first_block, has_registers, next_block, registers_are_live, values_are_live,
-}
+import ./bytes { bits_set_grows, cell_at, same_bits, same_outside }
+import ./chart { Block, Chart, has_registers, next_block, registers_are_live, values_are_live }
 import ./graph { Item }
 import ./object {
-  Object, first_cell, count_in, is_clean_at, holds, link_at, references_end, value_at, has_shape,
-  is_held_at, narrowest, nonzero_count, object_at,
+  Object, count_in, first_cell, has_shape, holds, is_clean_at, is_held_at, link_at, narrowest,
+  nonzero_count, object_at, references_end, value_at,
 }
 
 part moves, outcome
@@ -112,9 +110,6 @@ pub proof fn garbage_takes_nothing(plan: Plan, start: Int, end: Int) {
 pub proof fn walk_starts(plan: Plan, first: Int) {
   require plan.chart.is_valid(), plan.chart.is_gap(plan.chart.bottom(), first)
   claim plan.slid(first) == plan.chart.bottom()
-
-  first_block(plan.chart)
-  garbage_takes_nothing(plan, 0, first)
 }
 
 // It goes on from one survivor to the next.
@@ -124,7 +119,6 @@ pub proof fn walk_goes_on(plan: Plan, at: Int, next: Int) {
   claim plan.slid(next) == plan.slid(at) + plan.form(at).bytes()
 
   next_block(plan.chart, at)
-  garbage_takes_nothing(plan, at + 1, next)
 }
 
 pub proof fn compacting_keeps_forms(plan: Plan, at: Int) {
@@ -145,7 +139,6 @@ pub proof fn nothing_rises(plan: Plan, start: Int, end: Int) {
   decreases end - start
 
   if start < end {
-    next_block(plan.chart, start)
     garbage_takes_nothing(plan, start + 1, plan.chart.end(start))
     nothing_rises(plan, plan.chart.end(start), end)
   }
@@ -155,8 +148,6 @@ pub proof fn slides_down(plan: Plan, at: Int) {
   require plan.chart.is_valid(), plan.chart.is_boundary(at)
   claim plan.slid(at) <= at and plan.slid(at) <= plan.slid(plan.chart.top) <= plan.chart.top
 
-  first_block(plan.chart)
   walk_starts(plan, plan.chart.bottom())
   nothing_rises(plan, plan.chart.bottom(), at)
-  nothing_rises(plan, at, plan.chart.top)
 }

@@ -36,21 +36,11 @@ pub spec fn Chart.is_live_cell(self, cell: Cell) -> Bool {
 pub proof fn registers_are_live(chart: Chart) {
   require chart.is_valid()
   claim every cell in chart.registers { chart.is_live_cell(cell) }
-
-  prove every cell in chart.registers { chart.is_live_cell(cell) } by {
-    unfold chart.is_live(chart.target(cell))
-  }
 }
 
 pub proof fn values_are_live(chart: Chart, at: Int) {
   require chart.is_valid(), chart.is_live(at)
   claim every cell in chart.object(at).values { chart.is_live_cell(cell) }
-
-  unfold chart.is_live(at)
-  prove chart.agrees_with_graph(at)
-  prove every cell in chart.object(at).values { chart.is_live_cell(cell) } by {
-    unfold chart.is_live(chart.target(cell))
-  }
 }
 
 pub spec fn Chart.is_marked(self, memory: [u8], at: Int) -> Bool {
@@ -86,13 +76,7 @@ pub proof fn nothing_is_missed(chart: Chart, memory: [u8]) {
   }
 
   set = range_list(0, address_space).map(at => chart.is_marked(memory, at))
-  prove every at: Int { is_in(set, at) == chart.is_marked(memory, at) }
   prove chart.is_closed(set)
-  prove every at: Int {
-    if chart.is_live(at) { is_in(set, at) }
-  } by {
-    unfold chart.is_live(at)
-  }
 }
 
 pub spec fn Chart.live_bytes_at(self, at: Int) -> Int {
@@ -116,14 +100,6 @@ pub proof fn nothing_has_changed(chart: Chart, before: [u8], after: [u8]) {
   require chart.differs_in_marks(before, after)
   require chart.matches(before), chart.is_clean(before), chart.matches(after), chart.is_clean(after)
   claim after == before
-
-  prove every at: Int {
-    if chart.is_object(at) {
-      after[at] == before[at]
-        and after[at + 1] == before[at + 1]
-        and after[at + 2] == before[at + 2]
-    }
-  }
 }
 
 // An object's link or flag is written.
@@ -183,28 +159,12 @@ pub proof fn marked_heap_can_be_walked(chart: Chart, memory: [u8], from: Int) {
   }
 
   claim chart.can_walk(memory, from)
-
-  prove every at: Int {
-    if chart.is_block(at) and from <= at and not chart.is_live(at) { chart.can_skip(memory, at) }
-  } by {
-    next_block(chart, at)
-    prove chart.leads_home(at)
-  }
 }
 
 // One block starts where the last one ends.
 pub proof fn next_block(chart: Chart, at: Int) {
   require chart.is_valid(), chart.is_block(at)
   claim chart.is_gap(at + 1, chart.end(at))
-
-  unfold chart.has_no_holes()
-}
-
-pub proof fn first_block(chart: Chart) {
-  require chart.is_valid()
-  claim chart.is_gap(0, chart.bottom())
-
-  unfold chart.has_no_holes()
 }
 
 // Writing within one block, or within the registers at 0, leaves the other blocks alone.
