@@ -114,7 +114,7 @@ fn mark_cells(
 
   claim every at in start..end by 4 { chart.is_marked_cell(memory, cell_at(old memory, at, 4)) }
 
-  var front = first, at = start
+  var front = first, at: Int = start
   while at < end {
     invariant start <= at <= end and (at - start) % 4 == 0
     invariant adds_marks(old memory, memory, chart) and is_queue(memory, front, queue, chart)

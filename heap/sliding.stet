@@ -41,7 +41,7 @@ pub fn assign_addresses(
 
   proof marked_heap_can_be_walked(chart, memory, 0)
   var object = next_survivor(memory, span, span.bottom, chart)
-  var next = span.bottom, garbage_start = span.bottom
+  var next: Int = span.bottom, garbage_start: Int = span.bottom
   proof walk_starts(plan, object)
   while object < span.top {
     invariant (object == span.top or chart.is_live(object)) and next == plan.settled(object)
@@ -191,7 +191,7 @@ fn update_cells(edit memory: [u8], start: Size, end: Size, plan: ProofOnly<Plan>
     cell_at(memory, at, 4) == plan.forwarded(cell_at(old memory, at, 4))
   }
 
-  var at = start
+  var at: Int = start
   while at < end {
     invariant start <= at <= end
       and (at - start) % 4 == 0
@@ -234,7 +234,7 @@ pub fn slide(
   }
 
   var object = next_survivor(memory, span, span.bottom, chart)
-  var top = span.bottom
+  var top: Int = span.bottom
   var growing_at = span.bottom
   proof walk_starts(plan, object)
   while object < span.top {
@@ -249,16 +249,22 @@ pub fn slide(
     invariant have_slid(memory, plan, object)
     decreases span.top - object
 
+    proof slides_down(plan, object)
     proof rest_is_waiting(plan, old memory, memory, object)
     if request.grows(object) { growing_at = top }
     before = layout.shape_of(memory, object)
     contents = contents_of(memory, object, before, request, stage, chart)
     after = reshaped(before, contents, stage)
-    if after != before {
+    spec unmoved = memory
+    proof form_holds_values(plan, memory, object)
+    if after == before {
+      reshape.move_down(edit memory, object, top, before)
+    } else {
       report.count_reshaping(stage, step => reshaped(before, contents, step))
+      reshape.shrink(edit memory, object, top, before, after)
     }
 
-    slide_object(edit memory, object, top, before, after, proof_only(plan))
+    proof one_more_has_slid(plan, unmoved, memory, object)
     top += after.bytes()
 
     spec done = object
@@ -296,29 +302,14 @@ proof fn rest_is_waiting(plan: Plan, before: [u8], after: [u8], from: Int) {
   if plan.chart.is_live(from) { updating_keeps_measures(plan, from) }
 }
 
-inline fn slide_object(
-  edit memory: [u8],
-  from: Address,
-  to: Address,
-  before: Shape,
-  after: Shape,
-  plan: ProofOnly<Plan>,
-) {
-  proved require plan.is_valid(), plan.chart.is_live(from), to == plan.slid(from), to <= from
-  proved require holds(memory, from, plan.updated(from)), have_slid(memory, plan, from)
-  proved require before == plan.chart.object(from).shape, after == plan.form(from)
-  claim have_slid(memory, plan, from + 1)
-    and same_outside(old memory, memory, to, from + before.bytes())
-
-  proof form_holds_values(plan, memory, from)
-  if after == before {
-    reshape.move_down(edit memory, from, to, before)
-  } else {
-    reshape.shrink(edit memory, from, to, before, after)
-  }
+proof fn one_more_has_slid(plan: Plan, before: [u8], after: [u8], from: Int) {
+  require plan.is_valid(), plan.chart.is_live(from), have_slid(before, plan, from)
+  require plan.has_landed(after, from, plan.slid(from))
+  require same_outside(before, after, plan.slid(from), plan.chart.end(from))
+  claim have_slid(after, plan, from + 1)
 
   prove every at: Int {
-    if plan.chart.is_live(at) and at < from { plan.has_landed(memory, at, plan.slid(at)) }
+    if plan.chart.is_live(at) and at < from { plan.has_landed(after, at, plan.slid(at)) }
   } by {
     stays_in_order(plan, at, from)
   }
