@@ -165,16 +165,7 @@ fn measure(
     object = next
   }
 
-  spec survivors = needs
-  for i, stage in Stage.all {
-    invariant every other: Stage {
-      needs[Int(other)]
-        == survivors[Int(other)]
-          + if Int(other) < i { Plan { chart, request, stage: other }.requested_bytes() } else { 0 }
-    }
-
-    needs[i] += requested_bytes(memory, request, stage, chart)
-  }
+  for i, stage in Stage.all { needs[i] += requested_bytes(memory, request, stage, chart) }
 
   needs
 }

@@ -267,7 +267,6 @@ pub fn unmark(edit memory: [u8], span: Span, chart: ProofOnly<Chart>) {
 
   var object = next_survivor(memory, span, span.bottom, chart)
   while object < span.top {
-    invariant object == span.top or chart.is_live(object)
     invariant every at: Int {
       chart.is_marked(memory, at) == (chart.is_live(at) and at >= object)
     }

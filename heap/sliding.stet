@@ -249,7 +249,6 @@ pub fn slide(
     invariant have_slid(memory, plan, object)
     decreases span.top - object
 
-    proof slides_down(plan, object)
     proof rest_is_waiting(plan, old memory, memory, object)
     if request.grows(object) { growing_at = top }
     before = layout.shape_of(memory, object)
@@ -276,8 +275,6 @@ pub fn slide(
   proof slides_down(plan, span.top)
   if request is :write(write) {
     put_last(edit memory, growing_at, top, proof_only(write.object), proof_only(plan))
-  } else {
-    prove every at: Int { plan.destination(at) == plan.slid(at) }
   }
 
   top

@@ -160,7 +160,6 @@ pub proof fn outcome_is_valid(plan: Plan) {
     values_are_live(plan.chart, at)
     prove plan.chart.agrees_with_graph(at)
     cells_mean_the_same(plan, plan.chart.object(at).values, plan.chart.items(at))
-    unfold plan.form(at)
   }
 }
 

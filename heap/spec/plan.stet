@@ -148,6 +148,5 @@ pub proof fn slides_down(plan: Plan, at: Int) {
   require plan.chart.is_valid(), plan.chart.is_boundary(at)
   claim plan.slid(at) <= at and plan.slid(at) <= plan.slid(plan.chart.top) <= plan.chart.top
 
-  walk_starts(plan, plan.chart.bottom())
   nothing_rises(plan, plan.chart.bottom(), at)
 }
