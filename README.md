@@ -78,13 +78,22 @@ demo/main.stet logs battery tests in 24 KB. The heap first fills at 123 entries,
 On one x86-64 machine, with a 64 KiB heap, a read takes about 5 ns. With the heap half live, a push takes 10 ns and an allocation 25 ns, including collections. Compacting 1,600 live objects takes 50 µs, and reshaping them all takes 130 µs. A heap that's almost full collects on most allocations.
 
 ## What's proved
-These are about the collector's decisions, for every input.
-- The form that it picks for an object is never larger than the one it had, and a harsher stage never picks a larger one than a gentler stage.
-- That form has as many items or fields as before. It's no narrower or sparser than the object was measured to allow, and a record is packed only if it was found to be idle.
-- Given the bytes that each stage would need, it picks the gentlest that fits, and gives up only if none does.
-- An integer reads back unchanged from a cell of the width that's chosen for it. A reference is never mistaken for an integer, or given a narrow cell.
+These hold for every heap and every sequence of calls. The claims are in belt.stet and heap/, and heap/spec/ defines their words.
+- **Objects read the same in every form, and nothing that can be reached is lost.** Each call reads or changes the heap just as it would a plain graph of lists and records that has no addresses or forms (heap/spec/graph.stet). Collecting, trimming, narrowing, packing, widening and unpacking don't change that graph.
+- **A call that fails changes nothing:** not a byte, and not the report.
+- **Nothing is refused while some stage could make room.** A valid call fails only with `:out_of_memory(n)`, only if no stage leaves enough, and `n` is exactly what the harshest stage lacks.
+- **A collection uses the gentlest stage that makes the room it was asked for.** It keeps just the objects that a register can reach, with no gaps between them.
+- **No reshaping makes an object larger, and each stage takes all that it can.** Trimming leaves no spare capacity. Narrowing picks the narrowest cells that hold a list's items, and a write that's waiting on it. Packing leaves out every zero of a record that no register holds, if that saves a byte.
+- **The heap keeps to its bytes.** Their number never changes, and the compiler checks that no call in the table but the first allocates from the host.
+- **Every call ends, and no index, sum or conversion in it can fail.** It can panic in three ways: `Heap(…)` is given sizes that it doesn't allow, a call names a register that the heap doesn't have, or a total in the report passes 2^63.
 
-The compiler also checks that collecting, and the calls that make, read and write objects, never allocate from the host.
+A project that adds the package proves these again, because the last one rests on the others. That takes about 20 seconds on four cores the first time. The bookkeeping that the proofs use takes no memory or time when the program runs.
 
 ## What's only tested
-Marking, measuring, moving and rewriting the objects are only tested. So it's tested, and not proved, that whole objects read the same in every form, that each stage saves what it should, that a failed call leaves every byte as it was, and that the report is right. Random scripts run on both the heap and a plain model (tests/model.tests). After each step, the test compares all that can be reached, the stage that was used, and the exact shortfall of a refusal. Indexes into the heap's bytes are checked at run time.
+- The report's numbers, and its text and the problems' messages.
+- Which `Problem` a script's mistake fails with, though it's proved that it fails.
+- That a call collects only when it has to, and asks for no more room than it needs.
+- The form that `shape` gives, the form that a new or grown object has, how much spare capacity a full list gets, and so the exact `free_bytes()`.
+- That naming a register which the heap does have never panics.
+
+Random scripts run on both the heap and a plain model (tests/model.tests), which works out every form, the free bytes and the report by itself. After each step, the test reads all that can be reached through the public calls, and compares it, every tally of the report, and the exact problem of a call that fails. test/import.sh adds the package to a new project, runs the example above there, and proves it.
