@@ -83,7 +83,7 @@ These hold for every heap and every sequence of calls. The claims are in belt.st
 - **A call that fails changes nothing:** not a byte, and not the report.
 - **Nothing is refused while some stage could make room.** A valid call fails only with `:out_of_memory(n)`, only if no stage leaves enough, and `n` is exactly what the harshest stage lacks.
 - **A collection uses the gentlest stage that makes the room it was asked for.** It keeps just the objects that a register can reach, with no gaps between them.
-- **No reshaping makes an object larger, and each stage takes all that it can.** Trimming leaves no spare capacity. Narrowing picks the narrowest cells that hold a list's items, and a write that's waiting on it. Packing leaves out every zero of a record that no register holds, if that saves a byte.
+- **No reshaping makes an object larger, and each stage takes all that it can.** Trimming leaves no spare capacity. Narrowing gives a list that has items the narrowest cells that hold them, and any write that's waiting on it. Packing leaves out every zero of a record that no register holds, if that saves a byte.
 - **The heap keeps to its bytes.** Their number never changes, and the compiler checks that no call in the table but the first allocates from the host.
 - **Every call ends, and no index, sum or conversion in it can fail.** It can panic in three ways: `Heap(…)` is given sizes that it doesn't allow, a call names a register that the heap doesn't have, or a total in the report passes 2^63.
 
