@@ -40,6 +40,12 @@ test "a new list does without the spare capacity that there's no room for" {
   expect heap.shape(a) is :list(list) and list.capacity == 1
 }
 
+test "spare capacity that a new list never had isn't a saving" {
+  var heap = heap_with_spare_capacity()
+  heap.new_list(b, spare: each(u32(10), 10_000, u32.max_value()))
+  expect heap.report.of(:trim) == Tally { runs: 1, reshaped: 2, bytes_saved: 32 }
+}
+
 // 8 bytes of registers, a list of 7 + 40 that holds 0 to 8 and then `last`, and 8 of a record.
 fn heap_with_readings(last: belt.Number, free_bytes: Size) -> Heap {
   var heap = Heap(63 + free_bytes, registers: 2)
