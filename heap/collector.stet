@@ -46,6 +46,13 @@ pub fn collect(
       and chart == Plan { chart: old chart, request, stage: result }.chart_after()
   }
 
+  claim if succeeds {
+    every step: Stage {
+      report.of(step).bytes_saved - (old report).of(step).bytes_saved
+        == Plan { chart: old chart, request, stage: result }.saved_by(step)
+    }
+  }
+
   claim if fails refusal {
     is_shortfall(old chart, request, memory.size, refusal.missing)
       and memory == old memory

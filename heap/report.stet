@@ -40,12 +40,31 @@ fn row(title: Str, columns: [Text]) -> Text {
 
 // Compaction is credited with the garbage that it frees.
 internal fn Report.count_collection(edit self, harshest: Stage, garbage_bytes: Int) {
+  claim every step: Stage {
+    @of(step).bytes_saved
+      == (old self).of(step).bytes_saved + if step == :compact { garbage_bytes } else { 0 }
+  }
+
   for edit tally in @tallies[..=Int(harshest)] { add_to(edit tally.runs, 1) }
   add_to(edit @tallies[Int(Stage.compact)].bytes_saved, garbage_bytes)
 }
 
 // Credits each stage with what it saves on an object, beyond what the gentler ones do.
-internal fn Report.count_reshaping(edit self, harshest: Stage, form_after: fn(Stage) -> Shape) {
+internal fn Report.count_reshaping(
+  edit self,
+  harshest: Stage,
+  form_after: pure fn(Stage) -> Shape,
+) {
+  claim every step: Stage {
+    @of(step).bytes_saved
+      == (old self).of(step).bytes_saved
+        + if harshest.includes(step) {
+          form_after(step.previous()).bytes() - form_after(step).bytes()
+        } else {
+          0
+        }
+  }
+
   for index in 1..=Int(harshest) {
     (before, after) = (form_after(Stage.all[index - 1]), form_after(Stage.all[index]))
     if after != before {

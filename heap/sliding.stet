@@ -16,8 +16,8 @@ import ./spec/object as meaning {
   all_is_copied, cells_are_values, holds, is_held_at, is_stub_at, link_at,
 }
 import ./spec/plan {
-  Plan, destination_fits, form_holds_values, object_is_updated, slides_down,
-  updating_keeps_measures, stays_in_order, walk_goes_on, walk_starts,
+  Plan, destination_fits, form_holds_values, more_is_taken, nothing_is_taken_yet, object_is_updated,
+  slides_down, updating_keeps_measures, stays_in_order, walk_goes_on, walk_starts,
 }
 import ./stage { Stage, reshaped }
 
@@ -233,10 +233,15 @@ pub fn slide(
     if chart.is_live(at) { plan.has_landed(memory, at, plan.destination(at)) }
   }
 
+  claim every step: Stage {
+    report.of(step).bytes_saved == (old report).of(step).bytes_saved + plan.taken_by(step, span.top)
+  }
+
   var object = next_survivor(memory, span, span.bottom, chart)
   var top: Int = span.bottom
   var growing_at = span.bottom
   proof walk_starts(plan, object)
+  proof nothing_is_taken_yet(plan, object)
   while object < span.top {
     invariant (object == span.top or chart.is_live(object)) and top == plan.slid(object)
 
@@ -247,6 +252,10 @@ pub fn slide(
     }
 
     invariant have_slid(memory, plan, object)
+    invariant every step: Stage {
+      report.of(step).bytes_saved == (old report).of(step).bytes_saved + plan.taken_by(step, object)
+    }
+
     decreases span.top - object
 
     proof rest_is_waiting(plan, old memory, memory, object)
@@ -270,6 +279,7 @@ pub fn slide(
     proof rest_is_waiting(plan, old memory, memory, chart.end(object))
     object = next_survivor(memory, span, object + before.bytes(), chart)
     proof walk_goes_on(plan, done, object)
+    proof more_is_taken(plan, done, object)
   }
 
   proof slides_down(plan, span.top)

@@ -9,6 +9,15 @@ pub const stage_count = Stage.all.size
 
 pub fn Stage.includes(self, gentler: Stage) -> Bool { Int(self) >= Int(gentler) }
 
+// The stage before this one. Compacting has none, and stands for itself.
+internal spec fn Stage.previous(self) -> Stage {
+  match self {
+    :compact | :trim => :compact
+    :narrow => :trim
+    :pack => :narrow
+  }
+}
+
 // What the collector has learned about an object. The default lets nothing be taken away.
 pub data Contents { width: Width = full_width, nonzero_fields: u8 = 255, is_idle: Bool = false }
 

@@ -88,6 +88,26 @@ pub spec fn is_shortfall(chart: Chart, request: Request, heap_bytes: Int, missin
     and every stage: Stage { Plan { chart, request, stage }.bytes_needed() > heap_bytes }
 }
 
+// What a stage takes from the survivors below this address, beyond what the gentler ones do.
+pub spec fn Plan.taken_by(self, step: Stage, at: Int) -> Int {
+  if Int(step) > Int(@stage) { return 0 }
+  Plan { ..self, stage: step.previous() }.slid(at) - Plan { ..self, stage: step }.slid(at)
+}
+
+// A stage saves the bytes that it frees. Narrowing also saves on the items of a new list.
+pub spec fn Plan.saved_by(self, step: Stage) -> Int {
+  if step == :compact {
+    return @chart.top - @chart.bottom() - @chart.live_bytes_below(@chart.top)
+  }
+
+  @taken_by(step, @chart.top)
+    + if step == :narrow and @stage is :narrow | :pack and @request is :object(:list(new)) {
+      new.size * (new.width - 1)
+    } else {
+      0
+    }
+}
+
 // The object's references may have been updated, which doesn't change how far it can shrink.
 pub spec fn Plan.can_measure(self, memory: [u8], at: Int) -> Bool {
   (was, now) = (@chart.object(at), object_at(memory, at))
@@ -119,6 +139,30 @@ pub proof fn walk_goes_on(plan: Plan, at: Int, next: Int) {
   claim plan.slid(next) == plan.slid(at) + plan.form(at).bytes()
 
   next_block(plan.chart, at)
+}
+
+pub proof fn nothing_is_taken_yet(plan: Plan, first: Int) {
+  require plan.chart.is_valid(), plan.chart.is_gap(plan.chart.bottom(), first)
+  claim every step: Stage { plan.taken_by(step, first) == 0 } by {
+    walk_starts(Plan { ..plan, stage: step }, first)
+    walk_starts(Plan { ..plan, stage: step.previous() }, first)
+  }
+}
+
+pub proof fn more_is_taken(plan: Plan, at: Int, next: Int) {
+  require plan.chart.is_valid(), plan.chart.is_live(at), plan.chart.is_gap(plan.chart.end(at), next)
+  claim every step: Stage {
+    plan.taken_by(step, next) - plan.taken_by(step, at)
+      == if plan.stage.includes(step) {
+        Plan { ..plan, stage: step.previous() }.form(at).bytes()
+          - Plan { ..plan, stage: step }.form(at).bytes()
+      } else {
+        0
+      }
+  } by {
+    walk_goes_on(Plan { ..plan, stage: step }, at, next)
+    walk_goes_on(Plan { ..plan, stage: step.previous() }, at, next)
+  }
 }
 
 pub proof fn compacting_keeps_forms(plan: Plan, at: Int) {
