@@ -22,4 +22,5 @@
 - An empty list isn't narrowed, unless a push onto it is waiting for the room.
 - A record is packed only if that saves a byte, and may be packed again once more of its fields are 0. It's unpacked whole.
 - A full list grows by about half when it's pushed to, but takes at most half of the free bytes as spare capacity.
+- A stage is credited with the bytes that it frees. Narrowing is also credited with what it saves on a new list's items, but not on items that are pushed later. A new list that does without its spare capacity counts as trimmed, and saves nothing.
 - The report's savings are running totals, from which an undoing takes nothing. `runs` counts the collections that included a stage. A refused call isn't counted anywhere.

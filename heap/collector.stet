@@ -70,7 +70,8 @@ pub fn collect(
 
   report.count_collection(stage, span.top - span.bottom - live_bytes)
   if request is :object(shape) {
-    report.count_reshaping(stage, step => reshaped_new(shape, step))
+    // A new list never had the spare capacity that it does without, so that isn't a saving.
+    report.count_reshaping(stage, step => reshaped_new(shape, step).without_spare())
   }
 
   sliding.assign_addresses(edit memory, span, request, stage, chart)

@@ -41,6 +41,10 @@ pub fn Shape.bytes(self) -> Int {
   }
 }
 
+internal fn Shape.without_spare(self) -> Shape {
+  if self is :list(list) { :list(ListShape { ..list, capacity: list.size }) } else { self }
+}
+
 // The form that an object has to grow to, when its own can't hold this cell at this index.
 internal fn Shape.holding(self, index: Index, cell: Cell) -> Shape {
   // A list asks for no more than it must, or a write could be refused that there's room for.

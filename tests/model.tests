@@ -86,6 +86,10 @@ fn Model.create(edit self, into: Slot, take object: Object) fails Problem {
   @free_bytes -= object.bytes()
   @objects.push(object)
   if @free_bytes < 0 { @collect(0, none) }
+
+  // Capacity that it never had wasn't saved.
+  withheld = object.capacity - @objects[@objects.size - 1].capacity
+  @tallies[Int(Stage.trim)].bytes_saved -= 4 * withheld
 }
 
 fn Model.write(edit self, write: Write) fails Problem {
