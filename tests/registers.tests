@@ -1,0 +1,48 @@
+// Which registers a heap has.
+import belt { Heap, Problem, Register }
+import sim
+import tasks
+
+const missing = Register(2)
+
+// The other register holds an integer, an empty list, a list with an item, or a record.
+fn name_missing_register(call: Int, contents: Int) fails Problem {
+  other = Register(0)
+  var heap = Heap(100, registers: 2)
+  match contents {
+    0 => heap.assign(other, :int(1))
+    1 => heap.new_list(other)
+    2 => heap.new_list(other, 1)
+    else => heap.new_record(other, 1)
+  }
+
+  match call {
+    0 => heap.new_list(missing, 1000)
+    1 => heap.new_record(missing, 1)
+    2 => heap.assign(missing, :from(other))
+    3 => heap.assign(other, :from(missing))
+    4 => heap.load(missing, other, 0)
+    5 => heap.load(other, missing, 0)
+    6 => heap.set(missing, 0, :from(other))
+    7 => heap.set(other, 0, :from(missing))
+    8 => heap.push(missing, :from(other))
+    9 => heap.push(other, :from(missing))
+    10 => heap.pop(missing, other)
+    11 => heap.pop(other, missing)
+    12 => _ = heap.is_same(missing, other)
+    13 => _ = heap.is_same(other, missing)
+    14 => _ = heap.get(missing, 0)
+    15 => _ = heap.size(missing)
+    16 => _ = heap.shape(missing)
+    else => _ = heap.integer(missing)
+  }
+}
+
+test "naming a register that the heap doesn't have panics, even if the script made a mistake too" {
+  (call, contents) = (each(0..18), each(0..4))
+  sim.allow_panics(1)
+  expect tasks.isolated(() => name_missing_register(call, contents)) fails tasks.StopReport {
+    reason: :panic,
+    ..,
+  }
+}
