@@ -94,6 +94,13 @@ pub spec fn Heap.item_for(self, value: Value) -> Item {
   }
 }
 
+// A call that claims this of a register neither returns nor fails unless it's so.
+pub spec fn Heap.has(self, register: Register) -> Bool { Int(register) < @graph().registers.size }
+
+pub spec fn Heap.has_source(self, value: Value) -> Bool {
+  if value is :from(register) { @has(register) }
+}
+
 // Makes a heap whose registers all hold 0. They take four of its bytes each. This is the only call
 // that asks the host for memory.
 pub fn Heap.new(bytes: Size, registers: Size) -> Heap {
@@ -132,6 +139,7 @@ pub fn Heap.collect(edit self, room: u32 = 0) fails Problem {
 // Puts a new record in a register. Its fields are all 0.
 pub fn Heap.new_record(edit self, into: Register, fields: u8) fails Problem {
   claim never allocates
+  claim @has(into)
   claim if succeeds {
     @graph() == (old self).graph().with_new_in(Int(into), is_list: false, size: fields)
   }
@@ -144,6 +152,7 @@ pub fn Heap.new_record(edit self, into: Register, fields: u8) fails Problem {
 // Puts a new list of zeros in a register, with spare capacity for more items if you ask for it.
 pub fn Heap.new_list(edit self, into: Register, size: u32 = 0, spare: u32 = 0) fails Problem {
   claim never allocates
+  claim @has(into)
   claim if succeeds {
     @graph() == (old self).graph().with_new_in(Int(into), is_list: true, size: size)
   }
@@ -158,6 +167,7 @@ pub fn Heap.new_list(edit self, into: Register, size: u32 = 0, spare: u32 = 0) f
 // Puts an integer, or what another register holds, in a register.
 pub fn Heap.assign(edit self, into: Register, value: Value) {
   claim never allocates
+  claim @has(into) and @has_source(value)
   claim @graph() == (old self).graph().with_register(Int(into), (old self).item_for(value))
 
   @set_register(into, @cell_for(value))
@@ -166,6 +176,7 @@ pub fn Heap.assign(edit self, into: Register, value: Value) {
 // The integer in a register, or none if it holds an object.
 pub fn Heap.integer(self, register: Register) -> Number? {
   claim never allocates
+  claim @has(register)
   claim if @graph().register(Int(register)) is :int(n) { result == n } else { result is none }
 
   Number.of(@register(register))
@@ -174,6 +185,7 @@ pub fn Heap.integer(self, register: Register) -> Number? {
 // The form that the object in a register has now, or none if it holds an integer.
 pub fn Heap.shape(self, register: Register) -> Shape? {
   claim never allocates
+  claim @has(register)
   claim (result is none) == (@graph().node(Int(register)) is none)
 
   layout.shape_of(@memory, try @object_in(register))
@@ -182,6 +194,7 @@ pub fn Heap.shape(self, register: Register) -> Shape? {
 // Whether two registers hold the same object, or equal integers.
 pub fn Heap.is_same(self, a: Register, b: Register) -> Bool {
   claim never allocates
+  claim @has(a) and @has(b)
   claim result == (@graph().register(Int(a)) == @graph().register(Int(b)))
 
   if @object_in(a) is some(object) { @object_in(b) == object } else { @register(a) == @register(b) }
@@ -190,6 +203,7 @@ pub fn Heap.is_same(self, a: Register, b: Register) -> Bool {
 // How many items a list has, or how many fields a record has.
 pub fn Heap.size(self, object: Register) -> Size fails Problem {
   claim never allocates
+  claim @has(object)
   claim if @graph().node(Int(object)) is some(node) {
     succeeds and result == node.items.size
   } else {
@@ -202,6 +216,7 @@ pub fn Heap.size(self, object: Register) -> Size fails Problem {
 // Reads an item or a field that holds an integer.
 pub fn Heap.get(self, object: Register, index: Int) -> Number fails Problem {
   claim never allocates
+  claim @has(object)
   claim if @graph().item(Int(object), index) is some(:int(n)) {
     succeeds and result == n
   } else {
@@ -215,6 +230,7 @@ pub fn Heap.get(self, object: Register, index: Int) -> Number fails Problem {
 pub fn Heap.load(edit self, into: Register, object: Register, index: Int) fails Problem {
   spec was = (old self).graph()
   claim never allocates
+  claim @has(into) and @has(object)
   claim if was.item(Int(object), index) is some(item) {
     succeeds and @graph() == was.with_register(Int(into), item)
   } else {
@@ -228,6 +244,7 @@ pub fn Heap.load(edit self, into: Register, object: Register, index: Int) fails 
 pub fn Heap.set(edit self, object: Register, index: Int, value: Value) fails Problem {
   spec was = (old self).graph()
   claim never allocates
+  claim @has(object) and @has_source(value)
   claim if was.register(Int(object)) is :object(id) and was.item(Int(object), index) is not none {
     if succeeds {
       @graph() == was.with_item(id, index, (old self).item_for(value))
@@ -253,6 +270,7 @@ pub fn Heap.set(edit self, object: Register, index: Int, value: Value) fails Pro
 pub fn Heap.push(edit self, list: Register, value: Value) fails Problem {
   spec was = (old self).graph()
   claim never allocates
+  claim @has(list) and @has_source(value)
   claim if was.register(Int(list)) is :object(id)
       and was.node(Int(list)) is some(node)
       and node.is_list {
@@ -280,6 +298,7 @@ pub fn Heap.push(edit self, list: Register, value: Value) fails Problem {
 pub fn Heap.pop(edit self, into: Register, list: Register) fails Problem {
   spec was = (old self).graph()
   claim never allocates
+  claim @has(into) and @has(list)
   claim if was.register(Int(list)) is :object(id)
       and was.node(Int(list)) is some(node)
       and node.is_list
