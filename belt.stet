@@ -237,6 +237,7 @@ pub fn Heap.load(edit self, into: Register, object: Register, index: Int) fails 
     fails
   }
 
+  @check_register(into)
   @set_register(into, @read(object, index))
 }
 
@@ -255,8 +256,8 @@ pub fn Heap.set(edit self, object: Register, index: Int, value: Value) fails Pro
     fails
   }
 
-  address = @object_with(object, index)
   cell = @cell_for(value)
+  address = @object_with(object, index)
   if layout.try_write(edit @memory, address, index, cell) {
     spec items = @chart.items(address).with_item_at(index, @chart.item(cell))
     proof object_is_rewritten(@chart, old @memory, @memory, address, items)
@@ -283,8 +284,8 @@ pub fn Heap.push(edit self, list: Register, value: Value) fails Problem {
     fails
   }
 
-  address = @list_in(list)
   cell = @cell_for(value)
+  address = @list_in(list)
   if layout.try_push(edit @memory, address, cell) {
     spec items = @chart.items(address) + [@chart.item(cell)]
     proof object_is_rewritten(@chart, old @memory, @memory, address, items)
@@ -310,6 +311,7 @@ pub fn Heap.pop(edit self, into: Register, list: Register) fails Problem {
     fails
   }
 
+  @check_register(into)
   address = @list_in(list)
   prove object_at(@memory, address) == @chart.object(address) and @chart.agrees_with_graph(address)
   cell = layout.pop(edit @memory, address) else fail :empty
@@ -500,11 +502,16 @@ fn Heap.set_register(edit self, register: Register, cell: Cell) {
 }
 
 fn Heap.address_of(self, register: Register) -> Int {
-  claim result == 4 * Int(register) and Int(register) < @chart.registers.size
+  claim result == 4 * Int(register) and @has(register)
 
-  at = Int(register) * full_width
-  if at >= @objects.bottom { panic("the heap has no such register") }
-  at
+  @check_register(register)
+  Int(register) * full_width
+}
+
+fn Heap.check_register(self, register: Register) {
+  claim @has(register)
+
+  if Int(register) * full_width >= @objects.bottom { panic("the heap has no such register") }
 }
 
 spec fn Heap.is_in(self, address: Int, register: Register) -> Bool {
