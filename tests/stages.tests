@@ -200,6 +200,18 @@ test "the report is a table" {
     """
 }
 
+test "its columns still line up once a billion bytes have been freed" {
+  var heap = Heap(65_536, registers: 1)
+  for _ in 0..=16_000 { heap.new_list(a, 16_000) }
+  expect "{heap.report}" == """
+    stage            runs      reshaped   bytes saved        undone
+    compact        16,000             0 1,024,112,000             0
+    trim                0             0             0             0
+    narrow              0             0             0             0
+    pack                0             0             0             0
+    """
+}
+
 test "the largest heap is filled through every stage, and reads back" {
   c = Register(2)
   var heap = Heap(65_536, registers: 3)
