@@ -21,21 +21,30 @@ pub fn Report.of(self, stage: Stage) -> Tally {
   @tallies[Int(stage)]
 }
 
+const least_column_width = 12
+
 Report is Shown {
   fn text(self) -> Text {
-    var table_text = row("stage", ["runs", "reshaped", "bytes saved", "undone"])
+    var width = least_column_width
+    for tally in @tallies {
+      for column in tally.columns() { width = max(width, column.size) }
+    }
+
+    var table_text = row("stage", ["runs", "reshaped", "bytes saved", "undone"], width)
     for stage in Stage.all {
-      Tally { runs, reshaped, bytes_saved, undone } = @of(stage)
-      numbers = [runs, reshaped, bytes_saved, undone].map(number => number.with_commas())
-      table_text.add("\n{row(stage.name, numbers)}")
+      table_text.add("\n{row(stage.name, @of(stage).columns(), width)}")
     }
 
     table_text
   }
 }
 
-fn row(title: Str, columns: [Text]) -> Text {
-  "{title.pad_end(7)} {columns.map(column => column.pad_start(12)).join(" ")}"
+fn Tally.columns(self) -> List<Text> {
+  [@runs, @reshaped, @bytes_saved, @undone].map(number => number.with_commas())
+}
+
+fn row(title: Str, columns: [Text], width: Size) -> Text {
+  "{title.pad_end(7)} {columns.map(column => column.pad_start(width)).join(" ")}"
 }
 
 // Compaction is credited with the garbage that it frees.
