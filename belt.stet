@@ -12,12 +12,12 @@ import ./heap/cell { Address, Cell, address_space, full_width, reference_to }
 import ./heap/collector { Request }
 import ./heap/growth { Write }
 import ./heap/layout { Span }
-import ./heap/report
+import ./heap/report { has_run }
 import ./heap/shape { Index }
 import ./heap/spec/bytes { same_cell_same_bytes, same_outside }
 import ./heap/spec/chart { Chart, object_is_added, object_is_rewritten, register_is_set }
 import ./heap/spec/graph
-import ./heap/spec/object as meaning { count_in, object_at }
+import ./heap/spec/object as meaning { count_in, has_place, object_at }
 import ./heap/spec/plan { Plan, is_gentlest, is_shortfall, write_has_room }
 import ./heap/stage { reshaped_new }
 
@@ -129,6 +129,7 @@ pub fn Heap.collect(edit self, room: u32 = 0) fails Problem {
   claim never allocates
   claim @graph() == (old self).graph()
   claim if succeeds { @free_bytes() >= room }
+  claim if succeeds { @has_collected_for(:room(room), old @chart, old @report) }
   claim if fails problem {
     is_refusal(problem, (old self).chart, :room(room), @memory.size)
   }
@@ -142,6 +143,7 @@ pub fn Heap.new_record(edit self, into: Register, fields: u8) fails Problem {
   claim @has(into)
   claim if succeeds {
     @graph() == (old self).graph().with_new_in(Int(into), is_list: false, size: fields)
+      and @has_made_gently(old self, into, :record(fields))
   }
 
   claim if fails problem { (old self).cannot_make(into, :record(fields), problem) }
@@ -151,15 +153,15 @@ pub fn Heap.new_record(edit self, into: Register, fields: u8) fails Problem {
 
 // Puts a new list of zeros in a register, with spare capacity for more items if you ask for it.
 pub fn Heap.new_list(edit self, into: Register, size: u32 = 0, spare: u32 = 0) fails Problem {
+  spec wanted = Shape.list(ListShape { size, capacity: size + spare })
   claim never allocates
   claim @has(into)
   claim if succeeds {
     @graph() == (old self).graph().with_new_in(Int(into), is_list: true, size: size)
+      and @has_made_gently(old self, into, wanted)
   }
 
-  claim if fails problem {
-    (old self).cannot_make(into, :list(ListShape { size, capacity: size + spare }), problem)
-  }
+  claim if fails problem { (old self).cannot_make(into, wanted, problem) }
 
   @allocate(into, :list(ListShape { size, capacity: Int(size) + spare }))
 }
@@ -249,6 +251,7 @@ pub fn Heap.set(edit self, object: Register, index: Int, value: Value) fails Pro
   claim if was.register(Int(object)) is :object(id) and was.item(Int(object), index) is not none {
     if succeeds {
       @graph() == was.with_item(id, index, (old self).item_for(value))
+        and @has_written_gently(old self, object, index, value)
     } else {
       fails problem and (old self).cannot_write(object, index, value, problem)
     }
@@ -277,6 +280,7 @@ pub fn Heap.push(edit self, list: Register, value: Value) fails Problem {
       and node.is_list {
     if succeeds {
       @graph() == was.with_items(id, node.items + [(old self).item_for(value)])
+        and @has_written_gently(old self, list, node.items.size, value)
     } else {
       fails problem and (old self).cannot_write(list, node.items.size, value, problem)
     }
@@ -325,7 +329,8 @@ pub fn Heap.pop(edit self, into: Register, list: Register) fails Problem {
 
 fn Heap.grow_and_write(edit self, object: Register, index: Index, value: Value) fails Problem {
   spec was = (old self).graph()
-  proved require @can_write(object, index)
+  proved require @can_write(object, index), not @fits_in_place(@write_for(object, index, value))
+  claim if succeeds { @has_written_gently(old self, object, index, value) }
   claim if succeeds {
     was.register(Int(object)) is :object(id)
       and @graph() == was.with_item(id, index, (old self).item_for(value))
@@ -366,6 +371,7 @@ fn Heap.make_room(edit self, request: Request) -> Stage fails Problem {
   claim if succeeds {
     is_gentlest(old @chart, request, result, @memory.size)
       and @chart == Plan { chart: old @chart, request, stage: result }.chart_after()
+      and @has_collected_for(request, old @chart, old @report)
   }
 
   claim if fails problem {
@@ -381,6 +387,7 @@ fn Heap.allocate(edit self, into: Register, wanted: Shape) fails Problem {
   proved require wanted is not :packed(_)
   claim if succeeds {
     @graph() == (old self).graph().with_new_in(Int(into), wanted is :list(_), count_in(wanted))
+      and @has_made_gently(old self, into, wanted)
   }
 
   claim if fails problem {
@@ -414,6 +421,7 @@ fn Heap.make_room_for(edit self, into: Register, wanted: Shape) -> Shape fails P
       and result is not :packed(_)
       and (result is :list(_)) == (wanted is :list(_))
       and count_in(result) == count_in(wanted)
+      and @has_collected_for(:object(wanted), (old @chart).with_register(Int(into), 0), old @report)
   }
 
   claim if fails problem {
@@ -538,6 +546,44 @@ spec fn Heap.cell_of(self, value: Value) -> Cell {
   }
 }
 
+spec fn Heap.fits_in_place(self, write: Write) -> Bool {
+  has_place(@memory, write.object, write.index, write.cell)
+}
+
+// Since the heap had this chart and report, it has collected just once, at the gentlest stage that
+// makes room for the request.
+spec fn Heap.has_collected_for(self, request: Request, chart: Chart, earlier: Report) -> Bool {
+  any chosen: Stage {
+    is_gentlest(chart, request, chosen, @memory.size) and has_run(@report, earlier, chosen)
+  }
+}
+
+// It has collected only if the new object didn't fit, and then no more harshly than that took.
+spec fn Heap.has_made_gently(self, before: Heap, into: Register, wanted: Shape) -> Bool {
+  if before.chart.top + wanted.bytes() <= @memory.size {
+    return has_run(@report, before.report, none)
+  }
+
+  @has_collected_for(:object(wanted), before.chart.with_register(Int(into), 0), before.report)
+}
+
+// The same goes for a write.
+spec fn Heap.has_written_gently(
+  self,
+  before: Heap,
+  object: Register,
+  index: Int,
+  value: Value,
+) -> Bool {
+  at = Index.of(index) else return false
+  write = before.write_for(object, at, value)
+  if before.fits_in_place(write) or write.has_room(before.chart, @memory.size) {
+    return has_run(@report, before.report, none)
+  }
+
+  @has_collected_for(:write(write), before.chart, before.report)
+}
+
 // No stage would make room for the request, and the problem says by how much.
 spec fn is_refusal(problem: Problem, chart: Chart, request: Request, heap_bytes: Int) -> Bool {
   problem is :out_of_memory(missing) and is_shortfall(chart, request, heap_bytes, missing)
@@ -551,6 +597,7 @@ spec fn Heap.cannot_write(
   problem: Problem,
 ) -> Bool {
   Index.of(index) is some(at)
+    and not @fits_in_place(@write_for(object, at, value))
     and is_refusal(problem, @chart, :write(@write_for(object, at, value)), @memory.size)
 }
 

@@ -10,7 +10,7 @@ import ./cell { Address, address_space, width_for }
 import ./growth { Write }
 import ./layout { Span }
 import ./marking { flag_held_objects, mark, next_survivor, unmark }
-import ./report { Report }
+import ./report { Report, has_run }
 import ./reshape
 import ./shape { Shape }
 import ./sliding
@@ -44,6 +44,7 @@ pub fn collect(
   claim if succeeds {
     is_gentlest(old chart, request, result, memory.size)
       and chart == Plan { chart: old chart, request, stage: result }.chart_after()
+      and has_run(report, old report, result)
   }
 
   claim if succeeds {

@@ -4,7 +4,7 @@
 // leaves a stub that leads there.
 import ./cell { Address, Cell, address_space }
 import ./layout { Span }
-import ./report { Report }
+import ./report { Report, has_run }
 import ./reshape
 import ./shape { Index, Shape }
 import ./spec/bytes { fits, same_outside }
@@ -53,6 +53,7 @@ pub fn grow_and_write(
     write.has_room(chart, memory.size)
   claim chart.describes(memory, span) and chart.is_object(result) and chart.id(result) == id
   claim chart.graph == (old chart).graph.with_item(id, write.index, item)
+  claim has_run(report, old report, none)
 
   before = layout.shape_of(memory, write.object)
   needed = before.holding(write.index, write.cell)

@@ -47,8 +47,17 @@ fn row(title: Str, columns: [Text], width: Size) -> Text {
   "{title.pad_end(7)} {columns.map(column => column.pad_start(width)).join(" ")}"
 }
 
+// Since the earlier report, there's been just one collection, at this stage, or else none.
+pub spec fn has_run(report: Report, earlier: Report, harshest: Stage?) -> Bool {
+  every step: Stage {
+    report.of(step).runs
+      == earlier.of(step).runs + Int(harshest is some(last) and Int(step) <= Int(last))
+  }
+}
+
 // Compaction is credited with the garbage that it frees.
 internal fn Report.count_collection(edit self, harshest: Stage, garbage_bytes: Int) {
+  claim has_run(self, old self, harshest)
   claim every step: Stage {
     @of(step).bytes_saved
       == (old self).of(step).bytes_saved + if step == :compact { garbage_bytes } else { 0 }
@@ -64,6 +73,7 @@ internal fn Report.count_reshaping(
   harshest: Stage,
   form_after: pure fn(Stage) -> Shape,
 ) {
+  claim has_run(self, old self, none)
   claim every step: Stage {
     @of(step).bytes_saved
       == (old self).of(step).bytes_saved
@@ -84,6 +94,8 @@ internal fn Report.count_reshaping(
 }
 
 internal fn Report.count_growth(edit self, before: Shape, after: Shape) {
+  claim has_run(self, old self, none)
+
   if before is :list(was) and after is :list(now) {
     if was.is_trimmed and not now.is_trimmed { add_to(edit @tallies[Int(Stage.trim)].undone, 1) }
     if was.width < now.width { add_to(edit @tallies[Int(Stage.narrow)].undone, 1) }

@@ -5,7 +5,7 @@ import ./cell { Address, full_width, reference_to }
 import ./collector { Request, contents_of }
 import ./layout { Span }
 import ./marking { next_survivor }
-import ./report { Report }
+import ./report { Report, has_run }
 import ./reshape
 import ./shape { Shape }
 import ./spec/bytes { cell_at, same_outside }
@@ -233,6 +233,7 @@ pub fn slide(
     if chart.is_live(at) { plan.has_landed(memory, at, plan.destination(at)) }
   }
 
+  claim has_run(report, old report, none)
   claim every step: Stage {
     report.of(step).bytes_saved == (old report).of(step).bytes_saved + plan.taken_by(step, span.top)
   }
@@ -252,6 +253,7 @@ pub fn slide(
     }
 
     invariant have_slid(memory, plan, object)
+    invariant has_run(report, old report, none)
     invariant every step: Stage {
       report.of(step).bytes_saved == (old report).of(step).bytes_saved + plan.taken_by(step, object)
     }
