@@ -519,7 +519,11 @@ fn Heap.address_of(self, register: Register) -> Int {
 fn Heap.check_register(self, register: Register) {
   claim @has(register)
 
-  if Int(register) * full_width >= @objects.bottom { panic("the heap has no such register") }
+  if Int(register) * full_width >= @objects.bottom {
+    // A register that the heap does have never gets here.
+    prove not @has(register)
+    panic("the heap has no such register")
+  }
 }
 
 spec fn Heap.is_in(self, address: Int, register: Register) -> Bool {

@@ -3,6 +3,15 @@ import belt { Heap, Problem, Register }
 import sim
 import tasks
 
+test "each register of the largest heap keeps its own value through a collection" {
+  count = 65_536 / 4
+  var heap = Heap(65_536, registers: count)
+  for n in 0..count { heap.assign(Register(u16(n)), :int(n)) }
+  heap.collect()
+  for n in 0..count { expect heap.integer(Register(u16(n))) == n }
+  expect heap.new_record(Register(u16(count - 1)), 0) fails :out_of_memory(4)
+}
+
 const missing = Register(2)
 
 // The other register holds an integer, an empty list, a list with an item, or a record.
