@@ -189,6 +189,9 @@ pub fn Heap.shape(self, register: Register) -> Shape? {
   claim never allocates
   claim @has(register)
   claim (result is none) == (@graph().node(Int(register)) is none)
+  claim if result is some(form) {
+    form == @chart.object(@chart.target(@cell_of(:from(register)))).shape
+  }
 
   layout.shape_of(@memory, try @object_in(register))
 }
@@ -221,8 +224,10 @@ pub fn Heap.get(self, object: Register, index: Int) -> Number fails Problem {
   claim @has(object)
   claim if @graph().item(Int(object), index) is some(:int(n)) {
     succeeds and result == n
+  } else if @graph().item(Int(object), index) is not none {
+    fails :not_an_integer
   } else {
-    fails
+    fails problem and is_bad_index(problem, @graph(), object, index)
   }
 
   Number.of(@read(object, index)) else fail :not_an_integer
@@ -236,7 +241,7 @@ pub fn Heap.load(edit self, into: Register, object: Register, index: Int) fails 
   claim if was.item(Int(object), index) is some(item) {
     succeeds and @graph() == was.with_register(Int(into), item)
   } else {
-    fails
+    fails problem and is_bad_index(problem, was, object, index)
   }
 
   @check_register(into)
@@ -256,7 +261,7 @@ pub fn Heap.set(edit self, object: Register, index: Int, value: Value) fails Pro
       fails problem and (old self).cannot_write(object, index, value, problem)
     }
   } else {
-    fails
+    fails problem and is_bad_index(problem, was, object, index)
   }
 
   cell = @cell_for(value)
@@ -285,7 +290,7 @@ pub fn Heap.push(edit self, list: Register, value: Value) fails Problem {
       fails problem and (old self).cannot_write(list, node.items.size, value, problem)
     }
   } else {
-    fails
+    fails problem and problem == list_problem(was, list)
   }
 
   cell = @cell_for(value)
@@ -312,7 +317,7 @@ pub fn Heap.pop(edit self, into: Register, list: Register) fails Problem {
       and @graph()
         == was.with_items(id, node.items[..node.items.size - 1]).with_register(Int(into), item)
   } else {
-    fails
+    fails problem and problem == list_problem(was, list)
   }
 
   @check_register(into)
@@ -444,7 +449,7 @@ inline fn Heap.read(self, object: Register, index: Int) -> Cell fails Problem {
   claim if @graph().item(Int(object), index) is some(item) {
     succeeds and @chart.means(result, item)
   } else {
-    fails
+    fails problem and is_bad_index(problem, @graph(), object, index)
   }
 
   address = @object_with(object, index)
@@ -455,7 +460,7 @@ inline fn Heap.read(self, object: Register, index: Int) -> Cell fails Problem {
 fn Heap.object_with(self, register: Register, index: Int) -> Address fails Problem {
   claim succeeds == (@graph().item(Int(register), index) is not none)
   claim if succeeds { @is_in(result, register) }
-  claim never fails :out_of_memory(_)
+  claim if fails problem { is_bad_index(problem, @graph(), register, index) }
 
   address = @object_in(register) else fail :not_an_object
   if not 0 <= index < layout.size_of(@memory, address) { fail :out_of_range(index) }
@@ -465,7 +470,7 @@ fn Heap.object_with(self, register: Register, index: Int) -> Address fails Probl
 fn Heap.list_in(self, register: Register) -> Address fails Problem {
   claim succeeds == (@graph().node(Int(register)) is some(node) and node.is_list)
   claim if succeeds { @is_in(result, register) }
-  claim never fails :out_of_memory(_)
+  claim if fails problem { problem == list_problem(@graph(), register) }
 
   address = @object_in(register) else fail :not_an_object
   if not layout.is_list(@memory, address) { fail :not_a_list }
@@ -586,6 +591,18 @@ spec fn Heap.has_written_gently(
   }
 
   @has_collected_for(:write(write), before.chart, before.report)
+}
+
+// The problem says why a register has nothing at this index.
+spec fn is_bad_index(problem: Problem, seen: Graph, object: Register, index: Int) -> Bool {
+  if seen.node(Int(object)) is none { return problem == :not_an_object }
+  problem is :out_of_range(named) and named == index
+}
+
+// Why a register can't be pushed to or popped from.
+spec fn list_problem(seen: Graph, list: Register) -> Problem {
+  node = seen.node(Int(list)) else return :not_an_object
+  if node.is_list { :empty } else { :not_a_list }
 }
 
 // No stage would make room for the request, and the problem says by how much.
