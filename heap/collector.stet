@@ -147,7 +147,6 @@ fn measure(
     result[Int(stage)] == Plan { chart, request, stage }.bytes_needed()
   }
 
-  proof marked_heap_can_be_walked(chart, memory, 0)
   var object = next_survivor(memory, span, span.bottom, chart)
 
   var needs: [Int; stage_count] = [span.bottom; stage_count]

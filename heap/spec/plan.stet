@@ -143,10 +143,7 @@ pub proof fn walk_goes_on(plan: Plan, at: Int, next: Int) {
 
 pub proof fn nothing_is_taken_yet(plan: Plan, first: Int) {
   require plan.chart.is_valid(), plan.chart.is_gap(plan.chart.bottom(), first)
-  claim every step: Stage { plan.taken_by(step, first) == 0 } by {
-    walk_starts(Plan { ..plan, stage: step }, first)
-    walk_starts(Plan { ..plan, stage: step.previous() }, first)
-  }
+  claim every step: Stage { plan.taken_by(step, first) == 0 }
 }
 
 pub proof fn more_is_taken(plan: Plan, at: Int, next: Int) {
