@@ -82,18 +82,18 @@ These hold for every heap and every sequence of calls. The claims are in belt.st
 - **Objects read the same in every form, and nothing that can be reached is lost.** Each call reads or changes the heap just as it would a plain graph of lists and records that has no addresses or forms (heap/spec/graph.stet). Collecting, trimming, narrowing, packing, widening and unpacking don't change that graph.
 - **A call that fails changes nothing:** not a byte, and not the report.
 - **Nothing is refused while some stage could make room.** A valid call fails only with `:out_of_memory(n)`, only if no stage leaves enough, and `n` is exactly what the harshest stage lacks.
-- **A collection uses the gentlest stage that makes the room it was asked for.** It keeps just the objects that a register can reach, with no gaps between them.
+- **A harsher stage runs only when the gentler ones would leave too little room for the call.** An allocation or a write collects only if the free bytes aren't enough, and then just once. An object that grows needs free bytes for a whole copy, unless it's the last in the heap, which a collection makes it. A write that the object's form can hold never collects and is never refused. A collection keeps just the objects that a register can reach, with no gaps between them.
 - **No reshaping makes an object larger, and each stage takes all that it can.** Trimming leaves no spare capacity. Narrowing gives a list that has items the narrowest cells that hold them, and any write that's waiting on it. Packing leaves out every zero of a record that no register holds, if that saves a byte.
+- **A collection adds the right runs and savings to the report.** Each stage is credited with just the bytes that it frees, and narrowing also with what it saves on a new list's items.
+- **Each mistake of a script's fails with the `Problem` for it.** A call that names a register which the heap doesn't have always panics instead.
 - **The heap keeps to its bytes.** Their number never changes, and the compiler checks that no call in the table but the first allocates from the host.
 - **Every call ends, and no index, sum or conversion in it can fail.** It can panic in three ways: `Heap(…)` is given sizes that it doesn't allow, a call names a register that the heap doesn't have, or a total in the report passes 2^63.
 
 A project that adds the package proves these again, because the last one rests on the others. That takes about 20 seconds on four cores the first time. The bookkeeping that the proofs use takes no memory or time when the program runs.
 
 ## What's only tested
-- The report's numbers, and its text and the problems' messages.
-- Which `Problem` a script's mistake fails with, though it's proved that it fails.
-- That a call collects only when it has to, and asks for no more room than it needs.
-- The form that `shape` gives, the form that a new or grown object has, how much spare capacity a full list gets, and so the exact `free_bytes()`.
-- That naming a register which the heap does have never panics.
+- The report's `reshaped` and `undone` counts, and that nothing but a collection changes its other numbers.
+- The report's text, and the problems' messages.
+- The form that a new or grown object has, how much spare capacity a full list gets, and so the exact `free_bytes()`.
 
 Random scripts run on both the heap and a plain model (tests/model.tests), which works out every form, the free bytes and the report by itself. After each step, the test reads all that can be reached through the public calls, and compares it, every tally of the report, and the exact problem of a call that fails. test/import.sh adds the package to a new project, runs the example above there, and proves it.
