@@ -11,7 +11,7 @@ A garbage-collected heap for a script interpreter that has a few dozen kilobytes
 An object reads the same in any form. A call that fails, such as a write with no room to widen, changes nothing.
 
 ## Using it
-Add the package with `stet add PATH/TO/THIS/FOLDER local/belt`. You reach objects through the heap's registers, which are also the collector's roots, so there are no pointers to go stale.
+Add the package with `stet add PATH/TO/THIS/FOLDER local/belt`. You reach objects through the heap's registers, which are also the collector's roots, so there are no pointers to go stale. Clear a scratch register with `assign(register, :int(0))` when you're done with it, since the record that it holds can't be packed until then.
 
 ```stet
 import local/belt { Heap, Register }
