@@ -73,3 +73,20 @@ test message {
   :not_an_integer    => "expected an integer, but found a list or a record"
   :empty             => "the list is empty"
 }
+
+test "push and pop ask for a list, and only a call that takes a record offers one" {
+  var heap = Heap(64, registers: 2)
+  expect message_of(() => heap.push(a, :int(1))) == "expected a list, but found an integer"
+  expect message_of(() => heap.pop(b, a)) == "expected a list, but found an integer"
+  expect message_of(() => { _ = heap.get(a, 0) })
+    == "expected a list or a record, but found an integer"
+
+  heap.new_record(a, 1)
+  expect message_of(() => heap.push(a, :int(1))) == "expected a list, but found a record"
+}
+
+// This is none if the action succeeds.
+fn message_of(action: fn() fails belt.Problem) -> Text? {
+  action() catch problem { return message(problem) }
+  none
+}
