@@ -90,3 +90,33 @@ fn message_of(action: fn() fails belt.Problem) -> Text? {
   action() catch problem { return message(problem) }
   none
 }
+
+// Makes one of the calls that need an object, on a register that holds this kind of value.
+fn call_on(kind: Str, call: Int) fails belt.Problem {
+  var heap = Heap(100, registers: 2)
+  match kind {
+    "a list" => heap.new_list(a, 1)
+    "a record" => heap.new_record(a, 1)
+    else => heap.assign(a, :int(1))
+  }
+
+  match call {
+    0 => _ = heap.size(a)
+    1 => _ = heap.get(a, 0)
+    2 => heap.load(b, a, 0)
+    3 => heap.set(a, 0, :int(1))
+    4 => heap.push(a, :int(1))
+    else => heap.pop(b, a)
+  }
+}
+
+test "a call that's given the wrong kind of value names just the kinds that would have worked" {
+  kinds: List<Str> = ["a list", "a record", "an integer"]
+  call = each(0..6)
+  accepted = kinds.filter(kind => message_of(() => call_on(kind, call)) is none)
+  for kind in kinds {
+    if accepted.has(kind) { continue }
+    expect message_of(() => call_on(kind, call))
+      == "expected {accepted.join(" or ")}, but found {kind}"
+  }
+}
