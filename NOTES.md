@@ -31,4 +31,5 @@ None.
 - Trimming is credited only with bytes that it frees. A new list that does without its spare capacity counts as trimmed, but that saves no bytes.
 - Narrowing is credited with the bytes that it frees and with a new list's items, but not with items that are pushed later.
 - Each widening counts as one undoing, so a list that goes from one byte to two and then to four is undone twice.
+- `push` and `pop` fail with `:integer_for_list` on an integer, and `:not_a_list` on a record. `:not_an_object` is only for calls that take either a list or a record.
 - The report's savings are running totals, from which an undoing takes nothing. `runs` counts the collections that included a stage. A refused call isn't counted anywhere.

@@ -51,9 +51,10 @@ pub type Problem =
   | out_of_memory(Int)  // This many more bytes would have been enough.
   | out_of_range(Int)
   | not_an_object
-  | not_a_list
+  | not_a_list  // A call that takes only a list was given a record.
   | not_an_integer
   | empty
+  | integer_for_list  // A call that takes only a list was given an integer.
 
 Problem is Shown {
   fn text(self) -> Text {
@@ -64,6 +65,7 @@ Problem is Shown {
       :not_a_list => "expected a list, but found a record"
       :not_an_integer => "expected an integer, but found a list or a record"
       :empty => "the list is empty"
+      :integer_for_list => "expected a list, but found an integer"
     }
   }
 }
@@ -472,7 +474,7 @@ fn Heap.list_in(self, register: Register) -> Address fails Problem {
   claim if succeeds { @is_in(result, register) }
   claim if fails problem { problem == list_problem(@graph(), register) }
 
-  address = @object_in(register) else fail :not_an_object
+  address = @object_in(register) else fail :integer_for_list
   if not layout.is_list(@memory, address) { fail :not_a_list }
   address
 }
@@ -601,7 +603,7 @@ spec fn is_bad_index(problem: Problem, seen: Graph, object: Register, index: Int
 
 // Why a register can't be pushed to or popped from.
 spec fn list_problem(seen: Graph, list: Register) -> Problem {
-  node = seen.node(Int(list)) else return :not_an_object
+  node = seen.node(Int(list)) else return :integer_for_list
   if node.is_list { :empty } else { :not_a_list }
 }
 

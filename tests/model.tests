@@ -242,7 +242,7 @@ fn Model.id_with(self, slot: Slot, index: Int) -> Int fails Problem {
 }
 
 fn Model.list_id(self, slot: Slot) -> Int fails Problem {
-  id = @id_in(slot) else fail :not_an_object
+  id = @id_in(slot) else fail :integer_for_list
   if not @objects[id].is_list { fail :not_a_list }
   id
 }

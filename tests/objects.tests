@@ -72,6 +72,7 @@ test message {
   :not_a_list        => "expected a list, but found a record"
   :not_an_integer    => "expected an integer, but found a list or a record"
   :empty             => "the list is empty"
+  :integer_for_list  => "expected a list, but found an integer"
 }
 
 test "push and pop ask for a list, and only a call that takes a record offers one" {
