@@ -6,9 +6,11 @@ A garbage-collected heap for a script interpreter that has a few dozen kilobytes
 | `compact` | Frees what no register can reach | |
 | `trim` | Takes away lists' spare capacity | A push onto the full list |
 | `narrow` | Stores a list of small integers in cells of one or two bytes | A write that the cells can't hold |
-| `pack` | Leaves the zero fields out of records that no register holds | A write that isn't 0 to a field that was left out |
+| `pack` | Leaves the zero fields out of records that no register holds | A write that isn't 0 to a field that was left out, if the whole record fits |
 
 An object reads the same in any form. A call that fails, such as a write with no room to widen, changes nothing.
+
+A packed record that has no room to unpack grows by just the field that's written. So a write to one is never short by more than 4 bytes.
 
 ## Using it
 Add the package with `stet add PATH/TO/THIS/FOLDER local/belt`. You reach objects through the heap's registers, which are also the collector's roots, so there are no pointers to go stale. Clear a scratch register with `assign(register, :int(0))` when you're done with it, since the record that it holds can't be packed until then.

@@ -41,7 +41,7 @@ fn fill(edit heap: Heap) fails Problem {
   }
 }
 
-// Each of these three writes undoes one stage.
+// Each of these three writes can undo one stage.
 fn record_retest(edit heap: Heap, position: Int) fails Problem {
   heap.load(entry, log, position)
   heap.load(samples, entry, samples_field)

@@ -13,12 +13,12 @@ test "the tester logs four times as many cells as it did before its first collec
     all 500 entries read back as they were written
 
     dropping the last 10 entries, and retesting from the first
-    retest 8 is refused: out of memory by 3 bytes
+    retest 9 is refused: out of memory by 21 bytes
 
     stage           runs     reshaped  bytes saved       undone
-    compact          230            0       14,206            0
-    trim             138          587       41,462           95
-    narrow            38          501       27,602           13
-    pack               9          506       17,176            8
+    compact          231            0       14,207            0
+    trim             138          587       41,474           96
+    narrow            37          501       27,602           14
+    pack               8          504       17,116            5
     """
 }

@@ -6,7 +6,7 @@ import ./cell { Address, Cell, address_space }
 import ./layout { Span }
 import ./report { Report, has_run }
 import ./reshape
-import ./shape { Index, Shape }
+import ./shape { Index, PackedShape, Shape }
 import ./spec/bytes { fits, same_outside }
 import ./spec/chart { Chart, object_is_moved, object_is_rewritten }
 import ./spec/graph { written }
@@ -60,7 +60,12 @@ pub fn grow_and_write(
   to = destination(span, write.object, before)
   prove before.bytes() <= needed.bytes() and to + needed.bytes() <= memory.size
   prove before.bytes() >= 5 and write.suits(before, needed)
-  after = with_spare(before, needed, memory.size - to - needed.bytes())
+  free_bytes = memory.size - to - needed.bytes()
+  after = if needed is :packed(packed) {
+    whole_if_it_fits(packed, free_bytes)
+  } else {
+    with_spare(before, needed, free_bytes)
+  }
 
   if to != write.object {
     move_to_top(edit memory, write.object, to, before.bytes(), edit chart)
@@ -105,6 +110,13 @@ fn with_spare(before: Shape, needed: Shape, free_bytes: Size) -> Shape {
   :list(shape.ListShape { ..list, capacity: list.capacity + spare })
 }
 
+// A whole record never has to grow again. That too is only a convenience, so it never collects for
+// that.
+fn whole_if_it_fits(least: PackedShape, free_bytes: Size) -> Shape {
+  (packed, whole) = (Shape.packed(least), Shape.record(least.fields))
+  if whole.bytes() <= packed.bytes() + free_bytes { whole } else { packed }
+}
+
 fn move_to_top(
   edit memory: [u8],
   object: Address,
@@ -143,7 +155,12 @@ fn expand_and_write(edit memory: [u8], write: Write, before: Shape, after: Shape
   claim is_clean_at(memory, write.object)
   claim same_outside(old memory, memory, write.object, write.object + after.bytes())
 
-  reshape.expand(edit memory, write.object, before, after)
+  if before is :packed(packed) and after is :packed(_) {
+    reshape.add_cell(edit memory, write.object, packed, write.index)
+  } else {
+    reshape.expand(edit memory, write.object, before, after)
+  }
+
   if not layout.try_write(edit memory, write.object, write.index, write.cell) { never }
 }
 

@@ -371,7 +371,7 @@ fn stored_field_at(memory: [u8], record: Address, index: Size) -> Int? {
 }
 
 // How many of a packed record's first fields are stored.
-fn stored_before(memory: [u8], record: Address, index: Size) -> Int {
+pub fn stored_before(memory: [u8], record: Address, index: Size) -> Int {
   proved require record + 4 + (index + 7) / 8 <= memory.size
   claim result == bits_set(memory, record + 4, index)
 

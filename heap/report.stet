@@ -99,7 +99,7 @@ internal fn Report.count_growth(edit self, before: Shape, after: Shape) {
   if before is :list(was) and after is :list(now) {
     if was.is_trimmed and not now.is_trimmed { add_to(edit @tallies[Int(Stage.trim)].undone, 1) }
     if was.width < now.width { add_to(edit @tallies[Int(Stage.narrow)].undone, 1) }
-  } else if before is :packed(_) {
+  } else if before is :packed(_) and after is :record(_) {
     add_to(edit @tallies[Int(Stage.pack)].undone, 1)
   }
 }

@@ -117,6 +117,16 @@ pub fn expand(edit memory: [u8], object: Address, before: Shape, after: Shape) {
   layout.write_header(edit memory, object, after)
 }
 
+// Gives a packed record a cell for a field that was left out, which still reads as 0. The cells of
+// the later fields move up, into the free bytes above it.
+pub fn add_cell(edit memory: [u8], record: Address, packed: PackedShape, index: Size) {
+  earlier = layout.stored_before(memory, record, index)
+  at = packed_cells_at(record, packed.fields) + earlier * full_width
+  memory.copy_items(at, at + full_width, (packed.stored - earlier) * full_width)
+  store_cell(edit memory, at, 0)
+  memory[bitmap_at(record) + (index >> 3)] |= u8(1) << (index & 7)
+}
+
 // This goes forward, since each item lands at or below where it was.
 fn narrow_items(edit memory: [u8], from: Address, to: Address, wide: ListShape, narrow: ListShape) {
   spec was = object_at(old memory, from)

@@ -45,7 +45,7 @@ internal fn Shape.without_spare(self) -> Shape {
   if self is :list(list) { :list(ListShape { ..list, capacity: list.size }) } else { self }
 }
 
-// The form that an object has to grow to, when its own can't hold this cell at this index.
+// The least form that an object can grow to, when its own can't hold this cell at this index.
 internal fn Shape.holding(self, index: Index, cell: Cell) -> Shape {
   // A list asks for no more than it must, or a write could be refused that there's room for.
   claim every other: ListShape {
@@ -58,9 +58,13 @@ internal fn Shape.holding(self, index: Index, cell: Cell) -> Shape {
     }
   }
 
-  claim if self is :record(fields) | :packed(PackedShape { fields, .. }) {
-    result == :record(fields)
+  // Nor does a packed record, which stays packed only while that saves a byte.
+  claim if self is :packed(was) {
+    result.bytes() == min(@bytes() + 4, 4 + 4 * was.fields)
+      and (result == :record(was.fields)) == (@bytes() + 4 >= 4 + 4 * was.fields)
   }
+
+  claim if self is :record(_) { result == self }
 
   match self {
     :list(list) => :list(ListShape {
@@ -70,6 +74,10 @@ internal fn Shape.holding(self, index: Index, cell: Cell) -> Shape {
       is_trimmed: list.is_trimmed and index < list.capacity,
     })
     :record(fields) => :record(fields)
-    :packed(packed) => :record(packed.fields)
+    :packed(packed) => if @bytes() + full_width < Shape.record(packed.fields).bytes() {
+      :packed(PackedShape { ..packed, stored: packed.stored + 1 })
+    } else {
+      :record(packed.fields)
+    }
   }
 }

@@ -108,9 +108,16 @@ fn Model.write(edit self, write: Write) fails Problem {
     @free_bytes -= spare * after.width
   }
 
+  // It's unpacked whole if that fits in the room that its least form has.
+  whole = Object { ..after, left_out: [] }
+  if after.left_out != before.left_out and whole.bytes() - after.bytes() <= @free_bytes {
+    @free_bytes -= whole.bytes() - after.bytes()
+    after = whole
+    @tallies[Int(Stage.pack)].undone += 1
+  }
+
   @tallies[Int(Stage.trim)].undone += Int(before.is_trimmed and after.capacity > before.capacity)
   @tallies[Int(Stage.narrow)].undone += Int(after.width > before.width)
-  @tallies[Int(Stage.pack)].undone += Int(after.left_out != before.left_out)
   @objects[write.id] = after
 }
 
@@ -199,7 +206,8 @@ fn Object.written(self, write: Write) -> Object {
     after.capacity = max(@capacity, after.items.size)
     if after.capacity > @capacity { after.is_trimmed = false }
   } else if write.item != Item.int(0) and @left_out.has(write.index) {
-    after.left_out = []
+    after.left_out.retain(index => index != write.index)
+    if after.bytes() >= 4 + 4 * @items.size { after.left_out = [] }
   }
 
   after

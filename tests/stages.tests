@@ -149,12 +149,23 @@ test "a record is unpacked only by a write to a field that was left out" {
   expect heap.get(b, 2) == 5 and heap.get(b, 3) == 6 and heap.get(b, 4) == 0
 }
 
-test "a write that can't unpack its record fails" {
+test "a write that can't unpack its record stores just its own field" {
   var heap = heap_with_idle_record()
   heap.new_record(b, 0)
   heap.push(a, :from(b))
   heap.load(b, a, 0)
-  expect heap.set(b, 3, :int(6)) fails :out_of_memory(8)
+  heap.set(b, 3, :int(6))
+  expect heap.shape(b) is :packed(packed) and packed.stored == 3
+  expect heap.get(b, 3) == 6 and heap.get(b, 2) == large and heap.report.of(:pack).undone == 0
+}
+
+test "a write that has no room for even that fails" {
+  var heap = heap_with_idle_record()
+  heap.new_list(b, 17)
+  heap.push(a, :from(b))
+  heap.load(b, a, 0)
+  expect heap.free_bytes() == 2
+  expect heap.set(b, 3, :int(6)) fails :out_of_memory(2)
   expect heap.shape(b) is :packed(_) and heap.get(b, 3) == 0 and heap.get(b, 2) == large
 }
 

@@ -1,0 +1,118 @@
+// Writes to a field that a packed record left out.
+import belt { Heap, PackedShape, Register, Shape, Stage }
+
+const a = Register(0)
+const b = Register(1)
+const c = Register(2)
+
+// The list in a has one item, the record in b. That has 200 fields, stores none of them in its 29
+// bytes, and is last in the heap. Each stage has run once.
+fn heap_with_counters(free_bytes: Size = 972) -> Heap {
+  var heap = Heap(52 + free_bytes, registers: 3)
+  heap.new_list(a, 1)
+  heap.new_record(b, 200)
+  heap.set(a, 0, :from(b))
+  heap.assign(b, :int(0))
+  heap.collect(900)
+  heap.load(b, a, 0)
+  expect heap.shape(b) == storing(0) and heap.free_bytes() == free_bytes
+  expect runs(heap) == [1, 1, 1, 1]
+  heap
+}
+
+fn storing(stored: u8) -> Shape { :packed(PackedShape { fields: 200, stored }) }
+
+fn runs(heap: Heap) -> List<Int> { Stage.all.map(stage => heap.report.of(stage).runs) }
+
+test "a record is unpacked whole if there's room for that" {
+  var heap = heap_with_counters()
+  heap.set(b, 150, :int(7))
+  expect heap.shape(b) is :record(200) and heap.free_bytes() == 197
+  expect runs(heap) == [1, 1, 1, 1] and heap.report.of(:pack).undone == 1
+}
+
+test "otherwise it grows by one field at a time, until there is" {
+  var heap = heap_with_counters()
+  report = heap.report
+  heap.new_record(c, 100)
+  expect heap.free_bytes() == 568
+  heap.set(b, 150, :int(7))
+  expect heap.shape(b) == storing(1) and heap.free_bytes() == 535
+  heap.set(b, 3, :from(a))
+  expect heap.shape(b) == storing(2) and heap.free_bytes() == 531
+  expect heap.get(b, 150) == 7 and heap.get(b, 149) == 0 and heap.report == report
+  heap.load(c, b, 3)
+  expect heap.is_same(a, c)
+
+  heap.assign(c, :int(0))
+  heap.collect(0)
+  expect heap.free_bytes() == 964
+  heap.set(b, 4, :int(1))
+  expect heap.shape(b) is :record(200) and heap.free_bytes() == 197
+  expect heap.report.of(:pack).undone == 1
+  heap.load(c, b, 3)
+  expect heap.is_same(a, c) and heap.get(b, 150) == 7 and heap.get(b, 4) == 1
+}
+
+test "it can grow into the last four bytes, and is then refused by four" {
+  var heap = heap_with_counters()
+  heap.new_record(c, 241)
+  expect heap.free_bytes() == 4
+  heap.set(b, 150, :int(7))
+  expect heap.shape(b) == storing(1) and heap.free_bytes() == 0 and runs(heap) == [2, 1, 1, 1]
+
+  report = heap.report
+  expect heap.set(b, 151, :int(7)) fails :out_of_memory(4)
+  expect heap.shape(b) == storing(1) and heap.free_bytes() == 0 and heap.report == report
+  expect heap.get(b, 150) == 7 and heap.get(b, 151) == 0
+
+  heap.set(b, 151, :int(0))
+  heap.set(b, 150, :int(9))
+  expect heap.get(b, 150) == 9 and heap.report == report
+}
+
+test "nothing is trimmed while compacting makes room for the one field" {
+  var heap = heap_with_counters()
+  heap.new_list(c, 230, spare: 8)
+  expect heap.free_bytes() == 13
+  heap.set(b, 150, :int(7))
+  expect heap.free_bytes() == 9 and runs(heap) == [2, 1, 1, 1]
+  expect heap.shape(c) is :list(list) and list.capacity == 238 and list.width == 4
+}
+
+test "a record that would be no smaller packed needs room only to be whole" {
+  var heap = Heap(55, registers: 2)
+  heap.new_list(a, 1)
+  heap.new_record(b, 8)
+  heap.set(a, 0, :from(b))
+  for field in 0..7 { heap.set(b, field, :int(1)) }
+  heap.assign(b, :int(0))
+  heap.collect(3)
+  heap.load(b, a, 0)
+  expect heap.shape(b) == Shape.packed(PackedShape { fields: 8, stored: 7 })
+  expect heap.free_bytes() == 3
+
+  heap.set(b, 7, :int(1))
+  expect heap.shape(b) is :record(8) and heap.free_bytes() == 0
+  expect runs(heap) == [1, 1, 1, 1] and heap.report.of(:pack).undone == 1
+}
+
+// A record of 200 fields takes 804 bytes whole. This one isn't last, so it needs them for a copy.
+test "it's unpacked whole if that just fits, and never collects to be" {
+  (free_bytes, form, left) = each((804, Shape.record(200), 0), (803, storing(1), 803 - 33))
+  var heap = heap_with_counters(free_bytes + 168)
+  heap.new_record(c, 41)
+  heap.assign(c, :int(0))
+  expect heap.free_bytes() == free_bytes
+  heap.set(b, 0, :int(7))
+  expect heap.shape(b) == form and heap.free_bytes() == left and runs(heap) == [1, 1, 1, 1]
+}
+
+test "the collection that makes room for one field may leave enough to unpack it whole" {
+  var heap = heap_with_counters()
+  heap.new_record(c, 241)
+  heap.assign(c, :int(0))
+  heap.set(b, 150, :int(7))
+  expect heap.shape(b) is :record(200) and heap.free_bytes() == 197
+  expect runs(heap) == [2, 1, 1, 1] and heap.report.of(:pack).undone == 1
+}
