@@ -9,7 +9,13 @@ const other_cursor = Register(register_count + 1)
 // The form of each object that can be reached, by its id in the model.
 type Forms = Map<Int, Shape>
 
-type Trial { heap: Heap, model: Model, forms: Forms = Map(), refusals: Int = 0 }
+type Trial {
+  heap: Heap,
+  model: Model,
+  forms: Forms = Map(),
+  refusals: Int = 0,
+  fields_added: Int = 0,  // The writes that grew a packed record and left it packed.
+}
 
 // `bytes` is how much of the heap the model's registers and the objects have between them.
 fn Trial.new(bytes: Size, unused_registers: Size = 0) -> Trial {
@@ -49,7 +55,11 @@ fn Trial.take_step(edit self, step: Step) {
   // Apart from the object that was written, none grows, and only a harsher stage shrinks one.
   for id, form in forms {
     earlier = @forms.get(id) else continue
-    if written == id { continue }
+    if written == id {
+      @fields_added += Int(form is :packed(_) and form.bytes() > earlier.bytes())
+      continue
+    }
+
     expect form.bytes() <= earlier.bytes()
     if used is none or used == Stage.compact { expect form.bytes() == earlier.bytes() }
   }
@@ -203,6 +213,6 @@ test "so does one that has kilobytes to fill" {
 test "the busy scripts do run out of room, and use and undo every stage" {
   var trial = Trial(each(300, 600))
   trial.take_random_steps(10_000, seed: each(u32(1), 2))
-  expect trial.refusals > 20
+  expect trial.refusals > 20 and trial.fields_added > 20
   expect Stage.all[1..].all(harsher => trial.heap.report.of(harsher).undone >= 10)
 }

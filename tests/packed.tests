@@ -1,5 +1,6 @@
 // Writes to a field that a packed record left out.
 import belt { Heap, PackedShape, Register, Shape, Stage }
+import random
 
 const a = Register(0)
 const b = Register(1)
@@ -115,4 +116,45 @@ test "the collection that makes room for one field may leave enough to unpack it
   heap.set(b, 150, :int(7))
   expect heap.shape(b) is :record(200) and heap.free_bytes() == 197
   expect runs(heap) == [2, 1, 1, 1] and heap.report.of(:pack).undone == 1
+}
+
+type Fields = Int where 1 <= it <= 255
+type Room = Int where 0 <= it <= 1100
+
+// This doesn't use the model. `room` is all that any stage can free, and the record starts under a
+// list that takes the rest of the heap.
+test "any record takes fields in any order, for as long as it has 4 bytes for each" (
+  fields: Fields,
+  room: Room,
+  seed: u32,
+) {
+  (empty_bytes, whole_bytes) = (4 + fields.ceil_div(8), 4 + 4 * fields)
+  var heap = Heap(12 + 11 + empty_bytes + (7 + 1100) + room, registers: 3)
+  heap.new_list(a, 1)
+  heap.new_record(b, u8(fields))
+  heap.set(a, 0, :from(b))
+  heap.assign(b, :int(0))
+  heap.collect(u32(heap.free_bytes() + 1))
+  heap.new_list(c, 1100)
+  heap.load(b, a, 0)
+
+  var order = List.filled_by(fields, field => field), values = List.filled(fields, 0)
+  var rng = random.new(seed)
+  rng.shuffle(edit order)
+  for stored, field in order {
+    missing = min(empty_bytes + 4 * (stored + 1), whole_bytes) - empty_bytes - room
+    if missing > 0 {
+      expect heap.set(b, field, :int(-1)) fails :out_of_memory(n) and n == missing and n <= 4
+      break
+    }
+
+    values[field] = -1 - field
+    heap.set(b, field, :int(-1 - field))
+    for index, value in values { expect heap.get(b, index) == value }
+  }
+
+  for index, value in values { expect heap.get(b, index) == value }
+  for index in 0..1100 { expect heap.get(c, index) == 0 }
+  heap.load(a, a, 0)
+  expect heap.is_same(a, b)
 }
