@@ -348,6 +348,8 @@ fn Heap.grow_and_write(edit self, object: Register, index: Index, value: Value) 
   }
 
   var write = @write_to(object, index, value)
+  prove object_at(@memory, write.object) == @chart.object(write.object)
+  prove not write.is_stored(@chart)
   if not growth.has_room(@memory, @objects, write, @chart) {
     spec waiting = write
     spec chart = @chart
@@ -356,6 +358,7 @@ fn Heap.grow_and_write(edit self, object: Register, index: Index, value: Value) 
     // The collection has moved the object, and the value too if that's an object.
     write = @write_to(object, index, value)
     proof write_has_room(Plan { chart, request: :write(waiting), stage }, write, @memory.size)
+    prove not write.is_stored(@chart)
   }
 
   address = growth.grow_and_write(edit @memory, edit @objects, write, edit @report, edit @chart)

@@ -7,12 +7,10 @@ import ./layout { Span }
 import ./report { Report, has_run }
 import ./reshape
 import ./shape { Index, PackedShape, Shape }
-import ./spec/bytes { fits, same_outside }
+import ./spec/bytes { bit_at, fits, same_outside }
 import ./spec/chart { Chart, object_is_moved, object_is_rewritten }
 import ./spec/graph { written }
-import ./spec/object as meaning {
-  Object, can_grow_to, count_in, has_shape, holds, is_clean_at, object_at,
-}
+import ./spec/object as meaning { can_grow_to, count_in, has_shape, is_clean_at, object_at }
 
 // An index that's just past the end of a list adds an item.
 pub data Write { object: Address, index: Index, cell: Cell }
@@ -22,6 +20,11 @@ pub spec fn Write.is_valid(self, chart: Chart) -> Bool {
   chart.is_object(@object)
     and chart.is_sound(@cell)
     and @index < was.values.size + Int(was.shape is :list(_))
+}
+
+// The object is a packed record that already has a cell for the field.
+pub spec fn Write.is_stored(self, chart: Chart) -> Bool {
+  chart.object(@object).bitmap.get(@index) else false
 }
 
 pub spec fn Write.has_room(self, chart: Chart, heap_bytes: Int) -> Bool {
@@ -50,6 +53,7 @@ pub fn grow_and_write(
   spec item = (old chart).item(write.cell)
   proved require chart.describes(memory, span),
     write.is_valid(chart),
+    not write.is_stored(chart),
     write.has_room(chart, memory.size)
   claim chart.describes(memory, span) and chart.is_object(result) and chart.id(result) == id
   claim chart.graph == (old chart).graph.with_item(id, write.index, item)
@@ -147,11 +151,10 @@ fn expand_and_write(edit memory: [u8], write: Write, before: Shape, after: Shape
     write.object + after.bytes() <= memory.size
   proved require write.index < count_in(before) + Int(before is :list(_)),
     write.suits(before, after)
-  claim holds(memory, write.object, Object {
-    shape: after,
-    values: written(was.values, write.index, write.cell),
-  })
-
+  proved require if after is :packed(_) { not bit_at(memory, write.object + 4, write.index) }
+  proved require is_clean_at(memory, write.object)
+  claim has_shape(memory, write.object, after)
+  claim object_at(memory, write.object).values == written(was.values, write.index, write.cell)
   claim is_clean_at(memory, write.object)
   claim same_outside(old memory, memory, write.object, write.object + after.bytes())
 
@@ -166,7 +169,7 @@ fn expand_and_write(edit memory: [u8], write: Write, before: Shape, after: Shape
 
 // The object can grow to this form, which has a place for the write.
 spec fn Write.suits(self, before: Shape, after: Shape) -> Bool {
-  can_grow_to(before, after)
+  (can_grow_to(before, after) or (after is :packed(_) and after == before.holding(@index, @cell)))
     and count_in(after) == max(count_in(before), @index + 1)
     and if after is :list(list) { fits(@cell, list.width) }
 }

@@ -1,9 +1,10 @@
 // Rewrites an object in another form, over its own bytes.
 import ./cell { Address, Cell, Width, full_width, width_for }
 import ./layout { bitmap_at, field_at, item_at, load_cell, packed_cells_at, store_cell }
-import ./shape { ListShape, PackedShape, Shape, bitmap_bytes }
+import ./shape { Index, ListShape, PackedShape, Shape, bitmap_bytes }
 import ./spec/bytes {
-  bit_at, bits_set, bits_set_grows, cell_at, cell_is_copied, fits, same_bits, same_outside,
+  bit_at, bits_set, bits_set_grows, one_more_bit, cell_at, cell_is_copied, fits, same_bits,
+  same_outside,
 }
 import ./spec/object as meaning {
   Object, can_grow_to, cells_before, count_in, first_cell, has_shape, has_values, holds,
@@ -81,7 +82,7 @@ pub inline fn move_down(edit memory: [u8], from: Address, to: Address, shape: Sh
 pub fn shrink(edit memory: [u8], from: Address, to: Address, before: Shape, after: Shape) {
   spec was = object_at(old memory, from)
   proved require has_shape(memory, from, before), to <= from, was.can_shrink_to(after)
-  claim holds(memory, to, Object { shape: after, values: was.values }) and is_clean_at(memory, to)
+  claim holds(memory, to, was.shrunk_to(after)) and is_clean_at(memory, to)
   claim same_outside(old memory, memory, to, from + before.bytes())
 
   if before is :list(wide) and after is :list(narrow) and narrow.width < wide.width {
@@ -119,12 +120,37 @@ pub fn expand(edit memory: [u8], object: Address, before: Shape, after: Shape) {
 
 // Gives a packed record a cell for a field that was left out, which still reads as 0. The cells of
 // the later fields move up, into the free bytes above it.
-pub fn add_cell(edit memory: [u8], record: Address, packed: PackedShape, index: Size) {
+pub fn add_cell(edit memory: [u8], record: Address, packed: PackedShape, index: Index) {
+  spec values = object_at(old memory, record).values
+  spec grown = Shape.packed(packed).holding(index, 0)
+  proved require has_shape(memory, record, :packed(packed)), index < packed.fields
+  proved require not bit_at(memory, record + 4, index),
+    grown is :packed(_),
+    record + grown.bytes() <= memory.size
+  claim has_shape(memory, record, grown) and has_values(memory, record, grown, values)
+  claim bit_at(memory, record + 4, index)
+  claim same_outside(old memory, memory, record + 4, record + grown.bytes())
+
+  proof bits_set_grows(memory, record + 4, index, packed.fields)
   earlier = layout.stored_before(memory, record, index)
   at = packed_cells_at(record, packed.fields) + earlier * full_width
   memory.copy_items(at, at + full_width, (packed.stored - earlier) * full_width)
   store_cell(edit memory, at, 0)
   memory[bitmap_at(record) + (index >> 3)] |= u8(1) << (index & 7)
+  proof {
+    one_more_bit(old memory, memory, record + 4, index, packed.fields)
+    prove every other, value in values { value_at(memory, record, grown, other) == value } by {
+      bits_set_grows(old memory, record + 4, other, packed.fields)
+      if other != index {
+        bits_set_grows(old memory, record + 4, min(index, other), max(index, other))
+      }
+
+      from = first_cell(record, grown) + 4 * bits_set(old memory, record + 4, other)
+      if bit_at(old memory, record + 4, other) {
+        cell_is_copied(old memory, from, memory, from + if other > index { 4 } else { 0 }, 4)
+      }
+    }
+  }
 }
 
 // This goes forward, since each item lands at or below where it was.
@@ -182,6 +208,7 @@ fn pack(edit memory: [u8], from: Address, to: Address, before: Shape, after: Pac
   proved require has_shape(memory, from, before), to <= from
   proved require before != :packed(after), object_at(memory, from).can_shrink_to(:packed(after))
   claim has_values(memory, to, :packed(after), values)
+  claim every index, value in values { bit_at(memory, to + 4, index) == (value != 0) }
   claim same_outside(old memory, memory, to, from + before.bytes())
 
   (bitmap, start) = squeeze(edit memory, from, before, after.fields)

@@ -94,6 +94,21 @@ pub proof fn same_bits(before: [u8], from: Int, after: [u8], to: Int, count: Int
   if count > 0 { same_bits(before, from, after, to, count - 1) }
 }
 
+// Setting a bit adds one to each count that includes it.
+pub proof fn one_more_bit(before: [u8], after: [u8], start: Int, added: Int, count: Int) {
+  require 0 <= added, not bit_at(before, start, added)
+  require every index in 0..count {
+    bit_at(after, start, index) == (index == added or bit_at(before, start, index))
+  }
+
+  decreases max(count, 0)
+  claim every index in 0..=count {
+    bits_set(after, start, index) == bits_set(before, start, index) + Int(added < index)
+  }
+
+  if count > 0 { one_more_bit(before, after, start, added, count - 1) }
+}
+
 // Counts the bits of one byte at once.
 pub proof fn bits_in_byte(memory: [u8], start: Int, byte: Int, count: Int) {
   require 0 <= byte, 0 <= count <= 8

@@ -44,7 +44,11 @@ pub spec fn Chart.is_object(self, at: Int) -> Bool { @block(at) is :object(_, _)
 pub spec fn Chart.is_boundary(self, at: Int) -> Bool { at == @top or @is_block(at) }
 
 pub spec fn Chart.object(self, at: Int) -> Object {
-  if @block(at) is :object(_, found) { found } else { Object { shape: :record(0), values: [] } }
+  if @block(at) is :object(_, found) {
+    found
+  } else {
+    Object { shape: :record(0), values: [], bitmap: [] }
+  }
 }
 
 pub spec fn Chart.id(self, at: Int) -> Int {

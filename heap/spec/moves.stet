@@ -53,7 +53,7 @@ pub spec fn Plan.all_forwarded(self, cells: [Cell]) -> [Cell] {
 
 // A survivor whose references have been updated, and which has yet to move.
 pub spec fn Plan.updated(self, at: Int) -> Object {
-  Object { shape: @chart.object(at).shape, values: @all_forwarded(@chart.object(at).values) }
+  Object { ..@chart.object(at), values: @all_forwarded(@chart.object(at).values) }
 }
 
 // The survivor's link has its new address, and its flag is right if the stage needs that.
@@ -84,7 +84,7 @@ pub proof fn object_is_updated(plan: Plan, before: [u8], after: [u8], at: Int) {
 }
 
 // A survivor as the collection leaves it.
-pub spec fn Plan.outcome(self, at: Int) -> Object { Object { ..@updated(at), shape: @form(at) } }
+pub spec fn Plan.outcome(self, at: Int) -> Object { @updated(at).shrunk_to(@form(at)) }
 
 pub spec fn Plan.has_landed(self, memory: [u8], at: Int, to: Int) -> Bool {
   holds(memory, to, @outcome(at)) and is_clean_at(memory, to)

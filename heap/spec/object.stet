@@ -62,8 +62,13 @@ pub spec fn count_in(shape: Shape) -> Int {
   }
 }
 
-// An object's form, and what it reads as.
-pub spec data Object { shape: Shape, values: List<Cell> }
+// An object's form, and what it reads as. Only a packed record has a bitmap. Its values don't say
+// which fields it stores, since a stored one may have been set to 0.
+pub spec data Object { shape: Shape, values: List<Cell>, bitmap: List<Bool> }
+
+pub spec fn bits_in(shape: Shape) -> Int {
+  if shape is :packed(packed) { packed.fields } else { 0 }
+}
 
 pub spec fn holds(memory: [u8], at: Int, object: Object) -> Bool {
   opaque
@@ -74,6 +79,8 @@ pub spec fn holds(memory: [u8], at: Int, object: Object) -> Bool {
 
   has_shape(memory, at, object.shape)
     and object.values.size == count_in(object.shape)
+    and object.bitmap.size == bits_in(object.shape)
+    and (every index, bit in object.bitmap { bit == bit_at(memory, at + 4, index) })
     and every index, value in object.values { value == value_at(memory, at, object.shape, index) }
 }
 
@@ -132,7 +139,11 @@ pub spec fn object_at(memory: [u8], at: Int) -> Object {
   claim if is_object(memory, at) { holds(memory, at, result) }
 
   shape = shape_at(memory, at)
-  Object { shape, values: range_list(0, count_in(shape)).map(i => value_at(memory, at, shape, i)) }
+  Object {
+    shape,
+    values: range_list(0, count_in(shape)).map(i => value_at(memory, at, shape, i)),
+    bitmap: range_list(0, bits_in(shape)).map(i => bit_at(memory, at + 4, i)),
+  }
 }
 
 pub proof fn shape_is_unique(memory: [u8], at: Int, shape: Shape) {
@@ -175,7 +186,21 @@ pub spec fn Object.with_value(self, index: Int, cell: Cell) -> Object {
 // A list with more or fewer items, in the capacity that it has.
 pub spec fn Object.with_items(self, values: [Cell]) -> Object {
   :list(list) = @shape else return self
-  Object { shape: :list(ListShape { ..list, size: min(values.size, list.capacity) }), values }
+  Object {
+    ..self,
+    shape: :list(ListShape { ..list, size: min(values.size, list.capacity) }),
+    values,
+  }
+}
+
+// Packing a record stores just the fields that aren't 0.
+pub spec fn Object.shrunk_to(self, form: Shape) -> Object {
+  is_packed_anew = form is :packed(_) and form != @shape
+  Object {
+    ..self,
+    shape: form,
+    bitmap: if is_packed_anew { @values.map(value => value != 0) } else { @bitmap },
+  }
 }
 
 // It's unmarked, and has no flag.
@@ -260,6 +285,10 @@ pub proof fn values_are_copied(
   require if was is :packed(packed) { bits_set(before, from + 4, packed.fields) == packed.stored }
 
   claim has_values(after, to, now, [])
+  claim every index in 0..bits_in(was) {
+    bit_at(after, to + 4, index) == bit_at(before, from + 4, index)
+  }
+
   claim every index in 0..count_in(was) {
     value_at(after, to, now, index) == value_at(before, from, was, index)
   }

@@ -180,6 +180,7 @@ pub proof fn outcome_matches(plan: Plan, memory: [u8]) {
 }
 
 // The object that a write was waiting for is last, so it can grow into the room that was made.
+// A register holds it, so it hasn't been packed again.
 pub proof fn write_has_room(plan: Plan, write: Write, heap_bytes: Int) {
   spec after = plan.chart_after()
 
@@ -190,6 +191,14 @@ pub proof fn write_has_room(plan: Plan, write: Write, heap_bytes: Int) {
     and width_for(write.cell) == width_for(waiting.cell)
 
   claim write.has_room(after, heap_bytes)
+  claim if plan.request is :write(waiting)
+      and plan.chart.object(waiting.object).shape is :packed(_) {
+    after.object(write.object).shape == plan.chart.object(waiting.object).shape
+  }
+
+  claim if plan.request is :write(waiting) {
+    after.object(write.object).bitmap == plan.chart.object(waiting.object).bitmap
+  }
 
   if plan.request is :write(waiting) {
     outcome_is_valid(plan)
