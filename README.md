@@ -85,6 +85,7 @@ These hold for every heap and every sequence of calls. The claims are in belt.st
 - **A call that fails changes nothing:** not a byte, and not the report.
 - **Nothing is refused while some stage could make room.** A valid call fails only with `:out_of_memory(n)`, only if no stage leaves enough, and `n` is exactly what the harshest stage lacks.
 - **A harsher stage runs only when the gentler ones would leave too little room for the call.** An allocation or a write collects only if the free bytes aren't enough, and then just once. An object that grows needs free bytes for a whole copy, unless it's the last in the heap, which a collection makes it. A write that the object's form can hold never collects and is never refused. A collection keeps just the objects that a register can reach, with no gaps between them.
+- **A write to a packed record needs room for just one more field,** or for the whole record if that's no larger. It's never refused while 4 bytes are free, and never by more than 4. A record that had to grow ends up whole, unless the bytes that are left free are too few for that, and then it stores just one more field.
 - **No reshaping makes an object larger, and each stage takes all that it can.** Trimming leaves no spare capacity. Narrowing gives a list that has items the narrowest cells that hold them, and any write that's waiting on it. Packing leaves out every zero of a record that no register holds, if that saves a byte.
 - **A collection adds the right runs and savings to the report.** Each stage is credited with just the bytes that it frees, and narrowing also with what it saves on a new list's items.
 - **Each mistake of a script's fails with the `Problem` for it.** A call that names a register which the heap doesn't have always panics instead.
@@ -96,6 +97,6 @@ A project that adds the package proves these again, because the last one rests o
 ## What's only tested
 - The report's `reshaped` and `undone` counts, and that nothing but a collection changes its other numbers.
 - The report's text, and the problems' messages.
-- The form that a new or grown object has, how much spare capacity a full list gets, and so the exact `free_bytes()`.
+- The form that a new object or a grown list has, how much spare capacity a full list gets, and so the exact `free_bytes()`.
 
 Random scripts run on both the heap and a plain model (tests/model.tests), which works out every form, the free bytes and the report by itself. After each step, the test reads all that can be reached through the public calls, and compares it, every tally of the report, and the exact problem of a call that fails. test/import.sh adds the package to a new project, runs the example above there, and proves it.

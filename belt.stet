@@ -18,7 +18,7 @@ import ./heap/spec/bytes { same_cell_same_bytes, same_outside }
 import ./heap/spec/chart { Chart, object_is_added, object_is_rewritten, register_is_set }
 import ./heap/spec/graph
 import ./heap/spec/object as meaning { count_in, has_place, object_at }
-import ./heap/spec/plan { Plan, is_gentlest, is_shortfall, write_has_room }
+import ./heap/spec/plan { Plan, is_gentlest, is_shortfall, one_field_is_enough, write_has_room }
 import ./heap/stage { reshaped_new }
 
 // An integer from -2,147,418,112 to 2,147,483,647. `Number.of(n)` is none for any other.
@@ -191,9 +191,7 @@ pub fn Heap.shape(self, register: Register) -> Shape? {
   claim never allocates
   claim @has(register)
   claim (result is none) == (@graph().node(Int(register)) is none)
-  claim if result is some(form) {
-    form == @chart.object(@chart.target(@cell_of(:from(register)))).shape
-  }
+  claim if result is some(form) { form == @form_in(register) }
 
   layout.shape_of(@memory, try @object_in(register))
 }
@@ -265,6 +263,13 @@ pub fn Heap.set(edit self, object: Register, index: Int, value: Value) fails Pro
   } else {
     fails problem and is_bad_index(problem, was, object, index)
   }
+
+  // A packed record is never refused for want of more than one field's bytes, however large it is.
+  claim if (old self).form_in(object) is :packed(_) and fails :out_of_memory(missing) {
+    @free_bytes() + missing <= 4
+  }
+
+  claim if succeeds { @has_unpacked_if_it_could(old self, object, index, value) }
 
   cell = @cell_for(value)
   address = @object_with(object, index)
@@ -347,12 +352,19 @@ fn Heap.grow_and_write(edit self, object: Register, index: Index, value: Value) 
     identical(self, old self) and (old self).cannot_write(object, index, value, problem)
   }
 
+  claim if (old self).form_in(object) is :packed(_) and fails :out_of_memory(missing) {
+    @free_bytes() + missing <= 4
+  }
+
+  claim if succeeds { @has_unpacked_if_it_could(old self, object, index, value) }
+
   var write = @write_to(object, index, value)
   prove object_at(@memory, write.object) == @chart.object(write.object)
   prove not write.is_stored(@chart)
   if not growth.has_room(@memory, @objects, write, @chart) {
     spec waiting = write
     spec chart = @chart
+    proof one_field_is_enough(Plan { chart, request: :write(write), stage: :pack }, write)
     stage = @make_room(:write(write))
 
     // The collection has moved the object, and the value too if that's an object.
@@ -361,8 +373,16 @@ fn Heap.grow_and_write(edit self, object: Register, index: Index, value: Value) 
     prove not write.is_stored(@chart)
   }
 
+  prove if (old self).form_in(object) is :packed(_) {
+    @chart.object(write.object).shape == (old self).form_in(object)
+  }
+
   address = growth.grow_and_write(edit @memory, edit @objects, write, edit @report, edit @chart)
+  spec grown = @chart.object(address).shape
+  prove @chart.leads_home(address)
   @set_register(object, reference_to(address))
+  prove @cell_of(:from(object)) == reference_to(address)
+  prove @form_in(object) == grown
 }
 
 fn Heap.write_to(self, object: Register, index: Index, value: Value) -> Write {
@@ -560,6 +580,10 @@ spec fn Heap.cell_of(self, value: Value) -> Cell {
   }
 }
 
+spec fn Heap.form_in(self, register: Register) -> Shape {
+  @chart.object(@chart.target(@cell_of(:from(register)))).shape
+}
+
 spec fn Heap.fits_in_place(self, write: Write) -> Bool {
   has_place(@memory, write.object, write.index, write.cell)
 }
@@ -596,6 +620,25 @@ spec fn Heap.has_written_gently(
   }
 
   @has_collected_for(:write(write), before.chart, before.report)
+}
+
+// A packed record that had to grow is now whole, or else stores one more field and lacks the free
+// bytes to be whole.
+spec fn Heap.has_unpacked_if_it_could(
+  self,
+  before: Heap,
+  object: Register,
+  index: Int,
+  value: Value,
+) -> Bool {
+  :packed(was) = before.form_in(object) else return true
+  at = Index.of(index) else return false
+  now = @form_in(object)
+  before.fits_in_place(before.write_for(object, at, value))
+    or now == :record(was.fields)
+    or (now is :packed(packed)
+      and packed.stored == was.stored + 1
+      and now.bytes() + @free_bytes() < 4 + 4 * was.fields)
 }
 
 // The problem says why a register has nothing at this index.

@@ -58,6 +58,13 @@ pub fn grow_and_write(
   claim chart.describes(memory, span) and chart.is_object(result) and chart.id(result) == id
   claim chart.graph == (old chart).graph.with_item(id, write.index, item)
   claim has_run(report, old report, none)
+  claim if (old chart).object(write.object).shape is :packed(was) {
+    chart.object(result).shape == :record(was.fields)
+      or (chart.object(result).shape is :packed(now)
+        and now.stored == was.stored + 1
+        and chart.end(result) == span.top
+        and result + 4 + 4 * was.fields > memory.size)
+  }
 
   before = layout.shape_of(memory, write.object)
   needed = before.holding(write.index, write.cell)

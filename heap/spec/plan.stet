@@ -191,3 +191,13 @@ pub proof fn slides_down(plan: Plan, at: Int) {
 
   nothing_rises(plan, plan.chart.bottom(), at)
 }
+
+// A write to a packed record asks for at most 4 bytes more than the heap is using now.
+pub proof fn one_field_is_enough(plan: Plan, write: Write) {
+  require plan.is_valid(), plan.request == :write(write)
+  claim if plan.chart.object(write.object).shape is :packed(_) {
+    plan.bytes_needed() <= plan.chart.top + 4
+  }
+
+  slides_down(plan, plan.chart.top)
+}
