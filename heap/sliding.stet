@@ -241,8 +241,13 @@ pub fn slide(
   var object = next_survivor(memory, span, span.bottom, chart)
   var top: Int = span.bottom
   var growing_at = span.bottom
-  proof walk_starts(plan, object)
-  proof nothing_is_taken_yet(plan, object)
+
+  // Before the first survivor, nothing has slid and no stage has saved anything.
+  proof {
+    walk_starts(plan, object)
+    nothing_is_taken_yet(plan, object)
+  }
+
   while object < span.top {
     invariant (object == span.top or chart.is_live(object)) and top == plan.slid(object)
 
@@ -253,7 +258,6 @@ pub fn slide(
     }
 
     invariant have_slid(memory, plan, object)
-    invariant has_run(report, old report, none)
     invariant every step: Stage {
       report.of(step).bytes_saved == (old report).of(step).bytes_saved + plan.taken_by(step, object)
     }
@@ -284,7 +288,6 @@ pub fn slide(
     proof more_is_taken(plan, done, object)
   }
 
-  proof slides_down(plan, span.top)
   if request is :write(write) {
     put_last(edit memory, growing_at, top, proof_only(write.object), proof_only(plan))
   }
