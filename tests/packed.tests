@@ -158,3 +158,26 @@ test "any record takes fields in any order, for as long as it has 4 bytes for ea
   heap.load(a, a, 0)
   expect heap.is_same(a, b)
 }
+
+test "the largest heap of the largest records takes counters until its last bytes are gone" {
+  count = 1000
+  var heap = Heap(65_536, registers: 2)
+  heap.new_list(a, u32(count))
+  for n in 0..count {
+    heap.new_record(b, 255)
+    heap.set(a, n, :from(b))
+  }
+
+  // Each record takes 36 bytes with no field stored. Counters are set from the last field down.
+  most = (65_536 - 8 - (7 + 4 * count) - 36 * count) / 4
+  for n in 0..most {
+    heap.load(b, a, n % count)
+    heap.set(b, 254 - n / count, :int(n + 1))
+  }
+
+  expect heap.set(b, 0, :int(1)) fails :out_of_memory(3)
+  for n in 0..255 * count {
+    heap.load(b, a, n % count)
+    expect heap.get(b, 254 - n / count) == if n < most { n + 1 } else { 0 }
+  }
+}
