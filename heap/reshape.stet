@@ -3,7 +3,7 @@ import ./cell { Address, Cell, Width, full_width, width_for }
 import ./layout { bitmap_at, field_at, item_at, load_cell, packed_cells_at, store_cell }
 import ./shape { Index, ListShape, PackedShape, Shape, bitmap_bytes }
 import ./spec/bytes {
-  bit_at, bits_set, bits_set_grows, one_more_bit, cell_at, cell_is_copied, fits, same_bits,
+  bit_at, bits_set, bits_set_grows, cell_at, cell_is_copied, fits, one_more_bit, same_bits,
   same_outside,
 }
 import ./spec/object as meaning {
