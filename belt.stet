@@ -11,6 +11,7 @@ must terminate
 import ./heap/cell { Address, Cell, address_space, full_width, reference_to }
 import ./heap/collector { Request }
 import ./heap/growth { Write }
+import ./heap/kind as kinds
 import ./heap/layout { Span }
 import ./heap/report { has_run }
 import ./heap/shape { Index }
@@ -23,6 +24,10 @@ import ./heap/stage { reshaped_new }
 
 // An integer from -2,147,418,112 to 2,147,483,647. `Number.of(n)` is none for any other.
 pub type Number = cell.Number
+
+// What a value is, and what a call wanted it to be.
+pub type Kind = kinds.Kind
+pub type Expected = kinds.Expected
 
 // The forms that an object can take.
 pub type Shape = shape.Shape
@@ -50,22 +55,16 @@ pub type Value = int(Number) | from(Register)
 pub type Problem =
   | out_of_memory(Int)  // This many more bytes would have been enough.
   | out_of_range(Int)
-  | not_an_object
-  | not_a_list  // A call that takes only a list was given a record.
-  | not_an_integer
+  | wrong_kind(Expected, Kind)
   | empty
-  | integer_for_list  // A call that takes only a list was given an integer.
 
 Problem is Shown {
   fn text(self) -> Text {
     match self {
       :out_of_memory(missing) => "out of memory by {missing.with_noun("byte", "bytes")}"
       :out_of_range(index) => "index {index} is out of range"
-      :not_an_object => "expected a list or a record, but found an integer"
-      :not_a_list => "expected a list, but found a record"
-      :not_an_integer => "expected an integer, but found a list or a record"
+      :wrong_kind(expected, found) => "expected {expected.phrase}, but found {found.phrase}"
       :empty => "the list is empty"
-      :integer_for_list => "expected a list, but found an integer"
     }
   }
 }
@@ -94,6 +93,10 @@ pub spec fn Heap.item_for(self, value: Value) -> Item {
     :int(number) => :int(number)
     :from(register) => @graph().register(Int(register))
   }
+}
+
+pub spec fn Heap.kind_in(self, register: Register) -> Kind {
+  @graph().kind_of(@graph().register(Int(register)))
 }
 
 // A call that claims this of a register neither returns nor fails unless it's so.
@@ -144,7 +147,7 @@ pub fn Heap.new_record(edit self, into: Register, fields: u8) fails Problem {
   claim never allocates
   claim @has(into)
   claim if succeeds {
-    @graph() == (old self).graph().with_new_in(Int(into), is_list: false, size: fields)
+    @graph() == (old self).graph().with_new_in(Int(into), :record, fields)
       and @has_made_gently(old self, into, :record(fields))
   }
 
@@ -159,7 +162,7 @@ pub fn Heap.new_list(edit self, into: Register, size: u32 = 0, spare: u32 = 0) f
   claim never allocates
   claim @has(into)
   claim if succeeds {
-    @graph() == (old self).graph().with_new_in(Int(into), is_list: true, size: size)
+    @graph() == (old self).graph().with_new_in(Int(into), :list, size)
       and @has_made_gently(old self, into, wanted)
   }
 
@@ -212,10 +215,10 @@ pub fn Heap.size(self, object: Register) -> Size fails Problem {
   claim if @graph().node(Int(object)) is some(node) {
     succeeds and result == node.items.size
   } else {
-    fails :not_an_object
+    fails :wrong_kind(:object, :integer)
   }
 
-  layout.size_of(@memory, @object_in(object) else fail :not_an_object)
+  layout.size_of(@memory, @object_in(object) else fail :wrong_kind(:object, :integer))
 }
 
 // Reads an item or a field that holds an integer.
@@ -224,13 +227,14 @@ pub fn Heap.get(self, object: Register, index: Int) -> Number fails Problem {
   claim @has(object)
   claim if @graph().item(Int(object), index) is some(:int(n)) {
     succeeds and result == n
-  } else if @graph().item(Int(object), index) is not none {
-    fails :not_an_integer
+  } else if @graph().item(Int(object), index) is some(item) {
+    fails problem and problem == :wrong_kind(:integer, @graph().kind_of(item))
   } else {
     fails problem and is_bad_index(problem, @graph(), object, index)
   }
 
-  Number.of(@read(object, index)) else fail :not_an_integer
+  cell = @read(object, index)
+  Number.of(cell) else fail :wrong_kind(:integer, @kind_of(cell))
 }
 
 // Reads an item or a field into a register, whatever it holds.
@@ -289,7 +293,7 @@ pub fn Heap.push(edit self, list: Register, value: Value) fails Problem {
   claim @has(list) and @has_source(value)
   claim if was.register(Int(list)) is :object(id)
       and was.node(Int(list)) is some(node)
-      and node.is_list {
+      and node.kind == :list {
     if succeeds {
       @graph() == was.with_items(id, node.items + [(old self).item_for(value)])
         and @has_written_gently(old self, list, node.items.size, value)
@@ -318,7 +322,7 @@ pub fn Heap.pop(edit self, into: Register, list: Register) fails Problem {
   claim @has(into) and @has(list)
   claim if was.register(Int(list)) is :object(id)
       and was.node(Int(list)) is some(node)
-      and node.is_list
+      and node.kind == :list
       and node.items.last() is some(item) {
     succeeds
       and @graph()
@@ -416,7 +420,7 @@ fn Heap.make_room(edit self, request: Request) -> Stage fails Problem {
 fn Heap.allocate(edit self, into: Register, wanted: Shape) fails Problem {
   proved require wanted is not :packed(_)
   claim if succeeds {
-    @graph() == (old self).graph().with_new_in(Int(into), wanted is :list(_), count_in(wanted))
+    @graph() == (old self).graph().with_new_in(Int(into), wanted.kind(), count_in(wanted))
       and @has_made_gently(old self, into, wanted)
   }
 
@@ -431,7 +435,7 @@ fn Heap.allocate(edit self, into: Register, wanted: Shape) fails Problem {
 
 fn Heap.create(edit self, form: Shape) -> Cell {
   proved require form is not :packed(_), form.bytes() <= @free_bytes()
-  claim @graph() == (old self).graph().with_new(form is :list(_), count_in(form))
+  claim @graph() == (old self).graph().with_new(form.kind(), count_in(form))
   claim @chart.means(result, :object((old self).graph().objects.size))
 
   address = @objects.top
@@ -449,7 +453,7 @@ fn Heap.make_room_for(edit self, into: Register, wanted: Shape) -> Shape fails P
     @graph() == (old self).graph().with_register(Int(into), :int(0))
       and result.bytes() <= @free_bytes()
       and result is not :packed(_)
-      and (result is :list(_)) == (wanted is :list(_))
+      and result.kind() == wanted.kind()
       and count_in(result) == count_in(wanted)
       and @has_collected_for(:object(wanted), (old @chart).with_register(Int(into), 0), old @report)
   }
@@ -487,18 +491,18 @@ fn Heap.object_with(self, register: Register, index: Int) -> Address fails Probl
   claim if succeeds { @is_in(result, register) }
   claim if fails problem { is_bad_index(problem, @graph(), register, index) }
 
-  address = @object_in(register) else fail :not_an_object
+  address = @object_in(register) else fail :wrong_kind(:object, :integer)
   if not 0 <= index < layout.size_of(@memory, address) { fail :out_of_range(index) }
   address
 }
 
 fn Heap.list_in(self, register: Register) -> Address fails Problem {
-  claim succeeds == (@graph().node(Int(register)) is some(node) and node.is_list)
+  claim succeeds == (@graph().node(Int(register)) is some(node) and node.kind == :list)
   claim if succeeds { @is_in(result, register) }
   claim if fails problem { problem == list_problem(@graph(), register) }
 
-  address = @object_in(register) else fail :integer_for_list
-  if not layout.is_list(@memory, address) { fail :not_a_list }
+  address = @object_in(register) else fail :wrong_kind(:list, :integer)
+  if not layout.is_list(@memory, address) { fail :wrong_kind(:list, :record) }
   address
 }
 
@@ -510,6 +514,14 @@ fn Heap.object_in(self, register: Register) -> Address? {
   }
 
   layout.object_in(@memory, @register(register), @chart)
+}
+
+fn Heap.kind_of(self, cell: Cell) -> Kind {
+  proved require @chart.is_sound(cell)
+  claim result == @graph().kind_of(@chart.item(cell))
+
+  address = layout.object_in(@memory, cell, @chart) else return :integer
+  layout.kind_of(@memory, address)
 }
 
 fn Heap.cell_for(self, value: Value) -> Cell {
@@ -562,7 +574,8 @@ spec fn Heap.is_in(self, address: Int, register: Register) -> Bool {
 
 // The register holds an object that has this index, or a list that ends just before it.
 spec fn Heap.can_write(self, object: Register, index: Int) -> Bool {
-  @graph().node(Int(object)) is some(node) and 0 <= index < node.items.size + Int(node.is_list)
+  @graph().node(Int(object)) is some(node)
+    and 0 <= index < node.items.size + Int(node.kind == :list)
 }
 
 spec fn Heap.write_for(self, object: Register, index: Index, value: Value) -> Write {
@@ -643,14 +656,14 @@ spec fn Heap.has_unpacked_if_it_could(
 
 // The problem says why a register has nothing at this index.
 spec fn is_bad_index(problem: Problem, seen: Graph, object: Register, index: Int) -> Bool {
-  if seen.node(Int(object)) is none { return problem == :not_an_object }
+  if seen.node(Int(object)) is none { return problem == :wrong_kind(:object, :integer) }
   problem is :out_of_range(named) and named == index
 }
 
 // Why a register can't be pushed to or popped from.
 spec fn list_problem(seen: Graph, list: Register) -> Problem {
-  node = seen.node(Int(list)) else return :integer_for_list
-  if node.is_list { :empty } else { :not_a_list }
+  node = seen.node(Int(list)) else return :wrong_kind(:list, :integer)
+  if node.kind == :list { :empty } else { :wrong_kind(:list, :record) }
 }
 
 // No stage would make room for the request, and the problem says by how much.

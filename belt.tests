@@ -111,7 +111,7 @@ fn compare(take heap: Heap, model: Model) -> Forms {
     :object(id) = item else {
       expect heap.integer(cursor) is some(number) and item == Item.int(number)
       expect heap.shape(cursor) is none
-      expect heap.size(cursor) fails :not_an_object
+      expect heap.size(cursor) fails :wrong_kind(:object, :integer)
       continue
     }
 
@@ -128,7 +128,8 @@ fn compare(take heap: Heap, model: Model) -> Forms {
       if inner is :int(number) {
         expect heap.get(cursor, index) == number
       } else {
-        expect heap.get(cursor, index) fails :not_an_integer
+        expect problem_of(() => { _ = heap.get(cursor, index) })
+          == Problem.wrong_kind(:integer, model.kind_of(inner))
         waiting.push((Route { ..route, indexes: route.indexes + [index] }, inner))
       }
     }

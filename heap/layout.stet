@@ -8,6 +8,7 @@
 // An object's link is the collector's, and is 0 between collections. A stub is what an object
 // leaves when it moves to grow. Its link leads to the object, perhaps through later stubs.
 import ./cell { Address, Cell, Width, address_in, address_space, full_width, width_for }
+import ./kind { Kind }
 import ./shape {
   ListShape, PackedShape, Shape, bitmap_bytes, list_header_bytes, record_header_bytes,
 }
@@ -131,6 +132,13 @@ pub inline fn bytes_of(memory: [u8], at: Size) -> Stride {
   } else {
     shape_of(memory, at).bytes()
   }
+}
+
+pub fn kind_of(memory: [u8], object: Address) -> Kind {
+  proved require is_object(memory, object)
+  claim result == shape_at(memory, object).kind()
+
+  if is_list(memory, object) { :list } else { :record }
 }
 
 pub fn is_list(memory: [u8], object: Address) -> Bool {

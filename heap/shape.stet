@@ -1,5 +1,6 @@
 // The forms that an object can take, and the bytes that each one needs.
 import ./cell { Cell, Width, address_space, full_width, width_for }
+import ./kind { Kind }
 import ./spec/bytes { fits }
 
 pub const record_header_bytes = 4
@@ -24,6 +25,13 @@ pub type Shape = list(ListShape) | record(u8) | packed(PackedShape)
 
 // A packed record has a bit for each field, which says whether it's stored.
 pub fn bitmap_bytes(fields: u8) -> Int { (Int(fields) + 7) >> 3 }
+
+pub fn Shape.kind(self) -> Kind {
+  match self {
+    :list(_) => :list
+    :record(_) | :packed(_) => :record
+  }
+}
 
 pub fn Shape.bytes(self) -> Int {
   // These are the sizes in README.md, which the claims about room are measured in.

@@ -1,7 +1,7 @@
 // A plain version of the heap, which follows the rules in README.md and NOTES.md. It works out
 // every object's form, the free bytes and the report by itself, and calls none of the package's
 // code.
-import belt { ListShape, Number, PackedShape, Problem, Shape, Stage, Tally }
+import belt { Kind, ListShape, Number, PackedShape, Problem, Shape, Stage, Tally }
 
 pub const register_count = 4
 
@@ -26,7 +26,7 @@ pub type Item = int(Int) | object(Int)
 
 // A record is packed while some of its fields are left out.
 pub data Object {
-  is_list: Bool,
+  kind: Kind,
   items: List<Item>,
   capacity: Size = 0,
   width: Int = 4,
@@ -57,9 +57,9 @@ pub fn Model.new(bytes: Size) -> Model {
 // A step that fails may be half done, so take it on a copy.
 pub fn Model.apply(edit self, step: Step) fails Problem {
   match step {
-    :new_record(into, fields) => @create(into, Object { is_list: false, items: zeros(fields) })
+    :new_record(into, fields) => @create(into, Object { kind: :record, items: zeros(fields) })
     :new_list(into, size, spare) =>
-      @create(into, Object { is_list: true, items: zeros(size), capacity: size + spare })
+      @create(into, Object { kind: :list, items: zeros(size), capacity: size + spare })
     :assign(into, operand) => @registers[into] = @item(operand)
     :load(into, object, index) => @registers[into] = @objects[@id_with(object, index)].items[index]
     :set(object, index, operand) =>
@@ -180,11 +180,11 @@ fn Model.run(edit self, stage: Stage, waiting: Write?) {
 fn Object.reshaped(self, stage: Stage, incoming: [Item], is_idle: Bool) -> Object {
   match stage {
     :trim if @capacity > @items.size => Object { ..self, capacity: @items.size, is_trimmed: true }
-    :narrow if @is_list => {
+    :narrow if @kind == :list => {
       needed = (@items + incoming).map(item => width_of(item)).max() else @width
       Object { ..self, width: min(@width, needed) }
     }
-    :pack if not @is_list and is_idle => {
+    :pack if @kind == :record and is_idle => {
       var packed = Object { ..self, left_out: [] }
       for index, item in @items {
         if item == Item.int(0) { packed.left_out.push(index) }
@@ -201,7 +201,7 @@ fn Object.written(self, write: Write) -> Object {
   var after = copy self
   after.items.grow_to(write.index + 1, write.item)
   after.items[write.index] = write.item
-  if @is_list {
+  if @kind == :list {
     after.width = max(@width, width_of(write.item))
     after.capacity = max(@capacity, after.items.size)
     if after.capacity > @capacity { after.is_trimmed = false }
@@ -216,14 +216,14 @@ fn Object.written(self, write: Write) -> Object {
 fn Object.outline(self) -> (Int, Int, Int) { (@capacity, @width, @left_out.size) }
 
 fn Object.bytes(self) -> Int {
-  if @is_list { return 7 + @capacity * @width }
+  if @kind == :list { return 7 + @capacity * @width }
   bitmap = if @left_out.is_empty() { 0 } else { @items.size.ceil_div(8) }
   4 + bitmap + 4 * (@items.size - @left_out.size)
 }
 
 pub fn Object.shape(self) -> Shape {
   size = @items.size
-  if @is_list {
+  if @kind == :list {
     :list(ListShape { size, capacity: @capacity, width: @width, is_trimmed: @is_trimmed })
   } else if @left_out.is_empty() {
     :record(u8(size))
@@ -239,19 +239,23 @@ fn Model.item(self, operand: Operand) -> Item {
   }
 }
 
+pub fn Model.kind_of(self, item: Item) -> Kind {
+  if item is :object(id) { @objects[id].kind } else { :integer }
+}
+
 pub fn Model.id_in(self, slot: Slot) -> Int? {
   if @registers[slot] is :object(id) { id } else { none }
 }
 
 fn Model.id_with(self, slot: Slot, index: Int) -> Int fails Problem {
-  id = @id_in(slot) else fail :not_an_object
+  id = @id_in(slot) else fail :wrong_kind(:object, :integer)
   if not 0 <= index < @objects[id].items.size { fail :out_of_range(index) }
   id
 }
 
 fn Model.list_id(self, slot: Slot) -> Int fails Problem {
-  id = @id_in(slot) else fail :integer_for_list
-  if not @objects[id].is_list { fail :not_a_list }
+  id = @id_in(slot) else fail :wrong_kind(:list, :integer)
+  if @objects[id].kind == :record { fail :wrong_kind(:list, :record) }
   id
 }
 

@@ -40,9 +40,9 @@ test "a script's mistakes are failures" {
   expect heap.get(a, index) fails :out_of_range(_)
   expect heap.load(b, a, index) fails :out_of_range(_)
   expect heap.set(a, index, :int(1)) fails :out_of_range(_)
-  expect heap.get(a, 0) fails :not_an_integer
-  expect heap.size(b) fails :not_an_object
-  expect heap.set(b, 0, :int(1)) fails :not_an_object
+  expect heap.get(a, 0) fails :wrong_kind(:integer, :list)
+  expect heap.size(b) fails :wrong_kind(:object, :integer)
+  expect heap.set(b, 0, :int(1)) fails :wrong_kind(:object, :integer)
 }
 
 test "the last byte can be used, and a refusal says how many were missing" {
@@ -66,13 +66,14 @@ test "registers that hold integers are the same if those are equal" {
 fn message(problem: belt.Problem) -> Text { "{problem}" }
 
 test message {
-  :out_of_memory(20) => "out of memory by 20 bytes"
-  :out_of_range(-1)  => "index -1 is out of range"
-  :not_an_object     => "expected a list or a record, but found an integer"
-  :not_a_list        => "expected a list, but found a record"
-  :not_an_integer    => "expected an integer, but found a list or a record"
-  :empty             => "the list is empty"
-  :integer_for_list  => "expected a list, but found an integer"
+  :out_of_memory(20)             => "out of memory by 20 bytes"
+  :out_of_range(-1)              => "index -1 is out of range"
+  :wrong_kind(:object, :integer) => "expected a list or a record, but found an integer"
+  :wrong_kind(:list, :record)    => "expected a list, but found a record"
+  :wrong_kind(:list, :integer)   => "expected a list, but found an integer"
+  :wrong_kind(:integer, :list)   => "expected an integer, but found a list"
+  :wrong_kind(:integer, :record) => "expected an integer, but found a record"
+  :empty                         => "the list is empty"
 }
 
 test "push and pop ask for a list, and only a call that takes a record offers one" {

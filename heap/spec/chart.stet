@@ -119,7 +119,7 @@ pub spec fn Chart.leads_home(self, at: Int) -> Bool {
 
 pub spec fn Chart.agrees_with_graph(self, at: Int) -> Bool {
   @graph.objects.get(@id(at)) is some(node)
-    and node.is_list == (@object(at).shape is :list(_))
+    and node.kind == @object(at).shape.kind()
     and @all_mean(@object(at).values, node.items)
 }
 
@@ -205,7 +205,7 @@ pub proof fn object_is_rewritten(chart: Chart, before: [u8], after: [u8], at: In
 
   require chart.is_valid(), chart.matches(before), chart.is_clean(before), chart.is_object(at)
   require end == chart.end(at) or chart.end(at) == chart.top
-  require (now.shape is :list(_)) == (chart.object(at).shape is :list(_))
+  require now.shape.kind() == chart.object(at).shape.kind()
   require chart.all_mean(now.values, items)
   require is_object(after, at), is_clean_at(after, at)
   require same_outside(before, after, at, max(end, chart.end(at)))
@@ -315,7 +315,7 @@ proof fn moved_chart_is_valid(chart: Chart, at: Int) {
 pub spec fn Chart.with_new(self, new: Object) -> Chart {
   Chart {
     ..@with_block(@top, :object(@homes.size, new)),
-    graph: @graph.with_new(new.shape is :list(_), new.values.size),
+    graph: @graph.with_new(new.shape.kind(), new.values.size),
     top: @top + new.shape.bytes(),
     homes: @homes + [@top],
   }

@@ -1,9 +1,10 @@
 // What a script sees: registers and objects, with no addresses, forms or limit on memory. An object
 // keeps its id for good, so a collection doesn't change the graph at all.
+import ../kind { Kind }
 
 pub spec type Item = int(Int) | object(Int)
 
-pub spec data Node { is_list: Bool, items: List<Item> }
+pub spec data Node { kind: Kind, items: List<Item> }
 
 // An object's id is its position in the list.
 pub spec data Graph { registers: List<Item>, objects: List<Node> }
@@ -17,7 +18,11 @@ pub spec fn Graph.node(self, register: Int) -> Node? {
   if @register(register) is :object(id) { @objects.get(id) } else { none }
 }
 
-// An item or a field of that object.
+pub spec fn Graph.kind_of(self, item: Item) -> Kind {
+  if item is :object(id) and @objects.get(id) is some(node) { node.kind } else { :integer }
+}
+
+// An item or a field of the object that a register holds.
 pub spec fn Graph.item(self, register: Int, index: Int) -> Item? {
   if @node(register) is some(node) { node.items.get(index) } else { none }
 }
@@ -38,8 +43,8 @@ pub spec fn Graph.with_item(self, id: Int, index: Int, item: Item) -> Graph {
   @with_items(id, written(node.items, index, item))
 }
 
-pub spec fn Graph.with_new(self, is_list: Bool, size: Int) -> Graph {
-  Graph { ..self, objects: @objects + [Node { is_list, items: zeros(size) }] }
+pub spec fn Graph.with_new(self, kind: Kind, size: Int) -> Graph {
+  Graph { ..self, objects: @objects + [Node { kind, items: zeros(size) }] }
 }
 
 // An index that's just past the end adds an item.
@@ -48,6 +53,6 @@ pub spec fn written<T: Exact>(items: [T], index: Int, item: T) -> [T] {
 }
 
 // A new object of zeros is put in a register.
-pub spec fn Graph.with_new_in(self, register: Int, is_list: Bool, size: Int) -> Graph {
-  @with_new(is_list, size).with_register(register, :object(@objects.size))
+pub spec fn Graph.with_new_in(self, register: Int, kind: Kind, size: Int) -> Graph {
+  @with_new(kind, size).with_register(register, :object(@objects.size))
 }
