@@ -8,7 +8,7 @@ pub module
 must only panic explicitly
 must terminate
 
-import ./heap/cell { Address, Cell, address_space, full_width, reference_to }
+import ./heap/cell { Address, Cell, address_space, full_width, reference_to, width_for }
 import ./heap/collector { Request }
 import ./heap/growth { Write }
 import ./heap/kind as kinds
@@ -273,17 +273,17 @@ pub fn Heap.set(edit self, object: Register, index: Int, value: Value) fails Pro
     @free_bytes() + missing <= 4
   }
 
-  claim if succeeds { @has_unpacked_if_it_could(old self, object, index, value) }
+  claim if succeeds {
+    (old self).fits_in_place(object, index, value) or @has_unpacked_if_it_could(old self, object)
+  }
 
   cell = @cell_for(value)
   address = @object_with(object, index)
-  if layout.try_write(edit @memory, address, index, cell) {
-    spec items = @chart.items(address).with_item_at(index, @chart.item(cell))
-    proof object_is_rewritten(@chart, old @memory, @memory, address, items)
-    @chart = proof_only(@chart.with_object(address, object_at(@memory, address), items))
-  } else {
-    @grow_and_write(object, index, value)
-  }
+  if @try_set(address, index, cell) { return }
+  grown = @grow_for(object, index, value)
+
+  // A collection may have moved the value.
+  if not @try_set(grown, index, @cell_for(value)) { never }
 }
 
 // Adds an item to the end of a list.
@@ -306,13 +306,9 @@ pub fn Heap.push(edit self, list: Register, value: Value) fails Problem {
 
   cell = @cell_for(value)
   address = @list_in(list)
-  if layout.try_push(edit @memory, address, cell) {
-    spec items = @chart.items(address) + [@chart.item(cell)]
-    proof object_is_rewritten(@chart, old @memory, @memory, address, items)
-    @chart = proof_only(@chart.with_object(address, object_at(@memory, address), items))
-  } else {
-    @grow_and_write(list, layout.size_of(@memory, address), value)
-  }
+  if @try_push(address, cell) { return }
+  grown = @grow_for(list, layout.size_of(@memory, address), value)
+  if not @try_push(grown, @cell_for(value)) { never }
 }
 
 // Moves a list's last item into a register.
@@ -343,13 +339,55 @@ pub fn Heap.pop(edit self, into: Register, list: Register) fails Problem {
   @set_register(into, cell)
 }
 
-fn Heap.grow_and_write(edit self, object: Register, index: Index, value: Value) fails Problem {
-  spec was = (old self).graph()
-  proved require @can_write(object, index), not @fits_in_place(@write_for(object, index, value))
-  claim if succeeds { @has_written_gently(old self, object, index, value) }
+inline fn Heap.try_set(edit self, address: Address, index: Size, cell: Cell) -> Bool {
+  spec was = old @chart
+  proved require @chart.is_object(address),
+    index < @chart.items(address).size,
+    @chart.is_sound(cell)
+  claim result == has_place(old @memory, address, index, cell)
+  claim if result {
+    @chart == was.with_object(
+      address,
+      was.object(address).with_value(index, cell),
+      was.items(address).with_item_at(index, was.item(cell)),
+    )
+  } else {
+    identical(self, old self)
+  }
+
+  if not layout.try_write(edit @memory, address, index, cell) { return false }
+  spec items = @chart.items(address).with_item_at(index, @chart.item(cell))
+  proof object_is_rewritten(@chart, old @memory, @memory, address, items)
+  @chart = proof_only(@chart.with_object(address, object_at(@memory, address), items))
+  true
+}
+
+inline fn Heap.try_push(edit self, address: Address, cell: Cell) -> Bool {
+  spec items = (old @chart).items(address) + [(old @chart).item(cell)]
+  proved require @chart.is_object(address),
+    @chart.object(address).shape is :list(_),
+    @chart.is_sound(cell)
+  claim result == has_place(old @memory, address, items.size - 1, cell)
+  claim if result {
+    @graph() == (old self).graph().with_items((old @chart).id(address), items)
+  } else {
+    identical(self, old self)
+  }
+
+  if not layout.try_push(edit @memory, address, cell) { return false }
+  proof object_is_rewritten(@chart, old @memory, @memory, address, items)
+  @chart = proof_only(@chart.with_object(address, object_at(@memory, address), items))
+  true
+}
+
+// Gives an object a place for one value, and returns its address.
+fn Heap.grow_for(edit self, object: Register, index: Index, value: Value) -> Address fails Problem {
+  proved require @can_write(object, index), not @fits_in_place(object, index, value)
   claim if succeeds {
-    was.register(Int(object)) is :object(id)
-      and @graph() == was.with_item(id, index, (old self).item_for(value))
+    @graph() == (old self).graph()
+      and @is_in(result, object)
+      and has_place(@memory, result, index, @cell_of(value))
+      and @has_written_gently(old self, object, index, value)
   }
 
   claim if fails problem {
@@ -360,19 +398,41 @@ fn Heap.grow_and_write(edit self, object: Register, index: Index, value: Value) 
     @free_bytes() + missing <= 4
   }
 
-  claim if succeeds { @has_unpacked_if_it_could(old self, object, index, value) }
+  claim if succeeds { @has_unpacked_if_it_could(old self, object) }
 
-  var write = @write_to(object, index, value)
+  @grow(object, index, width_for(@cell_for(value)))
+}
+
+// Gives an object a cell this wide at this index, and returns its address.
+fn Heap.grow(edit self, object: Register, index: Index, width: Width) -> Address fails Problem {
+  spec waiting = (old self).write_for(object, index, width)
+  proved require @can_write(object, index), not @write_for(object, index, width).is_stored(@chart)
+  claim if succeeds {
+    @graph() == (old self).graph()
+      and @is_in(result, object)
+      and waiting.has_place_at(@memory, result)
+      and @has_grown_gently(old self, waiting)
+  }
+
+  claim if fails problem {
+    identical(self, old self) and is_refusal(problem, old @chart, :write(waiting), @memory.size)
+  }
+
+  claim if (old self).form_in(object) is :packed(_) and fails :out_of_memory(missing) {
+    @free_bytes() + missing <= 4
+  }
+
+  claim if succeeds { @has_unpacked_if_it_could(old self, object) }
+
+  var write = @write_to(object, index, width)
   prove object_at(@memory, write.object) == @chart.object(write.object)
-  prove not write.is_stored(@chart)
   if not growth.has_room(@memory, @objects, write, @chart) {
-    spec waiting = write
     spec chart = @chart
     proof one_field_is_enough(Plan { chart, request: :write(write), stage: :pack }, write)
     stage = @make_room(:write(write))
 
-    // The collection has moved the object, and the value too if that's an object.
-    write = @write_to(object, index, value)
+    // The collection has moved the object.
+    write = @write_to(object, index, width)
     proof write_has_room(Plan { chart, request: :write(waiting), stage }, write, @memory.size)
     prove not write.is_stored(@chart)
   }
@@ -381,22 +441,22 @@ fn Heap.grow_and_write(edit self, object: Register, index: Index, value: Value) 
     @chart.object(write.object).shape == (old self).form_in(object)
   }
 
-  address = growth.grow_and_write(edit @memory, edit @objects, write, edit @report, edit @chart)
+  address = growth.grow(edit @memory, edit @objects, write, edit @report, edit @chart)
   spec grown = @chart.object(address).shape
   prove @chart.leads_home(address)
   @set_register(object, reference_to(address))
   prove @cell_of(:from(object)) == reference_to(address)
   prove @form_in(object) == grown
+  address
 }
 
-fn Heap.write_to(self, object: Register, index: Index, value: Value) -> Write {
+fn Heap.write_to(self, object: Register, index: Index, width: Width) -> Write {
   proved require @can_write(object, index)
-  claim result == @write_for(object, index, value) and @is_in(result.object, object)
+  claim result == @write_for(object, index, width) and @is_in(result.object, object)
   claim Plan { chart: @chart, request: :write(result), stage: :compact }.is_valid()
-  claim @chart.means(result.cell, @item_for(value))
 
   address = @object_in(object) else never
-  Write { object: address, index, cell: @cell_for(value) }
+  Write { object: address, index, width }
 }
 
 fn Heap.make_room(edit self, request: Request) -> Stage fails Problem {
@@ -508,7 +568,7 @@ fn Heap.list_in(self, register: Register) -> Address fails Problem {
 
 fn Heap.object_in(self, register: Register) -> Address? {
   claim if result is some(address) {
-    @is_in(address, register) and address == @chart.target(@cell_of(:from(register)))
+    @is_in(address, register) and address == @home_of(register)
   } else {
     @graph().register(Int(register)) is :int(_)
   }
@@ -572,19 +632,17 @@ spec fn Heap.is_in(self, address: Int, register: Register) -> Bool {
   @chart.is_object(address) and @graph().register(Int(register)) == :object(@chart.id(address))
 }
 
-// The register holds an object that has this index, or a list that ends just before it.
+// The register holds a list, or a record that has this index.
 spec fn Heap.can_write(self, object: Register, index: Int) -> Bool {
-  @graph().node(Int(object)) is some(node)
-    and 0 <= index < node.items.size + Int(node.kind == :list)
+  @graph().node(Int(object)) is some(node) and (node.kind == :list or index < node.items.size)
 }
 
-spec fn Heap.write_for(self, object: Register, index: Index, value: Value) -> Write {
-  Write {
-    object: Address.of(@chart.target(@cell_of(:from(object)))) else 0,
-    index,
-    cell: @cell_of(value),
-  }
+spec fn Heap.write_for(self, object: Register, index: Index, width: Width) -> Write {
+  Write { object: Address.of(@home_of(object)) else 0, index, width }
 }
+
+// The address of the object in a register.
+spec fn Heap.home_of(self, register: Register) -> Int { @chart.target(@cell_of(:from(register))) }
 
 spec fn Heap.cell_of(self, value: Value) -> Cell {
   match value {
@@ -593,12 +651,10 @@ spec fn Heap.cell_of(self, value: Value) -> Cell {
   }
 }
 
-spec fn Heap.form_in(self, register: Register) -> Shape {
-  @chart.object(@chart.target(@cell_of(:from(register)))).shape
-}
+spec fn Heap.form_in(self, register: Register) -> Shape { @chart.object(@home_of(register)).shape }
 
-spec fn Heap.fits_in_place(self, write: Write) -> Bool {
-  has_place(@memory, write.object, write.index, write.cell)
+spec fn Heap.fits_in_place(self, object: Register, index: Int, value: Value) -> Bool {
+  has_place(@memory, @home_of(object), index, @cell_of(value))
 }
 
 // Since the heap had this chart and report, it has collected just once, at the gentlest stage that
@@ -627,28 +683,21 @@ spec fn Heap.has_written_gently(
   value: Value,
 ) -> Bool {
   at = Index.of(index) else return false
-  write = before.write_for(object, at, value)
-  if before.fits_in_place(write) or write.has_room(before.chart, @memory.size) {
-    return has_run(@report, before.report, none)
-  }
+  if before.fits_in_place(object, index, value) { return has_run(@report, before.report, none) }
+  @has_grown_gently(before, before.write_for(object, at, width_for(before.cell_of(value))))
+}
 
+spec fn Heap.has_grown_gently(self, before: Heap, write: Write) -> Bool {
+  if write.has_room(before.chart, @memory.size) { return has_run(@report, before.report, none) }
   @has_collected_for(:write(write), before.chart, before.report)
 }
 
 // A packed record that had to grow is now whole, or else stores one more field and lacks the free
 // bytes to be whole.
-spec fn Heap.has_unpacked_if_it_could(
-  self,
-  before: Heap,
-  object: Register,
-  index: Int,
-  value: Value,
-) -> Bool {
+spec fn Heap.has_unpacked_if_it_could(self, before: Heap, object: Register) -> Bool {
   :packed(was) = before.form_in(object) else return true
-  at = Index.of(index) else return false
   now = @form_in(object)
-  before.fits_in_place(before.write_for(object, at, value))
-    or now == :record(was.fields)
+  now == :record(was.fields)
     or (now is :packed(packed)
       and packed.stored == was.stored + 1
       and now.bytes() + @free_bytes() < 4 + 4 * was.fields)
@@ -678,9 +727,10 @@ spec fn Heap.cannot_write(
   value: Value,
   problem: Problem,
 ) -> Bool {
-  Index.of(index) is some(at)
-    and not @fits_in_place(@write_for(object, at, value))
-    and is_refusal(problem, @chart, :write(@write_for(object, at, value)), @memory.size)
+  at = Index.of(index) else return false
+  write = @write_for(object, at, width_for(@cell_of(value)))
+  not @fits_in_place(object, index, value)
+    and is_refusal(problem, @chart, :write(write), @memory.size)
 }
 
 // What the register holds doesn't count, since it's being replaced.

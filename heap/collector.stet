@@ -6,7 +6,7 @@
 // larger, so none can overwrite one that hasn't moved yet.
 //
 // An object's link is its mark, and later its new address.
-import ./cell { Address, address_space, width_for }
+import ./cell { Address, address_space }
 import ./growth { Write }
 import ./layout { Span }
 import ./marking { flag_held_objects, mark, next_survivor, unmark }
@@ -192,7 +192,7 @@ fn requested_bytes(memory: [u8], request: Request, stage: Stage, chart: ProofOnl
       shape = layout.shape_of(memory, write.object)
       before =
         reshaped(shape, contents_of(memory, write.object, shape, request, stage, chart), stage)
-      before.holding(write.index, write.cell).bytes() - before.bytes()
+      before.holding(write.index, write.width).bytes() - before.bytes()
     }
   }
 }
@@ -220,7 +220,7 @@ pub inline fn contents_of(
 
       // A list isn't narrowed just to be widened by the write that's waiting, or to save nothing.
       if request is :write(write) and write.object == object {
-        Contents { width: max(width, width_for(write.cell)) }
+        Contents { width: max(width, write.width) }
       } else if list.size > 0 {
         Contents { width }
       } else {

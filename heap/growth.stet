@@ -1,25 +1,25 @@
-// Makes a write that its object is too small for.
+// Grows an object that's too small for a write, so that the write can then be made in place.
 //
 // Only the last object can grow where it is. Any other is first copied to the top of the heap, and
 // leaves a stub that leads there.
-import ./cell { Address, Cell, address_space }
+import ./cell { Address, Width, address_space }
 import ./layout { Span }
 import ./report { Report, has_run }
 import ./reshape
 import ./shape { Index, PackedShape, Shape }
-import ./spec/bytes { bit_at, fits, same_outside }
+import ./spec/bytes { bit_at, same_outside }
 import ./spec/chart { Chart, object_is_moved, object_is_rewritten }
-import ./spec/graph { written }
-import ./spec/object as meaning { can_grow_to, count_in, has_shape, is_clean_at, object_at }
+import ./spec/object as meaning {
+  can_grow_to, count_in, has_shape, is_clean_at, object_at, shape_at,
+}
 
-// An index that's just past the end of a list adds an item.
-pub data Write { object: Address, index: Index, cell: Cell }
+// `index` is the last one that's written, which may be past the end of a list. `width` is the
+// narrowest that holds the values.
+pub data Write { object: Address, index: Index, width: Width }
 
 pub spec fn Write.is_valid(self, chart: Chart) -> Bool {
   was = chart.object(@object)
-  chart.is_object(@object)
-    and chart.is_sound(@cell)
-    and @index < was.values.size + Int(was.shape is :list(_))
+  chart.is_object(@object) and (was.shape is :list(_) or @index < was.values.size)
 }
 
 // The object is a packed record that already has a cell for the field.
@@ -27,9 +27,18 @@ pub spec fn Write.is_stored(self, chart: Chart) -> Bool {
   chart.object(@object).bitmap.get(@index) else false
 }
 
+// The object at this address needn't grow for the write.
+pub spec fn Write.has_place_at(self, memory: [u8], at: Int) -> Bool {
+  match shape_at(memory, at) {
+    :list(list) => @index < list.capacity and @width <= list.width
+    :record(_) => true
+    :packed(_) => bit_at(memory, at + 4, @index)
+  }
+}
+
 pub spec fn Write.has_room(self, chart: Chart, heap_bytes: Int) -> Bool {
   start = if chart.end(@object) == chart.top { Int(@object) } else { chart.top }
-  start + chart.object(@object).shape.holding(@index, @cell).bytes() <= heap_bytes
+  start + chart.object(@object).shape.holding(@index, @width).bytes() <= heap_bytes
 }
 
 pub fn has_room(memory: [u8], span: Span, write: Write, chart: ProofOnly<Chart>) -> Bool {
@@ -37,12 +46,12 @@ pub fn has_room(memory: [u8], span: Span, write: Write, chart: ProofOnly<Chart>)
   claim result == write.has_room(chart, memory.size)
 
   before = layout.shape_of(memory, write.object)
-  destination(span, write.object, before) + before.holding(write.index, write.cell).bytes()
+  destination(span, write.object, before) + before.holding(write.index, write.width).bytes()
     <= memory.size
 }
 
-// Grows the object, makes the write, and returns the object's address. There has to be room.
-pub fn grow_and_write(
+// Grows the object, which still reads the same, and returns its address. There has to be room.
+pub fn grow(
   edit memory: [u8],
   edit span: Span,
   write: Write,
@@ -50,13 +59,12 @@ pub fn grow_and_write(
   edit chart: ProofOnly<Chart>,
 ) -> Address {
   spec id = (old chart).id(write.object)
-  spec item = (old chart).item(write.cell)
   proved require chart.describes(memory, span),
     write.is_valid(chart),
     not write.is_stored(chart),
     write.has_room(chart, memory.size)
   claim chart.describes(memory, span) and chart.is_object(result) and chart.id(result) == id
-  claim chart.graph == (old chart).graph.with_item(id, write.index, item)
+  claim chart.graph == (old chart).graph and write.has_place_at(memory, result)
   claim has_run(report, old report, none)
   claim if (old chart).object(write.object).shape is :packed(was) {
     chart.object(result).shape == :record(was.fields)
@@ -67,7 +75,7 @@ pub fn grow_and_write(
   }
 
   before = layout.shape_of(memory, write.object)
-  needed = before.holding(write.index, write.cell)
+  needed = before.holding(write.index, write.width)
   to = destination(span, write.object, before)
   prove before.bytes() <= needed.bytes() and to + needed.bytes() <= memory.size
   prove before.bytes() >= 5 and write.suits(before, needed)
@@ -82,16 +90,13 @@ pub fn grow_and_write(
     move_to_top(edit memory, write.object, to, before.bytes(), edit chart)
   }
 
-  prove chart.is_object(to)
-    and chart.id(to) == id
-    and chart.end(to) == chart.top
-    and chart.means(write.cell, item)
+  prove chart.is_object(to) and chart.id(to) == id and chart.end(to) == chart.top
   prove chart.agrees_with_graph(to) and chart.object(to) == (old chart).object(write.object)
 
-  spec unwritten = memory
-  expand_and_write(edit memory, Write { ..write, object: to }, before, after)
-  spec items = written(chart.items(to), write.index, item)
-  proof object_is_rewritten(chart, unwritten, memory, to, items)
+  spec ungrown = memory
+  expand_for(edit memory, Write { ..write, object: to }, before, after)
+  spec items = chart.items(to)
+  proof object_is_rewritten(chart, ungrown, memory, to, items)
   chart = proof_only(chart.with_object(to, object_at(memory, to), items))
 
   report.count_growth(before, after)
@@ -117,7 +122,7 @@ fn with_spare(before: Shape, needed: Shape, free_bytes: Size) -> Shape {
 
   :list(list) = needed else return needed
   if before is :list(was) and was.capacity == list.capacity { return needed }
-  spare = min(list.size / 2 + 3, free_bytes / 2 / list.width)
+  spare = min(list.capacity / 2 + 3, free_bytes / 2 / list.width)
   :list(shape.ListShape { ..list, capacity: list.capacity + spare })
 }
 
@@ -152,16 +157,16 @@ fn move_to_top(
   chart = proof_only(chart.with_moved(object))
 }
 
-fn expand_and_write(edit memory: [u8], write: Write, before: Shape, after: Shape) {
+fn expand_for(edit memory: [u8], write: Write, before: Shape, after: Shape) {
   spec was = object_at(old memory, write.object)
   proved require has_shape(memory, write.object, before),
     write.object + after.bytes() <= memory.size
-  proved require write.index < count_in(before) + Int(before is :list(_)),
-    write.suits(before, after)
+  proved require before is :list(_) or write.index < count_in(before), write.suits(before, after)
   proved require if after is :packed(_) { not bit_at(memory, write.object + 4, write.index) }
   proved require is_clean_at(memory, write.object)
   claim has_shape(memory, write.object, after)
-  claim object_at(memory, write.object).values == written(was.values, write.index, write.cell)
+  claim object_at(memory, write.object).values == was.values
+  claim write.has_place_at(memory, write.object)
   claim is_clean_at(memory, write.object)
   claim same_outside(old memory, memory, write.object, write.object + after.bytes())
 
@@ -170,13 +175,10 @@ fn expand_and_write(edit memory: [u8], write: Write, before: Shape, after: Shape
   } else {
     reshape.expand(edit memory, write.object, before, after)
   }
-
-  if not layout.try_write(edit memory, write.object, write.index, write.cell) { never }
 }
 
 // The object can grow to this form, which has a place for the write.
 spec fn Write.suits(self, before: Shape, after: Shape) -> Bool {
-  (can_grow_to(before, after) or (after is :packed(_) and after == before.holding(@index, @cell)))
-    and count_in(after) == max(count_in(before), @index + 1)
-    and if after is :list(list) { fits(@cell, list.width) }
+  (can_grow_to(before, after) or (after is :packed(_) and after == before.holding(@index, @width)))
+    and if after is :list(list) { @index < list.capacity and @width <= list.width }
 }

@@ -122,7 +122,7 @@ pub fn expand(edit memory: [u8], object: Address, before: Shape, after: Shape) {
 // the later fields move up, into the free bytes above it.
 pub fn add_cell(edit memory: [u8], record: Address, packed: PackedShape, index: Index) {
   spec values = object_at(old memory, record).values
-  spec grown = Shape.packed(packed).holding(index, 0)
+  spec grown = Shape.packed(packed).holding(index, full_width)
   proved require has_shape(memory, record, :packed(packed)), index < packed.fields
   proved require not bit_at(memory, record + 4, index),
     grown is :packed(_),

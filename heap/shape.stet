@@ -1,7 +1,6 @@
 // The forms that an object can take, and the bytes that each one needs.
-import ./cell { Cell, Width, address_space, full_width, width_for }
+import ./cell { Width, address_space, full_width }
 import ./kind { Kind }
-import ./spec/bytes { fits }
 
 pub const record_header_bytes = 4
 pub const list_header_bytes = 7
@@ -53,15 +52,15 @@ internal fn Shape.without_spare(self) -> Shape {
   if self is :list(list) { :list(ListShape { ..list, capacity: list.size }) } else { self }
 }
 
-// The least form that an object can grow to, when its own can't hold this cell at this index.
-internal fn Shape.holding(self, index: Index, cell: Cell) -> Shape {
+// The least form that an object can grow to, when its own has no cell this wide at this index.
+internal fn Shape.holding(self, index: Index, width: Width) -> Shape {
   // A list asks for no more than it must, or a write could be refused that there's room for.
   claim every other: ListShape {
     if self is :list(list)
         and other.capacity >= list.capacity
         and other.capacity > index
         and other.width >= list.width
-        and fits(cell, other.width) {
+        and other.width >= width {
       result.bytes() <= Shape.list(other).bytes()
     }
   }
@@ -76,9 +75,9 @@ internal fn Shape.holding(self, index: Index, cell: Cell) -> Shape {
 
   match self {
     :list(list) => :list(ListShape {
-      size: max(list.size, index + 1),
+      size: list.size,
       capacity: max(list.capacity, index + 1),
-      width: max(list.width, width_for(cell)),
+      width: max(list.width, width),
       is_trimmed: list.is_trimmed and index < list.capacity,
     })
     :record(fields) => :record(fields)

@@ -238,7 +238,7 @@ pub spec fn Object.can_shrink_to(self, form: Shape) -> Bool {
 pub spec fn can_grow_to(shape: Shape, form: Shape) -> Bool {
   match shape {
     :list(was) => form is :list(now)
-      and now.size >= was.size
+      and now.size == was.size
       and now.capacity >= was.capacity
       and now.width >= was.width
     :record(fields) | :packed(PackedShape { fields, .. }) => form == :record(fields)

@@ -188,7 +188,7 @@ pub proof fn write_has_room(plan: Plan, write: Write, heap_bytes: Int) {
   require plan.request is :write(waiting)
     and after.id(write.object) == plan.chart.id(waiting.object)
     and write.index == waiting.index
-    and width_for(write.cell) == width_for(waiting.cell)
+    and write.width == waiting.width
 
   claim write.has_room(after, heap_bytes)
   claim if plan.request is :write(waiting)

@@ -1,5 +1,5 @@
 // What a collection at some stage should do to a heap, worked out from its chart alone.
-import ../cell { Address, Cell, address_in, address_space, reference_to, width_for }
+import ../cell { Address, Cell, address_in, address_space, reference_to }
 import ../collector { Request }
 import ../growth { Write }
 import ../shape { Shape }
@@ -34,7 +34,7 @@ pub spec fn Plan.contents(self, at: Int) -> Contents {
       is_idle: not @chart.is_held(at),
     }
   } else if @request is :write(write) and write.object == at {
-    Contents { width: max(narrowest(object.values), width_for(write.cell)) }
+    Contents { width: max(narrowest(object.values), write.width) }
   } else if object.values.size > 0 {
     Contents { width: narrowest(object.values) }
   } else {
@@ -68,7 +68,7 @@ pub spec fn Plan.requested_bytes(self) -> Int {
     :room(bytes) => bytes
     :object(shape) => reshaped_new(shape, @stage).bytes()
     :write(write) =>
-      @form(write.object).holding(write.index, write.cell).bytes() - @form(write.object).bytes()
+      @form(write.object).holding(write.index, write.width).bytes() - @form(write.object).bytes()
   }
 }
 
