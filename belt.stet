@@ -1,7 +1,7 @@
 // A heap for a script interpreter that has only a few dozen kilobytes.
 //
-// Objects are lists and records. A caller reaches them through the heap's registers and never sees
-// an address, so it can't be left holding one that the collector has moved or freed.
+// Objects are lists, records and texts. A caller reaches them through the heap's registers and
+// never sees an address, so it can't be left holding one that the collector has moved or freed.
 
 pub module
 
@@ -17,10 +17,12 @@ import ./heap/report { has_run }
 import ./heap/shape { Index }
 import ./heap/spec/bytes { same_cell_same_bytes, same_outside }
 import ./heap/spec/chart { Chart, object_is_added, object_is_rewritten, register_is_set }
-import ./heap/spec/graph
+import ./heap/spec/graph { as_items, zeros }
 import ./heap/spec/object as meaning { count_in, has_place, object_at }
 import ./heap/spec/plan { Plan, is_gentlest, is_shortfall, one_field_is_enough, write_has_room }
 import ./heap/stage { reshaped_new }
+
+part texts
 
 // An integer from -2,147,418,112 to 2,147,483,647. `Number.of(n)` is none for any other.
 pub type Number = cell.Number
@@ -33,6 +35,7 @@ pub type Expected = kinds.Expected
 pub type Shape = shape.Shape
 pub type ListShape = shape.ListShape
 pub type PackedShape = shape.PackedShape
+pub type TextShape = shape.TextShape
 pub type Width = cell.Width
 
 // A report has a tally for each stage.
@@ -57,6 +60,7 @@ pub type Problem =
   | out_of_range(Int)
   | wrong_kind(Expected, Kind)
   | empty
+  | not_a_byte(Int)  // A text can't hold this integer.
 
 Problem is Shown {
   fn text(self) -> Text {
@@ -65,6 +69,7 @@ Problem is Shown {
       :out_of_range(index) => "index {index} is out of range"
       :wrong_kind(expected, found) => "expected {expected.phrase}, but found {found.phrase}"
       :empty => "the list is empty"
+      :not_a_byte(number) => "{number} is not a byte"
     }
   }
 }
@@ -110,7 +115,7 @@ pub spec fn Heap.has_source(self, value: Value) -> Bool {
 // that asks the host for memory.
 pub fn Heap.new(bytes: Size, registers: Size) -> Heap {
   require registers >= 1, registers * full_width <= bytes <= address_space
-  claim result.graph() == Graph { registers: graph.zeros(registers), objects: [] }
+  claim result.graph() == Graph { registers: zeros(registers), objects: [] }
   claim result.free_bytes() == bytes - 4 * registers
 
   bottom = registers * full_width
@@ -147,13 +152,13 @@ pub fn Heap.new_record(edit self, into: Register, fields: u8) fails Problem {
   claim never allocates
   claim @has(into)
   claim if succeeds {
-    @graph() == (old self).graph().with_new_in(Int(into), :record, fields)
+    @graph() == (old self).graph().with_new_in(Int(into), :record, zeros(fields))
       and @has_made_gently(old self, into, :record(fields))
   }
 
   claim if fails problem { (old self).cannot_make(into, :record(fields), problem) }
 
-  @allocate(into, :record(fields))
+  _ = @allocate(into, :record(fields))
 }
 
 // Puts a new list of zeros in a register, with spare capacity for more items if you ask for it.
@@ -162,13 +167,13 @@ pub fn Heap.new_list(edit self, into: Register, size: u32 = 0, spare: u32 = 0) f
   claim never allocates
   claim @has(into)
   claim if succeeds {
-    @graph() == (old self).graph().with_new_in(Int(into), :list, size)
+    @graph() == (old self).graph().with_new_in(Int(into), :list, zeros(size))
       and @has_made_gently(old self, into, wanted)
   }
 
   claim if fails problem { (old self).cannot_make(into, wanted, problem) }
 
-  @allocate(into, :list(ListShape { size, capacity: Int(size) + spare }))
+  _ = @allocate(into, :list(ListShape { size, capacity: Int(size) + spare }))
 }
 
 // Puts an integer, or what another register holds, in a register.
@@ -208,7 +213,7 @@ pub fn Heap.is_same(self, a: Register, b: Register) -> Bool {
   if @object_in(a) is some(object) { @object_in(b) == object } else { @register(a) == @register(b) }
 }
 
-// How many items a list has, or how many fields a record has.
+// How many items a list or a text has, or how many fields a record has.
 pub fn Heap.size(self, object: Register) -> Size fails Problem {
   claim never allocates
   claim @has(object)
@@ -286,14 +291,14 @@ pub fn Heap.set(edit self, object: Register, index: Int, value: Value) fails Pro
   if not @try_set(grown, index, @cell_for(value)) { never }
 }
 
-// Adds an item to the end of a list.
+// Adds an item to the end of a list or a text.
 pub fn Heap.push(edit self, list: Register, value: Value) fails Problem {
   spec was = (old self).graph()
   claim never allocates
   claim @has(list) and @has_source(value)
   claim if was.register(Int(list)) is :object(id)
       and was.node(Int(list)) is some(node)
-      and node.kind == :list {
+      and node.kind.is_sequence() {
     if succeeds {
       @graph() == was.with_items(id, node.items + [(old self).item_for(value)])
         and @has_written_gently(old self, list, node.items.size, value)
@@ -301,34 +306,34 @@ pub fn Heap.push(edit self, list: Register, value: Value) fails Problem {
       fails problem and (old self).cannot_write(list, node.items.size, value, problem)
     }
   } else {
-    fails problem and problem == list_problem(was, list)
+    fails problem and problem == sequence_problem(was, list)
   }
 
   cell = @cell_for(value)
-  address = @list_in(list)
+  address = @sequence_in(list)
   if @try_push(address, cell) { return }
   grown = @grow_for(list, layout.size_of(@memory, address), value)
   if not @try_push(grown, @cell_for(value)) { never }
 }
 
-// Moves a list's last item into a register.
+// Moves a list's or a text's last item into a register.
 pub fn Heap.pop(edit self, into: Register, list: Register) fails Problem {
   spec was = (old self).graph()
   claim never allocates
   claim @has(into) and @has(list)
   claim if was.register(Int(list)) is :object(id)
       and was.node(Int(list)) is some(node)
-      and node.kind == :list
+      and node.kind.is_sequence()
       and node.items.last() is some(item) {
     succeeds
       and @graph()
         == was.with_items(id, node.items[..node.items.size - 1]).with_register(Int(into), item)
   } else {
-    fails problem and problem == list_problem(was, list)
+    fails problem and problem == sequence_problem(was, list)
   }
 
   @check_register(into)
-  address = @list_in(list)
+  address = @sequence_in(list)
   prove object_at(@memory, address) == @chart.object(address) and @chart.agrees_with_graph(address)
   cell = layout.pop(edit @memory, address) else fail :empty
   prove @chart.means(cell, @chart.items(address)[@chart.items(address).size - 1])
@@ -380,7 +385,7 @@ inline fn Heap.try_push(edit self, address: Address, cell: Cell) -> Bool {
   true
 }
 
-// Gives an object a place for one value, and returns its address.
+// Gives an object a place for one value, if it can have one, and returns its address.
 fn Heap.grow_for(edit self, object: Register, index: Index, value: Value) -> Address fails Problem {
   proved require @can_write(object, index), not @fits_in_place(object, index, value)
   claim if succeeds {
@@ -400,7 +405,13 @@ fn Heap.grow_for(edit self, object: Register, index: Index, value: Value) -> Add
 
   claim if succeeds { @has_unpacked_if_it_could(old self, object) }
 
-  @grow(object, index, width_for(@cell_for(value)))
+  cell = @cell_for(value)
+  if @kind_of(@register(object)) == :text {
+    number = Number.of(cell) else fail :wrong_kind(:integer, @kind_of(cell))
+    if u8.of(number) is none { fail :not_a_byte(number) }
+  }
+
+  @grow(object, index, width_for(cell))
 }
 
 // Gives an object a cell this wide at this index, and returns its address.
@@ -477,10 +488,11 @@ fn Heap.make_room(edit self, request: Request) -> Stage fails Problem {
   }
 }
 
-fn Heap.allocate(edit self, into: Register, wanted: Shape) fails Problem {
+fn Heap.allocate(edit self, into: Register, wanted: Shape) -> Address fails Problem {
   proved require wanted is not :packed(_)
   claim if succeeds {
-    @graph() == (old self).graph().with_new_in(Int(into), wanted.kind(), count_in(wanted))
+    @graph() == (old self).graph().with_new_in(Int(into), wanted.kind(), zeros(count_in(wanted)))
+      and @is_in(result, into)
       and @has_made_gently(old self, into, wanted)
   }
 
@@ -489,21 +501,22 @@ fn Heap.allocate(edit self, into: Register, wanted: Shape) fails Problem {
   }
 
   form = if wanted.bytes() <= @free_bytes() { wanted } else { @make_room_for(into, wanted) }
-  cell = @create(form)
-  @set_register(into, cell)
+  address = @create(form)
+  @set_register(into, reference_to(address))
+  address
 }
 
-fn Heap.create(edit self, form: Shape) -> Cell {
+fn Heap.create(edit self, form: Shape) -> Address {
   proved require form is not :packed(_), form.bytes() <= @free_bytes()
-  claim @graph() == (old self).graph().with_new(form.kind(), count_in(form))
-  claim @chart.means(result, :object((old self).graph().objects.size))
+  claim @graph() == (old self).graph().with_new(form.kind(), zeros(count_in(form)))
+  claim @chart.is_object(result) and @chart.id(result) == (old self).graph().objects.size
 
   address = @objects.top
   layout.create(edit @memory, address, form)
   @objects.top += form.bytes()
   proof object_is_added(@chart, old @memory, @memory)
   @chart = proof_only(@chart.with_new(object_at(@memory, address)))
-  reference_to(address)
+  address
 }
 
 // Returns the form that there's now room for.
@@ -556,13 +569,13 @@ fn Heap.object_with(self, register: Register, index: Int) -> Address fails Probl
   address
 }
 
-fn Heap.list_in(self, register: Register) -> Address fails Problem {
-  claim succeeds == (@graph().node(Int(register)) is some(node) and node.kind == :list)
+fn Heap.sequence_in(self, register: Register) -> Address fails Problem {
+  claim succeeds == (@graph().node(Int(register)) is some(node) and node.kind.is_sequence())
   claim if succeeds { @is_in(result, register) }
-  claim if fails problem { problem == list_problem(@graph(), register) }
+  claim if fails problem { problem == sequence_problem(@graph(), register) }
 
-  address = @object_in(register) else fail :wrong_kind(:list, :integer)
-  if not layout.is_list(@memory, address) { fail :wrong_kind(:list, :record) }
+  address = @object_in(register) else fail :wrong_kind(:sequence, :integer)
+  if not layout.is_sequence(@memory, address) { fail :wrong_kind(:sequence, :record) }
   address
 }
 
@@ -632,9 +645,9 @@ spec fn Heap.is_in(self, address: Int, register: Register) -> Bool {
   @chart.is_object(address) and @graph().register(Int(register)) == :object(@chart.id(address))
 }
 
-// The register holds a list, or a record that has this index.
+// The register holds a list, a text, or a record that has this index.
 spec fn Heap.can_write(self, object: Register, index: Int) -> Bool {
-  @graph().node(Int(object)) is some(node) and (node.kind == :list or index < node.items.size)
+  @graph().node(Int(object)) is some(node) and (node.kind.is_sequence() or index < node.items.size)
 }
 
 spec fn Heap.write_for(self, object: Register, index: Index, width: Width) -> Write {
@@ -710,9 +723,9 @@ spec fn is_bad_index(problem: Problem, seen: Graph, object: Register, index: Int
 }
 
 // Why a register can't be pushed to or popped from.
-spec fn list_problem(seen: Graph, list: Register) -> Problem {
-  node = seen.node(Int(list)) else return :wrong_kind(:list, :integer)
-  if node.kind == :list { :empty } else { :wrong_kind(:list, :record) }
+spec fn sequence_problem(seen: Graph, list: Register) -> Problem {
+  node = seen.node(Int(list)) else return :wrong_kind(:sequence, :integer)
+  if node.kind.is_sequence() { :empty } else { :wrong_kind(:sequence, :record) }
 }
 
 // No stage would make room for the request, and the problem says by how much.
@@ -720,6 +733,7 @@ spec fn is_refusal(problem: Problem, chart: Chart, request: Request, heap_bytes:
   problem is :out_of_memory(missing) and is_shortfall(chart, request, heap_bytes, missing)
 }
 
+// A text was given something other than a byte, or else there's no room.
 spec fn Heap.cannot_write(
   self,
   object: Register,
@@ -727,6 +741,12 @@ spec fn Heap.cannot_write(
   value: Value,
   problem: Problem,
 ) -> Bool {
+  if @kind_in(object) == :text {
+    item = @item_for(value)
+    :int(number) = item else return problem == :wrong_kind(:integer, @graph().kind_of(item))
+    if not 0 <= number <= 255 { return problem is :not_a_byte(named) and named == number }
+  }
+
   at = Index.of(index) else return false
   write = @write_for(object, at, width_for(@cell_of(value)))
   not @fits_in_place(object, index, value)

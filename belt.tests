@@ -76,6 +76,7 @@ fn perform(edit heap: Heap, step: Step) fails Problem {
   match step {
     :new_record(into, fields) => heap.new_record(named(into), u8(fields))
     :new_list(into, size, spare) => heap.new_list(named(into), u32(size), u32(spare))
+    :new_text(into, bytes) => heap.new_text(named(into), bytes)
     :assign(into, operand) => heap.assign(named(into), value_of(operand))
     :load(into, object, index) => heap.load(named(into), named(object), index)
     :set(object, index, operand) => heap.set(named(object), index, value_of(operand))
@@ -182,9 +183,26 @@ fn random_step(edit rng: random.Rng, model: Model) -> Step {
   }
 }
 
-fn Trial.take_random_steps(edit self, count: Int, seed: u32) {
+// Mixes the calls for texts in with those steps.
+fn random_editing_step(edit rng: random.Rng, model: Model) -> Step {
+  into = 1 + rng.below(register_count - 1)
+  match rng.below(30) {
+    0..=1 => :new_text(into, List.filled_by(rng.below(12), _ => u8(rng.below(256))))
+    2 => :push(into, :int(rng.below(258) - 1))
+    else => random_step(edit rng, model)
+  }
+}
+
+type Script = lists_and_records | editing
+
+fn Trial.take_random_steps(edit self, script: Script, count: Int, seed: u32) {
   var rng = random.new(seed)
-  for _ in 0..count { @take_step(random_step(edit rng, @model)) }
+  for _ in 0..count {
+    @take_step(match script {
+      :lists_and_records => random_step(edit rng, @model)
+      :editing => random_editing_step(edit rng, @model)
+    })
+  }
 }
 
 type Bytes = Int where 4 * register_count <= it <= 600
@@ -196,24 +214,24 @@ test "a short script agrees with the model" (bytes: Bytes, steps: List<Step>) {
 
 test "a busy script in a small heap agrees with the model" (bytes: Bytes, seed: u32) {
   var trial = Trial(bytes)
-  trial.take_random_steps(400, seed)
+  trial.take_random_steps(each(Script.all), 400, seed)
 }
 
 test "so does one whose objects have the highest addresses" {
   var trial = Trial(400, unused_registers: (65_536 - 400) / 4 - 2)
-  trial.take_random_steps(2000, seed: 1)
+  trial.take_random_steps(each(Script.all), 2000, seed: 1)
   expect trial.heap.report.of(:pack).runs > 0
 }
 
 test "so does one that has kilobytes to fill" {
   var trial = Trial(2000)
-  trial.take_random_steps(5000, seed: 1)
+  trial.take_random_steps(each(Script.all), 5000, seed: 1)
   expect trial.heap.report.of(:pack).runs > 0
 }
 
 test "the busy scripts do run out of room, and use and undo every stage" {
   var trial = Trial(each(300, 600))
-  trial.take_random_steps(10_000, seed: each(u32(1), 2))
+  trial.take_random_steps(:lists_and_records, 10_000, seed: each(u32(1), 2))
   expect trial.refusals > 20 and trial.fields_added > 20
   expect Stage.all[1..].all(harsher => trial.heap.report.of(harsher).undone >= 10)
 }

@@ -6,20 +6,20 @@ import ./cell { Address, Width, address_space }
 import ./layout { Span }
 import ./report { Report, has_run }
 import ./reshape
-import ./shape { Index, PackedShape, Shape }
+import ./shape { Index, ListShape, PackedShape, Shape, TextShape }
 import ./spec/bytes { bit_at, same_outside }
 import ./spec/chart { Chart, object_is_moved, object_is_rewritten }
 import ./spec/object as meaning {
   can_grow_to, count_in, has_shape, is_clean_at, object_at, shape_at,
 }
 
-// `index` is the last one that's written, which may be past the end of a list. `width` is the
-// narrowest that holds the values.
+// `index` is the last one that's written, which may be past the end of a list or a text. `width` is
+// the narrowest that holds the values.
 pub data Write { object: Address, index: Index, width: Width }
 
 pub spec fn Write.is_valid(self, chart: Chart) -> Bool {
   was = chart.object(@object)
-  chart.is_object(@object) and (was.shape is :list(_) or @index < was.values.size)
+  chart.is_object(@object) and (was.shape is :list(_) | :text(_) or @index < was.values.size)
 }
 
 // The object is a packed record that already has a cell for the field.
@@ -31,6 +31,7 @@ pub spec fn Write.is_stored(self, chart: Chart) -> Bool {
 pub spec fn Write.has_place_at(self, memory: [u8], at: Int) -> Bool {
   match shape_at(memory, at) {
     :list(list) => @index < list.capacity and @width <= list.width
+    :text(text) => @index < text.capacity
     :record(_) => true
     :packed(_) => bit_at(memory, at + 4, @index)
   }
@@ -108,22 +109,18 @@ fn destination(span: Span, object: Address, shape: Shape) -> Int {
   if object + shape.bytes() == span.top { object } else { span.top }
 }
 
-// A full list grows by about half, so that pushes take constant time on average. But that's only a
-// convenience, so it never collects for that, and takes at most half of the free bytes.
+// A full list or text grows by about half, so that pushes take constant time on average. But that's
+// only a convenience, so it never collects for that, and takes at most half of the free bytes.
 fn with_spare(before: Shape, needed: Shape, free_bytes: Size) -> Shape {
   proved require needed.bytes() + free_bytes <= address_space
   claim result.bytes() <= needed.bytes() + free_bytes
-  claim result == needed
-    or (needed is :list(least)
-      and result is :list(list)
-      and list.size == least.size
-      and list.width == least.width
-      and list.capacity >= least.capacity)
+  claim result == needed or (needed is :list(_) | :text(_) and can_grow_to(needed, result))
 
-  :list(list) = needed else return needed
-  if before is :list(was) and was.capacity == list.capacity { return needed }
-  spare = min(list.capacity / 2 + 3, free_bytes / 2 / list.width)
-  :list(shape.ListShape { ..list, capacity: list.capacity + spare })
+  list = needed.as_list() else return needed
+  if before.as_list() is some(was) and was.capacity == list.capacity { return needed }
+  capacity = list.capacity + min(list.capacity / 2 + 3, free_bytes / 2 / list.width)
+  if needed is :text(text) { return :text(TextShape { ..text, capacity }) }
+  :list(ListShape { ..list, capacity })
 }
 
 // A whole record never has to grow again. That too is only a convenience, so it never collects for
@@ -161,7 +158,8 @@ fn expand_for(edit memory: [u8], write: Write, before: Shape, after: Shape) {
   spec was = object_at(old memory, write.object)
   proved require has_shape(memory, write.object, before),
     write.object + after.bytes() <= memory.size
-  proved require before is :list(_) or write.index < count_in(before), write.suits(before, after)
+  proved require before is :list(_) | :text(_) or write.index < count_in(before),
+    write.suits(before, after)
   proved require if after is :packed(_) { not bit_at(memory, write.object + 4, write.index) }
   proved require is_clean_at(memory, write.object)
   claim has_shape(memory, write.object, after)
@@ -180,5 +178,6 @@ fn expand_for(edit memory: [u8], write: Write, before: Shape, after: Shape) {
 // The object can grow to this form, which has a place for the write.
 spec fn Write.suits(self, before: Shape, after: Shape) -> Bool {
   (can_grow_to(before, after) or (after is :packed(_) and after == before.holding(@index, @width)))
-    and if after is :list(list) { @index < list.capacity and @width <= list.width }
+    and (if after is :list(list) { @index < list.capacity and @width <= list.width })
+    and if after is :text(text) { @index < text.capacity }
 }

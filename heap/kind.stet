@@ -4,11 +4,15 @@ pub table Kind | phrase: Str {
   integer      | "an integer"
   list         | "a list"
   record       | "a record"
+  text         | "a text"
 }
+
+// A sequence has a size that can change, and a capacity.
+pub fn Kind.is_sequence(self) -> Bool { self is :list | :text }
 
 // The kinds that would do for one of a call's arguments.
 pub table Expected | phrase: Str {
   integer          | "an integer"
-  list             | "a list"
-  object           | "a list or a record"
+  sequence         | "a list or a text"
+  object           | "a list, a record or a text"
 }

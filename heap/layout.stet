@@ -1,6 +1,7 @@
 // How an object is laid out in memory. Nothing is aligned, and numbers are little-endian.
 //
 //   list     link:2  tag:1  size:2  capacity:2  a cell for each item of its capacity
+//   text     link:2  tag:1  size:2  capacity:2  an unsigned byte for each item of its capacity
 //   record   link:2  tag:1  fields:1            a cell for each field
 //   packed   link:2  tag:1  fields:1            a bit for each field, and a cell for each set bit
 //   stub     link:2  tag:1  bytes:2             the rest of those bytes, unused
@@ -10,16 +11,16 @@
 import ./cell { Address, Cell, Width, address_in, address_space, full_width, width_for }
 import ./kind { Kind }
 import ./shape {
-  ListShape, PackedShape, Shape, bitmap_bytes, list_header_bytes, record_header_bytes,
+  ListShape, PackedShape, Shape, TextShape, bitmap_bytes, list_header_bytes, record_header_bytes,
 }
 import ./spec/bytes {
   bit_at, bits_in_byte, bits_set, bits_set_grows, cell_at, fits, same_bits, same_outside, word_at,
 }
 import ./spec/chart { Chart }
 import ./spec/object as meaning {
-  count_in, first_cell, has_header, has_place, has_shape, is_clean_at, is_held_at, is_object,
-  is_rewritten, is_stub_at, link_at, object_at, references_end, shape_at, stub_bytes_at, tag_at,
-  value_at,
+  as_cells, count_in, first_cell, has_header, has_place, has_shape, header_bytes, is_clean_at,
+  is_held_at, is_object, is_rewritten, is_stub_at, link_at, object_at, references_end, shape_at,
+  stub_bytes_at, tag_at, value_at,
 }
 
 const tag_offset = 2
@@ -27,11 +28,12 @@ const size_offset = 3
 const capacity_offset = 5
 pub const stub_header_bytes = 5
 
-// The bits of a tag. A list's has the width of its cells, and a record's has none.
+// The bits of a tag. A list's has the width of its cells, and a record's or a text's has none.
 const width_bits: u8 = 0x07
 const packed_bit: u8 = 0x08
 const trimmed_bit: u8 = 0x10
 const held_bit: u8 = 0x20  // During a collection, this says that a register holds the object.
+const text_bit: u8 = 0x40
 const stub_bit: u8 = 0x80
 
 // Where the objects are. The registers are below them, and the free bytes are above.
@@ -138,14 +140,28 @@ pub fn kind_of(memory: [u8], object: Address) -> Kind {
   proved require is_object(memory, object)
   claim result == shape_at(memory, object).kind()
 
-  if is_list(memory, object) { :list } else { :record }
+  if is_list(memory, object) { :list } else if is_text(memory, object) { :text } else { :record }
 }
 
-pub fn is_list(memory: [u8], object: Address) -> Bool {
+fn is_list(memory: [u8], object: Address) -> Bool {
   proved require is_object(memory, object)
   claim result == (shape_at(memory, object) is :list(_))
 
   has_bit(memory, object, width_bits)
+}
+
+pub fn is_text(memory: [u8], object: Address) -> Bool {
+  proved require is_object(memory, object)
+  claim result == (shape_at(memory, object) is :text(_))
+
+  has_bit(memory, object, text_bit)
+}
+
+pub fn is_sequence(memory: [u8], object: Address) -> Bool {
+  proved require is_object(memory, object)
+  claim result == (shape_at(memory, object) is :list(_) | :text(_))
+
+  has_bit(memory, object, width_bits | text_bit)
 }
 
 fn width_of(memory: [u8], list: Address) -> Width {
@@ -187,7 +203,7 @@ pub fn size_of(memory: [u8], object: Address) -> Size {
   proved require is_object(memory, object)
   claim result == count_in(shape_at(memory, object))
 
-  if is_list(memory, object) {
+  if is_sequence(memory, object) {
     memory.load_le16(object + size_offset)
   } else {
     memory[object + size_offset]
@@ -198,18 +214,17 @@ pub inline fn shape_of(memory: [u8], object: Address) -> Shape {
   proved require is_object(memory, object)
   claim result == shape_at(memory, object)
 
-  if not is_list(memory, object) {
+  if not is_sequence(memory, object) {
     fields = memory[object + size_offset]
     if not is_packed(memory, object) { return :record(fields) }
     return :packed(PackedShape { fields, stored: u8(stored_before(memory, object, fields)) })
   }
 
-  :list(ListShape {
-    size: memory.load_le16(object + size_offset),
-    capacity: memory.load_le16(object + capacity_offset),
-    width: width_of(memory, object),
-    is_trimmed: has_bit(memory, object, trimmed_bit),
-  })
+  size = memory.load_le16(object + size_offset)
+  capacity = memory.load_le16(object + capacity_offset)
+  is_trimmed = has_bit(memory, object, trimmed_bit)
+  if is_text(memory, object) { return :text(TextShape { size, capacity, is_trimmed }) }
+  :list(ListShape { size, capacity, width: width_of(memory, object), is_trimmed })
 }
 
 // Writes a new object whose items or fields are all 0.
@@ -226,7 +241,7 @@ pub fn create(edit memory: [u8], object: Address, shape: Shape) {
 pub fn write_header(edit memory: [u8], object: Address, shape: Shape) {
   proved require object + shape.bytes() <= memory.size <= address_space
   claim has_header(memory, object, shape) and is_clean_at(memory, object)
-  claim same_outside(old memory, memory, object, object + if shape is :list(_) { 7 } else { 4 })
+  claim same_outside(old memory, memory, object, object + header_bytes(shape))
 
   memory.store_le16(object, 0)
   match shape {
@@ -234,6 +249,11 @@ pub fn write_header(edit memory: [u8], object: Address, shape: Shape) {
       memory[object + tag_offset] = u8(list.width) | if list.is_trimmed { trimmed_bit } else { 0 }
       memory.store_le16(object + size_offset, u16(list.size))
       memory.store_le16(object + capacity_offset, u16(list.capacity))
+    }
+    :text(text) => {
+      memory[object + tag_offset] = text_bit | if text.is_trimmed { trimmed_bit } else { 0 }
+      memory.store_le16(object + size_offset, u16(text.size))
+      memory.store_le16(object + capacity_offset, u16(text.capacity))
     }
     :record(fields) => {
       memory[object + tag_offset] = 0
@@ -256,16 +276,19 @@ pub fn read(memory: [u8], object: Address, index: Size) -> Cell {
     load_cell(memory, item_at(object, index, width), width)
   } else if is_packed(memory, object) {
     if stored_field_at(memory, object, index) is some(at) { load_cell(memory, at) } else { 0 }
+  } else if is_text(memory, object) {
+    memory[item_at(object, index, 1)]
   } else {
     load_cell(memory, field_at(object, index))
   }
 }
 
-// Writes an item or a field, unless the object would have to widen.
+// Writes an item or a field, unless the object's form can't hold the cell.
 pub fn try_write(edit memory: [u8], object: Address, index: Size, cell: Cell) -> Bool {
   spec was = object_at(old memory, object)
   proved require is_object(memory, object)
-  proved require index < if was.shape is :list(list) { list.capacity } else { was.values.size }
+  proved require index
+    < if was.shape.as_list() is some(list) { list.capacity } else { was.values.size }
   claim result == has_place(old memory, object, index, cell)
   claim if result {
     is_rewritten(old memory, memory, object, was.with_value(index, cell))
@@ -293,6 +316,8 @@ pub fn try_write(edit memory: [u8], object: Address, index: Size, cell: Cell) ->
         }
       }
     }
+  } else if is_text(memory, object) {
+    memory[item_at(object, index, 1)] = u8.of(cell) else return false
   } else {
     store_cell(edit memory, field_at(object, index), cell)
   }
@@ -300,10 +325,10 @@ pub fn try_write(edit memory: [u8], object: Address, index: Size, cell: Cell) ->
   true
 }
 
-// Adds an item to a list, unless it would have to grow or widen.
+// Adds an item to a list or a text, unless its form can't hold that.
 pub fn try_push(edit memory: [u8], list: Address, cell: Cell) -> Bool {
   spec was = object_at(old memory, list)
-  proved require is_object(memory, list), was.shape is :list(_)
+  proved require is_object(memory, list), was.shape is :list(_) | :text(_)
   claim result == has_place(old memory, list, was.values.size, cell)
   claim if result {
     is_rewritten(old memory, memory, list, was.with_items(was.values + [cell]))
@@ -318,10 +343,10 @@ pub fn try_push(edit memory: [u8], list: Address, cell: Cell) -> Bool {
   true
 }
 
-// Removes a list's last item, whose cell becomes spare capacity.
+// Removes a list's or a text's last item, whose cell becomes spare capacity.
 pub fn pop(edit memory: [u8], list: Address) -> Cell? {
   spec was = object_at(old memory, list)
-  proved require is_object(memory, list), was.shape is :list(_)
+  proved require is_object(memory, list), was.shape is :list(_) | :text(_)
   claim result == was.values.last()
   claim if was.values.is_empty() {
     memory == old memory
@@ -335,6 +360,15 @@ pub fn pop(edit memory: [u8], list: Address) -> Cell? {
   cell
 }
 
+// Overwrites every byte of a text.
+pub fn write_bytes(edit memory: [u8], text: Address, bytes: [u8]) {
+  spec was = object_at(old memory, text)
+  proved require is_object(memory, text), was.shape is :text(_), was.values.size == bytes.size
+  claim is_rewritten(old memory, memory, text, was.with_items(as_cells(bytes)))
+
+  memory[item_at(text, 0, 1)..item_at(text, bytes.size, 1)].copy_from(bytes)
+}
+
 // Where the cells that may hold references start and end. A narrow cell can't hold one.
 pub fn reference_cells(object: Address, shape: Shape) -> (Int, Int) {
   claim result == (first_cell(object, shape), references_end(object, shape))
@@ -342,6 +376,7 @@ pub fn reference_cells(object: Address, shape: Shape) -> (Int, Int) {
   (start, count) = match shape {
     :list(list) =>
       (object + list_header_bytes, if list.width == full_width { list.size } else { 0 })
+    :text(_) => (object + list_header_bytes, 0)
     :record(fields) => (object + record_header_bytes, Size(fields))
     :packed(packed) => (packed_cells_at(object, packed.fields), Size(packed.stored))
   }

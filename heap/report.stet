@@ -96,7 +96,7 @@ internal fn Report.count_reshaping(
 internal fn Report.count_growth(edit self, before: Shape, after: Shape) {
   claim has_run(self, old self, none)
 
-  if before is :list(was) and after is :list(now) {
+  if before.as_list() is some(was) and after.as_list() is some(now) {
     if was.is_trimmed and not now.is_trimmed { add_to(edit @tallies[Int(Stage.trim)].undone, 1) }
     if was.width < now.width { add_to(edit @tallies[Int(Stage.narrow)].undone, 1) }
   } else if before is :packed(_) and after is :record(_) {

@@ -33,7 +33,7 @@ pub fn narrowest_width(memory: [u8], object: Address, list: ListShape) -> Width 
 }
 
 pub fn count_nonzero_fields(memory: [u8], record: Address, shape: Shape) -> u8 {
-  proved require has_shape(memory, record, shape), shape is not :list(_)
+  proved require has_shape(memory, record, shape), shape.kind() == :record
   claim result == nonzero_count(object_at(memory, record).values)
 
   (start, end) = layout.reference_cells(record, shape)
@@ -56,7 +56,9 @@ spec fn nonzero_cells(memory: [u8], start: Int, count: Int) -> Int {
 }
 
 proof fn zeros_need_no_cells(memory: [u8], at: Int, record: Object, count: Int) {
-  require holds(memory, at, record), record.shape is not :list(_), 0 <= count <= record.values.size
+  require holds(memory, at, record),
+    record.shape.kind() == :record,
+    0 <= count <= record.values.size
   claim nonzero_count(record.values[..count]) == nonzero_cells(
     memory,
     first_cell(at, record.shape),
@@ -231,7 +233,9 @@ fn pack(edit memory: [u8], from: Address, to: Address, before: Shape, after: Pac
 // Moves a record's nonzero cells together. Returns which fields those are, and where they start.
 fn squeeze(edit memory: [u8], record: Address, shape: Shape, fields: u8) -> (Bitmap, Int) {
   spec values = object_at(old memory, record).values
-  proved require has_shape(memory, record, shape), shape is not :list(_), fields == count_in(shape)
+  proved require has_shape(memory, record, shape),
+    shape.kind() == :record,
+    fields == count_in(shape)
   claim result.1 == first_cell(record, shape)
     and is_squeezed(memory, result.1, result.0, values, fields)
   claim bits_set(result.0, 0, fields) == nonzero_count(values)

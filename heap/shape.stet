@@ -17,10 +17,13 @@ pub data ListShape {
   is_trimmed: Bool = false,
 } where size <= capacity
 
+// A text has a byte for each item of its capacity, and counts as trimmed when a list would.
+pub data TextShape { size: Size, capacity: Size, is_trimmed: Bool = false } where size <= capacity
+
 // A packed record has cells for only `stored` of its fields. The others are 0.
 pub data PackedShape { fields: u8, stored: u8 } where stored <= fields
 
-pub type Shape = list(ListShape) | record(u8) | packed(PackedShape)
+pub type Shape = list(ListShape) | record(u8) | packed(PackedShape) | text(TextShape)
 
 // A packed record has a bit for each field, which says whether it's stored.
 pub fn bitmap_bytes(fields: u8) -> Int { (Int(fields) + 7) >> 3 }
@@ -29,6 +32,7 @@ pub fn Shape.kind(self) -> Kind {
   match self {
     :list(_) => :list
     :record(_) | :packed(_) => :record
+    :text(_) => :text
   }
 }
 
@@ -38,6 +42,7 @@ pub fn Shape.bytes(self) -> Int {
     :list(list) => 7 + list.capacity * list.width
     :record(fields) => 4 + 4 * fields
     :packed(packed) => 4 + (packed.fields + 7) / 8 + 4 * packed.stored
+    :text(text) => 7 + text.capacity
   }
 
   match self {
@@ -45,6 +50,21 @@ pub fn Shape.bytes(self) -> Int {
     :record(fields) => record_header_bytes + Int(fields) * full_width
     :packed(packed) =>
       record_header_bytes + bitmap_bytes(packed.fields) + Int(packed.stored) * full_width
+    :text(text) => list_header_bytes + text.capacity
+  }
+}
+
+// A text is laid out, and grows, like a list whose cells take one byte. This is none for a record.
+internal fn Shape.as_list(self) -> ListShape? {
+  match self {
+    :list(list) => list
+    :text(TextShape { size, capacity, is_trimmed }) => ListShape {
+      size,
+      capacity,
+      width: 1,
+      is_trimmed,
+    }
+    :record(_) | :packed(_) => none
   }
 }
 
@@ -72,6 +92,7 @@ internal fn Shape.holding(self, index: Index, width: Width) -> Shape {
   }
 
   claim if self is :record(_) { result == self }
+  claim if self is :text(was) { result.bytes() == 7 + max(was.capacity, index + 1) }
 
   match self {
     :list(list) => :list(ListShape {
@@ -79,6 +100,11 @@ internal fn Shape.holding(self, index: Index, width: Width) -> Shape {
       capacity: max(list.capacity, index + 1),
       width: max(list.width, width),
       is_trimmed: list.is_trimmed and index < list.capacity,
+    })
+    :text(text) => :text(TextShape {
+      size: text.size,
+      capacity: max(text.capacity, index + 1),
+      is_trimmed: text.is_trimmed and index < text.capacity,
     })
     :record(fields) => :record(fields)
     :packed(packed) => if @bytes() + full_width < Shape.record(packed.fields).bytes() {

@@ -1,6 +1,6 @@
 // The stages of a collection, what each does to an object's form, and which one is used.
 import ./cell { Width, full_width }
-import ./shape { ListShape, PackedShape, Shape }
+import ./shape { ListShape, PackedShape, Shape, TextShape }
 
 // From gentlest to harshest. Each one includes those before it.
 pub type Stage = compact | trim | narrow | pack
@@ -40,6 +40,7 @@ pub fn reshaped(shape: Shape, contents: Contents, stage: Stage) -> Shape {
   claim match shape {
     :list(was) =>
       result is :list(now) and now.size == was.size and now.width >= min(was.width, contents.width)
+    :text(was) => result is :text(now) and now.size == was.size
     :record(fields) | :packed(PackedShape { fields, .. }) => result == shape
       or (contents.is_idle
         and result is :packed(now)
@@ -54,6 +55,7 @@ pub fn reshaped(shape: Shape, contents: Contents, stage: Stage) -> Shape {
         == (if stage is :narrow | :pack { min(was.width, contents.width) } else { was.width })
   }
 
+  claim if shape is :text(was) and stage != :compact { result.bytes() == 7 + was.size }
   claim if shape is :record(fields) | :packed(PackedShape { fields, .. }) {
     if stage == :pack and contents.is_idle {
       result.bytes()
@@ -69,6 +71,11 @@ pub fn reshaped(shape: Shape, contents: Contents, stage: Stage) -> Shape {
       capacity: list.size,
       width: if stage.includes(:narrow) { min(list.width, contents.width) } else { list.width },
       is_trimmed: list.is_trimmed or list.size < list.capacity,
+    })
+    :text(text) if stage.includes(:trim) => :text(TextShape {
+      size: text.size,
+      capacity: text.size,
+      is_trimmed: text.is_trimmed or text.size < text.capacity,
     })
     :record(fields) | :packed(PackedShape { fields, .. })
         if stage.includes(:pack) and contents.is_idle => {
@@ -94,7 +101,8 @@ pub proof fn harsher_is_never_larger(
 // The form that a new object, which holds only zeros, starts in after such a collection. It goes
 // into a register, so it isn't idle.
 pub fn reshaped_new(shape: Shape, stage: Stage) -> Shape {
-  claim if shape is not :list(_) or stage == :compact { result == shape }
+  claim if shape is :record(_) | :packed(_) or stage == :compact { result == shape }
+  claim if shape is :text(text) and text.size == text.capacity { result == shape }
   claim if shape is :list(list) and stage == :trim { result.bytes() == 7 + list.size * list.width }
   claim if shape is :list(list) and stage is :narrow | :pack { result.bytes() == 7 + list.size }
 

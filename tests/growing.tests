@@ -19,8 +19,8 @@ test "items are popped in the opposite order" {
 
   expect heap.pop(b, a) fails :empty
   heap.new_record(b, 1)
-  expect heap.push(b, :int(1)) fails :wrong_kind(:list, :record)
-  expect heap.pop(a, b) fails :wrong_kind(:list, :record)
+  expect heap.push(b, :int(1)) fails :wrong_kind(:sequence, :record)
+  expect heap.pop(a, b) fails :wrong_kind(:sequence, :record)
 }
 
 test "every reference follows a list that moves to grow" {

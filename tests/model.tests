@@ -1,7 +1,7 @@
 // A plain version of the heap, which follows the rules in README.md and NOTES.md. It works out
 // every object's form, the free bytes and the report by itself, and calls none of the package's
 // code.
-import belt { Kind, ListShape, Number, PackedShape, Problem, Shape, Stage, Tally }
+import belt { Kind, ListShape, Number, PackedShape, Problem, Shape, Stage, Tally, TextShape }
 
 pub const register_count = 4
 
@@ -14,6 +14,7 @@ pub type Operand = int(Number) | from(Slot)
 pub type Step =
   | new_record(Slot, Count)
   | new_list(Slot, Count, Count)
+  | new_text(Slot, List<u8>)
   | assign(Slot, Operand)
   | load(Slot, Slot, Index)
   | set(Slot, Index, Operand)
@@ -60,16 +61,20 @@ pub fn Model.apply(edit self, step: Step) fails Problem {
     :new_record(into, fields) => @create(into, Object { kind: :record, items: zeros(fields) })
     :new_list(into, size, spare) =>
       @create(into, Object { kind: :list, items: zeros(size), capacity: size + spare })
+    :new_text(into, bytes) => {
+      items = bytes.map(byte => Item.int(byte))
+      @create(into, Object { kind: :text, items, capacity: items.size, width: 1 })
+    }
     :assign(into, operand) => @registers[into] = @item(operand)
     :load(into, object, index) => @registers[into] = @objects[@id_with(object, index)].items[index]
     :set(object, index, operand) =>
       @write(Write { id: @id_with(object, index), index, item: @item(operand) })
     :push(list, operand) => {
-      id = @list_id(list)
+      id = @sequence_id(list)
       @write(Write { id, index: @objects[id].items.size, item: @item(operand) })
     }
     :pop(into, list) => {
-      id = @list_id(list)
+      id = @sequence_id(list)
       item = @objects[id].items.pop() else fail :empty
       @registers[into] = item
     }
@@ -93,6 +98,11 @@ fn Model.create(edit self, into: Slot, take object: Object) fails Problem {
 }
 
 fn Model.write(edit self, write: Write) fails Problem {
+  if @objects[write.id].kind == :text {
+    :int(number) = write.item else fail :wrong_kind(:integer, @kind_of(write.item))
+    if number < 0 or number > 255 { fail :not_a_byte(number) }
+  }
+
   if @cost_of(write) > @free_bytes { @collect(0, write) }
   (before, cost) = (@objects[write.id], @cost_of(write))
   var after = before.written(write)
@@ -201,8 +211,8 @@ fn Object.written(self, write: Write) -> Object {
   var after = copy self
   after.items.grow_to(write.index + 1, write.item)
   after.items[write.index] = write.item
-  if @kind == :list {
-    after.width = max(@width, width_of(write.item))
+  if @kind != :record {
+    if @kind == :list { after.width = max(@width, width_of(write.item)) }
     after.capacity = max(@capacity, after.items.size)
     if after.capacity > @capacity { after.is_trimmed = false }
   } else if write.item != Item.int(0) and @left_out.has(write.index) {
@@ -216,7 +226,7 @@ fn Object.written(self, write: Write) -> Object {
 fn Object.outline(self) -> (Int, Int, Int) { (@capacity, @width, @left_out.size) }
 
 fn Object.bytes(self) -> Int {
-  if @kind == :list { return 7 + @capacity * @width }
+  if @kind != :record { return 7 + @capacity * @width }
   bitmap = if @left_out.is_empty() { 0 } else { @items.size.ceil_div(8) }
   4 + bitmap + 4 * (@items.size - @left_out.size)
 }
@@ -225,6 +235,8 @@ pub fn Object.shape(self) -> Shape {
   size = @items.size
   if @kind == :list {
     :list(ListShape { size, capacity: @capacity, width: @width, is_trimmed: @is_trimmed })
+  } else if @kind == :text {
+    :text(TextShape { size, capacity: @capacity, is_trimmed: @is_trimmed })
   } else if @left_out.is_empty() {
     :record(u8(size))
   } else {
@@ -253,9 +265,9 @@ fn Model.id_with(self, slot: Slot, index: Int) -> Int fails Problem {
   id
 }
 
-fn Model.list_id(self, slot: Slot) -> Int fails Problem {
-  id = @id_in(slot) else fail :wrong_kind(:list, :integer)
-  if @objects[id].kind == :record { fail :wrong_kind(:list, :record) }
+fn Model.sequence_id(self, slot: Slot) -> Int fails Problem {
+  id = @id_in(slot) else fail :wrong_kind(:sequence, :integer)
+  if @objects[id].kind == :record { fail :wrong_kind(:sequence, :record) }
   id
 }
 

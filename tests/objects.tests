@@ -1,5 +1,6 @@
 // Reading and writing, with memory to spare.
 import belt { Heap, Number, Register }
+import ./reading { message_of }
 
 const a = Register(0)
 const b = Register(1)
@@ -66,31 +67,26 @@ test "registers that hold integers are the same if those are equal" {
 fn message(problem: belt.Problem) -> Text { "{problem}" }
 
 test message {
-  :out_of_memory(20)             => "out of memory by 20 bytes"
-  :out_of_range(-1)              => "index -1 is out of range"
-  :wrong_kind(:object, :integer) => "expected a list or a record, but found an integer"
-  :wrong_kind(:list, :record)    => "expected a list, but found a record"
-  :wrong_kind(:list, :integer)   => "expected a list, but found an integer"
-  :wrong_kind(:integer, :list)   => "expected an integer, but found a list"
-  :wrong_kind(:integer, :record) => "expected an integer, but found a record"
-  :empty                         => "the list is empty"
+  :out_of_memory(20)               => "out of memory by 20 bytes"
+  :out_of_range(-1)                => "index -1 is out of range"
+  :wrong_kind(:object, :integer)   => "expected a list, a record or a text, but found an integer"
+  :wrong_kind(:sequence, :record)  => "expected a list or a text, but found a record"
+  :wrong_kind(:sequence, :integer) => "expected a list or a text, but found an integer"
+  :wrong_kind(:integer, :list)     => "expected an integer, but found a list"
+  :wrong_kind(:integer, :record)   => "expected an integer, but found a record"
+  :empty                           => "the list is empty"
 }
 
-test "push and pop ask for a list, and only a call that takes a record offers one" {
+test "push and pop ask for a list or a text, and only a call that takes a record offers one" {
   var heap = Heap(64, registers: 2)
-  expect message_of(() => heap.push(a, :int(1))) == "expected a list, but found an integer"
-  expect message_of(() => heap.pop(b, a)) == "expected a list, but found an integer"
+  expect message_of(() => heap.push(a, :int(1)))
+    == "expected a list or a text, but found an integer"
+  expect message_of(() => heap.pop(b, a)) == "expected a list or a text, but found an integer"
   expect message_of(() => { _ = heap.get(a, 0) })
-    == "expected a list or a record, but found an integer"
+    == "expected a list, a record or a text, but found an integer"
 
   heap.new_record(a, 1)
-  expect message_of(() => heap.push(a, :int(1))) == "expected a list, but found a record"
-}
-
-// This is none if the action succeeds.
-fn message_of(action: fn() fails belt.Problem) -> Text? {
-  action() catch problem { return message(problem) }
-  none
+  expect message_of(() => heap.push(a, :int(1))) == "expected a list or a text, but found a record"
 }
 
 // Makes one of the calls that need an object, on a register that holds this kind of value.
@@ -99,6 +95,7 @@ fn call_on(kind: Str, call: Int) fails belt.Problem {
   match kind {
     "a list" => heap.new_list(a, 1)
     "a record" => heap.new_record(a, 1)
+    "a text" => heap.new_text(a, "x")
     else => heap.assign(a, :int(1))
   }
 
@@ -113,12 +110,13 @@ fn call_on(kind: Str, call: Int) fails belt.Problem {
 }
 
 test "a call that's given the wrong kind of value names just the kinds that would have worked" {
-  kinds: List<Str> = ["a list", "a record", "an integer"]
+  kinds: List<Str> = ["a list", "a record", "a text", "an integer"]
   call = each(0..6)
   accepted = kinds.filter(kind => message_of(() => call_on(kind, call)) is none)
+  last = accepted.size - 1
+  choices = "{accepted[..last].join(", ")} or {accepted[last]}"
   for kind in kinds {
     if accepted.has(kind) { continue }
-    expect message_of(() => call_on(kind, call))
-      == "expected {accepted.join(" or ")}, but found {kind}"
+    expect message_of(() => call_on(kind, call)) == "expected {choices}, but found {kind}"
   }
 }

@@ -14,7 +14,7 @@ test "each register of the largest heap keeps its own value through a collection
 
 const missing = Register(2)
 
-// The other register holds an integer, an empty list, a list with an item, or a record.
+// The other register holds an integer, an empty list, a list with an item, a text, or a record.
 fn name_missing_register(call: Int, contents: Int) fails Problem {
   other = Register(0)
   var heap = Heap(100, registers: 2)
@@ -22,6 +22,7 @@ fn name_missing_register(call: Int, contents: Int) fails Problem {
     0 => heap.assign(other, :int(1))
     1 => heap.new_list(other)
     2 => heap.new_list(other, 1)
+    3 => heap.new_text(other, "x")
     else => heap.new_record(other, 1)
   }
 
@@ -43,12 +44,13 @@ fn name_missing_register(call: Int, contents: Int) fails Problem {
     14 => _ = heap.get(missing, 0)
     15 => _ = heap.size(missing)
     16 => _ = heap.shape(missing)
+    17 => heap.new_text(missing, "x".repeat(1000))
     else => _ = heap.integer(missing)
   }
 }
 
 test "naming a register that the heap doesn't have panics, even if the script made a mistake too" {
-  (call, contents) = (each(0..18), each(0..4))
+  (call, contents) = (each(0..19), each(0..5))
   sim.allow_panics(1)
   expect tasks.isolated(() => name_missing_register(call, contents)) fails tasks.StopReport {
     reason: :panic,

@@ -315,7 +315,7 @@ proof fn moved_chart_is_valid(chart: Chart, at: Int) {
 pub spec fn Chart.with_new(self, new: Object) -> Chart {
   Chart {
     ..@with_block(@top, :object(@homes.size, new)),
-    graph: @graph.with_new(new.shape.kind(), new.values.size),
+    graph: @graph.with_new(new.shape.kind(), zeros(new.values.size)),
     top: @top + new.shape.bytes(),
     homes: @homes + [@top],
   }

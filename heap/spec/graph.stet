@@ -11,6 +11,9 @@ pub spec data Graph { registers: List<Item>, objects: List<Node> }
 
 pub spec fn zeros(count: Int) -> [Item] { range_list(0, count).map(_ => Item.int(0)) }
 
+// A text's items are its bytes.
+pub spec fn as_items(bytes: [u8]) -> [Item] { bytes.map(byte => Item.int(byte)) }
+
 pub spec fn Graph.register(self, register: Int) -> Item { @registers.get(register) else :int(0) }
 
 // The object that a register holds.
@@ -43,8 +46,8 @@ pub spec fn Graph.with_item(self, id: Int, index: Int, item: Item) -> Graph {
   @with_items(id, written(node.items, index, item))
 }
 
-pub spec fn Graph.with_new(self, kind: Kind, size: Int) -> Graph {
-  Graph { ..self, objects: @objects + [Node { kind, items: zeros(size) }] }
+pub spec fn Graph.with_new(self, kind: Kind, items: [Item]) -> Graph {
+  Graph { ..self, objects: @objects + [Node { kind, items }] }
 }
 
 // An index that's just past the end adds an item.
@@ -52,7 +55,7 @@ pub spec fn written<T: Exact>(items: [T], index: Int, item: T) -> [T] {
   if 0 <= index < items.size { items.with_item_at(index, item) } else { items + [item] }
 }
 
-// A new object of zeros is put in a register.
-pub spec fn Graph.with_new_in(self, register: Int, kind: Kind, size: Int) -> Graph {
-  @with_new(kind, size).with_register(register, :object(@objects.size))
+// A new object is put in a register.
+pub spec fn Graph.with_new_in(self, register: Int, kind: Kind, items: [Item]) -> Graph {
+  @with_new(kind, items).with_register(register, :object(@objects.size))
 }

@@ -1,7 +1,7 @@
 // What an object's bytes mean, as the top of layout.stet describes them. This shares no code with
 // that file, whose claims say that the two agree.
 import ../cell { Cell, Width, address_in }
-import ../shape { ListShape, PackedShape, Shape }
+import ../shape { ListShape, PackedShape, Shape, TextShape }
 import ./bytes {
   bit_at, bits_set, bits_set_grows, byte_at, cell_at, fits, is_copied, same_bits, same_outside,
   set_bit, word_at,
@@ -20,11 +20,18 @@ pub spec fn tag_at(memory: [u8], at: Int) -> Int {
   byte_at(memory, at + 2) - if is_held_at(memory, at) { 0x20 } else { 0 }
 }
 
+pub spec fn header_bytes(shape: Shape) -> Int {
+  if shape is :list(_) | :text(_) { 7 } else { 4 }
+}
+
 pub spec fn has_header(memory: [u8], at: Int, shape: Shape) -> Bool {
   match shape {
     :list(list) => tag_at(memory, at) == list.width + (if list.is_trimmed { 0x10 } else { 0 })
       and word_at(memory, at + 3) == list.size
       and word_at(memory, at + 5) == list.capacity
+    :text(text) => tag_at(memory, at) == 0x40 + (if text.is_trimmed { 0x10 } else { 0 })
+      and word_at(memory, at + 3) == text.size
+      and word_at(memory, at + 5) == text.capacity
     :record(fields) => tag_at(memory, at) == 0 and byte_at(memory, at + 3) == fields
     :packed(packed) => tag_at(memory, at) == 0x08 and byte_at(memory, at + 3) == packed.fields
   }
@@ -46,6 +53,7 @@ pub spec fn has_shape(memory: [u8], at: Int, shape: Shape) -> Bool {
 pub spec fn value_at(memory: [u8], at: Int, shape: Shape, index: Int) -> Cell {
   match shape {
     :list(list) => cell_at(memory, at + 7 + index * list.width, list.width)
+    :text(_) => byte_at(memory, at + 7 + index)
     :record(_) => cell_at(memory, at + 4 + index * 4, 4)
     :packed(packed) => if bit_at(memory, at + 4, index) {
       cell_at(memory, at + 4 + (packed.fields + 7) / 8 + bits_set(memory, at + 4, index) * 4, 4)
@@ -58,6 +66,7 @@ pub spec fn value_at(memory: [u8], at: Int, shape: Shape, index: Int) -> Cell {
 pub spec fn count_in(shape: Shape) -> Int {
   match shape {
     :list(list) => list.size
+    :text(text) => text.size
     :record(fields) | :packed(PackedShape { fields, .. }) => fields
   }
 }
@@ -65,6 +74,9 @@ pub spec fn count_in(shape: Shape) -> Int {
 // An object's form, and what it reads as. Only a packed record has a bitmap. Its values don't say
 // which fields it stores, since a stored one may have been set to 0.
 pub spec data Object { shape: Shape, values: List<Cell>, bitmap: List<Bool> }
+
+// What a text of these bytes reads as.
+pub spec fn as_cells(bytes: [u8]) -> [Cell] { bytes.map(byte => Cell(byte)) }
 
 pub spec fn bits_in(shape: Shape) -> Int {
   if shape is :packed(packed) { packed.fields } else { 0 }
@@ -122,8 +134,13 @@ pub spec fn shape_at(memory: [u8], at: Int) -> Shape {
   }
 
   capacity = word_at(memory, at + 5)
+  size = min(word_at(memory, at + 3), capacity)
+  if tag >= 0x40 {
+    return :text(TextShape { size, capacity, is_trimmed: tag >= 0x50 })
+  }
+
   :list(ListShape {
-    size: min(word_at(memory, at + 3), capacity),
+    size,
     capacity,
     width: if tag % 8 == 1 { 1 } else if tag % 8 == 2 { 2 } else { 4 },
     is_trimmed: tag >= 0x10,
@@ -166,6 +183,7 @@ pub proof fn object_is_unique(memory: [u8], at: Int, object: Object) {
 pub spec fn has_place(memory: [u8], at: Int, index: Int, cell: Cell) -> Bool {
   match shape_at(memory, at) {
     :list(list) => index < list.capacity and fits(cell, list.width)
+    :text(text) => index < text.capacity and 0 <= cell <= 255
     :record(_) => true
     :packed(_) => bit_at(memory, at + 4, index) or cell == 0
   }
@@ -183,14 +201,15 @@ pub spec fn Object.with_value(self, index: Int, cell: Cell) -> Object {
   }
 }
 
-// A list with more or fewer items, in the capacity that it has.
+// A list or a text with more or fewer items, in the capacity that it has.
 pub spec fn Object.with_items(self, values: [Cell]) -> Object {
-  :list(list) = @shape else return self
-  Object {
-    ..self,
-    shape: :list(ListShape { ..list, size: min(values.size, list.capacity) }),
-    values,
+  shape: Shape = match @shape {
+    :list(list) => :list(ListShape { ..list, size: min(values.size, list.capacity) })
+    :text(text) => :text(TextShape { ..text, size: min(values.size, text.capacity) })
+    :record(_) | :packed(_) => return self
   }
+
+  Object { ..self, shape, values }
 }
 
 // Packing a record stores just the fields that aren't 0.
@@ -228,8 +247,9 @@ pub spec fn Object.can_shrink_to(self, form: Shape) -> Bool {
   form == @shape
     or (form.bytes() <= @shape.bytes() and count_in(form) == @values.size and match form {
       :list(now) => @shape is :list(was) and narrowest(@values) <= now.width <= was.width
+      :text(_) => @shape is :text(_)
       :record(_) => false
-      :packed(now) => @shape is not :list(_)
+      :packed(now) => @shape.kind() == :record
         and form.bytes() < @shape.bytes()
         and now.stored == nonzero_count(@values)
     })
@@ -241,6 +261,7 @@ pub spec fn can_grow_to(shape: Shape, form: Shape) -> Bool {
       and now.size == was.size
       and now.capacity >= was.capacity
       and now.width >= was.width
+    :text(was) => form is :text(now) and now.size == was.size and now.capacity >= was.capacity
     :record(fields) | :packed(PackedShape { fields, .. }) => form == :record(fields)
   }
 }
@@ -248,7 +269,7 @@ pub spec fn can_grow_to(shape: Shape, form: Shape) -> Bool {
 // Where an object's cells begin.
 pub spec fn first_cell(at: Int, shape: Shape) -> Int {
   match shape {
-    :list(_) => at + 7
+    :list(_) | :text(_) => at + 7
     :record(_) => at + 4
     :packed(packed) => at + 4 + (packed.fields + 7) / 8
   }
@@ -268,7 +289,7 @@ pub spec fn has_values(memory: [u8], at: Int, shape: Shape, values: [Cell]) -> B
     and if shape is :packed(packed) { bits_set(memory, at + 4, packed.fields) == packed.stored }
 }
 
-// A list may leave its spare capacity behind.
+// A list or a text may leave its spare capacity behind.
 pub proof fn values_are_copied(
   before: [u8],
   from: Int,
@@ -277,10 +298,11 @@ pub proof fn values_are_copied(
   was: Shape,
   now: Shape,
 ) {
-  spec header = if was is :list(_) { 7 } else { 4 }
+  spec header = header_bytes(was)
 
   require now == was
     or (was is :list(a) and now is :list(b) and a.size == b.size and a.width == b.width)
+    or (was is :text(a) and now is :text(b) and a.size == b.size)
   require is_copied(before, from + header, after, to + header, now.bytes() - header)
   require if was is :packed(packed) { bits_set(before, from + 4, packed.fields) == packed.stored }
 
@@ -301,6 +323,7 @@ pub spec fn references_end(at: Int, shape: Shape) -> Int {
   first_cell(at, shape)
     + 4 * match shape {
       :list(list) => if list.width == 4 { Int(list.size) } else { 0 }
+      :text(_) => 0
       :record(fields) => Int(fields)
       :packed(packed) => Int(packed.stored)
     }

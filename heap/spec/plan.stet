@@ -28,7 +28,7 @@ pub spec fn Plan.is_valid(self) -> Bool {
 // What the object at this address holds, as far as any stage cares.
 pub spec fn Plan.contents(self, at: Int) -> Contents {
   object = @chart.object(at)
-  if object.shape is not :list(_) {
+  if object.shape.kind() == :record {
     Contents {
       nonzero_fields: u8(min(nonzero_count(object.values), 255)),
       is_idle: not @chart.is_held(at),

@@ -1,0 +1,54 @@
+// Texts, worked by hand.
+import belt { Heap, Register, Tally, TextShape }
+import ./reading { items_in, message_of, text_in }
+
+const a = Register(0)
+const b = Register(1)
+const c = Register(2)
+
+test "a text takes 7 bytes and one for each of its own, whatever they are" {
+  var heap = Heap(12 + 7 + 256, registers: 3)
+  expect heap.new_text(a, "x".repeat(257)) fails :out_of_memory(1)
+  heap.new_text(a, List.filled_by(256, n => u8(n)))
+  expect heap.free_bytes() == 0 and items_in(heap, a) == List.filled_by(256, n => n)
+  heap.set(a, 0, :int(255))
+  heap.pop(b, a)
+  expect heap.get(a, 0) == 255 and heap.integer(b) == 255
+  expect heap.shape(a) == :text(TextShape { size: 255, capacity: 256 })
+}
+
+test "a text holds only bytes, which is checked after the index and before the room" {
+  var heap = Heap(12 + 7 + 1, registers: 3)
+  heap.new_text(a, "x")
+  heap.assign(b, :int(-1))
+  expect heap.set(a, 1, :int(256)) fails :out_of_range(1)
+  expect message_of(() => heap.set(a, 0, :from(b))) == "-1 is not a byte"
+  expect heap.push(a, :int(256)) fails :not_a_byte(256)
+  expect heap.push(a, :from(a)) fails :wrong_kind(:integer, :text)
+  expect heap.push(a, :int(255)) fails :out_of_memory(1)
+  expect text_in(heap, a) == "x"
+
+  // Spare capacity makes no difference.
+  heap.pop(c, a)
+  expect heap.push(a, :int(256)) fails :not_a_byte(256)
+  expect heap.pop(c, a) fails :empty
+}
+
+test "an idle text is trimmed, never narrowed or packed, and reads back" (bytes: List<u8>) {
+  var heap = Heap(100 + bytes.size, registers: 3)
+  heap.new_record(c, 5)
+  heap.new_record(a, 1)
+  heap.new_text(b, bytes + [0])
+  heap.set(a, 0, :from(c))
+  heap.set(c, 0, :from(b))
+  heap.pop(b, b)
+  heap.assign(c, :int(0))
+
+  heap.collect(room: u32(heap.free_bytes() + 2))
+  expect heap.report.of(:trim) == Tally { runs: 1, reshaped: 1, bytes_saved: 1 }
+  expect heap.report.of(:narrow) == Tally { runs: 1 }
+  expect heap.report.of(:pack) == Tally { runs: 1, reshaped: 1, bytes_saved: 15 }
+  heap.load(c, a, 0)
+  heap.load(b, c, 0)
+  expect items_in(heap, b) == bytes.map(byte => Int(byte))
+}
