@@ -125,6 +125,12 @@ fn compare(take heap: Heap, model: Model) -> Forms {
     addresses.add(heap.object_in(cursor))
     expect forms[id] == object.shape() and heap.size(cursor) == object.items.size
     expect heap.get(cursor, object.items.size) fails :out_of_range(_)
+    if object.kind == :text {
+      var buffer = List.filled(object.items.size + 1, u8(0))
+      count = heap.read_text(cursor, 0, edit buffer)
+      expect buffer[..count].map(byte => Item.int(byte)) == object.items
+    }
+
     for index, inner in object.items {
       if inner is :int(number) {
         expect heap.get(cursor, index) == number

@@ -360,6 +360,13 @@ pub fn pop(edit memory: [u8], list: Address) -> Cell? {
   cell
 }
 
+pub fn read_bytes(memory: [u8], text: Address) -> [u8] {
+  proved require is_object(memory, text), shape_at(memory, text) is :text(_)
+  claim as_cells(result) == object_at(memory, text).values
+
+  memory[item_at(text, 0, 1)..item_at(text, size_of(memory, text), 1)]
+}
+
 // Overwrites every byte of a text.
 pub fn write_bytes(edit memory: [u8], text: Address, bytes: [u8]) {
   spec was = object_at(old memory, text)

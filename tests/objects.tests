@@ -91,7 +91,8 @@ test "push and pop ask for a list or a text, and only a call that takes a record
 
 // Makes one of the calls that need an object, on a register that holds this kind of value.
 fn call_on(kind: Str, call: Int) fails belt.Problem {
-  var heap = Heap(100, registers: 2)
+  var heap = Heap(100, registers: 2), buffer = [u8(0); 1]
+  heap.new_text(b, "x")
   match kind {
     "a list" => heap.new_list(a, 1)
     "a record" => heap.new_record(a, 1)
@@ -105,16 +106,19 @@ fn call_on(kind: Str, call: Int) fails belt.Problem {
     2 => heap.load(b, a, 0)
     3 => heap.set(a, 0, :int(1))
     4 => heap.push(a, :int(1))
+    5 => _ = heap.read_text(a, 0, edit buffer)
+    6 => _ = heap.compare(a, b)
+    7 => _ = heap.compare(b, a)
     else => heap.pop(b, a)
   }
 }
 
 test "a call that's given the wrong kind of value names just the kinds that would have worked" {
   kinds: List<Str> = ["a list", "a record", "a text", "an integer"]
-  call = each(0..6)
+  call = each(0..9)
   accepted = kinds.filter(kind => message_of(() => call_on(kind, call)) is none)
   last = accepted.size - 1
-  choices = "{accepted[..last].join(", ")} or {accepted[last]}"
+  choices = "{accepted[..last].join(", ")}{if last > 0 { " or " } else { "" }}{accepted[last]}"
   for kind in kinds {
     if accepted.has(kind) { continue }
     expect message_of(() => call_on(kind, call)) == "expected {choices}, but found {kind}"

@@ -17,7 +17,7 @@ const missing = Register(2)
 // The other register holds an integer, an empty list, a list with an item, a text, or a record.
 fn name_missing_register(call: Int, contents: Int) fails Problem {
   other = Register(0)
-  var heap = Heap(100, registers: 2)
+  var heap = Heap(100, registers: 2), buffer = [u8(0); 1]
   match contents {
     0 => heap.assign(other, :int(1))
     1 => heap.new_list(other)
@@ -45,12 +45,15 @@ fn name_missing_register(call: Int, contents: Int) fails Problem {
     15 => _ = heap.size(missing)
     16 => _ = heap.shape(missing)
     17 => heap.new_text(missing, "x".repeat(1000))
+    18 => _ = heap.compare(missing, other)
+    19 => _ = heap.compare(other, missing)
+    20 => _ = heap.read_text(missing, -1, edit buffer)
     else => _ = heap.integer(missing)
   }
 }
 
 test "naming a register that the heap doesn't have panics, even if the script made a mistake too" {
-  (call, contents) = (each(0..19), each(0..5))
+  (call, contents) = (each(0..22), each(0..5))
   sim.allow_panics(1)
   expect tasks.isolated(() => name_missing_register(call, contents)) fails tasks.StopReport {
     reason: :panic,

@@ -52,3 +52,30 @@ test "an idle text is trimmed, never narrowed or packed, and reads back" (bytes:
   heap.load(b, c, 0)
   expect items_in(heap, b) == bytes.map(byte => Int(byte))
 }
+
+test "read_text copies as many bytes as both allow, and leaves the rest of the buffer" {
+  var heap = Heap(100, registers: 1)
+  heap.new_text(a, "abcde")
+  (start, count, expected) = each((0, 3, "abc"), (2, 3, "cde"), (3, 2, "de."), (5, 0, "..."))
+  var buffer = copy "...".bytes
+  expect heap.read_text(a, -1, edit buffer) fails :out_of_range(-1)
+  expect heap.read_text(a, 6, edit buffer) fails :out_of_range(6)
+  expect heap.read_text(a, start, edit buffer[..0]) == 0
+  expect heap.read_text(a, start, edit buffer) == count
+  expect buffer == expected.bytes
+}
+
+fn order(first: Str, second: Str) -> Int {
+  var heap = Heap(100, registers: 2)
+  heap.new_text(a, first)
+  heap.new_text(b, second)
+  expect not heap.is_same(a, b)
+  expect heap.compare(a, a) == 0 and heap.compare(b, a) == -heap.compare(a, b)
+  heap.compare(a, b)
+}
+
+test "texts are ordered by their first differing byte, and a prefix comes first" {
+  expect order("", "") == 0 and order("abc", "abc") == 0
+  expect order("", "\0") == -1 and order("ab", "abcd") == -1
+  expect order("az", "bab") == -1 and order("z", "abc") == 1 and order("°", "C") == 1
+}

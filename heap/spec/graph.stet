@@ -21,6 +21,11 @@ pub spec fn Graph.node(self, register: Int) -> Node? {
   if @register(register) is :object(id) { @objects.get(id) } else { none }
 }
 
+// Its items or fields. An integer has none.
+pub spec fn Graph.items(self, register: Int) -> [Item] {
+  if @node(register) is some(node) { node.items } else { [] }
+}
+
 pub spec fn Graph.kind_of(self, item: Item) -> Kind {
   if item is :object(id) and @objects.get(id) is some(node) { node.kind } else { :integer }
 }
