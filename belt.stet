@@ -17,12 +17,13 @@ import ./heap/report { has_run }
 import ./heap/shape { Index }
 import ./heap/spec/bytes { same_cell_same_bytes, same_outside }
 import ./heap/spec/chart { Chart, object_is_added, object_is_rewritten, register_is_set }
-import ./heap/spec/graph { as_items, zeros }
-import ./heap/spec/object as meaning { count_in, has_place, object_at }
+import ./heap/spec/graph { as_items, without_range, zeros }
+import ./heap/spec/object as meaning { count_in, has_place, object_at, with_size }
 import ./heap/spec/plan { Plan, is_gentlest, is_shortfall, one_field_is_enough, write_has_room }
+import ./heap/splice
 import ./heap/stage { reshaped_new }
 
-part texts
+part texts, cutting
 
 // An integer from -2,147,418,112 to 2,147,483,647. `Number.of(n)` is none for any other.
 pub type Number = cell.Number

@@ -82,6 +82,7 @@ fn perform(edit heap: Heap, step: Step) fails Problem {
     :set(object, index, operand) => heap.set(named(object), index, value_of(operand))
     :push(list, operand) => heap.push(named(list), value_of(operand))
     :pop(into, list) => heap.pop(named(into), named(list))
+    :remove(object, start, end) => heap.remove(named(object), start, end)
     :collect(room) => {
       heap.collect(u32(room))
       expect heap.free_bytes() >= room
@@ -189,12 +190,22 @@ fn random_step(edit rng: random.Rng, model: Model) -> Step {
   }
 }
 
-// Mixes the calls for texts in with those steps.
+// Mixes the calls for texts, cutting and joining in with those steps.
 fn random_editing_step(edit rng: random.Rng, model: Model) -> Step {
   into = 1 + rng.below(register_count - 1)
+
+  // Cutting the first register's list often would keep the heap from filling.
+  slot = if rng.below(20) == 0 { 0 } else { 1 + rng.below(register_count - 1) }
+  size = if model.id_in(slot) is some(id) { min(model.objects[id].items.size, 299) } else { 0 }
+
+  // Now and then the range is just outside the object.
+  overshoot = Int(rng.below(10) == 0)
+  start = rng.below(size + 1 + 2 * overshoot) - overshoot
+  end = min(start + rng.below(if slot == 0 { 4 } else { 12 }), size + overshoot)
   match rng.below(30) {
     0..=1 => :new_text(into, List.filled_by(rng.below(12), _ => u8(rng.below(256))))
     2 => :push(into, :int(rng.below(258) - 1))
+    3 => :remove(slot, start, end)
     else => random_step(edit rng, model)
   }
 }

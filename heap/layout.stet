@@ -360,6 +360,15 @@ pub fn pop(edit memory: [u8], list: Address) -> Cell? {
   cell
 }
 
+// Changes how many of a list's or a text's cells are in use.
+pub fn set_size(edit memory: [u8], object: Address, size: Size) {
+  proved require object + 5 <= memory.size, size < address_space
+  claim word_at(memory, object + 3) == size
+    and same_outside(old memory, memory, object + 3, object + 5)
+
+  store_word(edit memory, object + size_offset, u16(size))
+}
+
 pub fn read_bytes(memory: [u8], text: Address) -> [u8] {
   proved require is_object(memory, text), shape_at(memory, text) is :text(_)
   claim as_cells(result) == object_at(memory, text).values

@@ -54,6 +54,15 @@ pub fn Shape.bytes(self) -> Int {
   }
 }
 
+// The bytes that each of its cells takes.
+internal fn Shape.width(self) -> Width {
+  match self {
+    :list(list) => list.width
+    :text(_) => 1
+    :record(_) | :packed(_) => full_width
+  }
+}
+
 // A text is laid out, and grows, like a list whose cells take one byte. This is none for a record.
 internal fn Shape.as_list(self) -> ListShape? {
   match self {

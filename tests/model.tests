@@ -20,6 +20,7 @@ pub type Step =
   | set(Slot, Index, Operand)
   | push(Slot, Operand)
   | pop(Slot, Slot)
+  | remove(Slot, Index, Index)
   | collect(Count)
 
 // An object's id is its position in the model's list.
@@ -77,6 +78,10 @@ pub fn Model.apply(edit self, step: Step) fails Problem {
       id = @sequence_id(list)
       item = @objects[id].items.pop() else fail :empty
       @registers[into] = item
+    }
+    :remove(object, start, end) => {
+      id = @id_with_range(object, start, end)
+      @objects[id].items.remove_range(start, end)
     }
     :collect(room) => @collect(room, none)
   }
@@ -262,6 +267,14 @@ pub fn Model.id_in(self, slot: Slot) -> Int? {
 fn Model.id_with(self, slot: Slot, index: Int) -> Int fails Problem {
   id = @id_in(slot) else fail :wrong_kind(:object, :integer)
   if not 0 <= index < @objects[id].items.size { fail :out_of_range(index) }
+  id
+}
+
+fn Model.id_with_range(self, slot: Slot, start: Int, end: Int) -> Int fails Problem {
+  id = @sequence_id(slot)
+  size = @objects[id].items.size
+  if start < 0 or start > size { fail :out_of_range(start) }
+  if end < start or end > size { fail :out_of_range(end) }
   id
 }
 

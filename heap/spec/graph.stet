@@ -60,6 +60,10 @@ pub spec fn written<T: Exact>(items: [T], index: Int, item: T) -> [T] {
   if 0 <= index < items.size { items.with_item_at(index, item) } else { items + [item] }
 }
 
+pub spec fn without_range<T: Exact>(items: [T], start: Int, end: Int) -> [T] {
+  if 0 <= start <= end <= items.size { items[..start] + items[end..] } else { items }
+}
+
 // A new object is put in a register.
 pub spec fn Graph.with_new_in(self, register: Int, kind: Kind, items: [Item]) -> Graph {
   @with_new(kind, items).with_register(register, :object(@objects.size))

@@ -203,13 +203,15 @@ pub spec fn Object.with_value(self, index: Int, cell: Cell) -> Object {
 
 // A list or a text with more or fewer items, in the capacity that it has.
 pub spec fn Object.with_items(self, values: [Cell]) -> Object {
-  shape: Shape = match @shape {
-    :list(list) => :list(ListShape { ..list, size: min(values.size, list.capacity) })
-    :text(text) => :text(TextShape { ..text, size: min(values.size, text.capacity) })
-    :record(_) | :packed(_) => return self
-  }
+  Object { ..self, shape: with_size(@shape, values.size), values }
+}
 
-  Object { ..self, shape, values }
+pub spec fn with_size(shape: Shape, size: Int) -> Shape {
+  match shape {
+    :list(list) if 0 <= size <= list.capacity => :list(ListShape { ..list, size })
+    :text(text) if 0 <= size <= text.capacity => :text(TextShape { ..text, size })
+    else => shape
+  }
 }
 
 // Packing a record stores just the fields that aren't 0.
