@@ -17,7 +17,7 @@ import ./heap/report { has_run }
 import ./heap/shape { Index }
 import ./heap/spec/bytes { same_cell_same_bytes, same_outside }
 import ./heap/spec/chart { Chart, object_is_added, object_is_rewritten, register_is_set }
-import ./heap/spec/graph { as_items, without_range, zeros }
+import ./heap/spec/graph { as_items, least_width, without_range, zeros }
 import ./heap/spec/object as meaning { count_in, has_place, object_at, with_size }
 import ./heap/spec/plan { Plan, is_gentlest, is_shortfall, one_field_is_enough, write_has_room }
 import ./heap/splice
@@ -154,10 +154,10 @@ pub fn Heap.new_record(edit self, into: Register, fields: u8) fails Problem {
   claim @has(into)
   claim if succeeds {
     @graph() == (old self).graph().with_new_in(Int(into), :record, zeros(fields))
-      and @has_made_gently(old self, into, :record(fields))
+      and @has_made_gently(old self, into, :record(fields), 1)
   }
 
-  claim if fails problem { (old self).cannot_make(into, :record(fields), problem) }
+  claim if fails problem { (old self).cannot_make(into, :record(fields), 1, problem) }
 
   _ = @allocate(into, :record(fields))
 }
@@ -169,10 +169,10 @@ pub fn Heap.new_list(edit self, into: Register, size: u32 = 0, spare: u32 = 0) f
   claim @has(into)
   claim if succeeds {
     @graph() == (old self).graph().with_new_in(Int(into), :list, zeros(size))
-      and @has_made_gently(old self, into, wanted)
+      and @has_made_gently(old self, into, wanted, 1)
   }
 
-  claim if fails problem { (old self).cannot_make(into, wanted, problem) }
+  claim if fails problem { (old self).cannot_make(into, wanted, 1, problem) }
 
   _ = @allocate(into, :list(ListShape { size, capacity: Int(size) + spare }))
 }
@@ -494,14 +494,14 @@ fn Heap.allocate(edit self, into: Register, wanted: Shape) -> Address fails Prob
   claim if succeeds {
     @graph() == (old self).graph().with_new_in(Int(into), wanted.kind(), zeros(count_in(wanted)))
       and @is_in(result, into)
-      and @has_made_gently(old self, into, wanted)
+      and @has_made_gently(old self, into, wanted, 1)
   }
 
   claim if fails problem {
-    identical(self, old self) and (old self).cannot_make(into, wanted, problem)
+    identical(self, old self) and (old self).cannot_make(into, wanted, 1, problem)
   }
 
-  form = if wanted.bytes() <= @free_bytes() { wanted } else { @make_room_for(into, wanted) }
+  form = if wanted.bytes() <= @free_bytes() { wanted } else { @make_room_for(into, wanted, 1) }
   address = @create(form)
   @set_register(into, reference_to(address))
   address
@@ -520,32 +520,41 @@ fn Heap.create(edit self, form: Shape) -> Address {
   address
 }
 
-// Returns the form that there's now room for.
-fn Heap.make_room_for(edit self, into: Register, wanted: Shape) -> Shape fails Problem {
+// Returns the form that there's now room for. `width` is the narrowest that holds the new object's
+// items, and `replaced` is a register whose value is no longer needed.
+fn Heap.make_room_for(edit self, replaced: Register?, wanted: Shape, width: Width) -> Shape
+    fails Problem {
+  spec live = (old self).chart_without(replaced)
   proved require wanted is not :packed(_)
   claim if succeeds {
-    @graph() == (old self).graph().with_register(Int(into), :int(0))
+    @graph() == live.graph
       and result.bytes() <= @free_bytes()
       and result is not :packed(_)
       and result.kind() == wanted.kind()
       and count_in(result) == count_in(wanted)
-      and @has_collected_for(:object(wanted), (old @chart).with_register(Int(into), 0), old @report)
+      and (if result is :list(now) and wanted is :list(list) {
+        now.width >= min(list.width, width)
+      })
+      and @has_collected_for(:object(wanted, width), live, old @report)
   }
 
   claim if fails problem {
-    identical(self, old self) and (old self).cannot_make(into, wanted, problem)
+    identical(self, old self) and (old self).cannot_make(replaced, wanted, width, problem)
   }
 
+  request = Request.object(wanted, width)
+  into = replaced else return reshaped_new(wanted, width, @make_room(request))
+
   // What the register holds is being replaced, so it shouldn't be kept at the new object's cost.
-  replaced = @register(into)
+  held = @register(into)
   @set_register(into, 0)
-  harshest = @make_room(:object(wanted)) catch problem {
-    @set_register(into, replaced)
+  harshest = @make_room(request) catch problem {
+    @set_register(into, held)
     proof same_cell_same_bytes(old @memory, @memory, 4 * Int(into))
     fail problem
   }
 
-  reshaped_new(wanted, harshest)
+  reshaped_new(wanted, width, harshest)
 }
 
 inline fn Heap.read(self, object: Register, index: Int) -> Cell fails Problem {
@@ -680,12 +689,18 @@ spec fn Heap.has_collected_for(self, request: Request, chart: Chart, earlier: Re
 }
 
 // It has collected only if the new object didn't fit, and then no more harshly than that took.
-spec fn Heap.has_made_gently(self, before: Heap, into: Register, wanted: Shape) -> Bool {
+spec fn Heap.has_made_gently(
+  self,
+  before: Heap,
+  replaced: Register?,
+  wanted: Shape,
+  width: Width,
+) -> Bool {
   if before.chart.top + wanted.bytes() <= @memory.size {
     return has_run(@report, before.report, none)
   }
 
-  @has_collected_for(:object(wanted), before.chart.with_register(Int(into), 0), before.report)
+  @has_collected_for(:object(wanted, width), before.chart_without(replaced), before.report)
 }
 
 // The same goes for a write.
@@ -754,7 +769,17 @@ spec fn Heap.cannot_write(
     and is_refusal(problem, @chart, :write(write), @memory.size)
 }
 
-// What the register holds doesn't count, since it's being replaced.
-spec fn Heap.cannot_make(self, into: Register, wanted: Shape, problem: Problem) -> Bool {
-  is_refusal(problem, @chart.with_register(Int(into), 0), :object(wanted), @memory.size)
+spec fn Heap.cannot_make(
+  self,
+  replaced: Register?,
+  wanted: Shape,
+  width: Width,
+  problem: Problem,
+) -> Bool {
+  is_refusal(problem, @chart_without(replaced), :object(wanted, width), @memory.size)
+}
+
+// What a register holds doesn't count while it's being replaced.
+spec fn Heap.chart_without(self, replaced: Register?) -> Chart {
+  if replaced is some(register) { @chart.with_register(Int(register), 0) } else { @chart }
 }

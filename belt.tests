@@ -82,6 +82,7 @@ fn perform(edit heap: Heap, step: Step) fails Problem {
     :set(object, index, operand) => heap.set(named(object), index, value_of(operand))
     :push(list, operand) => heap.push(named(list), value_of(operand))
     :pop(into, list) => heap.pop(named(into), named(list))
+    :slice(into, source, start, end) => heap.slice(named(into), named(source), start, end)
     :remove(object, start, end) => heap.remove(named(object), start, end)
     :collect(room) => {
       heap.collect(u32(room))
@@ -206,6 +207,7 @@ fn random_editing_step(edit rng: random.Rng, model: Model) -> Step {
     0..=1 => :new_text(into, List.filled_by(rng.below(12), _ => u8(rng.below(256))))
     2 => :push(into, :int(rng.below(258) - 1))
     3 => :remove(slot, start, end)
+    4..=6 => :slice(into, slot, start, end)
     else => random_step(edit rng, model)
   }
 }

@@ -1,6 +1,40 @@
 // The calls that cut and join lists and texts. A range includes `start` and excludes `end`.
 part of belt
 
+// Puts a range of a list's or a text's items in a register, as a new object of the same kind with
+// no spare capacity. Objects among the items are shared.
+pub fn Heap.slice(edit self, into: Register, source: Register, start: Int, end: Int) fails Problem {
+  spec was = (old self).graph()
+  claim never allocates
+  claim @has(into) and @has(source)
+  claim if (old self).has_range(source, start, end) and Size.of(end - start) is some(size) {
+    (kind, items) = ((old self).kind_in(source), was.items(Int(source))[start..end])
+    (wanted, width) = (slice_form((old self).form_in(source), size), least_width(kind, items))
+    replaced: Register? = if into == source { none } else { into }
+    if succeeds {
+      @graph() == was.with_new_in(Int(into), kind, items)
+        and @has_made_gently(old self, replaced, wanted, width)
+    } else {
+      fails problem and (old self).cannot_make(replaced, wanted, width, problem)
+    }
+  } else {
+    fails problem and (old self).is_bad_range(problem, source, start, end)
+  }
+
+  @check_register(into)
+  var original = @sequence_with(source, start, end)
+  var form = slice_form(layout.shape_of(@memory, original), end - start)
+  if form.bytes() > @free_bytes() {
+    // The source has to survive, even if it's about to be replaced.
+    replaced: Register? = if into == source { none } else { into }
+    form = @make_room_for(replaced, form, @width_needed(original, start, end))
+    original = @object_in(source) else never
+  }
+
+  address = @create_from(original, start, form)
+  @set_register(into, reference_to(address))
+}
+
 // Drops a range of items and closes the gap. The capacity and the width stay, and it never
 // collects.
 pub fn Heap.remove(edit self, object: Register, start: Int, end: Int) fails Problem {
@@ -24,6 +58,45 @@ pub fn Heap.remove(edit self, object: Register, start: Int, end: Int) fails Prob
   spec items = without_range(@chart.items(address), start, end)
   proof object_is_rewritten(@chart, old @memory, @memory, address, items)
   @chart = proof_only(@chart.with_object(address, object_at(@memory, address), items))
+}
+
+// The form that a slice has, unless a collection narrows it.
+fn slice_form(source: Shape, size: Size) -> Shape {
+  claim result.bytes() == 7 + size * if source is :list(list) { list.width } else { 1 }
+
+  if source is :list(list) {
+    :list(ListShape { size, capacity: size, width: list.width })
+  } else {
+    :text(TextShape { size, capacity: size })
+  }
+}
+
+// Makes an object of the source's items from `start` on. There has to be room.
+fn Heap.create_from(edit self, source: Address, start: Size, form: Shape) -> Address {
+  spec end = start + count_in(form)
+  spec all = (old @chart).items(source)
+  proved require @chart.is_object(source), end <= all.size, form.bytes() <= @free_bytes()
+  proved require form.kind().is_sequence(), form.kind() == @chart.object(source).shape.kind()
+  proved require if form is :list(list) { least_width(:list, all[start..end]) <= list.width }
+  claim @graph() == (old self).graph().with_new(form.kind(), all[start..end])
+  claim @chart.is_object(result) and @chart.id(result) == (old self).graph().objects.size
+
+  address = @create(form)
+  spec blank = @memory
+  splice.fill(edit @memory, address, source, start)
+  proof object_is_rewritten(@chart, blank, @memory, address, all[start..end])
+  @chart = proof_only(@chart.with_object(address, object_at(@memory, address), all[start..end]))
+  address
+}
+
+fn Heap.width_needed(self, object: Address, start: Size, end: Size) -> Width {
+  spec kind = @chart.object(object).shape.kind()
+  proved require @chart.is_object(object),
+    kind.is_sequence(),
+    start <= end <= @chart.items(object).size
+  claim result == least_width(kind, @chart.items(object)[start..end])
+
+  splice.width_needed(@memory, object, start, end)
 }
 
 // The address of the list or the text in a register, which has to have this range.
@@ -53,6 +126,7 @@ spec fn Heap.is_bad_range(
 ) -> Bool {
   found = @kind_in(register)
   if found is :integer | :record { return problem == :wrong_kind(:sequence, found) }
-  problem is :out_of_range(named)
+  not @has_range(register, start, end)
+    and problem is :out_of_range(named)
     and named == if @has_range(register, start, start) { end } else { start }
 }

@@ -8,10 +8,10 @@ pub fn Heap.new_text(edit self, into: Register, bytes: [u8]) fails Problem {
   claim @has(into)
   claim if succeeds {
     @graph() == (old self).graph().with_new_in(Int(into), :text, as_items(bytes))
-      and @has_made_gently(old self, into, wanted)
+      and @has_made_gently(old self, into, wanted, 1)
   }
 
-  claim if fails problem { (old self).cannot_make(into, wanted, problem) }
+  claim if fails problem { (old self).cannot_make(into, wanted, 1, problem) }
 
   address = @allocate(into, :text(TextShape { size: bytes.size, capacity: bytes.size }))
   spec blank = @memory

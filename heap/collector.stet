@@ -6,7 +6,7 @@
 // larger, so none can overwrite one that hasn't moved yet.
 //
 // An object's link is its mark, and later its new address.
-import ./cell { Address, address_space }
+import ./cell { Address, Width, address_space }
 import ./growth { Write }
 import ./layout { Span }
 import ./marking { flag_held_objects, mark, next_survivor, unmark }
@@ -24,8 +24,8 @@ import ./stage { Contents, Stage, gentlest, reshaped, reshaped_new, stage_count 
 
 const harshest = Stage.all[stage_count - 1]
 
-// What a collection is for.
-pub type Request = room(Size) | object(Shape) | write(Write)
+// What a collection is for. A new object comes with the narrowest cells that hold its items.
+pub type Request = room(Size) | object(Shape, Width) | write(Write)
 
 pub data NoRoom { missing: Int }
 
@@ -70,9 +70,9 @@ pub fn collect(
   }
 
   report.count_collection(stage, span.top - span.bottom - live_bytes)
-  if request is :object(shape) {
+  if request is :object(shape, width) {
     // A new list never had the spare capacity that it does without, so that isn't a saving.
-    report.count_reshaping(stage, step => reshaped_new(shape, step).without_spare())
+    report.count_reshaping(stage, step => reshaped_new(shape, width, step).without_spare())
   }
 
   sliding.assign_addresses(edit memory, span, request, stage, chart)
@@ -187,7 +187,7 @@ fn requested_bytes(memory: [u8], request: Request, stage: Stage, chart: ProofOnl
 
   match request {
     :room(bytes) => bytes
-    :object(shape) => reshaped_new(shape, stage).bytes()
+    :object(shape, width) => reshaped_new(shape, width, stage).bytes()
     :write(write) => {
       shape = layout.shape_of(memory, write.object)
       before =
@@ -216,7 +216,7 @@ pub inline fn contents_of(
 
   match shape {
     :list(list) if stage.includes(:narrow) => {
-      width = reshape.narrowest_width(memory, object, list)
+      width = reshape.narrowest_width(memory, object, list, 0, list.size)
 
       // A list isn't narrowed just to be widened by the write that's waiting, or to save nothing.
       if request is :write(write) and write.object == object {

@@ -14,15 +14,22 @@ import ./spec/object as meaning {
 // This has a bit for each field of the largest record.
 type Bitmap = [u8; 32]
 
-// The narrowest cells that would hold all of a list's items.
-pub fn narrowest_width(memory: [u8], object: Address, list: ListShape) -> Width {
+// The narrowest cells that would hold a list's items from `start` up to `end`.
+pub fn narrowest_width(
+  memory: [u8],
+  object: Address,
+  list: ListShape,
+  start: Size,
+  end: Size,
+) -> Width {
   spec values = object_at(memory, object).values
-  proved require has_shape(memory, object, :list(list))
-  claim result == narrowest(values)
+  proved require has_shape(memory, object, :list(list)), start <= end <= list.size
+  claim result == narrowest(values[start..end])
 
   var width: Width = 1
-  for index in 0..list.size {
-    invariant width <= narrowest(values) and every done in 0..index { fits(values[done], width) }
+  for index in start..end {
+    invariant width <= narrowest(values[start..end])
+      and every done in start..index { fits(values[done], width) }
 
     if width == list.width { break }
     prove values[index] == value_at(memory, object, :list(list), index)

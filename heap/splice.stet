@@ -1,10 +1,11 @@
 // Moves runs of items within and between lists or texts, in the forms that those have.
-import ./cell { Address, Cell }
-import ./layout { item_at }
+import ./cell { Address, Cell, Width }
+import ./layout { item_at, load_cell, store_cell }
+import ./reshape
 import ./shape { Shape }
-import ./spec/bytes { same_outside }
+import ./spec/bytes { fits, same_outside }
 import ./spec/graph { without_range }
-import ./spec/object as meaning { is_object, is_rewritten, object_at, value_at }
+import ./spec/object as meaning { is_object, is_rewritten, narrowest, object_at, value_at }
 
 // Drops the items from `start` up to `end`. The last cells become spare capacity.
 pub fn remove(edit memory: [u8], object: Address, start: Size, end: Size) {
@@ -25,10 +26,68 @@ pub fn remove(edit memory: [u8], object: Address, start: Size, end: Size) {
   layout.set_size(edit memory, object, size - (end - start))
 }
 
+// Overwrites all the items of one object with those of another, from `start` on.
+pub fn fill(edit memory: [u8], target: Address, source: Address, start: Size) {
+  spec was = object_at(old memory, target)
+  spec other = object_at(old memory, source)
+  spec end = start + was.values.size
+  proved require is_object(memory, target),
+    is_object(memory, source),
+    source + other.shape.bytes() <= target
+  proved require end <= other.values.size,
+    can_take(was.shape, other.shape, other.values[start..end])
+  claim is_rewritten(old memory, memory, target, was.with_items(other.values[start..end]))
+
+  count = layout.size_of(memory, target)
+  from = Position { object: source, shape: layout.shape_of(memory, source), index: start }
+  to = Position { object: target, shape: layout.shape_of(memory, target), index: 0 }
+  copy_run(edit memory, from, to, count)
+}
+
+// The narrowest cells that a range of a list's or a text's items could have.
+pub fn width_needed(memory: [u8], object: Address, start: Size, end: Size) -> Width {
+  spec found = object_at(memory, object)
+  proved require is_object(memory, object),
+    found.shape.kind().is_sequence(),
+    start <= end <= found.values.size
+  claim result == if found.shape is :text(_) { 1 } else { narrowest(found.values[start..end]) }
+
+  :list(list) = layout.shape_of(memory, object) else return 1
+  reshape.narrowest_width(memory, object, list, start, end)
+}
+
 // Where a run of items starts, in a list or a text.
 data Position { object: Address, shape: Shape, index: Size }
 
 fn Position.address(self) -> Int { item_at(@object, @index, @shape.width()) }
+
+// Copies items, into cells that may be wider or narrower than their own.
+fn copy_run(edit memory: [u8], from: Position, to: Position, count: Size) {
+  proved require from.has_cells(memory, count),
+    to.has_cells(memory, count),
+    from.shape.kind() == to.shape.kind()
+  proved require if from.shape.width() != to.shape.width() {
+    (from.end(count) <= to.address() or to.end(count) <= from.address())
+      and every index in from.index..from.index + count {
+        fits(from.value(memory, index), to.shape.width())
+      }
+  }
+
+  claim is_run_copied(old memory, from, memory, to, count)
+
+  (from_width, to_width) = (from.shape.width(), to.shape.width())
+  if from_width == to_width {
+    move_cells(edit memory, from, to, count)
+    return
+  }
+
+  for done in 0..count {
+    invariant is_run_copied(old memory, from, memory, to, done)
+
+    cell = load_cell(memory, item_at(from.object, from.index + done, from_width), from_width)
+    store_cell(edit memory, item_at(to.object, to.index + done, to_width), cell, to_width)
+  }
+}
 
 // Copies items between cells of one width. The two runs may overlap.
 fn move_cells(edit memory: [u8], from: Position, to: Position, count: Size) {
@@ -37,6 +96,15 @@ fn move_cells(edit memory: [u8], from: Position, to: Position, count: Size) {
   claim is_run_copied(old memory, from, memory, to, count)
 
   memory.copy_items(from.address(), to.address(), count * to.shape.width())
+}
+
+// The target's cells can hold these values of the source's.
+spec fn can_take(target: Shape, source: Shape, values: [Cell]) -> Bool {
+  match target {
+    :list(list) => source is :list(_) and narrowest(values) <= list.width
+    :text(_) => source is :text(_)
+    :record(_) | :packed(_) => false
+  }
 }
 
 spec fn Position.end(self, count: Int) -> Int { @address() + count * @shape.width() }

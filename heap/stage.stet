@@ -98,14 +98,16 @@ pub proof fn harsher_is_never_larger(
   claim reshaped(shape, contents, harsh).bytes() <= reshaped(shape, contents, gentle).bytes()
 }
 
-// The form that a new object, which holds only zeros, starts in after such a collection. It goes
-// into a register, so it isn't idle.
-pub fn reshaped_new(shape: Shape, stage: Stage) -> Shape {
+// The form that a new object starts in after such a collection, given the narrowest cells that hold
+// its items. It goes into a register, so it isn't idle.
+pub fn reshaped_new(shape: Shape, width: Width, stage: Stage) -> Shape {
   claim if shape is :record(_) | :packed(_) or stage == :compact { result == shape }
   claim if shape is :text(text) and text.size == text.capacity { result == shape }
   claim if shape is :list(list) and stage == :trim { result.bytes() == 7 + list.size * list.width }
-  claim if shape is :list(list) and stage is :narrow | :pack { result.bytes() == 7 + list.size }
+  claim if shape is :list(list) and stage is :narrow | :pack {
+    result.bytes() == 7 + list.size * min(list.width, width)
+  }
 
   is_empty = shape is :list(list) and list.size == 0
-  reshaped(shape, if is_empty { Contents {} } else { Contents { width: 1 } }, stage)
+  reshaped(shape, if is_empty { Contents {} } else { Contents { width } }, stage)
 }

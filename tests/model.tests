@@ -20,6 +20,7 @@ pub type Step =
   | set(Slot, Index, Operand)
   | push(Slot, Operand)
   | pop(Slot, Slot)
+  | slice(Slot, Slot, Index, Index)
   | remove(Slot, Index, Index)
   | collect(Count)
 
@@ -43,8 +44,9 @@ pub data Model {
   free_bytes: Int,
   registers: List<Item>,
   objects: List<Object> = [],
-  order: List<Int> = [],   // The ids of the objects that haven't been freed, from the lowest up.
-  garbage_bytes: Int = 0,  // This is what objects have left behind by moving to grow.
+  order: List<Int> = [],    // The ids of the objects that haven't been freed, from the lowest up.
+  garbage_bytes: Int = 0,   // This is what objects have left behind by moving to grow.
+  in_use: List<Item> = [],  // What the step in hand keeps live, apart from the registers.
   tallies: List<Tally>,
 }
 
@@ -78,6 +80,12 @@ pub fn Model.apply(edit self, step: Step) fails Problem {
       id = @sequence_id(list)
       item = @objects[id].items.pop() else fail :empty
       @registers[into] = item
+    }
+    :slice(into, source, start, end) => {
+      Object { kind, items, width, .. } = @objects[@id_with_range(source, start, end)]
+      @in_use = [@registers[source]]
+      @create(into, Object { kind, items: items[start..end], capacity: end - start, width })
+      @in_use = []
     }
     :remove(object, start, end) => {
       id = @id_with_range(object, start, end)
@@ -285,7 +293,7 @@ fn Model.sequence_id(self, slot: Slot) -> Int fails Problem {
 }
 
 fn Model.reachable(self) -> Set<Int> {
-  var found = Set<Int>(), waiting = copy @registers
+  var found = Set<Int>(), waiting = @registers + @in_use
   while waiting.pop() is some(item) {
     if item is :object(id) and not found.has(id) {
       found.add(id)

@@ -110,13 +110,14 @@ fn call_on(kind: Str, call: Int) fails belt.Problem {
     6 => _ = heap.compare(a, b)
     7 => _ = heap.compare(b, a)
     8 => heap.remove(a, 0, 1)
+    9 => heap.slice(b, a, 0, 1)
     else => heap.pop(b, a)
   }
 }
 
 test "a call that's given the wrong kind of value names just the kinds that would have worked" {
   kinds: List<Str> = ["a list", "a record", "a text", "an integer"]
-  call = each(0..10)
+  call = each(0..11)
   accepted = kinds.filter(kind => message_of(() => call_on(kind, call)) is none)
   last = accepted.size - 1
   choices = "{accepted[..last].join(", ")}{if last > 0 { " or " } else { "" }}{accepted[last]}"

@@ -6,6 +6,23 @@ const a = Register(0)
 const b = Register(1)
 const c = Register(2)
 
+test "a text is read, compared, sliced and pushed to as bytes" {
+  var heap = Heap(128, registers: 3), buffer = [u8(0); 8]
+  heap.new_text(a, "24 °C")
+  expect heap.free_bytes() == 103 and heap.size(a) == 6 and heap.get(a, 3) == 194
+  expect heap.read_text(a, 3, edit buffer) == 3
+  expect buffer == [194, 176, 67, 0, 0, 0, 0, 0]
+  heap.new_text(b, "24 C")
+  expect heap.compare(a, b) == 1
+  heap.slice(c, a, 0, 3)
+  expect heap.compare(c, b) == -1 and heap.free_bytes() == 82
+
+  expect message_of(() => heap.set(a, 0, :int(256))) == "256 is not a byte"
+  expect message_of(() => heap.push(a, :from(b))) == "expected an integer, but found a text"
+  heap.push(a, :int(255))
+  expect heap.shape(a) == :text(TextShape { size: 7, capacity: 13 }) and heap.free_bytes() == 62
+}
+
 test "a text takes 7 bytes and one for each of its own, whatever they are" {
   var heap = Heap(12 + 7 + 256, registers: 3)
   expect heap.new_text(a, "x".repeat(257)) fails :out_of_memory(1)

@@ -1,5 +1,6 @@
 // What a script sees: registers and objects, with no addresses, forms or limit on memory. An object
 // keeps its id for good, so a collection doesn't change the graph at all.
+import ../cell { Width }
 import ../kind { Kind }
 
 pub spec type Item = int(Int) | object(Int)
@@ -13,6 +14,17 @@ pub spec fn zeros(count: Int) -> [Item] { range_list(0, count).map(_ => Item.int
 
 // A text's items are its bytes.
 pub spec fn as_items(bytes: [u8]) -> [Item] { bytes.map(byte => Item.int(byte)) }
+
+// The narrowest cells that a list or a text of these items could have.
+pub spec fn least_width(kind: Kind, items: [Item]) -> Width {
+  if kind == :text or items.all(item => item is :int(n) and -128 <= n <= 127) {
+    1
+  } else if items.all(item => item is :int(n) and -32_768 <= n <= 32_767) {
+    2
+  } else {
+    4
+  }
+}
 
 pub spec fn Graph.register(self, register: Int) -> Item { @registers.get(register) else :int(0) }
 

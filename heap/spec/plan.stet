@@ -19,7 +19,7 @@ pub spec data Plan { chart: Chart, request: Request, stage: Stage }
 pub spec fn Plan.is_valid(self) -> Bool {
   @chart.is_valid() and match @request {
     :room(_) => true
-    :object(shape) => shape is not :packed(_)
+    :object(shape, _) => shape is not :packed(_)
     :write(write) =>
       write.is_valid(@chart) and @chart.is_live(write.object) and @chart.is_held(write.object)
   }
@@ -66,7 +66,7 @@ pub spec fn Plan.slid(self, at: Int) -> Int {
 pub spec fn Plan.requested_bytes(self) -> Int {
   match @request {
     :room(bytes) => bytes
-    :object(shape) => reshaped_new(shape, @stage).bytes()
+    :object(shape, width) => reshaped_new(shape, width, @stage).bytes()
     :write(write) =>
       @form(write.object).holding(write.index, write.width).bytes() - @form(write.object).bytes()
   }
@@ -101,8 +101,8 @@ pub spec fn Plan.saved_by(self, step: Stage) -> Int {
   }
 
   @taken_by(step, @chart.top)
-    + if step == :narrow and @stage is :narrow | :pack and @request is :object(:list(new)) {
-      new.size * (new.width - 1)
+    + if step == :narrow and @stage is :narrow | :pack and @request is :object(:list(new), width) {
+      new.size * (new.width - min(new.width, width))
     } else {
       0
     }
