@@ -17,7 +17,7 @@ import ./heap/report { has_run }
 import ./heap/shape { Index }
 import ./heap/spec/bytes { same_cell_same_bytes, same_outside }
 import ./heap/spec/chart { Chart, object_is_added, object_is_rewritten, register_is_set }
-import ./heap/spec/graph { as_items, least_width, without_range, zeros }
+import ./heap/spec/graph { as_items, inserted, least_width, without_range, zeros }
 import ./heap/spec/object as meaning { count_in, has_place, object_at, with_size }
 import ./heap/spec/plan { Plan, is_gentlest, is_shortfall, one_field_is_enough, write_has_room }
 import ./heap/splice

@@ -42,7 +42,12 @@ fn Trial.take_step(edit self, step: Step) {
   expect Stage.all.map(kind => @heap.report.of(kind)) == planned.tallies
 
   // The rest is checked without the model's rules about room, in case those share a mistake.
-  written = if step is :set(slot, _, _) | :push(slot, _) { planned.id_in(slot) } else { none }
+  written = if step is :set(slot, _, _) | :push(slot, _) | :insert(slot, _, _) {
+    planned.id_in(slot)
+  } else {
+    none
+  }
+
   used = Stage.all.last_where(kind => @heap.report.of(kind).runs > before.report.of(kind).runs)
 
   // The report accounts for every byte that a collection freed.
@@ -83,6 +88,7 @@ fn perform(edit heap: Heap, step: Step) fails Problem {
     :push(list, operand) => heap.push(named(list), value_of(operand))
     :pop(into, list) => heap.pop(named(into), named(list))
     :slice(into, source, start, end) => heap.slice(named(into), named(source), start, end)
+    :insert(target, at, source) => heap.insert(named(target), at, named(source))
     :remove(object, start, end) => heap.remove(named(object), start, end)
     :collect(room) => {
       heap.collect(u32(room))
@@ -208,6 +214,7 @@ fn random_editing_step(edit rng: random.Rng, model: Model) -> Step {
     2 => :push(into, :int(rng.below(258) - 1))
     3 => :remove(slot, start, end)
     4..=6 => :slice(into, slot, start, end)
+    7..=10 => :insert(slot, start, into)
     else => random_step(edit rng, model)
   }
 }
@@ -253,4 +260,31 @@ test "the busy scripts do run out of room, and use and undo every stage" {
   trial.take_random_steps(:lists_and_records, 10_000, seed: each(u32(1), 2))
   expect trial.refusals > 20 and trial.fields_added > 20
   expect Stage.all[1..].all(harsher => trial.heap.report.of(harsher).undone >= 10)
+}
+
+test "the editing scripts slice and insert at every stage, and are refused too" {
+  var trial = Trial(300), rng = random.new(1), seen = Set<Text>()
+  for _ in 0..30_000 {
+    step = random_editing_step(edit rng, trial.model)
+    (before, refusals) = (trial.heap.report, trial.refusals)
+    trial.take_step(step)
+    call = match step {
+      :slice(_, _, _, _) => "slice"
+      :insert(_, _, _) => "insert"
+      else => continue
+    }
+
+    if trial.refusals > refusals { seen.add("{call} is refused") }
+    after = trial.heap.report
+    used = Stage.all.last_where(kind => after.of(kind).runs > before.of(kind).runs)
+    for kind in Stage.all {
+      if used == kind { seen.add("{call} needs {kind}") }
+      if after.of(kind).undone > before.of(kind).undone { seen.add("{call} undoes {kind}") }
+    }
+  }
+
+  expect seen.has("insert undoes trim") and seen.has("insert undoes narrow")
+  for call in ["slice", "insert"] {
+    expect seen.has("{call} is refused") and Stage.all.all(kind => seen.has("{call} needs {kind}"))
+  }
 }

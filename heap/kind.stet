@@ -13,6 +13,7 @@ pub fn Kind.is_sequence(self) -> Bool { self is :list | :text }
 // The kinds that would do for one of a call's arguments.
 pub table Expected | phrase: Str {
   integer          | "an integer"
+  list             | "a list"
   text             | "a text"
   sequence         | "a list or a text"
   object           | "a list, a record or a text"

@@ -5,8 +5,8 @@ import ./kind { Kind }
 pub const record_header_bytes = 4
 pub const list_header_bytes = 7
 
-// No object has more items than the memory has bytes.
-pub type Index = Int where 0 <= it < address_space
+// No object has more items than the memory has bytes, and an insert asks for at most twice as many.
+pub type Index = Int where 0 <= it < 2 * address_space
 
 // A list has cells for `capacity` items, of which the first `size` are in use. It counts as trimmed
 // from when it loses its spare capacity until it gets more.

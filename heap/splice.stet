@@ -4,8 +4,36 @@ import ./layout { item_at, load_cell, store_cell }
 import ./reshape
 import ./shape { Shape }
 import ./spec/bytes { fits, same_outside }
-import ./spec/graph { without_range }
+import ./spec/graph { inserted, without_range }
 import ./spec/object as meaning { is_object, is_rewritten, narrowest, object_at, value_at }
+
+// Puts all of the source's items into the target, which has the capacity for them.
+pub fn insert(edit memory: [u8], target: Address, at: Size, source: Address) {
+  spec was = object_at(old memory, target)
+  spec other = object_at(old memory, source)
+  proved require is_object(memory, target), is_object(memory, source), at <= was.values.size
+  proved require source == target
+    or source + other.shape.bytes() <= target
+    or target + was.shape.bytes() <= source
+  proved require can_take(was.shape, other.shape, other.values)
+  proved require was.shape.as_list() is some(list)
+    and was.values.size + other.values.size <= list.capacity
+  claim is_rewritten(
+    old memory,
+    memory,
+    target,
+    was.with_items(inserted(was.values, at, other.values)),
+  )
+
+  (size, count) = (layout.size_of(memory, target), layout.size_of(memory, source))
+  from = Position { object: source, shape: layout.shape_of(memory, source), index: 0 }
+  gap = Position { object: target, shape: layout.shape_of(memory, target), index: at }
+
+  // If the target is its own source, the later items move past its end, and so overwrite none.
+  move_cells(edit memory, gap, Position { ..gap, index: at + count }, size - at)
+  copy_run(edit memory, from, gap, count)
+  layout.set_size(edit memory, target, size + count)
+}
 
 // Drops the items from `start` up to `end`. The last cells become spare capacity.
 pub fn remove(edit memory: [u8], object: Address, start: Size, end: Size) {

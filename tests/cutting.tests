@@ -1,9 +1,10 @@
 // Removing, slicing and inserting, worked by hand.
 import belt { Heap, ListShape, Register, Tally, TextShape }
-import ./reading { items_in, text_in }
+import ./reading { items_in, message_of, text_in }
 
 const a = Register(0)
 const b = Register(1)
+const c = Register(2)
 
 test "a removal closes the gap, keeps the form, and lets go of what it dropped" {
   var heap = Heap(100, registers: 2)
@@ -64,4 +65,84 @@ test "an empty slice has the cells that its source had before the call" {
   heap.slice(b, a, 2, 2)
   expect heap.shape(a) == :list(ListShape { size: 4, capacity: 4, width: 1 })
   expect heap.shape(b) == :list(ListShape { size: 0, capacity: 0, width: 4 })
+}
+
+test "a text is inserted into itself, cut and sliced, with no collection" {
+  var heap = Heap(64, registers: 2)
+  heap.new_text(a, "abcd")
+  heap.insert(a, 1, a)
+  expect text_in(heap, a) == "aabcdbcd" and heap.free_bytes() == 34
+  expect heap.shape(a) == :text(TextShape { size: 8, capacity: 15 })
+  heap.remove(a, 2, 7)
+  expect text_in(heap, a) == "aad" and heap.free_bytes() == 34
+  expect heap.shape(a) == :text(TextShape { size: 3, capacity: 15 })
+  heap.slice(a, a, 1, 3)
+  expect text_in(heap, a) == "ad" and heap.free_bytes() == 25
+  expect heap.report.of(:compact).runs == 0
+}
+
+test "an insert widens its target only as far as the values need" {
+  var heap = Heap(64, registers: 2)
+  heap.new_list(a, 16)
+  heap.new_list(b, 2)
+  heap.set(b, 1, :int(300))
+  expect heap.shape(a) == :list(ListShape { size: 16, capacity: 16, width: 1 })
+  expect heap.shape(b) == :list(ListShape { size: 2, capacity: 2, width: 4 })
+  heap.insert(a, 0, b)
+  if each(false, true) { expect heap.insert(a, 0, b) fails :out_of_memory(2) }
+
+  expect items_in(heap, a) == [0, 300] + List.filled(16, 0) and heap.free_bytes() == 2
+  expect heap.shape(a) == :list(ListShape { size: 18, capacity: 18, width: 2 })
+  expect heap.shape(b) == :list(ListShape { size: 2, capacity: 2, width: 2 })
+  expect heap.report.of(:compact).runs == 2
+  expect heap.report.of(:narrow) == Tally { runs: 2, reshaped: 2, bytes_saved: 52, undone: 1 }
+}
+
+test "small values from wide cells go into a narrow list in place, in a full heap" {
+  var heap = Heap(8 + (7 + 8) + (7 + 8), registers: 2)
+  heap.new_list(a, 8)
+  heap.new_list(b, 2)
+  heap.set(b, 0, :int(-128))
+  heap.set(b, 1, :int(127))
+  heap.remove(a, 2, 8)
+  heap.insert(a, 1, b)
+  expect items_in(heap, a) == [0, -128, 127, 0] and heap.report.of(:compact).runs == 1
+  expect heap.shape(a) == :list(ListShape { size: 4, capacity: 8, width: 1 })
+}
+
+test "kinds are checked in argument order, and then positions" {
+  var heap = Heap(128, registers: 3)
+  heap.new_text(a, "abc")
+  heap.new_list(b, 1)
+  heap.set(b, 0, :from(a))
+  expect message_of(() => heap.insert(b, 9, a)) == "expected a list, but found a text"
+  expect message_of(() => heap.slice(c, a, 2, 1)) == "index 1 is out of range"
+  expect message_of(() => heap.remove(a, 4, 9)) == "index 4 is out of range"
+  expect message_of(() => { _ = heap.size(c) })
+    == "expected a list, a record or a text, but found an integer"
+  expect message_of(() => heap.pop(a, c)) == "expected a list or a text, but found an integer"
+  expect message_of(() => { _ = heap.compare(a, b) }) == "expected a text, but found a list"
+  expect message_of(() => { _ = heap.get(b, 0) }) == "expected an integer, but found a text"
+  expect heap.compare(c, b) fails :wrong_kind(:text, :integer)
+
+  bad = each(-1, 4, Int.min_value(), Int.max_value())
+  expect message_of(() => heap.insert(a, bad, a)) == "index {bad} is out of range"
+  expect message_of(() => heap.slice(c, a, bad, 9)) == "index {bad} is out of range"
+  expect message_of(() => heap.remove(a, 1, bad)) == "index {bad} is out of range"
+
+  heap.slice(c, a, 3, 3)
+  expect heap.shape(c) == :text(TextShape { size: 0, capacity: 0 }) and heap.free_bytes() == 88
+}
+
+test "a full log keeps whole lines, and takes another once its oldest is dropped" {
+  line = "cell 12: 3.71 V, 24 °C\n"
+  var heap = Heap(24_576, registers: 3)
+  heap.new_text(a, "")
+  heap.new_text(b, line)
+  for _ in 0..1021 { heap.insert(a, heap.size(a), b) }
+  expect heap.insert(a, heap.size(a), b) fails :out_of_memory(2)
+  expect text_in(heap, a) == line.repeat(1021)
+  heap.remove(a, 0, 24)
+  heap.insert(a, heap.size(a), b)
+  expect text_in(heap, a) == line.repeat(1021) and heap.report.of(:compact).runs == 0
 }

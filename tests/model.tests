@@ -21,6 +21,7 @@ pub type Step =
   | push(Slot, Operand)
   | pop(Slot, Slot)
   | slice(Slot, Slot, Index, Index)
+  | insert(Slot, Index, Slot)
   | remove(Slot, Index, Index)
   | collect(Count)
 
@@ -37,8 +38,8 @@ pub data Object {
   left_out: List<Int> = [],
 }
 
-// A write that its object has to grow for. An index that's just past the end adds an item.
-data Write { id: Int, index: Size, item: Item }
+// Replaces the items or fields from `start` up to `end` with these.
+data Write { id: Int, start: Size, end: Size, items: List<Item> }
 
 pub data Model {
   free_bytes: Int,
@@ -70,11 +71,14 @@ pub fn Model.apply(edit self, step: Step) fails Problem {
     }
     :assign(into, operand) => @registers[into] = @item(operand)
     :load(into, object, index) => @registers[into] = @objects[@id_with(object, index)].items[index]
-    :set(object, index, operand) =>
-      @write(Write { id: @id_with(object, index), index, item: @item(operand) })
+    :set(object, index, operand) => {
+      id = @id_with(object, index)
+      @write(Write { id, start: index, end: index + 1, items: [@item(operand)] })
+    }
     :push(list, operand) => {
       id = @sequence_id(list)
-      @write(Write { id, index: @objects[id].items.size, item: @item(operand) })
+      end = @objects[id].items.size
+      @write(Write { id, start: end, end, items: [@item(operand)] })
     }
     :pop(into, list) => {
       id = @sequence_id(list)
@@ -86,6 +90,13 @@ pub fn Model.apply(edit self, step: Step) fails Problem {
       @in_use = [@registers[source]]
       @create(into, Object { kind, items: items[start..end], capacity: end - start, width })
       @in_use = []
+    }
+    :insert(target, at, source) => {
+      (kind, found) = (@objects[@sequence_id(target)].kind, @kind_of(@registers[source]))
+      if kind == :list and found != :list { fail :wrong_kind(:list, found) }
+      if kind == :text and found != :text { fail :wrong_kind(:text, found) }
+      id = @id_with_range(target, at, at)
+      @write(Write { id, start: at, end: at, items: @objects[@sequence_id(source)].items })
     }
     :remove(object, start, end) => {
       id = @id_with_range(object, start, end)
@@ -112,8 +123,10 @@ fn Model.create(edit self, into: Slot, take object: Object) fails Problem {
 
 fn Model.write(edit self, write: Write) fails Problem {
   if @objects[write.id].kind == :text {
-    :int(number) = write.item else fail :wrong_kind(:integer, @kind_of(write.item))
-    if number < 0 or number > 255 { fail :not_a_byte(number) }
+    for item in write.items {
+      :int(number) = item else fail :wrong_kind(:integer, @kind_of(item))
+      if number < 0 or number > 255 { fail :not_a_byte(number) }
+    }
   }
 
   if @cost_of(write) > @free_bytes { @collect(0, write) }
@@ -185,7 +198,7 @@ fn Model.run(edit self, stage: Stage, waiting: Write?) {
   }
 
   for id in copy @order {
-    incoming: List<Item> = if waiting is some(write) and write.id == id { [write.item] } else { [] }
+    incoming: List<Item> = if waiting is some(write) and write.id == id { write.items } else { [] }
     before = @objects[id]
     after = before.reshaped(stage, incoming, is_idle: not @registers.has(:object(id)))
     saved += before.bytes() - after.bytes()
@@ -222,14 +235,16 @@ fn Object.reshaped(self, stage: Stage, incoming: [Item], is_idle: Bool) -> Objec
 // The object after a write, in the smallest form that it can grow to.
 fn Object.written(self, write: Write) -> Object {
   var after = copy self
-  after.items.grow_to(write.index + 1, write.item)
-  after.items[write.index] = write.item
+  after.items = @items[..write.start] + write.items + @items[write.end..]
   if @kind != :record {
-    if @kind == :list { after.width = max(@width, width_of(write.item)) }
+    if @kind == :list {
+      after.width = max(@width, write.items.map(item => width_of(item)).max() else 1)
+    }
+
     after.capacity = max(@capacity, after.items.size)
     if after.capacity > @capacity { after.is_trimmed = false }
-  } else if write.item != Item.int(0) and @left_out.has(write.index) {
-    after.left_out.retain(index => index != write.index)
+  } else if write.items != [Item.int(0)] and @left_out.has(write.start) {
+    after.left_out.retain(index => index != write.start)
     if after.bytes() >= 4 + 4 * @items.size { after.left_out = [] }
   }
 

@@ -111,13 +111,15 @@ fn call_on(kind: Str, call: Int) fails belt.Problem {
     7 => _ = heap.compare(b, a)
     8 => heap.remove(a, 0, 1)
     9 => heap.slice(b, a, 0, 1)
+    10 => heap.insert(a, 0, a)
+    11 => heap.insert(b, 0, a)
     else => heap.pop(b, a)
   }
 }
 
 test "a call that's given the wrong kind of value names just the kinds that would have worked" {
   kinds: List<Str> = ["a list", "a record", "a text", "an integer"]
-  call = each(0..11)
+  call = each(0..13)
   accepted = kinds.filter(kind => message_of(() => call_on(kind, call)) is none)
   last = accepted.size - 1
   choices = "{accepted[..last].join(", ")}{if last > 0 { " or " } else { "" }}{accepted[last]}"

@@ -51,12 +51,14 @@ fn name_missing_register(call: Int, contents: Int) fails Problem {
     21 => heap.remove(missing, -1, 0)
     22 => heap.slice(missing, other, 0, 1)
     23 => heap.slice(other, missing, 0, 1)
+    24 => heap.insert(missing, 0, other)
+    25 => heap.insert(other, 9, missing)
     else => _ = heap.integer(missing)
   }
 }
 
 test "naming a register that the heap doesn't have panics, even if the script made a mistake too" {
-  (call, contents) = (each(0..25), each(0..5))
+  (call, contents) = (each(0..27), each(0..5))
   sim.allow_panics(1)
   expect tasks.isolated(() => name_missing_register(call, contents)) fails tasks.StopReport {
     reason: :panic,

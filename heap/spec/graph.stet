@@ -72,6 +72,10 @@ pub spec fn written<T: Exact>(items: [T], index: Int, item: T) -> [T] {
   if 0 <= index < items.size { items.with_item_at(index, item) } else { items + [item] }
 }
 
+pub spec fn inserted<T: Exact>(items: [T], at: Int, added: [T]) -> [T] {
+  if 0 <= at <= items.size { items[..at] + added + items[at..] } else { items }
+}
+
 pub spec fn without_range<T: Exact>(items: [T], start: Int, end: Int) -> [T] {
   if 0 <= start <= end <= items.size { items[..start] + items[end..] } else { items }
 }
