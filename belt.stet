@@ -8,6 +8,7 @@ pub module
 must only panic explicitly
 must terminate
 
+import hint
 import ./heap/cell { Address, Cell, address_space, full_width, reference_to, width_for }
 import ./heap/collector { Request }
 import ./heap/growth { Write }
@@ -286,6 +287,7 @@ pub fn Heap.set(edit self, object: Register, index: Int, value: Value) fails Pro
   cell = @cell_for(value)
   address = @object_with(object, index)
   if @try_set(address, index, cell) { return }
+  hint.cold_path()
   grown = @grow_for(object, index, value)
 
   // A collection may have moved the value.
@@ -313,6 +315,7 @@ pub fn Heap.push(edit self, list: Register, value: Value) fails Problem {
   cell = @cell_for(value)
   address = @sequence_in(list)
   if @try_push(address, cell) { return }
+  hint.cold_path()
   grown = @grow_for(list, layout.size_of(@memory, address), value)
   if not @try_push(grown, @cell_for(value)) { never }
 }
@@ -569,7 +572,7 @@ inline fn Heap.read(self, object: Register, index: Int) -> Cell fails Problem {
 }
 
 // The address of the object in a register, which has to have an item or a field at this index.
-fn Heap.object_with(self, register: Register, index: Int) -> Address fails Problem {
+inline fn Heap.object_with(self, register: Register, index: Int) -> Address fails Problem {
   claim succeeds == (@graph().item(Int(register), index) is not none)
   claim if succeeds { @is_in(result, register) }
   claim if fails problem { is_bad_index(problem, @graph(), register, index) }
@@ -579,7 +582,7 @@ fn Heap.object_with(self, register: Register, index: Int) -> Address fails Probl
   address
 }
 
-fn Heap.sequence_in(self, register: Register) -> Address fails Problem {
+inline fn Heap.sequence_in(self, register: Register) -> Address fails Problem {
   claim succeeds == (@graph().node(Int(register)) is some(node) and node.kind.is_sequence())
   claim if succeeds { @is_in(result, register) }
   claim if fails problem { problem == sequence_problem(@graph(), register) }
@@ -607,7 +610,7 @@ fn Heap.kind_of(self, cell: Cell) -> Kind {
   layout.kind_of(@memory, address)
 }
 
-fn Heap.cell_for(self, value: Value) -> Cell {
+inline fn Heap.cell_for(self, value: Value) -> Cell {
   claim result == @cell_of(value) and @chart.means(result, @item_for(value))
 
   match value {

@@ -84,11 +84,15 @@ internal fn Report.count_reshaping(
         }
   }
 
+  var before = form_after(:compact)
   for index in 1..=Int(harshest) {
-    (before, after) = (form_after(Stage.all[index - 1]), form_after(Stage.all[index]))
+    invariant before == form_after(Stage.all[index - 1])
+
+    after = form_after(Stage.all[index])
     if after != before {
       add_to(edit @tallies[index].reshaped, 1)
       add_to(edit @tallies[index].bytes_saved, before.bytes() - after.bytes())
+      before = after
     }
   }
 }

@@ -271,7 +271,7 @@ pub fn slide(
     after = reshaped(before, contents, stage)
     spec unmoved = memory
     proof form_holds_values(plan, memory, object)
-    if after == before {
+    if stage == :compact or after == before {
       reshape.move_down(edit memory, object, top, before)
     } else {
       report.count_reshaping(stage, step => reshaped(before, contents, step))
