@@ -17,10 +17,15 @@ import ./heap/layout { Span }
 import ./heap/report { has_run }
 import ./heap/shape { Index }
 import ./heap/spec/bytes { same_cell_same_bytes, same_outside }
-import ./heap/spec/chart { Chart, object_is_added, object_is_rewritten, register_is_set }
-import ./heap/spec/graph { as_items, inserted, least_width, without_range, zeros }
-import ./heap/spec/object as meaning { count_in, has_place, object_at, with_size }
-import ./heap/spec/plan { Plan, is_gentlest, is_shortfall, one_field_is_enough, write_has_room }
+import ./heap/spec/chart {
+  Chart, bytes_mean, inserted_means, object_is_added, object_is_rewritten, range_means,
+  register_is_set, rest_means, widths_agree,
+}
+import ./heap/spec/graph { as_items, inserted, least_width, without_range, written, zeros }
+import ./heap/spec/object as meaning { count_in, has_place, object_at, range_fits, with_size }
+import ./heap/spec/plan {
+  Plan, added_bytes_are_enough, is_gentlest, is_shortfall, one_field_is_enough, write_has_room,
+}
 import ./heap/splice
 import ./heap/stage { reshaped_new }
 
@@ -286,9 +291,14 @@ pub fn Heap.set(edit self, object: Register, index: Int, value: Value) fails Pro
 
   cell = @cell_for(value)
   address = @object_with(object, index)
+  prove was.register(Int(object)) == :object(@chart.id(address))
+    and @chart.item(cell) == @item_for(value)
   if @try_set(address, index, cell) { return }
   hint.cold_path()
   grown = @grow_for(object, index, value)
+  prove @chart.id(grown) == (old @chart).id(address)
+    and @item_for(value) == (old self).item_for(value)
+  prove @chart.item(@cell_of(value)) == (old self).item_for(value)
 
   // A collection may have moved the value.
   if not @try_set(grown, index, @cell_for(value)) { never }
@@ -348,33 +358,32 @@ pub fn Heap.pop(edit self, into: Register, list: Register) fails Problem {
   @set_register(into, cell)
 }
 
-inline fn Heap.try_set(edit self, address: Address, index: Size, cell: Cell) -> Bool {
-  spec was = old @chart
+fn Heap.try_set(edit self, address: Address, index: Size, cell: Cell) -> Bool {
+  spec items = written((old @chart).items(address), index, (old @chart).item(cell))
   proved require @chart.is_object(address),
     index < @chart.items(address).size,
     @chart.is_sound(cell)
   claim result == has_place(old @memory, address, index, cell)
   claim if result {
-    @chart == was.with_object(
-      address,
-      was.object(address).with_value(index, cell),
-      was.items(address).with_item_at(index, was.item(cell)),
-    )
+    @graph()
+      == (old self).graph().with_item((old @chart).id(address), index, (old @chart).item(cell))
   } else {
     identical(self, old self)
   }
 
+  claim @report == old @report and @objects == old @objects
+  claim every register: Register { @form_in(register) == (old self).form_in(register) }
+
   if not layout.try_write(edit @memory, address, index, cell) { return false }
-  spec items = @chart.items(address).with_item_at(index, @chart.item(cell))
   proof object_is_rewritten(@chart, old @memory, @memory, address, items)
   @chart = proof_only(@chart.with_object(address, object_at(@memory, address), items))
   true
 }
 
-inline fn Heap.try_push(edit self, address: Address, cell: Cell) -> Bool {
+fn Heap.try_push(edit self, address: Address, cell: Cell) -> Bool {
   spec items = (old @chart).items(address) + [(old @chart).item(cell)]
   proved require @chart.is_object(address),
-    @chart.object(address).shape is :list(_),
+    @chart.object(address).shape.kind().is_sequence(),
     @chart.is_sound(cell)
   claim result == has_place(old @memory, address, items.size - 1, cell)
   claim if result {
@@ -382,6 +391,8 @@ inline fn Heap.try_push(edit self, address: Address, cell: Cell) -> Bool {
   } else {
     identical(self, old self)
   }
+
+  claim @report == old @report
 
   if not layout.try_push(edit @memory, address, cell) { return false }
   proof object_is_rewritten(@chart, old @memory, @memory, address, items)
@@ -425,6 +436,7 @@ fn Heap.grow(edit self, object: Register, index: Index, width: Width) -> Address
   claim if succeeds {
     @graph() == (old self).graph()
       and @is_in(result, object)
+      and result == @home_of(object)
       and waiting.has_place_at(@memory, result)
       and @has_grown_gently(old self, waiting)
   }
@@ -505,7 +517,9 @@ fn Heap.allocate(edit self, into: Register, wanted: Shape) -> Address fails Prob
   }
 
   form = if wanted.bytes() <= @free_bytes() { wanted } else { @make_room_for(into, wanted, 1) }
+  spec cleared = @graph()
   address = @create(form)
+  prove @graph() == cleared.with_new(wanted.kind(), zeros(count_in(wanted)))
   @set_register(into, reference_to(address))
   address
 }
@@ -514,6 +528,8 @@ fn Heap.create(edit self, form: Shape) -> Address {
   proved require form is not :packed(_), form.bytes() <= @free_bytes()
   claim @graph() == (old self).graph().with_new(form.kind(), zeros(count_in(form)))
   claim @chart.is_object(result) and @chart.id(result) == (old self).graph().objects.size
+  claim result == (old @chart).top and @chart.object(result).shape == form
+  claim every at in 0..result { @chart.block(at) == (old @chart).block(at) }
 
   address = @objects.top
   layout.create(edit @memory, address, form)
@@ -600,6 +616,17 @@ fn Heap.object_in(self, register: Register) -> Address? {
   }
 
   layout.object_in(@memory, @register(register), @chart)
+}
+
+// Where the object in a register is now, for a register that's known to hold one.
+fn Heap.located(self, register: Register) -> Address {
+  proved require @kind_in(register) != :integer
+  claim @is_in(result, register) and result == @home_of(register)
+  claim object_at(@memory, result) == @chart.object(result) and @chart.agrees_with_graph(result)
+  claim @chart.items(result) == @graph().items(Int(register))
+    and @form_in(register).kind() == @kind_in(register)
+
+  @object_in(register) else never
 }
 
 fn Heap.kind_of(self, cell: Cell) -> Kind {

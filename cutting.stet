@@ -22,16 +22,11 @@ pub fn Heap.slice(edit self, into: Register, source: Register, start: Int, end: 
   }
 
   @check_register(into)
-  var original = @sequence_with(source, start, end)
-  var form = slice_form(layout.shape_of(@memory, original), end - start)
-  if form.bytes() > @free_bytes() {
-    // The source has to survive, even if it's about to be replaced.
-    replaced: Register? = if into == source { none } else { into }
-    form = @make_room_for(replaced, form, @width_needed(original, start, end))
-    original = @object_in(source) else never
-  }
+  _ = @sequence_with(source, start, end)
 
-  address = @create_from(original, start, form)
+  // The source has to survive, even if it's about to be replaced.
+  form = @room_for_slice(if into == source { none } else { into }, source, start, end)
+  address = @create_from(source, start, form)
   @set_register(into, reference_to(address))
 }
 
@@ -39,47 +34,27 @@ pub fn Heap.slice(edit self, into: Register, source: Register, start: Int, end: 
 // have to be lists, or both texts, and they may be the same object.
 pub fn Heap.insert(edit self, target: Register, at: Int, source: Register) fails Problem {
   spec was = (old self).graph()
-  spec kind = (old self).kind_in(target)
-  spec found = (old self).kind_in(source)
   claim never allocates
   claim @has(target) and @has(source)
-  claim if kind is :list | :text and found != kind {
-    fails problem and problem == :wrong_kind(if kind == :list { :list } else { :text }, found)
-  } else if not (old self).has_range(target, at, at) {
-    fails problem and (old self).is_bad_range(problem, target, at, at)
+  claim if not (old self).can_insert(target, at, source) {
+    fails problem and (old self).is_bad_insert(problem, target, at, source)
   } else if succeeds {
     was.register(Int(target)) is :object(id)
       and @graph()
         == was.with_items(id, inserted(was.items(Int(target)), at, was.items(Int(source))))
-      and if (old self).growth_for(target, source) is some(write) {
-        @has_grown_gently(old self, write)
-      } else {
-        @free_bytes() == (old self).free_bytes() and @report == old @report
-      }
+      and @has_inserted_gently(old self, target, source)
   } else {
-    fails problem
-      and (old self).growth_for(target, source) is some(write)
-      and is_refusal(problem, old @chart, :write(write), @memory.size)
+    fails problem and (old self).cannot_insert(target, source, problem)
   }
 
-  source_kind = @kind_of(@register(source))
-  var to = @sequence_in(target)
-  if source_kind != layout.kind_of(@memory, to) {
-    fail :wrong_kind(if layout.is_text(@memory, to) { :text } else { :list }, source_kind)
+  // A text is never refused while there's a free byte for each that's added, however long it is.
+  claim if (old self).kind_in(target) == :text and fails :out_of_memory(missing) {
+    @free_bytes() + missing <= (old self).graph().items(Int(source)).size
   }
 
-  var from = @object_in(source) else never
-  (size, count) = (layout.size_of(@memory, to), layout.size_of(@memory, from))
-  if not 0 <= at <= size { fail :out_of_range(at) }
-  if count == 0 { return }
-
-  width = @width_needed(from, 0, count)
-  if not can_hold(layout.shape_of(@memory, to), size + count, width) {
-    to = @grow(target, size + count - 1, width)
-    from = @object_in(source) else never
-  }
-
-  @insert_in_place(to, at, from)
+  @check_insert(target, at, source)
+  @room_for_insert(target, source)
+  @insert_in_place(target, at, source)
 }
 
 // Drops a range of items and closes the gap. The capacity and the width stay, and it never
@@ -101,6 +76,8 @@ pub fn Heap.remove(edit self, object: Register, start: Int, end: Int) fails Prob
   claim @free_bytes() == (old self).free_bytes() and @report == old @report
 
   address = @sequence_with(object, start, end)
+  prove address == @located(object)
+  proof rest_means(@chart, address, start, end)
   splice.remove(edit @memory, address, start, end)
   spec items = without_range(@chart.items(address), start, end)
   proof object_is_rewritten(@chart, old @memory, @memory, address, items)
@@ -128,46 +105,127 @@ fn can_hold(form: Shape, size: Size, width: Width) -> Bool {
   }
 }
 
+// Returns the form that there's now room for.
+fn Heap.room_for_slice(
+  edit self,
+  replaced: Register?,
+  source: Register,
+  start: Size,
+  end: Size,
+) -> Shape fails Problem {
+  spec kind = (old self).kind_in(source)
+  proved require @has_range(source, start, end), replaced != source
+  spec wanted = slice_form((old self).form_in(source), end - start)
+  spec width = least_width(kind, (old self).graph().items(Int(source))[start..end])
+  claim if succeeds {
+    (@graph() == (old self).graph() or @graph() == (old self).chart_without(replaced).graph)
+      and @graph().node(Int(source)) == (old self).graph().node(Int(source))
+      and result.bytes() <= @free_bytes()
+      and result.kind() == kind
+      and count_in(result) == end - start
+      and has_cells_for(result, end - start, width)
+      and @has_made_gently(old self, replaced, wanted, width)
+  }
+
+  claim if fails problem {
+    identical(self, old self) and (old self).cannot_make(replaced, wanted, width, problem)
+  }
+
+  original = @located(source)
+  form = slice_form(layout.shape_of(@memory, original), end - start)
+  proof range_means(@chart, @chart.object(original).values, @chart.items(original), start, end)
+  proof range_fits(@memory, original, start, end)
+  if form.bytes() <= @free_bytes() { return form }
+  @make_room_for(replaced, form, splice.width_needed(@memory, original, start, end))
+}
+
 // Makes an object of the source's items from `start` on. There has to be room.
-fn Heap.create_from(edit self, source: Address, start: Size, form: Shape) -> Address {
+fn Heap.create_from(edit self, source: Register, start: Size, form: Shape) -> Address {
   spec end = start + count_in(form)
-  spec all = (old @chart).items(source)
-  proved require @chart.is_object(source), end <= all.size, form.bytes() <= @free_bytes()
-  proved require form.kind().is_sequence(), form.kind() == @chart.object(source).shape.kind()
-  proved require if form is :list(list) { least_width(:list, all[start..end]) <= list.width }
+  spec all = (old self).graph().items(Int(source))
+  proved require @has_range(source, start, end),
+    form.kind() == @kind_in(source),
+    form.bytes() <= @free_bytes()
+  proved require has_cells_for(form, end - start, least_width(form.kind(), all[start..end]))
   claim @graph() == (old self).graph().with_new(form.kind(), all[start..end])
   claim @chart.is_object(result) and @chart.id(result) == (old self).graph().objects.size
 
+  original = @located(source)
   address = @create(form)
   spec blank = @memory
-  splice.fill(edit @memory, address, source, start)
+  prove @chart.block(original) == (old @chart).block(original) and @chart.items(original) == all
+  prove @chart.agrees_with_graph(original)
+    and object_at(@memory, original) == @chart.object(original)
+  prove object_at(@memory, address) == @chart.object(address)
+  proof range_means(@chart, @chart.object(original).values, all, start, end)
+  splice.fill(edit @memory, address, original, start)
   proof object_is_rewritten(@chart, blank, @memory, address, all[start..end])
   @chart = proof_only(@chart.with_object(address, object_at(@memory, address), all[start..end]))
   address
 }
 
-fn Heap.insert_in_place(edit self, target: Address, at: Size, source: Address) {
-  spec kind = (old @chart).object(target).shape.kind()
-  spec added = (old @chart).items(source)
-  spec items = inserted((old @chart).items(target), at, added)
-  proved require @chart.is_object(target), @chart.is_object(source), at <= @chart.items(target).size
-  proved require @chart.object(source).shape.kind() == kind
-  proved require has_cells_for(@chart.object(target).shape, items.size, least_width(kind, added))
-  claim @graph() == (old self).graph().with_items((old @chart).id(target), items)
+fn Heap.check_insert(self, target: Register, at: Int, source: Register) fails Problem {
+  claim @has(target) and @has(source)
+  claim succeeds == @can_insert(target, at, source)
+  claim if fails problem { @is_bad_insert(problem, target, at, source) }
 
-  splice.insert(edit @memory, target, at, source)
-  proof object_is_rewritten(@chart, old @memory, @memory, target, items)
-  @chart = proof_only(@chart.with_object(target, object_at(@memory, target), items))
+  (kind, found) = (@kind_of(@register(target)), @kind_of(@register(source)))
+  if kind.is_sequence() and found != kind {
+    fail :wrong_kind(if kind == :list { :list } else { :text }, found)
+  }
+
+  _ = @sequence_with(target, at, at)
 }
 
-fn Heap.width_needed(self, object: Address, start: Size, end: Size) -> Width {
-  spec kind = @chart.object(object).shape.kind()
-  proved require @chart.is_object(object),
-    kind.is_sequence(),
-    start <= end <= @chart.items(object).size
-  claim result == least_width(kind, @chart.items(object)[start..end])
+// Grows the target, unless its form can hold the source's items as well as its own.
+fn Heap.room_for_insert(edit self, target: Register, source: Register) fails Problem {
+  proved require @can_insert(target, 0, source)
+  claim if succeeds {
+    @graph() == (old self).graph()
+      and @can_hold_both(target, source)
+      and @has_inserted_gently(old self, target, source)
+  }
 
-  splice.width_needed(@memory, object, start, end)
+  claim if fails problem {
+    identical(self, old self) and (old self).cannot_insert(target, source, problem)
+  }
+
+  claim if (old self).kind_in(target) == :text and fails :out_of_memory(missing) {
+    @free_bytes() + missing <= (old self).graph().items(Int(source)).size
+  }
+
+  (to, from) = (@located(target), @located(source))
+  count = layout.size_of(@memory, from)
+  size = layout.size_of(@memory, to) + count
+  width = splice.width_needed(@memory, from, 0, count)
+  proof widths_agree(@chart, @chart.object(from).values, @chart.items(from))
+  prove width == least_width(@kind_in(target), @graph().items(Int(source)))
+  if can_hold(layout.shape_of(@memory, to), size, width) { return }
+  prove @growth_for(target, source) == @write_for(target, size - 1, width)
+  spec write = @write_to(target, size - 1, width)
+  proof added_bytes_are_enough(Plan { chart: @chart, request: :write(write), stage: :pack }, write)
+  grown = @grow(target, size - 1, width)
+
+  // The register leads to the grown object. A project that imports the package needs these steps.
+  proof {
+    prove @chart.agrees_with_graph(grown) and object_at(@memory, grown) == @chart.object(grown)
+    prove @form_in(target).kind() == (old self).kind_in(target)
+    prove has_cells_for(@form_in(target), size, width)
+  }
+}
+
+fn Heap.insert_in_place(edit self, target: Register, at: Size, source: Register) {
+  spec was = (old self).graph()
+  spec items = inserted(was.items(Int(target)), at, was.items(Int(source)))
+  proved require @can_insert(target, at, source), @can_hold_both(target, source)
+  claim was.register(Int(target)) is :object(id) and @graph() == was.with_items(id, items)
+
+  (to, from) = (@located(target), @located(source))
+  proof widths_agree(@chart, @chart.object(from).values, @chart.items(from))
+  proof inserted_means(@chart, to, at, from)
+  splice.insert(edit @memory, to, at, from)
+  proof object_is_rewritten(@chart, old @memory, @memory, to, items)
+  @chart = proof_only(@chart.with_object(to, object_at(@memory, to), items))
 }
 
 // The address of the list or the text in a register, which has to have this range.
@@ -202,13 +260,52 @@ spec fn Heap.is_bad_range(
     and named == if @has_range(register, start, start) { end } else { start }
 }
 
-// The write that an insert's target has to grow for, or none if its form can hold the result.
-spec fn Heap.growth_for(self, target: Register, source: Register) -> Write? {
+spec fn Heap.can_insert(self, target: Register, at: Int, source: Register) -> Bool {
+  @has_range(target, at, at) and @kind_in(source) == @kind_in(target)
+}
+
+// The target's kind is checked first, then the source's, and then the position.
+spec fn Heap.is_bad_insert(
+  self,
+  problem: Problem,
+  target: Register,
+  at: Int,
+  source: Register,
+) -> Bool {
+  found = @kind_in(source)
+  match @kind_in(target) {
+    :list if found != :list => problem == :wrong_kind(:list, found)
+    :text if found != :text => problem == :wrong_kind(:text, found)
+    else => @is_bad_range(problem, target, at, at)
+  }
+}
+
+spec fn Heap.can_hold_both(self, target: Register, source: Register) -> Bool {
   added = @graph().items(Int(source))
   size = @graph().items(Int(target)).size + added.size
-  width = least_width(@kind_in(target), added)
-  if has_cells_for(@form_in(target), size, width) { return none }
-  @write_for(target, try Index.of(size - 1), width)
+  has_cells_for(@form_in(target), size, least_width(@kind_in(target), added))
+}
+
+// An insert that its target has to grow for is one write, which reaches the last item of the
+// result.
+spec fn Heap.growth_for(self, target: Register, source: Register) -> Write? {
+  added = @graph().items(Int(source))
+  last = try Index.of(@graph().items(Int(target)).size + added.size - 1)
+  @write_for(target, last, least_width(@kind_in(target), added))
+}
+
+spec fn Heap.has_inserted_gently(self, before: Heap, target: Register, source: Register) -> Bool {
+  if before.can_hold_both(target, source) {
+    return @free_bytes() == before.free_bytes() and @report == before.report
+  }
+
+  before.growth_for(target, source) is some(write) and @has_grown_gently(before, write)
+}
+
+spec fn Heap.cannot_insert(self, target: Register, source: Register, problem: Problem) -> Bool {
+  not @can_hold_both(target, source)
+    and @growth_for(target, source) is some(write)
+    and is_refusal(problem, @chart, :write(write), @memory.size)
 }
 
 spec fn has_cells_for(form: Shape, size: Int, width: Int) -> Bool {

@@ -85,7 +85,10 @@ fn Heap.bytes_in(self, text: Register) -> [u8] fails Problem {
 
   found = @kind_of(@register(text))
   if found != :text { fail :wrong_kind(:text, found) }
-  layout.read_bytes(@memory, @object_in(text) else never)
+  address = @located(text)
+  bytes = layout.read_bytes(@memory, address)
+  proof bytes_mean(@chart, bytes, @chart.items(address))
+  bytes
 }
 
 // Two texts agree up to this position, where they differ in this order or else both end.

@@ -20,7 +20,9 @@ import ./spec/plan {
   Plan, compacting_keeps_forms, is_gentlest, is_shortfall, outcome_is_valid, outcome_matches,
   slides_down, walk_goes_on,
 }
-import ./stage { Contents, Stage, gentlest, reshaped, reshaped_new, stage_count }
+import ./stage {
+  Contents, Stage, gentlest, only_narrowing_saves, reshaped, reshaped_new, stage_count,
+}
 
 const harshest = Stage.all[stage_count - 1]
 
@@ -72,6 +74,7 @@ pub fn collect(
   report.count_collection(stage, span.top - span.bottom - live_bytes)
   if request is :object(shape, width) {
     // A new list never had the spare capacity that it does without, so that isn't a saving.
+    proof only_narrowing_saves(shape, width)
     report.count_reshaping(stage, step => reshaped_new(shape, width, step).without_spare())
   }
 

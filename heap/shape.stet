@@ -78,7 +78,11 @@ internal fn Shape.as_list(self) -> ListShape? {
 }
 
 internal fn Shape.without_spare(self) -> Shape {
-  if self is :list(list) { :list(ListShape { ..list, capacity: list.size }) } else { self }
+  match self {
+    :list(list) => :list(ListShape { ..list, capacity: list.size })
+    :text(text) => :text(TextShape { ..text, capacity: text.size })
+    :record(_) | :packed(_) => self
+  }
 }
 
 // The least form that an object can grow to, when its own has no cell this wide at this index.

@@ -5,7 +5,9 @@ import ./reshape
 import ./shape { Shape }
 import ./spec/bytes { fits, same_outside }
 import ./spec/graph { inserted, without_range }
-import ./spec/object as meaning { is_object, is_rewritten, narrowest, object_at, value_at }
+import ./spec/object as meaning {
+  has_values, is_object, is_rewritten, narrowest, object_at, value_at,
+}
 
 // Puts all of the source's items into the target, which has the capacity for them.
 pub fn insert(edit memory: [u8], target: Address, at: Size, source: Address) {
@@ -31,7 +33,15 @@ pub fn insert(edit memory: [u8], target: Address, at: Size, source: Address) {
 
   // If the target is its own source, the later items move past its end, and so overwrite none.
   move_cells(edit memory, gap, Position { ..gap, index: at + count }, size - at)
+  prove every index, value in other.values { from.value(memory, index) == value }
   copy_run(edit memory, from, gap, count)
+  prove every index in 0..at { gap.value(memory, index) == was.values[index] }
+  prove every index in at..at + count { gap.value(memory, index) == other.values[index - at] }
+  prove every index in at + count..size + count {
+    gap.value(memory, index) == was.values[index - count]
+  }
+
+  prove has_values(memory, target, was.shape, inserted(was.values, at, other.values))
   layout.set_size(edit memory, target, size + count)
 }
 

@@ -111,3 +111,16 @@ pub fn reshaped_new(shape: Shape, width: Width, stage: Stage) -> Shape {
   is_empty = shape is :list(list) and list.size == 0
   reshaped(shape, if is_empty { Contents {} } else { Contents { width } }, stage)
 }
+
+// Apart from spare capacity, a new object has only the width of its cells to lose.
+internal proof fn only_narrowing_saves(shape: Shape, width: Width) {
+  claim every step: Stage {
+    reshaped_new(shape, width, step.previous()).without_spare().bytes()
+        - reshaped_new(shape, width, step).without_spare().bytes()
+      == if step == :narrow and shape is :list(new) {
+        new.size * (new.width - min(new.width, width))
+      } else {
+        0
+      }
+  }
+}

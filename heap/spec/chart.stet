@@ -3,10 +3,10 @@
 import ../cell { Cell, address_in, address_space }
 import ../layout { Span }
 import ./bytes { cell_at, is_copied, same_outside }
-import ./graph { Graph, Item, zeros }
+import ./graph { Graph, Item, as_items, inserted, least_width, without_range, zeros }
 import ./object {
-  Object, holds, is_clean_at, is_held_at, is_object, is_stub_at, link_at, object_at,
-  object_is_copied, stub_bytes_at, tag_at,
+  Object, as_cells, holds, is_clean_at, is_held_at, is_object, is_stub_at, link_at, narrowest,
+  object_at, object_is_copied, stub_bytes_at, tag_at,
 }
 
 part survivors
@@ -82,6 +82,41 @@ pub spec fn Chart.is_sound(self, cell: Cell) -> Bool {
 
 pub spec fn Chart.all_mean(self, cells: [Cell], items: [Item]) -> Bool {
   cells.size == items.size and every i, cell in cells { @means(cell, items[i]) }
+}
+
+// A range of cells means the same range of items, and needs the width that those do.
+pub proof fn range_means(chart: Chart, cells: [Cell], items: [Item], start: Int, end: Int) {
+  require chart.all_mean(cells, items), 0 <= start <= end <= cells.size
+  claim chart.all_mean(cells[start..end], items[start..end])
+  claim narrowest(cells[start..end]) == least_width(:list, items[start..end])
+
+  widths_agree(chart, cells[start..end], items[start..end])
+}
+
+pub proof fn widths_agree(chart: Chart, cells: [Cell], items: [Item]) {
+  require chart.all_mean(cells, items)
+  claim narrowest(cells) == least_width(:list, items)
+}
+
+pub proof fn bytes_mean(chart: Chart, bytes: [u8], items: [Item]) {
+  require chart.all_mean(as_cells(bytes), items)
+  claim items == as_items(bytes)
+}
+
+pub proof fn inserted_means(chart: Chart, target: Int, at: Int, source: Int) {
+  require chart.agrees_with_graph(target), chart.agrees_with_graph(source)
+  claim chart.all_mean(
+    inserted(chart.object(target).values, at, chart.object(source).values),
+    inserted(chart.items(target), at, chart.items(source)),
+  )
+}
+
+pub proof fn rest_means(chart: Chart, at: Int, start: Int, end: Int) {
+  require chart.agrees_with_graph(at)
+  claim chart.all_mean(
+    without_range(chart.object(at).values, start, end),
+    without_range(chart.items(at), start, end),
+  )
 }
 
 // The blocks are between the registers and the top, and no two overlap.

@@ -17,6 +17,10 @@ pub spec fn as_items(bytes: [u8]) -> [Item] { bytes.map(byte => Item.int(byte)) 
 
 // The narrowest cells that a list or a text of these items could have.
 pub spec fn least_width(kind: Kind, items: [Item]) -> Width {
+  opaque
+
+  claim if kind == :text or items.is_empty() { result == 1 }
+
   if kind == :text or items.all(item => item is :int(n) and -128 <= n <= 127) {
     1
   } else if items.all(item => item is :int(n) and -32_768 <= n <= 32_767) {
@@ -59,6 +63,7 @@ pub spec fn Graph.with_items(self, id: Int, items: [Item]) -> Graph {
 
 // Sets an item or a field, or pushes an item.
 pub spec fn Graph.with_item(self, id: Int, index: Int, item: Item) -> Graph {
+  opaque
   node = @objects.get(id) else return self
   @with_items(id, written(node.items, index, item))
 }

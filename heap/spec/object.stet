@@ -242,6 +242,15 @@ pub spec fn narrowest(values: [Cell]) -> Width {
   }
 }
 
+// No range of a list's items needs wider cells than the list has.
+pub proof fn range_fits(memory: [u8], at: Int, start: Int, end: Int) {
+  spec values = object_at(memory, at).values
+
+  require is_object(memory, at), 0 <= start <= end <= values.size
+
+  claim if shape_at(memory, at) is :list(list) { narrowest(values[start..end]) <= list.width }
+}
+
 pub spec fn nonzero_count(values: [Cell]) -> Int { values.count(value => value != 0) }
 
 // This form is no larger than the object's, and has a place for each of its values.

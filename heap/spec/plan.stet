@@ -201,3 +201,13 @@ pub proof fn one_field_is_enough(plan: Plan, write: Write) {
 
   slides_down(plan, plan.chart.top)
 }
+
+// A write past a text's end asks for at most the bytes that it adds.
+pub proof fn added_bytes_are_enough(plan: Plan, write: Write) {
+  require plan.is_valid(), plan.request == :write(write)
+  claim if plan.chart.object(write.object).shape is :text(text) and write.index >= text.size {
+    plan.bytes_needed() <= plan.chart.top + write.index + 1 - text.size
+  }
+
+  slides_down(plan, plan.chart.top)
+}
