@@ -46,6 +46,20 @@ fn time_access(form: Str, entries: Int) fails Problem {
   })
 }
 
+// Each round doubles an object, cuts it back and copies it.
+fn time_cutting(kind: Str, take heap: Heap) fails Problem {
+  size = heap.size(item)
+  time("insert, remove and slice a {kind} of {size}", 20_000, () => {
+    for _ in 0..20_000 {
+      heap.insert(item, 1, item)
+      heap.remove(item, 1, 1 + size)
+      heap.slice(item, item, 0, size)
+    }
+
+    heap.report.of(:compact).runs
+  })
+}
+
 fn main() {
   time_access("full size", 10)
   time_access("packed or narrow", 2000)
@@ -73,6 +87,14 @@ fn main() {
     for _ in 0..100 { total += fill_up() }
     total / 100
   })
+
+  for size in [2000, 20_000] {
+    var fresh = Heap(65_536, registers: 3)
+    fresh.new_text(item, "x".repeat(size))
+    time_cutting("text", fresh)
+    fresh.new_list(item, u32(size / 4))
+    time_cutting("list", fresh)
+  }
 }
 
 fn collect_copies(heap: Heap, count: Int, room: u32) -> Int fails Problem {

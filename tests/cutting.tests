@@ -146,3 +146,34 @@ test "a full log keeps whole lines, and takes another once its oldest is dropped
   heap.insert(a, heap.size(a), b)
   expect text_in(heap, a) == line.repeat(1021) and heap.report.of(:compact).runs == 0
 }
+
+test "a text can take every byte of the largest heap, and still be cut and joined" {
+  most = 65_536 - 4 - 7
+  bytes = List.filled_by(most, n => u8(n % 251))
+  var heap = Heap(65_536, registers: 1), buffer = List.filled(1_000_000, u8(0))
+  heap.new_text(a, bytes)
+  expect heap.new_text(a, buffer) fails :out_of_memory(934_475)
+  expect heap.insert(a, 1, a) fails :out_of_memory(65_525)
+  expect heap.slice(a, a, 0, most) fails :out_of_memory(65_532)
+  expect heap.compare(a, a) == 0 and heap.read_text(a, 0, edit buffer) == most
+  expect buffer[..most] == bytes
+
+  half = most / 2
+  heap.remove(a, half, most)
+  heap.collect(room: 1)
+  heap.insert(a, 1, a)
+  expect heap.read_text(a, 0, edit buffer) == 2 * half
+  expect buffer[..2 * half] == bytes[..1] + bytes[..half] + bytes[1..half]
+}
+
+test "one insert can narrow its source and widen its target, in the largest heap" {
+  var heap = Heap(65_536, registers: 2)
+  heap.new_list(a, 20_001)
+  heap.new_list(b, 6378)
+  for n in 0..6378 { heap.set(b, n, :int(-n)) }
+  heap.insert(a, 1, b)
+  expect heap.free_bytes() == 0
+  heap.slice(b, a, 1, 6379)
+  expect items_in(heap, b) == List.filled_by(6378, n => -n)
+  expect items_in(heap, a) == [0] + items_in(heap, b) + List.filled(20_000, 0)
+}
