@@ -4,7 +4,7 @@ A garbage-collected heap for a script interpreter that has a few dozen kilobytes
 | Stage | What it does, on top of the stages above it | What undoes it |
 |-|-|-|
 | `compact` | Frees what no register can reach | |
-| `trim` | Takes away lists' spare capacity | A push onto the full list |
+| `trim` | Takes away lists' and texts' spare capacity | A push or an insert that needs more |
 | `narrow` | Stores a list of small integers in cells of one or two bytes | A write that the cells can't hold |
 | `pack` | Leaves the zero fields out of records that no register holds | A write that isn't 0 to a field that was left out, if the whole record fits |
 
@@ -45,27 +45,83 @@ narrow             1            1          741            0
 pack               0            0            0            0
 ```
 
+A text is a changeable run of bytes, each from 0 to 255, in any encoding. An insert happens whole or not at all, so this log never holds half a line. It drops its oldest line when it's full.
+
+```stet
+import local/belt { Heap, Problem, Register }
+
+const log = Register(0)
+const line = Register(1)
+
+fn append(edit heap: Heap, words: Str) fails Problem {
+  heap.new_text(line, "{words}\n")
+  heap.insert(log, heap.size(log), line)
+}
+
+fn drop_oldest(edit heap: Heap) fails Problem {
+  var end = 0
+  while heap.get(log, end) != '\n' { end += 1 }
+  heap.remove(log, 0, end + 1)
+}
+
+fn add_line(edit heap: Heap, words: Str) fails Problem {
+  loop {
+    append(edit heap, words) catch :out_of_memory(missing) {
+      // Give up once dropping all that's left wouldn't help.
+      if missing > heap.size(log) { fail :out_of_memory(missing) }
+      drop_oldest(edit heap)
+      continue
+    }
+
+    heap.assign(line, :int(0))
+    return
+  }
+}
+
+fn main() {
+  var heap = Heap(128, registers: 2)
+  heap.new_text(log, "")
+  for cell in 1..=12 { add_line(edit heap, "cell {cell}: 3.71 V, 24 °C") }
+
+  var buffer = [u8(0); 128]
+  count = heap.read_text(log, 0, edit buffer)
+  Console.print(buffer[..count].utf8_lossy().trim_end())
+}
+```
+```text
+cell 10: 3.71 V, 24 °C
+cell 11: 3.71 V, 24 °C
+cell 12: 3.71 V, 24 °C
+```
+
 | Call | What it does |
 |-|-|
 | `Heap(bytes, registers)` | Makes a heap, with at least one register. No other call in this table asks the host for memory. |
 | `new_list(into, size, spare)` | Puts a list of zeros in a register. The size and the spare capacity are optional. |
 | `new_record(into, fields)` | Puts a record of up to 255 zero fields in a register. |
+| `new_text(into, bytes)` | Puts a copy of the host's bytes in a register. `get`, `load`, `set`, `push`, `pop` and `size` treat it as a list of integers. |
 | `get(object, index)` | Reads an item or a field that's an integer. |
 | `load(into, object, index)` | Reads any item or field into a register. |
 | `set(object, index, value)` | Writes `:int(n)`, or `:from(register)` for whatever a register holds. |
-| `push(list, value)`, `pop(into, list)` | Adds or removes a list's last item. |
+| `push(list, value)`, `pop(into, list)` | Adds or removes a list's or a text's last item. |
+| `slice(into, source, start, end)` | Puts a range of a list or a text in a register, as a new object. Objects among the items are shared. |
+| `insert(target, at, source)` | Puts all of a list's or a text's items before position `at` of one of the same kind, which may be itself. Its size as `at` appends. |
+| `remove(object, start, end)` | Drops a range of a list or a text, and closes the gap. It never collects or runs out of memory. |
+| `read_text(text, start, buffer)` | Copies bytes from `start` to the front of the host's buffer, as many as both allow, and returns the count. |
+| `compare(a, b)` | Gives -1, 0 or 1 for two texts, by their first differing byte. A prefix comes first. |
 | `assign(into, value)` | Sets a register. Use `:int(0)` to let go of an object. |
 | `integer(register)`, `shape(register)` | Returns the integer in a register, or the present form of its object. |
-| `size(object)`, `is_same(a, b)` | Counts items or fields, and compares two registers. |
+| `size(object)`, `is_same(a, b)` | Counts items or fields, and says whether two registers hold the same object or integer. |
 | `collect(room)`, `free_bytes()` | Collects now, as harshly as that many free bytes take, and says how many are free. |
 | `report.of(stage)` | Gives one row of the report as numbers. |
 
-A script's mistakes, such as a bad index, fail with a `Problem`. So does running out, and `:out_of_memory(n)` says how many bytes were missing. Naming a register that the heap doesn't have panics. Integers run from -2,147,418,112 to 2,147,483,647, since the rest of the 32 bits' values are references, so check a script's with `Number.of(n)`.
+A range includes `start` and excludes `end`. A script's mistakes fail with a `Problem`, such as `:wrong_kind(expected, found)`, `:out_of_range(index)` or `:not_a_byte(n)`. So does running out, and `:out_of_memory(n)` says how many bytes were missing. Naming a register that the heap doesn't have panics. Integers run from -2,147,418,112 to 2,147,483,647, since the rest of the 32 bits' values are references, so check a script's with `Number.of(n)`.
 
 | What | Its bytes |
 |-|-|
 | A register | 4 |
 | A list | 7, and 4, 2 or 1 for each item of its capacity |
+| A text | 7, and 1 for each byte of its capacity |
 | A record | 4, and 4 for each field |
 | A packed record | 4, 1 for every 8 fields, and 4 for each field that's stored |
 
@@ -77,26 +133,30 @@ demo/main.stet logs battery tests in 24 KB. The heap first fills at 123 entries,
     stet build demo/main.stet -o tmp/demo && tmp/demo
     stet build bench/main.stet -o tmp/bench && tmp/bench
 
-On one x86-64 machine, with a 64 KiB heap, a read takes about 5 ns. With the heap half live, a push takes 10 ns and an allocation 25 ns, including collections. Compacting 1,600 live objects takes 50 µs, and reshaping them all takes 130 µs. A heap that's almost full collects on most allocations.
+On one x86-64 machine, with a 64 KiB heap, a read takes about 5 ns. With the heap half live, a push takes 10 ns and an allocation 25 ns, including collections. Compacting 1,600 live objects takes 50 µs, and reshaping them all takes 130 µs. Doubling a text of 20,000 bytes, cutting it back and copying it takes 2 µs. A heap that's almost full collects on most allocations.
 
 ## What's proved
-These hold for every heap and every sequence of calls. The claims are in belt.stet and heap/, and heap/spec/ defines their words.
-- **Objects read the same in every form, and nothing that can be reached is lost.** Each call reads or changes the heap just as it would a plain graph of lists and records that has no addresses or forms (heap/spec/graph.stet). Collecting, trimming, narrowing, packing, widening and unpacking don't change that graph.
+These hold for every heap and every sequence of calls. The claims are in belt.stet, texts.stet, cutting.stet and heap/, and heap/spec/ defines their words.
+- **Objects read the same in every form, and nothing that can be reached is lost.** Each call reads or changes the heap just as it would a plain graph of lists, records and texts that has no addresses or forms (heap/spec/graph.stet). Collecting, trimming, narrowing, packing, widening and unpacking don't change that graph.
+- **A text reads back byte for byte, through any collection.** `read_text` gives just those bytes and leaves the rest of the buffer alone, and `compare` orders two texts by them.
+- **An insert or a slice happens whole, or fails.** A valid `remove` always succeeds, and keeps the capacity, the width, the free bytes and the report. An insert into a text is never refused while there's a free byte for each that it adds.
 - **A call that fails changes nothing:** not a byte, and not the report.
 - **Nothing is refused while some stage could make room.** A valid call fails only with `:out_of_memory(n)`, only if no stage leaves enough, and `n` is exactly what the harshest stage lacks.
-- **A harsher stage runs only when the gentler ones would leave too little room for the call.** An allocation or a write collects only if the free bytes aren't enough, and then just once. An object that grows needs free bytes for a whole copy, unless it's the last in the heap, which a collection makes it. A write that the object's form can hold never collects and is never refused. A collection keeps just the objects that a register can reach, with no gaps between them.
+- **A harsher stage runs only when the gentler ones would leave too little room for the call.** An allocation, a slice, an insert or another write collects only if the free bytes aren't enough, and then just once. An object that grows needs free bytes for a whole copy, unless it's the last in the heap, which a collection makes it. A write that the object's form can hold never collects and is never refused. A collection keeps just the objects that a register can reach, with no gaps between them.
 - **A write to a packed record needs room for just one more field,** or for the whole record if that's no larger. It's never refused while 4 bytes are free, and never by more than 4. A record that had to grow ends up whole, unless the bytes that are left free are too few for that, and then it stores just one more field.
 - **No reshaping makes an object larger, and each stage takes all that it can.** Trimming leaves no spare capacity. Narrowing gives a list that has items the narrowest cells that hold them, and any write that's waiting on it. Packing leaves out every zero of a record that no register holds, if that saves a byte.
-- **A collection adds the right runs and savings to the report.** Each stage is credited with just the bytes that it frees, and narrowing also with what it saves on a new list's items.
+- **A collection adds the right runs and savings to the report.** Each stage is credited with just the bytes that it frees, and narrowing also with what it saves on a new list's or a slice's items.
 - **Each mistake of a script's fails with the `Problem` for it.** A call that names a register which the heap doesn't have always panics instead.
 - **The heap keeps to its bytes.** Their number never changes, and the compiler checks that no call in the table but the first allocates from the host.
 - **Every call ends, and no index, sum or conversion in it can fail.** It can panic in three ways: `Heap(…)` is given sizes that it doesn't allow, a call names a register that the heap doesn't have, or a total in the report passes 2^63.
 
-A project that adds the package proves these again, because the last one rests on the others. That takes about 20 seconds on four cores the first time. The bookkeeping that the proofs use takes no memory or time when the program runs.
+A project that adds the package proves these again, because the last one rests on the others. That takes about 40 seconds on four cores the first time. The bookkeeping that the proofs use takes no memory or time when the program runs.
 
 ## What's only tested
 - The report's `reshaped` and `undone` counts, and that nothing but a collection changes its other numbers.
 - The report's text, and the problems' messages.
-- The form that a new object or a grown list has, how much spare capacity a full list gets, and so the exact `free_bytes()`.
+- The form that a new object, a slice or a grown list or text has, how much spare capacity it gets, and so the exact `free_bytes()`.
 
-Random scripts run on both the heap and a plain model (tests/model.tests), which works out every form, the free bytes and the report by itself. After each step, the test reads all that can be reached through the public calls, and compares it, every tally of the report, and the exact problem of a call that fails. test/import.sh adds the package to a new project, runs the example above there, and proves it.
+That each call takes linear time is neither proved nor tested. The benchmark times cutting and joining at two sizes.
+
+Random scripts run on both the heap and a plain model (tests/model.tests), which works out every form, the free bytes and the report by itself. After each step, the test reads all that can be reached through the public calls, and compares it, every tally of the report, and the exact problem of a call that fails. test/import.sh adds the package to a new project, runs the examples above there, and proves each.

@@ -1,5 +1,5 @@
 #!/bin/sh
-# Adds the package to a new project, as a user would, and runs README.md's example there.
+# Adds the package to a new project, as a user would, and runs README.md's examples there.
 set -eu
 
 package=$PWD
@@ -11,13 +11,23 @@ stet new . tool empty >/dev/null 2>&1
 stet add "$package" local/belt >added.txt 2>&1
 if grep 'unproved guard\|may not terminate' added.txt; then exit 1; fi
 
-block() { sed -n "/^\`\`\`$1\$/,/^\`\`\`\$/p" "$package/README.md" | sed '1d;$d'; }
-rm -f src/main.tests
-block stet >src/main.stet
-block text >expected.txt
-stet build -o example
-./example | diff expected.txt -
+# Prints README.md's nth block in a language.
+block() {
+  awk -v fence="\`\`\`$1" -v n="$2" '
+    $0 == "```" { inside = 0 }
+    inside { print }
+    $0 == fence && ++seen == n { inside = 1 }
+  ' "$package/README.md"
+}
 
-# The project proves the package's guards again, with nothing from proofs/found/. So a proof that
-# only just passes here could stop its release.
-stet prove --thorough
+rm -f src/main.tests
+for example in 1 2; do
+  block stet $example >src/main.stet
+  block text $example >expected.txt
+  stet build -o example
+  ./example | diff expected.txt -
+
+  # The project proves the package's guards again, with nothing from proofs/found/. So a proof that
+  # only just passes here could stop its release.
+  stet prove --thorough
+done
