@@ -18,8 +18,8 @@ import ./heap/report { has_run }
 import ./heap/shape { Index }
 import ./heap/spec/bytes { same_cell_same_bytes, same_outside }
 import ./heap/spec/chart {
-  Chart, bytes_mean, inserted_means, object_is_added, object_is_rewritten, range_means,
-  register_is_set, rest_means, widths_agree,
+  Chart, inserted_means, object_is_added, object_is_rewritten, range_means, register_is_set,
+  rest_means, widths_agree,
 }
 import ./heap/spec/graph { as_items, inserted, least_width, without_range, written, zeros }
 import ./heap/spec/object as meaning { count_in, has_place, object_at, range_fits, with_size }
@@ -298,7 +298,6 @@ pub fn Heap.set(edit self, object: Register, index: Int, value: Value) fails Pro
   grown = @grow_for(object, index, value)
   prove @chart.id(grown) == (old @chart).id(address)
     and @item_for(value) == (old self).item_for(value)
-  prove @chart.item(@cell_of(value)) == (old self).item_for(value)
 
   // A collection may have moved the value.
   if not @try_set(grown, index, @cell_for(value)) { never }

@@ -85,10 +85,7 @@ fn Heap.bytes_in(self, text: Register) -> [u8] fails Problem {
 
   found = @kind_of(@register(text))
   if found != :text { fail :wrong_kind(:text, found) }
-  address = @located(text)
-  bytes = layout.read_bytes(@memory, address)
-  proof bytes_mean(@chart, bytes, @chart.items(address))
-  bytes
+  layout.read_bytes(@memory, @located(text))
 }
 
 // Two texts agree up to this position, where they differ in this order or else both end.

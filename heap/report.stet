@@ -87,7 +87,6 @@ internal fn Report.count_reshaping(
   var before = form_after(:compact)
   for index in 1..=Int(harshest) {
     invariant before == form_after(Stage.all[index - 1])
-    invariant has_run(self, old self, none)
     invariant every step: Stage {
       @of(step).bytes_saved - (old self).of(step).bytes_saved
         == if Int(step) < index {

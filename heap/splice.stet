@@ -35,13 +35,18 @@ pub fn insert(edit memory: [u8], target: Address, at: Size, source: Address) {
   move_cells(edit memory, gap, Position { ..gap, index: at + count }, size - at)
   prove every index, value in other.values { from.value(memory, index) == value }
   copy_run(edit memory, from, gap, count)
-  prove every index in 0..at { gap.value(memory, index) == was.values[index] }
-  prove every index in at..at + count { gap.value(memory, index) == other.values[index - at] }
-  prove every index in at + count..size + count {
-    gap.value(memory, index) == was.values[index - count]
+
+  // The earlier items are untouched, and then come the source's, and then the later ones.
+  proof {
+    prove every index in 0..at { gap.value(memory, index) == was.values[index] }
+    prove every index in at..at + count { gap.value(memory, index) == other.values[index - at] }
+    prove every index in at + count..size + count {
+      gap.value(memory, index) == was.values[index - count]
+    }
+
+    prove has_values(memory, target, was.shape, inserted(was.values, at, other.values))
   }
 
-  prove has_values(memory, target, was.shape, inserted(was.values, at, other.values))
   layout.set_size(edit memory, target, size + count)
 }
 

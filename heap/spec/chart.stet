@@ -3,10 +3,10 @@
 import ../cell { Cell, address_in, address_space }
 import ../layout { Span }
 import ./bytes { cell_at, is_copied, same_outside }
-import ./graph { Graph, Item, as_items, inserted, least_width, without_range, zeros }
+import ./graph { Graph, Item, inserted, least_width, without_range, zeros }
 import ./object {
-  Object, as_cells, holds, is_clean_at, is_held_at, is_object, is_stub_at, link_at, narrowest,
-  object_at, object_is_copied, stub_bytes_at, tag_at,
+  Object, holds, is_clean_at, is_held_at, is_object, is_stub_at, link_at, narrowest, object_at,
+  object_is_copied, stub_bytes_at, tag_at,
 }
 
 part survivors
@@ -89,18 +89,11 @@ pub proof fn range_means(chart: Chart, cells: [Cell], items: [Item], start: Int,
   require chart.all_mean(cells, items), 0 <= start <= end <= cells.size
   claim chart.all_mean(cells[start..end], items[start..end])
   claim narrowest(cells[start..end]) == least_width(:list, items[start..end])
-
-  widths_agree(chart, cells[start..end], items[start..end])
 }
 
 pub proof fn widths_agree(chart: Chart, cells: [Cell], items: [Item]) {
   require chart.all_mean(cells, items)
   claim narrowest(cells) == least_width(:list, items)
-}
-
-pub proof fn bytes_mean(chart: Chart, bytes: [u8], items: [Item]) {
-  require chart.all_mean(as_cells(bytes), items)
-  claim items == as_items(bytes)
 }
 
 pub proof fn inserted_means(chart: Chart, target: Int, at: Int, source: Int) {
