@@ -8,7 +8,6 @@ pub module
 must only panic explicitly
 must terminate
 
-import hint
 import ./heap/cell { Address, Cell, address_space, full_width, reference_to, width_for }
 import ./heap/collector { Request }
 import ./heap/growth { Write }
@@ -293,14 +292,7 @@ pub fn Heap.set(edit self, object: Register, index: Int, value: Value) fails Pro
   address = @object_with(object, index)
   prove was.register(Int(object)) == :object(@chart.id(address))
     and @chart.item(cell) == @item_for(value)
-  if @try_set(address, index, cell) { return }
-  hint.cold_path()
-  grown = @grow_for(object, index, value)
-  prove @chart.id(grown) == (old @chart).id(address)
-    and @item_for(value) == (old self).item_for(value)
-
-  // A collection may have moved the value.
-  if not @try_set(grown, index, @cell_for(value)) { never }
+  if not @try_set(address, index, cell) { @grow_and_write(object, index, value) }
 }
 
 // Adds an item to the end of a list or a text.
@@ -323,10 +315,9 @@ pub fn Heap.push(edit self, list: Register, value: Value) fails Problem {
 
   cell = @cell_for(value)
   address = @sequence_in(list)
-  if @try_push(address, cell) { return }
-  hint.cold_path()
-  grown = @grow_for(list, layout.size_of(@memory, address), value)
-  if not @try_push(grown, @cell_for(value)) { never }
+  if not @try_push(address, cell) {
+    @grow_and_write(list, layout.size_of(@memory, address), value)
+  }
 }
 
 // Moves a list's or a text's last item into a register.
@@ -397,6 +388,39 @@ fn Heap.try_push(edit self, address: Address, cell: Cell) -> Bool {
   proof object_is_rewritten(@chart, old @memory, @memory, address, items)
   @chart = proof_only(@chart.with_object(address, object_at(@memory, address), items))
   true
+}
+
+// This is kept apart from `set` and `push`, so that those stay small enough to be inlined.
+fn Heap.grow_and_write(edit self, object: Register, index: Index, value: Value) fails Problem {
+  spec was = (old self).graph()
+  proved require @can_write(object, index), not @fits_in_place(object, index, value)
+  proved require index <= was.items(Int(object)).size
+  claim if succeeds { @has_written_gently(old self, object, index, value) }
+  claim if succeeds {
+    was.register(Int(object)) is :object(id)
+      and @graph() == was.with_item(id, index, (old self).item_for(value))
+  }
+
+  claim if fails problem {
+    identical(self, old self) and (old self).cannot_write(object, index, value, problem)
+  }
+
+  claim if (old self).form_in(object) is :packed(_) and fails :out_of_memory(missing) {
+    @free_bytes() + missing <= 4
+  }
+
+  claim if succeeds { @has_unpacked_if_it_could(old self, object) }
+
+  address = @grow_for(object, index, value)
+
+  // A collection may have moved the value, if that's an object.
+  cell = @cell_for(value)
+  prove @chart.item(cell) == (old self).item_for(value) and @chart.agrees_with_graph(address)
+  if index < layout.size_of(@memory, address) {
+    if not @try_set(address, index, cell) { never }
+  } else {
+    if not @try_push(address, cell) { never }
+  }
 }
 
 // Gives an object a place for one value, if it can have one, and returns its address.
