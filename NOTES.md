@@ -1,23 +1,23 @@
 # Notes
 
 ## Open questions about the spec
-- Should `pop` on an empty text say "the text is empty"? It fails with `:empty`, which reads "the list is empty", since `pop` treats a text as a list.
-- If `insert`'s target is an integer or a record, should the message name only the source's kind? It says "expected a list or a text" whatever the source is, since the target is checked first.
+- What should a collection do when no stage leaves the margin? It runs every stage, which comes as close as it can, and the call goes ahead if it fits, as rule 5 demands. The other choice is the gentlest stage that fits the call, which reshapes less, but would bring the crawl back just when the heap is fullest.
 
 ## Rules that must always hold
 1. Every object reads the same in any of its forms, and nothing that a script can still reach is lost.
-2. A harsher stage is used only when the gentler ones would leave too little room.
+2. A harsher stage is used only when the gentler ones would leave too little room, so never when a gentler one leaves the margin.
 3. No reshaping makes an object larger.
 4. A write or an allocation that can't find room fails without changing anything.
-5. Nothing is refused while some stage could make room for it.
+5. Nothing is refused while some stage could make room for it, whatever the margin.
 6. The heap lives in the bytes that it was given. Collecting takes no more.
 7. A write to a packed record is never refused while some stage could make room for its least form, which is defined below.
 8. After a write, every other field and every other object reads as it did before.
 9. An insert or a slice happens whole, or fails and changes nothing. It runs out of memory only if no stage could make room, and says exactly by how much.
 10. A text reads back byte for byte, through any collection.
+11. With a margin of 0, a collection uses the gentlest stage that makes room for the call.
 
 ## Other rules
-- "Too little room" is less than the call in hand needs, with no margin.
+- "Too little room" is less than the call in hand needs plus the margin. A shortfall never counts the margin.
 - A record is idle while no register holds it.
 - An integer array is any list that holds only integers.
 - A write that the object's present form can hold is made in place.
@@ -28,7 +28,7 @@
 - An empty list isn't narrowed, unless a push or an insert into it is waiting for the room. So an empty slice keeps the width that its source had.
 - A record is packed only if that saves a byte, and may be packed again once more of its fields are 0.
 - Writing an object, or an integer other than 0, to a field that was left out needs room only for the record's least form. That's the packed form with this field stored too, which is 4 bytes larger, or the whole record if that form would be no smaller.
-- Such a write collects only if there's no room for the least form, and then at the gentlest stage that makes that room. If none does, the shortfall is what that form lacks, which is at most 4 bytes.
+- Such a write collects only if there's no room for the least form, and then chooses its stage by that room and the margin. If no stage makes that room, the shortfall is what that form lacks, which is at most 4 bytes.
 - Once there's that room, the record is unpacked whole if the whole record fits there too, which counts as packing undone. Otherwise it takes its least form, which changes nothing in the report.
 - A full list or text grows by about half when it's pushed to, but takes at most half of the free bytes as spare capacity.
 - Trimming is credited only with bytes that it frees. A new list that does without its spare capacity counts as trimmed, but that saves no bytes.
@@ -41,5 +41,6 @@
 - `remove` leaves the capacity and the width as they were, and a trimmed object still counts as trimmed.
 - `read_text` leaves the rest of the buffer alone.
 - A call checks its objects' kinds in argument order, then positions, then the value, then room. It names the first bad position.
-- A wrong kind reads "expected X, but found Y". X names each kind that would do there, in the order list, record, text.
+- A wrong kind reads "expected X, but found Y". X names each kind that would do there, in the order list, record, text. An `insert` into an integer or a record says "expected a list or a text", whatever its source is.
+- A `pop` with nothing to take says "the list is empty" or "the text is empty".
 - The report's savings are running totals, from which an undoing takes nothing. `runs` counts the collections that included a stage. A refused call isn't counted anywhere.
