@@ -65,7 +65,8 @@ pub type Problem =
   | out_of_memory(Int)  // This many more bytes would have been enough.
   | out_of_range(Int)
   | wrong_kind(Expected, Kind)
-  | empty
+  | empty  // A list has nothing to pop.
+  | empty_text
   | not_a_byte(Int)  // A text can't hold this integer.
 
 Problem is Shown {
@@ -75,6 +76,7 @@ Problem is Shown {
       :out_of_range(index) => "index {index} is out of range"
       :wrong_kind(expected, found) => "expected {expected.phrase}, but found {found.phrase}"
       :empty => "the list is empty"
+      :empty_text => "the text is empty"
       :not_a_byte(number) => "{number} is not a byte"
     }
   }
@@ -339,7 +341,10 @@ pub fn Heap.pop(edit self, into: Register, list: Register) fails Problem {
   @check_register(into)
   address = @sequence_in(list)
   prove object_at(@memory, address) == @chart.object(address) and @chart.agrees_with_graph(address)
-  cell = layout.pop(edit @memory, address) else fail :empty
+  cell = layout.pop(edit @memory, address) else {
+    fail if layout.is_text(@memory, address) { :empty_text } else { :empty }
+  }
+
   prove @chart.means(cell, @chart.items(address)[@chart.items(address).size - 1])
   spec items = @chart.items(address)[..@chart.items(address).size - 1]
   proof object_is_rewritten(@chart, old @memory, @memory, address, items)
@@ -794,7 +799,11 @@ spec fn is_bad_index(problem: Problem, seen: Graph, object: Register, index: Int
 // Why a register can't be pushed to or popped from.
 spec fn sequence_problem(seen: Graph, list: Register) -> Problem {
   node = seen.node(Int(list)) else return :wrong_kind(:sequence, :integer)
-  if node.kind.is_sequence() { :empty } else { :wrong_kind(:sequence, :record) }
+  match node.kind {
+    :list => :empty
+    :text => :empty_text
+    else => :wrong_kind(:sequence, :record)
+  }
 }
 
 // No stage would make room for the request, and the problem says by how much.

@@ -82,7 +82,8 @@ pub fn Model.apply(edit self, step: Step) fails Problem {
     }
     :pop(into, list) => {
       id = @sequence_id(list)
-      item = @objects[id].items.pop() else fail :empty
+      is_text = @objects[id].kind == :text
+      item = @objects[id].items.pop() else fail if is_text { :empty_text } else { :empty }
       @registers[into] = item
     }
     :slice(into, source, start, end) => {
