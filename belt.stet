@@ -86,6 +86,7 @@ Problem is Shown {
 pub type Heap {
   memory: List<u8>,
   objects: Span,
+  margin_bytes: u16 = 0,
   pub readonly report: Report = Report(),
   chart: ProofOnly<Chart>,
 }
@@ -141,8 +142,23 @@ pub fn Heap.free_bytes(self) -> Int {
   @memory.size - @objects.top
 }
 
-// Collects now, and leaves at least this many bytes free. Any call that needs room collects by
-// itself, so this is only for choosing when to pause.
+// The bytes that a collection tries to leave free, on top of what its call needs.
+pub fn Heap.margin(self) -> u16 {
+  claim never allocates
+
+  @margin_bytes
+}
+
+// Later collections use the gentlest stage that leaves this margin, or the harshest if none does.
+// The margin never starts a collection, and no call is refused for want of it.
+pub fn Heap.set_margin(edit self, bytes: u16) {
+  claim never allocates
+
+  @margin_bytes = bytes
+}
+
+// Collects now, and leaves at least this many bytes free, with the margin on top if it can. Any
+// call that needs room collects by itself, so this is only for choosing when to pause.
 pub fn Heap.collect(edit self, room: u32 = 0) fails Problem {
   claim never allocates
   claim @graph() == (old self).graph()
@@ -527,7 +543,14 @@ fn Heap.make_room(edit self, request: Request) -> Stage fails Problem {
     identical(self, old self) and is_refusal(problem, @chart, request, @memory.size)
   }
 
-  collector.collect(edit @memory, edit @objects, request, edit @report, edit @chart) catch e {
+  collector.collect(
+    edit @memory,
+    edit @objects,
+    request,
+    @margin_bytes,
+    edit @report,
+    edit @chart,
+  ) catch e {
     fail :out_of_memory(e.missing)
   }
 }

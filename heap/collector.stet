@@ -33,11 +33,12 @@ pub data NoRoom { missing: Int }
 
 // Makes room for a request and returns the stage that it took, or else fails and leaves every byte
 // as it was. The object that a write is waiting for ends up last, so it needs only the bytes that
-// it grows by, and none for a copy.
+// it grows by, and none for a copy. The margin only affects which stage is used.
 pub fn collect(
   edit memory: [u8],
   edit span: Span,
   request: Request,
+  margin: u16,
   edit report: Report,
   edit chart: ProofOnly<Chart>,
 ) -> Stage fails NoRoom {
@@ -65,7 +66,7 @@ pub fn collect(
   }
 
   live_bytes = mark(edit memory, span, chart)
-  stage = choose_stage(edit memory, span, request, live_bytes, chart) catch no_room {
+  stage = choose_stage(edit memory, span, request, margin, live_bytes, chart) catch no_room {
     unmark(edit memory, span, chart)
     proof nothing_has_changed(chart, old memory, memory)
     fail no_room
@@ -95,6 +96,7 @@ fn choose_stage(
   edit memory: [u8],
   span: Span,
   request: Request,
+  margin: u16,
   live_bytes: Int,
   chart: ProofOnly<Chart>,
 ) -> Stage fails NoRoom {
@@ -126,13 +128,18 @@ fn choose_stage(
     slides_down(compacting, chart.top)
   }
 
-  if span.bottom + live_bytes + requested_bytes(memory, request, :compact, chart) <= memory.size {
+  target = memory.size - margin
+  if span.bottom + live_bytes + requested_bytes(memory, request, :compact, chart) <= target {
     return :compact
   }
 
   flag_held_objects(edit memory, span, true, chart)
   needs = measure(memory, span, request, chart)
-  gentlest(needs, memory.size) else fail NoRoom { missing: needs[Int(harshest)] - memory.size }
+  missing = needs[Int(harshest)] - memory.size
+  if missing > 0 { fail NoRoom { missing } }
+
+  // If no stage leaves the margin, the harshest comes closest.
+  gentlest(needs, target) else harshest
 }
 
 // The bytes that the heap would need after each stage.
