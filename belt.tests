@@ -30,6 +30,8 @@ fn Trial.take_step(edit self, step: Step) {
 
   // It's refused only if it's a mistake or can't be made to fit, and then no byte changes.
   expect problem == problem_of(() => planned.apply(step))
+  expect @heap.margin() == planned.margin
+  if before.margin() > 0 { compare_without_margin(before, step, problem, @heap.report) }
   if problem is not none {
     expect (@heap.memory, @heap.objects, @heap.report)
       == (before.memory, before.objects, before.report)
@@ -72,6 +74,13 @@ fn Trial.take_step(edit self, step: Step) {
   (@model, @forms) = (planned, forms)
 }
 
+// The margin has no say in whether a step fails, or in whether it collects.
+fn compare_without_margin(take heap: Heap, step: Step, problem: Problem?, after: Report) {
+  heap.set_margin(0)
+  expect problem_of(() => perform(edit heap, step)) == problem
+  expect heap.report.of(:compact).runs == after.of(:compact).runs
+}
+
 fn problem_of(action: fn() fails Problem) -> Problem? {
   action() catch problem { return problem }
   none
@@ -94,6 +103,7 @@ fn perform(edit heap: Heap, step: Step) fails Problem {
       heap.collect(u32(room))
       expect heap.free_bytes() >= room
     }
+    :set_margin(bytes) => heap.set_margin(bytes)
   }
 }
 
@@ -219,7 +229,16 @@ fn random_editing_step(edit rng: random.Rng, model: Model) -> Step {
   }
 }
 
-type Script = lists_and_records | editing
+// Now and then this changes the margin, sometimes to more than the heap has.
+fn random_margin_step(edit rng: random.Rng, model: Model) -> Step {
+  match rng.below(200) {
+    0 => :set_margin(u16(rng.below(65_536)))
+    1..=5 => :set_margin(u16(rng.below(150)))
+    else => random_editing_step(edit rng, model)
+  }
+}
+
+type Script = lists_and_records | editing | margins
 
 fn Trial.take_random_steps(edit self, script: Script, count: Int, seed: u32) {
   var rng = random.new(seed)
@@ -227,6 +246,7 @@ fn Trial.take_random_steps(edit self, script: Script, count: Int, seed: u32) {
     @take_step(match script {
       :lists_and_records => random_step(edit rng, @model)
       :editing => random_editing_step(edit rng, @model)
+      :margins => random_margin_step(edit rng, @model)
     })
   }
 }
@@ -287,4 +307,26 @@ test "the editing scripts slice and insert at every stage, and are refused too" 
   for call in ["slice", "insert"] {
     expect seen.has("{call} is refused") and Stage.all.all(kind => seen.has("{call} needs {kind}"))
   }
+}
+
+test "the scripts with margins leave them at every stage, miss them, and are refused too" {
+  var trial = Trial(300), rng = random.new(1), seen = Set<Text>()
+  for _ in 0..10_000 {
+    (before, refusals) = (trial.heap.report, trial.refusals)
+    trial.take_step(random_margin_step(edit rng, trial.model))
+    if trial.heap.margin() == 0 { continue }
+    if trial.refusals > refusals { seen.add("refused") }
+    after = trial.heap.report
+    used = Stage.all.last_where(kind => after.of(kind).runs > before.of(kind).runs) else continue
+    seen.add(
+      if trial.heap.free_bytes() >= trial.heap.margin() {
+        "{used} leaves it"
+      } else {
+        "{used} misses it"
+      }
+    )
+  }
+
+  expect Stage.all.all(kind => seen.has("{kind} leaves it"))
+  expect seen.has("pack misses it") and seen.has("refused")
 }

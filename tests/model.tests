@@ -24,6 +24,7 @@ pub type Step =
   | insert(Slot, Index, Slot)
   | remove(Slot, Index, Index)
   | collect(Count)
+  | set_margin(u16)
 
 // An object's id is its position in the model's list.
 pub type Item = int(Int) | object(Int)
@@ -43,6 +44,7 @@ data Write { id: Int, start: Size, end: Size, items: List<Item> }
 
 pub data Model {
   free_bytes: Int,
+  margin: Int = 0,
   registers: List<Item>,
   objects: List<Object> = [],
   order: List<Int> = [],    // The ids of the objects that haven't been freed, from the lowest up.
@@ -104,6 +106,7 @@ pub fn Model.apply(edit self, step: Step) fails Problem {
       @objects[id].items.remove_range(start, end)
     }
     :collect(room) => @collect(room, none)
+    :set_margin(bytes) => @margin = bytes
   }
 }
 
@@ -170,14 +173,15 @@ fn Model.put_last(edit self, id: Int) {
   @order.push(id)
 }
 
-// Tries each stage in turn, on a copy, until one leaves enough room.
+// Tries each stage in turn, on a copy, until one leaves enough room and the margin. The last
+// needn't leave the margin.
 fn Model.collect(edit self, room: Int, waiting: Write?) fails Problem {
   var trial = copy self, least_missing = Int.max_value()
   if waiting is some(write) { trial.put_last(write.id) }
   for stage in Stage.all {
     trial.run(stage, waiting)
     missing = room + (waiting.map(write => trial.cost_of(write)) else 0) - trial.free_bytes
-    if missing <= 0 {
+    if missing + @margin <= 0 or (stage == :pack and missing <= 0) {
       self = trial
       return
     }
