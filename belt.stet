@@ -98,6 +98,8 @@ pub type Heap {
   }
   // It has the bytes that it was given, and no more.
   claim every pub method { @memory.size == old @memory.size }
+  // The margin stays as the host set it.
+  claim every pub method except [set_margin] { @margin_bytes == old @margin_bytes }
 
 // What a script sees of the heap. The claims below say what each call does to it.
 pub spec fn Heap.graph(self) -> Graph { @chart.graph }
@@ -126,6 +128,7 @@ pub fn Heap.new(bytes: Size, registers: Size) -> Heap {
   require registers >= 1, registers * full_width <= bytes <= address_space
   claim result.graph() == Graph { registers: zeros(registers), objects: [] }
   claim result.free_bytes() == bytes - 4 * registers
+  claim result.margin() == 0
 
   bottom = registers * full_width
   Heap {
@@ -153,6 +156,7 @@ pub fn Heap.margin(self) -> u16 {
 // The margin never starts a collection, and no call is refused for want of it.
 pub fn Heap.set_margin(edit self, bytes: u16) {
   claim never allocates
+  claim @margin() == bytes and identical(self, Heap { ..old self, margin_bytes: bytes })
 
   @margin_bytes = bytes
 }
@@ -163,6 +167,10 @@ pub fn Heap.collect(edit self, room: u32 = 0) fails Problem {
   claim never allocates
   claim @graph() == (old self).graph()
   claim if succeeds { @free_bytes() >= room }
+  claim if succeeds {
+    @free_bytes() >= room + @margin() or has_run(@report, old @report, :pack)
+  }
+
   claim if succeeds { @has_collected_for(:room(room), old @chart, old @report) }
   claim if fails problem {
     is_refusal(problem, (old self).chart, :room(room), @memory.size)
@@ -534,7 +542,7 @@ fn Heap.make_room(edit self, request: Request) -> Stage fails Problem {
   proved require Plan { chart: @chart, request, stage: :compact }.is_valid()
   claim @graph() == (old self).graph() and @memory.size == (old self).memory.size
   claim if succeeds {
-    is_gentlest(old @chart, request, result, @memory.size)
+    is_gentlest(old @chart, request, result, @memory.size, @margin_bytes)
       and @chart == Plan { chart: old @chart, request, stage: result }.chart_after()
       and @has_collected_for(request, old @chart, old @report)
   }
@@ -762,10 +770,11 @@ spec fn Heap.fits_in_place(self, object: Register, index: Int, value: Value) -> 
 }
 
 // Since the heap had this chart and report, it has collected just once, at the gentlest stage that
-// makes room for the request.
+// leaves the margin on top of the request, or else at the harshest.
 spec fn Heap.has_collected_for(self, request: Request, chart: Chart, earlier: Report) -> Bool {
   any chosen: Stage {
-    is_gentlest(chart, request, chosen, @memory.size) and has_run(@report, earlier, chosen)
+    is_gentlest(chart, request, chosen, @memory.size, @margin_bytes)
+      and has_run(@report, earlier, chosen)
   }
 }
 

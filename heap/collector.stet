@@ -18,7 +18,7 @@ import ./spec/chart { Chart, marked_heap_can_be_walked, next_block, nothing_has_
 import ./spec/object as meaning { is_held_at }
 import ./spec/plan {
   Plan, compacting_keeps_forms, is_gentlest, is_shortfall, outcome_is_valid, outcome_matches,
-  slides_down, walk_goes_on,
+  packing_needs_least, slides_down, walk_goes_on,
 }
 import ./stage {
   Contents, Stage, gentlest, only_narrowing_saves, reshaped, reshaped_new, stage_count,
@@ -45,7 +45,7 @@ pub fn collect(
   proved require chart.describes(memory, span), Plan { chart, request, stage: :compact }.is_valid()
   claim chart.describes(memory, span) and chart.graph == (old chart).graph
   claim if succeeds {
-    is_gentlest(old chart, request, result, memory.size)
+    is_gentlest(old chart, request, result, memory.size, margin)
       and chart == Plan { chart: old chart, request, stage: result }.chart_after()
       and has_run(report, old report, result)
   }
@@ -119,7 +119,7 @@ fn choose_stage(
     chart.has_flags(memory)
   }
 
-  claim if succeeds { is_gentlest(chart, request, result, memory.size) }
+  claim if succeeds { is_gentlest(chart, request, result, memory.size, margin) }
   claim if fails refusal { is_shortfall(chart, request, memory.size, refusal.missing) }
 
   // Most collections stop here, with no need to look at what the objects hold.
@@ -135,6 +135,12 @@ fn choose_stage(
 
   flag_held_objects(edit memory, span, true, chart)
   needs = measure(memory, span, request, chart)
+  prove every stage: Stage {
+    needs[Int(harshest)] <= Plan { chart, request, stage }.bytes_needed()
+  } by {
+    packing_needs_least(Plan { chart, request, stage })
+  }
+
   missing = needs[Int(harshest)] - memory.size
   if missing > 0 { fail NoRoom { missing } }
 

@@ -75,11 +75,22 @@ pub spec fn Plan.requested_bytes(self) -> Int {
 // The smallest heap in which this stage makes room for the request.
 pub spec fn Plan.bytes_needed(self) -> Int { @slid(@chart.top) + @requested_bytes() }
 
-// This stage makes room, and no gentler one does.
-pub spec fn is_gentlest(chart: Chart, request: Request, chosen: Stage, heap_bytes: Int) -> Bool {
-  Plan { chart, request, stage: chosen }.bytes_needed() <= heap_bytes and every stage: Stage {
-    Int(stage) >= Int(chosen) or Plan { chart, request, stage }.bytes_needed() > heap_bytes
-  }
+// This stage makes room. It leaves the margin too, unless it's the harshest, and no gentler one
+// does.
+pub spec fn is_gentlest(
+  chart: Chart,
+  request: Request,
+  chosen: Stage,
+  heap_bytes: Int,
+  margin: Int,
+) -> Bool {
+  needed = Plan { chart, request, stage: chosen }.bytes_needed()
+  needed <= heap_bytes
+    and (needed + margin <= heap_bytes or chosen == :pack)
+    and every stage: Stage {
+      Int(stage) >= Int(chosen)
+        or Plan { chart, request, stage }.bytes_needed() + margin > heap_bytes
+    }
 }
 
 // No stage makes room, and the harshest would with just this many more bytes.
@@ -190,6 +201,34 @@ pub proof fn slides_down(plan: Plan, at: Int) {
   claim plan.slid(at) <= at and plan.slid(at) <= plan.slid(plan.chart.top) <= plan.chart.top
 
   nothing_rises(plan, plan.chart.bottom(), at)
+}
+
+proof fn packing_leaves_least(plan: Plan, at: Int) {
+  spec packing = Plan { ..plan, stage: :pack }
+  claim packing.slid(at) <= plan.slid(at)
+
+  decreases max(at, 0)
+
+  if at > 0 {
+    packing_leaves_least(plan, at - 1)
+    unfold plan.form(at - 1)
+    unfold packing.form(at - 1)
+  }
+}
+
+// So going on to the harshest stage, for the margin's sake, never costs a call its room.
+pub proof fn packing_needs_least(plan: Plan) {
+  spec packing = Plan { ..plan, stage: :pack }
+
+  require plan.is_valid()
+
+  claim packing.bytes_needed() <= plan.bytes_needed()
+
+  packing_leaves_least(plan, plan.chart.top)
+  if plan.request is :write(write) {
+    unfold plan.form(write.object)
+    unfold packing.form(write.object)
+  }
 }
 
 // A write to a packed record asks for at most 4 bytes more than the heap is using now.
