@@ -140,6 +140,7 @@ pub fn add_cell(edit memory: [u8], record: Address, packed: PackedShape, index: 
   claim bit_at(memory, record + 4, index)
   claim same_outside(old memory, memory, record + 4, record + grown.bytes())
 
+  // The fields stored before this one are no more than all that are stored.
   proof bits_set_grows(memory, record + 4, index, packed.fields)
   earlier = layout.stored_before(memory, record, index)
   at = packed_cells_at(record, packed.fields) + earlier * full_width

@@ -203,17 +203,17 @@ pub proof fn slides_down(plan: Plan, at: Int) {
   nothing_rises(plan, plan.chart.bottom(), at)
 }
 
-proof fn packing_leaves_least(plan: Plan, at: Int) {
+// Below any address, packing saves at least what it saves on one object there.
+proof fn packing_leaves_least(plan: Plan, at: Int, object: Int) {
   spec packing = Plan { ..plan, stage: :pack }
   claim packing.slid(at) <= plan.slid(at)
+  claim if 0 <= object < at {
+    plan.slid(at) - packing.slid(at) >= plan.bytes_at(object) - packing.bytes_at(object)
+  }
 
   decreases max(at, 0)
 
-  if at > 0 {
-    packing_leaves_least(plan, at - 1)
-    unfold plan.form(at - 1)
-    unfold packing.form(at - 1)
-  }
+  if at > 0 { packing_leaves_least(plan, at - 1, object) }
 }
 
 // So going on to the harshest stage, for the margin's sake, never costs a call its room.
@@ -224,11 +224,11 @@ pub proof fn packing_needs_least(plan: Plan) {
 
   claim packing.bytes_needed() <= plan.bytes_needed()
 
-  packing_leaves_least(plan, plan.chart.top)
-  if plan.request is :write(write) {
-    unfold plan.form(write.object)
-    unfold packing.form(write.object)
-  }
+  packing_leaves_least(
+    plan,
+    plan.chart.top,
+    if plan.request is :write(write) { write.object } else { 0 },
+  )
 }
 
 // A write to a packed record asks for at most 4 bytes more than the heap is using now.
