@@ -60,6 +60,23 @@ fn time_cutting(kind: Str, take heap: Heap) fails Problem {
   })
 }
 
+// Mostly empty records leave 45 bytes free, which is room for two of the new ones.
+fn time_crowded(margin: u16) fails Problem {
+  var heap = Heap(65_536, registers: 3)
+  heap.set_margin(margin)
+  heap.new_list(kept, 0, spare: 1023)
+  for _ in 0..1023 {
+    heap.new_record(item, 14)
+    heap.set(item, 0, :int(1))
+    heap.push(kept, :from(item))
+  }
+
+  time("allocate, heap nearly full, margin {margin}", 20_000, () => {
+    for _ in 0..20_000 { heap.new_record(item, 4) }
+    heap.report.of(:compact).runs
+  })
+}
+
 fn main() {
   time_access("full size", 10)
   time_access("packed or narrow", 2000)
@@ -95,6 +112,8 @@ fn main() {
     fresh.new_list(item, u32(size / 4))
     time_cutting("list", fresh)
   }
+
+  for margin in [u16(0), 2048, 65_535] { time_crowded(margin) }
 }
 
 fn collect_copies(heap: Heap, count: Int, room: u32) -> Int fails Problem {

@@ -133,3 +133,29 @@ test "a margin that no stage can leave gives the same relief" {
   heap = crowded_heap_after_churn(margin: 65_535)
   expect runs(heap) == [11, 11, 11, 11] and heap.free_bytes() == 11_035
 }
+
+// Returns how many records it took, and how many bytes were missing for the next.
+fn fill_largest_heap(margin: u16) -> (Int, Int) {
+  var heap = Heap(65_536, registers: 2)
+  heap.set_margin(margin)
+  heap.new_list(a)
+  loop {
+    count = heap.size(a)
+    {
+      heap.new_record(b, 14)
+      heap.set(b, count % 14, :int(count + 1))
+      heap.push(a, :from(b))
+    } catch :out_of_memory(missing) {
+      for n in 0..count {
+        heap.load(b, a, n)
+        expect heap.get(b, n % 14) == n + 1
+      }
+
+      return (count, missing)
+    }
+  }
+}
+
+test "the largest heap holds as much with any margin as with none" {
+  expect fill_largest_heap(each(u16(4096), 65_535)) == fill_largest_heap(0)
+}
