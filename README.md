@@ -112,10 +112,11 @@ cell 12: 3.71 V, 24 °C
 | `assign(into, value)` | Sets a register. Use `:int(0)` to let go of an object. |
 | `integer(register)`, `shape(register)` | Returns the integer in a register, or the present form of its object. |
 | `size(object)`, `is_same(a, b)` | Counts items or fields, and says whether two registers hold the same object or integer. |
-| `collect(room)`, `free_bytes()` | Collects now, as harshly as that many free bytes take, and says how many are free. |
+| `collect(room)`, `free_bytes()` | Collects now, as harshly as that many free bytes and the margin take, and says how many are free. |
+| `set_margin(bytes)`, `margin()` | Sets or reads the margin, from 0 to 65,535. Setting it changes nothing else, and doesn't collect. |
 | `report.of(stage)` | Gives one row of the report as numbers. |
 
-A range includes `start` and excludes `end`. A script's mistakes fail with a `Problem`, such as `:wrong_kind(expected, found)`, `:out_of_range(index)` or `:not_a_byte(n)`. So does running out, and `:out_of_memory(n)` says how many bytes were missing. Naming a register that the heap doesn't have panics. Integers run from -2,147,418,112 to 2,147,483,647, since the rest of the 32 bits' values are references, so check a script's with `Number.of(n)`.
+A range includes `start` and excludes `end`. A script's mistakes fail with a `Problem`, such as `:wrong_kind(expected, found)`, `:out_of_range(index)`, `:not_a_byte(n)`, or from `pop`, `:empty` for a list and `:empty_text` for a text. So does running out, and `:out_of_memory(n)` says how many bytes were missing. Naming a register that the heap doesn't have panics. Integers run from -2,147,418,112 to 2,147,483,647, since the rest of the 32 bits' values are references, so check a script's with `Number.of(n)`.
 
 | What | Its bytes |
 |-|-|
@@ -127,13 +128,28 @@ A range includes `start` and excludes `end`. A script's mistakes fail with a `Pr
 
 There's no handle table or mark stack. Only the report's counters and a few words are kept outside the heap's bytes.
 
+## The margin
+A heap that's nearly full can crawl, because compacting keeps freeing just enough for the call in hand. After `set_margin(bytes)`, a collection uses the gentlest stage that leaves that many bytes free on top of what the call needs. A new heap's margin is 0.
+
+In 24 KB with 383 mostly empty records, 10,000 small allocations take 4,999 collections. With a margin of 2,048, the first collection packs the records, and the same work takes 11.
+
+The margin reserves nothing:
+- It never starts a collection. A call that fits in the free bytes uses them, and `free_bytes()` counts them all.
+- A list's or a text's spare capacity as it grows, and a record that's unpacked whole, may use its bytes straight after the collection.
+- If no stage leaves it, every stage runs, and the call goes ahead if it fits. `:out_of_memory(n)` never counts it.
+
+To choose one, multiply the bytes of a typical allocation by how many you want between collections. For 100 records of four fields, that's 2,000. If you don't know, start with a tenth of the heap. Then run your scripts and read the report:
+- If compact's `runs` is high and the harsher stages seldom run, raise it.
+- If `undone` keeps up with `reshaped`, objects are being shrunk only to grow again, so lower it.
+- If pack runs in nearly every collection, the gentler stages can't leave it, and each collection pays for all four. A larger one won't free any more, so lower it or use a larger heap.
+
 ## The demo and the benchmark
 demo/main.stet logs battery tests in 24 KB. The heap first fills at 123 entries, and ends up holding 500.
 
     stet build demo/main.stet -o tmp/demo && tmp/demo
     stet build bench/main.stet -o tmp/bench && tmp/bench
 
-On one x86-64 machine, with a 64 KiB heap, a read takes about 5 ns. With the heap half live, a push takes 10 ns and an allocation 25 ns, including collections. Compacting 1,600 live objects takes 50 µs, and reshaping them all takes 130 µs. Doubling a text of 20,000 bytes, cutting it back and copying it takes 2 µs. A heap that's almost full collects on most allocations.
+On one x86-64 machine, with a 64 KiB heap, a read takes about 5 ns. With the heap half live, a push takes 10 ns and an allocation 25 ns, including collections. Compacting 1,600 live objects takes 50 µs, and reshaping them all takes 130 µs. Doubling a text of 20,000 bytes, cutting it back and copying it takes 2 µs. A heap that's almost full collects on most allocations, unless a margin lets a harsher stage relieve it. In the benchmark, that takes an allocation from 16 µs to about 20 ns.
 
 ## What's proved
 These hold for every heap and every sequence of calls. The claims are in belt.stet, texts.stet, cutting.stet and heap/, and heap/spec/ defines their words.
@@ -141,8 +157,9 @@ These hold for every heap and every sequence of calls. The claims are in belt.st
 - **A text reads back byte for byte, through any collection.** `read_text` gives just those bytes and leaves the rest of the buffer alone, and `compare` orders two texts by them.
 - **An insert or a slice happens whole, or fails.** A valid `remove` always succeeds, and keeps the capacity, the width, the free bytes and the report. An insert into a text is never refused while there's a free byte for each that it adds.
 - **A call that fails changes nothing:** not a byte, and not the report.
-- **Nothing is refused while some stage could make room.** A valid call fails only with `:out_of_memory(n)`, only if no stage leaves enough, and `n` is exactly what the harshest stage lacks.
-- **A harsher stage runs only when the gentler ones would leave too little room for the call.** An allocation, a slice, an insert or another write collects only if the free bytes aren't enough, and then just once. An object that grows needs free bytes for a whole copy, unless it's the last in the heap, which a collection makes it. A write that the object's form can hold never collects and is never refused. A collection keeps just the objects that a register can reach, with no gaps between them.
+- **Nothing is refused while some stage could make room.** A valid call fails only with `:out_of_memory(n)`, only if no stage leaves enough, and `n` is exactly what the harshest stage lacks. The margin plays no part in that.
+- **A harsher stage runs only when the gentler ones would leave too little room for the call and the margin.** A collection uses the gentlest stage that leaves both, or the harshest if none does. An allocation, a slice, an insert or another write collects only if the free bytes aren't enough for the call itself, and then just once. An object that grows needs free bytes for a whole copy, unless it's the last in the heap, which a collection makes it. A write that the object's form can hold never collects and is never refused. A collection keeps just the objects that a register can reach, with no gaps between them.
+- **Only `set_margin` changes the margin,** which starts at 0, and it changes nothing else.
 - **A write to a packed record needs room for just one more field,** or for the whole record if that's no larger. It's never refused while 4 bytes are free, and never by more than 4. A record that had to grow ends up whole, unless the bytes that are left free are too few for that, and then it stores just one more field.
 - **No reshaping makes an object larger, and each stage takes all that it can.** Trimming leaves no spare capacity. Narrowing gives a list that has items the narrowest cells that hold them, and any write that's waiting on it. Packing leaves out every zero of a record that no register holds, if that saves a byte.
 - **A collection adds the right runs and savings to the report.** Each stage is credited with just the bytes that it frees, and narrowing also with what it saves on a new list's or a slice's items.
@@ -159,4 +176,4 @@ A project that adds the package proves these again, because the last one rests o
 
 That each call takes linear time is neither proved nor tested. The benchmark times cutting and joining at two sizes.
 
-Random scripts run on both the heap and a plain model (tests/model.tests), which works out every form, the free bytes and the report by itself. After each step, the test reads all that can be reached through the public calls, and compares it, every tally of the report, and the exact problem of a call that fails. test/import.sh adds the package to a new project, runs the examples above there, and proves each.
+Random scripts run on both the heap and a plain model (tests/model.tests), which works out every form, the free bytes and the report by itself. After each step, the test reads all that can be reached through the public calls, and compares it, every tally of the report, and the exact problem of a call that fails. Some scripts change the margin as they go. test/import.sh adds the package to a new project, runs the examples above there, and proves each.
