@@ -158,21 +158,24 @@ These hold for every heap and every sequence of calls. The claims are in belt.st
 - **An insert or a slice happens whole, or fails.** A valid `remove` always succeeds, and keeps the capacity, the width, the free bytes and the report. An insert into a text is never refused while there's a free byte for each that it adds.
 - **A call that fails changes nothing:** not a byte, and not the report.
 - **Nothing is refused while some stage could make room.** A valid call fails only with `:out_of_memory(n)`, only if no stage leaves enough, and `n` is exactly what the harshest stage lacks. The margin plays no part in that.
-- **A harsher stage runs only when the gentler ones would leave too little room for the call and the margin.** A collection uses the gentlest stage that leaves both, or the harshest if none does. An allocation, a slice, an insert or another write collects only if the free bytes aren't enough for the call itself, and then just once. An object that grows needs free bytes for a whole copy, unless it's the last in the heap, which a collection makes it. A write that the object's form can hold never collects and is never refused. A collection keeps just the objects that a register can reach, with no gaps between them.
+- **A call collects only if the free bytes are too few for it,** and then just once. The exception is `collect` itself. A write that the object's form can hold never collects and is never refused. To grow without a collection, an object needs free bytes for a whole copy, unless it's the last in the heap. After a collection, it needs only the bytes that it grows by.
+- **A harsher stage runs only when the gentler ones would leave too little room.** A collection uses the gentlest stage that leaves room for both the call and the margin, or the harshest if none does. It keeps just the objects that a register can reach, with no gaps between them.
 - **Only `set_margin` changes the margin,** which starts at 0, and it changes nothing else.
-- **A write to a packed record needs room for just one more field,** or for the whole record if that's no larger. It's never refused while 4 bytes are free, and never by more than 4. A record that had to grow ends up whole, unless the bytes that are left free are too few for that, and then it stores just one more field.
+- **A write to a packed record needs room for at most one more field.** It's never refused while 4 bytes are free, so it's never short by more than 4. A record that has to grow is unpacked whole if that fits, and otherwise stores just one more field.
 - **No reshaping makes an object larger, and each stage takes all that it can.** Trimming leaves no spare capacity. Narrowing gives a list that has items the narrowest cells that hold them, and any write that's waiting on it. Packing leaves out every zero of a record that no register holds, if that saves a byte.
 - **A collection adds the right runs and savings to the report.** Each stage is credited with just the bytes that it frees, and narrowing also with what it saves on a new list's or a slice's items.
-- **Each mistake of a script's fails with the `Problem` for it.** A call that names a register which the heap doesn't have always panics instead.
+- **A wrong kind, a bad position, a `pop` with nothing to take and a value that isn't a byte each fail with their own `Problem`.**
 - **The heap keeps to its bytes.** Their number never changes, and the compiler checks that no call in the table but the first allocates from the host.
-- **Every call ends, and no index, sum or conversion in it can fail.** It can panic in three ways: `Heap(…)` is given sizes that it doesn't allow, a call names a register that the heap doesn't have, or a total in the report passes 2^63.
+- **Every call ends, and no index, sum or conversion in it can fail.** It always panics if it names a register that the heap doesn't have. Otherwise it can panic only if `Heap(…)` is given sizes that it doesn't allow, or a total in the report passes 2^63.
 
-A project that adds the package proves these again, because the last one rests on the others. That takes about 40 seconds on four cores the first time. The bookkeeping that the proofs use takes no memory or time when the program runs.
+The proofs don't cover making a call's arguments. `:int(n)` panics in your own code if `n` is outside the integers' range, and gives no `Problem`, so check a script's with `Number.of(n)` first.
+
+A project that adds the package proves these rules again, because the last one rests on the others. That takes about 40 seconds on four cores the first time. The bookkeeping that the proofs use takes no memory or time when the program runs.
 
 ## What's only tested
 - The report's `reshaped` and `undone` counts, and that nothing but a collection changes its other numbers.
 - The report's text, and the problems' messages.
-- The form that a new object, a slice or a grown list or text has, how much spare capacity it gets, and so the exact `free_bytes()`.
+- The form that a new object, a slice or a grown list or text has, and how much spare capacity it gets. So too the exact `free_bytes()` after such a call, and how much of the margin is left.
 
 That each call takes linear time is neither proved nor tested. The benchmark times cutting and joining at two sizes.
 
