@@ -330,3 +330,27 @@ test "the scripts with margins leave them at every stage, miss them, and are ref
   expect Stage.all.all(kind => seen.has("{kind} leaves it"))
   expect seen.has("pack misses it") and seen.has("refused")
 }
+
+// How many bytes a step lacks. That's 0 if it succeeds, or is a mistake.
+fn shortfall(take heap: Heap, step: Step) -> Int {
+  if problem_of(() => perform(edit heap, step)) is :out_of_memory(missing) { missing } else { 0 }
+}
+
+// The two heaps collect at different times, so their objects come to have different forms. That
+// mustn't matter to what fits. The model only chooses the steps.
+test "a larger heap with any margin takes the same calls, and lacks just that much less" (
+  bytes: Bytes,
+  extra_bytes: u8,
+  margin: u16,
+  seed: u32,
+) {
+  var trial = Trial(bytes), larger = Trial(bytes + extra_bytes).heap, rng = random.new(seed)
+  larger.set_margin(margin)
+  for _ in 0..400 {
+    step = random_editing_step(edit rng, trial.model)
+    missing = shortfall(trial.heap, step)
+    expect shortfall(larger, step) == max(missing - extra_bytes, 0)
+    if missing == 0 { _ = problem_of(() => perform(edit larger, step)) }
+    trial.take_step(step)
+  }
+}
