@@ -15,10 +15,12 @@
 9. An insert or a slice happens whole, or fails and changes nothing. It runs out of memory only if no stage could make room, and says exactly by how much.
 10. A text reads back byte for byte, through any collection.
 11. With a margin of 0, a collection uses the gentlest stage that makes room for the call.
+12. Calls that all succeed in one heap also succeed in any larger heap with the same registers, and with any margin.
+13. A record that a register holds is packed only by a call that would otherwise be refused.
 
 ## Other rules
 - "Too little room" is less than the call in hand needs plus the margin. A shortfall never counts the margin.
-- A record is idle while no register holds it.
+- A record is idle while no register holds it. When packing the idle records can't make room, pack also takes every record that a register holds, including a packed one that the call is writing to, but never a new one. The report counts them under pack, and a shortfall is what's missing with them packed.
 - An integer array is any list that holds only integers.
 - A write that the object's present form can hold is made in place.
 - A stage is applied to every survivor that it can shrink, and not just to enough of them.
@@ -27,7 +29,7 @@
 - Narrow cells are signed, so 200 takes two bytes. A list widens only as far as a write needs.
 - An empty list isn't narrowed, unless a push or an insert into it is waiting for the room. So an empty slice keeps the width that its source had.
 - A record is packed only if that saves a byte, and may be packed again once more of its fields are 0.
-- Writing an object, or an integer other than 0, to a field that was left out needs room only for the record's least form. That's the packed form with this field stored too, which is 4 bytes larger, or the whole record if that form would be no smaller.
+- Writing an object, or an integer other than 0, to a field that was left out needs room only for the record's least form. That's the packed form with this field stored too, which is 4 bytes larger, or the whole record if that form would be no smaller. If the write's own collection packs the record again, that's the form that it grows from.
 - Such a write collects only if there's no room for the least form, and then chooses its stage by that room and the margin. If no stage makes that room, the shortfall is what that form lacks, which is at most 4 bytes.
 - Once there's that room, the record is unpacked whole if the whole record fits there too, which counts as packing undone. Otherwise it takes its least form, which changes nothing in the report.
 - A full list or text grows by about half when it's pushed to, but takes at most half of the free bytes as spare capacity.

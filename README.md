@@ -6,14 +6,14 @@ A garbage-collected heap for a script interpreter that has a few dozen kilobytes
 | `compact` | Frees what no register can reach | |
 | `trim` | Takes away lists' and texts' spare capacity | A push or an insert that needs more |
 | `narrow` | Stores a list of small integers in cells of one or two bytes | A write that the cells can't hold |
-| `pack` | Leaves the zero fields out of records that no register holds | A write that isn't 0 to a field that was left out, if the whole record fits |
+| `pack` | Leaves the zero fields out of idle records, which no register holds. To avoid a refusal, it takes the held ones too | A write that isn't 0 to a field that was left out, if the whole record fits |
 
-An object reads the same in any form. A call that fails, such as a write with no room to widen, changes nothing.
+An object reads the same in any form. A call that fails, such as a write with no room to widen, changes nothing. Calls that all succeed in one heap also succeed in any larger heap with the same registers, and with any margin.
 
 A packed record that has no room to unpack grows by just the field that's written. So a write to one is never short by more than 4 bytes.
 
 ## Using it
-Add the package with `stet add PATH/TO/THIS/FOLDER local/belt`. You reach objects through the heap's registers, which are also the collector's roots, so there are no pointers to go stale. Clear a scratch register with `assign(register, :int(0))` when you're done with it, since the record that it holds can't be packed until then.
+Add the package with `stet add PATH/TO/THIS/FOLDER local/belt`. You reach objects through the heap's registers, which are also the collector's roots, so there are no pointers to go stale. Clear a scratch register with `assign(register, :int(0))` when you're done with it, since what it holds can't be freed until then.
 
 ```stet
 import local/belt { Heap, Register }

@@ -23,7 +23,8 @@ import ./heap/spec/chart {
 import ./heap/spec/graph { as_items, inserted, least_width, without_range, written, zeros }
 import ./heap/spec/object as meaning { count_in, has_place, object_at, range_fits, with_size }
 import ./heap/spec/plan {
-  Plan, added_bytes_are_enough, is_gentlest, is_shortfall, one_field_is_enough, write_has_room,
+  Plan, added_bytes_are_enough, is_gentlest, is_shortfall, last_resort, must_pack_held,
+  one_field_is_enough, plan_at, write_has_room,
 }
 import ./heap/splice
 import ./heap/stage { reshaped_new }
@@ -507,12 +508,12 @@ fn Heap.grow(edit self, object: Register, index: Index, width: Width) -> Address
   prove object_at(@memory, write.object) == @chart.object(write.object)
   if not growth.has_room(@memory, @objects, write, @chart) {
     spec chart = @chart
-    proof one_field_is_enough(Plan { chart, request: :write(write), stage: :pack }, write)
+    proof one_field_is_enough(last_resort(chart, :write(write)), write)
     stage = @make_room(:write(write))
 
     // The collection has moved the object.
     write = @write_to(object, index, width)
-    proof write_has_room(Plan { chart, request: :write(waiting), stage }, write, @memory.size)
+    proof write_has_room(plan_at(chart, :write(waiting), stage, @memory.size), write, @memory.size)
     prove not write.is_stored(@chart)
   }
 
@@ -543,7 +544,7 @@ fn Heap.make_room(edit self, request: Request) -> Stage fails Problem {
   claim @graph() == (old self).graph() and @memory.size == (old self).memory.size
   claim if succeeds {
     is_gentlest(old @chart, request, result, @memory.size, @margin_bytes)
-      and @chart == Plan { chart: old @chart, request, stage: result }.chart_after()
+      and @chart == plan_at(old @chart, request, result, @memory.size).chart_after()
       and @has_collected_for(request, old @chart, old @report)
   }
 

@@ -15,6 +15,7 @@ type Trial {
   forms: Forms = Map(),
   refusals: Int = 0,
   fields_added: Int = 0,  // The writes that grew a packed record and left it packed.
+  held_packed: Int = 0,   // The times that a record was packed while a register held it.
 }
 
 // `bytes` is how much of the heap the model's registers and the objects have between them.
@@ -67,6 +68,8 @@ fn Trial.take_step(edit self, step: Step) {
       continue
     }
 
+    is_held = @model.registers.has(:object(id)) and planned.registers.has(:object(id))
+    @held_packed += Int(is_held and form is :packed(_) and form != earlier)
     expect form.bytes() <= earlier.bytes()
     if used is none or used == Stage.compact { expect form.bytes() == earlier.bytes() }
   }
@@ -278,7 +281,7 @@ test "so does one that has kilobytes to fill" {
 test "the busy scripts do run out of room, and use and undo every stage" {
   var trial = Trial(each(300, 600))
   trial.take_random_steps(:lists_and_records, 10_000, seed: each(u32(1), 2))
-  expect trial.refusals > 20 and trial.fields_added > 20
+  expect trial.refusals > 20 and trial.fields_added > 20 and trial.held_packed > 20
   expect Stage.all[1..].all(harsher => trial.heap.report.of(harsher).undone >= 10)
 }
 

@@ -203,7 +203,7 @@ fn Heap.room_for_insert(edit self, target: Register, source: Register) fails Pro
   if can_hold(layout.shape_of(@memory, to), size, width) { return }
   prove @growth_for(target, source) == @write_for(target, size - 1, width)
   spec write = @write_to(target, size - 1, width)
-  proof added_bytes_are_enough(Plan { chart: @chart, request: :write(write), stage: :pack }, write)
+  proof added_bytes_are_enough(last_resort(@chart, :write(write)), write)
   grown = @grow(target, size - 1, width)
 
   // The register leads to the grown object. A project that imports the package needs these steps.

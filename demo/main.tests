@@ -9,16 +9,16 @@ test "the tester logs four times as many cells as it did before its first collec
     cell 129 is the first to need trim
     cell 177 is the first to need narrow
     cell 296 is the first to need pack
-    cell 501 is refused: out of memory by 1 byte
+    cell 501 is refused: out of memory by 18 bytes
     all 500 entries read back as they were written
 
     dropping the last 10 entries, and retesting from the first
     retest 9 is refused: out of memory by 21 bytes
 
     stage           runs     reshaped  bytes saved       undone
-    compact          231            0       14,207            0
-    trim             138          587       41,474           96
-    narrow            37          501       27,602           14
-    pack               8          504       17,116            5
+    compact          232            0       14,172            0
+    trim             139          587       41,478           96
+    narrow            39          501       27,602           14
+    pack              10          504       17,120            4
     """
 }

@@ -1,9 +1,10 @@
 // A sliding collector that works inside the heap's own bytes.
 //
 // It marks what the registers can reach, and then measures, without changing any object, what each
-// stage would leave. If none is enough, it gives up there. Otherwise it gives each survivor a new
-// address, updates the references, and reshapes the survivors as it slides them down. None gets
-// larger, so none can overwrite one that hasn't moved yet.
+// stage would leave. If none is enough, even with the records that registers hold packed too, it
+// gives up there. Otherwise it gives each survivor a new address, updates the references, and
+// reshapes the survivors as it slides them down. None gets larger, so none can overwrite one that
+// hasn't moved yet.
 //
 // An object's link is its mark, and later its new address.
 import ./cell { Address, Width, address_space }
@@ -17,8 +18,8 @@ import ./sliding
 import ./spec/chart { Chart, marked_heap_can_be_walked, next_block, nothing_has_changed }
 import ./spec/object as meaning { is_held_at }
 import ./spec/plan {
-  Plan, compacting_keeps_forms, is_gentlest, is_shortfall, outcome_is_valid, outcome_matches,
-  packing_needs_least, slides_down, walk_goes_on,
+  Plan, compacting_keeps_forms, is_gentlest, is_shortfall, last_resort, must_pack_held,
+  outcome_is_valid, outcome_matches, packing_needs_least, plan_at, slides_down, walk_goes_on,
 }
 import ./stage {
   Contents, Stage, gentlest, only_narrowing_saves, reshaped, reshaped_new, stage_count,
@@ -30,6 +31,9 @@ const harshest = Stage.all[stage_count - 1]
 pub type Request = room(Size) | object(Shape, Width) | write(Write)
 
 pub data NoRoom { missing: Int }
+
+// The bytes that the heap would need after each stage, and with the held records packed as well.
+data Needs { after: [Int; stage_count], least: Int }
 
 // Makes room for a request and returns the stage that it took, or else fails and leaves every byte
 // as it was. The object that a write is waiting for ends up last, so it needs only the bytes that
@@ -46,14 +50,14 @@ pub fn collect(
   claim chart.describes(memory, span) and chart.graph == (old chart).graph
   claim if succeeds {
     is_gentlest(old chart, request, result, memory.size, margin)
-      and chart == Plan { chart: old chart, request, stage: result }.chart_after()
+      and chart == plan_at(old chart, request, result, memory.size).chart_after()
       and has_run(report, old report, result)
   }
 
   claim if succeeds {
     every step: Stage {
       report.of(step).bytes_saved - (old report).of(step).bytes_saved
-        == Plan { chart: old chart, request, stage: result }.saved_by(step)
+        == plan_at(old chart, request, result, memory.size).saved_by(step)
     }
   }
 
@@ -66,7 +70,14 @@ pub fn collect(
   }
 
   live_bytes = mark(edit memory, span, chart)
-  stage = choose_stage(edit memory, span, request, margin, live_bytes, chart) catch no_room {
+  (stage, packs_held) = choose_stage(
+    edit memory,
+    span,
+    request,
+    margin,
+    live_bytes,
+    chart,
+  ) catch no_room {
     unmark(edit memory, span, chart)
     proof nothing_has_changed(chart, old memory, memory)
     fail no_room
@@ -79,10 +90,10 @@ pub fn collect(
     report.count_reshaping(stage, step => reshaped_new(shape, width, step).without_spare())
   }
 
-  sliding.assign_addresses(edit memory, span, request, stage, chart)
-  spec plan = Plan { chart, request, stage }
+  sliding.assign_addresses(edit memory, span, request, stage, packs_held, chart)
+  spec plan = Plan { chart, request, stage, packs_held }
   sliding.update_references(edit memory, span, proof_only(plan))
-  span.top = sliding.slide(edit memory, span, request, stage, edit report, chart)
+  span.top = sliding.slide(edit memory, span, request, stage, packs_held, edit report, chart)
   proof {
     outcome_is_valid(plan)
     outcome_matches(plan, memory)
@@ -92,6 +103,7 @@ pub fn collect(
   stage
 }
 
+// Returns the stage, and whether it has to pack the records that registers hold.
 fn choose_stage(
   edit memory: [u8],
   span: Span,
@@ -99,7 +111,7 @@ fn choose_stage(
   margin: u16,
   live_bytes: Int,
   chart: ProofOnly<Chart>,
-) -> Stage fails NoRoom {
+) -> (Stage, Bool) fails NoRoom {
   spec compacting = Plan { chart, request, stage: :compact }
   proved require compacting.is_valid(),
     chart.spans(span),
@@ -114,69 +126,82 @@ fn choose_stage(
     and chart.marks_the_live(memory)
     and chart.differs_in_marks(old memory, memory)
   claim if succeeds {
-    result == :compact or chart.has_flags(memory)
+    result.0 == :compact or chart.has_flags(memory)
   } else {
     chart.has_flags(memory)
   }
 
-  claim if succeeds { is_gentlest(chart, request, result, memory.size, margin) }
+  claim if succeeds {
+    is_gentlest(chart, request, result.0, memory.size, margin)
+      and result.1 == must_pack_held(chart, request, memory.size)
+  }
+
   claim if fails refusal { is_shortfall(chart, request, memory.size, refusal.missing) }
 
   // Most collections stop here, with no need to look at what the objects hold.
   proof {
     compacting_keeps_forms(compacting, chart.top)
     slides_down(compacting, chart.top)
+    packing_needs_least(compacting)
   }
 
   target = memory.size - margin
-  if span.bottom + live_bytes + requested_bytes(memory, request, :compact, chart) <= target {
-    return :compact
+  if span.bottom + live_bytes + requested_bytes(memory, request, :compact, false, chart) <= target {
+    return (:compact, false)
   }
 
   flag_held_objects(edit memory, span, true, chart)
   needs = measure(memory, span, request, chart)
   prove every stage: Stage {
-    needs[Int(harshest)] <= Plan { chart, request, stage }.bytes_needed()
+    needs.after[Int(harshest)] <= Plan { chart, request, stage }.bytes_needed()
   } by {
     packing_needs_least(Plan { chart, request, stage })
   }
 
-  missing = needs[Int(harshest)] - memory.size
-  if missing > 0 { fail NoRoom { missing } }
+  if needs.after[Int(harshest)] > memory.size {
+    // This takes every object to its least form, so what fits never depends on earlier collections.
+    missing = needs.least - memory.size
+    if missing > 0 { fail NoRoom { missing } }
+    return (harshest, true)
+  }
 
   // If no stage leaves the margin, the harshest comes closest.
-  gentlest(needs, target) else harshest
+  (gentlest(needs.after, target) else harshest, false)
 }
 
-// The bytes that the heap would need after each stage.
-fn measure(
-  memory: [u8],
-  span: Span,
-  request: Request,
-  chart: ProofOnly<Chart>,
-) -> [Int; stage_count] {
+fn measure(memory: [u8], span: Span, request: Request, chart: ProofOnly<Chart>) -> Needs {
   proved require Plan { chart, request, stage: harshest }.is_valid(),
     chart.spans(span),
     chart.matches(memory)
   proved require chart.marks_the_live(memory), chart.has_flags(memory)
   claim every stage: Stage {
-    result[Int(stage)] == Plan { chart, request, stage }.bytes_needed()
+    result.after[Int(stage)] == Plan { chart, request, stage }.bytes_needed()
   }
+
+  claim result.least == last_resort(chart, request).bytes_needed()
 
   var object = next_survivor(memory, span, span.bottom, chart)
 
-  var needs: [Int; stage_count] = [span.bottom; stage_count]
+  var needs: [Int; stage_count] = [span.bottom; stage_count], held_savings = 0
   while object < span.top {
     invariant object == span.top or chart.is_live(object)
     invariant every stage: Stage {
       needs[Int(stage)] == Plan { chart, request, stage }.slid(object) <= object
     }
 
+    invariant needs[Int(harshest)] - held_savings
+      == last_resort(chart, request).slid(object)
+      <= object
     decreases span.top - object
 
     shape = layout.shape_of(memory, object)
-    contents = contents_of(memory, object, shape, request, harshest, chart)
+    contents = contents_of(memory, object, shape, request, harshest, false, chart)
     for i, stage in Stage.all { needs[i] += reshaped(shape, contents, stage).bytes() }
+
+    if shape.kind() == :record and layout.is_held(memory, object) {
+      held = contents_of(memory, object, shape, request, harshest, true, chart)
+      held_savings += shape.bytes() - reshaped(shape, held, harshest).bytes()
+    }
 
     proof next_block(chart, object)
     next = next_survivor(memory, span, object + shape.bytes(), chart)
@@ -186,17 +211,28 @@ fn measure(
       walk_goes_on(Plan { chart, request, stage }, object, next)
     }
 
+    proof walk_goes_on(last_resort(chart, request), object, next)
     object = next
   }
 
-  for i, stage in Stage.all { needs[i] += requested_bytes(memory, request, stage, chart) }
+  least =
+    needs[Int(harshest)] - held_savings + requested_bytes(memory, request, harshest, true, chart)
+  for i, stage in Stage.all {
+    needs[i] += requested_bytes(memory, request, stage, false, chart)
+  }
 
-  needs
+  Needs { after: needs, least }
 }
 
 // What a request needs on top of the survivors. A new object is reshaped just as they are.
-fn requested_bytes(memory: [u8], request: Request, stage: Stage, chart: ProofOnly<Chart>) -> Int {
-  spec plan = Plan { chart, request, stage }
+fn requested_bytes(
+  memory: [u8],
+  request: Request,
+  stage: Stage,
+  packs_held: Bool,
+  chart: ProofOnly<Chart>,
+) -> Int {
+  spec plan = Plan { chart, request, stage, packs_held }
   proved require plan.is_valid(),
     if request is :write(write) { plan.can_measure(memory, write.object) }
   claim result == plan.requested_bytes() and -address_space <= result <= 1 << 59
@@ -206,8 +242,8 @@ fn requested_bytes(memory: [u8], request: Request, stage: Stage, chart: ProofOnl
     :object(shape, width) => reshaped_new(shape, width, stage).bytes()
     :write(write) => {
       shape = layout.shape_of(memory, write.object)
-      before =
-        reshaped(shape, contents_of(memory, write.object, shape, request, stage, chart), stage)
+      contents = contents_of(memory, write.object, shape, request, stage, packs_held, chart)
+      before = reshaped(shape, contents, stage)
       before.holding(write.index, write.width).bytes() - before.bytes()
     }
   }
@@ -220,13 +256,14 @@ pub inline fn contents_of(
   shape: Shape,
   request: Request,
   stage: Stage,
+  packs_held: Bool,
   chart: ProofOnly<Chart>,
 ) -> Contents {
   proved require Plan { chart, request, stage }.can_measure(memory, object),
     shape == chart.object(object).shape
   claim every step: Stage {
     if stage.includes(step) {
-      reshaped(shape, result, step) == Plan { chart, request, stage: step }.form(object)
+      reshaped(shape, result, step) == Plan { chart, request, stage: step, packs_held }.form(object)
     }
   }
 
@@ -244,9 +281,9 @@ pub inline fn contents_of(
       }
     }
     :record(_) | :packed(_)
-      if stage.includes(:pack) and not layout.is_held(memory, object) => Contents {
+      if stage.includes(:pack) and (packs_held or not layout.is_held(memory, object)) => Contents {
         nonzero_fields: reshape.count_nonzero_fields(memory, object, shape),
-        is_idle: true,
+        may_pack: true,
       }
     else => Contents {}
   }

@@ -27,9 +27,10 @@ pub fn assign_addresses(
   span: Span,
   request: Request,
   stage: Stage,
+  packs_held: Bool,
   chart: ProofOnly<Chart>,
 ) {
-  spec plan = Plan { chart, request, stage }
+  spec plan = Plan { chart, request, stage, packs_held }
   proved require plan.is_valid(),
     chart.spans(span),
     chart.matches(memory),
@@ -64,8 +65,8 @@ pub fn assign_addresses(
     garbage_start = object + shape.bytes()
     if not request.grows(object) {
       relink(edit memory, object, next, chart)
-      next += reshaped(shape, contents_of(memory, object, shape, request, stage, chart), stage)
-        .bytes()
+      contents = contents_of(memory, object, shape, request, stage, packs_held, chart)
+      next += reshaped(shape, contents, stage).bytes()
     }
 
     spec done = object
@@ -223,10 +224,11 @@ pub fn slide(
   span: Span,
   request: Request,
   stage: Stage,
+  packs_held: Bool,
   edit report: Report,
   chart: ProofOnly<Chart>,
 ) -> Size {
-  spec plan = Plan { chart, request, stage }
+  spec plan = Plan { chart, request, stage, packs_held }
   proved require plan.is_valid(), chart.spans(span), is_updated_below(memory, plan, span.top)
   claim result == plan.slid(span.top) and same_outside(old memory, memory, span.bottom, span.top)
   claim every at: Int {
@@ -267,7 +269,7 @@ pub fn slide(
     proof rest_is_waiting(plan, old memory, memory, object)
     if request.grows(object) { growing_at = top }
     before = layout.shape_of(memory, object)
-    contents = contents_of(memory, object, before, request, stage, chart)
+    contents = contents_of(memory, object, before, request, stage, packs_held, chart)
     after = reshaped(before, contents, stage)
     spec unmoved = memory
     proof form_holds_values(plan, memory, object)

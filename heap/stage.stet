@@ -19,7 +19,7 @@ internal spec fn Stage.previous(self) -> Stage {
 }
 
 // What the collector has learned about an object. The default lets nothing be taken away.
-pub data Contents { width: Width = full_width, nonzero_fields: u8 = 255, is_idle: Bool = false }
+pub data Contents { width: Width = full_width, nonzero_fields: u8 = 255, may_pack: Bool = false }
 
 // The gentlest stage that leaves enough room, given the bytes that the heap needs after each.
 pub fn gentlest(needs: [Int; stage_count], available: Int) -> Stage? {
@@ -42,7 +42,7 @@ pub fn reshaped(shape: Shape, contents: Contents, stage: Stage) -> Shape {
       result is :list(now) and now.size == was.size and now.width >= min(was.width, contents.width)
     :text(was) => result is :text(now) and now.size == was.size
     :record(fields) | :packed(PackedShape { fields, .. }) => result == shape
-      or (contents.is_idle
+      or (contents.may_pack
         and result is :packed(now)
         and now.fields == fields
         and now.stored >= min(fields, contents.nonzero_fields))
@@ -57,7 +57,7 @@ pub fn reshaped(shape: Shape, contents: Contents, stage: Stage) -> Shape {
 
   claim if shape is :text(was) and stage != :compact { result.bytes() == 7 + was.size }
   claim if shape is :record(fields) | :packed(PackedShape { fields, .. }) {
-    if stage == :pack and contents.is_idle {
+    if stage == :pack and contents.may_pack {
       result.bytes()
         == min(shape.bytes(), 4 + (fields + 7) / 8 + 4 * min(fields, contents.nonzero_fields))
     } else {
@@ -78,7 +78,7 @@ pub fn reshaped(shape: Shape, contents: Contents, stage: Stage) -> Shape {
       is_trimmed: text.is_trimmed or text.size < text.capacity,
     })
     :record(fields) | :packed(PackedShape { fields, .. })
-        if stage.includes(:pack) and contents.is_idle => {
+        if stage.includes(:pack) and contents.may_pack => {
       // The bitmap can cost more than the zeros do.
       packed = Shape.packed(PackedShape { fields, stored: min(fields, contents.nonzero_fields) })
       if packed.bytes() < shape.bytes() { packed } else { shape }
@@ -99,7 +99,7 @@ pub proof fn harsher_is_never_larger(
 }
 
 // The form that a new object starts in after such a collection, given the narrowest cells that hold
-// its items. It goes into a register, so it isn't idle.
+// its items. A new record always starts whole.
 pub fn reshaped_new(shape: Shape, width: Width, stage: Stage) -> Shape {
   claim if shape is :record(_) | :packed(_) or stage == :compact { result == shape }
   claim if shape is :text(text) and text.size == text.capacity { result == shape }

@@ -1,5 +1,6 @@
 // Ordinary compaction.
 import belt { Heap, Register }
+import ./reading { new_full_record }
 
 const a = Register(0)
 const b = Register(1)
@@ -40,7 +41,7 @@ test "a refused allocation leaves its register and the garbage as they were" {
   heap.new_record(a, 1)
   heap.new_record(a, 1)
   heap.set(a, 0, :int(9))
-  heap.new_record(b, 1)
+  new_full_record(edit heap, b, 1)
   expect heap.new_record(a, 6) fails :out_of_memory(4)
   expect heap.collect(room: 17) fails :out_of_memory(1)
   expect heap.get(a, 0) == 9 and heap.free_bytes() == 8

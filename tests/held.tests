@@ -15,7 +15,7 @@ test "a script runs in any heap that it fits, whether or not its record was pack
     heap.assign(b, :int(0))
     heap.new_text(c, "x".repeat(100))
     heap.load(b, a, 0)
-    heap.new_text(c, "x".repeat(900))
+    expect heap.new_text(c, "x".repeat(900)) succeeds
   }
 }
 
@@ -38,7 +38,7 @@ test "a script runs with any margin, whichever records that had packed" {
 
     heap.new_text(b, "")
     heap.load(c, a, 1)
-    heap.new_text(b, "x".repeat(100))
+    expect heap.new_text(b, "x".repeat(100)) succeeds
   }
 }
 
@@ -71,7 +71,7 @@ test "a held record isn't packed for the margin" {
   heap.set_margin(500)
   heap.new_record(b, 10)
   heap.new_record(b, 10)
-  expect heap.report.of(:compact).runs == 1 and heap.report.of(:trim).runs == 0
+  expect heap.report.of(:compact).runs == 1
   expect heap.shape(a) is :record(255) and heap.free_bytes() == 20
 }
 

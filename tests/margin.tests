@@ -55,11 +55,15 @@ test "collect leaves the margin on top of the room that it's given" {
 
 test "a margin causes no refusal, and isn't part of a shortfall" {
   var heap = heap_with_list_and_record(margin: each(u16(0), 1, 65_535))
-  expect heap.collect(72) fails :out_of_memory(1)
+  expect heap.collect(106) fails :out_of_memory(1)
   expect heap.new_record(b, 27) fails :out_of_memory(1)
   expect heap.free_bytes() == 25 and heap.report == Report()
   heap.collect(71)
   expect heap.free_bytes() == 71
+
+  // Packing the record in b frees another 34.
+  heap.collect(72)
+  expect heap.free_bytes() == 105
 }
 
 test "an insert leaves the margin beside its least form, and its spare capacity may use that" {

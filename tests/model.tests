@@ -118,7 +118,7 @@ fn Model.create(edit self, into: Slot, take object: Object) fails Problem {
   @order.push(@objects.size)
   @free_bytes -= object.bytes()
   @objects.push(object)
-  if @free_bytes < 0 { @collect(0, none) }
+  if @free_bytes < 0 { @collect(0, none, new: [@registers[into]]) }
 
   // Capacity that it never had wasn't saved.
   withheld = object.capacity - @objects[@objects.size - 1].capacity
@@ -174,26 +174,35 @@ fn Model.put_last(edit self, id: Int) {
 }
 
 // Tries each stage in turn, on a copy, until one leaves enough room and the margin. The last
-// needn't leave the margin.
-fn Model.collect(edit self, room: Int, waiting: Write?) fails Problem {
-  var trial = copy self, least_missing = Int.max_value()
+// needn't leave the margin, and takes the held records too if it can't make room otherwise, apart
+// from a new one.
+fn Model.collect(edit self, room: Int, waiting: Write?, new: [Item] = []) fails Problem {
+  var trial = copy self
   if waiting is some(write) { trial.put_last(write.id) }
   for stage in Stage.all {
     trial.run(stage, waiting)
-    missing = room + (waiting.map(write => trial.cost_of(write)) else 0) - trial.free_bytes
-    if missing + @margin <= 0 or (stage == :pack and missing <= 0) {
-      self = trial
-      return
-    }
-
-    least_missing = min(least_missing, missing)
+    if trial.left_after(room, waiting) >= @margin { break }
   }
 
-  fail :out_of_memory(least_missing)
+  if trial.left_after(room, waiting) < 0 { trial.reshape(:pack, waiting, spared: new) }
+  left = trial.left_after(room, waiting)
+  if left < 0 { fail :out_of_memory(-left) }
+  self = trial
+}
+
+// The bytes that would be free once a call had its room. That's negative if it doesn't fit.
+fn Model.left_after(self, room: Int, waiting: Write?) -> Int {
+  @free_bytes - room - (waiting.map(write => @cost_of(write)) else 0)
 }
 
 // Does just what this stage adds to the gentler ones.
 fn Model.run(edit self, stage: Stage, waiting: Write?) {
+  @tallies[Int(stage)].runs += 1
+  @reshape(stage, waiting, spared: @registers)
+}
+
+// The records among `spared` aren't packed.
+fn Model.reshape(edit self, stage: Stage, waiting: Write?, spared: [Item]) {
   var saved = 0, reshaped = 0
   if stage == :compact {
     live = @reachable()
@@ -205,7 +214,7 @@ fn Model.run(edit self, stage: Stage, waiting: Write?) {
   for id in copy @order {
     incoming: List<Item> = if waiting is some(write) and write.id == id { write.items } else { [] }
     before = @objects[id]
-    after = before.reshaped(stage, incoming, is_idle: not @registers.has(:object(id)))
+    after = before.reshaped(stage, incoming, may_pack: not spared.has(:object(id)))
     saved += before.bytes() - after.bytes()
     reshaped += Int(after != before)
     @objects[id] = after
@@ -213,19 +222,18 @@ fn Model.run(edit self, stage: Stage, waiting: Write?) {
 
   @free_bytes += saved
   edit tally = @tallies[Int(stage)]
-  tally.runs += 1
   tally.reshaped += reshaped
   tally.bytes_saved += saved
 }
 
-fn Object.reshaped(self, stage: Stage, incoming: [Item], is_idle: Bool) -> Object {
+fn Object.reshaped(self, stage: Stage, incoming: [Item], may_pack: Bool) -> Object {
   match stage {
     :trim if @capacity > @items.size => Object { ..self, capacity: @items.size, is_trimmed: true }
     :narrow if @kind == :list => {
       needed = (@items + incoming).map(item => width_of(item)).max() else @width
       Object { ..self, width: min(@width, needed) }
     }
-    :pack if @kind == :record and is_idle => {
+    :pack if @kind == :record and may_pack => {
       var packed = Object { ..self, left_out: [] }
       for index, item in @items {
         if item == Item.int(0) { packed.left_out.push(index) }

@@ -1,6 +1,7 @@
 // Writes to a field that a packed record left out.
 import belt { Heap, PackedShape, Register, Shape, Stage }
 import random
+import ./reading { new_full_record }
 
 const a = Register(0)
 const b = Register(1)
@@ -57,7 +58,7 @@ test "otherwise it grows by one field at a time, until there is" {
 
 test "it can grow into the last four bytes, and is then refused by four" {
   var heap = heap_with_counters()
-  heap.new_record(c, 241)
+  new_full_record(edit heap, c, 241)
   expect heap.free_bytes() == 4
   heap.set(b, 150, :int(7))
   expect heap.shape(b) == storing(1) and heap.free_bytes() == 0 and runs(heap) == [2, 1, 1, 1]

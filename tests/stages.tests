@@ -1,5 +1,6 @@
 // Each stage, worked by hand.
 import belt { Heap, Register, Stage, Tally }
+import ./reading { new_full_record }
 
 const a = Register(0)
 const b = Register(1)
@@ -52,7 +53,7 @@ fn heap_with_readings(last: belt.Number, free_bytes: Size) -> Heap {
   heap.new_list(a, 10)
   for index in 0..9 { heap.set(a, index, :int(index)) }
   heap.set(a, 9, :int(last))
-  heap.new_record(b, 1)
+  new_full_record(edit heap, b, 1)
   heap
 }
 
@@ -85,7 +86,7 @@ test "a narrow list widens only for a write that needs it, and only as far as th
 
 test "a write that can't widen its list fails, and one that fits still works" {
   var heap = heap_with_readings(9, 0)
-  heap.new_record(b, 3)
+  new_full_record(edit heap, b, 3)
   expect heap.set(a, 3, :int(large)) fails :out_of_memory(8)
   expect heap.get(a, 3) == 3 and heap.report.of(:narrow).undone == 0
   heap.set(a, 3, :int(-3))
@@ -131,10 +132,13 @@ test "an idle record is packed, and reads the same" {
   expect heap.is_same(a, b)
 }
 
-test "a record that a register holds isn't packed" {
+test "a record that a register holds is packed once nothing else would make room" {
   var heap = heap_with_idle_record()
   heap.load(b, a, 0)
-  expect heap.collect(room: 1) fails :out_of_memory(1)
+  heap.collect(room: 0)
+  expect heap.shape(b) is :record(10)
+  heap.collect(room: 1)
+  expect heap.report.of(:pack) == Tally { runs: 1, reshaped: 1, bytes_saved: 8 * 4 - 2 }
 }
 
 test "a record is unpacked only by a write to a field that was left out" {

@@ -180,7 +180,6 @@ pub proof fn outcome_matches(plan: Plan, memory: [u8]) {
 }
 
 // The object that a write was waiting for is last, so it can grow into the room that was made.
-// A register holds it, so it hasn't been packed again.
 pub proof fn write_has_room(plan: Plan, write: Write, heap_bytes: Int) {
   spec after = plan.chart_after()
 
@@ -191,13 +190,8 @@ pub proof fn write_has_room(plan: Plan, write: Write, heap_bytes: Int) {
     and write.width == waiting.width
 
   claim write.has_room(after, heap_bytes)
-  claim if plan.request is :write(waiting)
-      and plan.chart.object(waiting.object).shape is :packed(_) {
-    after.object(write.object).shape == plan.chart.object(waiting.object).shape
-  }
-
   claim if plan.request is :write(waiting) {
-    after.object(write.object).bitmap == plan.chart.object(waiting.object).bitmap
+    after.object(write.object) == plan.outcome(waiting.object)
   }
 
   if plan.request is :write(waiting) {

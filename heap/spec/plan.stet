@@ -14,7 +14,23 @@ import ./object {
 
 part moves, outcome
 
-pub spec data Plan { chart: Chart, request: Request, stage: Stage }
+// Pack takes only the idle records, unless `packs_held` gives it those that registers hold too.
+pub spec data Plan { chart: Chart, request: Request, stage: Stage, packs_held: Bool = false }
+
+// The most that a collection can do.
+pub spec fn last_resort(chart: Chart, request: Request) -> Plan {
+  Plan { chart, request, stage: :pack, packs_held: true }
+}
+
+// The request would be refused if only the idle records were packed.
+pub spec fn must_pack_held(chart: Chart, request: Request, heap_bytes: Int) -> Bool {
+  Plan { chart, request, stage: :pack }.bytes_needed() > heap_bytes
+}
+
+// A collection at this stage, which packs the held records only if it must.
+pub spec fn plan_at(chart: Chart, request: Request, stage: Stage, heap_bytes: Int) -> Plan {
+  Plan { chart, request, stage, packs_held: must_pack_held(chart, request, heap_bytes) }
+}
 
 pub spec fn Plan.is_valid(self) -> Bool {
   @chart.is_valid() and match @request {
@@ -31,7 +47,7 @@ pub spec fn Plan.contents(self, at: Int) -> Contents {
   if object.shape.kind() == :record {
     Contents {
       nonzero_fields: u8(min(nonzero_count(object.values), 255)),
-      is_idle: not @chart.is_held(at),
+      may_pack: @packs_held or not @chart.is_held(at),
     }
   } else if @request is :write(write) and write.object == at {
     Contents { width: max(narrowest(object.values), write.width) }
@@ -84,7 +100,7 @@ pub spec fn is_gentlest(
   heap_bytes: Int,
   margin: Int,
 ) -> Bool {
-  needed = Plan { chart, request, stage: chosen }.bytes_needed()
+  needed = plan_at(chart, request, chosen, heap_bytes).bytes_needed()
   needed <= heap_bytes
     and (needed + margin <= heap_bytes or chosen == :pack)
     and every stage: Stage {
@@ -93,9 +109,11 @@ pub spec fn is_gentlest(
     }
 }
 
-// No stage makes room, and the harshest would with just this many more bytes.
+// No stage makes room, even with the held records packed. That would with just this many more
+// bytes.
 pub spec fn is_shortfall(chart: Chart, request: Request, heap_bytes: Int, missing: Int) -> Bool {
-  Plan { chart, request, stage: :pack }.bytes_needed() == heap_bytes + missing
+  missing > 0
+    and last_resort(chart, request).bytes_needed() == heap_bytes + missing
     and every stage: Stage { Plan { chart, request, stage }.bytes_needed() > heap_bytes }
 }
 
