@@ -21,10 +21,12 @@ import ./heap/spec/chart {
   rest_means, widths_agree,
 }
 import ./heap/spec/graph { as_items, inserted, least_width, without_range, written, zeros }
-import ./heap/spec/object as meaning { count_in, has_place, object_at, range_fits, with_size }
+import ./heap/spec/object as meaning {
+  count_in, has_place, nonzero_count, object_at, range_fits, with_size,
+}
 import ./heap/spec/plan {
-  Plan, added_bytes_are_enough, is_gentlest, is_shortfall, last_resort, must_pack_held,
-  one_field_is_enough, plan_at, write_has_room,
+  Plan, added_bytes_are_enough, field_is_still_left_out, held_records_are_spared, is_gentlest,
+  is_shortfall, last_resort, must_pack_held, one_field_is_enough, plan_at, write_has_room,
 }
 import ./heap/splice
 import ./heap/stage { reshaped_new }
@@ -312,7 +314,9 @@ pub fn Heap.set(edit self, object: Register, index: Int, value: Value) fails Pro
   }
 
   claim if succeeds {
-    (old self).fits_in_place(object, index, value) or @has_unpacked_if_it_could(old self, object)
+    (old self).fits_in_place(object, index, value)
+      or (Index.of(index) is some(at)
+        and @has_unpacked_if_it_could(old self, object, (old self).write_of(object, at, value)))
   }
 
   cell = @cell_for(value)
@@ -439,7 +443,9 @@ fn Heap.grow_and_write(edit self, object: Register, index: Index, value: Value) 
     @free_bytes() + missing <= 4
   }
 
-  claim if succeeds { @has_unpacked_if_it_could(old self, object) }
+  claim if succeeds {
+    @has_unpacked_if_it_could(old self, object, (old self).write_of(object, index, value))
+  }
 
   address = @grow_for(object, index, value)
 
@@ -471,7 +477,9 @@ fn Heap.grow_for(edit self, object: Register, index: Index, value: Value) -> Add
     @free_bytes() + missing <= 4
   }
 
-  claim if succeeds { @has_unpacked_if_it_could(old self, object) }
+  claim if succeeds {
+    @has_unpacked_if_it_could(old self, object, (old self).write_of(object, index, value))
+  }
 
   cell = @cell_for(value)
   if @kind_of(@register(object)) == :text {
@@ -486,6 +494,7 @@ fn Heap.grow_for(edit self, object: Register, index: Index, value: Value) -> Add
 fn Heap.grow(edit self, object: Register, index: Index, width: Width) -> Address fails Problem {
   spec waiting = (old self).write_for(object, index, width)
   proved require @can_write(object, index), not @write_for(object, index, width).is_stored(@chart)
+  proved require @form_in(object) is not :record(_)
   claim if succeeds {
     @graph() == (old self).graph()
       and @is_in(result, object)
@@ -502,7 +511,7 @@ fn Heap.grow(edit self, object: Register, index: Index, width: Width) -> Address
     @free_bytes() + missing <= 4
   }
 
-  claim if succeeds { @has_unpacked_if_it_could(old self, object) }
+  claim if succeeds { @has_unpacked_if_it_could(old self, object, waiting) }
 
   var write = @write_to(object, index, width)
   prove object_at(@memory, write.object) == @chart.object(write.object)
@@ -513,12 +522,16 @@ fn Heap.grow(edit self, object: Register, index: Index, width: Width) -> Address
 
     // The collection has moved the object.
     write = @write_to(object, index, width)
-    proof write_has_room(plan_at(chart, :write(waiting), stage, @memory.size), write, @memory.size)
+    spec plan = plan_at(chart, :write(waiting), stage, @memory.size)
+    proof write_has_room(plan, write, @memory.size)
+    proof field_is_still_left_out(plan, waiting, old @memory)
     prove not write.is_stored(@chart)
   }
 
-  prove if (old self).form_in(object) is :packed(_) {
-    @chart.object(write.object).shape == (old self).form_in(object)
+  prove if (old self).form_in(object) is :packed(was) {
+    @chart.object(write.object).shape is :packed(now)
+      and now.fields == was.fields
+      and now.stored == (old self).fields_kept(waiting)
   }
 
   address = growth.grow(edit @memory, edit @objects, write, edit @report, edit @chart)
@@ -546,6 +559,17 @@ fn Heap.make_room(edit self, request: Request) -> Stage fails Problem {
     is_gentlest(old @chart, request, result, @memory.size, @margin_bytes)
       and @chart == plan_at(old @chart, request, result, @memory.size).chart_after()
       and @has_collected_for(request, old @chart, old @report)
+  }
+
+  // A record that a register holds keeps its form, unless the request would otherwise be refused.
+  claim if succeeds and not must_pack_held(old @chart, request, @memory.size) {
+    every register: Register {
+      if (old self).kind_in(register) == :record {
+        @form_in(register) == (old self).form_in(register)
+      }
+    }
+  } by {
+    held_records_are_spared(plan_at(old @chart, request, result, @memory.size))
   }
 
   claim if fails problem {
@@ -754,6 +778,10 @@ spec fn Heap.write_for(self, object: Register, index: Index, width: Width) -> Wr
   Write { object: Address.of(@home_of(object)) else 0, index, width }
 }
 
+spec fn Heap.write_of(self, object: Register, index: Index, value: Value) -> Write {
+  @write_for(object, index, width_for(@cell_of(value)))
+}
+
 // The address of the object in a register.
 spec fn Heap.home_of(self, register: Register) -> Int { @chart.target(@cell_of(:from(register))) }
 
@@ -804,7 +832,7 @@ spec fn Heap.has_written_gently(
 ) -> Bool {
   at = Index.of(index) else return false
   if before.fits_in_place(object, index, value) { return has_run(@report, before.report, none) }
-  @has_grown_gently(before, before.write_for(object, at, width_for(before.cell_of(value))))
+  @has_grown_gently(before, before.write_of(object, at, value))
 }
 
 spec fn Heap.has_grown_gently(self, before: Heap, write: Write) -> Bool {
@@ -812,14 +840,24 @@ spec fn Heap.has_grown_gently(self, before: Heap, write: Write) -> Bool {
   @has_collected_for(:write(write), before.chart, before.report)
 }
 
+// How many stored fields a packed record keeps as it grows for a write. That's all of them, unless
+// the write would be refused without packing it again.
+spec fn Heap.fields_kept(self, write: Write) -> Int {
+  record = @chart.object(write.object)
+  :packed(packed) = record.shape else return 0
+  is_packed_again =
+    not write.has_room(@chart, @memory.size) and must_pack_held(@chart, :write(write), @memory.size)
+  if is_packed_again { min(packed.stored, nonzero_count(record.values)) } else { packed.stored }
+}
+
 // A packed record that had to grow is now whole, or else stores one more field and lacks the free
 // bytes to be whole.
-spec fn Heap.has_unpacked_if_it_could(self, before: Heap, object: Register) -> Bool {
+spec fn Heap.has_unpacked_if_it_could(self, before: Heap, object: Register, write: Write) -> Bool {
   :packed(was) = before.form_in(object) else return true
   now = @form_in(object)
   now == :record(was.fields)
     or (now is :packed(packed)
-      and packed.stored == was.stored + 1
+      and packed.stored == before.fields_kept(write) + 1
       and now.bytes() + @free_bytes() < 4 + 4 * was.fields)
 }
 
@@ -859,7 +897,7 @@ spec fn Heap.cannot_write(
   }
 
   at = Index.of(index) else return false
-  write = @write_for(object, at, width_for(@cell_of(value)))
+  write = @write_of(object, at, value)
   not @fits_in_place(object, index, value)
     and is_refusal(problem, @chart, :write(write), @memory.size)
 }

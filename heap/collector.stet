@@ -198,10 +198,7 @@ fn measure(memory: [u8], span: Span, request: Request, chart: ProofOnly<Chart>) 
     contents = contents_of(memory, object, shape, request, harshest, false, chart)
     for i, stage in Stage.all { needs[i] += reshaped(shape, contents, stage).bytes() }
 
-    if shape.kind() == :record and layout.is_held(memory, object) {
-      held = contents_of(memory, object, shape, request, harshest, true, chart)
-      held_savings += shape.bytes() - reshaped(shape, held, harshest).bytes()
-    }
+    held_savings += saving_if_held(memory, object, shape, request, chart)
 
     proof next_block(chart, object)
     next = next_survivor(memory, span, object + shape.bytes(), chart)
@@ -222,6 +219,28 @@ fn measure(memory: [u8], span: Span, request: Request, chart: ProofOnly<Chart>) 
   }
 
   Needs { after: needs, least }
+}
+
+// The bytes that the last resort takes from an object, beyond what pack does.
+inline fn saving_if_held(
+  memory: [u8],
+  object: Address,
+  shape: Shape,
+  request: Request,
+  chart: ProofOnly<Chart>,
+) -> Int {
+  spec packing = Plan { chart, request, stage: :pack }
+  proved require packing.can_measure(memory, object), shape == chart.object(object).shape
+  claim result == packing.form(object).bytes() - last_resort(chart, request).form(object).bytes()
+
+  proof {
+    unfold packing.form(object)
+    unfold last_resort(chart, request).form(object)
+  }
+
+  if shape.kind() != :record or not layout.is_held(memory, object) { return 0 }
+  contents = contents_of(memory, object, shape, request, harshest, true, chart)
+  shape.bytes() - reshaped(shape, contents, harshest).bytes()
 }
 
 // What a request needs on top of the survivors. A new object is reshaped just as they are.

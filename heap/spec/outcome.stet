@@ -201,3 +201,50 @@ pub proof fn write_has_room(plan: Plan, write: Write, heap_bytes: Int) {
     prove after.leads_home(write.object) and write.object == plan.destination(waiting.object)
   }
 }
+
+// A packed record that a write is waiting for loses just its zeros if it's packed again, and gets
+// no cell for the write's field.
+pub proof fn field_is_still_left_out(plan: Plan, write: Write, memory: [u8]) {
+  spec was = plan.chart.object(write.object)
+
+  require holds(memory, write.object, was), was.shape is not :record(_)
+  require plan.is_valid(), plan.request == :write(write), not write.is_stored(plan.chart)
+  require plan.stage == :pack or not plan.packs_held
+
+  claim not (plan.outcome(write.object).bitmap.get(write.index) else false)
+  claim if was.shape is :packed(packed) {
+    plan.form(write.object) is :packed(now)
+      and now.fields == packed.fields
+      and now.stored
+        == if plan.packs_held {
+          min(packed.stored, nonzero_count(was.values))
+        } else {
+          packed.stored
+        }
+  }
+
+  unfold holds(memory, write.object, was)
+  unfold plan.form(write.object)
+}
+
+// Only the last resort changes the form of a record that a register holds.
+pub proof fn held_records_are_spared(plan: Plan) {
+  spec before = plan.chart
+  spec after = plan.chart_after()
+
+  require plan.is_valid(), not plan.packs_held
+
+  claim every i, cell in before.registers {
+    was = before.object(before.target(cell)).shape
+    if address_in(cell) is not none and was.kind() == :record {
+      after.object(after.target(after.registers[i])).shape == was
+    }
+  } by {
+    registers_are_live(before)
+    if address_in(cell) is not none {
+      survivor_is_charted(plan, before.target(cell))
+      destination_fits(plan, before.target(cell))
+      unfold plan.form(before.target(cell))
+    }
+  }
+}

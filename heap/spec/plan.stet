@@ -102,6 +102,7 @@ pub spec fn is_gentlest(
 ) -> Bool {
   needed = plan_at(chart, request, chosen, heap_bytes).bytes_needed()
   needed <= heap_bytes
+    and (chosen == :pack or not must_pack_held(chart, request, heap_bytes))
     and (needed + margin <= heap_bytes or chosen == :pack)
     and every stage: Stage {
       Int(stage) >= Int(chosen)
