@@ -71,7 +71,7 @@ test "a held record isn't packed for the margin" {
   heap.set_margin(500)
   heap.new_record(b, 10)
   heap.new_record(b, 10)
-  expect heap.report.of(:compact).runs == 1
+  expect heap.report.of(:compact).runs == 1 and heap.report.of(:trim).runs == 0
   expect heap.shape(a) is :record(255) and heap.free_bytes() == 20
 }
 

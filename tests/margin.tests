@@ -18,31 +18,34 @@ test "a margin takes no bytes, and starts no collection" {
   expect heap.free_bytes() == 60 and heap.report == Report()
 }
 
-// 25 bytes are free. Trimming would free 40 more, and narrowing another 6.
-fn heap_with_list_and_record(margin: u16) -> Heap {
-  var heap = Heap(128, registers: 2)
-  heap.new_list(a, 2, 10)
+// By default, 25 bytes are free. Trimming would free 40 more, and narrowing another 6.
+fn heap_with_list_and_record(margin: u16, bytes: Size = 128, spare: u32 = 10) -> Heap {
+  var heap = Heap(bytes, registers: 2)
+  heap.new_list(a, 2, spare)
   heap.new_record(b, 9)
   heap.set_margin(margin)
-  expect heap.free_bytes() == 25
+  expect heap.free_bytes() == bytes - 63 - 4 * spare
   heap
 }
 
-fn replace_record(margin: u16) -> (List<Int>, Int) {
-  var heap = heap_with_list_and_record(margin)
+fn replace_record(bytes: Size, spare: u32, margin: u16) -> (List<Int>, Int) {
+  var heap = heap_with_list_and_record(margin, bytes, spare)
   heap.new_record(b, 9)
   (runs(heap), heap.free_bytes())
 }
 
-// Exactly the margin is enough. No stage leaves the last two, so every stage runs.
+// Exactly the aim is enough. In these heaps packing would leave 71, 51 and 50 bytes, so the aim is
+// at most 35, 25 and 25.
 test replace_record {
-  25     => ([1, 0, 0, 0], 25)
-  26     => ([1, 1, 0, 0], 65)
-  65     => ([1, 1, 0, 0], 65)
-  66     => ([1, 1, 1, 0], 71)
-  71     => ([1, 1, 1, 0], 71)
-  72     => ([1, 1, 1, 1], 71)
-  65_535 => ([1, 1, 1, 1], 71)
+  128, 10, 25     => ([1, 0, 0, 0], 25)
+  128, 10, 26     => ([1, 1, 0, 0], 65)
+  128, 10, 65     => ([1, 1, 0, 0], 65)
+  128, 10, 66     => ([1, 1, 0, 0], 65)
+  128, 10, 71     => ([1, 1, 0, 0], 65)
+  128, 10, 72     => ([1, 1, 0, 0], 65)
+  128, 10, 65_535 => ([1, 1, 0, 0], 65)
+  108, 5, 100     => ([1, 0, 0, 0], 25)
+  107, 5, 100     => ([1, 1, 0, 0], 44)
 }
 
 test "collect leaves the margin on top of the room that it's given" {
@@ -105,14 +108,15 @@ test "a new list starts narrow if that's what leaves the margin" {
   expect heap.free_bytes() == free_bytes and heap.report.of(:narrow) == narrowing
 }
 
-// Nearly fills 24 KB with mostly empty records, and then makes 10,000 small ones.
-fn crowded_heap_after_churn(margin: u16) -> Heap {
+// Nearly fills 24 KB with records, and then makes 10,000 small ones. Apart from the first few, if
+// those are full, the records are mostly empty.
+fn crowded_heap_after_churn(margin: u16, full_records: Int = 0) -> Heap {
   var heap = Heap(24_576, registers: 3)
   heap.set_margin(margin)
   heap.new_list(a, 0, 383)
-  for _ in 0..383 {
+  for n in 0..383 {
     heap.new_record(b, 14)
-    heap.set(b, 0, :int(1))
+    for field in 0..if n < full_records { 14 } else { 1 } { heap.set(b, field, :int(1)) }
     heap.push(a, :from(b))
   }
 
@@ -135,7 +139,13 @@ test "with a margin, it packs once and then seldom collects" {
 
 test "a margin that no stage can leave gives the same relief" {
   heap = crowded_heap_after_churn(margin: 65_535)
-  expect runs(heap) == [11, 11, 11, 11] and heap.free_bytes() == 11_035
+  expect runs(heap) == [11, 1, 1, 1] and heap.free_bytes() == 11_035
+}
+
+test "it still relieves a heap that has little to pack" {
+  heap = crowded_heap_after_churn(margin: 2048, full_records: 353)
+  expect runs(heap) == [130, 1, 1, 1] and heap.free_bytes() == 245
+  expect heap.report.of(:pack) == Tally { runs: 1, reshaped: 30, bytes_saved: 1500 }
 }
 
 // Returns how many records it took, and how many bytes were missing for the next.

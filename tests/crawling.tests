@@ -1,0 +1,39 @@
+// Scripts that mustn't take many collections. Each fills its lists or texts ten times.
+import belt { Heap, Register }
+import ./reading { new_full_record }
+
+const a = Register(0)
+const b = Register(1)
+const c = Register(2)
+
+// The records take 24 bytes each, with their cells in the list, and no stage can shrink them.
+fn heap_with(bytes: Size, records: u32, margin: u16) -> Heap {
+  var heap = Heap(bytes, registers: 3)
+  heap.set_margin(margin)
+  heap.new_list(c, 0, records)
+  for _ in 0..records {
+    new_full_record(edit heap, b, 4)
+    heap.push(c, :from(b))
+  }
+
+  heap
+}
+
+fn collections(heap: Heap) -> Int { heap.report.of(:compact).runs }
+
+fn each_margin() -> u16 { each(u16(0), 2048, 6553, 65_535) }
+
+test "two texts grow in turn beside many records, with any margin" {
+  (bytes, records, rounds) = each((65_536, 2400, 3000), (24_576, 880, 1200))
+  var heap = heap_with(bytes, u32(records), each_margin())
+  for _ in 0..10 {
+    heap.new_text(a, "")
+    heap.new_text(b, "")
+    for _ in 0..rounds {
+      heap.push(a, :int(65))
+      heap.push(b, :int(66))
+    }
+  }
+
+  expect collections(heap) <= 1000
+}
