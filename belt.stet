@@ -25,7 +25,7 @@ import ./heap/spec/object as meaning {
   count_in, has_place, nonzero_count, object_at, range_fits, with_size,
 }
 import ./heap/spec/plan {
-  Plan, added_bytes_are_enough, field_is_still_left_out, held_records_are_spared, is_gentlest,
+  Plan, added_bytes_are_enough, aim, field_is_still_left_out, held_records_are_spared, is_gentlest,
   is_shortfall, last_resort, must_pack_held, one_field_is_enough, plan_at, write_has_room,
 }
 import ./heap/splice
@@ -171,7 +171,7 @@ pub fn Heap.collect(edit self, room: u32 = 0) fails Problem {
   claim @graph() == (old self).graph()
   claim if succeeds { @free_bytes() >= room }
   claim if succeeds {
-    @free_bytes() >= room + @margin() or has_run(@report, old @report, :pack)
+    @free_bytes() >= room + aim(old @chart, :room(room), @memory.size, @margin())
   }
 
   claim if succeeds { @has_collected_for(:room(room), old @chart, old @report) }
@@ -799,7 +799,7 @@ spec fn Heap.fits_in_place(self, object: Register, index: Int, value: Value) -> 
 }
 
 // Since the heap had this chart and report, it has collected just once, at the gentlest stage that
-// leaves the margin on top of the request, or else at the harshest.
+// leaves what it aims for on top of the request.
 spec fn Heap.has_collected_for(self, request: Request, chart: Chart, earlier: Report) -> Bool {
   any chosen: Stage {
     is_gentlest(chart, request, chosen, @memory.size, @margin_bytes)

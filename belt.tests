@@ -357,3 +357,23 @@ test "a larger heap with any margin takes the same calls, and lacks just that mu
     trial.take_step(step)
   }
 }
+
+// What the margin makes a collection take away may have to be grown again, which isn't worth it for
+// a few more bytes. The model only chooses the steps.
+test "a margin brings in a harsher stage only where packing would more than double the room" (
+  bytes: Bytes,
+  margin: u16,
+  seed: u32,
+) {
+  var trial = Trial(bytes), rng = random.new(seed)
+  for _ in 0..200 {
+    trial.take_step(random_editing_step(edit rng, trial.model))
+    var gentle = copy trial.heap, eager = copy trial.heap
+    gentle.collect()
+    eager.set_margin(margin)
+    eager.collect()
+    if eager.report.of(:trim).runs > gentle.report.of(:trim).runs {
+      expect gentle.collect(u32(2 * gentle.free_bytes() + 1)) succeeds
+    }
+  }
+}

@@ -173,18 +173,25 @@ fn Model.put_last(edit self, id: Int) {
   @order.push(id)
 }
 
-// Tries each stage in turn, on a copy, until one leaves enough room and the margin. The last
-// needn't leave the margin, and takes the held records too if it can't make room otherwise, apart
-// from a new one.
+// Tries each stage in turn, on a copy, and keeps the first that leaves what it aims for. If none
+// makes room, pack takes the held records too, apart from a new one.
 fn Model.collect(edit self, room: Int, waiting: Write?, new: [Item] = []) fails Problem {
-  var trial = copy self
+  var trial = copy self, outcomes = List<Model>()
   if waiting is some(write) { trial.put_last(write.id) }
   for stage in Stage.all {
     trial.run(stage, waiting)
-    if trial.left_after(room, waiting) >= @margin { break }
+    outcomes.push(trial)
   }
 
-  if trial.left_after(room, waiting) < 0 { trial.reshape(:pack, waiting, spared: new) }
+  most = trial.left_after(room, waiting)
+  if most >= 0 {
+    aim = min(@margin, most / 2)
+    self = copy outcomes.first_where(outcome => outcome.left_after(room, waiting) >= aim)
+      else panic("pack leaves the aim")
+    return
+  }
+
+  trial.reshape(:pack, waiting, spared: new)
   left = trial.left_after(room, waiting)
   if left < 0 { fail :out_of_memory(-left) }
   self = trial

@@ -91,8 +91,14 @@ pub spec fn Plan.requested_bytes(self) -> Int {
 // The smallest heap in which this stage makes room for the request.
 pub spec fn Plan.bytes_needed(self) -> Int { @slid(@chart.top) + @requested_bytes() }
 
-// This stage makes room. It leaves the margin too, unless it's the harshest, and no gentler one
-// does.
+// What a collection aims to leave on top of the request. That's the margin, or half of what packing
+// the idle records would leave, whichever is less.
+pub spec fn aim(chart: Chart, request: Request, heap_bytes: Int, margin: Int) -> Int {
+  most = heap_bytes - Plan { chart, request, stage: :pack }.bytes_needed()
+  min(margin, max(most, 0) / 2)
+}
+
+// This stage makes room and leaves the aim, and no gentler one does.
 pub spec fn is_gentlest(
   chart: Chart,
   request: Request,
@@ -100,13 +106,11 @@ pub spec fn is_gentlest(
   heap_bytes: Int,
   margin: Int,
 ) -> Bool {
-  needed = plan_at(chart, request, chosen, heap_bytes).bytes_needed()
-  needed <= heap_bytes
+  limit = heap_bytes - aim(chart, request, heap_bytes, margin)
+  plan_at(chart, request, chosen, heap_bytes).bytes_needed() <= limit
     and (chosen == :pack or not must_pack_held(chart, request, heap_bytes))
-    and (needed + margin <= heap_bytes or chosen == :pack)
     and every stage: Stage {
-      Int(stage) >= Int(chosen)
-        or Plan { chart, request, stage }.bytes_needed() + margin > heap_bytes
+      Int(stage) >= Int(chosen) or Plan { chart, request, stage }.bytes_needed() > limit
     }
 }
 
