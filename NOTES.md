@@ -1,11 +1,11 @@
 # Notes
 
 ## Open questions about the spec
-- What should a collection do when no stage leaves the margin? It runs every stage, which comes as close as it can, and the call goes ahead if it fits, as rule 5 demands. The other choice is the gentlest stage that fits the call, which reshapes less, but would bring the crawl back just when the heap is fullest.
+None.
 
 ## Rules that must always hold
 1. Every object reads the same in any of its forms, and nothing that a script can still reach is lost.
-2. A harsher stage is used only when the gentler ones would leave too little room, so never when a gentler one leaves the margin.
+2. A collection never uses a harsher stage when a gentler one leaves what it aims for.
 3. No reshaping makes an object larger.
 4. A write or an allocation that can't find room fails without changing anything.
 5. Nothing is refused while some stage could make room for it, whatever the margin.
@@ -19,7 +19,7 @@
 13. A record that a register holds is packed only by a call that would otherwise be refused.
 
 ## Other rules
-- "Too little room" is less than the call in hand needs plus the margin. A shortfall never counts the margin.
+- A collection aims for the margin, or for half of what packing the idle records would leave, rounded down, whichever is less. Both are counted on top of what the call needs. A shortfall never counts either.
 - A record is idle while no register holds it. When packing the idle records can't make room, pack also takes every record that a register holds, including a packed one that the call is writing to, but never a new one. The report counts them under pack, and a shortfall is what's missing with them packed.
 - An integer array is any list that holds only integers.
 - A write that the object's present form can hold is made in place.
@@ -30,7 +30,7 @@
 - An empty list isn't narrowed, unless a push or an insert into it is waiting for the room. So an empty slice keeps the width that its source had.
 - A record is packed only if that saves a byte, and may be packed again once more of its fields are 0.
 - Writing an object, or an integer other than 0, to a field that was left out needs room only for the record's least form. That's the packed form with this field stored too, which is 4 bytes larger, or the whole record if that form would be no smaller. If the write's own collection packs the record again, that's the form that it grows from.
-- Such a write collects only if there's no room for the least form, and then chooses its stage by that room and the margin. If no stage makes that room, the shortfall is what that form lacks, which is at most 4 bytes.
+- Such a write collects only if there's no room for the least form, and then chooses its stage by that room and its aim. If no stage makes that room, the shortfall is what that form lacks, which is at most 4 bytes.
 - Once there's that room, the record is unpacked whole if the whole record fits there too, which counts as packing undone. Otherwise it takes its least form, which changes nothing in the report.
 - A full list or text grows by about half when it's pushed to, but takes at most half of the free bytes as spare capacity.
 - Trimming is credited only with bytes that it frees. A new list that does without its spare capacity counts as trimmed, but that saves no bytes.

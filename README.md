@@ -112,7 +112,7 @@ cell 12: 3.71 V, 24 °C
 | `assign(into, value)` | Sets a register. Use `:int(0)` to let go of an object. |
 | `integer(register)`, `shape(register)` | Returns the integer in a register, or the present form of its object. |
 | `size(object)`, `is_same(a, b)` | Counts items or fields, and says whether two registers hold the same object or integer. |
-| `collect(room)`, `free_bytes()` | Collects now, as harshly as that many free bytes and the margin take, and says how many are free. |
+| `collect(room)`, `free_bytes()` | Collects now, as harshly as that many free bytes and the collection's aim take, and says how many are free. |
 | `set_margin(bytes)`, `margin()` | Sets or reads the margin, from 0 to 65,535. Setting it changes nothing else, and doesn't collect. |
 | `report.of(stage)` | Gives one row of the report as numbers. |
 
@@ -129,19 +129,19 @@ A range includes `start` and excludes `end`. A script's mistakes fail with a `Pr
 There's no handle table or mark stack. Only the report's counters and a few words are kept outside the heap's bytes.
 
 ## The margin
-A heap that's nearly full can crawl, because compacting keeps freeing just enough for the call in hand. After `set_margin(bytes)`, a collection uses the gentlest stage that leaves that many bytes free on top of what the call needs. A new heap's margin is 0.
+A heap that's nearly full can crawl, because compacting keeps freeing just enough for the call in hand. After `set_margin(bytes)`, a collection aims to leave that many bytes free, or half of what packing the idle records would leave, rounded down, whichever is less. Both are counted on top of what the call needs. It uses the gentlest stage that leaves that much. A new heap's margin is 0.
 
 In 24 KB with 383 mostly empty records, 10,000 small allocations take 4,999 collections. With a margin of 2,048, the first collection packs the records, and the same work takes 11.
 
 The margin reserves nothing:
 - It never starts a collection. A call that fits in the free bytes uses them, and `free_bytes()` counts them all.
 - A list's or a text's spare capacity as it grows, and a record that's unpacked whole, may use its bytes straight after the collection.
-- If no stage leaves it, every stage runs, and the call goes ahead if it fits. `:out_of_memory(n)` never counts it.
+- It never causes a refusal, or the packing of a record that a register holds. `:out_of_memory(n)` never counts it.
 
 To choose one, multiply the bytes of a typical allocation by how many you want between collections. For 100 records of four fields, that's 2,000. If you don't know, start with a tenth of the heap. Then run your scripts and read the report:
 - If compact's `runs` is high and the harsher stages seldom run, raise it.
 - If `undone` keeps up with `reshaped`, objects are being shrunk only to grow again, so lower it.
-- If pack runs in nearly every collection, the gentler stages can't leave it, and each collection pays for all four. A larger one won't free any more, so lower it or use a larger heap.
+- If raising it changes nothing, it's already over half of what can be freed, so use a larger heap.
 
 ## The demo and the benchmark
 demo/main.stet logs battery tests in 24 KB. The heap first fills at 123 entries, and ends up holding 500.
@@ -159,7 +159,7 @@ These hold for every heap and every sequence of calls. The claims are in belt.st
 - **A call that fails changes nothing:** not a byte, and not the report.
 - **Nothing is refused while some stage could make room.** A valid call fails only with `:out_of_memory(n)`, only if no stage leaves enough, and `n` is exactly what the harshest stage lacks. The margin plays no part in that.
 - **A call collects only if the free bytes are too few for it,** and then just once. The exception is `collect` itself. A write that the object's form can hold never collects and is never refused. To grow without a collection, an object needs free bytes for a whole copy, unless it's the last in the heap. After a collection, it needs only the bytes that it grows by.
-- **A harsher stage runs only when the gentler ones would leave too little room.** A collection uses the gentlest stage that leaves room for both the call and the margin, or the harshest if none does. It keeps just the objects that a register can reach, with no gaps between them.
+- **A harsher stage runs only when the gentler ones would leave too little room.** A collection uses the gentlest stage that leaves room for the call, and on top of that the margin or half of what packing the idle records would leave, whichever is less. It keeps just the objects that a register can reach, with no gaps between them.
 - **Only `set_margin` changes the margin,** which starts at 0, and it changes nothing else.
 - **A write to a packed record needs room for at most one more field.** It's never refused while 4 bytes are free, so it's never short by more than 4. A record that has to grow is unpacked whole if that fits, and otherwise stores just one more field.
 - **No reshaping makes an object larger, and each stage takes all that it can.** Trimming leaves no spare capacity. Narrowing gives a list that has items the narrowest cells that hold them, and any write that's waiting on it. Packing leaves out every zero of a record that no register holds, if that saves a byte.

@@ -148,14 +148,15 @@ pub fn Heap.free_bytes(self) -> Int {
   @memory.size - @objects.top
 }
 
-// The bytes that a collection tries to leave free, on top of what its call needs.
+// The most that a collection aims to leave free, on top of what its call needs.
 pub fn Heap.margin(self) -> u16 {
   claim never allocates
 
   @margin_bytes
 }
 
-// Later collections use the gentlest stage that leaves this margin, or the harshest if none does.
+// Later collections aim to leave this margin, or half of what packing the idle records would leave
+// if that's less, and use the gentlest stage that does.
 // The margin never starts a collection, and no call is refused for want of it.
 pub fn Heap.set_margin(edit self, bytes: u16) {
   claim never allocates
@@ -164,8 +165,8 @@ pub fn Heap.set_margin(edit self, bytes: u16) {
   @margin_bytes = bytes
 }
 
-// Collects now, and leaves at least this many bytes free, with the margin on top if it can. Any
-// call that needs room collects by itself, so this is only for choosing when to pause.
+// Collects now, and leaves at least this many bytes free, with what any collection aims for on top.
+// A call that needs room collects by itself, so this is only for choosing when to pause.
 pub fn Heap.collect(edit self, room: u32 = 0) fails Problem {
   claim never allocates
   claim @graph() == (old self).graph()

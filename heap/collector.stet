@@ -145,10 +145,8 @@ fn choose_stage(
     packing_needs_least(compacting)
   }
 
-  target = memory.size - margin
-  if span.bottom + live_bytes + requested_bytes(memory, request, :compact, false, chart) <= target {
-    return (:compact, false)
-  }
+  compacted = span.bottom + live_bytes + requested_bytes(memory, request, :compact, false, chart)
+  if compacted + margin <= memory.size { return (:compact, false) }
 
   flag_held_objects(edit memory, span, true, chart)
   needs = measure(memory, span, request, chart)
@@ -158,15 +156,17 @@ fn choose_stage(
     packing_needs_least(Plan { chart, request, stage })
   }
 
-  if needs.after[Int(harshest)] > memory.size {
+  most = memory.size - needs.after[Int(harshest)]
+  if most < 0 {
     // This takes every object to its least form, so what fits never depends on earlier collections.
     missing = needs.least - memory.size
     if missing > 0 { fail NoRoom { missing } }
     return (harshest, true)
   }
 
-  // If no stage leaves the margin, the harshest comes closest.
-  (gentlest(needs.after, target) else harshest, false)
+  // Aiming for all that can be freed would trim what's growing each time, for little more room.
+  aim = min(Int(margin), most / 2)
+  (gentlest(needs.after, memory.size - aim) else never, false)
 }
 
 fn measure(memory: [u8], span: Span, request: Request, chart: ProofOnly<Chart>) -> Needs {
