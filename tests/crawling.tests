@@ -1,5 +1,5 @@
 // Scripts that mustn't take many collections. Each fills its lists or texts ten times.
-import belt { Heap, Register }
+import belt { Heap, Kind, Register }
 import ./reading { new_full_record }
 
 const a = Register(0)
@@ -36,4 +36,32 @@ test "two texts grow in turn beside many records, with any margin" {
   }
 
   expect collections(heap) <= 1000
+}
+
+type Order = one_after_another | in_turn
+
+// Makes `count` empty lists or texts in the list in a, and pushes `size` items to each.
+fn fill(edit heap: Heap, kind: Kind, count: Size, size: Size, order: Order) {
+  heap.new_list(a, u32(count))
+  for index in 0..count {
+    if kind == :text { heap.new_text(b, "") } else { heap.new_list(b) }
+    heap.set(a, index, :from(b))
+  }
+
+  for pushes in 0..count * size {
+    heap.load(b, a, if order == :in_turn { pushes % count } else { pushes / size })
+    heap.push(b, :int(65))
+  }
+}
+
+test "many lists or texts grow in either order, with any margin" {
+  (bytes, records, kind, count, size, most) = each(
+    (65_536, 1500, Kind.text, 64, 400, 1000),
+    (65_536, 0, Kind.text, 64, 800, 1000),
+    (24_576, 0, Kind.list, 16, 1382, 3000),
+  )
+  var heap = heap_with(bytes, u32(records), each_margin())
+  order = each(Order.all)
+  for _ in 0..10 { fill(edit heap, kind, count, size, order) }
+  expect collections(heap) <= most
 }
