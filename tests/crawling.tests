@@ -1,5 +1,5 @@
 // Scripts that mustn't take many collections. Each fills its lists or texts ten times.
-import belt { Heap, Kind, Register }
+import belt { Heap, Kind, Number, Register }
 import ./reading { new_full_record }
 
 const a = Register(0)
@@ -41,7 +41,7 @@ test "two texts grow in turn beside many records, with any margin" {
 type Order = one_after_another | in_turn
 
 // Makes `count` empty lists or texts in the list in a, and pushes `size` items to each.
-fn fill(edit heap: Heap, kind: Kind, count: Size, size: Size, order: Order) {
+fn fill(edit heap: Heap, kind: Kind, count: Size, size: Size, order: Order, item: Number = 65) {
   heap.new_list(a, u32(count))
   for index in 0..count {
     if kind == :text { heap.new_text(b, "") } else { heap.new_list(b) }
@@ -50,7 +50,7 @@ fn fill(edit heap: Heap, kind: Kind, count: Size, size: Size, order: Order) {
 
   for pushes in 0..count * size {
     heap.load(b, a, if order == :in_turn { pushes % count } else { pushes / size })
-    heap.push(b, :int(65))
+    heap.push(b, :int(item))
   }
 }
 
@@ -64,4 +64,21 @@ test "many lists or texts grow in either order, with any margin" {
   order = each(Order.all)
   for _ in 0..10 { fill(edit heap, kind, count, size, order) }
   expect collections(heap) <= most
+}
+
+type Count = Int where 1 <= it <= 256
+type Records = u32 where it <= 2000
+
+// An eighth of the heap is still free at the end, with no narrowing. Each object also takes 11
+// bytes for its header and its cell in a's list.
+test "any number of lists or texts grow in turn in 100 collections, if the heap doesn't get full" (
+  count: Count,
+  records: Records,
+  margin: u16,
+) {
+  (kind, item, width) = each((Kind.text, 65, 1), (Kind.list, 1_000_000, 4))
+  var heap = heap_with(65_536, records, margin)
+  room = heap.free_bytes() - 65_536 / 8 - 7
+  fill(edit heap, kind, count, (room / count - 11) / width, :in_turn, item)
+  expect collections(heap) <= 100
 }
