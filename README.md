@@ -143,6 +143,16 @@ To choose one, multiply the bytes of a typical allocation by how many you want b
 - If `undone` keeps up with `reshaped`, objects are being shrunk only to grow again, so lower it.
 - If raising it changes nothing, it's already over half of what can be freed, so use a larger heap.
 
+## Spare capacity, and where a heap can still crawl
+A full list or text grows by about half. If the last collection kept more bytes than it left free, that's scaled down by the same ratio, so that many can grow in turn without taking each other's room. In 64 KiB, filling 64 texts of 800 bytes in turn takes about 8 collections.
+
+No rule can foresee a script's pushes, so expect many collections in these cases:
+- **The heap is nearly full.** That includes one whose lists and records haven't been narrowed or packed yet, since a gentler stage is used for as long as it leaves the aim. A margin helps with that, and otherwise only a larger heap does.
+- **Lists or texts that grow in turn are each too large to copy into the free bytes.** Then each growth collects. Filling 16 lists of 1,382 items in 24 KB takes 100 to 200 collections.
+- **Such lists or texts grow while trimming leaves only just the margin,** and a harsher stage could free much more. Each push can then trim the others and collect, until they've grown enough for that stage to run. That can take hundreds or thousands of collections. If trim's `undone` keeps up with its `reshaped`, lower the margin.
+
+Filling one object after another avoids the last two.
+
 ## The demo and the benchmark
 demo/main.stet logs battery tests in 24 KB. The heap first fills at 123 entries, and ends up holding 500.
 

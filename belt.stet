@@ -136,7 +136,7 @@ pub fn Heap.new(bytes: Size, registers: Size) -> Heap {
   bottom = registers * full_width
   Heap {
     memory: List.filled(bytes, u8(0)),
-    objects: Span { bottom, top: bottom },
+    objects: Span { bottom, top: bottom, collected_top: bottom },
     chart: proof_only(Chart.empty(registers)),
   }
 }

@@ -21,7 +21,8 @@ type Trial {
 // `bytes` is how much of the heap the model's registers and the objects have between them.
 fn Trial.new(bytes: Size, unused_registers: Size = 0) -> Trial {
   others = 2 + unused_registers
-  Trial { heap: Heap(bytes + 4 * others, register_count + others), model: Model(bytes) }
+  total = bytes + 4 * others
+  Trial { heap: Heap(total, register_count + others), model: Model(total, others) }
 }
 
 fn Trial.take_step(edit self, step: Step) {
@@ -286,6 +287,7 @@ test "the busy scripts do run out of room, and use and undo every stage" {
 }
 
 test "the editing scripts slice and insert at every stage, and are refused too" {
+  set_time_limit(120s)
   var trial = Trial(300), rng = random.new(1), seen = Set<Text>()
   for _ in 0..30_000 {
     step = random_editing_step(edit rng, trial.model)

@@ -6,7 +6,7 @@ test "the tester logs four times as many cells as it did before its first collec
   expect code == 0
   expect stdout.out.utf8_lossy().trim_end() == """
     cell 124 is the first to need compact
-    cell 129 is the first to need trim
+    cell 131 is the first to need trim
     cell 177 is the first to need narrow
     cell 296 is the first to need pack
     cell 501 is refused: out of memory by 18 bytes
@@ -16,9 +16,9 @@ test "the tester logs four times as many cells as it did before its first collec
     retest 9 is refused: out of memory by 21 bytes
 
     stage           runs     reshaped  bytes saved       undone
-    compact          232            0       14,172            0
-    trim             139          587       41,478           96
+    compact          114            0       11,468            0
+    trim              72          389       10,821           43
     narrow            39          501       27,602           14
-    pack              10          504       17,120            4
+    pack              10          505       17,150            5
     """
 }

@@ -94,6 +94,7 @@ pub fn collect(
   spec plan = Plan { chart, request, stage, packs_held }
   sliding.update_references(edit memory, span, proof_only(plan))
   span.top = sliding.slide(edit memory, span, request, stage, packs_held, edit report, chart)
+  span.collected_top = span.top
   proof {
     outcome_is_valid(plan)
     outcome_matches(plan, memory)

@@ -84,7 +84,7 @@ pub fn grow(
   after = if needed is :packed(packed) {
     whole_if_it_fits(packed, free_bytes)
   } else {
-    with_spare(before, needed, free_bytes)
+    with_spare(before, needed, free_bytes, span.collected_top, memory.size)
   }
 
   if to != write.object {
@@ -111,14 +111,27 @@ fn destination(span: Span, object: Address, shape: Shape) -> Int {
 
 // A full list or text grows by about half, so that pushes take constant time on average. But that's
 // only a convenience, so it never collects for that, and takes at most half of the free bytes.
-fn with_spare(before: Shape, needed: Shape, free_bytes: Size) -> Shape {
-  proved require needed.bytes() + free_bytes <= address_space
+//
+// If the last collection kept more bytes than it left free, the growth is scaled down by that
+// ratio. So all can grow in turn, and leave the half of those free bytes that a collection may aim
+// for. If they took more, the next to grow would have them trimmed, and they'd all have to grow
+// again.
+fn with_spare(
+  before: Shape,
+  needed: Shape,
+  free_bytes: Size,
+  kept_bytes: Size,
+  heap_bytes: Size,
+) -> Shape {
+  proved require needed.bytes() + free_bytes <= address_space,
+    0 < kept_bytes <= heap_bytes <= address_space
   claim result.bytes() <= needed.bytes() + free_bytes
   claim result == needed or (needed is :list(_) | :text(_) and can_grow_to(needed, result))
 
   list = needed.as_list() else return needed
   if before.as_list() is some(was) and was.capacity == list.capacity { return needed }
-  capacity = list.capacity + min(list.capacity / 2 + 3, free_bytes / 2 / list.width)
+  share = list.capacity * min(heap_bytes - kept_bytes, kept_bytes) / kept_bytes / 2
+  capacity = list.capacity + min(share + 3, free_bytes / 2 / list.width)
   if needed is :text(text) { return :text(TextShape { ..text, capacity }) }
   :list(ListShape { ..list, capacity })
 }

@@ -37,7 +37,11 @@ const text_bit: u8 = 0x40
 const stub_bit: u8 = 0x80
 
 // Where the objects are. The registers are below them, and the free bytes are above.
-pub data Span { bottom: Size, top: Size }
+pub data Span {
+  bottom: Size,
+  top: Size,
+  collected_top: Size,  // Where the last collection left the top. It starts at the bottom.
+}
 
 pub fn load_cell(memory: [u8], at: Size, width: Width = full_width) -> Cell {
   proved require at + width <= memory.size

@@ -69,13 +69,21 @@ test "many lists or texts grow in either order, with any margin" {
 type Count = Int where 1 <= it <= 256
 type Records = u32 where it <= 2000
 
-// An eighth of the heap is still free at the end, with no narrowing. Each object also takes 11
-// bytes for its header and its cell in a's list.
 test "any number of lists or texts grow in turn in 100 collections, if the heap doesn't get full" (
   count: Count,
   records: Records,
   margin: u16,
 ) {
+  fill_all_but_an_eighth(count, records, margin)
+}
+
+test "a few large ones leave enough for a large margin, so that none is trimmed in each round" {
+  fill_all_but_an_eighth(each(2..=5), 0, each(u16(10_190), 65_535))
+}
+
+// An eighth of the heap is still free at the end, with no narrowing. Each object also takes 11
+// bytes for its header and its cell in a's list.
+fn fill_all_but_an_eighth(count: Count, records: Records, margin: u16) {
   (kind, item, width) = each((Kind.text, 65, 1), (Kind.list, 1_000_000, 4))
   var heap = heap_with(65_536, records, margin)
   room = heap.free_bytes() - 65_536 / 8 - 7

@@ -28,7 +28,7 @@ test "what's removed from a text can be trimmed, and a push undoes that" {
   expect heap.report.of(:trim).bytes_saved == 30 and heap.free_bytes() == 15
 
   heap.push(a, :int(33))
-  expect heap.shape(a) == :text(TextShape { size: 11, capacity: 18 }) and heap.free_bytes() == 7
+  expect heap.shape(a) == :text(TextShape { size: 11, capacity: 15 }) and heap.free_bytes() == 10
   expect text_in(heap, a) == "0123456789!" and heap.report.of(:compact).runs == 2
   expect heap.report.of(:trim) == Tally { runs: 1, reshaped: 1, bytes_saved: 30, undone: 1 }
 }

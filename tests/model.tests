@@ -43,7 +43,9 @@ pub data Object {
 data Write { id: Int, start: Size, end: Size, items: List<Item> }
 
 pub data Model {
+  bytes: Int,
   free_bytes: Int,
+  left_free: Int,  // The free bytes after the last collection, before its call took any.
   margin: Int = 0,
   registers: List<Item>,
   objects: List<Object> = [],
@@ -53,9 +55,13 @@ pub data Model {
   tallies: List<Tally>,
 }
 
-pub fn Model.new(bytes: Size) -> Model {
+// `other_registers` are those that the heap has and the scripts don't use.
+pub fn Model.new(bytes: Size, other_registers: Size) -> Model {
+  free_bytes = bytes - 4 * (register_count + other_registers)
   Model {
-    free_bytes: bytes - 4 * register_count,
+    bytes,
+    free_bytes,
+    left_free: free_bytes,
     registers: List.filled(register_count, Item.int(0)),
     tallies: Stage.all.map(_ => Tally {}),
   }
@@ -118,7 +124,10 @@ fn Model.create(edit self, into: Slot, take object: Object) fails Problem {
   @order.push(@objects.size)
   @free_bytes -= object.bytes()
   @objects.push(object)
-  if @free_bytes < 0 { @collect(0, none, new: [@registers[into]]) }
+  if @free_bytes < 0 {
+    @collect(0, none, new: [@registers[into]])
+    @left_free += @objects[@objects.size - 1].bytes()
+  }
 
   // Capacity that it never had wasn't saved.
   withheld = object.capacity - @objects[@objects.size - 1].capacity
@@ -143,7 +152,8 @@ fn Model.write(edit self, write: Write) fails Problem {
   }
 
   if after.capacity > before.capacity {
-    spare = min(after.items.size / 2 + 3, @free_bytes / 2 / after.width)
+    scaled = after.items.size * @left_free / (2 * (@bytes - @left_free))
+    spare = min(min(after.items.size / 2, scaled) + 3, @free_bytes / 2 / after.width)
     after.capacity += spare
     @free_bytes -= spare * after.width
   }
@@ -231,6 +241,7 @@ fn Model.reshape(edit self, stage: Stage, waiting: Write?, spared: [Item]) {
   edit tally = @tallies[Int(stage)]
   tally.reshaped += reshaped
   tally.bytes_saved += saved
+  @left_free = @free_bytes
 }
 
 fn Object.reshaped(self, stage: Stage, incoming: [Item], may_pack: Bool) -> Object {

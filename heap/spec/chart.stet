@@ -197,7 +197,9 @@ pub spec fn Chart.describes(self, memory: [u8], span: Span) -> Bool {
   @is_valid() and @spans(span) and @matches(memory) and @is_clean(memory)
 }
 
-pub spec fn Chart.spans(self, span: Span) -> Bool { span.bottom == @bottom() and span.top == @top }
+pub spec fn Chart.spans(self, span: Span) -> Bool {
+  span.bottom == @bottom() and span.top == @top and 0 < span.collected_top <= @top
+}
 
 pub spec fn Chart.with_register(self, register: Int, cell: Cell) -> Chart {
   if not 0 <= register < @registers.size { return self }
