@@ -36,7 +36,7 @@ fn main() {
 }
 ```
 ```text
-out of memory by 811 bytes
+out of memory by 800 bytes
 0 to 99
 stage           runs     reshaped  bytes saved       undone
 compact            2            0            7            0
