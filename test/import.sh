@@ -31,3 +31,35 @@ for example in 1 2; do
   # only just passes here could stop its release.
   stet prove --thorough
 done
+
+# People copy the log example, which is the one in the project now, so it has tests of its own.
+cat >src/main.tests <<'END'
+fn text_of(heap: Heap) -> List<u8> {
+  var buffer = List.filled(heap.size(log), u8(0))
+  _ = heap.read_text(log, 0, edit buffer)
+  buffer
+}
+
+// The heap as the example's main leaves it.
+fn heap_with_three_lines() -> Heap {
+  var heap = Heap(128, registers: 2)
+  heap.new_text(log, "")
+  for cell in 1..=12 { add_line(edit heap, "cell {cell}: 3.71 V, 24 °C") }
+  expect heap.size(log) == 72
+  heap
+}
+
+test "the longest line that fits takes the place of all the others" {
+  var heap = heap_with_three_lines()
+  add_line(edit heap, "x".repeat(52))
+  expect text_of(heap) == "{"x".repeat(52)}\n".bytes and heap.integer(line) == 0
+}
+
+test "a longer one is refused, and leaves the log as it was" {
+  var heap = heap_with_three_lines()
+  before = text_of(heap)
+  expect add_line(edit heap, "x".repeat(each(53, 60, 82, 105, 106, 200))) fails :out_of_memory(_)
+  expect text_of(heap) == before and heap.integer(line) == 0
+}
+END
+stet test --thorough
