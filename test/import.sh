@@ -61,5 +61,27 @@ test "a longer one is refused, and leaves the log as it was" {
   expect add_line(edit heap, "x".repeat(each(53, 60, 82, 105, 106, 200))) fails :out_of_memory(_)
   expect text_of(heap) == before and heap.integer(line) == 0
 }
+
+type HeapBytes = Int where 15 <= it <= 600
+
+test "any line is added whole, or refused with nothing lost" (bytes: HeapBytes, sizes: List<u8>) {
+  var heap = Heap(bytes, registers: 2), kept = List<Text>()
+  heap.new_text(log, "")
+  for size in sizes {
+    words = "x".repeat(size)
+
+    // The registers and two texts' headers take 22 bytes, and a line is in both texts for a moment.
+    room = bytes - 22 - 2 * (words.size + 1)
+    if room < 0 {
+      expect add_line(edit heap, words) fails :out_of_memory(_)
+    } else {
+      add_line(edit heap, words)
+      while kept.sum(older => older.size) > room { kept.remove(0) }
+      kept.push("{words}\n")
+    }
+
+    expect text_of(heap) == kept.join("").bytes and heap.integer(line) == 0
+  }
+}
 END
 stet test --thorough
