@@ -45,7 +45,7 @@ narrow             1            1          741            0
 pack               0            0            0            0
 ```
 
-A text is a changeable run of bytes, each from 0 to 255, in any encoding. An insert happens whole or not at all, so this log never holds half a line. It drops its oldest line when it's full.
+A text is a changeable run of bytes, each from 0 to 255, in any encoding. An insert happens whole or not at all, so this log never holds half a line. It drops its oldest line when it's full, but refuses a line that can never fit, and then stays as it was.
 
 ```stet
 import local/belt { Heap, Problem, Register }
@@ -53,9 +53,20 @@ import local/belt { Heap, Problem, Register }
 const log = Register(0)
 const line = Register(1)
 
+// If there's no room, the shortfall is for the whole job, and the line takes no bytes.
 fn append(edit heap: Heap, words: Str) fails Problem {
-  heap.new_text(line, "{words}\n")
-  heap.insert(log, heap.size(log), line)
+  text = "{words}\n"
+  heap.new_text(line, text) catch :out_of_memory(missing) {
+    // The log's copy of it needs room too.
+    fail :out_of_memory(missing + text.size)
+  }
+
+  heap.insert(log, heap.size(log), line) catch problem {
+    heap.assign(line, :int(0))
+    fail problem
+  }
+
+  heap.assign(line, :int(0))
 }
 
 fn drop_oldest(edit heap: Heap) fails Problem {
@@ -67,13 +78,12 @@ fn drop_oldest(edit heap: Heap) fails Problem {
 fn add_line(edit heap: Heap, words: Str) fails Problem {
   loop {
     append(edit heap, words) catch :out_of_memory(missing) {
-      // Give up once dropping all that's left wouldn't help.
+      // Drop nothing for a line that wouldn't fit in an empty log.
       if missing > heap.size(log) { fail :out_of_memory(missing) }
       drop_oldest(edit heap)
       continue
     }
 
-    heap.assign(line, :int(0))
     return
   }
 }
@@ -189,4 +199,4 @@ A project that adds the package proves these rules again, because the last one r
 
 That each call takes linear time is neither proved nor tested. The benchmark times cutting and joining at two sizes.
 
-Random scripts run on both the heap and a plain model (tests/model.tests), which works out every form, the free bytes and the report by itself. After each step, the test reads all that can be reached through the public calls, and compares it, every tally of the report, and the exact problem of a call that fails. Some scripts change the margin as they go. test/import.sh adds the package to a new project, runs the examples above there, and proves each.
+Random scripts run on both the heap and a plain model (tests/model.tests), which works out every form, the free bytes and the report by itself. After each step, the test reads all that can be reached through the public calls, and compares it, every tally of the report, and the exact problem of a call that fails. Some scripts change the margin as they go. test/import.sh adds the package to a new project, runs the examples above there, proves each, and gives the log example lines of drawn lengths in heaps of drawn sizes.
