@@ -177,12 +177,13 @@ These hold for every heap and every sequence of calls. The claims are in belt.st
 - **A text reads back byte for byte, through any collection.** `read_text` gives just those bytes and leaves the rest of the buffer alone, and `compare` orders two texts by them.
 - **An insert or a slice happens whole, or fails.** A valid `remove` always succeeds, and keeps the capacity, the width, the free bytes and the report. An insert into a text is never refused while there's a free byte for each that it adds.
 - **A call that fails changes nothing:** not a byte, and not the report.
-- **Nothing is refused while some stage could make room.** A valid call fails only with `:out_of_memory(n)`, only if no stage leaves enough, and `n` is exactly what the harshest stage lacks. The margin plays no part in that.
+- **Nothing is refused while some stage could make room.** A valid call fails only with `:out_of_memory(n)`, only if no stage leaves enough, and `n` is exactly what's missing with the held records packed too. The margin plays no part in that. Each object then counts for a size that depends only on what it holds, and on any write that's waiting on it.
+- **A record that a register holds is packed only by a call that would otherwise be refused.** A register that the call is replacing no longer counts as holding it.
 - **A call collects only if the free bytes are too few for it,** and then just once. The exception is `collect` itself. A write that the object's form can hold never collects and is never refused. To grow without a collection, an object needs free bytes for a whole copy, unless it's the last in the heap. After a collection, it needs only the bytes that it grows by.
 - **A harsher stage runs only when the gentler ones would leave too little room.** A collection uses the gentlest stage that leaves room for the call, and on top of that the margin or half of what packing the idle records would leave, whichever is less. It keeps just the objects that a register can reach, with no gaps between them.
 - **Only `set_margin` changes the margin,** which starts at 0, and it changes nothing else.
-- **A write to a packed record needs room for at most one more field.** It's never refused while 4 bytes are free, so it's never short by more than 4. A record that has to grow is unpacked whole if that fits, and otherwise stores just one more field.
-- **No reshaping makes an object larger, and each stage takes all that it can.** Trimming leaves no spare capacity. Narrowing gives a list that has items the narrowest cells that hold them, and any write that's waiting on it. Packing leaves out every zero of a record that no register holds, if that saves a byte.
+- **A write to a packed record needs room for at most one more field.** It's never refused while 4 bytes are free, so it's never short by more than 4. A record that has to grow is unpacked whole if that fits, and otherwise stores just one more field. If it had to be packed again to make room, that's one more than its fields that aren't 0.
+- **No reshaping makes an object larger, and each stage takes all that it can.** Trimming leaves no spare capacity. Narrowing gives a list that has items the narrowest cells that hold them, and any write that's waiting on it. Packing leaves out every zero of a record that it takes, if that saves a byte.
 - **A collection adds the right runs and savings to the report.** Each stage is credited with just the bytes that it frees, and narrowing also with what it saves on a new list's or a slice's items.
 - **A wrong kind, a bad position, a `pop` with nothing to take and a value that isn't a byte each fail with their own `Problem`.**
 - **The heap keeps to its bytes.** Their number never changes, and the compiler checks that no call in the table but the first allocates from the host.
@@ -193,6 +194,8 @@ The proofs don't cover making a call's arguments. `:int(n)` panics in your own c
 A project that adds the package proves these rules again, because the last one rests on the others. That takes about 40 seconds on four cores the first time. The bookkeeping that the proofs use takes no memory or time when the program runs.
 
 ## What's only tested
+- That a whole script carries over to a larger heap, or to any margin. Drawn scripts run in two heaps, and the larger has to take the same calls, and lack exactly that many fewer bytes for the rest.
+- How many collections a script takes (tests/crawling.tests).
 - The report's `reshaped` and `undone` counts, and that nothing but a collection changes its other numbers.
 - The report's text, and the problems' messages.
 - The form that a new object, a slice or a grown list or text has, and how much spare capacity it gets. So too the exact `free_bytes()` after such a call, and how much of the margin is left.

@@ -62,7 +62,7 @@ spec fn nonzero_cells(memory: [u8], start: Int, count: Int) -> Int {
   nonzero_cells(memory, start, count - 1) + Int(cell_at(memory, start + (count - 1) * 4, 4) != 0)
 }
 
-proof fn zeros_need_no_cells(memory: [u8], at: Int, record: Object, count: Int) {
+pub proof fn zeros_need_no_cells(memory: [u8], at: Int, record: Object, count: Int) {
   require holds(memory, at, record),
     record.shape.kind() == :record,
     0 <= count <= record.values.size

@@ -2,6 +2,8 @@
 import ../cell { Address, Cell, address_in, address_space, reference_to }
 import ../collector { Request }
 import ../growth { Write }
+import ../kind { Kind }
+import ../reshape { zeros_need_no_cells }
 import ../shape { Shape }
 import ../stage { Contents, Stage, reshaped, reshaped_new }
 import ./bytes { bits_set_grows, cell_at, same_bits, same_outside }
@@ -9,7 +11,7 @@ import ./chart { Block, Chart, has_registers, next_block, registers_are_live, va
 import ./graph { Item }
 import ./object {
   Object, count_in, first_cell, has_shape, holds, is_clean_at, is_held_at, link_at, narrowest,
-  nonzero_count, object_at, references_end, value_at,
+  nonzero_count, object_at, range_fits, references_end, value_at,
 }
 
 part moves, outcome
@@ -272,4 +274,40 @@ pub proof fn added_bytes_are_enough(plan: Plan, write: Write) {
   }
 
   slides_down(plan, plan.chart.top)
+}
+
+// The fewest bytes that an object can take, with a place for any write that it's growing for. This
+// depends only on what it holds.
+spec fn least_bytes(kind: Kind, values: [Cell], waiting: Write?) -> Int {
+  if kind == :record {
+    stored = nonzero_count(values) + Int(waiting is not none)
+    return 4 + min(4 * values.size, (values.size + 7) / 8 + 4 * stored)
+  }
+
+  (size, width) = if waiting is some(write) {
+    (max(values.size, write.index + 1), max(narrowest(values), write.width))
+  } else {
+    (values.size, narrowest(values))
+  }
+
+  7 + if kind == :text { size } else { size * width }
+}
+
+// So no earlier collection, and no margin, has a say in the room that an object needs.
+pub proof fn last_resort_leaves_least(chart: Chart, memory: [u8], request: Request, at: Int) {
+  spec object = chart.object(at)
+  spec form = last_resort(chart, request).form(at)
+
+  require holds(memory, at, object)
+
+  claim if request is :write(write) and write.object == at {
+    form.holding(write.index, write.width).bytes()
+      == least_bytes(object.shape.kind(), object.values, write)
+  } else {
+    form.bytes() == least_bytes(object.shape.kind(), object.values, none)
+  }
+
+  unfold last_resort(chart, request).form(at)
+  range_fits(memory, at, 0, object.values.size)
+  if object.shape.kind() == :record { zeros_need_no_cells(memory, at, object, object.values.size) }
 }
