@@ -240,11 +240,9 @@ pub proof fn held_records_are_spared(plan: Plan) {
       after.object(after.target(after.registers[i])).shape == was
     }
   } by {
-    registers_are_live(before)
     if address_in(cell) is not none {
       survivor_is_charted(plan, before.target(cell))
       destination_fits(plan, before.target(cell))
-      unfold plan.form(before.target(cell))
     }
   }
 }
