@@ -31,7 +31,7 @@ None.
 - A record is packed only if that saves a byte, and may be packed again once more of its fields are 0.
 - Writing an object, or an integer other than 0, to a field that was left out needs room only for the record's least form. That's the packed form with this field stored too, which is 4 bytes larger, or the whole record if that form would be no smaller. If the write's own collection packs the record again, that's the form that it grows from.
 - Such a write collects only if there's no room for the least form, and then chooses its stage by that room and its aim. If no stage makes that room, the shortfall is what that form lacks, which is at most 4 bytes.
-- Once there's that room, the record is unpacked whole if the whole record fits there too, which counts as packing undone. Otherwise it takes its least form, which changes nothing in the report.
+- Once there's that room, the record is unpacked whole if the whole record fits there too, which counts as packing undone. Otherwise it takes its least form, which undoes nothing in the report.
 - A full list or text that's pushed to gets half its size, and three items more, as spare capacity, but never over half of the free bytes. If the last collection kept more bytes than it left free, the half of its size is scaled down by that ratio. The registers count as kept, and a new heap counts as just collected.
 - Trimming is credited only with bytes that it frees. A new list that does without its spare capacity counts as trimmed, but that saves no bytes.
 - Narrowing is credited with the bytes that it frees and with a new list's or a slice's items, but not with items that are pushed or inserted later.

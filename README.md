@@ -151,7 +151,7 @@ The margin reserves nothing:
 To choose one, multiply the bytes of a typical allocation by how many you want between collections. For 100 records of four fields, that's 2,000. If you don't know, start with a tenth of the heap. Then run your scripts and read the report:
 - If compact's `runs` is high and the harsher stages seldom run, raise it.
 - If `undone` keeps up with `reshaped`, objects are being shrunk only to grow again, so lower it.
-- If raising it changes nothing, it's already over half of what can be freed, so use a larger heap.
+- Past half of what packing would leave, a larger one changes nothing. If it still crawls there, use a larger heap.
 
 ## Spare capacity, and where a heap can still crawl
 A full list or text grows by about half. If the last collection kept more bytes than it left free, that's scaled down by the same ratio, so that many can grow in turn without taking each other's room. In 64 KiB, filling 64 texts of 800 bytes in turn takes about 8 collections.

@@ -156,8 +156,8 @@ pub fn Heap.margin(self) -> u16 {
 }
 
 // Later collections aim to leave this margin, or half of what packing the idle records would leave
-// if that's less, and use the gentlest stage that does.
-// The margin never starts a collection, and no call is refused for want of it.
+// if that's less, and use the gentlest stage that does. The margin never starts a collection, and
+// no call is refused for want of it.
 pub fn Heap.set_margin(edit self, bytes: u16) {
   claim never allocates
   claim @margin() == bytes and identical(self, Heap { ..old self, margin_bytes: bytes })

@@ -87,7 +87,7 @@ pub fn reshaped(shape: Shape, contents: Contents, stage: Stage) -> Shape {
   }
 }
 
-// So the harshest stage leaves the most room, and a refusal can say how much was missing from that.
+// So the harshest stage leaves the most room.
 pub proof fn harsher_is_never_larger(
   shape: Shape,
   contents: Contents,

@@ -241,7 +241,7 @@ proof fn packing_leaves_least(plan: Plan, at: Int, object: Int) {
   if at > 0 { packing_leaves_least(plan, at - 1, object) }
 }
 
-// So going on to the harshest stage, for the margin's sake, never costs a call its room.
+// So a request that any stage makes room for never needs the held records packed.
 pub proof fn packing_needs_least(plan: Plan) {
   spec packing = Plan { ..plan, stage: :pack }
 
