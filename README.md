@@ -191,7 +191,7 @@ These hold for every heap and every sequence of calls. The claims are in belt.st
 
 The proofs don't cover making a call's arguments. `:int(n)` panics in your own code if `n` is outside the integers' range, and gives no `Problem`, so check a script's with `Number.of(n)` first.
 
-A project that adds the package proves these rules again, because the last one rests on the others. That takes about 40 seconds on four cores the first time. The bookkeeping that the proofs use takes no memory or time when the program runs.
+A project that adds the package proves these rules again, because the last one rests on the others. That takes about a minute on four cores the first time. The bookkeeping that the proofs use takes no memory or time when the program runs.
 
 ## What's only tested
 - That a whole script carries over to a larger heap, or to any margin. Drawn scripts run in two heaps, and the larger has to take the same calls, and lack exactly that many fewer bytes for the rest.
@@ -202,4 +202,4 @@ A project that adds the package proves these rules again, because the last one r
 
 That each call takes linear time is neither proved nor tested. The benchmark times cutting and joining at two sizes.
 
-Random scripts run on both the heap and a plain model (tests/model.tests), which works out every form, the free bytes and the report by itself. After each step, the test reads all that can be reached through the public calls, and compares it, every tally of the report, and the exact problem of a call that fails. Some scripts change the margin as they go. test/import.sh adds the package to a new project, runs the examples above there, proves each, and gives the log example lines of drawn lengths in heaps of drawn sizes.
+Random scripts run on both the heap and a plain model (tests/model.tests), which works out every form, the free bytes and the report by itself. After each step, the test reads all that can be reached through the public calls, and compares it, every tally of the report, and the exact problem of a call that fails. Some scripts change the margin as they go. test/examples.sh runs the examples above, and gives the log example lines of drawn lengths in heaps of drawn sizes. slow/import.sh, which you run by hand, adds the package to a new project, and runs and proves each example there.

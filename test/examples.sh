@@ -1,39 +1,21 @@
 #!/bin/sh
-# Adds the package to a new project, as a user would, and runs README.md's examples there.
+# Runs README.md's examples, and tests the log example, which people copy.
 set -eu
 
 package=$PWD
-project=$(mktemp -d)
-trap 'rm -rf "$project"' EXIT
-cd "$project"
+. test/readme.inc
+mkdir -p tmp
+folder=$(mktemp -d tmp/examples_XXXXXX)
+trap 'rm -rf "$folder"' EXIT
 
-stet new . tool empty >/dev/null 2>&1
-stet add "$package" local/belt >added.txt 2>&1
-if grep 'unproved guard\|may not terminate' added.txt; then exit 1; fi
-
-# Prints README.md's nth block in a language.
-block() {
-  awk -v fence="\`\`\`$1" -v n="$2" '
-    $0 == "```" { inside = 0 }
-    inside { print }
-    $0 == fence && ++seen == n { inside = 1 }
-  ' "$package/README.md"
-}
-
-rm -f src/main.tests
 for example in 1 2; do
-  block stet $example >src/main.stet
-  block text $example >expected.txt
-  stet build -o example
-  ./example | diff expected.txt -
-
-  # The project proves the package's guards again, with nothing from proofs/found/. So a proof that
-  # only just passes here could stop its release.
-  stet prove --thorough
+  block stet $example | sed 's|^import local/belt|import belt|' >"$folder/main.stet"
+  block text $example >"$folder/expected.txt"
+  stet build "$folder/main.stet" --dev -o "$folder/example"
+  "$folder/example" | diff "$folder/expected.txt" -
 done
 
-# People copy the log example, which is the one in the project now, so it has tests of its own.
-cat >src/main.tests <<'END'
+cat >"$folder/main.tests" <<'END'
 fn text_of(heap: Heap) -> List<u8> {
   var buffer = List.filled(heap.size(log), u8(0))
   _ = heap.read_text(log, 0, edit buffer)
@@ -84,4 +66,4 @@ test "any line is added whole, or refused with nothing lost" (bytes: HeapBytes, 
   }
 }
 END
-stet test --thorough
+stet test "$folder/main.tests" --thorough
