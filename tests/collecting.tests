@@ -1,9 +1,6 @@
 // Ordinary compaction.
-import belt { Heap, Register }
-import ./reading { new_full_record }
-
-const a = Register(0)
-const b = Register(1)
+import belt { Heap }
+import ./helpers { a, b, new_full_record }
 
 test "garbage is freed when room runs out, and the survivors keep their contents" {
   var heap = Heap(100, registers: 2)

@@ -1,10 +1,6 @@
 // Scripts that mustn't take many collections. Each fills its lists or texts ten times.
-import belt { Heap, Kind, Number, Register }
-import ./reading { new_full_record }
-
-const a = Register(0)
-const b = Register(1)
-const c = Register(2)
+import belt { Heap, Kind, Number }
+import ./helpers { a, b, c, large, new_full_record }
 
 // The records take 24 bytes each, with their cells in the list, and no stage can shrink them.
 fn heap_with(bytes: Size, records: u32, margin: u16) -> Heap {
@@ -84,7 +80,7 @@ test "a few large ones leave enough for a large margin, so that none is trimmed 
 // An eighth of the heap is still free at the end, with no narrowing. Each object also takes 11
 // bytes for its header and its cell in a's list.
 fn fill_all_but_an_eighth(count: Count, records: Records, margin: u16) {
-  (kind, item, width) = each((Kind.text, 65, 1), (Kind.list, 1_000_000, 4))
+  (kind, item, width) = each((Kind.text, 65, 1), (Kind.list, large, 4))
   var heap = heap_with(65_536, records, margin)
   room = heap.free_bytes() - 65_536 / 8 - 7
   fill(edit heap, kind, count, (room / count - 11) / width, :in_turn, item)

@@ -1,10 +1,6 @@
 // Removing, slicing and inserting, worked by hand.
-import belt { Heap, ListShape, Register, Tally, TextShape }
-import ./reading { items_in, message_of, text_in }
-
-const a = Register(0)
-const b = Register(1)
-const c = Register(2)
+import belt { Heap, ListShape, Tally, TextShape }
+import ./helpers { a, b, c, items_in, message_of, runs, text_in }
 
 test "a removal closes the gap, keeps the form, and lets go of what it dropped" {
   var heap = Heap(100, registers: 2)

@@ -1,12 +1,6 @@
 // Lists that outgrow their capacity.
-import belt { Heap, Register }
-
-const a = Register(0)
-const b = Register(1)
-const c = Register(2)
-
-// This is too large for any narrower cell.
-const large = 1_000_000
+import belt { Heap }
+import ./helpers { a, b, c, large }
 
 test "items are popped in the opposite order" {
   var heap = Heap(1000, registers: 3)

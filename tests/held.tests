@@ -1,10 +1,6 @@
 // Records that a register holds, which are packed only to avoid a refusal.
-import belt { Heap, PackedShape, Register, Report, Tally }
-import ./reading { items_in }
-
-const a = Register(0)
-const b = Register(1)
-const c = Register(2)
+import belt { Heap, PackedShape, Report, Tally }
+import ./helpers { a, b, c, items_in, runs }
 
 test "a script runs in any heap that it fits, whether or not its record was packed while idle" {
   for bytes in 1043..=2100 {

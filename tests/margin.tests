@@ -1,13 +1,6 @@
 // The margin, worked by hand.
-import belt { Heap, Register, Report, Stage, Tally, TextShape }
-import ./reading { text_in }
-
-const a = Register(0)
-const b = Register(1)
-const c = Register(2)
-
-// How often each stage has run, from the gentlest to the harshest.
-fn runs(heap: Heap) -> List<Int> { Stage.all.map(stage => heap.report.of(stage).runs) }
+import belt { Heap, Report, Tally, TextShape }
+import ./helpers { a, b, c, runs, text_in }
 
 test "a margin takes no bytes, and starts no collection" {
   var heap = Heap(128, registers: 2)

@@ -1,9 +1,6 @@
 // Reading and writing, with memory to spare.
-import belt { Heap, Number, Register }
-import ./reading { message_of }
-
-const a = Register(0)
-const b = Register(1)
+import belt { Heap, Number }
+import ./helpers { a, b, message_of }
 
 test "a new record or list holds zeros" {
   var heap = Heap(100, registers: 2)

@@ -1,11 +1,7 @@
 // Writes to a field that a packed record left out.
-import belt { Heap, PackedShape, Register, Shape, Stage }
+import belt { Heap, PackedShape, Shape }
 import random
-import ./reading { new_full_record }
-
-const a = Register(0)
-const b = Register(1)
-const c = Register(2)
+import ./helpers { a, b, c, new_full_record, runs }
 
 // The list in a has one item, the record in b. That has 200 fields, stores none of them in its 29
 // bytes, and is last in the heap. Each stage has run once.
@@ -23,8 +19,6 @@ fn heap_with_counters(free_bytes: Size = 972) -> Heap {
 }
 
 fn storing(stored: u8) -> Shape { :packed(PackedShape { fields: 200, stored }) }
-
-fn runs(heap: Heap) -> List<Int> { Stage.all.map(stage => heap.report.of(stage).runs) }
 
 test "a record is unpacked whole if there's room for that" {
   var heap = heap_with_counters()

@@ -1,12 +1,6 @@
 // Each stage, worked by hand.
-import belt { Heap, Register, Stage, Tally }
-import ./reading { new_full_record }
-
-const a = Register(0)
-const b = Register(1)
-
-// This is too large for any narrower cell.
-const large = 1_000_000
+import belt { Heap, Tally }
+import ./helpers { a, b, c, large, new_full_record, runs }
 
 // 8 bytes of registers, a list of 7 + 8 with 32 to spare, 12 of garbage, and 33 free.
 fn heap_with_spare_capacity() -> Heap {
@@ -228,7 +222,6 @@ test "its columns still line up once a billion bytes have been freed" {
 }
 
 test "the largest heap is filled through every stage, and reads back" {
-  c = Register(2)
   var heap = Heap(65_536, registers: 3)
   heap.new_list(a)
   loop {

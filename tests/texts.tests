@@ -1,10 +1,6 @@
 // Texts, worked by hand.
-import belt { Heap, Register, Tally, TextShape }
-import ./reading { items_in, message_of, text_in }
-
-const a = Register(0)
-const b = Register(1)
-const c = Register(2)
+import belt { Heap, Tally, TextShape }
+import ./helpers { a, b, c, items_in, message_of, runs, text_in }
 
 test "a text is read, compared, sliced and pushed to as bytes" {
   var heap = Heap(128, registers: 3), buffer = [u8(0); 8]

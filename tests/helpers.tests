@@ -1,5 +1,12 @@
-// Helpers that use a heap as a caller would.
-import belt { Heap, Problem, Register }
+// What the worked tests share. These use a heap as a caller would.
+import belt { Heap, Problem, Register, Stage }
+
+pub const a = Register(0)
+pub const b = Register(1)
+pub const c = Register(2)
+
+// This is too large for any narrower cell.
+pub const large = 1_000_000
 
 // Makes a record that packing can't shrink.
 pub fn new_full_record(edit heap: Heap, into: Register, fields: u8) {
@@ -14,6 +21,9 @@ pub fn items_in(heap: Heap, object: Register) -> List<Int> {
 pub fn text_in(heap: Heap, text: Register) -> Text {
   items_in(heap, text).map(byte => u8(byte)).into_text() else panic("the tests' texts are UTF-8")
 }
+
+// How often each stage has run, from the gentlest to the harshest.
+pub fn runs(heap: Heap) -> List<Int> { Stage.all.map(stage => heap.report.of(stage).runs) }
 
 // This is none if the action succeeds.
 pub fn message_of(action: fn() fails Problem) -> Text? {
