@@ -1,5 +1,5 @@
 // Removing, slicing and inserting, worked by hand.
-import belt { Heap, ListShape, Tally, TextShape }
+import belt { Heap, ListShape, Report, Tally, TextShape }
 import ./helpers { a, b, c, items_in, message_of, runs, text_in }
 
 test "a removal closes the gap, keeps the form, and lets go of what it dropped" {
@@ -92,6 +92,32 @@ test "an insert widens its target only as far as the values need" {
   expect heap.shape(b) == :list(ListShape { size: 2, capacity: 2, width: 2 })
   expect heap.report.of(:compact).runs == 2
   expect heap.report.of(:narrow) == Tally { runs: 2, reshaped: 2, bytes_saved: 52, undone: 1 }
+}
+
+test "one insert undoes both trimming and narrowing, once each" {
+  var heap = Heap(200, registers: 2)
+  heap.new_list(a, 10, 20)
+  heap.collect(150)
+  heap.new_list(b, 2)
+  heap.set(b, 0, :int(300))
+  heap.set(b, 1, :int(70_000))
+  heap.insert(a, 10, b)
+  expect items_in(heap, a) == List.filled(10, 0) + [300, 70_000] and heap.free_bytes() == 69
+  expect heap.shape(a) == :list(ListShape { size: 12, capacity: 21, width: 4 })
+  expect heap.report.of(:trim) == Tally { runs: 1, reshaped: 1, bytes_saved: 80, undone: 1 }
+  expect heap.report.of(:narrow) == Tally { runs: 1, reshaped: 1, bytes_saved: 30, undone: 1 }
+}
+
+test "inserting or removing nothing leaves a full heap alone, but its positions are checked" {
+  var heap = Heap(25, registers: 2)
+  heap.new_text(a, "abc")
+  heap.new_text(b, "")
+  heap.insert(a, 3, b)
+  heap.remove(a, 3, 3)
+  expect text_in(heap, a) == "abc" and heap.shape(a) == :text(TextShape { size: 3, capacity: 3 })
+  expect heap.free_bytes() == 0 and heap.report == Report()
+  expect message_of(() => heap.insert(a, 4, b)) == "index 4 is out of range"
+  expect message_of(() => heap.remove(a, 4, 4)) == "index 4 is out of range"
 }
 
 test "small values from wide cells go into a narrow list in place, in a full heap" {

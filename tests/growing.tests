@@ -1,5 +1,5 @@
-// Lists that outgrow their capacity.
-import belt { Heap }
+// Lists and texts that outgrow their capacity.
+import belt { Heap, ListShape, Tally, TextShape }
 import ./helpers { a, b, c, large }
 
 test "items are popped in the opposite order" {
@@ -70,4 +70,48 @@ test "a list is still found through a stub that follows the shortest piece of ga
   heap.collect()
   heap.load(c, b, 0)
   expect heap.is_same(a, c) and heap.get(c, 0) == large
+}
+
+// A collection would keep 800 of the 1,000 bytes. The text in a is full, and is last in the heap.
+fn heap_with_full_text(size: Size) -> Heap {
+  var heap = Heap(1000, registers: 2)
+  heap.new_text(b, "x".repeat(778 - size))
+  heap.new_text(a, "x".repeat(size))
+  heap
+}
+
+test "spare capacity takes at most half of the free bytes, and a refusal doesn't scale it down" {
+  var heap = heap_with_full_text(200)
+  if each(false, true) { expect heap.collect(201) fails :out_of_memory(1) }
+  heap.push(a, :int(65))
+  expect heap.shape(a) == :text(TextShape { size: 201, capacity: 300 }) and heap.free_bytes() == 100
+}
+
+test "a push gets less spare capacity after a collection that kept more than it left free" {
+  var heap = heap_with_full_text(200)
+  heap.collect()
+  heap.push(a, :int(65))
+  expect heap.shape(a) == :text(TextShape { size: 201, capacity: 229 }) and heap.free_bytes() == 171
+}
+
+test "an insert's spare capacity is scaled down as a push's is" {
+  var heap = heap_with_full_text(100)
+  heap.collect()
+  heap.insert(a, 0, a)
+  expect heap.shape(a) == :text(TextShape { size: 200, capacity: 228 }) and heap.free_bytes() == 72
+}
+
+test "trimming is undone only once a list outgrows the capacity that it was left" {
+  var heap = Heap(100, registers: 1)
+  heap.new_list(a, 4, 4)
+  heap.collect(60)
+  heap.remove(a, 0, 2)
+  for _ in 0..2 { heap.push(a, :int(1)) }
+  expect heap.shape(a) == :list(ListShape { size: 4, capacity: 4, is_trimmed: true })
+  expect heap.free_bytes() == 73
+  expect heap.report.of(:trim) == Tally { runs: 1, reshaped: 1, bytes_saved: 16 }
+
+  heap.push(a, :int(1))
+  expect heap.shape(a) == :list(ListShape { size: 5, capacity: 10 }) and heap.free_bytes() == 49
+  expect heap.report.of(:trim) == Tally { runs: 1, reshaped: 1, bytes_saved: 16, undone: 1 }
 }

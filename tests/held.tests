@@ -71,6 +71,50 @@ test "a held record isn't packed for the margin" {
   expect heap.shape(a) is :record(255) and heap.free_bytes() == 20
 }
 
+// Three records of 20 zeros leave 4 bytes free. One is idle, and a and b hold the others. Packing
+// saves 77 bytes on each.
+fn heap_with_three_records() -> Heap {
+  var heap = Heap(279, registers: 3)
+  heap.new_list(c, 1)
+  heap.new_record(a, 20)
+  heap.set(c, 0, :from(a))
+  heap.new_record(a, 20)
+  heap.new_record(b, 20)
+  heap
+}
+
+test "held records stay whole while packing the idle ones is just enough" {
+  var heap = heap_with_three_records()
+  heap.collect(81)
+  expect heap.free_bytes() == 81 and heap.shape(each(a, b)) is :record(20)
+  expect heap.report.of(:pack) == Tally { runs: 1, reshaped: 1, bytes_saved: 77 }
+}
+
+test "one byte more packs every held record, though one would do" {
+  var heap = heap_with_three_records()
+  heap.collect(82)
+  expect heap.free_bytes() == 235
+  expect heap.shape(each(a, b)) == :packed(PackedShape { fields: 20, stored: 0 })
+  expect heap.report.of(:pack) == Tally { runs: 1, reshaped: 3, bytes_saved: 231 }
+}
+
+test "no record is packed if packing them all wouldn't be enough" {
+  var heap = heap_with_three_records()
+  expect heap.collect(236) fails :out_of_memory(1)
+  expect heap.shape(each(a, b)) is :record(20)
+  expect heap.free_bytes() == 4 and heap.report == Report()
+}
+
+test "a record that's being replaced in one register survives in another, and can be packed" {
+  var heap = Heap(100, registers: 3)
+  heap.new_record(a, 20)
+  heap.assign(b, :from(a))
+  heap.new_record(a, 10)
+  expect heap.shape(a) is :record(10) and heap.free_bytes() == 37
+  expect heap.shape(b) == :packed(PackedShape { fields: 20, stored: 0 })
+  expect heap.report.of(:pack) == Tally { runs: 1, reshaped: 1, bytes_saved: 77 }
+}
+
 test "a packed record that's being written to gives up the fields that have become 0" {
   var heap = Heap(12 + 4 + 80, registers: 3)
   heap.new_record(a, 20)
