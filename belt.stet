@@ -26,10 +26,10 @@ import ./heap/spec/object as meaning {
 }
 import ./heap/spec/plan {
   Plan, added_bytes_are_enough, aim, field_is_still_left_out, held_records_are_spared, is_gentlest,
-  is_shortfall, last_resort, must_pack_held, one_field_is_enough, plan_at, write_has_room,
+  is_shortfall, last_resort, must_pack_held, one_field_is_enough, write_has_room,
 }
 import ./heap/splice
-import ./heap/stage { reshaped_new }
+import ./heap/stage { Effort, reshaped_new }
 
 part texts, cutting
 
@@ -519,11 +519,11 @@ fn Heap.grow(edit self, object: Register, index: Index, width: Width) -> Address
   if not growth.has_room(@memory, @objects, write, @chart) {
     spec chart = @chart
     proof one_field_is_enough(last_resort(chart, :write(write)), write)
-    stage = @make_room(:write(write))
+    effort = @make_room(:write(write))
 
     // The collection has moved the object.
     write = @write_to(object, index, width)
-    spec plan = plan_at(chart, :write(waiting), stage, @memory.size)
+    spec plan = Plan { chart, request: :write(waiting), effort }
     proof write_has_room(plan, write, @memory.size)
     proof field_is_still_left_out(plan, waiting, old @memory)
     prove not write.is_stored(@chart)
@@ -547,18 +547,18 @@ fn Heap.grow(edit self, object: Register, index: Index, width: Width) -> Address
 fn Heap.write_to(self, object: Register, index: Index, width: Width) -> Write {
   proved require @can_write(object, index)
   claim result == @write_for(object, index, width) and @is_in(result.object, object)
-  claim Plan { chart: @chart, request: :write(result), stage: :compact }.is_valid()
+  claim Plan { chart: @chart, request: :write(result), effort: :compact }.is_valid()
 
   address = @object_in(object) else never
   Write { object: address, index, width }
 }
 
-fn Heap.make_room(edit self, request: Request) -> Stage fails Problem {
-  proved require Plan { chart: @chart, request, stage: :compact }.is_valid()
+fn Heap.make_room(edit self, request: Request) -> Effort fails Problem {
+  proved require Plan { chart: @chart, request, effort: :compact }.is_valid()
   claim @graph() == (old self).graph() and @memory.size == (old self).memory.size
   claim if succeeds {
     is_gentlest(old @chart, request, result, @memory.size, @margin_bytes)
-      and @chart == plan_at(old @chart, request, result, @memory.size).chart_after()
+      and @chart == Plan { chart: old @chart, request, effort: result }.chart_after()
       and @has_collected_for(request, old @chart, old @report)
   }
 
@@ -570,7 +570,7 @@ fn Heap.make_room(edit self, request: Request) -> Stage fails Problem {
       }
     }
   } by {
-    held_records_are_spared(plan_at(old @chart, request, result, @memory.size))
+    held_records_are_spared(Plan { chart: old @chart, request, effort: result })
   }
 
   claim if fails problem {
@@ -652,13 +652,13 @@ fn Heap.make_room_for(edit self, replaced: Register?, wanted: Shape, width: Widt
   // What the register holds is being replaced, so it shouldn't be kept at the new object's cost.
   held = @register(into)
   @set_register(into, 0)
-  harshest = @make_room(request) catch problem {
+  effort = @make_room(request) catch problem {
     @set_register(into, held)
     proof same_cell_same_bytes(old @memory, @memory, 4 * Int(into))
     fail problem
   }
 
-  reshaped_new(wanted, width, harshest)
+  reshaped_new(wanted, width, effort)
 }
 
 inline fn Heap.read(self, object: Register, index: Int) -> Cell fails Problem {
@@ -799,12 +799,12 @@ spec fn Heap.fits_in_place(self, object: Register, index: Int, value: Value) -> 
   has_place(@memory, @home_of(object), index, @cell_of(value))
 }
 
-// Since the heap had this chart and report, it has collected just once, at the gentlest stage that
-// leaves what it aims for on top of the request.
+// Since the heap had this chart and report, it has collected just once, with the gentlest effort
+// that leaves what it aims for on top of the request.
 spec fn Heap.has_collected_for(self, request: Request, chart: Chart, earlier: Report) -> Bool {
-  any chosen: Stage {
+  any chosen: Effort {
     is_gentlest(chart, request, chosen, @memory.size, @margin_bytes)
-      and has_run(@report, earlier, chosen)
+      and has_run(@report, earlier, chosen.stage)
   }
 }
 

@@ -48,36 +48,32 @@ fn row(title: Str, columns: [Text], width: Size) -> Text {
 }
 
 // Since the earlier report, there's been just one collection, at this stage, or else none.
-pub spec fn has_run(report: Report, earlier: Report, harshest: Stage?) -> Bool {
+pub spec fn has_run(report: Report, earlier: Report, chosen: Stage?) -> Bool {
   every step: Stage {
     report.of(step).runs
-      == earlier.of(step).runs + Int(harshest is some(last) and Int(step) <= Int(last))
+      == earlier.of(step).runs + Int(chosen is some(last) and Int(step) <= Int(last))
   }
 }
 
 // Compaction is credited with the garbage that it frees.
-internal fn Report.count_collection(edit self, harshest: Stage, garbage_bytes: Int) {
-  claim has_run(self, old self, harshest)
+internal fn Report.count_collection(edit self, chosen: Stage, garbage_bytes: Int) {
+  claim has_run(self, old self, chosen)
   claim every step: Stage {
     @of(step).bytes_saved
       == (old self).of(step).bytes_saved + if step == :compact { garbage_bytes } else { 0 }
   }
 
-  for edit tally in @tallies[..=Int(harshest)] { add_to(edit tally.runs, 1) }
+  for edit tally in @tallies[..=Int(chosen)] { add_to(edit tally.runs, 1) }
   add_to(edit @tallies[Int(Stage.compact)].bytes_saved, garbage_bytes)
 }
 
 // Credits each stage with what it saves on an object, beyond what the gentler ones do.
-internal fn Report.count_reshaping(
-  edit self,
-  harshest: Stage,
-  form_after: pure fn(Stage) -> Shape,
-) {
+internal fn Report.count_reshaping(edit self, chosen: Stage, form_after: pure fn(Stage) -> Shape) {
   claim has_run(self, old self, none)
   claim every step: Stage {
     @of(step).bytes_saved
       == (old self).of(step).bytes_saved
-        + if harshest.includes(step) {
+        + if chosen.includes(step) {
           form_after(step.previous()).bytes() - form_after(step).bytes()
         } else {
           0
@@ -85,7 +81,7 @@ internal fn Report.count_reshaping(
   }
 
   var before = form_after(:compact)
-  for index in 1..=Int(harshest) {
+  for index in 1..=Int(chosen) {
     invariant before == form_after(Stage.all[index - 1])
     invariant every step: Stage {
       @of(step).bytes_saved - (old self).of(step).bytes_saved

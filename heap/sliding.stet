@@ -19,23 +19,22 @@ import ./spec/plan {
   Plan, destination_fits, form_holds_values, more_is_taken, nothing_is_taken_yet, object_is_updated,
   slides_down, updating_keeps_measures, stays_in_order, walk_goes_on, walk_starts,
 }
-import ./stage { Stage, reshaped }
+import ./stage { Effort, Stage, reshaped }
 
 // Sets each survivor's link to where it will go, and merges the garbage for the walks that follow.
 pub fn assign_addresses(
   edit memory: [u8],
   span: Span,
   request: Request,
-  stage: Stage,
-  packs_held: Bool,
+  effort: Effort,
   chart: ProofOnly<Chart>,
 ) {
-  spec plan = Plan { chart, request, stage, packs_held }
+  spec plan = Plan { chart, request, effort }
   proved require plan.is_valid(),
     chart.spans(span),
     chart.matches(memory),
     chart.marks_the_live(memory)
-  proved require stage == :compact or chart.has_flags(memory)
+  proved require effort == :compact or chart.has_flags(memory)
   claim is_intact(memory, chart) and every at: Int {
     if chart.is_live(at) { plan.is_addressed(memory, at) }
   }
@@ -65,8 +64,8 @@ pub fn assign_addresses(
     garbage_start = object + shape.bytes()
     if not request.grows(object) {
       relink(edit memory, object, next, chart)
-      contents = contents_of(memory, object, shape, request, stage, packs_held, chart)
-      next += reshaped(shape, contents, stage).bytes()
+      contents = contents_of(memory, object, shape, request, effort, chart)
+      next += reshaped(shape, contents, effort).bytes()
     }
 
     spec done = object
@@ -223,12 +222,11 @@ pub fn slide(
   edit memory: [u8],
   span: Span,
   request: Request,
-  stage: Stage,
-  packs_held: Bool,
+  effort: Effort,
   edit report: Report,
   chart: ProofOnly<Chart>,
 ) -> Size {
-  spec plan = Plan { chart, request, stage, packs_held }
+  spec plan = Plan { chart, request, effort }
   proved require plan.is_valid(), chart.spans(span), is_updated_below(memory, plan, span.top)
   claim result == plan.slid(span.top) and same_outside(old memory, memory, span.bottom, span.top)
   claim every at: Int {
@@ -269,15 +267,22 @@ pub fn slide(
     proof rest_is_waiting(plan, old memory, memory, object)
     if request.grows(object) { growing_at = top }
     before = layout.shape_of(memory, object)
-    contents = contents_of(memory, object, before, request, stage, packs_held, chart)
-    after = reshaped(before, contents, stage)
+    contents = contents_of(memory, object, before, request, effort, chart)
+    after = reshaped(before, contents, effort)
     spec unmoved = memory
+    spec uncounted = report
     proof form_holds_values(plan, memory, object)
-    if stage == :compact or after == before {
+    if effort == :compact or after == before {
       reshape.move_down(edit memory, object, top, before)
     } else {
-      report.count_reshaping(stage, step => reshaped(before, contents, step))
+      report.count_reshaping(effort.stage, step => reshaped(before, contents, effort.up_to(step)))
       reshape.shrink(edit memory, object, top, before, after)
+    }
+
+    prove every step: Stage {
+      report.of(step).bytes_saved - uncounted.of(step).bytes_saved == plan.taken_from(step, object)
+    } by {
+      cases step
     }
 
     proof one_more_has_slid(plan, unmoved, memory, object)

@@ -60,7 +60,7 @@ pub spec fn Plan.updated(self, at: Int) -> Object {
 pub spec fn Plan.is_addressed(self, memory: [u8], at: Int) -> Bool {
   link_at(memory, at) == @destination(at)
     and link_at(memory, at) != 0
-    and if @stage == :pack { is_held_at(memory, at) == @chart.is_held(at) }
+    and if @effort.stage == :pack { is_held_at(memory, at) == @chart.is_held(at) }
 }
 
 pub proof fn object_is_updated(plan: Plan, before: [u8], after: [u8], at: Int) {

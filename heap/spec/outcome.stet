@@ -209,14 +209,13 @@ pub proof fn field_is_still_left_out(plan: Plan, write: Write, memory: [u8]) {
 
   require holds(memory, write.object, was), was.shape is not :record(_)
   require plan.is_valid(), plan.request == :write(write), not write.is_stored(plan.chart)
-  require plan.stage == :pack or not plan.packs_held
 
   claim not (plan.outcome(write.object).bitmap.get(write.index) else false)
   claim if was.shape is :packed(packed) {
     plan.form(write.object) is :packed(now)
       and now.fields == packed.fields
       and now.stored
-        == if plan.packs_held {
+        == if plan.effort == :last_resort {
           min(packed.stored, nonzero_count(was.values))
         } else {
           packed.stored
@@ -232,7 +231,7 @@ pub proof fn held_records_are_spared(plan: Plan) {
   spec before = plan.chart
   spec after = plan.chart_after()
 
-  require plan.is_valid(), not plan.packs_held
+  require plan.is_valid(), plan.effort != :last_resort
 
   claim every i, cell in before.registers {
     was = before.object(before.target(cell)).shape

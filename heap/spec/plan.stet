@@ -1,11 +1,11 @@
-// What a collection at some stage should do to a heap, worked out from its chart alone.
+// What a collection with some effort should do to a heap, worked out from its chart alone.
 import ../cell { Address, Cell, address_in, address_space, reference_to }
 import ../collector { Request }
 import ../growth { Write }
 import ../kind { Kind }
 import ../reshape { zeros_need_no_cells }
 import ../shape { Shape }
-import ../stage { Contents, Stage, reshaped, reshaped_new }
+import ../stage { Contents, Effort, Stage, reshaped, reshaped_new }
 import ./bytes { bits_set_grows, cell_at, same_bits, same_outside }
 import ./chart { Block, Chart, has_registers, next_block, registers_are_live, values_are_live }
 import ./graph { Item }
@@ -16,22 +16,16 @@ import ./object {
 
 part moves, outcome
 
-// Pack takes only the idle records, unless `packs_held` gives it those that registers hold too.
-pub spec data Plan { chart: Chart, request: Request, stage: Stage, packs_held: Bool = false }
+pub spec data Plan { chart: Chart, request: Request, effort: Effort }
 
 // The most that a collection can do.
 pub spec fn last_resort(chart: Chart, request: Request) -> Plan {
-  Plan { chart, request, stage: :pack, packs_held: true }
+  Plan { chart, request, effort: :last_resort }
 }
 
 // The request would be refused if only the idle records were packed.
 pub spec fn must_pack_held(chart: Chart, request: Request, heap_bytes: Int) -> Bool {
-  Plan { chart, request, stage: :pack }.bytes_needed() > heap_bytes
-}
-
-// A collection at this stage, which packs the held records only if it must.
-pub spec fn plan_at(chart: Chart, request: Request, stage: Stage, heap_bytes: Int) -> Plan {
-  Plan { chart, request, stage, packs_held: must_pack_held(chart, request, heap_bytes) }
+  Plan { chart, request, effort: :pack_idle }.bytes_needed() > heap_bytes
 }
 
 pub spec fn Plan.is_valid(self) -> Bool {
@@ -49,7 +43,7 @@ pub spec fn Plan.contents(self, at: Int) -> Contents {
   if object.shape.kind() == :record {
     Contents {
       nonzero_fields: u8(min(nonzero_count(object.values), 255)),
-      may_pack: @packs_held or not @chart.is_held(at),
+      is_held: @chart.is_held(at),
     }
   } else if @request is :write(write) and write.object == at {
     Contents { width: max(narrowest(object.values), write.width) }
@@ -65,9 +59,9 @@ pub spec fn Plan.form(self, at: Int) -> Shape {
   opaque
 
   claim 4 <= result.bytes() <= @chart.object(at).shape.bytes()
-  claim if @stage == :compact { result == @chart.object(at).shape }
+  claim if @effort == :compact { result == @chart.object(at).shape }
 
-  reshaped(@chart.object(at).shape, @contents(at), @stage)
+  reshaped(@chart.object(at).shape, @contents(at), @effort)
 }
 
 pub spec fn Plan.bytes_at(self, at: Int) -> Int {
@@ -84,7 +78,7 @@ pub spec fn Plan.slid(self, at: Int) -> Int {
 pub spec fn Plan.requested_bytes(self) -> Int {
   match @request {
     :room(bytes) => bytes
-    :object(shape, width) => reshaped_new(shape, width, @stage).bytes()
+    :object(shape, width) => reshaped_new(shape, width, @effort).bytes()
     :write(write) =>
       @form(write.object).holding(write.index, write.width).bytes() - @form(write.object).bytes()
   }
@@ -96,38 +90,41 @@ pub spec fn Plan.bytes_needed(self) -> Int { @slid(@chart.top) + @requested_byte
 // What a collection aims to leave on top of the request. That's the margin, or half of what packing
 // the idle records would leave, whichever is less.
 pub spec fn aim(chart: Chart, request: Request, heap_bytes: Int, margin: Int) -> Int {
-  most = heap_bytes - Plan { chart, request, stage: :pack }.bytes_needed()
+  most = heap_bytes - Plan { chart, request, effort: :pack_idle }.bytes_needed()
   min(margin, max(most, 0) / 2)
 }
 
-// This stage makes room and leaves the aim, and no gentler one does.
+// This effort makes room and leaves the aim, and no gentler one does. It's the last resort just if
+// the request would otherwise be refused.
 pub spec fn is_gentlest(
   chart: Chart,
   request: Request,
-  chosen: Stage,
+  chosen: Effort,
   heap_bytes: Int,
   margin: Int,
 ) -> Bool {
   limit = heap_bytes - aim(chart, request, heap_bytes, margin)
-  plan_at(chart, request, chosen, heap_bytes).bytes_needed() <= limit
-    and (chosen == :pack or not must_pack_held(chart, request, heap_bytes))
-    and every stage: Stage {
-      Int(stage) >= Int(chosen) or Plan { chart, request, stage }.bytes_needed() > limit
+  Plan { chart, request, effort: chosen }.bytes_needed() <= limit
+    and (chosen == :last_resort) == must_pack_held(chart, request, heap_bytes)
+    and every effort: Effort {
+      Int(effort) >= Int(chosen) or Plan { chart, request, effort }.bytes_needed() > limit
     }
 }
 
-// No stage makes room, even with the held records packed. That would with just this many more
-// bytes.
+// No effort makes room, and the last resort would with just this many more bytes.
 pub spec fn is_shortfall(chart: Chart, request: Request, heap_bytes: Int, missing: Int) -> Bool {
   missing > 0
     and last_resort(chart, request).bytes_needed() == heap_bytes + missing
-    and every stage: Stage { Plan { chart, request, stage }.bytes_needed() > heap_bytes }
+    and every effort: Effort { Plan { chart, request, effort }.bytes_needed() > heap_bytes }
 }
+
+// The same collection, cut short after one of its stages.
+spec fn Plan.up_to(self, last: Stage) -> Plan { Plan { ..self, effort: @effort.up_to(last) } }
 
 // What a stage takes from the survivors below this address, beyond what the gentler ones do.
 pub spec fn Plan.taken_by(self, step: Stage, at: Int) -> Int {
-  if Int(step) > Int(@stage) { return 0 }
-  Plan { ..self, stage: step.previous() }.slid(at) - Plan { ..self, stage: step }.slid(at)
+  if Int(step) > Int(@effort.stage) { return 0 }
+  @up_to(step.previous()).slid(at) - @up_to(step).slid(at)
 }
 
 // A stage saves the bytes that it frees. Narrowing also saves on the items of a new list.
@@ -137,11 +134,13 @@ pub spec fn Plan.saved_by(self, step: Stage) -> Int {
   }
 
   @taken_by(step, @chart.top)
-    + if step == :narrow and @stage is :narrow | :pack and @request is :object(:list(new), width) {
-      new.size * (new.width - min(new.width, width))
-    } else {
-      0
-    }
+    + if step == :narrow
+        and @effort.stage is :narrow | :pack
+        and @request is :object(:list(new), width) {
+          new.size * (new.width - min(new.width, width))
+        } else {
+          0
+        }
 }
 
 // The object's references may have been updated, which doesn't change how far it can shrink.
@@ -151,7 +150,7 @@ pub spec fn Plan.can_measure(self, memory: [u8], at: Int) -> Bool {
     and now.values.size == was.values.size
     and narrowest(now.values) == narrowest(was.values)
     and nonzero_count(now.values) == nonzero_count(was.values)
-    and if @stage == :pack { is_held_at(memory, at) == @chart.is_held(at) }
+    and if @effort.stage == :pack { is_held_at(memory, at) == @chart.is_held(at) }
 }
 
 pub proof fn garbage_takes_nothing(plan: Plan, start: Int, end: Int) {
@@ -182,24 +181,24 @@ pub proof fn nothing_is_taken_yet(plan: Plan, first: Int) {
   claim every step: Stage { plan.taken_by(step, first) == 0 }
 }
 
+// What a stage takes from just this survivor.
+pub spec fn Plan.taken_from(self, step: Stage, at: Int) -> Int {
+  if Int(step) > Int(@effort.stage) { return 0 }
+  @up_to(step.previous()).form(at).bytes() - @up_to(step).form(at).bytes()
+}
+
 pub proof fn more_is_taken(plan: Plan, at: Int, next: Int) {
   require plan.chart.is_valid(), plan.chart.is_live(at), plan.chart.is_gap(plan.chart.end(at), next)
   claim every step: Stage {
-    plan.taken_by(step, next) - plan.taken_by(step, at)
-      == if plan.stage.includes(step) {
-        Plan { ..plan, stage: step.previous() }.form(at).bytes()
-          - Plan { ..plan, stage: step }.form(at).bytes()
-      } else {
-        0
-      }
+    plan.taken_by(step, next) - plan.taken_by(step, at) == plan.taken_from(step, at)
   } by {
-    walk_goes_on(Plan { ..plan, stage: step }, at, next)
-    walk_goes_on(Plan { ..plan, stage: step.previous() }, at, next)
+    walk_goes_on(plan.up_to(step), at, next)
+    walk_goes_on(plan.up_to(step.previous()), at, next)
   }
 }
 
 pub proof fn compacting_keeps_forms(plan: Plan, at: Int) {
-  require plan.stage == :compact
+  require plan.effort == :compact
   claim plan.slid(at) == plan.chart.bottom() + plan.chart.live_bytes_below(at)
   decreases max(at, 0)
 
@@ -228,32 +227,38 @@ pub proof fn slides_down(plan: Plan, at: Int) {
   nothing_rises(plan, plan.chart.bottom(), at)
 }
 
-// Below any address, packing saves at least what it saves on one object there.
-proof fn packing_leaves_least(plan: Plan, at: Int, object: Int) {
-  spec packing = Plan { ..plan, stage: :pack }
-  claim packing.slid(at) <= plan.slid(at)
+// Below any address, a harsher effort saves at least what it saves on one object there.
+proof fn savings_add_up(plan: Plan, effort: Effort, at: Int, object: Int) {
+  spec harsher = Plan { ..plan, effort }
+
+  require Int(plan.effort) <= Int(effort)
+
+  claim harsher.slid(at) <= plan.slid(at)
   claim if 0 <= object < at {
-    plan.slid(at) - packing.slid(at) >= plan.bytes_at(object) - packing.bytes_at(object)
+    plan.slid(at) - harsher.slid(at) >= plan.bytes_at(object) - harsher.bytes_at(object)
   }
 
   decreases max(at, 0)
 
-  if at > 0 { packing_leaves_least(plan, at - 1, object) }
+  if at > 0 { savings_add_up(plan, effort, at - 1, object) }
 }
 
-// So a request that any stage makes room for never needs the held records packed.
-pub proof fn packing_needs_least(plan: Plan) {
-  spec packing = Plan { ..plan, stage: :pack }
+// A request that one effort makes room for, any harsher one does too.
+pub proof fn harsher_needs_no_more(chart: Chart, request: Request) {
+  spec growing = if request is :write(write) { write.object } else { 0 }
 
-  require plan.is_valid()
+  require last_resort(chart, request).is_valid()
 
-  claim packing.bytes_needed() <= plan.bytes_needed()
-
-  packing_leaves_least(
-    plan,
-    plan.chart.top,
-    if plan.request is :write(write) { write.object } else { 0 },
-  )
+  claim every gentle: Effort {
+    every harsh: Effort {
+      if Int(gentle) <= Int(harsh) {
+        Plan { chart, request, effort: harsh }.bytes_needed()
+          <= Plan { chart, request, effort: gentle }.bytes_needed()
+      }
+    }
+  } by {
+    savings_add_up(Plan { chart, request, effort: gentle }, harsh, chart.top, growing)
+  }
 }
 
 // A write to a packed record asks for at most 4 bytes more than the heap is using now.
