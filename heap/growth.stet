@@ -6,7 +6,7 @@ import ./cell { Address, Width, address_space }
 import ./layout { Span }
 import ./report { Report, has_run }
 import ./reshape
-import ./shape { Index, ListShape, PackedShape, Shape, TextShape }
+import ./shape { Index, ListShape, PackedShape, Shape }
 import ./spec/bytes { bit_at, same_outside }
 import ./spec/chart { Chart, object_is_moved, object_is_rewritten }
 import ./spec/object as meaning {
@@ -80,13 +80,16 @@ pub fn grow(
   to = destination(span, write.object, before)
   prove before.bytes() <= needed.bytes() and to + needed.bytes() <= memory.size
   prove before.bytes() >= 5 and write.suits(before, needed)
-  free_bytes = memory.size - to - needed.bytes()
+  free_bytes: Size = memory.size - to - needed.bytes()
   after = if needed is :packed(packed) {
     whole_if_it_fits(packed, free_bytes)
+  } else if needed.as_list()?.capacity != before.as_list()?.capacity {
+    needed.changed_as_list(list => with_spare(list, free_bytes, span.collected_top, memory.size))
   } else {
-    with_spare(before, needed, free_bytes, span.collected_top, memory.size)
+    needed
   }
 
+  prove to + after.bytes() <= memory.size and write.suits(before, after)
   if to != write.object {
     move_to_top(edit memory, write.object, to, before.bytes(), edit chart)
   }
@@ -116,24 +119,14 @@ fn destination(span: Span, object: Address, shape: Shape) -> Int {
 // ratio. So all can grow in turn, and leave the half of those free bytes that a collection may aim
 // for. If they took more, the next to grow would have them trimmed, and they'd all have to grow
 // again.
-fn with_spare(
-  before: Shape,
-  needed: Shape,
-  free_bytes: Size,
-  kept_bytes: Size,
-  heap_bytes: Size,
-) -> Shape {
-  proved require needed.bytes() + free_bytes <= address_space,
+fn with_spare(list: ListShape, free_bytes: Size, kept_bytes: Size, heap_bytes: Size) -> ListShape {
+  proved require Shape.list(list).bytes() + free_bytes <= address_space,
     0 < kept_bytes <= heap_bytes <= address_space
-  claim result.bytes() <= needed.bytes() + free_bytes
-  claim result == needed or (needed is :list(_) | :text(_) and can_grow_to(needed, result))
+  claim Shape.list(result).bytes() <= Shape.list(list).bytes() + free_bytes
+  claim result.size == list.size and result.width == list.width and result.capacity >= list.capacity
 
-  list = needed.as_list() else return needed
-  if before.as_list() is some(was) and was.capacity == list.capacity { return needed }
   share = list.capacity * min(heap_bytes - kept_bytes, kept_bytes) / kept_bytes / 2
-  capacity = list.capacity + min(share + 3, free_bytes / 2 / list.width)
-  if needed is :text(text) { return :text(TextShape { ..text, capacity }) }
-  :list(ListShape { ..list, capacity })
+  ListShape { ..list, capacity: list.capacity + min(share + 3, free_bytes / 2 / list.width) }
 }
 
 // A whole record never has to grow again. That too is only a convenience, so it never collects for

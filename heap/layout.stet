@@ -248,25 +248,27 @@ pub fn write_header(edit memory: [u8], object: Address, shape: Shape) {
   claim same_outside(old memory, memory, object, object + header_bytes(shape))
 
   memory.store_le16(object, 0)
-  match shape {
-    :list(list) => {
-      memory[object + tag_offset] = u8(list.width) | if list.is_trimmed { trimmed_bit } else { 0 }
-      memory.store_le16(object + size_offset, u16(list.size))
-      memory.store_le16(object + capacity_offset, u16(list.capacity))
-    }
-    :text(text) => {
-      memory[object + tag_offset] = text_bit | if text.is_trimmed { trimmed_bit } else { 0 }
-      memory.store_le16(object + size_offset, u16(text.size))
-      memory.store_le16(object + capacity_offset, u16(text.capacity))
-    }
-    :record(fields) => {
-      memory[object + tag_offset] = 0
-      memory[object + size_offset] = fields
-    }
-    :packed(packed) => {
-      memory[object + tag_offset] = packed_bit
-      memory[object + size_offset] = packed.fields
-    }
+  memory[object + tag_offset] = tag_for(shape)
+  if shape.as_list() is some(list) {
+    memory.store_le16(object + size_offset, u16(list.size))
+    memory.store_le16(object + capacity_offset, u16(list.capacity))
+  } else if shape is :record(fields) | :packed(PackedShape { fields, .. }) {
+    memory[object + size_offset] = fields
+  }
+}
+
+fn tag_for(shape: Shape) -> u8 {
+  form_bits: u8 = match shape {
+    :list(list) => u8(list.width)
+    :text(_) => text_bit
+    :record(_) => 0
+    :packed(_) => packed_bit
+  }
+
+  if shape.as_list() is some(list) and list.is_trimmed {
+    form_bits | trimmed_bit
+  } else {
+    form_bits
   }
 }
 

@@ -63,26 +63,35 @@ internal fn Shape.width(self) -> Width {
   }
 }
 
-// A text is laid out, and grows, like a list whose cells take one byte. This is none for a record.
+// A text is laid out, and grows, like a list whose cells take one byte.
+fn TextShape.as_list(self) -> ListShape {
+  ListShape { size: @size, capacity: @capacity, width: 1, is_trimmed: @is_trimmed }
+}
+
+// This is none for a record.
 internal fn Shape.as_list(self) -> ListShape? {
   match self {
     :list(list) => list
-    :text(TextShape { size, capacity, is_trimmed }) => ListShape {
-      size,
-      capacity,
-      width: 1,
-      is_trimmed,
-    }
+    :text(text) => text.as_list()
     :record(_) | :packed(_) => none
   }
 }
 
-internal fn Shape.without_spare(self) -> Shape {
+// Applies a rule for lists to a list or a text, and leaves a record alone. A text's cells stay one
+// byte wide, whatever width the rule gives.
+internal inline fn Shape.changed_as_list(self, rule: pure fn(ListShape) -> ListShape) -> Shape {
   match self {
-    :list(list) => :list(ListShape { ..list, capacity: list.size })
-    :text(text) => :text(TextShape { ..text, capacity: text.size })
+    :list(list) => :list(rule(list))
+    :text(text) => {
+      ListShape { size, capacity, is_trimmed, .. } = rule(text.as_list())
+      :text(TextShape { size, capacity, is_trimmed })
+    }
     :record(_) | :packed(_) => self
   }
+}
+
+internal fn Shape.without_spare(self) -> Shape {
+  @changed_as_list(list => ListShape { ..list, capacity: list.size })
 }
 
 // The least form that an object can grow to, when its own has no cell this wide at this index.
@@ -108,16 +117,11 @@ internal fn Shape.holding(self, index: Index, width: Width) -> Shape {
   claim if self is :text(was) { result.bytes() == 7 + max(was.capacity, index + 1) }
 
   match self {
-    :list(list) => :list(ListShape {
+    :list(_) | :text(_) => @changed_as_list(list => ListShape {
       size: list.size,
       capacity: max(list.capacity, index + 1),
       width: max(list.width, width),
       is_trimmed: list.is_trimmed and index < list.capacity,
-    })
-    :text(text) => :text(TextShape {
-      size: text.size,
-      capacity: max(text.capacity, index + 1),
-      is_trimmed: text.is_trimmed and index < text.capacity,
     })
     :record(fields) => :record(fields)
     :packed(packed) => if @bytes() + full_width < Shape.record(packed.fields).bytes() {

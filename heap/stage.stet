@@ -1,6 +1,6 @@
 // The stages of a collection, what each does to an object's form, and which one is used.
 import ./cell { Width, full_width }
-import ./shape { ListShape, PackedShape, Shape, TextShape }
+import ./shape { ListShape, PackedShape, Shape }
 
 // From gentlest to harshest. Each one includes those before it.
 pub type Stage = compact | trim | narrow | pack
@@ -100,17 +100,13 @@ pub fn reshaped(shape: Shape, contents: Contents, effort: Effort) -> Shape {
     }
   }
 
+  if effort == :compact { return shape }
   match shape {
-    :list(list) if effort.includes(:trim) => :list(ListShape {
+    :list(_) | :text(_) => shape.changed_as_list(list => ListShape {
       size: list.size,
       capacity: list.size,
       width: if effort.includes(:narrow) { min(list.width, contents.width) } else { list.width },
       is_trimmed: list.is_trimmed or list.size < list.capacity,
-    })
-    :text(text) if effort.includes(:trim) => :text(TextShape {
-      size: text.size,
-      capacity: text.size,
-      is_trimmed: text.is_trimmed or text.size < text.capacity,
     })
     :record(fields) | :packed(PackedShape { fields, .. }) if effort.packs(contents.is_held) => {
       // The bitmap can cost more than the zeros do.
