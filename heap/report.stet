@@ -81,8 +81,10 @@ internal fn Report.count_reshaping(edit self, chosen: Stage, form_after: pure fn
   }
 
   var before = form_after(:compact)
-  for index in 1..=Int(chosen) {
-    invariant before == form_after(Stage.all[index - 1])
+
+  // With a fixed count, the loop is unrolled, and each stage's form takes less to work out.
+  for index in 1..stage_count {
+    invariant index <= Int(chosen) + 1 and before == form_after(Stage.all[index - 1])
     invariant every step: Stage {
       @of(step).bytes_saved - (old self).of(step).bytes_saved
         == if Int(step) < index {
@@ -92,6 +94,7 @@ internal fn Report.count_reshaping(edit self, chosen: Stage, form_after: pure fn
         }
     }
 
+    if index > Int(chosen) { break }
     after = form_after(Stage.all[index])
     if after != before {
       add_to(edit @tallies[index].reshaped, 1)
