@@ -31,7 +31,11 @@ import ./heap/spec/plan {
 import ./heap/splice
 import ./heap/stage { Effort, reshaped_new }
 
+// The rest of the public calls.
 part texts, cutting
+
+// What the calls are built from, and the terms that their claims use.
+part registers, allocating, writing, terms
 
 // An integer from -2,147,418,112 to 2,147,483,647. `Number.of(n)` is none for any other.
 pub type Number = cell.Number
@@ -103,27 +107,6 @@ pub type Heap {
   claim every pub method { @memory.size == old @memory.size }
   // The margin stays as the host set it.
   claim every pub method except [set_margin] { @margin_bytes == old @margin_bytes }
-
-// What a script sees of the heap. The claims below say what each call does to it.
-pub spec fn Heap.graph(self) -> Graph { @chart.graph }
-
-pub spec fn Heap.item_for(self, value: Value) -> Item {
-  match value {
-    :int(number) => :int(number)
-    :from(register) => @graph().register(Int(register))
-  }
-}
-
-pub spec fn Heap.kind_in(self, register: Register) -> Kind {
-  @graph().kind_of(@graph().register(Int(register)))
-}
-
-// A call that claims this of a register neither returns nor fails unless it's so.
-pub spec fn Heap.has(self, register: Register) -> Bool { Int(register) < @graph().registers.size }
-
-pub spec fn Heap.has_source(self, value: Value) -> Bool {
-  if value is :from(register) { @has(register) }
-}
 
 // Makes a heap whose registers all hold 0. They take four of its bytes each. This is the only call
 // that asks the host for memory.
@@ -381,539 +364,4 @@ pub fn Heap.pop(edit self, into: Register, list: Register) fails Problem {
   @chart = proof_only(@chart.with_object(address, object_at(@memory, address), items))
   prove @chart.is_sound(cell) and @chart.item(cell) == (old @chart).item(cell)
   @set_register(into, cell)
-}
-
-fn Heap.try_set(edit self, address: Address, index: Size, cell: Cell) -> Bool {
-  spec items = written((old @chart).items(address), index, (old @chart).item(cell))
-  proved require @chart.is_object(address),
-    index < @chart.items(address).size,
-    @chart.is_sound(cell)
-  claim result == has_place(old @memory, address, index, cell)
-  claim if result {
-    @graph()
-      == (old self).graph().with_item((old @chart).id(address), index, (old @chart).item(cell))
-  } else {
-    identical(self, old self)
-  }
-
-  claim @report == old @report and @objects == old @objects
-  claim every register: Register { @form_in(register) == (old self).form_in(register) }
-
-  if not layout.try_write(edit @memory, address, index, cell) { return false }
-  proof object_is_rewritten(@chart, old @memory, @memory, address, items)
-  @chart = proof_only(@chart.with_object(address, object_at(@memory, address), items))
-  true
-}
-
-fn Heap.try_push(edit self, address: Address, cell: Cell) -> Bool {
-  spec items = (old @chart).items(address) + [(old @chart).item(cell)]
-  proved require @chart.is_object(address),
-    @chart.object(address).shape.kind().is_sequence(),
-    @chart.is_sound(cell)
-  claim result == has_place(old @memory, address, items.size - 1, cell)
-  claim if result {
-    @graph() == (old self).graph().with_items((old @chart).id(address), items)
-  } else {
-    identical(self, old self)
-  }
-
-  claim @report == old @report
-
-  if not layout.try_push(edit @memory, address, cell) { return false }
-  proof object_is_rewritten(@chart, old @memory, @memory, address, items)
-  @chart = proof_only(@chart.with_object(address, object_at(@memory, address), items))
-  true
-}
-
-// This is kept apart from `set` and `push`, so that those stay small enough to be inlined.
-fn Heap.grow_and_write(edit self, object: Register, index: Index, value: Value) fails Problem {
-  spec was = (old self).graph()
-  proved require @can_write(object, index), not @fits_in_place(object, index, value)
-  proved require index <= was.items(Int(object)).size
-  claim if succeeds { @has_written_gently(old self, object, index, value) }
-  claim if succeeds {
-    was.register(Int(object)) is :object(id)
-      and @graph() == was.with_item(id, index, (old self).item_for(value))
-  }
-
-  claim if fails problem {
-    identical(self, old self) and (old self).cannot_write(object, index, value, problem)
-  }
-
-  claim if (old self).form_in(object) is :packed(_) and fails :out_of_memory(missing) {
-    @free_bytes() + missing <= 4
-  }
-
-  claim if succeeds {
-    @has_unpacked_if_it_could(old self, object, (old self).write_of(object, index, value))
-  }
-
-  address = @grow_for(object, index, value)
-
-  // A collection may have moved the value, if that's an object.
-  cell = @cell_for(value)
-  prove @chart.item(cell) == (old self).item_for(value) and @chart.agrees_with_graph(address)
-  if index < layout.size_of(@memory, address) {
-    if not @try_set(address, index, cell) { never }
-  } else {
-    if not @try_push(address, cell) { never }
-  }
-}
-
-// Gives an object a place for one value, if it can have one, and returns its address.
-fn Heap.grow_for(edit self, object: Register, index: Index, value: Value) -> Address fails Problem {
-  proved require @can_write(object, index), not @fits_in_place(object, index, value)
-  claim if succeeds {
-    @graph() == (old self).graph()
-      and @is_in(result, object)
-      and has_place(@memory, result, index, @cell_of(value))
-      and @has_written_gently(old self, object, index, value)
-  }
-
-  claim if fails problem {
-    identical(self, old self) and (old self).cannot_write(object, index, value, problem)
-  }
-
-  claim if (old self).form_in(object) is :packed(_) and fails :out_of_memory(missing) {
-    @free_bytes() + missing <= 4
-  }
-
-  claim if succeeds {
-    @has_unpacked_if_it_could(old self, object, (old self).write_of(object, index, value))
-  }
-
-  cell = @cell_for(value)
-  if @kind_of(@register(object)) == :text {
-    number = Number.of(cell) else fail :wrong_kind(:integer, @kind_of(cell))
-    if u8.of(number) is none { fail :not_a_byte(number) }
-  }
-
-  @grow(object, index, width_for(cell))
-}
-
-// Gives an object a cell this wide at this index, and returns its address.
-fn Heap.grow(edit self, object: Register, index: Index, width: Width) -> Address fails Problem {
-  spec waiting = (old self).write_for(object, index, width)
-  proved require @can_write(object, index), not @write_for(object, index, width).is_stored(@chart)
-  proved require @form_in(object) is not :record(_)
-  claim if succeeds {
-    @graph() == (old self).graph()
-      and @is_in(result, object)
-      and result == @home_of(object)
-      and waiting.has_place_at(@memory, result)
-      and @has_grown_gently(old self, waiting)
-  }
-
-  claim if fails problem {
-    identical(self, old self) and is_refusal(problem, old @chart, :write(waiting), @memory.size)
-  }
-
-  claim if (old self).form_in(object) is :packed(_) and fails :out_of_memory(missing) {
-    @free_bytes() + missing <= 4
-  }
-
-  claim if succeeds { @has_unpacked_if_it_could(old self, object, waiting) }
-
-  var write = @write_to(object, index, width)
-  prove object_at(@memory, write.object) == @chart.object(write.object)
-  if not growth.has_room(@memory, @objects, write, @chart) {
-    spec chart = @chart
-    proof one_field_is_enough(last_resort(chart, :write(write)), write)
-    effort = @make_room(:write(write))
-
-    // The collection has moved the object.
-    write = @write_to(object, index, width)
-    spec plan = Plan { chart, request: :write(waiting), effort }
-    proof write_has_room(plan, write, @memory.size)
-    proof field_is_still_left_out(plan, waiting, old @memory)
-    prove not write.is_stored(@chart)
-  }
-
-  prove if (old self).form_in(object) is :packed(was) {
-    @chart.object(write.object).shape is :packed(now)
-      and now.fields == was.fields
-      and now.stored == (old self).fields_kept(waiting)
-  }
-
-  address = growth.grow(edit @memory, edit @objects, write, edit @report, edit @chart)
-  spec grown = @chart.object(address).shape
-  prove @chart.leads_home(address)
-  @set_register(object, reference_to(address))
-  prove @cell_of(:from(object)) == reference_to(address)
-  prove @form_in(object) == grown
-  address
-}
-
-fn Heap.write_to(self, object: Register, index: Index, width: Width) -> Write {
-  proved require @can_write(object, index)
-  claim result == @write_for(object, index, width) and @is_in(result.object, object)
-  claim Plan { chart: @chart, request: :write(result), effort: :compact }.is_valid()
-
-  address = @object_in(object) else never
-  Write { object: address, index, width }
-}
-
-fn Heap.make_room(edit self, request: Request) -> Effort fails Problem {
-  proved require Plan { chart: @chart, request, effort: :compact }.is_valid()
-  claim @graph() == (old self).graph() and @memory.size == (old self).memory.size
-  claim if succeeds {
-    is_gentlest(old @chart, request, result, @memory.size, @margin_bytes)
-      and @chart == Plan { chart: old @chart, request, effort: result }.chart_after()
-      and @has_collected_for(request, old @chart, old @report)
-  }
-
-  // A record that a register holds keeps its form, unless the request would otherwise be refused.
-  claim if succeeds and not must_pack_held(old @chart, request, @memory.size) {
-    every register: Register {
-      if (old self).kind_in(register) == :record {
-        @form_in(register) == (old self).form_in(register)
-      }
-    }
-  } by {
-    held_records_are_spared(Plan { chart: old @chart, request, effort: result })
-  }
-
-  claim if fails problem {
-    identical(self, old self) and is_refusal(problem, @chart, request, @memory.size)
-  }
-
-  collector.collect(
-    edit @memory,
-    edit @objects,
-    request,
-    @margin_bytes,
-    edit @report,
-    edit @chart,
-  ) catch e {
-    fail :out_of_memory(e.missing)
-  }
-}
-
-fn Heap.allocate(edit self, into: Register, wanted: Shape) -> Address fails Problem {
-  proved require wanted is not :packed(_)
-  claim if succeeds {
-    @graph() == (old self).graph().with_new_in(Int(into), wanted.kind(), zeros(count_in(wanted)))
-      and @is_in(result, into)
-      and @has_made_gently(old self, into, wanted, 1)
-  }
-
-  claim if fails problem {
-    identical(self, old self) and (old self).cannot_make(into, wanted, 1, problem)
-  }
-
-  form = if wanted.bytes() <= @free_bytes() { wanted } else { @make_room_for(into, wanted, 1) }
-  spec cleared = @graph()
-  address = @create(form)
-  prove @graph() == cleared.with_new(wanted.kind(), zeros(count_in(wanted)))
-  @set_register(into, reference_to(address))
-  address
-}
-
-fn Heap.create(edit self, form: Shape) -> Address {
-  proved require form is not :packed(_), form.bytes() <= @free_bytes()
-  claim @graph() == (old self).graph().with_new(form.kind(), zeros(count_in(form)))
-  claim @chart.is_object(result) and @chart.id(result) == (old self).graph().objects.size
-  claim result == (old @chart).top and @chart.object(result).shape == form
-  claim every at in 0..result { @chart.block(at) == (old @chart).block(at) }
-
-  address = @objects.top
-  layout.create(edit @memory, address, form)
-  @objects.top += form.bytes()
-  proof object_is_added(@chart, old @memory, @memory)
-  @chart = proof_only(@chart.with_new(object_at(@memory, address)))
-  address
-}
-
-// Returns the form that there's now room for. `width` is the narrowest that holds the new object's
-// items, and `replaced` is a register whose value is no longer needed.
-fn Heap.make_room_for(edit self, replaced: Register?, wanted: Shape, width: Width) -> Shape
-    fails Problem {
-  spec live = (old self).chart_without(replaced)
-  proved require wanted is not :packed(_)
-  claim if succeeds {
-    @graph() == live.graph
-      and result.bytes() <= @free_bytes()
-      and result is not :packed(_)
-      and result.kind() == wanted.kind()
-      and count_in(result) == count_in(wanted)
-      and (if result is :list(now) and wanted is :list(list) {
-        now.width >= min(list.width, width)
-      })
-      and @has_collected_for(:object(wanted, width), live, old @report)
-  }
-
-  claim if fails problem {
-    identical(self, old self) and (old self).cannot_make(replaced, wanted, width, problem)
-  }
-
-  request = Request.object(wanted, width)
-  into = replaced else return reshaped_new(wanted, width, @make_room(request))
-
-  // What the register holds is being replaced, so it shouldn't be kept at the new object's cost.
-  held = @register(into)
-  @set_register(into, 0)
-  effort = @make_room(request) catch problem {
-    @set_register(into, held)
-    proof same_cell_same_bytes(old @memory, @memory, 4 * Int(into))
-    fail problem
-  }
-
-  reshaped_new(wanted, width, effort)
-}
-
-inline fn Heap.read(self, object: Register, index: Int) -> Cell fails Problem {
-  claim if @graph().item(Int(object), index) is some(item) {
-    succeeds and @chart.means(result, item)
-  } else {
-    fails problem and is_bad_index(problem, @graph(), object, index)
-  }
-
-  address = @object_with(object, index)
-  layout.read(@memory, address, index)
-}
-
-// The address of the object in a register, which has to have an item or a field at this index.
-inline fn Heap.object_with(self, register: Register, index: Int) -> Address fails Problem {
-  claim succeeds == (@graph().item(Int(register), index) is not none)
-  claim if succeeds { @is_in(result, register) }
-  claim if fails problem { is_bad_index(problem, @graph(), register, index) }
-
-  address = @object_in(register) else fail :wrong_kind(:object, :integer)
-  if not 0 <= index < layout.size_of(@memory, address) { fail :out_of_range(index) }
-  address
-}
-
-inline fn Heap.sequence_in(self, register: Register) -> Address fails Problem {
-  claim succeeds == (@graph().node(Int(register)) is some(node) and node.kind.is_sequence())
-  claim if succeeds { @is_in(result, register) }
-  claim if fails problem { problem == sequence_problem(@graph(), register) }
-
-  address = @object_in(register) else fail :wrong_kind(:sequence, :integer)
-  if not layout.is_sequence(@memory, address) { fail :wrong_kind(:sequence, :record) }
-  address
-}
-
-fn Heap.object_in(self, register: Register) -> Address? {
-  claim if result is some(address) {
-    @is_in(address, register) and address == @home_of(register)
-  } else {
-    @graph().register(Int(register)) is :int(_)
-  }
-
-  layout.object_in(@memory, @register(register), @chart)
-}
-
-// Where the object in a register is now, for a register that's known to hold one.
-fn Heap.located(self, register: Register) -> Address {
-  proved require @kind_in(register) != :integer
-  claim @is_in(result, register) and result == @home_of(register)
-  claim object_at(@memory, result) == @chart.object(result) and @chart.agrees_with_graph(result)
-  claim @chart.items(result) == @graph().items(Int(register))
-    and @form_in(register).kind() == @kind_in(register)
-
-  @object_in(register) else never
-}
-
-fn Heap.kind_of(self, cell: Cell) -> Kind {
-  proved require @chart.is_sound(cell)
-  claim result == @graph().kind_of(@chart.item(cell))
-
-  address = layout.object_in(@memory, cell, @chart) else return :integer
-  layout.kind_of(@memory, address)
-}
-
-inline fn Heap.cell_for(self, value: Value) -> Cell {
-  claim result == @cell_of(value) and @chart.means(result, @item_for(value))
-
-  match value {
-    :int(number) => i32(number)
-    :from(register) => @register(register)
-  }
-}
-
-fn Heap.register(self, register: Register) -> Cell {
-  claim @chart.registers.get(Int(register)) == result
-  claim @chart.means(result, @graph().register(Int(register)))
-
-  layout.load_cell(@memory, @address_of(register))
-}
-
-fn Heap.set_register(edit self, register: Register, cell: Cell) {
-  proved require @chart.is_sound(cell)
-  claim @chart == (old @chart).with_register(Int(register), cell)
-  claim same_outside(old @memory, @memory, 4 * Int(register), 4 * Int(register) + 4)
-
-  at = @address_of(register)
-  layout.store_cell(edit @memory, at, cell)
-  proof register_is_set(@chart, old @memory, @memory, Int(register), cell)
-  @chart = proof_only(@chart.with_register(Int(register), cell))
-}
-
-fn Heap.address_of(self, register: Register) -> Int {
-  claim result == 4 * Int(register) and @has(register)
-
-  @check_register(register)
-  Int(register) * full_width
-}
-
-fn Heap.check_register(self, register: Register) {
-  claim @has(register)
-
-  if Int(register) * full_width >= @objects.bottom {
-    // A register that the heap does have never gets here.
-    prove not @has(register)
-    panic("the heap has no such register")
-  }
-}
-
-spec fn Heap.is_in(self, address: Int, register: Register) -> Bool {
-  @chart.is_object(address) and @graph().register(Int(register)) == :object(@chart.id(address))
-}
-
-// The register holds a list, a text, or a record that has this index.
-spec fn Heap.can_write(self, object: Register, index: Int) -> Bool {
-  @graph().node(Int(object)) is some(node) and (node.kind.is_sequence() or index < node.items.size)
-}
-
-spec fn Heap.write_for(self, object: Register, index: Index, width: Width) -> Write {
-  Write { object: Address.of(@home_of(object)) else 0, index, width }
-}
-
-spec fn Heap.write_of(self, object: Register, index: Index, value: Value) -> Write {
-  @write_for(object, index, width_for(@cell_of(value)))
-}
-
-// The address of the object in a register.
-spec fn Heap.home_of(self, register: Register) -> Int { @chart.target(@cell_of(:from(register))) }
-
-spec fn Heap.cell_of(self, value: Value) -> Cell {
-  match value {
-    :int(number) => i32(number)
-    :from(register) => @chart.registers.get(Int(register)) else 0
-  }
-}
-
-spec fn Heap.form_in(self, register: Register) -> Shape { @chart.object(@home_of(register)).shape }
-
-spec fn Heap.fits_in_place(self, object: Register, index: Int, value: Value) -> Bool {
-  has_place(@memory, @home_of(object), index, @cell_of(value))
-}
-
-// Since the heap had this chart and report, it has collected just once, with the gentlest effort
-// that leaves what it aims for on top of the request.
-spec fn Heap.has_collected_for(self, request: Request, chart: Chart, earlier: Report) -> Bool {
-  any chosen: Effort {
-    is_gentlest(chart, request, chosen, @memory.size, @margin_bytes)
-      and has_run(@report, earlier, chosen.stage)
-  }
-}
-
-// It has collected only if the new object didn't fit, and then no more harshly than that took.
-spec fn Heap.has_made_gently(
-  self,
-  before: Heap,
-  replaced: Register?,
-  wanted: Shape,
-  width: Width,
-) -> Bool {
-  if before.chart.top + wanted.bytes() <= @memory.size {
-    return has_run(@report, before.report, none)
-  }
-
-  @has_collected_for(:object(wanted, width), before.chart_without(replaced), before.report)
-}
-
-// The same goes for a write.
-spec fn Heap.has_written_gently(
-  self,
-  before: Heap,
-  object: Register,
-  index: Int,
-  value: Value,
-) -> Bool {
-  at = Index.of(index) else return false
-  if before.fits_in_place(object, index, value) { return has_run(@report, before.report, none) }
-  @has_grown_gently(before, before.write_of(object, at, value))
-}
-
-spec fn Heap.has_grown_gently(self, before: Heap, write: Write) -> Bool {
-  if write.has_room(before.chart, @memory.size) { return has_run(@report, before.report, none) }
-  @has_collected_for(:write(write), before.chart, before.report)
-}
-
-// How many stored fields a packed record keeps as it grows for a write. That's all of them, unless
-// the write would be refused without packing it again.
-spec fn Heap.fields_kept(self, write: Write) -> Int {
-  record = @chart.object(write.object)
-  :packed(packed) = record.shape else return 0
-  is_packed_again =
-    not write.has_room(@chart, @memory.size) and must_pack_held(@chart, :write(write), @memory.size)
-  if is_packed_again { min(packed.stored, nonzero_count(record.values)) } else { packed.stored }
-}
-
-// A packed record that had to grow is now whole, or else stores one more field and lacks the free
-// bytes to be whole.
-spec fn Heap.has_unpacked_if_it_could(self, before: Heap, object: Register, write: Write) -> Bool {
-  :packed(was) = before.form_in(object) else return true
-  now = @form_in(object)
-  now == :record(was.fields)
-    or (now is :packed(packed)
-      and packed.stored == before.fields_kept(write) + 1
-      and now.bytes() + @free_bytes() < 4 + 4 * was.fields)
-}
-
-// The problem says why a register has nothing at this index.
-spec fn is_bad_index(problem: Problem, seen: Graph, object: Register, index: Int) -> Bool {
-  if seen.node(Int(object)) is none { return problem == :wrong_kind(:object, :integer) }
-  problem is :out_of_range(named) and named == index
-}
-
-// Why a register can't be pushed to or popped from.
-spec fn sequence_problem(seen: Graph, list: Register) -> Problem {
-  node = seen.node(Int(list)) else return :wrong_kind(:sequence, :integer)
-  match node.kind {
-    :list => :empty
-    :text => :empty_text
-    else => :wrong_kind(:sequence, :record)
-  }
-}
-
-// No stage would make room for the request, and the problem says by how much.
-spec fn is_refusal(problem: Problem, chart: Chart, request: Request, heap_bytes: Int) -> Bool {
-  problem is :out_of_memory(missing) and is_shortfall(chart, request, heap_bytes, missing)
-}
-
-// A text was given something other than a byte, or else there's no room.
-spec fn Heap.cannot_write(
-  self,
-  object: Register,
-  index: Int,
-  value: Value,
-  problem: Problem,
-) -> Bool {
-  if @kind_in(object) == :text {
-    item = @item_for(value)
-    :int(number) = item else return problem == :wrong_kind(:integer, @graph().kind_of(item))
-    if not 0 <= number <= 255 { return problem is :not_a_byte(named) and named == number }
-  }
-
-  at = Index.of(index) else return false
-  write = @write_of(object, at, value)
-  not @fits_in_place(object, index, value)
-    and is_refusal(problem, @chart, :write(write), @memory.size)
-}
-
-spec fn Heap.cannot_make(
-  self,
-  replaced: Register?,
-  wanted: Shape,
-  width: Width,
-  problem: Problem,
-) -> Bool {
-  is_refusal(problem, @chart_without(replaced), :object(wanted, width), @memory.size)
-}
-
-// What a register holds doesn't count while it's being replaced.
-spec fn Heap.chart_without(self, replaced: Register?) -> Chart {
-  if replaced is some(register) { @chart.with_register(Int(register), 0) } else { @chart }
 }
