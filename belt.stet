@@ -295,12 +295,20 @@ pub fn Heap.set(edit self, object: Register, index: Int, value: Value) fails Pro
   // A packed record is never refused for want of more than one field's bytes, however large it is.
   claim if (old self).form_in(object) is :packed(_) and fails :out_of_memory(missing) {
     @free_bytes() + missing <= 4
+  } by {
+    if Index.of(index) is some(at) {
+      one_field_is_enough(@chart, @write_of_value(object, at, value))
+    }
   }
 
   claim if succeeds {
     (old self).fits_in_place(object, index, value)
       or (Index.of(index) is some(at)
-        and @has_unpacked_if_it_could(old self, object, (old self).write_of(object, at, value)))
+        and @has_unpacked_if_it_could(
+          old self,
+          object,
+          (old self).write_of_value(object, at, value),
+        ))
   }
 
   cell = @cell_for(value)
@@ -325,7 +333,7 @@ pub fn Heap.push(edit self, list: Register, value: Value) fails Problem {
       fails problem and (old self).cannot_write(list, node.items.size, value, problem)
     }
   } else {
-    fails problem and problem == sequence_problem(was, list)
+    fails problem and problem == :wrong_kind(:sequence, (old self).kind_in(list))
   }
 
   cell = @cell_for(value)
@@ -348,7 +356,7 @@ pub fn Heap.pop(edit self, into: Register, list: Register) fails Problem {
       and @graph()
         == was.with_items(id, node.items[..node.items.size - 1]).with_register(Int(into), item)
   } else {
-    fails problem and problem == sequence_problem(was, list)
+    fails problem and problem == pop_problem((old self).kind_in(list))
   }
 
   @check_register(into)

@@ -50,6 +50,8 @@ pub fn Heap.insert(edit self, target: Register, at: Int, source: Register) fails
   // A text is never refused while there's a free byte for each that's added, however long it is.
   claim if (old self).kind_in(target) == :text and fails :out_of_memory(missing) {
     @free_bytes() + missing <= (old self).graph().items(Int(source)).size
+  } by {
+    if @write_of_insert(target, source) is some(write) { added_bytes_are_enough(@chart, write) }
   }
 
   @check_insert(target, at, source)
@@ -190,10 +192,6 @@ fn Heap.room_for_insert(edit self, target: Register, source: Register) fails Pro
     identical(self, old self) and (old self).cannot_insert(target, source, problem)
   }
 
-  claim if (old self).kind_in(target) == :text and fails :out_of_memory(missing) {
-    @free_bytes() + missing <= (old self).graph().items(Int(source)).size
-  }
-
   (to, from) = (@located(target), @located(source))
   count = layout.size_of(@memory, from)
   size = layout.size_of(@memory, to) + count
@@ -201,10 +199,8 @@ fn Heap.room_for_insert(edit self, target: Register, source: Register) fails Pro
   proof widths_agree(@chart, @chart.object(from).values, @chart.items(from))
   prove width == least_width(@kind_in(target), @graph().items(Int(source)))
   if can_hold(layout.shape_of(@memory, to), size, width) { return }
-  prove @growth_for(target, source) == @write_for(target, size - 1, width)
-  spec write = @write_to(target, size - 1, width)
-  proof added_bytes_are_enough(last_resort(@chart, :write(write)), write)
-  grown = @grow(target, size - 1, width)
+  prove @write_of_insert(target, source) == @write_of_width(target, size - 1, width)
+  grown = @make_place(target, size - 1, width)
 
   // The register leads to the grown object. A project that imports the package needs these steps.
   proof {
@@ -288,10 +284,10 @@ spec fn Heap.can_hold_both(self, target: Register, source: Register) -> Bool {
 
 // An insert that its target has to grow for is one write, which reaches the last item of the
 // result.
-spec fn Heap.growth_for(self, target: Register, source: Register) -> Write? {
+spec fn Heap.write_of_insert(self, target: Register, source: Register) -> Write? {
   added = @graph().items(Int(source))
   last = try Index.of(@graph().items(Int(target)).size + added.size - 1)
-  @write_for(target, last, least_width(@kind_in(target), added))
+  @write_of_width(target, last, least_width(@kind_in(target), added))
 }
 
 spec fn Heap.has_inserted_gently(self, before: Heap, target: Register, source: Register) -> Bool {
@@ -299,12 +295,12 @@ spec fn Heap.has_inserted_gently(self, before: Heap, target: Register, source: R
     return @free_bytes() == before.free_bytes() and @report == before.report
   }
 
-  before.growth_for(target, source) is some(write) and @has_grown_gently(before, write)
+  before.write_of_insert(target, source) is some(write) and @has_grown_gently(before, write)
 }
 
 spec fn Heap.cannot_insert(self, target: Register, source: Register, problem: Problem) -> Bool {
   not @can_hold_both(target, source)
-    and @growth_for(target, source) is some(write)
+    and @write_of_insert(target, source) is some(write)
     and is_refusal(problem, @chart, :write(write), @memory.size)
 }
 

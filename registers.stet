@@ -77,7 +77,7 @@ fn Heap.located(self, register: Register) -> Address {
 inline fn Heap.sequence_in(self, register: Register) -> Address fails Problem {
   claim succeeds == (@graph().node(Int(register)) is some(node) and node.kind.is_sequence())
   claim if succeeds { @is_in(result, register) }
-  claim if fails problem { problem == sequence_problem(@graph(), register) }
+  claim if fails problem { problem == :wrong_kind(:sequence, @kind_in(register)) }
 
   address = @object_in(register) else fail :wrong_kind(:sequence, :integer)
   if not layout.is_sequence(@memory, address) { fail :wrong_kind(:sequence, :record) }

@@ -52,12 +52,14 @@ spec fn Heap.fits_in_place(self, object: Register, index: Int, value: Value) -> 
   has_place(@memory, @home_of(object), index, @cell_of(value))
 }
 
-spec fn Heap.write_for(self, object: Register, index: Index, width: Width) -> Write {
+// The write that needs a cell this wide, at this index of the object in a register.
+spec fn Heap.write_of_width(self, object: Register, index: Index, width: Width) -> Write {
   Write { object: Address.of(@home_of(object)) else 0, index, width }
 }
 
-spec fn Heap.write_of(self, object: Register, index: Index, value: Value) -> Write {
-  @write_for(object, index, width_for(@cell_of(value)))
+// The same, with the width that one value needs.
+spec fn Heap.write_of_value(self, object: Register, index: Index, value: Value) -> Write {
+  @write_of_width(object, index, width_for(@cell_of(value)))
 }
 
 // Since the heap had this chart and report, it has collected just once, with the gentlest effort
@@ -94,7 +96,7 @@ spec fn Heap.has_written_gently(
 ) -> Bool {
   at = Index.of(index) else return false
   if before.fits_in_place(object, index, value) { return has_run(@report, before.report, none) }
-  @has_grown_gently(before, before.write_of(object, at, value))
+  @has_grown_gently(before, before.write_of_value(object, at, value))
 }
 
 spec fn Heap.has_grown_gently(self, before: Heap, write: Write) -> Bool {
@@ -129,19 +131,30 @@ spec fn is_bad_index(problem: Problem, seen: Graph, object: Register, index: Int
   problem is :out_of_range(named) and named == index
 }
 
-// Why a register can't be pushed to or popped from.
-spec fn sequence_problem(seen: Graph, list: Register) -> Problem {
-  node = seen.node(Int(list)) else return :wrong_kind(:sequence, :integer)
-  match node.kind {
+// Why a register that holds this kind of value has nothing to pop.
+spec fn pop_problem(found: Kind) -> Problem {
+  match found {
     :list => :empty
     :text => :empty_text
-    else => :wrong_kind(:sequence, :record)
+    :integer | :record => :wrong_kind(:sequence, found)
   }
 }
 
 // No stage would make room for the request, and the problem says by how much.
 spec fn is_refusal(problem: Problem, chart: Chart, request: Request, heap_bytes: Int) -> Bool {
   problem is :out_of_memory(missing) and is_shortfall(chart, request, heap_bytes, missing)
+}
+
+// A text takes only a byte, and any other object takes any value.
+spec fn Heap.can_take(self, object: Register, value: Value) -> Bool {
+  @kind_in(object) != :text or (@item_for(value) is :int(number) and 0 <= number <= 255)
+}
+
+// The problem says why a value isn't a byte.
+spec fn Heap.is_bad_byte(self, problem: Problem, value: Value) -> Bool {
+  item = @item_for(value)
+  :int(number) = item else return problem == :wrong_kind(:integer, @graph().kind_of(item))
+  problem is :not_a_byte(named) and named == number
 }
 
 // A text was given something other than a byte, or else there's no room.
@@ -152,14 +165,9 @@ spec fn Heap.cannot_write(
   value: Value,
   problem: Problem,
 ) -> Bool {
-  if @kind_in(object) == :text {
-    item = @item_for(value)
-    :int(number) = item else return problem == :wrong_kind(:integer, @graph().kind_of(item))
-    if not 0 <= number <= 255 { return problem is :not_a_byte(named) and named == number }
-  }
-
+  if not @can_take(object, value) { return @is_bad_byte(problem, value) }
   at = Index.of(index) else return false
-  write = @write_of(object, at, value)
+  write = @write_of_value(object, at, value)
   not @fits_in_place(object, index, value)
     and is_refusal(problem, @chart, :write(write), @memory.size)
 }

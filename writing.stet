@@ -58,15 +58,12 @@ fn Heap.grow_and_write(edit self, object: Register, index: Index, value: Value) 
     identical(self, old self) and (old self).cannot_write(object, index, value, problem)
   }
 
-  claim if (old self).form_in(object) is :packed(_) and fails :out_of_memory(missing) {
-    @free_bytes() + missing <= 4
-  }
-
   claim if succeeds {
-    @has_unpacked_if_it_could(old self, object, (old self).write_of(object, index, value))
+    @has_unpacked_if_it_could(old self, object, (old self).write_of_value(object, index, value))
   }
 
-  address = @grow_for(object, index, value)
+  @check_value(object, value)
+  address = @make_place(object, index, width_for(@cell_for(value)))
 
   // A collection may have moved the value, if that's an object.
   cell = @cell_for(value)
@@ -78,41 +75,26 @@ fn Heap.grow_and_write(edit self, object: Register, index: Index, value: Value) 
   }
 }
 
-// Gives an object a place for one value, if it can have one, and returns its address.
-fn Heap.grow_for(edit self, object: Register, index: Index, value: Value) -> Address fails Problem {
-  proved require @can_write(object, index), not @fits_in_place(object, index, value)
-  claim if succeeds {
-    @graph() == (old self).graph()
-      and @is_in(result, object)
-      and has_place(@memory, result, index, @cell_of(value))
-      and @has_written_gently(old self, object, index, value)
-  }
-
-  claim if fails problem {
-    identical(self, old self) and (old self).cannot_write(object, index, value, problem)
-  }
-
-  claim if (old self).form_in(object) is :packed(_) and fails :out_of_memory(missing) {
-    @free_bytes() + missing <= 4
-  }
-
-  claim if succeeds {
-    @has_unpacked_if_it_could(old self, object, (old self).write_of(object, index, value))
-  }
+// A text takes only bytes, however it grows.
+fn Heap.check_value(self, object: Register, value: Value) fails Problem {
+  claim @has(object) and @has_source(value)
+  claim succeeds == @can_take(object, value)
+  claim if fails problem { @is_bad_byte(problem, value) }
 
   cell = @cell_for(value)
   if @kind_of(@register(object)) == :text {
     number = Number.of(cell) else fail :wrong_kind(:integer, @kind_of(cell))
     if u8.of(number) is none { fail :not_a_byte(number) }
   }
-
-  @grow(object, index, width_for(cell))
 }
 
-// Gives an object a cell this wide at this index, and returns its address.
-fn Heap.grow(edit self, object: Register, index: Index, width: Width) -> Address fails Problem {
-  spec waiting = (old self).write_for(object, index, width)
-  proved require @can_write(object, index), not @write_for(object, index, width).is_stored(@chart)
+// Gives an object a cell this wide at this index, and returns its address. It collects first if
+// there's no room for the object to grow.
+fn Heap.make_place(edit self, object: Register, index: Index, width: Width) -> Address
+    fails Problem {
+  spec waiting = (old self).write_of_width(object, index, width)
+  proved require @can_write(object, index),
+    not @write_of_width(object, index, width).is_stored(@chart)
   proved require @form_in(object) is not :record(_)
   claim if succeeds {
     @graph() == (old self).graph()
@@ -126,21 +108,16 @@ fn Heap.grow(edit self, object: Register, index: Index, width: Width) -> Address
     identical(self, old self) and is_refusal(problem, old @chart, :write(waiting), @memory.size)
   }
 
-  claim if (old self).form_in(object) is :packed(_) and fails :out_of_memory(missing) {
-    @free_bytes() + missing <= 4
-  }
-
   claim if succeeds { @has_unpacked_if_it_could(old self, object, waiting) }
 
-  var write = @write_to(object, index, width)
-  prove object_at(@memory, write.object) == @chart.object(write.object)
+  var write = Write { object: @located(object), index, width }
+  prove write == waiting and last_resort(@chart, :write(write)).is_valid()
   if not growth.has_room(@memory, @objects, write, @chart) {
     spec chart = @chart
-    proof one_field_is_enough(last_resort(chart, :write(write)), write)
     effort = @make_room(:write(write))
 
     // The collection has moved the object.
-    write = @write_to(object, index, width)
+    write.object = @located(object)
     spec plan = Plan { chart, request: :write(waiting), effort }
     proof write_has_room(plan, write, @memory.size)
     proof field_is_still_left_out(plan, waiting, old @memory)
@@ -160,13 +137,4 @@ fn Heap.grow(edit self, object: Register, index: Index, width: Width) -> Address
   prove @cell_of(:from(object)) == reference_to(address)
   prove @form_in(object) == grown
   address
-}
-
-fn Heap.write_to(self, object: Register, index: Index, width: Width) -> Write {
-  proved require @can_write(object, index)
-  claim result == @write_for(object, index, width) and @is_in(result.object, object)
-  claim Plan { chart: @chart, request: :write(result), effort: :compact }.is_valid()
-
-  address = @object_in(object) else never
-  Write { object: address, index, width }
 }

@@ -262,23 +262,27 @@ pub proof fn harsher_needs_no_more(chart: Chart, request: Request) {
 }
 
 // A write to a packed record asks for at most 4 bytes more than the heap is using now.
-pub proof fn one_field_is_enough(plan: Plan, write: Write) {
-  require plan.is_valid(), plan.request == :write(write)
-  claim if plan.chart.object(write.object).shape is :packed(_) {
-    plan.bytes_needed() <= plan.chart.top + 4
-  }
+pub proof fn one_field_is_enough(chart: Chart, write: Write) {
+  spec plan = last_resort(chart, :write(write))
 
-  slides_down(plan, plan.chart.top)
+  require chart.is_valid()
+
+  claim if chart.object(write.object).shape is :packed(_) { plan.bytes_needed() <= chart.top + 4 }
+
+  slides_down(plan, chart.top)
 }
 
 // A write past a text's end asks for at most the bytes that it adds.
-pub proof fn added_bytes_are_enough(plan: Plan, write: Write) {
-  require plan.is_valid(), plan.request == :write(write)
-  claim if plan.chart.object(write.object).shape is :text(text) and write.index >= text.size {
-    plan.bytes_needed() <= plan.chart.top + write.index + 1 - text.size
+pub proof fn added_bytes_are_enough(chart: Chart, write: Write) {
+  spec plan = last_resort(chart, :write(write))
+
+  require chart.is_valid()
+
+  claim if chart.object(write.object).shape is :text(text) and write.index >= text.size {
+    plan.bytes_needed() <= chart.top + write.index + 1 - text.size
   }
 
-  slides_down(plan, plan.chart.top)
+  slides_down(plan, chart.top)
 }
 
 // The fewest bytes that an object can take, with a place for any write that it's growing for. This
