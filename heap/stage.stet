@@ -117,17 +117,6 @@ pub fn reshaped(shape: Shape, contents: Contents, effort: Effort) -> Shape {
   }
 }
 
-// So the harshest stage leaves the most room.
-pub proof fn harsher_is_never_larger(
-  shape: Shape,
-  contents: Contents,
-  gentle: Effort,
-  harsh: Effort,
-) {
-  require Int(gentle) <= Int(harsh)
-  claim reshaped(shape, contents, harsh).bytes() <= reshaped(shape, contents, gentle).bytes()
-}
-
 // The form that a new object starts in after such a collection, given the narrowest cells that hold
 // its items. A new record always starts whole.
 pub fn reshaped_new(shape: Shape, width: Width, effort: Effort) -> Shape {

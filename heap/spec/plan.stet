@@ -1,4 +1,5 @@
-// What a collection with some effort should do to a heap, worked out from its chart alone.
+// What a collection with some effort should do to a heap, worked out from its chart alone. These
+// definitions are what README.md's promises about stages, room and savings mean.
 import ../cell { Address, Cell, address_in, address_space, reference_to }
 import ../collector { Request }
 import ../growth { Write }
@@ -14,7 +15,11 @@ import ./object {
   nonzero_count, object_at, range_fits, references_end, value_at,
 }
 
-part moves, outcome
+// Results that README.md relies on, and that no one call's claims could state.
+part promises
+
+// Steps toward the claims. You needn't read these to know what's promised.
+part walks, bounds, moves, outcome
 
 pub spec data Plan { chart: Chart, request: Request, effort: Effort }
 
@@ -141,182 +146,4 @@ pub spec fn Plan.saved_by(self, step: Stage) -> Int {
         } else {
           0
         }
-}
-
-// The object's references may have been updated, which doesn't change how far it can shrink.
-pub spec fn Plan.can_measure(self, memory: [u8], at: Int) -> Bool {
-  (was, now) = (@chart.object(at), object_at(memory, at))
-  has_shape(memory, at, was.shape)
-    and now.values.size == was.values.size
-    and narrowest(now.values) == narrowest(was.values)
-    and nonzero_count(now.values) == nonzero_count(was.values)
-    and if @effort.stage == :pack { is_held_at(memory, at) == @chart.is_held(at) }
-}
-
-pub proof fn garbage_takes_nothing(plan: Plan, start: Int, end: Int) {
-  require 0 <= start <= end, every at in start..end { not plan.chart.is_live(at) }
-  claim plan.slid(end) == plan.slid(start)
-  decreases end - start
-
-  if start < end { garbage_takes_nothing(plan, start, end - 1) }
-}
-
-// A walk starts at the first survivor.
-pub proof fn walk_starts(plan: Plan, first: Int) {
-  require plan.chart.is_valid(), plan.chart.is_gap(plan.chart.bottom(), first)
-  claim plan.slid(first) == plan.chart.bottom()
-}
-
-// It goes on from one survivor to the next.
-pub proof fn walk_goes_on(plan: Plan, at: Int, next: Int) {
-  require plan.chart.is_valid(), plan.chart.is_live(at), plan.chart.is_gap(plan.chart.end(at), next)
-  claim plan.chart.is_gap(at + 1, next)
-  claim plan.slid(next) == plan.slid(at) + plan.form(at).bytes()
-
-  next_block(plan.chart, at)
-}
-
-pub proof fn nothing_is_taken_yet(plan: Plan, first: Int) {
-  require plan.chart.is_valid(), plan.chart.is_gap(plan.chart.bottom(), first)
-  claim every step: Stage { plan.taken_by(step, first) == 0 }
-}
-
-// What a stage takes from just this survivor.
-pub spec fn Plan.taken_from(self, step: Stage, at: Int) -> Int {
-  if Int(step) > Int(@effort.stage) { return 0 }
-  @up_to(step.previous()).form(at).bytes() - @up_to(step).form(at).bytes()
-}
-
-pub proof fn more_is_taken(plan: Plan, at: Int, next: Int) {
-  require plan.chart.is_valid(), plan.chart.is_live(at), plan.chart.is_gap(plan.chart.end(at), next)
-  claim every step: Stage {
-    plan.taken_by(step, next) - plan.taken_by(step, at) == plan.taken_from(step, at)
-  } by {
-    walk_goes_on(plan.up_to(step), at, next)
-    walk_goes_on(plan.up_to(step.previous()), at, next)
-  }
-}
-
-pub proof fn compacting_keeps_forms(plan: Plan, at: Int) {
-  require plan.effort == :compact
-  claim plan.slid(at) == plan.chart.bottom() + plan.chart.live_bytes_below(at)
-  decreases max(at, 0)
-
-  if at > 0 { compacting_keeps_forms(plan, at - 1) }
-}
-
-// Nothing slides upward, so the survivors never take more than they did.
-pub proof fn nothing_rises(plan: Plan, start: Int, end: Int) {
-  require plan.chart.is_valid(),
-    plan.chart.is_boundary(start),
-    plan.chart.is_boundary(end),
-    start <= end
-  claim 0 <= plan.slid(end) - plan.slid(start) <= end - start
-  decreases end - start
-
-  if start < end {
-    garbage_takes_nothing(plan, start + 1, plan.chart.end(start))
-    nothing_rises(plan, plan.chart.end(start), end)
-  }
-}
-
-pub proof fn slides_down(plan: Plan, at: Int) {
-  require plan.chart.is_valid(), plan.chart.is_boundary(at)
-  claim plan.slid(at) <= at and plan.slid(at) <= plan.slid(plan.chart.top) <= plan.chart.top
-
-  nothing_rises(plan, plan.chart.bottom(), at)
-}
-
-// Below any address, a harsher effort saves at least what it saves on one object there.
-proof fn savings_add_up(plan: Plan, effort: Effort, at: Int, object: Int) {
-  spec harsher = Plan { ..plan, effort }
-
-  require Int(plan.effort) <= Int(effort)
-
-  claim harsher.slid(at) <= plan.slid(at)
-  claim if 0 <= object < at {
-    plan.slid(at) - harsher.slid(at) >= plan.bytes_at(object) - harsher.bytes_at(object)
-  }
-
-  decreases max(at, 0)
-
-  if at > 0 { savings_add_up(plan, effort, at - 1, object) }
-}
-
-// A request that one effort makes room for, any harsher one does too.
-pub proof fn harsher_needs_no_more(chart: Chart, request: Request) {
-  spec growing = if request is :write(write) { write.object } else { 0 }
-
-  require last_resort(chart, request).is_valid()
-
-  claim every gentle: Effort {
-    every harsh: Effort {
-      if Int(gentle) <= Int(harsh) {
-        Plan { chart, request, effort: harsh }.bytes_needed()
-          <= Plan { chart, request, effort: gentle }.bytes_needed()
-      }
-    }
-  } by {
-    savings_add_up(Plan { chart, request, effort: gentle }, harsh, chart.top, growing)
-  }
-}
-
-// A write to a packed record asks for at most 4 bytes more than the heap is using now.
-pub proof fn one_field_is_enough(chart: Chart, write: Write) {
-  spec plan = last_resort(chart, :write(write))
-
-  require chart.is_valid()
-
-  claim if chart.object(write.object).shape is :packed(_) { plan.bytes_needed() <= chart.top + 4 }
-
-  slides_down(plan, chart.top)
-}
-
-// A write past a text's end asks for at most the bytes that it adds.
-pub proof fn added_bytes_are_enough(chart: Chart, write: Write) {
-  spec plan = last_resort(chart, :write(write))
-
-  require chart.is_valid()
-
-  claim if chart.object(write.object).shape is :text(text) and write.index >= text.size {
-    plan.bytes_needed() <= chart.top + write.index + 1 - text.size
-  }
-
-  slides_down(plan, chart.top)
-}
-
-// The fewest bytes that an object can take, with a place for any write that it's growing for. This
-// depends only on what it holds.
-spec fn least_bytes(kind: Kind, values: [Cell], waiting: Write?) -> Int {
-  if kind == :record {
-    stored = nonzero_count(values) + Int(waiting is not none)
-    return 4 + min(4 * values.size, (values.size + 7) / 8 + 4 * stored)
-  }
-
-  (size, width) = if waiting is some(write) {
-    (max(values.size, write.index + 1), max(narrowest(values), write.width))
-  } else {
-    (values.size, narrowest(values))
-  }
-
-  7 + if kind == :text { size } else { size * width }
-}
-
-// So no earlier collection, and no margin, has a say in the room that an object needs.
-pub proof fn last_resort_leaves_least(chart: Chart, memory: [u8], request: Request, at: Int) {
-  spec object = chart.object(at)
-  spec form = last_resort(chart, request).form(at)
-
-  require holds(memory, at, object)
-
-  claim if request is :write(write) and write.object == at {
-    form.holding(write.index, write.width).bytes()
-      == least_bytes(object.shape.kind(), object.values, write)
-  } else {
-    form.bytes() == least_bytes(object.shape.kind(), object.values, none)
-  }
-
-  unfold last_resort(chart, request).form(at)
-  range_fits(memory, at, 0, object.values.size)
-  if object.shape.kind() == :record { zeros_need_no_cells(memory, at, object, object.values.size) }
 }
