@@ -75,7 +75,7 @@ fn Heap.grow_and_write(edit self, object: Register, index: Index, value: Value) 
   }
 }
 
-// A text takes only bytes, however it grows.
+// No growing would let a text hold anything but a byte.
 fn Heap.check_value(self, object: Register, value: Value) fails Problem {
   claim @has(object) and @has_source(value)
   claim succeeds == @can_take(object, value)
