@@ -1,6 +1,15 @@
 // Records that a register holds, which are packed only to avoid a refusal.
 import belt { Heap, PackedShape, Report, Tally }
-import ./helpers { a, b, c, items_in, runs }
+import ./helpers { a, b, c, heap_with_idle_record, items_in, runs }
+
+test "a record that a register holds is packed once nothing else would make room" {
+  var heap = heap_with_idle_record()
+  heap.load(b, a, 0)
+  heap.collect(room: 0)
+  expect heap.shape(b) is :record(10)
+  heap.collect(room: 1)
+  expect heap.report.of(:pack) == Tally { runs: 1, reshaped: 1, bytes_saved: 8 * 4 - 2 }
+}
 
 test "a script runs in any heap that it fits, whether or not its record was packed while idle" {
   for bytes in 1043..=2100 {

@@ -14,6 +14,19 @@ pub fn new_full_record(edit heap: Heap, into: Register, fields: u8) {
   for field in 0..Int(fields) { heap.set(into, field, :int(1)) }
 }
 
+// 8 bytes of registers, a list of 7 + 4, and its one item, a record of 4 + 40 that no register
+// holds. Its fields 2 and 9 aren't 0.
+pub fn heap_with_idle_record() -> Heap {
+  var heap = Heap(63, registers: 2)
+  heap.new_list(a, 1)
+  heap.new_record(b, 10)
+  heap.set(b, 2, :int(large))
+  heap.set(b, 9, :from(a))
+  heap.set(a, 0, :from(b))
+  heap.assign(b, :int(0))
+  heap
+}
+
 pub fn items_in(heap: Heap, object: Register) -> List<Int> {
   List.filled_by(heap.size(object), index => heap.get(object, index))
 }

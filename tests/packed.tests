@@ -1,7 +1,79 @@
-// Writes to a field that a packed record left out.
-import belt { Heap, PackedShape, Shape }
+// Packing idle records, and writes to the fields that it leaves out.
+import belt { Heap, PackedShape, Shape, Tally }
 import random
-import ./helpers { a, b, c, new_full_record, runs }
+import ./helpers { a, b, c, heap_with_idle_record, large, new_full_record, runs }
+
+test "an idle record is packed, and reads the same" {
+  var heap = heap_with_idle_record()
+  heap.collect(room: 1)
+  expect heap.report.of(:pack) == Tally { runs: 1, reshaped: 1, bytes_saved: 8 * 4 - 2 }
+  heap.load(b, a, 0)
+  expect heap.size(b) == 10 and heap.get(b, 2) == large and heap.get(b, each(0, 1, 3, 7, 8)) == 0
+  heap.load(b, b, 9)
+  expect heap.is_same(a, b)
+}
+
+// With its zeros last, a record's bitmap pushes its first fields up, over others that are in use.
+test "a record of any size is packed only if that saves a byte, wherever its zeros are" {
+  (fields, zeros, are_last) =
+    (each(1, 8, 9, 24, 25, 32, 33, 64, 255), each(1, 2, 9), each(true, false))
+  values = List.filled_by(fields, i => {
+    if (if are_last { fields - 1 - i } else { i }) < zeros { 0 } else { large + i }
+  })
+
+  var heap = Heap(8 + (4 + 4 * fields) + 8, registers: 2)
+  heap.new_record(b, u8(fields))
+  for index, value in values { heap.set(b, index, :int(value)) }
+  heap.new_record(a, 1)
+  heap.set(a, 0, :from(b))
+  heap.assign(b, :int(0))
+
+  saved = 4 * min(zeros, fields) - fields.ceil_div(8)
+  if saved > 0 {
+    heap.collect(room: 1)
+  } else {
+    expect heap.collect(room: 1) fails :out_of_memory(1)
+  }
+
+  expect heap.free_bytes() == max(saved, 0)
+  heap.load(b, a, 0)
+  for index, value in values { expect heap.get(b, index) == value }
+
+  heap.set(b, if are_last { fields - 1 } else { 0 }, :int(-1))
+  for index, value in values { expect value == 0 or heap.get(b, index) == value }
+}
+
+test "a record is unpacked only by a write to a field that was left out" {
+  var heap = heap_with_idle_record()
+  heap.collect(room: 1)
+  heap.load(b, a, 0)
+  heap.set(b, 2, :int(5))
+  heap.set(b, 3, :int(0))
+  expect heap.shape(b) is :packed(_)
+  heap.set(b, 3, :int(6))
+  expect heap.shape(b) is :record(10) and heap.report.of(:pack).undone == 1
+  expect heap.get(b, 2) == 5 and heap.get(b, 3) == 6 and heap.get(b, 4) == 0
+}
+
+test "a write that can't unpack its record stores just its own field" {
+  var heap = heap_with_idle_record()
+  heap.new_record(b, 0)
+  heap.push(a, :from(b))
+  heap.load(b, a, 0)
+  heap.set(b, 3, :int(6))
+  expect heap.shape(b) is :packed(packed) and packed.stored == 3
+  expect heap.get(b, 3) == 6 and heap.get(b, 2) == large and heap.report.of(:pack).undone == 0
+}
+
+test "a write that has no room for even that fails" {
+  var heap = heap_with_idle_record()
+  heap.new_list(b, 17)
+  heap.push(a, :from(b))
+  heap.load(b, a, 0)
+  expect heap.free_bytes() == 2
+  expect heap.set(b, 3, :int(6)) fails :out_of_memory(2)
+  expect heap.shape(b) is :packed(_) and heap.get(b, 3) == 0 and heap.get(b, 2) == large
+}
 
 // The list in a has one item, the record in b. That has 200 fields, stores none of them in its 29
 // bytes, and is last in the heap. Each stage has run once.

@@ -1,4 +1,4 @@
-// Each stage, worked by hand.
+// Trimming, narrowing and the report, worked by hand. Packing is in packed.tests and held.tests.
 import belt { Heap, Tally }
 import ./helpers { a, b, c, large, new_full_record, runs }
 
@@ -101,100 +101,6 @@ test "a new list starts narrow if that's the only way to fit it" {
   heap.new_list(a, 89)
   expect heap.get(a, 88) == 0 and heap.free_bytes() == 0
   expect heap.new_list(a, u32.max_value(), u32.max_value()) fails :out_of_memory(4_294_967_206)
-}
-
-// 8 bytes of registers, a list of 7 + 4, and its one item, a record of 4 + 40 that no register
-// holds. Its fields 2 and 9 aren't 0.
-fn heap_with_idle_record() -> Heap {
-  var heap = Heap(63, registers: 2)
-  heap.new_list(a, 1)
-  heap.new_record(b, 10)
-  heap.set(b, 2, :int(large))
-  heap.set(b, 9, :from(a))
-  heap.set(a, 0, :from(b))
-  heap.assign(b, :int(0))
-  heap
-}
-
-test "an idle record is packed, and reads the same" {
-  var heap = heap_with_idle_record()
-  heap.collect(room: 1)
-  expect heap.report.of(:pack) == Tally { runs: 1, reshaped: 1, bytes_saved: 8 * 4 - 2 }
-  heap.load(b, a, 0)
-  expect heap.size(b) == 10 and heap.get(b, 2) == large and heap.get(b, each(0, 1, 3, 7, 8)) == 0
-  heap.load(b, b, 9)
-  expect heap.is_same(a, b)
-}
-
-test "a record that a register holds is packed once nothing else would make room" {
-  var heap = heap_with_idle_record()
-  heap.load(b, a, 0)
-  heap.collect(room: 0)
-  expect heap.shape(b) is :record(10)
-  heap.collect(room: 1)
-  expect heap.report.of(:pack) == Tally { runs: 1, reshaped: 1, bytes_saved: 8 * 4 - 2 }
-}
-
-test "a record is unpacked only by a write to a field that was left out" {
-  var heap = heap_with_idle_record()
-  heap.collect(room: 1)
-  heap.load(b, a, 0)
-  heap.set(b, 2, :int(5))
-  heap.set(b, 3, :int(0))
-  expect heap.shape(b) is :packed(_)
-  heap.set(b, 3, :int(6))
-  expect heap.shape(b) is :record(10) and heap.report.of(:pack).undone == 1
-  expect heap.get(b, 2) == 5 and heap.get(b, 3) == 6 and heap.get(b, 4) == 0
-}
-
-test "a write that can't unpack its record stores just its own field" {
-  var heap = heap_with_idle_record()
-  heap.new_record(b, 0)
-  heap.push(a, :from(b))
-  heap.load(b, a, 0)
-  heap.set(b, 3, :int(6))
-  expect heap.shape(b) is :packed(packed) and packed.stored == 3
-  expect heap.get(b, 3) == 6 and heap.get(b, 2) == large and heap.report.of(:pack).undone == 0
-}
-
-test "a write that has no room for even that fails" {
-  var heap = heap_with_idle_record()
-  heap.new_list(b, 17)
-  heap.push(a, :from(b))
-  heap.load(b, a, 0)
-  expect heap.free_bytes() == 2
-  expect heap.set(b, 3, :int(6)) fails :out_of_memory(2)
-  expect heap.shape(b) is :packed(_) and heap.get(b, 3) == 0 and heap.get(b, 2) == large
-}
-
-// With its zeros last, a record's bitmap pushes its first fields up, over others that are in use.
-test "a record of any size is packed only if that saves a byte, wherever its zeros are" {
-  (fields, zeros, are_last) =
-    (each(1, 8, 9, 24, 25, 32, 33, 64, 255), each(1, 2, 9), each(true, false))
-  values = List.filled_by(fields, i => {
-    if (if are_last { fields - 1 - i } else { i }) < zeros { 0 } else { large + i }
-  })
-
-  var heap = Heap(8 + (4 + 4 * fields) + 8, registers: 2)
-  heap.new_record(b, u8(fields))
-  for index, value in values { heap.set(b, index, :int(value)) }
-  heap.new_record(a, 1)
-  heap.set(a, 0, :from(b))
-  heap.assign(b, :int(0))
-
-  saved = 4 * min(zeros, fields) - fields.ceil_div(8)
-  if saved > 0 {
-    heap.collect(room: 1)
-  } else {
-    expect heap.collect(room: 1) fails :out_of_memory(1)
-  }
-
-  expect heap.free_bytes() == max(saved, 0)
-  heap.load(b, a, 0)
-  for index, value in values { expect heap.get(b, index) == value }
-
-  heap.set(b, if are_last { fields - 1 } else { 0 }, :int(-1))
-  for index, value in values { expect value == 0 or heap.get(b, index) == value }
 }
 
 test "the report is a table" {
