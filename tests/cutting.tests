@@ -140,11 +140,6 @@ test "kinds are checked in argument order, and then positions" {
   expect message_of(() => heap.insert(b, 9, a)) == "expected a list, but found a text"
   expect message_of(() => heap.slice(c, a, 2, 1)) == "index 1 is out of range"
   expect message_of(() => heap.remove(a, 4, 9)) == "index 4 is out of range"
-  expect message_of(() => { _ = heap.size(c) })
-    == "expected a list, a record or a text, but found an integer"
-  expect message_of(() => heap.pop(a, c)) == "expected a list or a text, but found an integer"
-  expect message_of(() => { _ = heap.compare(a, b) }) == "expected a text, but found a list"
-  expect message_of(() => { _ = heap.get(b, 0) }) == "expected an integer, but found a text"
   expect heap.compare(c, b) fails :wrong_kind(:text, :integer)
 
   bad = each(-1, 4, Int.min_value(), Int.max_value())

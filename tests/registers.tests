@@ -14,53 +14,85 @@ test "each register of the largest heap keeps its own value through a collection
 
 const missing = Register(2)
 
-// The other register holds an integer, an empty list, a list with an item, a text, or a record.
-fn name_missing_register(call: Int, contents: Int) fails Problem {
+// Each argument that names a register.
+type Argument =
+  | new_list
+  | new_record
+  | assign_into
+  | assign_value
+  | load_into
+  | load_object
+  | set_object
+  | set_value
+  | push_list
+  | push_value
+  | pop_into
+  | pop_list
+  | is_same_first
+  | is_same_second
+  | get
+  | size
+  | shape
+  | new_text
+  | compare_first
+  | compare_second
+  | read_text
+  | remove
+  | slice_into
+  | slice_source
+  | insert_target
+  | insert_source
+  | integer
+
+// What the call's other register holds.
+type Contents = integer | empty_list | list | text | record
+
+fn name_missing_register(argument: Argument, contents: Contents) fails Problem {
   other = Register(0)
   var heap = Heap(100, registers: 2), buffer = [u8(0); 1]
   match contents {
-    0 => heap.assign(other, :int(1))
-    1 => heap.new_list(other)
-    2 => heap.new_list(other, 1)
-    3 => heap.new_text(other, "x")
-    else => heap.new_record(other, 1)
+    :integer => heap.assign(other, :int(1))
+    :empty_list => heap.new_list(other)
+    :list => heap.new_list(other, 1)
+    :text => heap.new_text(other, "x")
+    :record => heap.new_record(other, 1)
   }
 
-  match call {
-    0 => heap.new_list(missing, 1000)
-    1 => heap.new_record(missing, 1)
-    2 => heap.assign(missing, :from(other))
-    3 => heap.assign(other, :from(missing))
-    4 => heap.load(missing, other, 0)
-    5 => heap.load(other, missing, 0)
-    6 => heap.set(missing, 0, :from(other))
-    7 => heap.set(other, 0, :from(missing))
-    8 => heap.push(missing, :from(other))
-    9 => heap.push(other, :from(missing))
-    10 => heap.pop(missing, other)
-    11 => heap.pop(other, missing)
-    12 => _ = heap.is_same(missing, other)
-    13 => _ = heap.is_same(other, missing)
-    14 => _ = heap.get(missing, 0)
-    15 => _ = heap.size(missing)
-    16 => _ = heap.shape(missing)
-    17 => heap.new_text(missing, "x".repeat(1000))
-    18 => _ = heap.compare(missing, other)
-    19 => _ = heap.compare(other, missing)
-    20 => _ = heap.read_text(missing, -1, edit buffer)
-    21 => heap.remove(missing, -1, 0)
-    22 => heap.slice(missing, other, 0, 1)
-    23 => heap.slice(other, missing, 0, 1)
-    24 => heap.insert(missing, 0, other)
-    25 => heap.insert(other, 9, missing)
-    else => _ = heap.integer(missing)
+  match argument {
+    :new_list => heap.new_list(missing, 1000)
+    :new_record => heap.new_record(missing, 1)
+    :assign_into => heap.assign(missing, :from(other))
+    :assign_value => heap.assign(other, :from(missing))
+    :load_into => heap.load(missing, other, 0)
+    :load_object => heap.load(other, missing, 0)
+    :set_object => heap.set(missing, 0, :from(other))
+    :set_value => heap.set(other, 0, :from(missing))
+    :push_list => heap.push(missing, :from(other))
+    :push_value => heap.push(other, :from(missing))
+    :pop_into => heap.pop(missing, other)
+    :pop_list => heap.pop(other, missing)
+    :is_same_first => _ = heap.is_same(missing, other)
+    :is_same_second => _ = heap.is_same(other, missing)
+    :get => _ = heap.get(missing, 0)
+    :size => _ = heap.size(missing)
+    :shape => _ = heap.shape(missing)
+    :new_text => heap.new_text(missing, "x".repeat(1000))
+    :compare_first => _ = heap.compare(missing, other)
+    :compare_second => _ = heap.compare(other, missing)
+    :read_text => _ = heap.read_text(missing, -1, edit buffer)
+    :remove => heap.remove(missing, -1, 0)
+    :slice_into => heap.slice(missing, other, 0, 1)
+    :slice_source => heap.slice(other, missing, 0, 1)
+    :insert_target => heap.insert(missing, 0, other)
+    :insert_source => heap.insert(other, 9, missing)
+    :integer => _ = heap.integer(missing)
   }
 }
 
 test "naming a register that the heap doesn't have panics, even if the script made a mistake too" {
-  (call, contents) = (each(0..27), each(0..5))
+  (argument, contents) = (each(Argument.all), each(Contents.all))
   sim.allow_panics(1)
-  expect tasks.isolated(() => name_missing_register(call, contents)) fails tasks.StopReport {
+  expect tasks.isolated(() => name_missing_register(argument, contents)) fails tasks.StopReport {
     reason: :panic,
     ..,
   }

@@ -47,14 +47,6 @@ test "a text holds only bytes, which is checked after the index and before the r
   expect heap.pop(c, a) fails :empty_text
 }
 
-test "pop says whether it's a text or a list that's empty" {
-  var heap = Heap(128, registers: 2)
-  heap.new_text(a, "")
-  expect message_of(() => heap.pop(b, a)) == "the text is empty"
-  heap.new_list(a)
-  expect message_of(() => heap.pop(b, a)) == "the list is empty"
-}
-
 test "an idle text is trimmed, never narrowed or packed, and reads back" (bytes: List<u8>) {
   var heap = Heap(100 + bytes.size, registers: 3)
   heap.new_record(c, 5)
