@@ -21,24 +21,29 @@ fn heap_with_list_and_record(margin: u16, bytes: Size = 128, spare: u32 = 10) ->
   heap
 }
 
+// Returns the stages' runs and the free bytes, after a new record has taken the place of b's.
 fn replace_record(bytes: Size, spare: u32, margin: u16) -> (List<Int>, Int) {
   var heap = heap_with_list_and_record(margin, bytes, spare)
   heap.new_record(b, 9)
   (runs(heap), heap.free_bytes())
 }
 
-// Exactly the aim is enough. In these heaps packing would leave 71, 51 and 50 bytes, so the aim is
-// at most 35, 25 and 25.
-test replace_record {
-  128, 10, 25     => ([1, 0, 0, 0], 25)
-  128, 10, 26     => ([1, 1, 0, 0], 65)
-  128, 10, 65     => ([1, 1, 0, 0], 65)
-  128, 10, 66     => ([1, 1, 0, 0], 65)
-  128, 10, 71     => ([1, 1, 0, 0], 65)
-  128, 10, 72     => ([1, 1, 0, 0], 65)
-  128, 10, 65_535 => ([1, 1, 0, 0], 65)
-  108, 5, 100     => ([1, 0, 0, 0], 25)
-  107, 5, 100     => ([1, 1, 0, 0], 44)
+test "exactly the margin is enough" {
+  expect replace_record(bytes: 128, spare: 10, margin: 25) == ([1, 0, 0, 0], 25)
+  expect replace_record(bytes: 128, spare: 10, margin: 26) == ([1, 1, 0, 0], 65)
+}
+
+// Packing would leave 51 and 50 bytes, so both aim for 25. Compacting leaves 25 and 24.
+test "exactly half of what packing would leave is enough, rounded down" {
+  expect replace_record(bytes: 108, spare: 5, margin: 100) == ([1, 0, 0, 0], 25)
+  expect replace_record(bytes: 107, spare: 5, margin: 100) == ([1, 1, 0, 0], 44)
+}
+
+// Trimming leaves 65 bytes, and narrowing or packing would leave 71, so the aim is 35. A collection
+// that aimed for the whole margin would go on to narrow from 66, and to pack from 72.
+test "a margin above that half brings in no harsher stage" {
+  margin = each(u16(65), 66, 71, 72, 65_535)
+  expect replace_record(bytes: 128, spare: 10, margin: margin) == ([1, 1, 0, 0], 65)
 }
 
 test "collect leaves the margin on top of the room that it's given" {
