@@ -1,6 +1,7 @@
 // Runs scripts on both the heap and tests/model.tests, and checks the rules after every step.
 import random
 import ./tests/model { Item, Model, Operand, Slot, Step, register_count }
+import ./tests/scripts { Script }
 
 // The heap has two registers more than the scripts use, for reading it.
 const cursor = Register(register_count)
@@ -174,85 +175,9 @@ fn follow(edit heap: Heap, route: Route, into: Register) {
   for index in route.indexes { heap.load(into, into, index) }
 }
 
-// These are on both sides of each edge between kinds of cell.
-const edges: List<Number> = [
-  127, 128, -128, -129, 32_767, 32_768, -32_768, -32_769, 2_147_483_647, -2_147_418_112,
-]
-
-// Most of these steps are valid, and many of them use the list in the first register. It keeps
-// other objects alive and idle, and hands them back later, so the heap stays nearly full.
-fn random_step(edit rng: random.Rng, model: Model) -> Step {
-  // A heap that stayed full would do little but refuse, so now and then the list starts again.
-  if model.id_in(0) is none or rng.below(300) == 0 { return :new_list(0, 0, 0) }
-  (into, other) = (1 + rng.below(register_count - 1), rng.below(register_count))
-  action = rng.below(40)
-  uses_list = rng.below(10) < if action is 17..=28 { 1 } else { 7 }
-  slot = if uses_list { 0 } else { 1 + rng.below(register_count - 1) }
-  size = if model.id_in(slot) is some(id) { model.objects[id].items.size } else { 0 }
-  index = rng.below(min(size, 300) + 1)
-  count = rng.below(if rng.below(20) == 0 { 256 } else { 14 })
-  operand: Operand = match rng.below(12) {
-    _ if slot == 0 => :from(into)
-    0 => :from(other)
-    1 => :int(edges[rng.below(edges.size)])
-    2..=4 => :int(0)
-    else => :int(rng.below(100))
-  }
-
-  match action {
-    0..=4 => :new_record(into, count)
-    5..=7 => :new_list(into, count, rng.below(6))
-    8 => :assign(into, operand)
-    9..=16 => :load(into, slot, index)
-    17..=28 => :set(slot, index, operand)
-    29..=36 => :push(slot, operand)
-    37..=38 => :pop(into, slot)
-    else => :collect(count)
-  }
-}
-
-// Mixes the calls for texts, cutting and joining in with those steps.
-fn random_editing_step(edit rng: random.Rng, model: Model) -> Step {
-  into = 1 + rng.below(register_count - 1)
-
-  // Cutting the first register's list often would keep the heap from filling.
-  slot = if rng.below(20) == 0 { 0 } else { 1 + rng.below(register_count - 1) }
-  size = if model.id_in(slot) is some(id) { min(model.objects[id].items.size, 299) } else { 0 }
-
-  // Now and then the range is just outside the object.
-  overshoot = Int(rng.below(10) == 0)
-  start = rng.below(size + 1 + 2 * overshoot) - overshoot
-  end = min(start + rng.below(if slot == 0 { 4 } else { 12 }), size + overshoot)
-  match rng.below(30) {
-    0..=1 => :new_text(into, List.filled_by(rng.below(12), _ => u8(rng.below(256))))
-    2 => :push(into, :int(rng.below(258) - 1))
-    3 => :remove(slot, start, end)
-    4..=6 => :slice(into, slot, start, end)
-    7..=10 => :insert(slot, start, into)
-    else => random_step(edit rng, model)
-  }
-}
-
-// Now and then this changes the margin, sometimes to more than the heap has.
-fn random_margin_step(edit rng: random.Rng, model: Model) -> Step {
-  match rng.below(200) {
-    0 => :set_margin(u16(rng.below(65_536)))
-    1..=5 => :set_margin(u16(rng.below(150)))
-    else => random_editing_step(edit rng, model)
-  }
-}
-
-type Script = lists_and_records | editing | margins
-
 fn Trial.take_random_steps(edit self, script: Script, count: Int, seed: u32) {
   var rng = random.new(seed)
-  for _ in 0..count {
-    @take_step(match script {
-      :lists_and_records => random_step(edit rng, @model)
-      :editing => random_editing_step(edit rng, @model)
-      :margins => random_margin_step(edit rng, @model)
-    })
-  }
+  for _ in 0..count { @take_step(script.next_step(edit rng, @model)) }
 }
 
 type Bytes = Int where 4 * register_count <= it <= 600
@@ -290,7 +215,7 @@ test "the editing scripts slice and insert at every stage, and are refused too" 
   set_time_limit(120s)
   var trial = Trial(300), rng = random.new(1), seen = Set<Text>()
   for _ in 0..30_000 {
-    step = random_editing_step(edit rng, trial.model)
+    step = Script.editing.next_step(edit rng, trial.model)
     (before, refusals) = (trial.heap.report, trial.refusals)
     trial.take_step(step)
     call = match step {
@@ -318,7 +243,7 @@ test "the scripts with margins leave them at every stage, miss them, and are ref
   var trial = Trial(300), rng = random.new(1), seen = Set<Text>()
   for _ in 0..10_000 {
     (before, refusals) = (trial.heap.report, trial.refusals)
-    trial.take_step(random_margin_step(edit rng, trial.model))
+    trial.take_step(Script.margins.next_step(edit rng, trial.model))
     if trial.heap.margin() == 0 { continue }
     if trial.refusals > refusals { seen.add("refused") }
     after = trial.heap.report
@@ -352,7 +277,7 @@ test "a larger heap with any margin takes the same calls, and lacks just that mu
   var trial = Trial(bytes), larger = Trial(bytes + extra_bytes).heap, rng = random.new(seed)
   larger.set_margin(margin)
   for _ in 0..400 {
-    step = random_editing_step(edit rng, trial.model)
+    step = Script.editing.next_step(edit rng, trial.model)
     missing = shortfall(trial.heap, step)
     expect shortfall(larger, step) == max(missing - extra_bytes, 0)
     if missing == 0 { _ = problem_of(() => perform(edit larger, step)) }
@@ -369,7 +294,7 @@ test "a margin brings in a harsher stage only where packing would more than doub
 ) {
   var trial = Trial(bytes), rng = random.new(seed)
   for _ in 0..200 {
-    trial.take_step(random_editing_step(edit rng, trial.model))
+    trial.take_step(Script.editing.next_step(edit rng, trial.model))
     var gentle = copy trial.heap, eager = copy trial.heap
     gentle.collect()
     eager.set_margin(margin)
