@@ -10,14 +10,21 @@ const other_cursor = Register(register_count + 1)
 // The form of each object that can be reached, by its id in the model.
 type Forms = Map<Int, Shape>
 
-type Trial {
-  heap: Heap,
-  model: Model,
-  forms: Forms = Map(),
-  refusals: Int = 0,
-  fields_added: Int = 0,  // The writes that grew a packed record and left it packed.
-  held_packed: Int = 0,   // The times that a record was packed while a register held it.
+type Trial { heap: Heap, model: Model, forms: Forms = Map() }
+
+// What one step did to the heap.
+data Outcome {
+  step: Step,
+  problem: Problem?,
+  used: Stage?,  // The harshest stage of its collection, if it had one.
+  undone: List<Stage>,
+  changes: List<Change>,
 }
+
+// A step changed an object's form. It's held if a register held it both before and after.
+data Change { was: Shape, now: Shape, is_written: Bool, is_held: Bool }
+
+fn Outcome.is_refusal(self) -> Bool { @problem is :out_of_memory(_) }
 
 // `bytes` is how much of the heap the model's registers and the objects have between them.
 fn Trial.new(bytes: Size, unused_registers: Size = 0) -> Trial {
@@ -26,64 +33,84 @@ fn Trial.new(bytes: Size, unused_registers: Size = 0) -> Trial {
   Trial { heap: Heap(total, register_count + others), model: Model(total, others) }
 }
 
-fn Trial.take_step(edit self, step: Step) {
-  before = copy @heap
-  var planned = copy @model
+fn Trial.take_step(edit self, step: Step) -> Outcome {
+  (before, registers, forms) = (copy @heap, copy @model.registers, copy @forms)
   problem = problem_of(() => perform(edit @heap, step))
+  @repeat_in_model(step, problem)
 
-  // It's refused only if it's a mistake or can't be made to fit, and then no byte changes.
-  expect problem == problem_of(() => planned.apply(step))
-  expect @heap.margin() == planned.margin
-  if before.margin() > 0 { compare_without_margin(before, step, problem, @heap.report) }
-  if problem is not none {
-    expect (@heap.memory, @heap.objects, @heap.report)
-      == (before.memory, before.objects, before.report)
-    @refusals += Int(problem is :out_of_memory(_))
-    return
+  (earlier, report) = (before.report, @heap.report)
+  outcome = Outcome {
+    step,
+    problem,
+    used: Stage.all.last_where(kind => report.of(kind).runs > earlier.of(kind).runs),
+    undone: Stage.all.filter(kind => report.of(kind).undone > earlier.of(kind).undone),
+    changes: @changes_made_by(step, registers, forms),
   }
 
-  forms = compare(@heap, planned)
+  check_rules(before, @heap, outcome)
+  outcome
+}
+
+// The model has to have the same problem, or else come to the same heap.
+fn Trial.repeat_in_model(edit self, step: Step, problem: Problem?) {
+  var planned = copy @model
+  expect problem == problem_of(() => planned.apply(step))
+  expect @heap.margin() == planned.margin
+  if problem is not none { return }
+
+  @forms = compare(@heap, planned)
   expect @heap.free_bytes() == planned.free_bytes
   expect Stage.all.map(kind => @heap.report.of(kind)) == planned.tallies
+  @model = planned
+}
 
-  // The rest is checked without the model's rules about room, in case those share a mistake.
+// The registers and the forms are those from before the step.
+fn Trial.changes_made_by(self, step: Step, registers: [Item], forms: Forms) -> List<Change> {
   written = if step is :set(slot, _, _) | :push(slot, _) | :insert(slot, _, _) {
-    planned.id_in(slot)
+    @model.id_in(slot)
   } else {
     none
   }
 
-  used = Stage.all.last_where(kind => @heap.report.of(kind).runs > before.report.of(kind).runs)
+  @forms.filter_map((id, now) => {
+    was = try forms.get(id)
+    if was == now { return none }
+    is_held = registers.has(:object(id)) and @model.registers.has(:object(id))
+    Change { was, now, is_written: written == id, is_held }
+  })
+}
+
+// These don't use the model's rules about room, in case those share a mistake with the heap's.
+fn check_rules(before: Heap, after: Heap, outcome: Outcome) {
+  // A step that fails changes no byte.
+  if outcome.problem is not none {
+    expect (after.memory, after.objects, after.report)
+      == (before.memory, before.objects, before.report)
+  }
+
+  // The margin has no say in whether a step fails, or in whether it collects.
+  if before.margin() > 0 {
+    var without_margin = copy before
+    without_margin.set_margin(0)
+    expect problem_of(() => perform(edit without_margin, outcome.step)) == outcome.problem
+    expect without_margin.report.of(:compact).runs == after.report.of(:compact).runs
+  }
 
   // The report accounts for every byte that a collection freed.
-  if used is not none and step is :collect(_) {
+  if outcome.used is not none and outcome.step is :collect(_) {
     saved =
-      Stage.all.sum(kind => @heap.report.of(kind).bytes_saved - before.report.of(kind).bytes_saved)
-    expect saved == @heap.free_bytes() - before.free_bytes()
+      Stage.all.sum(kind => after.report.of(kind).bytes_saved - before.report.of(kind).bytes_saved)
+    expect saved == after.free_bytes() - before.free_bytes()
   }
 
   // Apart from the object that was written, none grows, and only a harsher stage shrinks one.
-  for id, form in forms {
-    earlier = @forms.get(id) else continue
-    if written == id {
-      @fields_added += Int(form is :packed(_) and form.bytes() > earlier.bytes())
-      continue
+  for change in outcome.changes {
+    if change.is_written { continue }
+    expect change.now.bytes() <= change.was.bytes()
+    if outcome.used is none or outcome.used == Stage.compact {
+      expect change.now.bytes() == change.was.bytes()
     }
-
-    is_held = @model.registers.has(:object(id)) and planned.registers.has(:object(id))
-    @held_packed += Int(is_held and form is :packed(_) and form != earlier)
-    expect form.bytes() <= earlier.bytes()
-    if used is none or used == Stage.compact { expect form.bytes() == earlier.bytes() }
   }
-
-  (@model, @forms) = (planned, forms)
-}
-
-// The margin has no say in whether a step fails, or in whether it collects.
-fn compare_without_margin(take heap: Heap, step: Step, problem: Problem?, after: Report) {
-  heap.set_margin(0)
-  expect problem_of(() => perform(edit heap, step)) == problem
-  expect heap.report.of(:compact).runs == after.of(:compact).runs
 }
 
 fn problem_of(action: fn() fails Problem) -> Problem? {
@@ -175,62 +202,60 @@ fn follow(edit heap: Heap, route: Route, into: Register) {
   for index in route.indexes { heap.load(into, into, index) }
 }
 
-fn Trial.take_random_steps(edit self, script: Script, count: Int, seed: u32) {
+fn Trial.take_random_steps(edit self, script: Script, count: Size, seed: u32) -> List<Outcome> {
   var rng = random.new(seed)
-  for _ in 0..count { @take_step(script.next_step(edit rng, @model)) }
+  List.filled_by(count, _ => @take_step(script.next_step(edit rng, @model)))
 }
 
 type Bytes = Int where 4 * register_count <= it <= 600
 
 test "a short script agrees with the model" (bytes: Bytes, steps: List<Step>) {
   var trial = Trial(bytes)
-  for step in steps { trial.take_step(step) }
+  for step in steps { _ = trial.take_step(step) }
 }
 
 test "a busy script in a small heap agrees with the model" (bytes: Bytes, seed: u32) {
   var trial = Trial(bytes)
-  trial.take_random_steps(each(Script.all), 400, seed)
+  _ = trial.take_random_steps(each(Script.all), 400, seed)
 }
 
 test "so does one whose objects have the highest addresses" {
   var trial = Trial(400, unused_registers: (65_536 - 400) / 4 - 2)
-  trial.take_random_steps(each(Script.all), 2000, seed: 1)
+  _ = trial.take_random_steps(each(Script.all), 2000, seed: 1)
   expect trial.heap.report.of(:pack).runs > 0
 }
 
 test "so does one that has kilobytes to fill" {
   var trial = Trial(2000)
-  trial.take_random_steps(each(Script.all), 5000, seed: 1)
+  _ = trial.take_random_steps(each(Script.all), 5000, seed: 1)
   expect trial.heap.report.of(:pack).runs > 0
 }
 
 test "the busy scripts do run out of room, and use and undo every stage" {
   var trial = Trial(each(300, 600))
-  trial.take_random_steps(:lists_and_records, 10_000, seed: each(u32(1), 2))
-  expect trial.refusals > 20 and trial.fields_added > 20 and trial.held_packed > 20
+  outcomes = trial.take_random_steps(:lists_and_records, 10_000, seed: each(u32(1), 2))
+  expect outcomes.count(outcome => outcome.is_refusal()) > 20
   expect Stage.all[1..].all(harsher => trial.heap.report.of(harsher).undone >= 10)
+
+  // Some packed records grow by just a field, and some records are packed while they're held.
+  packed = outcomes.flat_map(outcome => outcome.changes.filter(change => change.now is :packed(_)))
+  expect packed.count(change => change.is_written and change.now.bytes() > change.was.bytes()) > 20
+  expect packed.count(change => change.is_held and not change.is_written) > 20
 }
 
 test "the editing scripts slice and insert at every stage, and are refused too" {
   set_time_limit(120s)
-  var trial = Trial(300), rng = random.new(1), seen = Set<Text>()
-  for _ in 0..30_000 {
-    step = Script.editing.next_step(edit rng, trial.model)
-    (before, refusals) = (trial.heap.report, trial.refusals)
-    trial.take_step(step)
-    call = match step {
+  var trial = Trial(300), seen = Set<Text>()
+  for outcome in trial.take_random_steps(:editing, 30_000, seed: 1) {
+    call = match outcome.step {
       :slice(_, _, _, _) => "slice"
       :insert(_, _, _) => "insert"
       else => continue
     }
 
-    if trial.refusals > refusals { seen.add("{call} is refused") }
-    after = trial.heap.report
-    used = Stage.all.last_where(kind => after.of(kind).runs > before.of(kind).runs)
-    for kind in Stage.all {
-      if used == kind { seen.add("{call} needs {kind}") }
-      if after.of(kind).undone > before.of(kind).undone { seen.add("{call} undoes {kind}") }
-    }
+    if outcome.is_refusal() { seen.add("{call} is refused") }
+    if outcome.used is some(used) { seen.add("{call} needs {used}") }
+    for undone in outcome.undone { seen.add("{call} undoes {undone}") }
   }
 
   expect seen.has("insert undoes trim") and seen.has("insert undoes narrow")
@@ -242,19 +267,12 @@ test "the editing scripts slice and insert at every stage, and are refused too" 
 test "the scripts with margins leave them at every stage, miss them, and are refused too" {
   var trial = Trial(300), rng = random.new(1), seen = Set<Text>()
   for _ in 0..10_000 {
-    (before, refusals) = (trial.heap.report, trial.refusals)
-    trial.take_step(Script.margins.next_step(edit rng, trial.model))
+    outcome = trial.take_step(Script.margins.next_step(edit rng, trial.model))
     if trial.heap.margin() == 0 { continue }
-    if trial.refusals > refusals { seen.add("refused") }
-    after = trial.heap.report
-    used = Stage.all.last_where(kind => after.of(kind).runs > before.of(kind).runs) else continue
-    seen.add(
-      if trial.heap.free_bytes() >= trial.heap.margin() {
-        "{used} leaves it"
-      } else {
-        "{used} misses it"
-      }
-    )
+    if outcome.is_refusal() { seen.add("refused") }
+    used = outcome.used else continue
+    is_left = trial.heap.free_bytes() >= trial.heap.margin()
+    seen.add(if is_left { "{used} leaves it" } else { "{used} misses it" })
   }
 
   expect Stage.all.all(kind => seen.has("{kind} leaves it"))
@@ -281,7 +299,7 @@ test "a larger heap with any margin takes the same calls, and lacks just that mu
     missing = shortfall(trial.heap, step)
     expect shortfall(larger, step) == max(missing - extra_bytes, 0)
     if missing == 0 { _ = problem_of(() => perform(edit larger, step)) }
-    trial.take_step(step)
+    _ = trial.take_step(step)
   }
 }
 
@@ -294,7 +312,7 @@ test "a margin brings in a harsher stage only where packing would more than doub
 ) {
   var trial = Trial(bytes), rng = random.new(seed)
   for _ in 0..200 {
-    trial.take_step(Script.editing.next_step(edit rng, trial.model))
+    _ = trial.take_step(Script.editing.next_step(edit rng, trial.model))
     var gentle = copy trial.heap, eager = copy trial.heap
     gentle.collect()
     eager.set_margin(margin)
