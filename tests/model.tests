@@ -120,17 +120,15 @@ fn zeros(count: Size) -> List<Item> { List.filled(count, Item.int(0)) }
 
 // The new object overdraws the free bytes if it has to, and is then collected with the others.
 fn Model.create(edit self, into: Slot, take object: Object) fails Problem {
-  @registers[into] = :object(@objects.size)
-  @order.push(@objects.size)
+  id = @objects.size
+  @registers[into] = :object(id)
+  @order.push(id)
   @free_bytes -= object.bytes()
   @objects.push(object)
-  if @free_bytes < 0 {
-    @collect(0, none, new: [@registers[into]])
-    @left_free += @objects[@objects.size - 1].bytes()
-  }
+  if @free_bytes < 0 { @collect(0, none, new: [id]) }
 
   // Capacity that it never had wasn't saved.
-  withheld = object.capacity - @objects[@objects.size - 1].capacity
+  withheld = object.capacity - @objects[id].capacity
   @tallies[Int(Stage.trim)].bytes_saved -= 4 * withheld
 }
 
@@ -183,9 +181,17 @@ fn Model.put_last(edit self, id: Int) {
   @order.push(id)
 }
 
+// `new` has the id of the object that the call is making, if there is one.
+fn Model.collect(edit self, room: Int, waiting: Write?, new: [Int] = []) fails Problem {
+  @run_stages(room, waiting, new)
+
+  // The heap makes a new object after it collects, so that one's bytes count as left free.
+  @left_free = @free_bytes + new.sum(id => @objects[id].bytes())
+}
+
 // Tries each stage in turn, on a copy, and keeps the first that leaves what it aims for. If none
 // makes room, pack takes the held records too, apart from a new one.
-fn Model.collect(edit self, room: Int, waiting: Write?, new: [Item] = []) fails Problem {
+fn Model.run_stages(edit self, room: Int, waiting: Write?, new: [Int]) fails Problem {
   var trial = copy self, outcomes = List<Model>()
   if waiting is some(write) { trial.put_last(write.id) }
   for stage in Stage.all {
@@ -201,7 +207,7 @@ fn Model.collect(edit self, room: Int, waiting: Write?, new: [Item] = []) fails 
     return
   }
 
-  trial.reshape(:pack, waiting, spared: new)
+  trial.reshape(:pack, waiting, spared: new.map(id => Item.object(id)))
   left = trial.left_after(room, waiting)
   if left < 0 { fail :out_of_memory(-left) }
   self = trial
@@ -215,19 +221,21 @@ fn Model.left_after(self, room: Int, waiting: Write?) -> Int {
 // Does just what this stage adds to the gentler ones.
 fn Model.run(edit self, stage: Stage, waiting: Write?) {
   @tallies[Int(stage)].runs += 1
-  @reshape(stage, waiting, spared: @registers)
+  if stage == :compact { @free_garbage() } else { @reshape(stage, waiting, spared: @registers) }
+}
+
+fn Model.free_garbage(edit self) {
+  live = @reachable()
+  freed = replace(edit @garbage_bytes, 0)
+    + @order.sum(id => if live.has(id) { 0 } else { @objects[id].bytes() })
+  @order.retain(id => live.has(id))
+  @free_bytes += freed
+  @tallies[Int(Stage.compact)].bytes_saved += freed
 }
 
 // The records among `spared` aren't packed.
 fn Model.reshape(edit self, stage: Stage, waiting: Write?, spared: [Item]) {
   var saved = 0, reshaped = 0
-  if stage == :compact {
-    live = @reachable()
-    saved = replace(edit @garbage_bytes, 0)
-      + @order.sum(id => if live.has(id) { 0 } else { @objects[id].bytes() })
-    @order.retain(id => live.has(id))
-  }
-
   for id in copy @order {
     incoming: List<Item> = if waiting is some(write) and write.id == id { write.items } else { [] }
     before = @objects[id]
@@ -241,7 +249,6 @@ fn Model.reshape(edit self, stage: Stage, waiting: Write?, spared: [Item]) {
   edit tally = @tallies[Int(stage)]
   tally.reshaped += reshaped
   tally.bytes_saved += saved
-  @left_free = @free_bytes
 }
 
 fn Object.reshaped(self, stage: Stage, incoming: [Item], may_pack: Bool) -> Object {
