@@ -23,7 +23,7 @@
 - What a register holds doesn't count as live while a new object is being made for that register, unless it's a slice's source.
 
 ### Writing
-- A write or an insert that the object's form can't hold needs room only for its least form, and that room decides whether it collects, the stage and any shortfall. For a list or a text, that form has just enough capacity, and a list's cells are widened only as far as the new values need.
+- A write or an insert is made in place if the object's form can hold it. Otherwise it needs room only for the object's least form, and that room decides whether it collects, the stage and any shortfall. For a list or a text, that form has just enough capacity, and a list's cells are widened only as far as the new values need.
 - A packed record's least form also stores the field that's written, or is the whole record if that's no larger. If the write's own collection packs the record again, it grows from that form. It's unpacked whole if that fits where the least form would go.
 - A list or a text whose capacity grows gets half its new size, and three items more, as spare capacity, but never over half of the free bytes. Only the half of its size is scaled down as README.md describes. For that ratio, the registers count as kept, a new heap counts as just collected, and a refused call isn't a collection.
 - `remove` leaves the capacity and the width as they were, and a trimmed object still counts as trimmed.

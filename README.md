@@ -1,19 +1,18 @@
 # belt
-A garbage-collected heap for a script interpreter that has a few dozen kilobytes, up to 64 KiB. When compacting doesn't free enough, the collector reshapes the survivors as it slides them, and it refuses an allocation only when no stage would make room.
+This package is a garbage-collected heap for a script interpreter that has only a few dozen kilobytes, up to 64 KiB. When freeing garbage doesn't make enough room, it stores the surviving objects in smaller forms, and it refuses a call only when nothing more can be shrunk. A script reads the same values whichever form an object has, and a call that fails changes nothing.
 
-| Stage | What it does, on top of the stages above it | What undoes it |
-|-|-|-|
-| `compact` | Frees what no register can reach | |
-| `trim` | Takes away lists' and texts' spare capacity | A push or an insert that needs more |
-| `narrow` | Stores a list of small integers in cells of one or two bytes | A write that the cells can't hold |
-| `pack` | Leaves the zero fields out of idle records, which no register holds. To avoid a refusal, it takes the held ones too | A write that isn't 0 to a field that was left out, if the whole record fits |
+## Getting started
+A heap holds three kinds of object. A *list* has any number of items and a *record* has a fixed number of fields, each of which holds an integer or refers to another object. A *text* is a changeable run of bytes, in any encoding.
 
-An object reads the same in any form. A call that fails, such as a write with no room to widen, changes nothing. Calls that all succeed in one heap also succeed in any larger heap with the same registers, and with any margin.
+You reach objects through *registers*, which are numbered slots that each hold an integer or an object. An object lives for as long as a register leads to it, and you never see its address, so there are no pointers to go stale. When you're done with a register, clear it with `assign(register, :int(0))`, so that what it held can be freed.
 
-A packed record that has no room to unpack grows by just the field that's written. So a write to one is never short by more than 4 bytes.
+Make a project, and add the package to it:
 
-## Using it
-Add the package with `stet add PATH/TO/THIS/FOLDER local/belt`. You reach objects through the heap's registers, which are also the collector's roots, so there are no pointers to go stale. Clear a scratch register with `assign(register, :int(0))` when you're done with it, since what it holds can't be freed until then.
+    stet new gadget tool empty
+    cd gadget
+    stet add PATH/TO/THIS/FOLDER local/belt
+
+Then put this in src/main.stet, and run it with `stet run`. It fits 900 readings in 1,024 bytes, is refused a write that would double their size, and prints a report of what the collector did.
 
 ```stet
 import local/belt { Heap, Register }
@@ -45,7 +44,24 @@ narrow             1            1          741            0
 pack               0            0            0            0
 ```
 
-A text is a changeable run of bytes, each from 0 to 255, in any encoding. An insert happens whole or not at all, so this log never holds half a line. It drops its oldest line when it's full, but refuses a line that can never fit, and then stays as it was.
+## How it makes room
+A call that doesn't fit in the free bytes starts a *collection*, which goes through these stages only as far as it has to. An object grows again when a write needs that.
+
+| Stage | What it does, on top of the stages above it | What undoes it |
+|-|-|-|
+| `compact` | Frees what no register can reach | |
+| `trim` | Takes away lists' and texts' spare capacity, which is room for items that they don't have yet | A push or an insert that needs more |
+| `narrow` | Stores a list of small integers in cells of one or two bytes, instead of four | A write that the cells can't hold |
+| `pack` | Leaves the zero fields out of *idle* records, which are those that no register holds | A write that isn't 0 to a field that was left out, if the whole record fits |
+
+If packing the idle records isn't enough, pack takes the held ones too, as a *last resort*. If even that wouldn't make room, the call fails with `:out_of_memory(n)`, where `n` is how many bytes were missing.
+
+A packed record that has no room to unpack grows by just the field that's written. So a write to one is never short by more than 4 bytes.
+
+The report has a row for each stage, which says how often it ran, how many objects it reshaped, how many bytes that saved, and how often writes undid it.
+
+## A second example: a log
+An insert happens whole or not at all, so this log never holds half a line. It drops its oldest line when it's full, but refuses a line that can never fit, and then stays as it was.
 
 ```stet
 import local/belt { Heap, Problem, Register }
@@ -104,6 +120,7 @@ cell 11: 3.71 V, 24 °C
 cell 12: 3.71 V, 24 °C
 ```
 
+## The calls
 | Call | What it does |
 |-|-|
 | `Heap(bytes, registers)` | Makes a heap, with at least one register. No other call in this table asks the host for memory. |
@@ -122,12 +139,15 @@ cell 12: 3.71 V, 24 °C
 | `assign(into, value)` | Sets a register. Use `:int(0)` to let go of an object. |
 | `integer(register)`, `shape(register)` | Returns the integer in a register, or the present form of its object. |
 | `size(object)`, `is_same(a, b)` | Counts items or fields, and says whether two registers hold the same object or integer. |
-| `collect(room)`, `free_bytes()` | Collects now, as harshly as that many free bytes and the collection's aim take, and says how many are free. |
-| `set_margin(bytes)`, `margin()` | Sets or reads the margin, from 0 to 65,535. Setting it changes nothing else, and doesn't collect. |
+| `collect(room)`, `free_bytes()` | Collects now, leaving at least that many bytes free, or says how many are free. |
+| `set_margin(bytes)`, `margin()` | Sets or reads the margin, from 0 to 65,535, which is the extra room that a collection aims for (see below). Setting it changes nothing else, and doesn't collect. |
 | `report.of(stage)` | Gives one row of the report as numbers. |
 
-A range includes `start` and excludes `end`. A script's mistakes fail with a `Problem`, such as `:wrong_kind(expected, found)`, `:out_of_range(index)`, `:not_a_byte(n)`, or from `pop`, `:empty` for a list and `:empty_text` for a text. So does running out, and `:out_of_memory(n)` says how many bytes were missing. Naming a register that the heap doesn't have panics. Integers run from -2,147,418,112 to 2,147,483,647, since the rest of the 32 bits' values are references, so check a script's with `Number.of(n)`.
+A range includes `start` and excludes `end`. A script's mistakes fail with a `Problem`, such as `:wrong_kind(expected, found)`, `:out_of_range(index)`, `:not_a_byte(n)`, or from `pop`, `:empty` for a list and `:empty_text` for a text. Naming a register that the heap doesn't have panics.
 
+Integers run from -2,147,418,112 to 2,147,483,647, since the rest of the 32 bits' values are references. `:int(n)` panics in your own code if `n` is outside that range, and gives no `Problem`, so check a script's with `Number.of(n)` first. A text's bytes run from 0 to 255.
+
+## Sizes
 | What | Its bytes |
 |-|-|
 | A register | 4 |
@@ -139,7 +159,7 @@ A range includes `start` and excludes `end`. A script's mistakes fail with a `Pr
 There's no handle table or mark stack. Only the report's counters and a few words are kept outside the heap's bytes.
 
 ## The margin
-A heap that's nearly full can crawl, because compacting keeps freeing just enough for the call in hand. After `set_margin(bytes)`, a collection aims to leave that many bytes free, or half of what packing the idle records would leave, rounded down, whichever is less. Both are counted on top of what the call needs. It uses the gentlest stage that leaves that much. A new heap's margin is 0.
+A heap that's nearly full can slow to a crawl, because compacting keeps freeing just enough for the call in hand. The *margin* asks each collection for more room than that. After `set_margin(bytes)`, a collection aims to leave that many bytes free, or half of what packing the idle records would leave, rounded down, whichever is less. Both are counted on top of what the call needs. It uses the gentlest stage that leaves that much. A new heap's margin is 0.
 
 In 24 KB with 383 mostly empty records, 10,000 small allocations take 4,999 collections. With a margin of 2,048, the first collection packs the records, and the same work takes 11.
 
@@ -172,34 +192,34 @@ demo/main.stet logs battery tests in 24 KB. The heap first fills at 123 entries,
 On one x86-64 machine, with a 64 KiB heap, a read takes about 5 ns. With the heap half live, a push takes 10 ns and an allocation 25 ns, including collections. Compacting 1,600 live objects takes 50 µs, and reshaping them all takes 130 µs. Doubling a text of 20,000 bytes, cutting it back and copying it takes 2 µs. A heap that's almost full collects on most allocations, unless a margin lets a harsher stage relieve it. In the benchmark, that takes an allocation from 16 µs to about 20 ns.
 
 ## What's proved
-These hold for every heap and every sequence of calls. The claims are in belt.stet, texts.stet, cutting.stet and heap/, and heap/spec/ defines their words.
-- **Objects read the same in every form, and nothing that can be reached is lost.** Each call reads or changes the heap just as it would a plain graph of lists, records and texts that has no addresses or forms (heap/spec/graph.stet). Collecting, trimming, narrowing, packing, widening and unpacking don't change that graph.
-- **A text reads back byte for byte, through any collection.** `read_text` gives just those bytes and leaves the rest of the buffer alone, and `compare` orders two texts by them.
-- **An insert or a slice happens whole, or fails.** A valid `remove` always succeeds, and keeps the capacity, the width, the free bytes and the report. An insert into a text is never refused while there's a free byte for each that it adds.
-- **A call that fails changes nothing:** not a byte, and not the report.
-- **Nothing is refused while some stage could make room.** A valid call fails only with `:out_of_memory(n)`, only if no stage leaves enough, and `n` is exactly what's missing with the held records packed too. The margin plays no part in that. Each object then counts for a size that depends only on what it holds, and on any write that's waiting on it.
-- **A record that a register holds is packed only by a call that would otherwise be refused.** A register that the call is replacing no longer counts as holding it.
-- **A call collects only if the free bytes are too few for it,** and then just once. The exception is `collect` itself. A write that the object's form can hold never collects and is never refused. To grow without a collection, an object needs free bytes for a whole copy, unless it's the last in the heap. After a collection, it needs only the bytes that it grows by.
-- **A harsher stage runs only when the gentler ones would leave too little room.** A collection uses the gentlest stage that leaves room for the call, and on top of that the margin or half of what packing the idle records would leave, whichever is less. It keeps just the objects that a register can reach, with no gaps between them.
-- **Only `set_margin` changes the margin,** which starts at 0, and it changes nothing else.
-- **A write to a packed record needs room for at most one more field.** It's never refused while 4 bytes are free, so it's never short by more than 4. A record that has to grow is unpacked whole if that fits, and otherwise stores just one more field. If it had to be packed again to make room, that's one more than its fields that aren't 0.
-- **No reshaping makes an object larger, and each stage takes all that it can.** Trimming leaves no spare capacity. Narrowing gives a list that has items the narrowest cells that hold them, and any write that's waiting on it. Packing leaves out every zero of a record that it takes, if that saves a byte.
-- **A collection adds the right runs and savings to the report.** Each stage is credited with just the bytes that it frees, and narrowing also with what it saves on a new list's or a slice's items.
-- **A wrong kind, a bad position, a `pop` with nothing to take and a value that isn't a byte each fail with their own `Problem`.**
-- **The heap keeps to its bytes.** Their number never changes, and the compiler checks that no call in the table but the first allocates from the host.
-- **Every call ends, and no index, sum or conversion in it can fail.** It always panics if it names a register that the heap doesn't have. Otherwise it can panic only if `Heap(…)` is given sizes that it doesn't allow, or a total in the report passes 2^63.
+The compiler proves five main promises, for every heap and every sequence of calls.
 
-The proofs don't cover making a call's arguments. `:int(n)` panics in your own code if `n` is outside the integers' range, and gives no `Problem`, so check a script's with `Number.of(n)` first.
+1. **Objects read the same in every form, and nothing that can be reached is lost.** Each call reads or changes the heap just as it would plain lists, records and texts that never moved or shrank.
+2. **A call that fails changes nothing.** Every byte stays as it was, and so does the report.
+3. **Nothing is refused while some stage could make room.** A valid call fails only with `:out_of_memory(n)`, and `n` is exactly what the last resort would still lack. The margin plays no part in that.
+4. **A harsher stage runs only when the gentler ones would leave too little room** for the call and for what the margin aims for. A record that a register holds is packed only by a call that would otherwise be refused, though a register that the call is replacing no longer counts as holding it.
+5. **No reshaping makes an object larger,** and a harsher stage never leaves one larger than a gentler stage would.
+
+### The finer points
+These are proved too. The claims are in belt.stet, texts.stet, cutting.stet and heap/, and terms.stet and heap/spec/ define their words.
+- A call other than `collect` collects only if the free bytes are too few for it, and then just once. A write that the object's form can hold, or a valid `remove`, never collects and is never refused. To grow without a collection, an object needs free bytes for a whole copy, unless it's the last in the heap. After a collection, it needs only the bytes that it grows by.
+- A collection keeps just what the registers can reach, with no gaps, and each of its stages takes all that it can. The last resort leaves each object a size that depends only on what it holds, and on any write that's waiting on it.
+- A write to a packed record is never refused while 4 bytes are free, and unpacks the record whole if it has to grow and that fits. An insert into a text is never refused while there's a free byte for each that it adds.
+- A collection adds the right runs and savings to the report. Each stage is credited with just the bytes that it frees, and narrowing also with what it saves on a new list's or a slice's items.
+- `read_text` gives a text's bytes and leaves the rest of the buffer alone, and `compare` orders two texts by their bytes. Each kind of mistake in a script fails with its own `Problem`.
+- The heap's size never changes, and no call in the table but the first allocates from the host. Only `set_margin` changes the margin.
+- Every call ends, and no index, sum or conversion in it can fail. It always panics if it names a register that the heap doesn't have. Otherwise it can panic only if `Heap(…)` is given sizes that it doesn't allow, or a total in the report passes 2^63. That doesn't cover making a call's arguments, such as `:int(n)`.
 
 A project that adds the package proves these rules again, because the last one rests on the others. That takes about a minute on four cores the first time. The bookkeeping that the proofs use takes no memory or time when the program runs.
 
 ## What's only tested
-- That a whole script carries over to a larger heap, or to any margin. Drawn scripts run in two heaps, and the larger has to take the same calls, and lack exactly that many fewer bytes for the rest.
-- How many collections a script takes (tests/crawling.tests).
-- The report's `reshaped` and `undone` counts, and that nothing but a collection changes its other numbers.
-- The report's text, and the problems' messages.
-- The form that a new object, a slice or a grown list or text has, and how much spare capacity it gets. So too the exact `free_bytes()` after such a call, and how much of the margin is left.
+- Calls that all succeed in one heap also succeed in any larger heap with the same registers, and with any margin. To test that, random scripts run in two heaps. The larger has to take the same calls, and lack exactly that many fewer bytes for the rest.
+- Tests check the form that a new object, a slice or a grown list or text has, and how much spare capacity it gets. They also check the exact `free_bytes()` after such a call, and how much of the margin is left.
+- Tests check the report's `reshaped` and `undone` counts, and that nothing but a collection changes its other numbers. They also check its text, and the problems' messages.
+- tests/crawling.tests limits how many collections some demanding scripts take.
 
 That each call takes linear time is neither proved nor tested. The benchmark times cutting and joining at two sizes.
 
-Random scripts run on both the heap and a plain model (tests/model.tests), which works out every form, the free bytes and the report by itself. After each step, the test reads all that can be reached through the public calls, and compares it, every tally of the report, and the exact problem of a call that fails. Some scripts change the margin as they go. test/examples.sh runs the examples above, and gives the log example lines of drawn lengths in heaps of drawn sizes. slow/import.sh, which you run by hand, adds the package to a new project, and runs and proves each example there.
+Random scripts run on both the heap and a plain model (tests/model.tests), which works out every form, the free bytes and the report by itself. After each step, the test reads all that can be reached through the public calls, and compares it, the whole report and the exact problem of a call that fails.
+
+To check all this yourself, run `stet prove --thorough` and `stet test --thorough --scripts` in this folder. The second also runs the examples above. `sh slow/import.sh` adds the package to a new project, and runs and proves each example there.
