@@ -84,7 +84,6 @@ pub inline fn move_down(edit memory: [u8], from: Address, to: Address, shape: Sh
 
   if to != from { memory.copy_items(from, to, shape.bytes()) }
   layout.write_header(edit memory, to, shape)
-  proof values_are_copied(old memory, from, memory, to, shape, shape)
 }
 
 // Moves an object down, or leaves it where it is, in a form that's no larger.

@@ -17,7 +17,7 @@ import ./spec/object as meaning {
 }
 import ./spec/plan {
   Plan, destination_fits, form_holds_values, more_is_taken, nothing_is_taken_yet, object_is_updated,
-  slides_down, updating_keeps_measures, stays_in_order, walk_goes_on, walk_starts,
+  stays_in_order, updating_keeps_measures, walk_goes_on, walk_starts,
 }
 import ./stage { Effort, Stage, reshaped }
 

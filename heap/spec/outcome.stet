@@ -221,9 +221,6 @@ pub proof fn field_is_still_left_out(plan: Plan, write: Write, memory: [u8]) {
           packed.stored
         }
   }
-
-  unfold holds(memory, write.object, was)
-  unfold plan.form(write.object)
 }
 
 // Only the last resort changes the form of a record that a register holds.

@@ -12,7 +12,7 @@ import ./chart { Block, Chart, has_registers, next_block, registers_are_live, va
 import ./graph { Item }
 import ./object {
   Object, count_in, first_cell, has_shape, holds, is_clean_at, is_held_at, link_at, narrowest,
-  nonzero_count, object_at, range_fits, references_end, value_at,
+  nonzero_count, object_at, references_end, value_at,
 }
 
 // Results that README.md relies on, and that no one call's claims could state.

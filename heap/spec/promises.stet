@@ -29,7 +29,6 @@ pub proof fn last_resort_leaves_least(chart: Chart, memory: [u8], request: Reque
   }
 
   unfold last_resort(chart, request).form(at)
-  range_fits(memory, at, 0, object.values.size)
   if object.shape.kind() == :record { zeros_need_no_cells(memory, at, object, object.values.size) }
 }
 
